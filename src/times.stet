@@ -1,0 +1,164 @@
+// Times and time zones, as calendars write them.
+import time { Date, TimeOfDay }
+import tzdata
+import zone { LocalTime }
+import ./ical { Component, Problem, Property, excerpt }
+
+// A time as a message gave it. If it named no zone it has no `moment`, and is in its series' zone.
+pub data Time { wall: LocalTime, moment: Moment? = none }
+
+type ZoneKind =
+  | floating  // whatever the clock on the wall says
+  | utc
+  | known(Text)               // a name in the IANA database
+  | defined(Text, Component)  // any other name, with the VTIMEZONE that explained it
+
+pub type TimeZone { kind: ZoneKind, rules: zone.Zone }
+
+// In the order of `Date.weekday`.
+const weekday_codes: [Str; 7] = ["MO", "TU", "WE", "TH", "FR", "SA", "SU"]
+
+pub fn weekday_code(date: Date) -> Str { weekday_codes[date.weekday() - 1] }
+
+pub fn TimeZone.named(name: Str) -> TimeZone? {
+  if name == "UTC" { return TimeZone.utc() }
+  TimeZone { kind: :known(name), rules: try tzdata.load(name) }
+}
+
+pub fn TimeZone.utc() -> TimeZone { TimeZone { kind: :utc, rules: zone.Zone.new_utc() } }
+
+pub fn TimeZone.is_utc(self) -> Bool { @kind is :utc }
+
+// Finds the zone of a property such as DTSTART. `calendar` is the message that it's in.
+pub fn TimeZone.of(property: Property, calendar: Component) -> TimeZone {
+  if property.value.trim().ends_with("Z") { return TimeZone.utc() }
+  name = property.parameter("TZID")
+    else return TimeZone { kind: :floating, rules: zone.Zone.new_utc() }
+
+  if TimeZone.named(name) is some(known) { return known }
+  definition = calendar.children.first_where(
+    child => child.name == "VTIMEZONE" and child.text("TZID") == name
+  ) else fail Problem { reason: "the time zone {excerpt(name)} is unknown" }
+  rules = defined_rules(definition)
+    else fail Problem { reason: "the time zone {excerpt(name)} has no simple yearly rule" }
+
+  TimeZone { kind: :defined(name, definition), rules }
+}
+
+// As RFC 5545 says, a time that comes twice means the first, and one that's skipped moves forward.
+fn TimeZone.resolve(self, wall: LocalTime) -> Moment {
+  match @rules.to_moment(wall) {
+    :unique(moment) | :ambiguous(moment, _) | :skipped(_, moment) => moment
+  }
+}
+
+// Returns the time at which this zone's clocks show `wall`.
+pub fn TimeZone.time(self, wall: LocalTime) -> Time {
+  Time { wall, moment: if @kind is :floating { none } else { @resolve(wall) } }
+}
+
+// Returns when `given` is, for a series that's kept in this zone.
+pub fn TimeZone.moment_of(self, given: Time) -> Moment {
+  if @kind is not :floating and given.moment is some(moment) { return moment }
+  @resolve(given.wall)
+}
+
+// Returns the day that `given` is on, for a series that's kept in this zone.
+pub fn TimeZone.date_of(self, given: Time) -> Date {
+  if given.moment is none { given.wall.date } else { @wall_at(@moment_of(given)).date }
+}
+
+pub fn TimeZone.wall_at(self, moment: Moment) -> LocalTime { @rules.to_local(moment) }
+
+// Reads one of a property's values. A date alone is read as its midnight.
+pub fn read(property: Property, value: Str, calendar: Component) -> Time {
+  wall = parse_wall(value.trim())
+    else fail Problem { reason: "{property.name} isn't a date or a time: {excerpt(value)}" }
+
+  if not value.has('T') { return Time { wall } }
+  TimeZone.of(Property { ..property, value }, calendar).time(wall)
+}
+
+// Parses 20270110, 20270110T100000 or 20270110T100000Z.
+fn parse_wall(text: Str) -> LocalTime? {
+  (day, clock) = text.cut('T')
+  if day.size != 8 { return none }
+  ymd = try day.parse_digits(10)
+  date = try Date.of(ymd / 10_000, ymd / 100 % 100, ymd % 100)
+  digits = (clock else "000000").trim_suffix("Z")
+  if digits.size != 6 { return none }
+  hms = try digits.parse_digits(10)
+  LocalTime { date, time: try TimeOfDay.of(hms / 10_000, hms / 100 % 100, hms % 100) }
+}
+
+// Splits a recurrence rule, such as FREQ=WEEKLY;COUNT=4, into its parts.
+pub fn rule_parts(rule: Property) -> Map<Text, Text> {
+  var parts = Map<Text, Text>()
+  for part in rule.value.trim().upper_ascii().split(';') {
+    if part.is_empty() { continue }
+    (name, value) = part.cut('=')
+    if parts.has(name) {
+      fail Problem { reason: "an RRULE has more than one {excerpt(name)}" }
+    }
+
+    parts[name] = value else fail Problem { reason: "can't read {excerpt(part)} in an RRULE" }
+  }
+
+  parts
+}
+
+// Outlook uses names such as "GMT Standard Time", and explains each in a VTIMEZONE. This turns the
+// newest rules in one into a POSIX TZ string, which holds for every year.
+fn defined_rules(definition: Component) -> zone.Zone? {
+  standard = try newest_observance(definition, "STANDARD")
+  winter = try posix_offset(standard)
+  daylight = newest_observance(definition, "DAYLIGHT") else return zone.parse_posix("STD{winter}")
+  summer = try posix_offset(daylight)
+  if summer == winter { return zone.parse_posix("STD{winter}") }
+  zone.parse_posix(
+    "STD{winter}DST{summer},{try posix_change(daylight)},{try posix_change(standard)}"
+  )
+}
+
+fn newest_observance(definition: Component, name: Str) -> Component? {
+  definition.children.filter(child => child.name == name).max_by(child => child.text("DTSTART"))
+}
+
+// POSIX counts hours west of UTC, so the sign is reversed.
+fn posix_offset(observance: Component) -> Text? {
+  offset = observance.keyword("TZOFFSETTO")
+  if offset.size != 5 or not offset.is_ascii() { return none }
+  sign = match offset[0] {
+    '+' => "-"
+    '-' => "+"
+    else => return none
+  }
+
+  "{sign}{offset[1..3]}:{offset[3..]}"
+}
+
+// Writes a rule such as "the last Sunday in March at 01:00" as M3.5.0/01:00:00.
+fn posix_change(observance: Component) -> Text? {
+  parts = rule_parts(try observance.optional("RRULE"))
+  if parts.get("FREQ") != "YEARLY" or parts.has("UNTIL") or parts.has("COUNT") { return none }
+  day = try parts.get("BYDAY")
+  weekday = try weekday_codes.find_where(code => day.ends_with(code))
+  week = match try day.trim_suffix(weekday_codes[weekday]).to_int() {
+    -1 => 5
+    1 => 1
+    2 => 2
+    3 => 3
+    4 => 4
+    else => return none
+  }
+
+  at = try parse_wall(observance.keyword("DTSTART"))
+  "M{try parts.get("BYMONTH")}.{week}.{(weekday + 1) % 7}/{at.time}"
+}
+
+// Parses a DURATION, such as PT1H30M.
+pub fn parse_length(text: Str) -> Duration? {
+  unsigned = text.trim().trim_prefix("+")
+  if not unsigned.starts_with("P") or unsigned.contains(".") { return none }
+  time.parse_duration(unsigned)
+}
