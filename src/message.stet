@@ -1,0 +1,237 @@
+// Reads invitations, replies and cancellations (RFC 5546) as notices.
+import time { Date }
+import ./ical { Component, Problem, Property, excerpt }
+import ./notice { Body, Duty, Event, Notice, Person, Plan, Reply, Response, Revision, Weeks }
+import ./times { Time, TimeZone }
+
+type Method = request | cancel | reply
+
+// A message is `ignored` if it's of a kind that can't change a rota, such as a counter-proposal.
+pub type Message = notices(List<Notice>) | ignored(Text)
+
+// Reads one of the texts that `ical.split_messages` returns.
+pub fn read(text: Str) -> Message {
+  calendar = ical.parse(text)
+  name = calendar.keyword("METHOD")
+  method: Method = match name {
+    "REQUEST" | "PUBLISH" | "" => :request
+    "CANCEL" => :cancel
+    "REPLY" => :reply
+    "COUNTER" | "DECLINECOUNTER" | "REFRESH" => return :ignored("a {name} message")
+    else => fail Problem { reason: "METHOD {excerpt(name)} isn't supported" }
+  }
+
+  events = calendar.children.filter(child => child.name == "VEVENT")
+  if events.is_empty() { return :ignored("a message with no events") }
+  var notices = events.map(event => read_notice(method, event, calendar))
+  attach_exceptions(edit notices)
+  :notices(notices)
+}
+
+// An invitation to a series doesn't undo the changes to single dates that are sent along with it,
+// even those with lower numbers. One with a higher number came after it, so it's no part of it.
+fn attach_exceptions(edit notices: List<Notice>) {
+  dated = notices
+    .filter(notice => notice.recurrence is not none)
+    .sorted_by(notice => (notice.revision, notice.body is :cancellation, notice.sent))
+    .group_by(notice => notice.series)
+  for edit notice in notices {
+    if edit notice.body is :plan(plan) and dated.get(notice.series) is some(changes) {
+      for change in changes {
+        if change.revision > notice.revision { break }
+        date = plan.zone.date_of(change.recurrence else panic("only dated notices were kept"))
+        if change.body is :event(event) { plan.exceptions[date] = some(event) }
+        if change.body is :cancellation { plan.exceptions[date] = none }
+      }
+    }
+  }
+}
+
+fn read_notice(method: Method, event: Component, calendar: Component) -> Notice {
+  series = ical.unescape(event.required("UID").value.trim())
+  if series.is_empty() { fail Problem { reason: "a UID is empty" } }
+  recurrence = read_recurrence(event, calendar)
+  is_canceled = event.keyword("STATUS") == "CANCELLED"
+  body: Body = match method {
+    :reply => :reply(read_reply(event, calendar))
+    :request | :cancel if is_canceled => :cancellation
+    :request if recurrence is none => :plan(read_plan(event, calendar))
+    :request => :event(read_event(event, calendar))
+    :cancel => {
+      addresses = read_people(event).map(person => person.address)
+      if addresses.is_empty() { :cancellation } else { :removal(addresses) }
+    }
+  }
+
+  sent = TimeZone.utc().moment_of(read_time(event.required("DTSTAMP"), calendar))
+  Notice { series, revision: read_revision(event), sent, recurrence, body }
+}
+
+fn read_time(property: Property, calendar: Component) -> Time {
+  times.read(property, property.value, calendar)
+}
+
+fn read_revision(event: Component) -> Revision {
+  sequence = event.optional("SEQUENCE") else return 0
+  if sequence.value.trim().to_int() is some(number) and Revision.of(number) is some(revision) {
+    return revision
+  }
+
+  fail Problem { reason: "SEQUENCE isn't a revision number: {excerpt(sequence.value)}" }
+}
+
+fn read_recurrence(event: Component, calendar: Component) -> Time? {
+  id = event.optional("RECURRENCE-ID") else return none
+  if id.parameter("RANGE") is not none {
+    fail Problem { reason: "a RANGE of dates isn't supported" }
+  }
+
+  read_time(id, calendar)
+}
+
+fn read_person(property: Property) -> Person? {
+  value = property.value.trim().lower_ascii()
+
+  // Apple's servers write an id of their own as the value, and put the address in EMAIL.
+  address = value.strip_prefix("mailto:") else property.parameter("EMAIL") else value
+  if not address.has('@') { return none }
+  name = (property.parameter("CN") else "").trim()
+  Person {
+    address: address.trim().lower_ascii(),
+    name: if name.equals_no_case_ascii(address) { "" } else { name },
+  }
+}
+
+fn read_attendee(property: Property) -> Person {
+  read_person(property)
+    else fail Problem { reason: "the ATTENDEE {excerpt(property.value)} has no email address" }
+}
+
+fn read_people(event: Component) -> List<Person> {
+  var people = event.all("ATTENDEE").map(attendee => read_attendee(attendee)).sorted()
+  people.dedup_by(person => person.address)
+  people
+}
+
+fn read_response(attendee: Property) -> Response {
+  partstat = (attendee.parameter("PARTSTAT") else "").upper_ascii()
+  if partstat == "DELEGATED" { return :no }
+
+  // RFC 5545 says to treat a value that isn't known as NEEDS-ACTION.
+  Response.all.first_where(response => response.partstat == partstat) else :undecided
+}
+
+fn read_reply(event: Component, calendar: Component) -> Reply {
+  var attendees = event.all("ATTENDEE")
+
+  // Some calendars list the other guests too, and a delegate is listed with whoever asked them.
+  if attendees.size > 1 {
+    attendees.retain(attendee => read_response(attendee) is not :undecided)
+  }
+
+  [attendee] = attendees else fail Problem { reason: "a reply has to answer for just one ATTENDEE" }
+  Reply {
+    address: read_attendee(attendee).address,
+    response: read_response(attendee),
+    quoted_start: event.optional("DTSTART").map(start => read_time(start, calendar)),
+  }
+}
+
+fn read_event(event: Component, calendar: Component) -> Event {
+  property = event.required("DTSTART")
+  start = read_time(property, calendar)
+  if not property.value.has('T') { fail Problem { reason: "an all-day event isn't supported" } }
+  length = match (event.optional("DTEND"), event.optional("DURATION")) {
+    (some(_), some(_)) => fail Problem { reason: "a VEVENT has both DTEND and DURATION" }
+    (some(end), none) => {
+      zone = TimeZone.of(property, calendar)
+      zone.moment_of(read_time(end, calendar)) - zone.moment_of(start)
+    }
+    (none, some(duration)) => times.parse_length(duration.value)
+      else fail Problem { reason: "DURATION isn't a length of time: {excerpt(duration.value)}" }
+    (none, none) => 0s
+  }
+
+  if length < 0s { fail Problem { reason: "a VEVENT ends before it starts" } }
+  duty = Duty {
+    title: event.text("SUMMARY"),
+    place: event.text("LOCATION"),
+    description: event.text("DESCRIPTION"),
+    people: read_people(event),
+  }
+
+  Event { start, length, duty }
+}
+
+fn read_plan(event: Component, calendar: Component) -> Plan {
+  for name in ["RDATE", "EXRULE"] {
+    if not event.all(name).is_empty() { fail Problem { reason: "{name} isn't supported" } }
+  }
+
+  first = read_event(event, calendar)
+  var plan = Plan {
+    organizer: if event.optional("ORGANIZER") is some(line) { read_person(line) } else { none },
+    zone: TimeZone.of(event.required("DTSTART"), calendar),
+    first: first.start.wall.date,
+    last: first.start.wall.date,
+    weeks_apart: 1,
+    starts_at: first.start.wall.time,
+    length: first.length,
+    duty: first.duty,
+  }
+
+  if event.optional("RRULE") is some(rule) { apply_rule(edit plan, rule, calendar) }
+  for left_out in event.all("EXDATE") {
+    for value in left_out.value.split(',') {
+      plan.exceptions[plan.zone.date_of(times.read(left_out, value, calendar))] = none
+    }
+  }
+
+  plan
+}
+
+// Sets how often the plan repeats and when it ends. One that outlasts the year 9999 never ends.
+fn apply_rule(edit plan: Plan, rule: Property, calendar: Component) {
+  unsupported = Problem { reason: "the rule {excerpt(rule.value)} isn't a simple weekly one" }
+  parts = times.rule_parts(rule)
+  if parts.get("FREQ") != "WEEKLY" or (parts.has("COUNT") and parts.has("UNTIL")) {
+    fail unsupported
+  }
+
+  plan.last = none
+  var count: Weeks? = none, until: Date? = none
+  for name, value in parts {
+    match name {
+      "FREQ" | "WKST" => {}
+      "BYDAY" if value == times.weekday_code(plan.first) => {}
+      "INTERVAL" => plan.weeks_apart = parse_weeks(value) else fail unsupported
+      "COUNT" => count = parse_weeks(value) else fail unsupported
+      "UNTIL" => until = last_day_by(plan, Property { name, value }, calendar)
+      else => fail unsupported
+    }
+  }
+
+  if count is some(dates) and (dates - 1).checked_mul(7 * plan.weeks_apart) is some(days) {
+    plan.last = plan.first.plus_days(days)
+  }
+
+  if until is some(end) and end.plus_days(1) is not none {
+    days = time.days_between(plan.first, end)
+    plan.last = end.plus_days(-(days % (7 * plan.weeks_apart)))
+  }
+}
+
+fn parse_weeks(text: Str) -> Weeks? { Weeks.of(try text.to_int()) }
+
+// Returns the last day on which the plan's time of day isn't after an UNTIL.
+fn last_day_by(plan: Plan, until: Property, calendar: Component) -> Date {
+  limit = read_time(until, calendar)
+  day = plan.zone.date_of(limit)
+  is_too_late =
+    until.value.has('T') and plan.zone.moment_of(plan.usual_start(day)) > plan.zone.moment_of(limit)
+  if day.plus_days(if is_too_late { -1 } else { 0 }) is some(last) and last >= plan.first {
+    return last
+  }
+
+  fail Problem { reason: "a series ends before its first date" }
+}

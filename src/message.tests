@@ -1,0 +1,91 @@
+import ./samples { at, calendar, duty, event, january }
+
+fn notices_in(method: Str, events: Str) -> List<Notice> {
+  :notices(notices) = read(calendar(method, events)) else panic("the message was ignored")
+  notices
+}
+
+fn body_of(method: Str, lines: Str) -> Body { notices_in(method, event(0, lines))[0].body }
+
+fn plan_of(lines: Str) -> Plan {
+  :plan(plan) = body_of("REQUEST", lines) else panic("not a plan")
+  plan
+}
+
+// Lists the days of January on which a series that starts on the 3rd at 10:00 is held.
+fn days_of(lines: Str) -> Text {
+  plan = plan_of("{duty(3, 10, "ann")}\n{lines}")
+  held = plan.dates_through(january(31)).filter(date => plan.event_on(date) is not none)
+  held.map(date => "{date.day}").join(" ") + if plan.last is none { " ..." } else { "" }
+}
+
+test days_of {
+  ""                                         => "3"
+  "RRULE:FREQ=WEEKLY"                        => "3 10 17 24 31 ..."
+  "RRULE:FREQ=WEEKLY;COUNT=3;BYDAY=SU;WKST=MO" => "3 10 17"
+  "RRULE:COUNT=2;FREQ=WEEKLY;INTERVAL=2"     => "3 17"
+  "RRULE:FREQ=WEEKLY;UNTIL=20270117T100000Z" => "3 10 17"
+  "RRULE:FREQ=WEEKLY;UNTIL=20270117T095959Z" => "3 10"
+  "RRULE:FREQ=WEEKLY;UNTIL=20270117"         => "3 10 17"
+  "RRULE:FREQ=WEEKLY;UNTIL=99991231T235959Z" => "3 10 17 24 31 ..."
+  "RRULE:FREQ=WEEKLY;COUNT=2147483647;INTERVAL=2147483647" => "3 ..."
+  "RRULE:FREQ=WEEKLY;COUNT=4\nEXDATE:20270110T100000Z,20270124T100000Z" => "3 17"
+}
+
+test "anything but a simple weekly series is refused" {
+  lines = each(
+    "RRULE:FREQ=MONTHLY",
+    "RRULE:FREQ=WEEKLY;BYDAY=SU,WE",
+    "RRULE:FREQ=WEEKLY;BYDAY=MO",
+    "RRULE:FREQ=WEEKLY;COUNT=0",
+    "RRULE:FREQ=WEEKLY;COUNT=2;UNTIL=20270117",
+    "RRULE:FREQ=WEEKLY;UNTIL=20270103T090000Z",
+    "RDATE:20270105T100000Z",
+    "RECURRENCE-ID;RANGE=THISANDFUTURE:20270110T100000Z",
+    "DTEND:20270103T110000Z",
+    "SEQUENCE:1",
+  )
+  expect days_of(lines) fails Problem { .. }
+}
+
+test "an invitation needs a start, and can't end before it" {
+  lines = each("", "DTSTART;VALUE=DATE:20270103", "DTSTART:{at(3, 10)}\nDTEND:{at(3, 9)}")
+  expect plan_of(lines) fails Problem { .. }
+}
+
+expect notices_in("CANCEL", event(each(-1, 2_147_483_648), "")) fails Problem { .. }
+expect plan_of("DTSTART;TZID=Europe/Paris:20270103T100000\nDTEND:{at(3, 11)}").length == 2h
+expect read(calendar("COUNTER", event(0, ""))) is :ignored(_)
+expect read(calendar("ADD", event(0, ""))) fails Problem { .. }
+
+test "people are known by their address, whatever its case" {
+  lines = """
+    DTSTART:{at(3, 10)}
+    ATTENDEE;EMAIL=Bo@x.org;CN=bo@x.org:urn:uuid:1
+    ATTENDEE;CN=Ann:MAILTO:Ann@X.org
+    ATTENDEE;CN=Ann:mailto:ann@x.org
+    """
+  expect plan_of(lines).duty.people.map(person => person.label()) == ["Ann <ann@x.org>", "bo@x.org"]
+}
+
+test "a CANCEL that has people and no STATUS only takes them off" {
+  expect body_of("CANCEL", "ATTENDEE:mailto:ann@x.org") is :removal(["ann@x.org"])
+  expect body_of("CANCEL", "ATTENDEE:mailto:ann@x.org\nSTATUS:CANCELLED") is :cancellation
+  expect body_of("CANCEL", "") is :cancellation
+}
+
+test "a reply is from the one attendee who answers" {
+  ann = "ATTENDEE;PARTSTAT=delegated:mailto:ann@x.org"
+  expect body_of("REPLY", "ATTENDEE:mailto:bo@x.org\n{ann}")
+    is :reply(Reply { address: "ann@x.org", response: :no, .. })
+  expect body_of("REPLY", "{ann}\nATTENDEE;PARTSTAT=ACCEPTED:mailto:bo@x.org") fails Problem { .. }
+  expect body_of("REPLY", "") fails Problem { .. }
+}
+
+test "an invitation includes the older changes that it's sent with, and no newer one" {
+  events = event(1, "RECURRENCE-ID:{at(10, 10)}\n{duty(10, 11, "ann")}")
+    + event(2, "{duty(3, 10, "ann")}\nRRULE:FREQ=WEEKLY")
+    + event(3, "RECURRENCE-ID:{at(17, 10)}\n{duty(17, 11, "ann")}")
+  :plan(plan) = notices_in("REQUEST", events)[1].body else panic("not a plan")
+  expect plan.exceptions.keys() == [january(10)]
+}

@@ -1,0 +1,90 @@
+// What a message says about a series, once its text has been read.
+import time { Date, TimeOfDay }
+import zone { LocalTime }
+import ./times { Time, TimeZone }
+
+// A SEQUENCE, whose range RFC 5545 gives.
+pub type Revision = Int where 0 <= it <= 2_147_483_647
+pub type Weeks = Int where 1 <= it <= 2_147_483_647
+
+// The address is in lower case, and it alone says who this is. The name may be empty.
+pub data Person { address: Text, name: Text = "" }
+
+Person is Ordered
+
+pub fn Person.label(self) -> Text {
+  if @name.is_empty() { @address } else { "{@name} <{@address}>" }
+}
+
+// What's to be done and by whom. The people are in order of address.
+pub data Duty { title: Text, place: Text = "", description: Text = "", people: List<Person> }
+
+Duty is Ordered
+
+pub fn Duty.has(self, address: Str) -> Bool { @people.any(person => person.address == address) }
+
+pub data Event { start: Time, length: Duration, duty: Duty }
+
+// An invitation to a whole series.
+pub data Plan {
+  organizer: Person?,
+  zone: TimeZone,
+  first: Date,
+  last: Date?,  // none if it never ends
+  weeks_apart: Weeks,
+  starts_at: TimeOfDay,
+  length: Duration,
+  duty: Duty,
+  // The dates that differ from the rest. One that's left out has none.
+  exceptions: Map<Date, Event?> = Map(),
+}
+
+// Says whether the weekly rule gives this date, whatever the exceptions say.
+pub fn Plan.repeats_on(self, date: Date) -> Bool {
+  if date < @first or (@last is some(last) and date > last) { return false }
+  time.days_between(@first, date) % (7 * @weeks_apart) == 0
+}
+
+pub fn Plan.dates_through(self, end: Date) -> List<Date> {
+  var dates = List<Date>(), next: Date? = @first
+  while next is some(date) and date <= end and @repeats_on(date) {
+    dates.push(date)
+    next = date.plus_days(7 * @weeks_apart)
+  }
+
+  dates
+}
+
+pub fn Plan.usual_start(self, date: Date) -> Time {
+  @zone.time(LocalTime { date, time: @starts_at })
+}
+
+pub fn Plan.usual_event(self, date: Date) -> Event {
+  Event { start: @usual_start(date), length: @length, duty: @duty }
+}
+
+pub fn Plan.event_on(self, date: Date) -> Event? {
+  if @exceptions.get(date) is some(exception) { return exception }
+  if @repeats_on(date) { @usual_event(date) } else { none }
+}
+
+// From the most willing to the least.
+pub table Response | partstat: Str {
+  yes       | "ACCEPTED"
+  maybe     | "TENTATIVE"
+  undecided | "NEEDS-ACTION"
+  no        | "DECLINED"
+}
+
+// Most calendars repeat the start that they're answering, which is `quoted_start`.
+pub data Reply { address: Text, response: Response, quoted_start: Time? = none }
+
+pub type Body =
+  | plan(Plan)           // an invitation to the whole series
+  | event(Event)         // an invitation to one date
+  | cancellation
+  | removal(List<Text>)  // these addresses are taken off, and the duty goes ahead
+  | reply(Reply)
+
+// One VEVENT. If it's about one date, `recurrence` is when the weekly rule puts that date.
+pub data Notice { series: Text, revision: Revision, sent: Moment, recurrence: Time?, body: Body }
