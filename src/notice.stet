@@ -70,18 +70,18 @@ pub fn Plan.event_on(self, date: Date) -> Event? {
 
 // From the most willing to the least.
 pub table Response | partstat: Str {
-  yes       | "ACCEPTED"
-  maybe     | "TENTATIVE"
-  undecided | "NEEDS-ACTION"
-  no        | "DECLINED"
+  yes              | "ACCEPTED"
+  maybe            | "TENTATIVE"
+  undecided        | "NEEDS-ACTION"
+  no               | "DECLINED"
 }
 
 // Most calendars repeat the start that they're answering, which is `quoted_start`.
 pub data Reply { address: Text, response: Response, quoted_start: Time? = none }
 
 pub type Body =
-  | plan(Plan)           // an invitation to the whole series
-  | event(Event)         // an invitation to one date
+  | plan(Plan)    // an invitation to the whole series
+  | event(Event)  // an invitation to one date
   | cancellation
   | removal(List<Text>)  // these addresses are taken off, and the duty goes ahead
   | reply(Reply)

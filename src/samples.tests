@@ -25,3 +25,25 @@ pub fn duty(day: Int, hour: Int, people: Str) -> Text {
   "DTSTART:{at(day, hour)}\nDURATION:PT1H\nSUMMARY:Coffee\nORGANIZER:mailto:pat@x.org\n"
     + attendees(people)
 }
+
+// Five Sundays, from the 3rd.
+pub fn invite(revision: Int, hour: Int, people: Str, more: Str = "", sent: Int = 0) -> Text {
+  lines = "{duty(3, hour, people)}\nRRULE:FREQ=WEEKLY;COUNT=5\n{more}"
+  calendar("REQUEST", event(revision, lines, sent))
+}
+
+fn recurrence(day: Int?) -> Text {
+  if day is some(one) { "RECURRENCE-ID:{at(one, 10)}" } else { "" }
+}
+
+pub fn invite_on(revision: Int, day: Int, hour: Int, people: Str) -> Text {
+  calendar("REQUEST", event(revision, "{recurrence(day)}\n{duty(day, hour, people)}"))
+}
+
+pub fn cancel(revision: Int, day: Int? = none) -> Text {
+  calendar("CANCEL", event(revision, "{recurrence(day)}\nSTATUS:CANCELLED"))
+}
+
+pub fn remove(revision: Int, people: Str, day: Int? = none) -> Text {
+  calendar("CANCEL", event(revision, "{recurrence(day)}\n{attendees(people)}"))
+}

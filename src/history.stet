@@ -1,0 +1,62 @@
+// All that has been said about one date of a series, and which of it is in force.
+import ./notice { Duty, Revision }
+
+pub data Slot { start: Moment, length: Duration }
+
+Slot is Ordered
+
+pub data Service { slot: Slot, duty: Duty }
+
+// Where a version came from. Between two that have the same revision, the higher `rank` wins.
+pub table Source      | rank: Int {
+  series_invitation   | 0
+  date_invitation     | 1
+  date_cancellation   | 2
+  series_cancellation | 2
+}
+
+// What one of the coordinator's messages says about this date.
+pub data Version {
+  revision: Revision,
+  sent: Moment,
+  source: Source,
+  service: Service?,  // none if the message has nothing on this date
+}
+
+pub data Removal { revision: Revision, address: Text }
+
+pub data History { versions: List<Version> = [], removals: List<Removal> = [] }
+
+// Messages that tie in all else are told apart by what they say, so their order never matters.
+fn Version.precedence(self) -> (Int, Int, Moment, List<(Slot, Duty)>) {
+  var content = List<(Slot, Duty)>()
+  if @service is some(service) { content.push((service.slot, service.duty)) }
+  (@revision, @source.rank, @sent, content)
+}
+
+// Only a newer invitation to the whole series brings a canceled series back. A date that has been
+// changed often may have a higher number than the cancellation, and is canceled all the same.
+pub fn History.is_series_canceled(self) -> Bool {
+  @versions.any(cancellation => {
+    cancellation.source is :series_cancellation and not @has_series_after(cancellation.revision)
+  })
+}
+
+pub fn History.has_series_after(self, revision: Revision) -> Bool {
+  @versions.any(version => version.source is :series_invitation and version.revision > revision)
+}
+
+pub fn History.newest(self) -> read Version? { @versions.max_by(version => version.precedence()) }
+
+pub fn History.is_removed_since(self, revision: Revision, address: Str) -> Bool {
+  @removals.any(removal => removal.revision >= revision and removal.address == address)
+}
+
+// Returns the service as it's now planned, or none if there's none on this date.
+pub fn History.current(self) -> Service? {
+  if @is_series_canceled() { return none }
+  newest = try @newest()
+  var service = try newest.service
+  service.duty.people.retain(person => not @is_removed_since(newest.revision, person.address))
+  service
+}

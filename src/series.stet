@@ -1,0 +1,100 @@
+// The notices of one series, sorted by the date that each concerns.
+import time { Date }
+import ./history { History, Removal, Service, Slot, Version }
+import ./notice { Event, Notice, Plan, Revision }
+
+pub type Series {
+  pub readonly id: Text,
+  // The newest invitation to the whole series. Dates are reckoned in its zone.
+  pub readonly plan: Plan,
+  pub readonly plan_revision: Revision,
+  for_every_date: List<Notice> = [],
+  for_one_date: Map<Date, List<Notice>> = Map(),
+}
+
+// Plans that tie in revision and time are told apart by what they say, so order never matters.
+fn tie_breaker(plan: Plan) -> (Moment, Duration, notice.Duty, Int, Text) {
+  start = plan.zone.moment_of(plan.usual_start(plan.first))
+  last = if plan.last is some(date) { date.text() } else { "never" }
+  (start, plan.length, plan.duty, plan.weeks_apart, last)
+}
+
+// Takes the notices of one series. Returns none if its invitation isn't among them.
+pub fn Series.of(take notices: List<Notice>) -> Series? {
+  plans = notices.filter_map(each => if each.body is :plan(plan) {
+    (each.series, each.revision, each.sent, plan)
+  } else {
+    none
+  })
+
+  newest = try plans.max_by(((_, revision, sent, plan)) => (revision, sent, tie_breaker(plan)))
+  var series = Series { id: newest.0, plan: newest.3, plan_revision: newest.1 }
+  for each in take notices { series.add(each) }
+  series
+}
+
+// Returns the date that a notice is about, or none if it's about them all. A date that has been
+// moved is still known by the day that the weekly rule gave it.
+fn Series.date_of(self, added: Notice) -> Date? { @plan.zone.date_of(try added.recurrence) }
+
+fn Series.add(edit self, take added: Notice) {
+  match @date_of(added) {
+    some(date) => @for_one_date.get_or_insert(date, []).push(added)
+    none => @for_every_date.push(added)
+  }
+}
+
+pub fn Series.history(self, date: Date) -> History {
+  var history = History {}
+  for each in @for_every_date { @record(edit history, each, date) }
+  if @for_one_date.get(date) is some(notices) {
+    for each in notices { @record(edit history, each, date) }
+  }
+
+  history
+}
+
+fn Series.record(self, edit history: History, told: Notice, date: Date) {
+  blank = Version {
+    revision: told.revision,
+    sent: told.sent,
+    source: :date_cancellation,
+    service: none,
+  }
+
+  match told.body {
+    :plan(plan) => history.versions.push(Version {
+      ..blank,
+      source: :series_invitation,
+      service: plan.event_on(date).map(event => @service_of(event)),
+    })
+    :event(event) => history.versions.push(Version {
+      ..blank,
+      source: :date_invitation,
+      service: @service_of(event),
+    })
+    :cancellation if told.recurrence is none => {
+      history.versions.push(Version { ..blank, source: :series_cancellation })
+    }
+    :cancellation => history.versions.push(blank)
+    :removal(addresses) => for address in addresses {
+      history.removals.push(Removal { revision: told.revision, address })
+    }
+    :reply(_) => {}
+  }
+}
+
+pub fn Series.slot_of(self, event: Event) -> Slot {
+  Slot { start: @plan.zone.moment_of(event.start), length: event.length }
+}
+
+fn Series.service_of(self, event: Event) -> Service {
+  Service { slot: @slot_of(event), duty: event.duty }
+}
+
+// Returns, in order, the dates that the plan or another message singles out.
+pub fn Series.named_dates(self) -> List<Date> {
+  var dates = (@for_one_date.keys() + @plan.exceptions.keys()).sorted()
+  dates.dedup()
+  dates
+}
