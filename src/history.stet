@@ -1,5 +1,5 @@
 // All that has been said about one date of a series, and which of it is in force.
-import ./notice { Duty, Revision }
+import ./notice { Duty, Response, Revision }
 
 pub data Slot { start: Moment, length: Duration }
 
@@ -21,11 +21,29 @@ pub data Version {
   sent: Moment,
   source: Source,
   service: Service?,  // none if the message has nothing on this date
+  // These two are for an invitation to the series: when its first date starts, and whether this
+  // date is at some other time than its weekly one.
+  series_start: Moment? = none,
+  has_own_time: Bool = false,
 }
 
 pub data Removal { revision: Revision, address: Text }
 
-pub data History { versions: List<Version> = [], removals: List<Removal> = [] }
+// A reply to this date, or to the whole series.
+pub data Answer {
+  address: Text,
+  response: Response,
+  revision: Revision,
+  sent: Moment,
+  is_for_date: Bool,
+  quoted_start: Moment? = none,
+}
+
+pub data History {
+  versions: List<Version> = [],
+  removals: List<Removal> = [],
+  answers: List<Answer> = [],
+}
 
 // Messages that tie in all else are told apart by what they say, so their order never matters.
 fn Version.precedence(self) -> (Int, Int, Moment, List<(Slot, Duty)>) {

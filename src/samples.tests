@@ -1,6 +1,9 @@
 // Builds messages for tests, as text. Days are in January 2027, whose Sundays are 3, 10, 17, 24 and
 // 31, and times are in UTC.
 import time { Date }
+import ./message
+import ./notice { Notice, Response }
+import ./series { Series }
 
 pub fn january(day: Int) -> Date { Date.of(2027, 1, day) else panic("a day in January") }
 
@@ -46,4 +49,27 @@ pub fn cancel(revision: Int, day: Int? = none) -> Text {
 
 pub fn remove(revision: Int, people: Str, day: Int? = none) -> Text {
   calendar("CANCEL", event(revision, "{recurrence(day)}\n{attendees(people)}"))
+}
+
+// `quoting` is the hour of the start that the reply repeats.
+pub fn reply(
+  who: Str,
+  response: Response,
+  revision: Int,
+  day: Int? = none,
+  sent: Int = 0,
+  quoting: Int? = none,
+) -> Text {
+  var lines = "{recurrence(day)}\nATTENDEE;PARTSTAT={response.partstat}:mailto:{who}@x.org"
+  if quoting is some(hour) { lines += "\nDTSTART:{at(day else 3, hour)}" }
+  calendar("REPLY", event(revision, lines, sent))
+}
+
+pub fn series_of(texts: [Text]) -> Series {
+  var notices = List<Notice>()
+  for text in texts {
+    if message.read(text) is :notices(more) { notices.extend(more) }
+  }
+
+  Series.of(notices) else panic("there's no invitation")
 }

@@ -1,6 +1,6 @@
 // The notices of one series, sorted by the date that each concerns.
 import time { Date }
-import ./history { History, Removal, Service, Slot, Version }
+import ./history { Answer, History, Removal, Service, Slot, Version }
 import ./notice { Event, Notice, Plan, Revision }
 
 pub type Series {
@@ -63,11 +63,17 @@ fn Series.record(self, edit history: History, told: Notice, date: Date) {
   }
 
   match told.body {
-    :plan(plan) => history.versions.push(Version {
-      ..blank,
-      source: :series_invitation,
-      service: plan.event_on(date).map(event => @service_of(event)),
-    })
+    :plan(plan) => {
+      service = plan.event_on(date).map(event => @service_of(event))
+      usual = @slot_of(plan.usual_event(date))
+      history.versions.push(Version {
+        ..blank,
+        source: :series_invitation,
+        service,
+        series_start: @plan.zone.moment_of(plan.usual_start(plan.first)),
+        has_own_time: not plan.repeats_on(date) or service?.slot != usual,
+      })
+    }
     :event(event) => history.versions.push(Version {
       ..blank,
       source: :date_invitation,
@@ -80,7 +86,14 @@ fn Series.record(self, edit history: History, told: Notice, date: Date) {
     :removal(addresses) => for address in addresses {
       history.removals.push(Removal { revision: told.revision, address })
     }
-    :reply(_) => {}
+    :reply(reply) => history.answers.push(Answer {
+      address: reply.address,
+      response: reply.response,
+      revision: told.revision,
+      sent: told.sent,
+      is_for_date: told.recurrence is not none,
+      quoted_start: reply.quoted_start.map(start => @plan.zone.moment_of(start)),
+    })
   }
 }
 

@@ -1,14 +1,4 @@
-import ./message
-import ./samples { at, cancel, invite, invite_on, january, remove }
-
-fn series_of(texts: [Text]) -> Series {
-  var notices = List<Notice>()
-  for text in texts {
-    if message.read(text) is :notices(more) { notices.extend(more) }
-  }
-
-  Series.of(notices) else panic("there's no invitation")
-}
+import ./samples { at, cancel, invite, invite_on, january, remove, series_of }
 
 // Describes the 3rd, the 10th and the 17th, each by its hour and its people's initials.
 fn planned(texts: [Text]) -> Text {

@@ -1,0 +1,97 @@
+// Decides which answers still count on one date, and so who is confirmed.
+import ./history { Answer, History, Slot, Version }
+
+pub table Status | label: Str {
+  confirmed      | "confirmed"
+  tentative      | "tentative"
+  declined       | "declined"
+  ask_again      | "ask again"  // they answered, but not for the duty as it now stands
+  no_answer      | "no answer"
+}
+
+// Says whether `version` could be the message that `answer` was a reply to.
+pub fn is_reply_to(answer: Answer, version: Version) -> Bool {
+  if version.revision != answer.revision { return false }
+  if not answer.is_for_date and version.source is not :series_invitation { return false }
+  quoted = answer.quoted_start else return true
+  if answer.is_for_date {
+    version.service?.slot.start == quoted
+  } else {
+    version.series_start == quoted
+  }
+}
+
+fn is_at(version: Version, slot: Slot) -> Bool {
+  version.service is some(service) and service.slot == slot
+}
+
+fn invites(version: Version, address: Str) -> Bool {
+  version.service is some(service) and service.duty.has(address)
+}
+
+// Says whether `version` keeps `answer` from counting for a service at `slot`.
+fn outdates(version: Version, answer: Answer, slot: Slot) -> Bool {
+  if version.revision > answer.revision {
+    return not is_at(version, slot) or not invites(version, answer.address)
+  }
+
+  if version.source is :date_cancellation | :series_cancellation {
+    return version.revision == answer.revision
+  }
+
+  // If one number was used for two times, an answer that doesn't say which counts for neither. An
+  // answer to the series is to its weekly time, and may be older than a date's own.
+  is_reply_to(answer, version)
+    and (not is_at(version, slot) or (version.has_own_time and not answer.is_for_date))
+}
+
+// An answer stands while its sender has been on the duty, at this time, in every revision since.
+fn stands(history: History, answer: Answer, slot: Slot) -> Bool {
+  history.versions.any(version => is_reply_to(answer, version) and invites(version, answer.address))
+    and not history.versions.any(version => outdates(version, answer, slot))
+    and not history.is_removed_since(answer.revision, answer.address)
+}
+
+fn declines_series(answer: Answer) -> Bool { answer.response is :no and not answer.is_for_date }
+
+// Says whether `answer` has a say. `theirs` is all the answers from the same person.
+fn counts(history: History, theirs: [Answer], answer: Answer, slot: Slot) -> Bool {
+  // Someone who leaves the series leaves its moved dates too, and those they'd already accepted.
+  if declines_series(answer) and not history.has_series_after(answer.revision) { return true }
+  is_withdrawn = answer.is_for_date
+    and answer.response is not :no
+    and theirs.any(other => declines_series(other) and other.sent > answer.sent)
+  not is_withdrawn and stands(history, answer, slot)
+}
+
+// An answer for the date beats one for the series. Then the last wins, and then the least willing.
+fn weight(answer: Answer) -> (Bool, Moment, Int, Int) {
+  (answer.is_for_date, answer.sent, answer.revision, Int(answer.response))
+}
+
+// Says whether `answer` is a reply to an invitation that isn't among the messages.
+pub fn is_unmatched(history: History, answer: Answer) -> Bool {
+  not history.versions.any(version => is_reply_to(answer, version))
+}
+
+// Returns where someone stands on the service that's now at `slot`.
+pub fn status(history: History, slot: Slot, address: Str) -> Status {
+  theirs = history.answers.filter(answer => answer.address == address)
+  if theirs.is_empty() { return :no_answer }
+  counted = theirs.filter(answer => counts(history, theirs, answer, slot))
+  deciding = counted.max_by(answer => weight(answer)) else return :ask_again
+
+  // They've since answered something that we haven't seen, so their yes may be to an old time.
+  is_in_doubt = theirs.any(other => {
+    other.sent >= deciding.sent
+      and other.revision >= deciding.revision
+      and is_unmatched(history, other)
+  })
+
+  match deciding.response {
+    :yes => if is_in_doubt { :ask_again } else { :confirmed }
+    :maybe => :tentative
+    :undecided => :no_answer
+    :no => :declined
+  }
+}

@@ -1,0 +1,112 @@
+import ./samples {
+  at, calendar, cancel, duty, event, invite, invite_on, january, remove, reply, series_of,
+}
+
+// Gives Ann's status on the 3rd, the 10th and the 17th, with - where there's no service.
+fn ann(texts: [Text]) -> Text {
+  described = describe(texts)
+  expect describe(texts.reversed()) == described
+  described
+}
+
+fn describe(texts: [Text]) -> Text {
+  series = series_of(texts)
+  [3, 10, 17]
+    .map(day => {
+      history = series.history(january(day))
+      service = history.current() else return "-"
+      status(history, service.slot, "ann@x.org").name
+    })
+    .join(" ")
+}
+
+fn first() -> Text { invite(0, 10, "ann bo") }
+fn accepted() -> List<Text> { [first(), reply("ann", :yes, 0, sent: 1)] }
+
+test "an answer is for the series or for one date" {
+  expect ann(accepted()) == "confirmed confirmed confirmed"
+  expect ann([first(), reply("ann", :maybe, 0, 10)]) == "no_answer tentative no_answer"
+  expect ann([first(), reply("bo", :yes, 0)]) == "no_answer no_answer no_answer"
+}
+
+test "accepting an old time doesn't confirm the new one, however late it's sent" {
+  moved = [first(), invite_on(1, 10, 11, "ann"), reply("ann", :yes, 0, sent: 9)]
+  expect ann(moved + [reply("ann", :yes, 0, 10, sent: 9)]) == "confirmed ask_again confirmed"
+  expect ann(moved + [reply("ann", :yes, 1, 10)]) == "confirmed confirmed confirmed"
+  expect ann(accepted() + [invite(1, 11, "ann")]) == "ask_again ask_again ask_again"
+}
+
+test "a longer duty is a rescheduled one" {
+  longer = invite_on(1, 10, 10, "ann").replace("PT1H", "PT2H")
+  expect ann(accepted() + [longer]) == "confirmed ask_again confirmed"
+}
+
+test "an acceptance doesn't come back once the duty has been moved, canceled or taken away" {
+  change = each(
+    invite_on(1, 10, 11, "ann"),
+    cancel(1, 10),
+    cancel(0, 10),
+    remove(1, "ann", 10),
+    invite_on(1, 10, 10, "bo"),
+  )
+  expect ann(accepted() + [change, invite_on(2, 10, 10, "ann")]) == "confirmed ask_again confirmed"
+}
+
+test "canceling one date leaves the other answers, whichever way it's done" {
+  change = each(cancel(1, 10), invite(1, 10, "ann bo", "EXDATE:{at(10, 10)}"))
+  expect ann(accepted() + [change]) == "confirmed - confirmed"
+}
+
+test "the last answer wins, and a tie doesn't confirm" {
+  expect ann(accepted() + [reply("ann", :no, 0, sent: 2)]) == "declined declined declined"
+  expect ann(accepted() + [reply("ann", :no, 0, sent: 0)]) == "confirmed confirmed confirmed"
+  expect ann(accepted() + [reply("ann", :no, 0, sent: 1)]) == "declined declined declined"
+  expect ann(accepted() + [reply("ann", :undecided, 0, sent: 2)]) == "no_answer no_answer no_answer"
+}
+
+test "a late no to an old time doesn't undo a yes to the new one" {
+  answers = [reply("ann", :yes, 1, sent: 1), reply("ann", :no, 0, each(none, 10), sent: 2)]
+  expect ann([first(), invite(1, 11, "ann")] + answers) == "confirmed confirmed confirmed"
+}
+
+test "accepting the series doesn't undo a no to one date" {
+  expect ann(accepted() + [reply("ann", :no, 0, 10, sent: 0)]) == "confirmed declined confirmed"
+}
+
+test "declining the series takes back earlier dates, even moved ones, but not later dates" {
+  texts = [
+    first(),
+    invite_on(1, 10, 11, "ann"),
+    reply("ann", :yes, 1, 10, sent: 1),
+    reply("ann", :no, 0, sent: 2),
+    reply("ann", :yes, 0, 17, sent: 3),
+  ]
+  expect ann(texts) == "declined declined confirmed"
+}
+
+test "an answer to a revision that's missing confirms nothing, and puts a yes in doubt" {
+  expect ann([first(), reply("ann", :yes, 1)]) == "ask_again ask_again ask_again"
+  expect ann([invite(1, 11, "ann"), reply("ann", :yes, 0)]) == "ask_again ask_again ask_again"
+  expect ann(accepted() + [reply("ann", :no, 1, 10, sent: 2)]) == "confirmed ask_again confirmed"
+}
+
+test "someone who wasn't invited to the revision that they accept isn't confirmed" {
+  expect ann([invite(0, 10, "bo"), invite(1, 10, "ann bo"), reply("ann", :yes, 0)])
+    == "ask_again ask_again ask_again"
+}
+
+test "if a time changed and its number didn't, only an answer that quotes the new time counts" {
+  both = [first(), invite(0, 11, "ann", sent: 1)]
+  day: Int? = each(none, 10)
+  expect ann(both + [reply("ann", :yes, 0, day)]).words().get(1) == "ask_again"
+  expect ann(both + [reply("ann", :yes, 0, day, quoting: 10)]).words().get(1) == "ask_again"
+  expect ann(both[1..] + [reply("ann", :yes, 0, day, quoting: 10)]).words().get(1) == "ask_again"
+  expect ann(both + [reply("ann", :yes, 0, day, quoting: 11)]).words().get(1) == "confirmed"
+}
+
+test "a moved date needs its own answer, even if it's sent along with the series" {
+  weekly = event(1, "{duty(3, 10, "ann")}\nRRULE:FREQ=WEEKLY")
+  moved = event(each(0, 1, 2), "RECURRENCE-ID:{at(10, 10)}\n{duty(10, 11, "ann")}")
+  expect ann([calendar("REQUEST", weekly + moved), reply("ann", :yes, 1)])
+    == "confirmed ask_again confirmed"
+}
