@@ -1,0 +1,52 @@
+// Finds and reads the files that hold messages.
+import io
+import ./ical
+import ./mailbox { Mailbox }
+
+// Each line names a file and says what's wrong with it.
+pub data BadFiles { lines: List<Text> }
+
+pub data Found { name: Text, contents: List<u8> }
+
+// A Mac leaves hidden files such as ._reply.ics on shared disks, and they aren't calendars.
+fn is_hidden(below: Str) -> Bool { below.starts_with(".") or below.contains("/.") }
+
+// Reads a file, or every .ics file in a folder and the folders below it.
+pub fn read(path: Path, name: Str) -> List<Found> {
+  if io.stat(path)?.kind != :folder { return [Found { name, contents: io.read(path) }] }
+  var found = List<Found>()
+  for entry in io.walk(path, below => not is_hidden(below)) {
+    is_calendar = entry.name.lower_ascii().ends_with(".ics") and entry.stat.kind is not :folder
+    if is_calendar and not is_hidden(entry.name) {
+      found.push(Found {
+        name: "{name.trim_suffix("/")}/{entry.name}",
+        contents: io.read(entry.path),
+      })
+    }
+  }
+
+  found
+}
+
+pub fn mailbox_of(files: [Found]) -> Mailbox {
+  var names = Map<Text, List<Text>>(), problems = List<Text>()
+  for file in files {
+    texts = ical.split_messages(file.contents) catch problem {
+      problems.push("{file.name}: {problem.reason}")
+      continue
+    }
+
+    for text in take texts { names.get_or_insert(text, []).push(file.name) }
+  }
+
+  mailbox = Mailbox.of(names.keys()) catch unreadable {
+    for rejected in unreadable.messages {
+      for name in names[rejected.text] { problems.push("{name}: {rejected.reason}") }
+    }
+
+    fail BadFiles { lines: problems.sorted() }
+  }
+
+  if not problems.is_empty() { fail BadFiles { lines: problems.sorted() } }
+  mailbox
+}

@@ -1,0 +1,43 @@
+// A set of messages, read and sorted into series.
+import ./message
+import ./notice { Notice }
+
+// `text` is the message itself, by which the caller can tell which file it came from.
+pub data Rejected { text: Text, reason: Text }
+pub data Unreadable { messages: List<Rejected> }
+
+pub type Mailbox {
+  pub readonly by_series: Map<Text, List<Notice>>,
+  pub readonly ignored: List<Text>,  // what kind each message was that can't change a rota
+}
+
+// Takes the texts that `ical.split_messages` returns. It fails if any can't be read, since that one
+// might be the message that moves a duty or withdraws an answer.
+pub fn Mailbox.of(texts: [Text]) -> Mailbox { read_all(in_standard_order(texts)) }
+
+// Nothing after this can tell what order the messages came in, or how often each did.
+fn in_standard_order(texts: [Text]) -> List<Text> {
+  var sorted = texts.sorted()
+  sorted.dedup()
+  sorted
+}
+
+fn read_all(texts: [Text]) -> Mailbox {
+  var mailbox = Mailbox { by_series: Map(), ignored: [] }, rejected = List<Rejected>()
+  for text in texts {
+    parsed = message.read(text) catch problem {
+      rejected.push(Rejected { text, reason: problem.reason })
+      continue
+    }
+
+    match take parsed {
+      :notices(notices) => for each in take notices {
+        mailbox.by_series.get_or_insert(each.series, []).push(each)
+      }
+      :ignored(kind) => mailbox.ignored.push(kind)
+    }
+  }
+
+  if not rejected.is_empty() { fail Unreadable { messages: rejected } }
+  mailbox
+}

@@ -1,0 +1,107 @@
+// The rota as it's printed: who is confirmed for each service.
+import printf
+import time { Date }
+import zone { LocalTime }
+import ./answers { Status }
+import ./history { History, Service, Slot }
+import ./mailbox { Mailbox }
+import ./series { Series }
+
+// The days to show, including both ends.
+pub data Window { from: Date? = none, to: Date? = none, today: Date }
+
+const weeks_ahead = 12
+
+data Entry { start: Moment, series: Text, date: Date, lines: List<Text> }
+
+Entry is Ordered
+
+fn Window.has(self, date: Date) -> Bool { (@from else date) <= date <= (@to else date) }
+
+// Gives a series that never ends a last day to show.
+fn Window.for_series(self, series: Series) -> Window {
+  if @to is not none or series.plan.last is not none { return self }
+  start = max(max(@today, @from else @today), series.plan.first)
+  Window { ..self, to: start.plus_days(7 * weeks_ahead) }
+}
+
+pub fn rota(mailbox: Mailbox, window: Window) -> Text {
+  var entries = List<Entry>()
+  for _, notices in mailbox.by_series {
+    series = Series.of(notices) else continue
+    shown = window.for_series(series)
+    for date in dates_to_try(series, shown) {
+      if entry_for(series, date, series.history(date), shown) is some(entry) { entries.push(entry) }
+    }
+  }
+
+  if entries.is_empty() { return "No services.\n" }
+  entries.sort()
+  entries.map(entry => printable(entry.lines)).join("\n")
+}
+
+// Titles and names come from other people, and mustn't be able to add a line or move the cursor.
+fn printable(lines: [Text]) -> Text {
+  lines.map(line => "{printf.replace_control_chars(line)}\n").join("")
+}
+
+// A date that's outside the window may have been moved into it, so every named one is tried.
+fn dates_to_try(series: Series, window: Window) -> List<Date> {
+  end = window.to else series.plan.last else time.date(Moment.from_ms(time.max_millis))
+  var dates = series.plan.dates_through(end).filter(date => window.has(date)) + series.named_dates()
+  dates.sort()
+  dates.dedup()
+  dates
+}
+
+fn entry_for(series: Series, date: Date, history: History, window: Window) -> Entry? {
+  usual = series.slot_of(series.plan.usual_event(date))
+  current = history.current()
+  if current is none and not series.plan.repeats_on(date) { return none }
+  shown = copy current else Service { slot: usual, duty: series.plan.duty }
+  if not window.has(series.plan.zone.wall_at(shown.slot.start).date) { return none }
+  title = if shown.duty.title.is_empty() { "" } else { "{shown.duty.title}  " }
+  var lines = List<Text>()
+  lines.push("{when(series, shown.slot)}  {title}[{series.id}]")
+  if current is some(service) {
+    if service.slot != usual { lines.push("  moved from: {when(series, usual)}") }
+    lines.extend(people_lines(history, service))
+  } else {
+    lines.push("  canceled")
+  }
+
+  Entry { start: shown.slot.start, series: series.id, date, lines }
+}
+
+fn people_lines(history: History, service: Service) -> List<Text> {
+  labels = service.duty.people.map(
+    person => (answers.status(history, service.slot, person.address), person.label())
+  )
+  var lines = List<Text>()
+  if not labels.any(((status, _)) => status is :confirmed) { lines.push("  nobody is confirmed") }
+  for wanted in Status.all {
+    for (status, label) in labels {
+      if status == wanted { lines.push("  {status.label}: {label}") }
+    }
+  }
+
+  lines
+}
+
+// Describes a slot by the series' own clocks, as in Sun 2027-01-10 10:00-11:30.
+fn when(series: Series, slot: Slot) -> Text {
+  start = series.plan.zone.wall_at(slot.start)
+  end = series.plan.zone.wall_at(slot.start + slot.length)
+  until = if end.date != start.date {
+    " to {day_name(end.date)} {clock_time(end)}"
+  } else if slot.length > 0s {
+    "-{clock_time(end)}"
+  } else {
+    ""
+  }
+
+  "{day_name(start.date)} {clock_time(start)}{until}{if series.plan.zone.is_utc() { " UTC" } else { "" }}"
+}
+
+fn day_name(date: Date) -> Text { zone.format("%a %F", date.start_of_day()) }
+fn clock_time(wall: LocalTime) -> Text { zone.format("%R", wall.date.at(wall.time)) }
