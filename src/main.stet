@@ -24,7 +24,9 @@ fn show(paths: Paths, options: Show) {
   var found = List<Found>()
   for path in paths { found.append(files.read(path.path(), path.text())) }
   window = Window { from: options.from, to: options.to, today: time.date(Clock.now()) }
-  io.with_stdout(print => print(report.rota(files.mailbox_of(found), window)))
+  rota = report.rota(files.mailbox_of(found), window)
+  io.with_stdout(print => print(rota.text))
+  for warning in rota.warnings { tell(warning) }
 }
 
 fn run(command: Command) {

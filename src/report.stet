@@ -6,6 +6,7 @@ import ./answers { Status }
 import ./history { History, Service, Slot }
 import ./mailbox { Mailbox }
 import ./series { Series }
+import ./warnings
 
 // The days to show, including both ends.
 pub data Window { from: Date? = none, to: Date? = none, today: Date }
@@ -25,19 +26,39 @@ fn Window.for_series(self, series: Series) -> Window {
   Window { ..self, to: start.plus_days(7 * weeks_ahead) }
 }
 
-pub fn rota(mailbox: Mailbox, window: Window) -> Text {
-  var entries = List<Entry>()
-  for _, notices in mailbox.by_series {
-    series = Series.of(notices) else continue
+pub data Rota { text: Text, warnings: List<Text> }
+
+pub fn rota(mailbox: Mailbox, window: Window) -> Rota {
+  var entries = List<Entry>(), doubts = Set.of(mailbox.ignored.map(kind => "ignored {kind}"))
+  for id, notices in mailbox.by_series {
+    series = Series.of(notices) else {
+      doubts.add("{id}: its invitation is missing, so its other messages are left out")
+      continue
+    }
+
     shown = window.for_series(series)
+    if window.to is none and shown.to is some(end) {
+      doubts.add("{id}: it never ends, so it's shown up to {end}. Use --to for another day")
+    }
+
+    doubts.extend(warnings.for_series(id, notices))
     for date in dates_to_try(series, shown) {
-      if entry_for(series, date, series.history(date), shown) is some(entry) { entries.push(entry) }
+      history = series.history(date)
+      entry = entry_for(series, date, history, shown)
+      if entry is not none or shown.has(date) {
+        doubts.extend(warnings.for_date(id, date, history))
+      }
+
+      if take entry is some(found) { entries.push(found) }
     }
   }
 
-  if entries.is_empty() { return "No services.\n" }
   entries.sort()
-  entries.map(entry => printable(entry.lines)).join("\n")
+  services = entries.map(entry => printable(entry.lines))
+  Rota {
+    text: if services.is_empty() { "No services.\n" } else { services.join("\n") },
+    warnings: doubts.keys().sorted(),
+  }
 }
 
 // Titles and names come from other people, and mustn't be able to add a line or move the cursor.

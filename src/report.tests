@@ -1,7 +1,11 @@
 import ./samples { cancel, invite, invite_on, january, reply }
 
 fn rota_of(texts: [Text], from: Int = 1, to: Int = 31) -> Text {
-  rota(Mailbox.of(texts), Window { from: january(from), to: january(to), today: january(7) })
+  rota(Mailbox.of(texts), Window { from: january(from), to: january(to), today: january(7) }).text
+}
+
+fn warnings_of(texts: [Text]) -> List<Text> {
+  rota(Mailbox.of(texts), Window { today: january(7) }).warnings
 }
 
 test "each service lists its people by where they stand" {
@@ -49,10 +53,38 @@ test "series are kept apart, and listed by time" {
 
 test "a series that never ends is shown for twelve weeks from today" {
   endless = Mailbox.of([invite(0, 10, "ann").replace(";COUNT=5", "")])
-  expect rota(endless, Window { today: january(10) }).count("[coffee]") == 14
+  shown = rota(endless, Window { today: january(10) })
+  expect shown.text.count("[coffee]") == 14
+  expect shown.warnings
+    == ["coffee: it never ends, so it's shown up to 2027-04-04. Use --to for another day"]
 }
 
 test "a title can't add a line to the rota" {
   forged = invite(0, 10, "ann").replace("Coffee", `x\n  confirmed: bo`)
   expect not rota_of([forged]).contains("\n  confirmed")
+}
+
+test "a message that doesn't fit gets one warning" {
+  (text, warning) = each(
+    (
+      reply("ann", :yes, 4),
+      "coffee: ann@x.org answered revision 4, but no invitation here matches that answer",
+    ),
+    (reply("bo", :yes, 0), "coffee: bo@x.org answered, but isn't invited to the series"),
+    (
+      reply("ann", :yes, 0, 11),
+      "coffee on 2027-01-11: ann@x.org answered revision 0, but it doesn't invite them on that date",
+    ),
+    (invite(0, 11, "ann"), "coffee: revision 0 was sent with different times"),
+    (
+      cancel(1).replace("coffee", "tea"),
+      "tea: its invitation is missing, so its other messages are left out",
+    ),
+    (reply("ann", :yes, 0).replace("REPLY", "COUNTER"), "ignored a COUNTER message"),
+  )
+  expect warnings_of([invite(0, 10, "ann"), text]) == [warning]
+}
+
+test "an answer that's merely out of date gets no warning" {
+  expect warnings_of([invite(0, 10, "ann"), invite(1, 11, "ann"), reply("ann", :yes, 0)]).is_empty()
 }

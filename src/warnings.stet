@@ -1,0 +1,65 @@
+// Things in the messages that the coordinator should look into.
+import time { Date }
+import ./answers
+import ./history { Answer, History }
+import ./notice { Notice }
+
+// A warning about the whole series has the same words on every date, so it can be shown once.
+pub fn for_date(series: Str, date: Date, history: History) -> List<Text> {
+  var warnings = List<Text>()
+  for answer in history.answers {
+    if answer_problem(history, answer) is some(problem) {
+      scope = if answer.is_for_date { " on {date}" } else { "" }
+      warnings.push(
+        "{series}{scope}: {answer.address} answered revision {answer.revision}, {problem}"
+      )
+    }
+  }
+
+  if history.newest() is some(newest) and newest.service is some(service) {
+    is_ambiguous = history.versions.any(other => {
+      other.revision == newest.revision
+        and other.source == newest.source
+        and other.service is some(rival)
+        and rival.slot != service.slot
+    })
+
+    if is_ambiguous {
+      scope = if newest.source is :date_invitation { " on {date}" } else { "" }
+      warnings.push("{series}{scope}: revision {newest.revision} was sent with different times")
+    }
+  }
+
+  warnings
+}
+
+fn answer_problem(history: History, answer: Answer) -> Str? {
+  if answers.is_unmatched(history, answer) { return "but no invitation here matches that answer" }
+  is_invited = history.versions.any(version => {
+    answers.is_reply_to(answer, version)
+      and version.service is some(service)
+      and service.duty.has(answer.address)
+  })
+
+  if answer.is_for_date and not is_invited {
+    "but it doesn't invite them on that date"
+  } else {
+    none
+  }
+}
+
+// Warns of those who answered for the whole series, though no invitation to it names them.
+pub fn for_series(series: Str, notices: [Notice]) -> List<Text> {
+  var invited = Set<Text>()
+  for each in notices {
+    if each.body is :plan(plan) {
+      invited.extend(plan.duty.people.map(person => person.address))
+    }
+  }
+
+  notices.filter_map(each => {
+    :reply(reply) = each.body else return none
+    if each.recurrence is not none or invited.has(reply.address) { return none }
+    "{series}: {reply.address} answered, but isn't invited to the series"
+  })
+}
