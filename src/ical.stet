@@ -9,6 +9,7 @@ pub data Component { name: Text, properties: List<Property> = [], children: List
 
 // The standard's own components nest only four deep.
 const max_depth = 16
+const max_line_bytes = 75
 const name_bytes = ascii_set_where(c => c is 'a'..='z' | 'A'..='Z' | '0'..='9' | '-' | '_' | '.')
 
 pub fn Property.parameter(self, name: Str) -> Str? {
@@ -166,4 +167,53 @@ pub fn unescape(value: Str) -> Text {
 // Quotes the start of some input, for a Problem.
 pub fn excerpt(text: Str) -> Text {
   if text.size > 60 { "\"{text.first_bytes(60)}...\"" } else { "\"{text}\"" }
+}
+
+pub fn escape(text: Str) -> Text {
+  var value = ""
+  for c in text.chars {
+    match c {
+      '\n' | '\r' => value.add("\\n")
+      '\\' | ',' | ';' => value.add("\\{c}")
+      else => value.push_char(c)
+    }
+  }
+
+  value
+}
+
+fn encode_parameter(text: Str) -> Text {
+  escaped = text.replace("^", "^^").replace("\"", "^'").replace("\n", "^n").replace("\r", "^n")
+  if escaped.bytes.any(c => c is ',' | ';' | ':') { "\"{escaped}\"" } else { escaped }
+}
+
+pub fn Component.add(edit self, name: Str, value: Str) {
+  @properties.push(Property { name, value })
+}
+
+pub fn write(component: Component) -> Text {
+  var text = fold("BEGIN:{component.name}")
+  for property in component.properties {
+    parameters = property.parameters.map(((name, value)) => ";{name}={encode_parameter(value)}")
+    text.add(fold("{property.name}{parameters.join("")}:{property.value}"))
+  }
+
+  for child in component.children { text.add(write(child)) }
+  text + fold("END:{component.name}")
+}
+
+// Breaks a line between characters, so that no part is longer than the standard allows.
+fn fold(line: Str) -> Text {
+  var folded = "", width = 0
+  for c in line.chars {
+    if width + c.utf8_size() > max_line_bytes {
+      folded.add("\r\n ")
+      width = 1
+    }
+
+    folded.push_char(c)
+    width += c.utf8_size()
+  }
+
+  folded + "\r\n"
 }

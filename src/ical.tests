@@ -51,3 +51,24 @@ test "broken text is refused, with the reason" {
   expect reason_for(calendar(`X;CN="a:b`)) == `can't read "X;CN="a:b"`
   expect reason_for(calendar("BEGIN:X\n".repeat(99))) == "its components nest too deeply"
 }
+
+fn expect_round_trip(text: Str) {
+  property = Property { name: "X", parameters: [("CN", text)], value: escape(text) }
+  written = write(Component { name: "VCALENDAR", properties: [property] })
+  expect written.split_text("\r\n")
+    .all(line => line.size <= 75 and not line.has('\r') and not line.has('\n'))
+  [message] = split_messages(written) else panic("expected one message")
+
+  // Calendar text has only one kind of line break.
+  expected = text.replace("\r", "\n")
+  expect parse(message).text("X") == expected
+  expect parse(message).required("X").parameter("CN") == expected
+}
+
+test "any text is written in short lines, and reads back" (text: Text, times: u8) {
+  expect_round_trip(text.repeat(times % 8))
+}
+
+test "awkward text reads back" {
+  expect_round_trip(each("a\r\nEND:VCALENDAR", `"^n^^'";:,\n\`, " ", "é€😀").repeat(each(1, 40)))
+}

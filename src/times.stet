@@ -1,4 +1,6 @@
 // Times and time zones, as calendars write them.
+part vtimezone
+
 import time { Date, TimeOfDay }
 import tzdata
 import zone { LocalTime }
@@ -79,6 +81,25 @@ pub fn read(property: Property, value: Str, calendar: Component) -> Time {
   TimeZone.of(Property { ..property, value }, calendar).time(wall)
 }
 
+// Writes a property such as DTSTART, by this zone's clocks.
+pub fn TimeZone.property(self, name: Str, given: Time) -> Property {
+  moment = @moment_of(given)
+
+  // A time that the clocks skip is kept as it was given, since a weekly series repeats it.
+  wall = if @resolve(given.wall) == moment { given.wall } else { @wall_at(moment) }
+  match @kind {
+    :floating => Property { name, value: wall_text(wall) }
+    :known(id) | :defined(id, _) if @resolve(wall) == moment => {
+      Property { name, parameters: [("TZID", id)], value: wall_text(wall) }
+    }
+    // Only UTC can name the second of two times that the clocks show alike.
+    else => Property { name, value: utc_text(moment) }
+  }
+}
+
+fn wall_text(wall: LocalTime) -> Text { zone.format("%Y%m%dT%H%M%S", wall.date.at(wall.time)) }
+pub fn utc_text(moment: Moment) -> Text { zone.format("%Y%m%dT%H%M%SZ", moment) }
+
 // Parses 20270110, 20270110T100000 or 20270110T100000Z.
 fn parse_wall(text: Str) -> LocalTime? {
   (day, clock) = text.cut('T')
@@ -105,55 +126,6 @@ pub fn rule_parts(rule: Property) -> Map<Text, Text> {
   }
 
   parts
-}
-
-// Outlook uses names such as "GMT Standard Time", and explains each in a VTIMEZONE. This turns the
-// newest rules in one into a POSIX TZ string, which holds for every year.
-fn defined_rules(definition: Component) -> zone.Zone? {
-  standard = try newest_observance(definition, "STANDARD")
-  winter = try posix_offset(standard)
-  daylight = newest_observance(definition, "DAYLIGHT") else return zone.parse_posix("STD{winter}")
-  summer = try posix_offset(daylight)
-  if summer == winter { return zone.parse_posix("STD{winter}") }
-  zone.parse_posix(
-    "STD{winter}DST{summer},{try posix_change(daylight)},{try posix_change(standard)}"
-  )
-}
-
-fn newest_observance(definition: Component, name: Str) -> Component? {
-  definition.children.filter(child => child.name == name).max_by(child => child.text("DTSTART"))
-}
-
-// POSIX counts hours west of UTC, so the sign is reversed.
-fn posix_offset(observance: Component) -> Text? {
-  offset = observance.keyword("TZOFFSETTO")
-  if offset.size != 5 or not offset.is_ascii() { return none }
-  sign = match offset[0] {
-    '+' => "-"
-    '-' => "+"
-    else => return none
-  }
-
-  "{sign}{offset[1..3]}:{offset[3..]}"
-}
-
-// Writes a rule such as "the last Sunday in March at 01:00" as M3.5.0/01:00:00.
-fn posix_change(observance: Component) -> Text? {
-  parts = rule_parts(try observance.optional("RRULE"))
-  if parts.get("FREQ") != "YEARLY" or parts.has("UNTIL") or parts.has("COUNT") { return none }
-  day = try parts.get("BYDAY")
-  weekday = try weekday_codes.find_where(code => day.ends_with(code))
-  week = match try day.trim_suffix(weekday_codes[weekday]).to_int() {
-    -1 => 5
-    1 => 1
-    2 => 2
-    3 => 3
-    4 => 4
-    else => return none
-  }
-
-  at = try parse_wall(observance.keyword("DTSTART"))
-  "M{try parts.get("BYMONTH")}.{week}.{(weekday + 1) % 7}/{at.time}"
 }
 
 // Parses a DURATION, such as PT1H30M.

@@ -75,3 +75,37 @@ test parse_length {
   "-PT1H"   => none
   "90m"     => none
 }
+
+fn moment(text: Str) -> Moment { time.parse(text) else panic("a timestamp") }
+
+fn definition_of(name: Str) -> Component {
+  start = moment("2027-01-10T10:00:00Z")
+  known = TimeZone.named(name) else panic("a zone")
+  known.definition(start, start) else panic("a definition")
+}
+
+test "a zone's written rules give the same offsets as the database" {
+  name = each("Europe/London", "America/New_York", "Australia/Sydney", "Asia/Kolkata")
+  written = defined_rules(definition_of(name)) else panic("no rules")
+  known = tzdata.load(name) else panic("a zone")
+  for hours in 0..24 * 800 by 5 {
+    at = moment("2027-01-10T10:00:00Z") + 1h * hours
+    expect written.offset_at(at).seconds == known.offset_at(at).seconds
+  }
+}
+
+test "a zone with no yearly rule has its changes listed" {
+  changes = definition_of("Asia/Jerusalem").children.filter(child => child.name == "DAYLIGHT")
+  expect changes[1].text("DTSTART") == "20270326T020000"
+  expect changes.all(change => change.all("RRULE").is_empty())
+}
+
+test "a time is written by the series' clocks, unless they can't name it" {
+  london = TimeZone.named("Europe/London") else panic("a zone")
+  (given, written) = each(
+    ("DTSTART:20270704T090000Z", "20270704T100000"),
+    ("DTSTART;TZID=Europe/London:20270328T013000", "20270328T013000"),
+    ("DTSTART:20271031T013000Z", "20271031T013000Z"),
+  )
+  expect london.property("DTSTART", start_in(given)).value == written
+}
