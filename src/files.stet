@@ -1,6 +1,7 @@
 // Finds and reads the files that hold messages.
 import io
 import ./ical
+import ./letter { Letter }
 import ./mailbox { Mailbox }
 
 // Each line names a file and says what's wrong with it.
@@ -49,4 +50,20 @@ pub fn mailbox_of(files: [Found]) -> Mailbox {
 
   if not problems.is_empty() { fail BadFiles { lines: problems.sorted() } }
   mailbox
+}
+
+// Saves a letter under a name that no file has, and returns that name.
+pub fn save(folder: Path, letter: Letter) -> Text {
+  stem = letter.file_stem()
+  text = letter.text()
+  var name = "{stem}.ics", attempt = 1
+  loop {
+    io.save_new("{folder}/{name}", text) catch io.Error { reason: :exists, .. } {
+      attempt += 1
+      name = "{stem}-{attempt}.ics"
+      continue
+    }
+
+    return name
+  }
 }

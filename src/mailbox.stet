@@ -15,6 +15,8 @@ pub type Mailbox {
 // might be the message that moves a duty or withdraws an answer.
 pub fn Mailbox.of(texts: [Text]) -> Mailbox { read_all(in_standard_order(texts)) }
 
+pub fn Mailbox.about(self, series: Str) -> [Notice] { @by_series.get(series) else return [] }
+
 // Nothing after this can tell what order the messages came in, or how often each did.
 fn in_standard_order(texts: [Text]) -> List<Text> {
   var sorted = texts.sorted()

@@ -1,37 +1,57 @@
 // The rota command: reads the command line, and reports what happened.
 import cli
 import io
+import printf
 import system
-import time { Date }
+import time
+import ./changes { Refusal }
 import ./files { BadFiles, Found }
+import ./letter { Letter }
+import ./notice { Notice }
+import ./options { Command, Paths, Show }
 import ./report { Window }
 
-// Keeps track of a weekly rota that's sent as calendar invitations.
-type Command =
-  | show(paths: Paths, Show)  // print who is confirmed, from these .ics files and folders
-
-type Paths = List<cli.File> where it.size > 0
-
-data Show {
-  from: Date?,  // the first day to show
-  to: Date?,    // the last day to show
-} where not (from is some(first) and to is some(last) and first > last), "--from is after --to"
-
-Command is cli.Cli
-Show is cli.Cli { from as "--from DATE", to as "--to DATE" }
-
-fn show(paths: Paths, options: Show) {
+fn show(paths: Paths, days: Show) {
   var found = List<Found>()
   for path in paths { found.append(files.read(path.path(), path.text())) }
-  window = Window { from: options.from, to: options.to, today: time.date(Clock.now()) }
+  window = Window { from: days.from, to: days.to, today: time.date(Clock.now()) }
   rota = report.rota(files.mailbox_of(found), window)
   io.with_stdout(print => print(rota.text))
   for warning in rota.warnings { tell(warning) }
 }
 
+// Saves the letters that `compose` writes, given all that the folder has about a series.
+fn post(
+  folder: cli.File,
+  series: Str,
+  compose: fn([Notice], Moment) -> List<Letter> fails Refusal,
+) {
+  path = folder.path()
+
+  // Without the lock, two runs could give one revision number to different changes.
+  _lock = io.lock("{path}/")
+  mailbox = files.mailbox_of(files.read(path, folder.text()))
+  letters = compose(mailbox.about(series), Clock.now()) catch refusal {
+    fail Refusal { reason: "{series}: {refusal.reason}" }
+  }
+
+  for letter in letters {
+    name = files.save(path, letter)
+    recipients = letter.to.map(person => person.address).join(", ")
+    line = "{folder.text().trim_suffix("/")}/{name}: send to {if letter.to.is_empty() { "nobody" } else { recipients }}"
+    Console.print(printf.replace_control_chars(line))
+  }
+}
+
 fn run(command: Command) {
   match command {
-    :show(paths, options) => show(paths, options)
+    :show(paths, days) => show(paths, days)
+    :invite(folder, series, invitation) => {
+      io.make_folders(folder.path())
+      post(folder, series, (notices, now) => [
+        changes.invite(notices, series, invitation.plan(), now),
+      ])
+    }
   }
 }
 
@@ -43,6 +63,7 @@ fn main() -> u8 {
   run(command) catch failure {
     match failure {
       BadFiles(bad) => for line in bad.lines { tell(line) }
+      Refusal(refusal) => tell(refusal.reason)
       io.Error(reason) => tell(reason.unquoted())
     }
 

@@ -1,5 +1,5 @@
 // These tests run the real main on a simulated machine.
-import server/scenarios { CommandResult, run_command, write_file }
+import server/scenarios { CommandResult, read_file, run_command, write_file }
 import ./samples { invite, reply }
 
 // Runs a test's commands on a machine where Ann and Bo have been invited, and Ann has accepted.
@@ -51,5 +51,44 @@ test "a wrong command line exits with 2" with scenarios {
     ] {
       expect run_command(arguments).exit_code == 2
     }
+  })
+}
+
+const tea = "--title 'Tea, cake' --first 2027-03-21 --count 2 --every 2 --at 15:00 --minutes 90 --zone Europe/London --organizer pat@x.org --who 'Lee; Ann <Ann@x.org>'"
+
+test "invite writes an invitation, which show reads" with scenarios {
+  with_tool(() => {
+    expect run_command("invite new tea {tea} --who bo@x.org")
+      == CommandResult { stdout: "new/tea-r0-invitation.ics: send to ann@x.org, bo@x.org\n" }
+    expect run_command("show new --from 2027-03-22").stdout == """
+      Sun 2027-04-04 15:00-16:30  Tea, cake  [tea]
+        nobody is confirmed
+        no answer: Lee; Ann <ann@x.org>
+        no answer: bo@x.org
+
+      """
+    expect run_command("invite new tea {tea}")
+      == refusal("rota: tea: there's already a series with this name")
+  })
+}
+
+test "a file that has the name already is left alone" with scenarios {
+  with_tool(() => {
+    write_file("mail/a_b-r0-invitation.ics", reply("bo", :no, 0))
+    expect run_command("invite mail a/b {tea}").stdout.starts_with("mail/a_b-r0-invitation-2.ics:")
+    expect read_file("mail/a_b-r0-invitation.ics") == reply("bo", :no, 0)
+  })
+}
+
+test "invite checks its options" with scenarios {
+  (good, bad) = each(
+    ("Europe/London", "Narnia"),
+    ("--count 2", "--count 999999"),
+    ("--count 2", "--count 0"),
+    ("pat@x.org", "pat"),
+    ("15:00", "15:00:00.5"),
+  )
+  with_tool(() => {
+    expect run_command("invite mail tea {tea.replace(good, bad)}").exit_code == 2
   })
 }

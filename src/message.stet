@@ -94,12 +94,7 @@ fn read_person(property: Property) -> Person? {
 
   // Apple's servers write an id of their own as the value, and put the address in EMAIL.
   address = value.strip_prefix("mailto:") else property.parameter("EMAIL") else value
-  if not address.has('@') { return none }
-  name = (property.parameter("CN") else "").trim()
-  Person {
-    address: address.trim().lower_ascii(),
-    name: if name.equals_no_case_ascii(address) { "" } else { name },
-  }
+  Person.of(address.trim(), property.parameter("CN") else "")
 }
 
 fn read_attendee(property: Property) -> Person {
@@ -108,9 +103,7 @@ fn read_attendee(property: Property) -> Person {
 }
 
 fn read_people(event: Component) -> List<Person> {
-  var people = event.all("ATTENDEE").map(attendee => read_attendee(attendee)).sorted()
-  people.dedup_by(person => person.address)
-  people
+  notice.each_once(event.all("ATTENDEE").map(attendee => read_attendee(attendee)))
 }
 
 fn read_response(attendee: Property) -> Response {
@@ -211,8 +204,8 @@ fn apply_rule(edit plan: Plan, rule: Property, calendar: Component) {
     }
   }
 
-  if count is some(dates) and (dates - 1).checked_mul(7 * plan.weeks_apart) is some(days) {
-    plan.last = plan.first.plus_days(days)
+  if count is some(dates) {
+    plan.last = notice.last_date(plan.first, dates, plan.weeks_apart)
   }
 
   if until is some(end) and end.plus_days(1) is not none {

@@ -65,7 +65,7 @@ test "people are known by their address, whatever its case" {
     ATTENDEE;CN=Ann:MAILTO:Ann@X.org
     ATTENDEE;CN=Ann:mailto:ann@x.org
     """
-  expect plan_of(lines).duty.people.map(person => person.label()) == ["Ann <ann@x.org>", "bo@x.org"]
+  expect plan_of(lines).duty.people.map(person => "{person}") == ["Ann <ann@x.org>", "bo@x.org"]
 }
 
 test "a CANCEL that has people and no STATUS only takes them off" {

@@ -12,8 +12,36 @@ pub data Person { address: Text, name: Text = "" }
 
 Person is Ordered
 
-pub fn Person.label(self) -> Text {
-  if @name.is_empty() { @address } else { "{@name} <{@address}>" }
+// Returns none unless `address` looks like an email address.
+pub fn Person.of(address: Str, name: Str) -> Person? {
+  (user, some(host)) = address.cut_last('@') else return none
+  if user.is_empty() or host.is_empty() { return none }
+  if address.bytes.any(c => c <= ' ' or c is '<' | '>' | ',' | ':') { return none }
+  is_named = not name.trim().equals_no_case_ascii(address)
+  Person { address: address.lower_ascii(), name: if is_named { name.trim() } else { "" } }
+}
+
+// Reads ann@example.org or Ann Lee <ann@example.org>.
+pub Person is FromText {
+  misfit = "must have an email address"
+
+  fn read(text: Str) -> Person? {
+    (name, some(rest)) = text.trim().cut_last('<') else return Person.of(text.trim(), "")
+    Person.of(try rest.strip_suffix(">"), name)
+  }
+}
+
+// Puts people in order of address, with none twice.
+pub fn each_once(people: [Person]) -> List<Person> {
+  var sorted = people.sorted()
+  sorted.dedup_by(person => person.address)
+  sorted
+}
+
+pub Person is Shown {
+  fn text(self) -> Text {
+    if @name.is_empty() { @address } else { "{@name} <{@address}>" }
+  }
 }
 
 // What's to be done and by whom. The people are in order of address.
@@ -37,6 +65,11 @@ pub data Plan {
   duty: Duty,
   // The dates that differ from the rest. One that's left out has none.
   exceptions: Map<Date, Event?> = Map(),
+}
+
+// Returns the last of `count` dates, or none if it's after the year 9999.
+pub fn last_date(first: Date, count: Weeks, weeks_apart: Weeks) -> Date? {
+  first.plus_days(try (count - 1).checked_mul(7 * weeks_apart))
 }
 
 // Says whether the weekly rule gives this date, whatever the exceptions say.

@@ -96,7 +96,7 @@ fn entry_for(series: Series, date: Date, history: History, window: Window) -> En
 
 fn people_lines(history: History, service: Service) -> List<Text> {
   labels = service.duty.people.map(
-    person => (answers.status(history, service.slot, person.address), person.label())
+    person => (answers.status(history, service.slot, person.address), "{person}")
   )
   var lines = List<Text>()
   if not labels.any(((status, _)) => status is :confirmed) { lines.push("  nobody is confirmed") }

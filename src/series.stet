@@ -54,6 +54,8 @@ pub fn Series.history(self, date: Date) -> History {
   history
 }
 
+pub fn Series.is_canceled(self) -> Bool { @history(@plan.first).is_series_canceled() }
+
 fn Series.record(self, edit history: History, told: Notice, date: Date) {
   blank = Version {
     revision: told.revision,

@@ -1,0 +1,112 @@
+// A message that's to be sent, and its calendar text.
+import time { Date }
+import ./ical { Component, Property, escape }
+import ./notice { Event, Person, Plan, Revision }
+import ./times
+
+pub type Purpose = invitation
+
+pub data Letter {
+  purpose: Purpose,
+  series: Text,
+  revision: Revision,
+  sent: Moment,
+  organizer: Person,
+  plan: Plan,
+  date: Date?,   // none if it's about the whole series
+  event: Event,  // that date, or else the series' first
+  to: List<Person>,
+}
+
+pub fn Letter.text(self) -> Text {
+  var calendar = Component { name: "VCALENDAR" }
+  calendar.add("VERSION", "2.0")
+  calendar.add("PRODID", "-//rota//Volunteer Invitation Message Tracker//EN")
+  calendar.add("METHOD", "REQUEST")
+  if @plan.zone.definition(@earliest(), @sent) is some(zone) { calendar.children.push(zone) }
+  if @date is none {
+    calendar.children.extend(@whole_series())
+  } else {
+    calendar.children.push(@vevent(@date, @event))
+  }
+
+  ical.write(calendar)
+}
+
+// Suggests a name for the file, without its extension.
+pub fn Letter.file_stem(self) -> Text {
+  on = if @date is some(date) { "-{date}" } else { "" }
+  "{file_safe(@series)}-r{@revision}-{@purpose.name}{on}"
+}
+
+// Other calendars choose long ids, which may have any characters in them.
+fn file_safe(text: Str) -> Text {
+  var safe = ""
+  for c in text.first_bytes(40).bytes {
+    safe.push(if c.is_letter() or c.is_digit() { c } else { '_' })
+  }
+
+  safe
+}
+
+fn Letter.earliest(self) -> Moment {
+  zone = @plan.zone
+  var earliest = min(zone.moment_of(@event.start), zone.moment_of(@plan.usual_start(@plan.first)))
+  for _, exception in @plan.exceptions {
+    if exception is some(event) { earliest = min(earliest, zone.moment_of(event.start)) }
+  }
+
+  earliest
+}
+
+fn Letter.whole_series(self) -> List<Component> {
+  var weekly = @vevent(none, @event), changed = List<Component>()
+  weekly.add("RRULE", weekly_rule(@plan))
+  for date in @plan.exceptions.keys().sorted() {
+    match @plan.exceptions[date] {
+      some(event) => changed.push(@vevent(date, event))
+      none => weekly.properties.push(@plan.zone.property("EXDATE", @plan.usual_start(date)))
+    }
+  }
+
+  [weekly] + changed
+}
+
+fn weekly_rule(plan: Plan) -> Text {
+  rule = "FREQ=WEEKLY;INTERVAL={plan.weeks_apart};BYDAY={times.weekday_code(plan.first)}"
+  last = plan.last else return rule
+  "{rule};COUNT={time.days_between(plan.first, last) / (7 * plan.weeks_apart) + 1}"
+}
+
+fn Letter.vevent(self, date: Date?, event: Event) -> Component {
+  var vevent = Component { name: "VEVENT" }
+  vevent.add("UID", escape(@series))
+  if date is some(one) {
+    vevent.properties.push(@plan.zone.property("RECURRENCE-ID", @plan.usual_start(one)))
+  }
+
+  vevent.add("SEQUENCE", "{@revision}")
+  vevent.add("DTSTAMP", times.utc_text(@sent))
+  vevent.properties.push(@plan.zone.property("DTSTART", event.start))
+  vevent.add("DURATION", time.format_iso8601_duration(event.length))
+  vevent.add("SUMMARY", escape(event.duty.title))
+  if not event.duty.place.is_empty() { vevent.add("LOCATION", escape(event.duty.place)) }
+  if not event.duty.description.is_empty() {
+    vevent.add("DESCRIPTION", escape(event.duty.description))
+  }
+
+  vevent.properties.push(person_line("ORGANIZER", @organizer))
+  for person in event.duty.people {
+    var attendee = person_line("ATTENDEE", person)
+    attendee.parameters.push(("RSVP", "TRUE"))
+    vevent.properties.push(attendee)
+  }
+
+  vevent
+}
+
+fn person_line(name: Str, person: Person) -> Property {
+  var property = Property { name, value: "mailto:{person.address}" }
+  if not person.name.is_empty() { property.parameters.push(("CN", person.name)) }
+  property
+}

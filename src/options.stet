@@ -1,0 +1,63 @@
+// The command line.
+import cli
+import time { Date, TimeOfDay }
+import ./notice { Duty, Person, Plan, Weeks }
+import ./times { TimeZone }
+
+// Keeps track of a weekly rota that's sent as calendar invitations.
+pub type Command =
+  | show(paths: Paths, Show)  // print who is confirmed, from these .ics files and folders
+  | invite(folder: cli.File, series: NewId, Invite)  // start a weekly series
+
+pub type Paths = List<cli.File> where it.size > 0
+pub type People = List<Person> where it.size > 0, "is needed"
+pub type Minutes = Int where 1 <= it <= 2_147_483_647
+
+type NewId = Text
+  where not it.is_empty() and it == it.trim(), "can't be blank, or begin or end with a space"
+
+type ZoneName = Text where TimeZone.named(it) is not none, "isn't a zone such as Europe/London"
+
+pub data Show {
+  from: Date?,  // the first day to show
+  to: Date?,    // the last day to show
+} where not (from is some(first) and to is some(last) and first > last), "--from is after --to"
+
+pub data Invite {
+  title: Text,        // what the duty is called
+  place: Text = "",   // where it is
+  first: Date,        // the first date, such as 2027-01-10
+  count: Weeks,       // how many dates there are
+  apart: Weeks = 1,   // how many weeks apart they are
+  at: TimeOfDay,      // when it starts, such as 10:30
+  minutes: Minutes,   // how long it lasts
+  zone: ZoneName,     // the time zone, such as Europe/London
+  organizer: Person,  // who gets the replies
+  who: People,        // a volunteer, as ann@example.org or "Ann Lee <ann@example.org>"
+}
+  where notice.last_date(first, count, apart) is not none, "the series runs past the year 9999",
+    at.ms == 0, "--at can't have a fraction of a second"
+
+pub Command is cli.Cli
+pub Show is cli.Cli { from as "--from DATE", to as "--to DATE" }
+
+pub Invite is cli.Cli {
+  apart as "--every WEEKS",
+  first as "--first DATE",
+  at as "--at TIME",
+  organizer as "--organizer PERSON",
+  who as "--who PERSON"
+}
+
+pub fn Invite.plan(self) -> Plan {
+  Plan {
+    organizer: @organizer,
+    zone: TimeZone.named(@zone) else panic("a ZoneName names a zone"),
+    first: @first,
+    last: notice.last_date(@first, @count, @apart),
+    weeks_apart: @apart,
+    starts_at: @at,
+    length: 1m * @minutes,
+    duty: Duty { title: @title, place: @place, people: notice.each_once(@who) },
+  }
+}
