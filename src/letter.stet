@@ -4,7 +4,11 @@ import ./ical { Component, Property, escape }
 import ./notice { Event, Person, Plan, Revision }
 import ./times
 
-pub type Purpose = invitation
+pub table Purpose | method: Str {
+  invitation      | "REQUEST"
+  cancellation    | "CANCEL"
+  removal         | "CANCEL"  // of just the event's people
+}
 
 pub data Letter {
   purpose: Purpose,
@@ -22,9 +26,9 @@ pub fn Letter.text(self) -> Text {
   var calendar = Component { name: "VCALENDAR" }
   calendar.add("VERSION", "2.0")
   calendar.add("PRODID", "-//rota//Volunteer Invitation Message Tracker//EN")
-  calendar.add("METHOD", "REQUEST")
+  calendar.add("METHOD", @purpose.method)
   if @plan.zone.definition(@earliest(), @sent) is some(zone) { calendar.children.push(zone) }
-  if @date is none {
+  if @date is none and @purpose is :invitation {
     calendar.children.extend(@whole_series())
   } else {
     calendar.children.push(@vevent(@date, @event))
@@ -89,6 +93,7 @@ fn Letter.vevent(self, date: Date?, event: Event) -> Component {
   vevent.add("DTSTAMP", times.utc_text(@sent))
   vevent.properties.push(@plan.zone.property("DTSTART", event.start))
   vevent.add("DURATION", time.format_iso8601_duration(event.length))
+  if @purpose is :cancellation { vevent.add("STATUS", "CANCELLED") }
   vevent.add("SUMMARY", escape(event.duty.title))
   if not event.duty.place.is_empty() { vevent.add("LOCATION", escape(event.duty.place)) }
   if not event.duty.description.is_empty() {
@@ -98,7 +103,7 @@ fn Letter.vevent(self, date: Date?, event: Event) -> Component {
   vevent.properties.push(person_line("ORGANIZER", @organizer))
   for person in event.duty.people {
     var attendee = person_line("ATTENDEE", person)
-    attendee.parameters.push(("RSVP", "TRUE"))
+    if @purpose is :invitation { attendee.parameters.push(("RSVP", "TRUE")) }
     vevent.properties.push(attendee)
   }
 

@@ -52,6 +52,11 @@ fn run(command: Command) {
         changes.invite(notices, series, invitation.plan(), now),
       ])
     }
+    :cancel(folder, series, scope) =>
+      post(folder, series, (notices, now) => [changes.cancel(notices, scope.on, now)])
+    :drop(folder, series, staffing) => post(folder, series, (notices, now) => [
+      changes.drop(notices, staffing.on, staffing.who, now),
+    ])
   }
 }
 

@@ -1,6 +1,6 @@
 // These tests run the real main on a simulated machine.
 import server/scenarios { CommandResult, read_file, run_command, write_file }
-import ./samples { invite, reply }
+import ./samples { invite, january, reply }
 
 // Runs a test's commands on a machine where Ann and Bo have been invited, and Ann has accepted.
 fn with_tool(scene: fn()) {
@@ -90,5 +90,64 @@ test "invite checks its options" with scenarios {
   )
   with_tool(() => {
     expect run_command("invite mail tea {tea.replace(good, bad)}").exit_code == 2
+  })
+}
+
+// Runs a command that should write messages, and returns what it printed.
+fn posted(arguments: Str) -> Text {
+  result = run_command(arguments)
+  expect result.stderr == "" and result.exit_code == 0
+  result.stdout
+}
+
+// Shows one day in January, on one line and without the parts that are always the same.
+fn day(number: Int) -> Text {
+  date = january(number)
+  shown = posted("show mail --from {date} --to {date}")
+    .replace("@x.org", "")
+    .replace(" UTC  Coffee  [coffee]", "")
+  shown.lines().map(line => line.trim().trim_prefix("Sun {date} ")).join("; ")
+}
+
+const untouched = "10:00-11:00; confirmed: ann; no answer: bo"
+
+test "cancel calls off one date, and then the series" with scenarios {
+  with_tool(() => {
+    expect posted("cancel mail coffee --on 2027-01-10")
+      == "mail/coffee-r1-cancellation-2027-01-10.ics: send to ann@x.org, bo@x.org\n"
+    expect [day(3), day(10), day(17)] == [untouched, "10:00-11:00; canceled", untouched]
+    expect run_command("cancel mail coffee --on 2027-01-10")
+      == refusal("rota: coffee: 2027-01-10 has been canceled")
+    expect posted("cancel mail coffee")
+      == "mail/coffee-r2-cancellation.ics: send to ann@x.org, bo@x.org\n"
+    expect day(3) == "10:00-11:00; canceled"
+    expect run_command("cancel mail coffee") == refusal("rota: coffee: it has been canceled")
+    expect posted("invite mail coffee {tea}").starts_with("mail/coffee-r3-invitation.ics")
+  })
+}
+
+test "drop writes only to those who are taken off" with scenarios {
+  with_tool(() => {
+    expect posted("drop mail coffee --on 2027-01-10 --who BO@x.org")
+      == "mail/coffee-r1-removal-2027-01-10.ics: send to bo@x.org\n"
+    expect [day(3), day(10)] == [untouched, "10:00-11:00; confirmed: ann"]
+    expect posted("drop mail coffee --who ann@x.org")
+      == "mail/coffee-r2-removal.ics: send to ann@x.org\n"
+    expect day(3) == "10:00-11:00; nobody is confirmed; no answer: bo"
+    expect run_command("drop mail coffee --who ann@x.org")
+      == refusal("rota: coffee: ann@x.org isn't on the series")
+  })
+}
+
+test "a change needs a series, one of its dates, and a revision number to spare" with scenarios {
+  with_tool(() => {
+    expect run_command("cancel mail tea")
+      == refusal("rota: tea: the folder has no invitation to this series")
+    expect run_command("cancel mail coffee --on 2027-01-11").stderr
+      .contains("isn't one of its dates")
+    expect run_command("cancel nowhere coffee").exit_code == 1
+    write_file("mail/stray.ics", reply("bo", :yes, 2_147_483_647))
+    expect run_command("cancel mail coffee")
+      == refusal("rota: coffee: its revision numbers have run out")
   })
 }

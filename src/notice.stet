@@ -101,6 +101,18 @@ pub fn Plan.event_on(self, date: Date) -> Event? {
   if @repeats_on(date) { @usual_event(date) } else { none }
 }
 
+// Returns those who are on any of the plan's dates.
+pub fn Plan.everyone(self) -> List<Person> {
+  var people = @duty.people
+  for _, exception in @exceptions {
+    if exception is some(event) {
+      people.extend(event.duty.people.filter(person => not @duty.has(person.address)))
+    }
+  }
+
+  each_once(people)
+}
+
 // From the most willing to the least.
 pub table Response | partstat: Str {
   yes              | "ACCEPTED"

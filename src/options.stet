@@ -8,6 +8,8 @@ import ./times { TimeZone }
 pub type Command =
   | show(paths: Paths, Show)  // print who is confirmed, from these .ics files and folders
   | invite(folder: cli.File, series: NewId, Invite)  // start a weekly series
+  | cancel(folder: cli.File, series: Text, Scope)  // call off a series, or one date
+  | drop(folder: cli.File, series: Text, Staffing)  // take volunteers off a series, or one date
 
 pub type Paths = List<cli.File> where it.size > 0
 pub type People = List<Person> where it.size > 0, "is needed"
@@ -38,8 +40,20 @@ pub data Invite {
   where notice.last_date(first, count, apart) is not none, "the series runs past the year 9999",
     at.ms == 0, "--at can't have a fraction of a second"
 
+pub data Scope {
+  on: Date?,  // just this date of the series
+}
+
+pub data Staffing {
+  on: Date?,    // just this date of the series
+  who: People,  // a volunteer, as ann@example.org or "Ann Lee <ann@example.org>"
+}
+
 pub Command is cli.Cli
 pub Show is cli.Cli { from as "--from DATE", to as "--to DATE" }
+
+pub Scope is cli.Cli { on as "--on DATE" }
+pub Staffing is cli.Cli { on as "--on DATE", who as "--who PERSON" }
 
 pub Invite is cli.Cli {
   apart as "--every WEEKS",

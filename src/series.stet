@@ -2,6 +2,7 @@
 import time { Date }
 import ./history { Answer, History, Removal, Service, Slot, Version }
 import ./notice { Event, Notice, Plan, Revision }
+import ./times { Time }
 
 pub type Series {
   pub readonly id: Text,
@@ -105,6 +106,31 @@ pub fn Series.slot_of(self, event: Event) -> Slot {
 
 fn Series.service_of(self, event: Event) -> Service {
   Service { slot: @slot_of(event), duty: event.duty }
+}
+
+pub fn Series.event_of(self, service: Service) -> Event {
+  start = Time { wall: @plan.zone.wall_at(service.slot.start), moment: service.slot.start }
+  Event { start, length: service.slot.length, duty: service.duty }
+}
+
+// Returns the plan with every change since it was sent, as one invitation would state it today.
+pub fn Series.current_plan(self) -> Plan {
+  var plan = Plan { ..@plan, exceptions: Map() }
+  for each in @for_every_date {
+    if each.revision >= @plan_revision and each.body is :removal(addresses) {
+      plan.duty.people.retain(person => not addresses.has(person.address))
+    }
+  }
+
+  for date in @named_dates() {
+    current = @history(date).current()
+    usual: Service? = if plan.repeats_on(date) { @service_of(plan.usual_event(date)) } else { none }
+    if current != usual {
+      plan.exceptions[date] = current.map(service => @event_of(service))
+    }
+  }
+
+  plan
 }
 
 // Returns, in order, the dates that the plan or another message singles out.
