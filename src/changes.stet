@@ -1,7 +1,8 @@
 // Turns what the coordinator wants into the messages that bring it about.
-import time { Date }
+import time { Date, TimeOfDay }
+import zone { LocalTime }
 import ./letter { Letter, Purpose }
-import ./notice { Notice, Person, Plan, Revision }
+import ./notice { Event, Notice, Person, Plan, Revision }
 import ./series { Series }
 
 // Why something can't be done, to follow the name of the series.
@@ -91,4 +92,93 @@ fn find_among(people: [Person], wanted: Person, date: Date?) -> Person {
 
 fn scope_name(date: Date?) -> Text {
   if date is some(one) { "{one}" } else { "the series" }
+}
+
+// Puts people on one date, or on every date. Only they need to be told.
+pub fn add(notices: [Notice], date: Date?, people: [Person], now: Moment) -> Letter {
+  var letter = draft(:invitation, live_series(notices), date, next_revision(notices), now)
+  if people.first_where(person => letter.event.duty.has(person.address)) is some(person) {
+    fail Refusal { reason: "{person.address} is already on {scope_name(date)}" }
+  }
+
+  letter.to = notice.each_once(people)
+  letter.event.duty.add(people)
+  if date is none {
+    letter.plan.duty.add(people)
+    for _, edit exception in letter.plan.exceptions {
+      if edit exception is some(event) { event.duty.add(people) }
+    }
+  }
+
+  letter
+}
+
+// Brings a canceled date back, at the series' time and with its people.
+pub fn restore(notices: [Notice], date: Date, now: Moment) -> Letter {
+  var letter = draft(:invitation, live_series(notices), none, next_revision(notices), now)
+  if letter.plan.event_on(date) is not none { fail Refusal { reason: "{date} isn't canceled" } }
+  if not letter.plan.repeats_on(date) { fail no_service(letter.plan, date) }
+  letter.date = date
+  letter.event = letter.plan.usual_event(date)
+  letter.to = letter.event.duty.people
+  letter
+}
+
+// Whatever is none stays as it is.
+pub data Timing { day: Date? = none, starts_at: TimeOfDay? = none, length: Duration? = none }
+
+pub fn move_date(notices: [Notice], date: Date, timing: Timing, now: Moment) -> Letter {
+  series = live_series(notices)
+  var letter = draft(:invitation, series, date, next_revision(notices), now)
+  before = series.slot_of(letter.event)
+  if timing.day is not none or timing.starts_at is not none {
+    wall = series.plan.zone.wall_at(before.start)
+    letter.event.start = series.plan.zone.time(LocalTime {
+      date: timing.day else wall.date,
+      time: timing.starts_at else wall.time,
+    })
+  }
+
+  letter.event.length = timing.length else before.length
+  if series.slot_of(letter.event) == before {
+    fail Refusal { reason: "{date} is already at that time" }
+  }
+
+  letter
+}
+
+// Changes the weekly time. A date that has been given its own time keeps it.
+//
+// Someone who stands in on a single date is sent only that date, or their calendar would show them
+// the whole series. Those letters come first, so a run that's cut short can be run again.
+pub fn move_series(
+  notices: [Notice],
+  starts_at: TimeOfDay?,
+  length: Duration?,
+  now: Moment,
+) -> List<Letter> {
+  series = live_series(notices)
+  var whole = draft(:invitation, series, none, next_revision(notices), now)
+  before = whole.plan
+  whole.plan.starts_at = starts_at else before.starts_at
+  whole.plan.length = length else before.length
+  if whole.plan.starts_at == before.starts_at and whole.plan.length == before.length {
+    fail Refusal { reason: "it's already at that time" }
+  }
+
+  whole.event = whole.plan.usual_event(whole.plan.first)
+  whole.to = whole.plan.duty.people
+  var letters = List<Letter>()
+  for date, exception in before.exceptions {
+    event = exception else continue
+    if series.slot_of(event) != series.slot_of(before.usual_event(date)) { continue }
+    moved = Event { ..whole.plan.usual_event(date), duty: event.duty }
+    whole.plan.exceptions[date] = some(moved)
+    stand_ins = event.duty.people.filter(person => not before.duty.has(person.address))
+    if not stand_ins.is_empty() {
+      letters.push(Letter { ..whole, date, event: moved, to: stand_ins })
+    }
+  }
+
+  letters + [whole]
 }

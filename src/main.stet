@@ -4,11 +4,11 @@ import io
 import printf
 import system
 import time
-import ./changes { Refusal }
+import ./changes { Refusal, Timing }
 import ./files { BadFiles, Found }
 import ./letter { Letter }
 import ./notice { Notice }
-import ./options { Command, Paths, Show }
+import ./options { Command, Move, Paths, Show }
 import ./report { Window }
 
 fn show(paths: Paths, days: Show) {
@@ -43,20 +43,32 @@ fn post(
   }
 }
 
+fn moved(notices: [Notice], move: Move, now: Moment) -> List<Letter> {
+  length = move.minutes.map(minutes => 1m * minutes)
+  date = move.on else return changes.move_series(notices, move.at, length, now)
+  [changes.move_date(notices, date, Timing { day: move.to, starts_at: move.at, length }, now)]
+}
+
 fn run(command: Command) {
   match command {
     :show(paths, days) => show(paths, days)
-    :invite(folder, series, invitation) => {
+    :invite(folder, id, invite) => {
       io.make_folders(folder.path())
-      post(folder, series, (notices, now) => [
-        changes.invite(notices, series, invitation.plan(), now),
-      ])
+      post(folder, id, (known, now) => [changes.invite(known, id, invite.plan(), now)])
     }
-    :cancel(folder, series, scope) =>
-      post(folder, series, (notices, now) => [changes.cancel(notices, scope.on, now)])
-    :drop(folder, series, staffing) => post(folder, series, (notices, now) => [
-      changes.drop(notices, staffing.on, staffing.who, now),
-    ])
+    :move(folder, id, move) => post(folder, id, (known, now) => moved(known, move, now))
+    :cancel(folder, id, scope) => {
+      post(folder, id, (known, now) => [changes.cancel(known, scope.on, now)])
+    }
+    :restore(folder, id, restore) => {
+      post(folder, id, (known, now) => [changes.restore(known, restore.on, now)])
+    }
+    :add(folder, id, staff) => {
+      post(folder, id, (known, now) => [changes.add(known, staff.on, staff.who, now)])
+    }
+    :drop(folder, id, staff) => {
+      post(folder, id, (known, now) => [changes.drop(known, staff.on, staff.who, now)])
+    }
   }
 }
 

@@ -1,5 +1,7 @@
 // These tests run the real main on a simulated machine.
-import server/scenarios { CommandResult, read_file, run_command, write_file }
+import server/scenarios {
+  CommandResult, check_all_or_nothing, check_concurrent, read_file, run_command, write_file,
+}
 import ./samples { invite, january, reply }
 
 // Runs a test's commands on a machine where Ann and Bo have been invited, and Ann has accepted.
@@ -150,4 +152,62 @@ test "a change needs a series, one of its dates, and a revision number to spare"
     expect run_command("cancel mail coffee")
       == refusal("rota: coffee: its revision numbers have run out")
   })
+}
+
+test "a moved date is still known by its original one" with scenarios {
+  with_tool(() => {
+    expect posted("move mail coffee --on 2027-01-10 --to 2027-01-09 --at 18:00")
+      == "mail/coffee-r1-invitation-2027-01-10.ics: send to ann@x.org, bo@x.org\n"
+    _ = posted("move mail coffee --on 2027-01-10 --minutes 30")
+    expect day(9).starts_with("Sat 2027-01-09 18:00-18:30; moved from: Sun 2027-01-10 10:00-11:00")
+    expect day(9).ends_with("nobody is confirmed; ask again: ann; no answer: bo")
+    expect [day(3), day(10), day(17)] == [untouched, "No services.", untouched]
+    expect run_command("move mail coffee --on 2027-01-10 --at 18:00")
+      == refusal("rota: coffee: 2027-01-10 is already at that time")
+    expect run_command("move mail coffee --to 2027-01-09").exit_code == 2
+  })
+}
+
+test "moving the series keeps what was changed on single dates" with scenarios {
+  with_tool(() => {
+    _ = posted("cancel mail coffee --on 2027-01-03")
+    _ = posted("move mail coffee --on 2027-01-10 --at 08:00")
+    _ = posted("drop mail coffee --on 2027-01-17 --who bo@x.org")
+    expect posted("add mail coffee --on 2027-01-17 --who cy@x.org")
+      .ends_with(": send to cy@x.org\n")
+    expect posted("move mail coffee --at 11:00") == """
+      mail/coffee-r5-invitation-2027-01-17.ics: send to cy@x.org
+      mail/coffee-r5-invitation.ics: send to ann@x.org, bo@x.org
+
+      """
+    expect day(3) == "11:00-12:00; canceled"
+    expect day(10).starts_with("08:00-09:00")
+    expect day(17) == "11:00-12:00; nobody is confirmed; ask again: ann; no answer: cy"
+    expect day(24) == "11:00-12:00; nobody is confirmed; ask again: ann; no answer: bo"
+  })
+}
+
+test "adding someone leaves the others confirmed, and restoring a date doesn't" with scenarios {
+  with_tool(() => {
+    _ = posted("cancel mail coffee --on 2027-01-10")
+    expect posted("add mail coffee --who cy@x.org")
+      == "mail/coffee-r2-invitation.ics: send to cy@x.org\n"
+    expect [day(3), day(10)] == ["{untouched}; no answer: cy", "10:00-11:00; canceled"]
+    expect run_command("add mail coffee --who cy@x.org")
+      == refusal("rota: coffee: cy@x.org is already on the series")
+    _ = posted("restore mail coffee --on 2027-01-10")
+    expect day(10)
+      == "10:00-11:00; nobody is confirmed; ask again: ann; no answer: bo; no answer: cy"
+    expect run_command("restore mail coffee --on 2027-01-10")
+      == refusal("rota: coffee: 2027-01-10 isn't canceled")
+  })
+}
+
+test "two changes at once act as if one came after the other" with scenarios {
+  other = each("move mail coffee --at 11:00", "cancel mail coffee --on 2027-01-10", "show mail")
+  with_tool(() => check_concurrent("add mail coffee --who cy@x.org", other, reads: ["show mail"]))
+}
+
+test "whatever fails, a change is made whole or not at all" with scenarios {
+  with_tool(() => check_all_or_nothing("move mail coffee --at 11:00", reads: ["show mail"]))
 }

@@ -51,6 +51,10 @@ Duty is Ordered
 
 pub fn Duty.has(self, address: Str) -> Bool { @people.any(person => person.address == address) }
 
+pub fn Duty.add(edit self, people: [Person]) {
+  @people = each_once(@people + people.filter(person => not @has(person.address)))
+}
+
 pub data Event { start: Time, length: Duration, duty: Duty }
 
 // An invitation to a whole series.

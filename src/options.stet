@@ -8,7 +8,10 @@ import ./times { TimeZone }
 pub type Command =
   | show(paths: Paths, Show)  // print who is confirmed, from these .ics files and folders
   | invite(folder: cli.File, series: NewId, Invite)  // start a weekly series
+  | move(folder: cli.File, series: Text, Move)  // change the time of a series, or one date
   | cancel(folder: cli.File, series: Text, Scope)  // call off a series, or one date
+  | restore(folder: cli.File, series: Text, Restore)  // bring back a canceled date
+  | add(folder: cli.File, series: Text, Staffing)  // put volunteers on a series, or one date
   | drop(folder: cli.File, series: Text, Staffing)  // take volunteers off a series, or one date
 
 pub type Paths = List<cli.File> where it.size > 0
@@ -40,6 +43,20 @@ pub data Invite {
   where notice.last_date(first, count, apart) is not none, "the series runs past the year 9999",
     at.ms == 0, "--at can't have a fraction of a second"
 
+pub data Move {
+  on: Date?,          // just this date of the series
+  to: Date?,          // the day to hold that date on
+  at: TimeOfDay?,     // when it starts, such as 10:30
+  minutes: Minutes?,  // how long it lasts
+}
+  where to is not none or at is not none or minutes is not none, "give --at, --minutes or --to",
+    to is none or on is not none, "--to needs --on",
+    (at?.ms else 0) == 0, "--at can't have a fraction of a second"
+
+pub data Restore {
+  on: Date,  // the date to bring back
+}
+
 pub data Scope {
   on: Date?,  // just this date of the series
 }
@@ -52,6 +69,8 @@ pub data Staffing {
 pub Command is cli.Cli
 pub Show is cli.Cli { from as "--from DATE", to as "--to DATE" }
 
+pub Move is cli.Cli { on as "--on DATE", to as "--to DATE", at as "--at TIME" }
+pub Restore is cli.Cli { on as "--on DATE" }
 pub Scope is cli.Cli { on as "--on DATE" }
 pub Staffing is cli.Cli { on as "--on DATE", who as "--who PERSON" }
 
