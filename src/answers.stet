@@ -57,7 +57,10 @@ fn declines_series(answer: Answer) -> Bool { answer.response is :no and not answ
 // Says whether `answer` has a say. `theirs` is all the answers from the same person.
 fn counts(history: History, theirs: [Answer], answer: Answer, slot: Slot) -> Bool {
   // Someone who leaves the series leaves its moved dates too, and those they'd already accepted.
-  if declines_series(answer) and not history.has_series_after(answer.revision) { return true }
+  has_left = declines_series(answer)
+    and not history.has_series_after(answer.revision)
+    and not theirs.any(other => not other.is_for_date and other.sent > answer.sent)
+  if has_left { return true }
   is_withdrawn = answer.is_for_date
     and answer.response is not :no
     and theirs.any(other => declines_series(other) and other.sent > answer.sent)

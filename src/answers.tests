@@ -82,6 +82,7 @@ test "declining the series takes back earlier dates, even moved ones, but not la
     reply("ann", :yes, 0, 17, sent: 3),
   ]
   expect ann(texts) == "declined declined confirmed"
+  expect ann(texts + [reply("ann", :yes, 0, sent: 4)]) == "confirmed ask_again confirmed"
 }
 
 test "an answer to a revision that's missing confirms nothing, and puts a yes in doubt" {

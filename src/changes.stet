@@ -1,8 +1,8 @@
-// Turns what the coordinator wants into the messages that bring it about.
+// Turns a change of plan, or an answer, into the messages that say so.
 import time { Date, TimeOfDay }
 import zone { LocalTime }
 import ./letter { Letter, Purpose }
-import ./notice { Event, Notice, Person, Plan, Revision }
+import ./notice { Event, Notice, Person, Plan, Response, Revision }
 import ./series { Series }
 
 // Why something can't be done, to follow the name of the series.
@@ -181,4 +181,43 @@ pub fn move_series(
   }
 
   letters + [whole]
+}
+
+// Writes someone's answer to the newest invitation, for one date or for the series.
+pub fn reply(
+  notices: [Notice],
+  date: Date?,
+  who: Person,
+  response: Response,
+  now: Moment,
+) -> Letter {
+  series = live_series(notices)
+  revision = if date is some(one) and series.history(one).newest() is some(version) {
+    version.revision
+  } else {
+    series.plan_revision
+  }
+
+  var letter = draft(:reply, series, date, revision, after_answers_from(who, notices, now))
+  letter.event.duty.people = [find_among(letter.event.duty.people, who, date)]
+  letter.response = response
+  letter.to = [letter.organizer]
+  letter
+}
+
+// Stamps count whole seconds and clocks differ, but a new answer has to come after the earlier
+// ones.
+fn after_answers_from(who: Person, notices: [Notice], now: Moment) -> Moment {
+  var stamp = now
+  for each in notices {
+    if each.body is :reply(earlier) and earlier.address == who.address {
+      stamp = max(stamp, each.sent + 1s)
+    }
+  }
+
+  if stamp.ms() > time.max_millis {
+    fail Refusal { reason: "{who.address} has an answer that's dated the last second of 9999" }
+  }
+
+  stamp
 }

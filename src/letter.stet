@@ -1,13 +1,14 @@
 // A message that's to be sent, and its calendar text.
 import time { Date }
 import ./ical { Component, Property, escape }
-import ./notice { Event, Person, Plan, Revision }
+import ./notice { Event, Person, Plan, Response, Revision }
 import ./times
 
 pub table Purpose | method: Str {
   invitation      | "REQUEST"
   cancellation    | "CANCEL"
   removal         | "CANCEL"  // of just the event's people
+  reply           | "REPLY"   // from the event's one person
 }
 
 pub data Letter {
@@ -20,6 +21,7 @@ pub data Letter {
   date: Date?,   // none if it's about the whole series
   event: Event,  // that date, or else the series' first
   to: List<Person>,
+  response: Response? = none,  // what a reply says
 }
 
 pub fn Letter.text(self) -> Text {
@@ -40,7 +42,8 @@ pub fn Letter.text(self) -> Text {
 // Suggests a name for the file, without its extension.
 pub fn Letter.file_stem(self) -> Text {
   on = if @date is some(date) { "-{date}" } else { "" }
-  "{file_safe(@series)}-r{@revision}-{@purpose.name}{on}"
+  from = if @purpose is :reply { "-{file_safe(@event.duty.people[0].address)}" } else { "" }
+  "{file_safe(@series)}-r{@revision}-{@purpose.name}{on}{from}"
 }
 
 // Other calendars choose long ids, which may have any characters in them.
@@ -104,6 +107,7 @@ fn Letter.vevent(self, date: Date?, event: Event) -> Component {
   for person in event.duty.people {
     var attendee = person_line("ATTENDEE", person)
     if @purpose is :invitation { attendee.parameters.push(("RSVP", "TRUE")) }
+    if @response is some(response) { attendee.parameters.push(("PARTSTAT", response.partstat)) }
     vevent.properties.push(attendee)
   }
 

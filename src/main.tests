@@ -211,3 +211,26 @@ test "two changes at once act as if one came after the other" with scenarios {
 test "whatever fails, a change is made whole or not at all" with scenarios {
   with_tool(() => check_all_or_nothing("move mail coffee --at 11:00", reads: ["show mail"]))
 }
+
+test "reply answers the newest invitation, and outranks the sender's earlier answers"
+    with scenarios {
+  with_tool(() => {
+    write_file("mail/fast-clock.ics", reply("bo", :no, 0).replace("STAMP:2027", "STAMP:2099"))
+    _ = posted("move mail coffee --on 2027-01-10 --at 08:00")
+    expect posted("reply mail coffee --who bo@x.org --says yes")
+      == "mail/coffee-r0-reply-bo_x_org.ics: send to pat@x.org\n"
+    expect day(3) == "10:00-11:00; confirmed: ann; confirmed: bo"
+    expect day(10).ends_with("ask again: ann; ask again: bo")
+    for (says, shown) in [
+      ("no", "declined: bo"),
+      ("yes", "confirmed: bo"),
+      ("maybe", "tentative: bo"),
+    ] {
+      _ = posted("reply mail coffee --on 2027-01-10 --who bo@x.org --says {says}")
+      expect day(10).contains(shown)
+    }
+
+    expect run_command("reply mail coffee --who cy@x.org --says yes")
+      == refusal("rota: coffee: cy@x.org isn't on the series")
+  })
+}

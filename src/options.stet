@@ -1,7 +1,7 @@
 // The command line.
 import cli
 import time { Date, TimeOfDay }
-import ./notice { Duty, Person, Plan, Weeks }
+import ./notice { Duty, Person, Plan, Response, Weeks }
 import ./times { TimeZone }
 
 // Keeps track of a weekly rota that's sent as calendar invitations.
@@ -13,6 +13,7 @@ pub type Command =
   | restore(folder: cli.File, series: Text, Restore)  // bring back a canceled date
   | add(folder: cli.File, series: Text, Staffing)  // put volunteers on a series, or one date
   | drop(folder: cli.File, series: Text, Staffing)  // take volunteers off a series, or one date
+  | reply(folder: cli.File, series: Text, Reply)  // write a volunteer's answer
 
 pub type Paths = List<cli.File> where it.size > 0
 pub type People = List<Person> where it.size > 0, "is needed"
@@ -66,6 +67,12 @@ pub data Staffing {
   who: People,  // a volunteer, as ann@example.org or "Ann Lee <ann@example.org>"
 }
 
+pub data Reply {
+  on: Date?,    // just this date of the series
+  who: Person,  // the volunteer's address
+  says: Response,
+}
+
 pub Command is cli.Cli
 pub Show is cli.Cli { from as "--from DATE", to as "--to DATE" }
 
@@ -73,6 +80,8 @@ pub Move is cli.Cli { on as "--on DATE", to as "--to DATE", at as "--at TIME" }
 pub Restore is cli.Cli { on as "--on DATE" }
 pub Scope is cli.Cli { on as "--on DATE" }
 pub Staffing is cli.Cli { on as "--on DATE", who as "--who PERSON" }
+
+pub Reply is cli.Cli { on as "--on DATE", who as "--who PERSON", says as "--says" }
 
 pub Invite is cli.Cli {
   apart as "--every WEEKS",
