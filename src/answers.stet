@@ -54,22 +54,37 @@ fn stands(history: History, answer: Answer, slot: Slot) -> Bool {
 
 fn declines_series(answer: Answer) -> Bool { answer.response is :no and not answer.is_for_date }
 
-// Says whether `answer` has a say. `theirs` is all the answers from the same person.
-fn counts(history: History, theirs: [Answer], answer: Answer, slot: Slot) -> Bool {
-  // Someone who leaves the series leaves its moved dates too, and those they'd already accepted.
-  has_left = declines_series(answer)
+// Someone whose last word on the newest series is no has left its moved dates too. `theirs` is all
+// the answers from the same person.
+fn has_left(history: History, theirs: [Answer], answer: Answer) -> Bool {
+  declines_series(answer)
     and not history.has_series_after(answer.revision)
     and not theirs.any(other => not other.is_for_date and other.sent > answer.sent)
-  if has_left { return true }
-  is_withdrawn = answer.is_for_date
-    and answer.response is not :no
-    and theirs.any(other => declines_series(other) and other.sent > answer.sent)
-  not is_withdrawn and stands(history, answer, slot)
 }
 
-// An answer for the date beats one for the series. Then the last wins, and then the least willing.
-fn weight(answer: Answer) -> (Bool, Moment, Int, Int) {
-  (answer.is_for_date, answer.sent, answer.revision, Int(answer.response))
+// Leaving the series takes back what was promised for single dates.
+fn is_withdrawn(theirs: [Answer], answer: Answer) -> Bool {
+  answer.response is not :no
+    and theirs.any(other => declines_series(other) and other.sent > answer.sent)
+}
+
+// The last answer wins, and in a tie, the least willing.
+fn lateness(answer: Answer) -> (Moment, Int, Int) {
+  (answer.sent, answer.revision, Int(answer.response))
+}
+
+// An answer for the date beats one for the series.
+fn deciding_answer(history: History, theirs: [Answer], slot: Slot) -> Answer? {
+  for_date = theirs.filter(answer => answer.is_for_date and stands(history, answer, slot))
+  if for_date.max_by(answer => lateness(answer)) is some(last) and not is_withdrawn(theirs, last) {
+    return last
+  }
+
+  for_series = theirs.filter(answer => {
+    not answer.is_for_date and (has_left(history, theirs, answer) or stands(history, answer, slot))
+  })
+
+  for_series.max_by(answer => lateness(answer))
 }
 
 // Says whether `answer` is a reply to an invitation that isn't among the messages.
@@ -81,8 +96,7 @@ pub fn is_unmatched(history: History, answer: Answer) -> Bool {
 pub fn status(history: History, slot: Slot, address: Str) -> Status {
   theirs = history.answers.filter(answer => answer.address == address)
   if theirs.is_empty() { return :no_answer }
-  counted = theirs.filter(answer => counts(history, theirs, answer, slot))
-  deciding = counted.max_by(answer => weight(answer)) else return :ask_again
+  deciding = deciding_answer(history, theirs, slot) else return :ask_again
 
   // They've since answered something that we haven't seen, so their yes may be to an old time.
   is_in_doubt = theirs.any(other => {

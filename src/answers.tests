@@ -85,6 +85,13 @@ test "declining the series takes back earlier dates, even moved ones, but not la
   expect ann(texts + [reply("ann", :yes, 0, sent: 4)]) == "confirmed ask_again confirmed"
 }
 
+test "a no to one date doesn't come back once it's been replaced" {
+  on_date = [reply("ann", :no, 0, 10, sent: 1), reply("ann", :yes, 0, 10, sent: 2)]
+  on_series = [reply("ann", :no, 0, sent: 3), reply("ann", :yes, 0, sent: 4)]
+  expect ann([first()] + on_date + on_series) == "confirmed confirmed confirmed"
+  expect ann([first()] + on_date[..1] + on_series) == "confirmed declined confirmed"
+}
+
 test "an answer to a revision that's missing confirms nothing, and puts a yes in doubt" {
   expect ann([first(), reply("ann", :yes, 1)]) == "ask_again ask_again ask_again"
   expect ann([invite(1, 11, "ann"), reply("ann", :yes, 0)]) == "ask_again ask_again ask_again"

@@ -1,0 +1,212 @@
+// Plays out a coordinator's changes and her volunteers' answers, some to invitations that are long
+// out of date. The messages are read back, in another order, and compared with a plain model.
+import random
+import ./answers
+import ./ical
+import ./mailbox { Mailbox }
+import ./samples { january }
+
+type Sunday = Int where 0 <= it <= 2
+type Hour = Int where 9 <= it <= 11
+type Name = ann | bo | cy
+
+type Step =
+  | move(Sunday?, Hour)
+  | cancel(Sunday)
+  | restore(Sunday)
+  | add(Sunday?, Name)
+  | drop(Sunday?, Name)
+  // The u8 picks one of the invitations that have been sent.
+  | accept(Sunday?, Name, u8)
+  | decline(Sunday?, Name, u8)
+
+type Steps = List<Step> where it.size <= 16
+
+// An hour of none means that it's canceled. `asked` has the revision since which each person has
+// been on the duty at this hour.
+data ModelDate { hour: Hour?, asked: Map<Name, Int> }
+
+// `covers` is the dates for which a yes to the whole of this invitation would do.
+data Sent { revision: Int, sunday: Sunday?, covers: List<Sunday> }
+data Said { name: Name, sunday: Sunday?, to: Sent, is_yes: Bool }
+
+data Model {
+  revision: Int = 0,
+  hour: Hour = 10,
+  regulars: Set<Name>,
+  dates: List<ModelDate>,
+  sent: List<Sent>,
+  said: List<Said> = [],
+}
+
+fn Model.new() -> Model {
+  date = ModelDate { hour: 10, asked: Map.of_pairs([(Name.ann, 0), (Name.bo, 0)]) }
+  Model {
+    regulars: Set.of([Name.ann, Name.bo]),
+    dates: List.filled(3, date),
+    sent: [Sent { revision: 0, sunday: none, covers: [0, 1, 2] }],
+  }
+}
+
+fn ModelDate.reschedule(edit self, hour: Hour, revision: Int) {
+  @hour = hour
+  for _, edit since in @asked { since = revision }
+}
+
+// Makes one of the coordinator's changes. Returns false if it should be refused.
+fn Model.change(edit self, step: Step) -> Bool {
+  next = @revision + 1
+  match step {
+    :move(none, hour) => {
+      if hour == @hour { return false }
+      for edit date in @dates {
+        if date.hour == @hour { date.reschedule(hour, next) }
+      }
+
+      @hour = hour
+    }
+    :move(some(sunday), hour) => {
+      if @dates[sunday].hour is none or @dates[sunday].hour == hour { return false }
+      @dates[sunday].reschedule(hour, next)
+    }
+    :cancel(sunday) => {
+      if @dates[sunday].hour is none { return false }
+      @dates[sunday] = ModelDate { hour: none, asked: Map() }
+    }
+    :restore(sunday) => {
+      if @dates[sunday].hour is not none { return false }
+      @dates[sunday] = ModelDate {
+        hour: @hour,
+        asked: Map.of(@regulars.keys(), name => (name, next)),
+      }
+    }
+    :add(none, name) => {
+      if @regulars.has(name) { return false }
+      @regulars.add(name)
+      for edit date in @dates {
+        if date.hour is not none and not date.asked.has(name) { date.asked[name] = next }
+      }
+    }
+    :add(some(sunday), name) => {
+      if @dates[sunday].hour is none or @dates[sunday].asked.has(name) { return false }
+      @dates[sunday].asked[name] = next
+    }
+    :drop(none, name) => {
+      if not @regulars.has(name) and not @dates.any(date => date.asked.has(name)) { return false }
+      _ = @regulars.swap_remove(name)
+      for edit date in @dates { _ = date.asked.swap_remove(name) }
+    }
+    :drop(some(sunday), name) => if @dates[sunday].asked.swap_remove(name) is none { return false }
+    :accept(_, _, _) | :decline(_, _, _) => panic("not a change")
+  }
+
+  @revision = next
+  true
+}
+
+fn Model.note_invitation(edit self, sunday: Sunday?) {
+  all: List<Sunday> = [0, 1, 2]
+  covers = all.filter(each => @dates[each].hour == @hour)
+  @sent.push(Sent { revision: @revision, sunday, covers })
+}
+
+// Goes through someone's answers in the order that they gave them.
+fn Model.is_confirmed(self, sunday: Sunday, name: Name) -> Bool {
+  var for_series = false, for_date: Bool? = none
+  for said in @said.filter(said => said.name == name) {
+    is_current = said.to.revision >= @dates[sunday].asked[name]
+    if said.sunday == sunday and is_current { for_date = said.is_yes }
+    if said.sunday is none and is_current and said.to.covers.has(sunday) {
+      for_series = said.is_yes
+    }
+
+    if said.sunday is none and not said.is_yes {
+      if for_date == true { for_date = none }
+
+      // A no to the newest invitation holds even for a date that it didn't cover.
+      if @sent.last_where(sent => sent.sunday is none) == said.to { for_series = false }
+    }
+  }
+
+  for_date else for_series
+}
+
+fn day_of(sunday: Sunday) -> Int { 3 + 7 * sunday }
+fn date_of(sunday: Sunday?) -> Date? { sunday.map(one => january(day_of(one))) }
+fn person(name: Name) -> Person { Person { address: "{name.name}@x.org" } }
+fn hour_of(hour: Hour) -> TimeOfDay { TimeOfDay.of(hour, 0, 0) else panic("an hour") }
+
+fn letters_for(step: Step, notices: [Notice]) -> List<Letter> {
+  now = january(1).start_of_day()
+  match step {
+    :move(none, hour) => move_series(notices, hour_of(hour), none, now)
+    :move(some(sunday), hour) => {
+      [move_date(notices, january(day_of(sunday)), Timing { starts_at: hour_of(hour) }, now)]
+    }
+    :cancel(sunday) => [cancel(notices, date_of(sunday), now)]
+    :restore(sunday) => [restore(notices, january(day_of(sunday)), now)]
+    :add(sunday, name) => [add(notices, date_of(sunday), [person(name)], now)]
+    :drop(sunday, name) => [drop(notices, date_of(sunday), [person(name)], now)]
+    :accept(_, _, _) | :decline(_, _, _) => panic("not a change")
+  }
+}
+
+fn take_step(edit model: Model, edit texts: List<Text>, step: Step) {
+  if step is :accept(sunday, name, pick) | :decline(sunday, name, pick) {
+    offers = model.sent.filter(sent => sent.sunday is none or sent.sunday == sunday).reversed()
+    said = Said {
+      name,
+      sunday,
+      to: offers[Int(pick) % offers.size],
+      is_yes: step is :accept(_, _, _),
+    }
+
+    model.said.push(said)
+    response: Response = if said.is_yes { :yes } else { :no }
+    day = sunday.map(one => day_of(one))
+    texts.push(samples.reply(name.name, response, said.to.revision, day, sent: model.said.size))
+    return
+  }
+
+  letters = letters_for(step, Mailbox.of(texts).about("coffee")) catch Refusal(_) { [] }
+  expect model.change(step) == not letters.is_empty()
+  for letter in letters { texts.extend(ical.split_messages(letter.text())) }
+  if letters.is_empty() { return }
+  if step is :move(sunday, _) | :add(sunday, _) { model.note_invitation(sunday) }
+  if step is :restore(sunday) { model.note_invitation(sunday) }
+}
+
+fn play(steps: [Step], seed: u64) {
+  var model = Model.new()
+  var texts: List<Text> = [samples.invite(0, 10, "ann bo").replace("COUNT=5", "COUNT=3")]
+  var rng = random.new(seed)
+  for step in steps { take_step(edit model, edit texts, step) }
+
+  // This bypasses a Mailbox, whose sorting would hide a rule that depended on the order.
+  rng.shuffle(edit texts)
+  series = samples.series_of(texts)
+  for index, expected in model.dates {
+    sunday = Sunday(index)
+    history = series.history(january(day_of(sunday)))
+    expect history.current().map(service => Int(time.time_of_day(service.slot.start).hour))
+      == expected.hour.map(hour => Int(hour))
+    service = history.current() else continue
+    for name in Name.all {
+      address = person(name).address
+      expect service.duty.has(address) == expected.asked.has(name)
+      if expected.asked.has(name) {
+        expect (answers.status(history, service.slot, address) is :confirmed)
+          == model.is_confirmed(sunday, name)
+      }
+    }
+  }
+}
+
+test "the rota agrees with a plain model" (steps: Steps, seed: u64) { play(steps, seed) }
+
+test "the rota agrees with the model when two have accepted from the start" (
+  steps: Steps,
+  seed: u64,
+) {
+  play([Step.accept(none, :ann, 0), Step.accept(1, :bo, 0)] + steps, seed)
+}
