@@ -62,10 +62,18 @@ fn has_left(history: History, theirs: [Answer], answer: Answer) -> Bool {
     and not theirs.any(other => not other.is_for_date and other.sent > answer.sent)
 }
 
-// Leaving the series takes back what was promised for single dates.
-fn is_withdrawn(theirs: [Answer], answer: Answer) -> Bool {
-  answer.response is not :no
-    and theirs.any(other => declines_series(other) and other.sent > answer.sent)
+fn counts_for_series(history: History, theirs: [Answer], answer: Answer, slot: Slot) -> Bool {
+  not answer.is_for_date and (has_left(history, theirs, answer) or stands(history, answer, slot))
+}
+
+// Leaving the series takes back what was promised for single dates. To be safe, even a no to an old
+// invitation takes back a yes. It mustn't take back a maybe, which could uncover an earlier yes.
+fn is_withdrawn(history: History, theirs: [Answer], answer: Answer, slot: Slot) -> Bool {
+  answer.response is not :no and theirs.any(other => {
+    declines_series(other)
+      and other.sent > answer.sent
+      and (answer.response is :yes or counts_for_series(history, theirs, other, slot))
+  })
 }
 
 // The last answer wins, and in a tie, the least willing.
@@ -76,14 +84,12 @@ fn lateness(answer: Answer) -> (Moment, Int, Int) {
 // An answer for the date beats one for the series.
 fn deciding_answer(history: History, theirs: [Answer], slot: Slot) -> Answer? {
   for_date = theirs.filter(answer => answer.is_for_date and stands(history, answer, slot))
-  if for_date.max_by(answer => lateness(answer)) is some(last) and not is_withdrawn(theirs, last) {
+  if for_date.max_by(answer => lateness(answer)) is some(last)
+      and not is_withdrawn(history, theirs, last, slot) {
     return last
   }
 
-  for_series = theirs.filter(answer => {
-    not answer.is_for_date and (has_left(history, theirs, answer) or stands(history, answer, slot))
-  })
-
+  for_series = theirs.filter(answer => counts_for_series(history, theirs, answer, slot))
   for_series.max_by(answer => lateness(answer))
 }
 

@@ -92,6 +92,17 @@ test "a no to one date doesn't come back once it's been replaced" {
   expect ann([first()] + on_date[..1] + on_series) == "confirmed declined confirmed"
 }
 
+test "a late no to an old time doesn't turn a maybe into a yes" {
+  texts = [
+    first(),
+    invite(1, 11, "ann"),
+    reply("ann", :yes, 1),
+    reply("ann", :maybe, 1, 10, sent: 1),
+  ]
+  expect ann(texts + [reply("ann", :no, 0, sent: 2)]) == "confirmed tentative confirmed"
+  expect ann(texts + [reply("ann", :no, 1, sent: 2)]) == "declined declined declined"
+}
+
 test "an answer to a revision that's missing confirms nothing, and puts a yes in doubt" {
   expect ann([first(), reply("ann", :yes, 1)]) == "ask_again ask_again ask_again"
   expect ann([invite(1, 11, "ann"), reply("ann", :yes, 0)]) == "ask_again ask_again ask_again"
