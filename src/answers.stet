@@ -100,6 +100,37 @@ pub fn is_unmatched(history: History, answer: Answer) -> Bool {
 
 // Returns where someone stands on the service that's now at `slot`.
 pub fn status(history: History, slot: Slot, address: Str) -> Status {
+  // Whoever is confirmed said yes to this very time, which has held ever since, as has their yes.
+  claim if result is :confirmed {
+    any yes in history.answers {
+      yes.address == address
+        and yes.response is :yes
+        and was_offered(history, yes, slot)
+        and has_held_since(history, yes, slot)
+        and not was_taken_back(history, yes)
+    }
+  }
+
+  // No answer to the series overrules someone whose last word on this date is no.
+  claim every no in history.answers {
+    if no.address == address
+        and no.response is :no
+        and is_last_for_date(history, no)
+        and is_to_newest(history, no, slot) {
+      result is :declined
+    }
+  }
+
+  // Someone whose only answer is a yes to the newest invitation is confirmed.
+  claim every yes in history.answers {
+    if yes.address == address
+        and yes.response is :yes
+        and (every other in history.answers { other.address != address or other == yes })
+        and is_to_newest(history, yes, slot) {
+      result is :confirmed
+    }
+  }
+
   theirs = history.answers.filter(answer => answer.address == address)
   if theirs.is_empty() { return :no_answer }
   deciding = deciding_answer(history, theirs, slot) else return :ask_again
@@ -117,4 +148,71 @@ pub fn status(history: History, slot: Slot, address: Str) -> Status {
     :undecided => :no_answer
     :no => :declined
   }
+}
+
+// The terms below are for the claims on `status`. They call none of the code above, on purpose.
+
+spec fn offers(version: Version, slot: Slot, address: Str) -> Bool {
+  version.service is some(service)
+    and service.slot == slot
+    and any person in service.duty.people { person.address == address }
+}
+
+// The revision that was answered had this person on the duty at `slot`. If the answer repeats a
+// start, it's the right one, and an answer to the series isn't taken for a date's own time.
+spec fn was_offered(history: History, answer: Answer, slot: Slot) -> Bool {
+  any version in history.versions {
+    version.revision == answer.revision
+      and offers(version, slot, answer.address)
+      and if answer.is_for_date {
+        answer.quoted_start is none or answer.quoted_start == slot.start
+      } else {
+        version.source is :series_invitation
+          and not version.has_own_time
+          and (answer.quoted_start is none or answer.quoted_start == version.series_start)
+      }
+  }
+}
+
+// No later revision has moved the duty, canceled it or taken this person off it.
+spec fn has_held_since(history: History, answer: Answer, slot: Slot) -> Bool {
+  (every version in history.versions {
+    if version.revision > answer.revision { offers(version, slot, answer.address) }
+  })
+    and every removal in history.removals {
+      removal.address != answer.address or removal.revision < answer.revision
+    }
+}
+
+// They've since said no to the same invitation, or have declined the series after accepting a date.
+spec fn was_taken_back(history: History, yes: Answer) -> Bool {
+  any no in history.answers {
+    no.address == yes.address
+      and no.response is :no
+      and if no.is_for_date == yes.is_for_date {
+        no.sent >= yes.sent and no.revision == yes.revision and no.quoted_start == yes.quoted_start
+      } else {
+        yes.is_for_date and no.sent > yes.sent
+      }
+  }
+}
+
+spec fn is_last_for_date(history: History, answer: Answer) -> Bool {
+  answer.is_for_date and every other in history.answers {
+    other.address != answer.address
+      or not other.is_for_date
+      or other == answer
+      or other.sent < answer.sent
+  }
+}
+
+// The answer is to an invitation for `slot` that has a higher number than every other message.
+spec fn is_to_newest(history: History, answer: Answer, slot: Slot) -> Bool {
+  was_offered(history, answer, slot)
+    and (every removal in history.removals { removal.revision < answer.revision })
+    and any newest in history.versions {
+      newest.source is :series_invitation | :date_invitation
+        and newest.revision == answer.revision
+        and every other in history.versions { other == newest or other.revision < newest.revision }
+    }
 }

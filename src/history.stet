@@ -72,6 +72,14 @@ pub fn History.is_removed_since(self, revision: Revision, address: Str) -> Bool 
 
 // Returns the service as it's now planned, or none if there's none on this date.
 pub fn History.current(self) -> Service? {
+  // The time is one that the highest revision gave.
+  claim if result is some(shown) {
+    any version in @versions {
+      version.service?.slot == shown.slot
+        and every other in @versions { other.revision <= version.revision }
+    }
+  }
+
   if @is_series_canceled() { return none }
   newest = try @newest()
   var service = try newest.service
