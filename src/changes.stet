@@ -14,12 +14,18 @@ fn next_revision(notices: [Notice]) -> Revision {
   Revision.of(highest + 1) else fail Refusal { reason: "its revision numbers have run out" }
 }
 
+spec fn outranks(letter: Letter, notices: [Notice]) -> Bool {
+  every each in notices { each.revision < letter.revision }
+}
+
 fn organizer_of(plan: Plan) -> Person {
   plan.organizer else fail Refusal { reason: "its invitation names no ORGANIZER" }
 }
 
 // Starts a series, or starts a canceled one again. `notices` is all that's known of it.
 pub fn invite(notices: [Notice], id: Str, plan: Plan, now: Moment) -> Letter {
+  claim if succeeds { outranks(result, notices) }
+
   if Series.of(notices) is some(series) and not series.is_canceled() {
     fail Refusal { reason: "there's already a series with this name" }
   }
@@ -72,6 +78,8 @@ fn no_service(plan: Plan, date: Date) -> Refusal {
 }
 
 pub fn cancel(notices: [Notice], date: Date?, now: Moment) -> Letter {
+  claim if succeeds { result.date == date and outranks(result, notices) }
+
   var letter = draft(:cancellation, live_series(notices), date, next_revision(notices), now)
   letter.event.duty.people = letter.to
   letter
@@ -79,6 +87,8 @@ pub fn cancel(notices: [Notice], date: Date?, now: Moment) -> Letter {
 
 // Takes people off one date, or off every date.
 pub fn drop(notices: [Notice], date: Date?, people: [Person], now: Moment) -> Letter {
+  claim if succeeds { result.date == date and outranks(result, notices) }
+
   var letter = draft(:removal, live_series(notices), date, next_revision(notices), now)
   letter.to = notice.each_once(people.map(person => find_among(letter.to, person, date)))
   letter.event.duty.people = letter.to
@@ -96,6 +106,8 @@ fn scope_name(date: Date?) -> Text {
 
 // Puts people on one date, or on every date. Only they need to be told.
 pub fn add(notices: [Notice], date: Date?, people: [Person], now: Moment) -> Letter {
+  claim if succeeds { result.date == date and outranks(result, notices) }
+
   var letter = draft(:invitation, live_series(notices), date, next_revision(notices), now)
   if people.first_where(person => letter.event.duty.has(person.address)) is some(person) {
     fail Refusal { reason: "{person.address} is already on {scope_name(date)}" }
@@ -115,6 +127,8 @@ pub fn add(notices: [Notice], date: Date?, people: [Person], now: Moment) -> Let
 
 // Brings a canceled date back, at the series' time and with its people.
 pub fn restore(notices: [Notice], date: Date, now: Moment) -> Letter {
+  claim if succeeds { result.date == date and outranks(result, notices) }
+
   var letter = draft(:invitation, live_series(notices), none, next_revision(notices), now)
   if letter.plan.event_on(date) is not none { fail Refusal { reason: "{date} isn't canceled" } }
   if not letter.plan.repeats_on(date) { fail no_service(letter.plan, date) }
@@ -128,6 +142,8 @@ pub fn restore(notices: [Notice], date: Date, now: Moment) -> Letter {
 pub data Timing { day: Date? = none, starts_at: TimeOfDay? = none, length: Duration? = none }
 
 pub fn move_date(notices: [Notice], date: Date, timing: Timing, now: Moment) -> Letter {
+  claim if succeeds { result.date == date and outranks(result, notices) }
+
   series = live_series(notices)
   var letter = draft(:invitation, series, date, next_revision(notices), now)
   before = series.slot_of(letter.event)
@@ -157,6 +173,10 @@ pub fn move_series(
   length: Duration?,
   now: Moment,
 ) -> List<Letter> {
+  claim if succeeds {
+    every letter in result { outranks(letter, notices) }
+  }
+
   series = live_series(notices)
   var whole = draft(:invitation, series, none, next_revision(notices), now)
   before = whole.plan

@@ -17,8 +17,20 @@ pub fn Mailbox.of(texts: [Text]) -> Mailbox { read_all(in_standard_order(texts))
 
 pub fn Mailbox.about(self, series: Str) -> [Notice] { @by_series.get(series) else return [] }
 
+pub proof fn order_is_ignored(a: [Text], b: [Text]) {
+  require (every text in a { b.has(text) }), (every text in b { a.has(text) })
+
+  claim identical(in_standard_order(a), in_standard_order(b))
+  claim if Mailbox.of(a) returns mailbox { identical(Mailbox.of(b), mailbox) }
+
+  same_members_sorted(in_standard_order(a), in_standard_order(b), (x, y) => x < y)
+}
+
 // Nothing after this can tell what order the messages came in, or how often each did.
 fn in_standard_order(texts: [Text]) -> List<Text> {
+  claim result.strictly_sorted((x, y) => x < y)
+  claim (every text in texts { result.has(text) }), (every text in result { texts.has(text) })
+
   var sorted = texts.sorted()
   sorted.dedup()
   sorted

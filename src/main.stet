@@ -5,17 +5,19 @@ import printf
 import system
 import time
 import ./changes { Refusal, Timing }
-import ./files { BadFiles, Found }
+import ./folders { BadFiles, Found }
 import ./letter { Letter }
 import ./notice { Notice }
 import ./options { Command, Move, Paths, Show }
 import ./report { Window }
 
 fn show(paths: Paths, days: Show) {
+  claim never uses files except [files.read]
+
   var found = List<Found>()
-  for path in paths { found.append(files.read(path.path(), path.text())) }
+  for path in paths { found.append(folders.read(path.path(), path.text())) }
   window = Window { from: days.from, to: days.to, today: time.date(Clock.now()) }
-  rota = report.rota(files.mailbox_of(found), window)
+  rota = report.rota(folders.mailbox_of(found), window)
   io.with_stdout(print => print(rota.text))
   for warning in rota.warnings { tell(warning) }
 }
@@ -30,13 +32,13 @@ fn post(
 
   // Without the lock, two runs could give one revision number to different changes.
   _lock = io.lock("{path}/")
-  mailbox = files.mailbox_of(files.read(path, folder.text()))
+  mailbox = folders.mailbox_of(folders.read(path, folder.text()))
   letters = compose(mailbox.about(series), Clock.now()) catch refusal {
     fail Refusal { reason: "{series}: {refusal.reason}" }
   }
 
   for letter in letters {
-    name = files.save(path, letter)
+    name = folders.save(path, letter)
     recipients = letter.to.map(person => person.address).join(", ")
     line = "{folder.text().trim_suffix("/")}/{name}: send to {if letter.to.is_empty() { "nobody" } else { recipients }}"
     Console.print(printf.replace_control_chars(line))
@@ -50,6 +52,9 @@ fn moved(notices: [Notice], move: Move, now: Moment) -> List<Letter> {
 }
 
 fn run(command: Command) {
+  // No file is ever replaced or removed.
+  claim never uses files except [files.read, io.lock, io.make_folders, io.save_new]
+
   match command {
     :show(paths, days) => show(paths, days)
     :invite(folder, id, invite) => {

@@ -61,6 +61,15 @@ pub fn rota(mailbox: Mailbox, window: Window) -> Rota {
   }
 }
 
+// The same messages give the same rota and warnings, in any order and however often each comes.
+pub proof fn same_messages_give_same_rota(a: [Text], b: [Text], window: Window) {
+  require (every text in a { b.has(text) }), (every text in b { a.has(text) })
+
+  claim if Mailbox.of(a) returns first { rota(Mailbox.of(b), window) == rota(first, window) }
+
+  mailbox.order_is_ignored(a, b)
+}
+
 // Titles and names come from other people, and mustn't be able to add a line or move the cursor.
 fn printable(lines: [Text]) -> Text {
   lines.map(line => "{printf.replace_control_chars(line)}\n").join("")

@@ -2,7 +2,7 @@
 import time { Date }
 import ./history { Answer, History, Removal, Service, Slot, Version }
 import ./notice { Event, Notice, Plan, Revision }
-import ./times { Time }
+import ./times { Time, TimeZone }
 
 pub type Series {
   pub readonly id: Text,
@@ -39,6 +39,14 @@ pub fn Series.of(take notices: List<Notice>) -> Series? {
 fn Series.date_of(self, added: Notice) -> Date? { @plan.zone.date_of(try added.recurrence) }
 
 fn Series.add(edit self, take added: Notice) {
+  // A message about one date, such as its cancellation, changes nothing about any other.
+  claim identical(@plan, old @plan)
+  claim if (old self).date_of(old added) is some(date) {
+    every other: Date {
+      other == date or identical(@history(other), (old self).history(other))
+    }
+  }
+
   match @date_of(added) {
     some(date) => @for_one_date.get_or_insert(date, []).push(added)
     none => @for_every_date.push(added)
@@ -46,18 +54,19 @@ fn Series.add(edit self, take added: Notice) {
 }
 
 pub fn Series.history(self, date: Date) -> History {
-  var history = History {}
-  for each in @for_every_date { @record(edit history, each, date) }
-  if @for_one_date.get(date) is some(notices) {
-    for each in notices { @record(edit history, each, date) }
-  }
+  history_of(date, @plan.zone, @for_every_date, @for_one_date.get(date) else [])
+}
 
+fn history_of(date: Date, zone: TimeZone, for_every_date: [Notice], for_date: [Notice]) -> History {
+  var history = History {}
+  for each in for_every_date { record(edit history, each, date, zone) }
+  for each in for_date { record(edit history, each, date, zone) }
   history
 }
 
 pub fn Series.is_canceled(self) -> Bool { @history(@plan.first).is_series_canceled() }
 
-fn Series.record(self, edit history: History, told: Notice, date: Date) {
+fn record(edit history: History, told: Notice, date: Date, zone: TimeZone) {
   blank = Version {
     revision: told.revision,
     sent: told.sent,
@@ -67,20 +76,20 @@ fn Series.record(self, edit history: History, told: Notice, date: Date) {
 
   match told.body {
     :plan(plan) => {
-      service = plan.event_on(date).map(event => @service_of(event))
-      usual = @slot_of(plan.usual_event(date))
+      service = plan.event_on(date).map(event => service_of(event, zone))
+      usual = slot_of(plan.usual_event(date), zone)
       history.versions.push(Version {
         ..blank,
         source: :series_invitation,
         service,
-        series_start: @plan.zone.moment_of(plan.usual_start(plan.first)),
+        series_start: zone.moment_of(plan.usual_start(plan.first)),
         has_own_time: not plan.repeats_on(date) or service?.slot != usual,
       })
     }
     :event(event) => history.versions.push(Version {
       ..blank,
       source: :date_invitation,
-      service: @service_of(event),
+      service: service_of(event, zone),
     })
     :cancellation if told.recurrence is none => {
       history.versions.push(Version { ..blank, source: :series_cancellation })
@@ -95,18 +104,20 @@ fn Series.record(self, edit history: History, told: Notice, date: Date) {
       revision: told.revision,
       sent: told.sent,
       is_for_date: told.recurrence is not none,
-      quoted_start: reply.quoted_start.map(start => @plan.zone.moment_of(start)),
+      quoted_start: reply.quoted_start.map(start => zone.moment_of(start)),
     })
   }
 }
 
-pub fn Series.slot_of(self, event: Event) -> Slot {
-  Slot { start: @plan.zone.moment_of(event.start), length: event.length }
+fn slot_of(event: Event, zone: TimeZone) -> Slot {
+  Slot { start: zone.moment_of(event.start), length: event.length }
 }
 
-fn Series.service_of(self, event: Event) -> Service {
-  Service { slot: @slot_of(event), duty: event.duty }
+fn service_of(event: Event, zone: TimeZone) -> Service {
+  Service { slot: slot_of(event, zone), duty: event.duty }
 }
+
+pub fn Series.slot_of(self, event: Event) -> Slot { slot_of(event, @plan.zone) }
 
 pub fn Series.event_of(self, service: Service) -> Event {
   start = Time { wall: @plan.zone.wall_at(service.slot.start), moment: service.slot.start }
@@ -124,7 +135,12 @@ pub fn Series.current_plan(self) -> Plan {
 
   for date in @named_dates() {
     current = @history(date).current()
-    usual: Service? = if plan.repeats_on(date) { @service_of(plan.usual_event(date)) } else { none }
+    usual: Service? = if plan.repeats_on(date) {
+      service_of(plan.usual_event(date), plan.zone)
+    } else {
+      none
+    }
+
     if current != usual {
       plan.exceptions[date] = current.map(service => @event_of(service))
     }
