@@ -39,8 +39,13 @@ fn post(
 
   for letter in letters {
     name = folders.save(path, letter)
-    recipients = letter.to.map(person => person.address).join(", ")
-    line = "{folder.text().trim_suffix("/")}/{name}: send to {if letter.to.is_empty() { "nobody" } else { recipients }}"
+    recipients = if letter.to.is_empty() {
+      "nobody"
+    } else {
+      letter.to.map(person => person.address).join(", ")
+    }
+
+    line = "{folder.text().trim_suffix("/")}/{name}: send to {recipients}"
     Console.print(printf.replace_control_chars(line))
   }
 }

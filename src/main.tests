@@ -56,7 +56,8 @@ test "a wrong command line exits with 2" with scenarios {
   })
 }
 
-const tea = "--title 'Tea, cake' --first 2027-03-21 --count 2 --every 2 --at 15:00 --minutes 90 --zone Europe/London --organizer pat@x.org --who 'Lee; Ann <Ann@x.org>'"
+const tea = "--title 'Tea, cake' --first 2027-03-21 --count 2 --every 2 --at 15:00 --minutes 90"
+  + " --zone Europe/London --organizer pat@x.org --who 'Lee; Ann <Ann@x.org>'"
 
 test "invite writes an invitation, which show reads" with scenarios {
   with_tool(() => {

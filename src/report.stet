@@ -130,7 +130,8 @@ fn when(series: Series, slot: Slot) -> Text {
     ""
   }
 
-  "{day_name(start.date)} {clock_time(start)}{until}{if series.plan.zone.is_utc() { " UTC" } else { "" }}"
+  suffix = if series.plan.zone.is_utc() { " UTC" } else { "" }
+  "{day_name(start.date)} {clock_time(start)}{until}{suffix}"
 }
 
 fn day_name(date: Date) -> Text { zone.format("%a %F", date.start_of_day()) }
