@@ -153,6 +153,8 @@ pub fn unescape(value: Str) -> Text {
   var text = "", is_escaped = false
   for c in value.chars {
     if is_escaped {
+      // Some writers don't escape a backslash, so one that starts no escape is kept.
+      if c is not 'n' | 'N' | '\\' | ',' | ';' { text.push('\\') }
       text.push_char(if c is 'n' | 'N' { '\n' } else { c })
     } else if c != '\\' {
       text.push_char(c)

@@ -40,6 +40,7 @@ test "a nested component keeps its own properties" {
 }
 
 expect unescape(`tea\, cake\; \\n\Nmilk`) == "tea, cake; \\n\nmilk"
+expect unescape(`CHURCH\pat`) == `CHURCH\pat`
 expect parse(calendar("UID:a\nUID:b")).optional("UID") fails Problem { .. }
 
 test "broken text is refused, with the reason" {

@@ -235,3 +235,25 @@ test "reply answers the newest invitation, and outranks the sender's earlier ans
       == refusal("rota: coffee: cy@x.org isn't on the series")
   })
 }
+
+test "show prints its warnings apart from the rota" with scenarios {
+  with_tool(() => {
+    write_file("mail/cy.ics", reply("cy", :yes, 0))
+    result = run_command("show mail")
+    expect result.exit_code == 0 and not result.stdout.contains("cy@")
+    expect result.stderr == "rota: coffee: cy@x.org answered, but isn't invited to the series\n"
+  })
+}
+
+const outlook_reply: [u8] = embed "../test/mail/zoe.ics"
+const folded_invitation: [u8] = embed "../test/mail/invitation.ics"
+const two_changes: [u8] = embed "../test/mail/changes.ics"
+
+// A thorough run also damages these files, which have every part of the format in them.
+test "messages from other calendars can be shown and changed" with scenarios {
+  saved = [("m/a.ics", outlook_reply), ("m/b.ics", folded_invitation), ("m/c.ics", two_changes)]
+  scenarios.run(main, autostart: false, files: saved, () => {
+    _ = posted("move m welcome@stmarys.example --at 10:30")
+    expect posted("show m --from 2027-03-28").contains("confirmed: Zoë")
+  })
+}
