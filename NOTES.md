@@ -15,3 +15,40 @@
 4. The same set of messages gives the same rota, in whatever order the files are read.
 5. A message that's written for a change makes that change and no other, and outranks all before it.
 6. No message is ever overwritten, and no rota is printed from messages that couldn't all be read.
+
+## Other rules
+Which message is in force:
+- The highest revision wins. At the same number, a cancellation beats an invitation to one date,
+  which beats one to the series. After that, the later DTSTAMP wins.
+- A canceled series stays canceled, on every date, until a newer invitation to the whole of it.
+- A CANCEL that lists attendees and has no STATUS:CANCELLED only takes those people off (RFC 5546).
+- A message with no METHOD, or with PUBLISH, is an invitation, but its PARTSTATs confirm nobody.
+- A RECURRENCE-ID or an EXDATE names a day in the series' time zone, whatever its time of day.
+
+Which answer counts:
+- An answer needs the invitation that it answers to be among the messages, and to name its sender.
+- It lapses for good on a date once that's moved or canceled, or its sender is taken off it.
+- A yes to the series doesn't cover a date that has its own time, which needs its own answer.
+- An answer for a date beats one for the series, except that declining the series takes back earlier
+  promises for single dates. Otherwise the last one sent wins, and in a tie, the least willing.
+- A later answer that matches no invitation here turns a yes into "ask again", with a warning.
+- If one revision number was used for two times, only an answer that repeats the new start counts.
+- Delegating is declining. A reply that answers for several people is refused.
+- People are known by email address, in any case. Nothing checks who really sent a file.
+
+Reading and showing:
+- In a folder, every .ics file is read, in subfolders too, apart from hidden ones.
+- One unreadable message stops every command. COUNTER, DECLINECOUNTER and REFRESH messages, and those
+  with no events, are ignored with a warning. A warning doesn't change the exit code.
+- A series that never ends is shown to twelve weeks past today, `--from` or its first date, whichever
+  is latest, unless there's a `--to`. The calendar ends with the year 9999, in UTC.
+- Times are shown in each series' own zone. IANA names use the database that's built in. Any other
+  name needs a VTIMEZONE in the same message, whose newest yearly rules are used for every year.
+
+Changing:
+- A change to a series applies to its past dates too. To change its weekday or its number of dates,
+  cancel it and invite again.
+- Moving a series leaves a date that has its own time where it is. A stand-in on a date that does
+  move gets a message of their own. If that run is cut short, running it again finishes the move.
+- `add` and `drop` write only to the people concerned. `restore` uses the series' time and people.
+- A rewritten invitation keeps the title, place, description and people, but not alarms or the like.
