@@ -210,3 +210,16 @@ test "the rota agrees with the model when two have accepted from the start" (
 ) {
   play([Step.accept(none, :ann, 0), Step.accept(1, :bo, 0)] + steps, seed)
 }
+
+test "a move that stopped after the stand-in's letter is finished by running it again" {
+  var texts: List<Text> = [samples.invite(0, 10, "ann"), samples.invite_on(1, 10, 10, "ann cy")]
+  [for_stand_in, _] =
+    letters_for(:move(none, 11), Mailbox.of(texts).about("coffee")) else panic("two")
+  texts.extend(ical.split_messages(for_stand_in.text()))
+  [whole] = letters_for(:move(none, 11), Mailbox.of(texts).about("coffee")) else panic("one")
+  expect whole.to == [person(:ann)]
+  for day in [3, 10, 17] {
+    event = whole.plan.event_on(january(day)) else panic("a service")
+    expect event.start.wall.time == hour_of(11) and event.duty.has("cy@x.org") == (day == 10)
+  }
+}
