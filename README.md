@@ -55,11 +55,12 @@ Anything else, such as a monthly rule or an all-day event, is refused with the f
 ## What's proved
 - Someone is confirmed only if they said yes to a revision that had them on the duty at this very
   time, and no higher revision has moved it, canceled it or taken them off.
-- A yes doesn't confirm them once they've said no to the same invitation in the same way, or, if it
-  was for one date, once they've declined the series. If their last word on a date is a no to the
-  newest invitation, they've declined, whatever they said to the series.
-- Someone whose only answer is a yes to the newest invitation is confirmed. (Here and above, the
-  newest has a higher number than all the coordinator's other messages for that date.)
+- A yes doesn't confirm them once they've sent the same reply with a no, or, if it was for one date,
+  once they've declined the series. If their last word on a date is a no to its newest invitation,
+  they've declined it, whatever they said to the series.
+- Someone whose only answer is a yes to the newest invitation is confirmed, if it has them on that
+  date, unless they answered the series and the date has its own time. (Here and above, the newest
+  has a higher number than all the coordinator's other messages for that date.)
 - The time in force on a date is one that its highest revision gave.
 - Filing a message about one date changes nothing that's known about any other date.
 - The same messages give the same rota and warnings, in any order and however often each is read.
