@@ -257,3 +257,30 @@ test "messages from other calendars can be shown and changed" with scenarios {
     expect posted("show m --from 2027-03-28").contains("confirmed: Zoë")
   })
 }
+
+// Runs commands in an empty folder, after inviting Ann and Bo to two Sundays, and expects the
+// labels that `show` then gives Ann.
+fn expect_ann_after(commands: [Str], labels: Str) {
+  scenarios.run(main, autostart: false, () => {
+    _ = posted(
+      "invite m c --title Coffee --first 2027-01-10 --count 2 --at 10:00 --minutes 90"
+        + " --zone Europe/London --organizer pat@x.org --who ann@x.org --who bo@x.org"
+    )
+    for command in commands { _ = posted(command) }
+    shown = posted("show m")
+    expect shown.lines().filter_map(line => line.trim().strip_suffix(": ann@x.org")).join(", ")
+      == labels
+  })
+}
+
+const ann_declines = "reply m c --who ann@x.org --says no"
+
+test "someone who declined and was taken off is asked again when they're put back" with scenarios {
+  put_back = "add m c --on 2027-01-17 --who ann@x.org"
+  expect_ann_after([ann_declines, "drop m c --who ann@x.org", put_back], "ask again")
+}
+
+test "being taken off one date ends a no to the series on that date alone" with scenarios {
+  on_17th = "m c --on 2027-01-17 --who ann@x.org"
+  expect_ann_after([ann_declines, "drop {on_17th}", "add {on_17th}"], "declined, ask again")
+}
