@@ -1,5 +1,6 @@
 // Decides which answers still count on one date, and so who is confirmed.
 import ./history { Answer, History, Slot, Version }
+import ./notice { Person }
 
 pub table Status | label: Str {
   confirmed      | "confirmed"
@@ -111,6 +112,13 @@ pub fn status(history: History, slot: Slot, address: Str) -> Status {
     }
   }
 
+  // Whoever is shown as declined said no, and hasn't been off this date since.
+  claim if result is :declined {
+    any no in history.answers {
+      no.address == address and no.response is :no and has_stayed_since(history, no)
+    }
+  }
+
   // No answer to the series overrules someone whose last word on this date is no.
   claim every no in history.answers {
     if no.address == address
@@ -152,10 +160,12 @@ pub fn status(history: History, slot: Slot, address: Str) -> Status {
 
 // The terms below are for the claims on `status`. They call none of the code above, on purpose.
 
+spec fn lists(people: [Person], address: Str) -> Bool {
+  any person in people { person.address == address }
+}
+
 spec fn offers(version: Version, slot: Slot, address: Str) -> Bool {
-  version.service is some(service)
-    and service.slot == slot
-    and any person in service.duty.people { person.address == address }
+  version.service is some(service) and service.slot == slot and lists(service.duty.people, address)
 }
 
 // The revision that was answered had this person on the duty at `slot`. If the answer repeats a
@@ -178,6 +188,18 @@ spec fn was_offered(history: History, answer: Answer, slot: Slot) -> Bool {
 spec fn has_held_since(history: History, answer: Answer, slot: Slot) -> Bool {
   (every version in history.versions {
     if version.revision > answer.revision { offers(version, slot, answer.address) }
+  })
+    and every removal in history.removals {
+      removal.address != answer.address or removal.revision < answer.revision
+    }
+}
+
+// They haven't been taken off this date, and no later revision has held it without them.
+spec fn has_stayed_since(history: History, answer: Answer) -> Bool {
+  (every version in history.versions {
+    if version.revision > answer.revision and version.service is some(service) {
+      lists(service.duty.people, answer.address)
+    }
   })
     and every removal in history.removals {
       removal.address != answer.address or removal.revision < answer.revision
