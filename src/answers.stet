@@ -55,11 +55,21 @@ fn stands(history: History, answer: Answer, slot: Slot) -> Bool {
 
 fn declines_series(answer: Answer) -> Bool { answer.response is :no and not answer.is_for_date }
 
+// Says whether the sender has been off this date since, even if they're back on it now.
+fn has_been_off(history: History, answer: Answer) -> Bool {
+  history.is_removed_since(answer.revision, answer.address) or history.versions.any(version => {
+    version.revision > answer.revision
+      and version.service is not none
+      and not invites(version, answer.address)
+  })
+}
+
 // Someone whose last word on the newest series is no has left its moved dates too. `theirs` is all
 // the answers from the same person.
 fn has_left(history: History, theirs: [Answer], answer: Answer) -> Bool {
   declines_series(answer)
     and not history.has_series_after(answer.revision)
+    and not has_been_off(history, answer)
     and not theirs.any(other => not other.is_for_date and other.sent > answer.sent)
 }
 

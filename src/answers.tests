@@ -22,6 +22,7 @@ fn describe(texts: [Text]) -> Text {
 
 fn first() -> Text { invite(0, 10, "ann bo") }
 fn accepted() -> List<Text> { [first(), reply("ann", :yes, 0, sent: 1)] }
+fn declined() -> List<Text> { [first(), reply("ann", :no, 0, sent: 1)] }
 
 test "an answer is for the series or for one date" {
   expect ann(accepted()) == "confirmed confirmed confirmed"
@@ -128,4 +129,10 @@ test "a moved date needs its own answer, even if it's sent along with the series
   moved = event(each(0, 1, 2), "RECURRENCE-ID:{at(10, 10)}\n{duty(10, 11, "ann")}")
   expect ann([calendar("REQUEST", weekly + moved), reply("ann", :yes, 1)])
     == "confirmed ask_again confirmed"
+}
+
+test "a no to the series lapses for good on a date that its sender has been off" {
+  change = each(remove(1, "ann", 10), invite_on(1, 10, 10, "bo"))
+  expect ann(declined() + [change, invite_on(2, 10, each(10, 11), "ann")])
+    == "declined ask_again declined"
 }
