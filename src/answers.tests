@@ -1,5 +1,5 @@
 import ./samples {
-  at, calendar, cancel, duty, event, invite, invite_on, january, remove, reply, series_of,
+  at, calendar, cancel, duty, event, invite, invite_on, january, remove, reply, series_of, together,
 }
 
 // Gives Ann's status on the 3rd, the 10th and the 17th, with - where there's no service.
@@ -135,4 +135,17 @@ test "a no to the series lapses for good on a date that its sender has been off"
   change = each(remove(1, "ann", 10), invite_on(1, 10, 10, "bo"))
   expect ann(declined() + [change, invite_on(2, 10, each(10, 11), "ann")])
     == "declined ask_again declined"
+}
+
+// Moves the series to `hour`, apart from the 10th.
+fn move_all_but_10th(revision: Int, hour: Int) -> Text {
+  together(invite(revision, hour, "ann bo"), invite_on(revision, 10, 10, "ann bo"))
+}
+
+test "a yes to the series doesn't come back when the no that replaced it lapses" {
+  texts = accepted() + [move_all_but_10th(1, 11)]
+  expect ann(texts) == "ask_again confirmed ask_again"
+  left = texts + [reply("ann", :no, 1, sent: 2)]
+  expect ann(left) == "declined declined declined"
+  expect ann(left + [move_all_but_10th(2, 12)]) == "ask_again ask_again ask_again"
 }

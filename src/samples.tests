@@ -43,6 +43,11 @@ pub fn invite_on(revision: Int, day: Int, hour: Int, people: Str) -> Text {
   calendar("REQUEST", event(revision, "{recurrence(day)}\n{duty(day, hour, people)}"))
 }
 
+// Sends an invitation to the series and one to a single date as one message.
+pub fn together(whole: Str, single: Str) -> Text {
+  whole.trim_suffix("END:VCALENDAR\n") + single.trim_prefix("BEGIN:VCALENDAR\nMETHOD:REQUEST\n")
+}
+
 pub fn cancel(revision: Int, day: Int? = none) -> Text {
   calendar("CANCEL", event(revision, "{recurrence(day)}\nSTATUS:CANCELLED"))
 }
