@@ -216,16 +216,18 @@ spec fn has_stayed_since(history: History, answer: Answer) -> Bool {
     }
 }
 
-// They've since said no to the same invitation, or have declined the series after accepting a date.
+// They've since said no to the same invitation, or have declined the series after accepting a date
+// or an invitation that's no newer.
 spec fn was_taken_back(history: History, yes: Answer) -> Bool {
   any no in history.answers {
-    no.address == yes.address
-      and no.response is :no
-      and if no.is_for_date == yes.is_for_date {
+    no.address == yes.address and no.response is :no and match (yes.is_for_date, no.is_for_date) {
+      (true, true) => {
         no.sent >= yes.sent and no.revision == yes.revision and no.quoted_start == yes.quoted_start
-      } else {
-        yes.is_for_date and no.sent > yes.sent
       }
+      (true, false) => no.sent > yes.sent
+      (false, false) => no.sent >= yes.sent and no.revision >= yes.revision
+      (false, true) => false
+    }
   }
 }
 
