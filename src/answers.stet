@@ -87,6 +87,13 @@ fn is_withdrawn(history: History, theirs: [Answer], answer: Answer, slot: Slot) 
   })
 }
 
+// An answer to the series doesn't come back when a no that replaced it lapses.
+fn is_replaced(theirs: [Answer], answer: Answer) -> Bool {
+  answer.response is not :no and theirs.any(other => {
+    declines_series(other) and other.sent >= answer.sent and other.revision >= answer.revision
+  })
+}
+
 // The last answer wins, and in a tie, the least willing.
 fn lateness(answer: Answer) -> (Moment, Int, Int) {
   (answer.sent, answer.revision, Int(answer.response))
@@ -101,7 +108,8 @@ fn deciding_answer(history: History, theirs: [Answer], slot: Slot) -> Answer? {
   }
 
   for_series = theirs.filter(answer => counts_for_series(history, theirs, answer, slot))
-  for_series.max_by(answer => lateness(answer))
+  last = try for_series.max_by(answer => lateness(answer))
+  if is_replaced(theirs, last) { none } else { last }
 }
 
 // Says whether `answer` is a reply to an invitation that isn't among the messages.
