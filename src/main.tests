@@ -284,3 +284,24 @@ test "being taken off one date ends a no to the series on that date alone" with 
   on_17th = "m c --on 2027-01-17 --who ann@x.org"
   expect_ann_after([ann_declines, "drop {on_17th}", "add {on_17th}"], "declined, ask again")
 }
+
+const add_cy = "add m c --who cy@x.org"
+const move_17th = "move m c --on 2027-01-17 --at 11:00"
+
+test "finding a replacement doesn't undo a no to the series" with scenarios {
+  maybe = "reply m c --on 2027-01-17 --who ann@x.org --says maybe"
+  cancel = "cancel m c --on 2027-01-17"
+  restore = "restore m c --on 2027-01-17"
+  commands = each<List<Str>>(
+    [move_17th, ann_declines, add_cy],
+    [move_17th, maybe, ann_declines, add_cy],
+    [ann_declines, cancel, restore, add_cy],
+    [ann_declines, cancel, add_cy, restore],
+  )
+  expect_ann_after(commands, "declined, declined")
+}
+
+test "a no to the series doesn't come back with the weekly time" with scenarios {
+  there_and_back = [ann_declines, "move m c --at 11:00", "move m c --at 10:00"]
+  expect_ann_after(there_and_back, "ask again, ask again")
+}
