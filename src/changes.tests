@@ -223,3 +223,83 @@ test "a move that stopped after the stand-in's letter is finished by running it 
     expect event.start.wall.time == hour_of(11) and event.duty.has("cy@x.org") == (day == 10)
   }
 }
+
+// Any message that a folder might hold, from this program or another. Its numbers are few, so that
+// they clash, and it needn't make sense with the rest.
+type Few = Int where 0 <= it <= 3
+type Team = [Bool; 3]  // which of the Names are in it
+
+type Mail =
+  | whole(Hour, Team, (Sunday, Hour, Team)?)
+  | single(Sunday, Hour, Team)
+  | cancellation(Sunday?)
+  | removal(Sunday?, Name)
+  | answer(Sunday?, Name, Response, Hour?)
+
+data Posted { revision: Few, sent: Few, mail: Mail }
+type Folder = List<Posted> where it.size <= 8
+
+fn names_in(team: Team) -> Text {
+  Name.all.filter(name => team[Int(name)]).map(name => name.name).join(" ")
+}
+
+fn Posted.text(self) -> Text {
+  match @mail {
+    :whole(hour, team, exception) => {
+      whole = samples.invite(@revision, hour, names_in(team), sent: @sent)
+      (sunday, own_hour, own_team) = exception else return whole
+      samples.together(
+        whole,
+        samples.invite_on(@revision, day_of(sunday), own_hour, names_in(own_team)),
+      )
+    }
+    :single(sunday, hour, team) =>
+      samples.invite_on(@revision, day_of(sunday), hour, names_in(team))
+    :cancellation(sunday) => samples.cancel(@revision, sunday.map(one => day_of(one)))
+    :removal(sunday, name) => samples.remove(@revision, name.name, sunday.map(one => day_of(one)))
+    :answer(sunday, name, response, quoting) => {
+      day = sunday.map(one => day_of(one))
+      samples.reply(name.name, response, @revision, day, @sent, quoting.map(hour => Int(hour)))
+    }
+  }
+}
+
+// Lists where everyone but `changed` stands on each date.
+fn standings_without(changed: Name, texts: [Text]) -> List<Text> {
+  series = samples.series_of(texts)
+  var standings = List<Text>()
+  for day in [3, 10, 17] {
+    history = series.history(january(day))
+    service = history.current() else continue
+    for other in service.duty.people.filter(other => other != person(changed)) {
+      standings.push("{day} {other} {answers.status(history, service.slot, other.address).name}")
+    }
+  }
+
+  standings
+}
+
+// Tries every way of adding or dropping one volunteer.
+fn expect_others_unmoved(texts: [Text]) {
+  mailbox = Mailbox.of(texts)
+  scopes: List<Sunday?> = [none, 0, 1, 2]
+  for name in Name.all {
+    before = standings_without(name, texts)
+    for step in scopes.flat_map(scope => [Step.add(scope, name), Step.drop(scope, name)]) {
+      letters = letters_for(step, mailbox.about("coffee")) catch Refusal(_) { continue }
+      written = letters.flat_map(letter => ical.split_messages(letter.text()))
+      expect standings_without(name, texts + written) == before
+    }
+  }
+}
+
+test "adding or dropping a volunteer never changes where another stands" (
+  folder: Folder,
+  declined: Few?,
+) {
+  var texts: List<Text> = [samples.invite(0, 10, "ann bo")] + folder.map(posted => posted.text())
+
+  // A no to the series has the most rules, and is seldom drawn by chance.
+  if declined is some(revision) { texts.push(samples.reply("ann", :no, revision, sent: 2)) }
+  expect_others_unmoved(texts)
+}
