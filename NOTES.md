@@ -1,12 +1,15 @@
 # Notes
 
 ## Open questions about the spec
-- **Does an acceptance outlive a revision that leaves the time alone?** Here it does. Calendars
-  raise the revision number to cancel one date, and that mustn't unconfirm the other Sundays.
-- **Does a newer invitation to the whole series undo older changes to single dates?** Here it does,
-  unless it repeats them, since that's what the volunteers' calendars will show. The invitations
-  that this program writes always repeat them.
-- **Is a change of place a rescheduling?** Here it isn't. Only the start and the length count.
+- **Does a no to the series count on a date that I was taken off and put back on before I sent it?**
+  Here it doesn't, until there's a newer invitation to the series for it to answer. Revision numbers
+  say what came first, as they do for a yes, and it may have crossed with the fresh request. That
+  date shows "ask again", or a maybe that I gave it, and `reply --on` declines it.
+- **Does a no to the series count on a date that the very invitation I declined held without me?**
+  Here it does, if I'm put on that date next, since only a later revision makes it lapse.
+- **Does a no to the series count if that revision isn't here, or didn't have me on the series?**
+  Here it does, with a warning. It's taken to refuse the invitation that was in force at its number,
+  and needs one. If I wasn't on the series, it also lapses when I'm put on it.
 
 ## Rules that must always hold
 1. Accepting an old time never confirms me for a rescheduled duty.
@@ -15,19 +18,31 @@
 4. The same set of messages gives the same rota, in whatever order the files are read.
 5. A message that's written for a change makes that change and no other, and outranks all before it.
 6. No message is ever overwritten, and no rota is printed from messages that couldn't all be read.
+7. Adding or dropping another volunteer never changes where I stand, on any date.
 
 ## Other rules
 Which message is in force:
 - The highest revision wins. At the same number, a cancellation beats an invitation to one date,
   which beats one to the series. After that, the later DTSTAMP wins.
+- A newer invitation to the whole series undoes older changes to single dates, unless it repeats
+  them. The invitations that this program writes always do.
 - A canceled series stays canceled, on every date, until a newer invitation to the whole of it.
 - A CANCEL that lists attendees and has no STATUS:CANCELLED only takes those people off (RFC 5546).
 - A message with no METHOD, or with PUBLISH, is an invitation, but its PARTSTATs confirm nobody.
 - A RECURRENCE-ID or an EXDATE names a day in the series' time zone, whatever its time of day.
 
 Which answer counts:
-- An answer needs the invitation that it answers to be among the messages, and to name its sender.
-- It lapses for good on a date once that's moved or canceled, or its sender is taken off it.
+- When someone's last answer to the series is no, it counts on all their dates, including those with
+  their own time. It outlasts a single date's being moved, canceled or restored, and any newer
+  invitation to the series that keeps the weekly time and still has them on that date.
+- A no to the series lapses for good on every date once a later revision changes the weekly time (its
+  weekday, start or length), cancels the series or takes them off the series. It lapses for good on
+  one date once they're taken off that date, or a later revision holds that date without them.
+- When it lapses, the earlier answers to the series that it replaced don't come back.
+- Any other answer needs the invitation that it answers to be among the messages, and to name its
+  sender. It lapses for good on a date once that's moved or canceled, or its sender is taken off it.
+- An acceptance outlives a revision that leaves the time alone.
+- A change of place isn't a rescheduling. Only the start and the length count.
 - A yes to the series doesn't cover a date that has its own time, which needs its own answer.
 - An answer for a date beats one for the series, except that declining the series takes back earlier
   promises for single dates. Otherwise the last one sent wins, and in a tie, the least willing.

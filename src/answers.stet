@@ -1,5 +1,5 @@
 // Decides which answers still count on one date, and so who is confirmed.
-import ./history { Answer, History, Slot, Version }
+import ./history { Answer, History, Slot, Terms, Version }
 import ./notice { Person }
 
 pub table Status | label: Str {
@@ -64,17 +64,48 @@ fn has_been_off(history: History, answer: Answer) -> Bool {
   })
 }
 
-// Someone whose last word on the newest series is no has left its moved dates too. `theirs` is all
-// the answers from the same person.
-fn has_left(history: History, theirs: [Answer], answer: Answer) -> Bool {
-  declines_series(answer)
-    and not history.has_series_after(answer.revision)
-    and not has_been_off(history, answer)
-    and not theirs.any(other => not other.is_for_date and other.sent > answer.sent)
+fn is_regular(terms: Terms, address: Str) -> Bool {
+  terms.regulars.any(person => person.address == address)
 }
 
+// Says whether the series has gone on as `invitation` gave it, for the sender of `answer`.
+fn has_kept_terms(history: History, invitation: Version, answer: Answer) -> Bool {
+  terms = invitation.terms else return false
+  was_regular = is_regular(terms, answer.address) and not history.removals.any(removal => {
+    removal.address == answer.address
+      and not removal.is_for_date
+      and removal.revision >= invitation.revision
+  })
+
+  history.versions.all(version => {
+    if version.source is :series_cancellation { return version.revision < invitation.revision }
+    newer = version.terms else return true
+    version.revision <= answer.revision
+      or (newer.time == terms.time and is_regular(newer, answer.address) == was_regular)
+  })
+}
+
+// Says whether a no to the series is over on this date. It refuses the invitation that was in force
+// at its revision, so only a change from that one ends it, and not one that says the same again.
+fn has_lapsed(history: History, no: Answer) -> Bool {
+  in_force = history.versions
+    .filter_map(version => {
+      is_known = version.terms is not none and version.revision <= no.revision
+      if is_known { (version.revision, version.sent) } else { none }
+    })
+    .max()
+  has_been_off(history, no) or not history.versions.any(version => {
+    (version.revision, version.sent) == in_force and has_kept_terms(history, version, no)
+  })
+}
+
+// Someone whose last word on the series is no has left its moved and restored dates too. `theirs`
+// is all the answers from the same person.
 fn counts_for_series(history: History, theirs: [Answer], answer: Answer, slot: Slot) -> Bool {
-  not answer.is_for_date and (has_left(history, theirs, answer) or stands(history, answer, slot))
+  if answer.is_for_date { return false }
+  if answer.response is not :no { return stands(history, answer, slot) }
+  is_last = not theirs.any(other => not other.is_for_date and other.sent > answer.sent)
+  (is_last or stands(history, answer, slot)) and not has_lapsed(history, answer)
 }
 
 // Leaving the series takes back what was promised for single dates. To be safe, even a no to an old

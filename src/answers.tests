@@ -132,7 +132,11 @@ test "a moved date needs its own answer, even if it's sent along with the series
 }
 
 test "a no to the series lapses for good on a date that its sender has been off" {
-  change = each(remove(1, "ann", 10), invite_on(1, 10, 10, "bo"))
+  change = each(
+    remove(1, "ann", 10),
+    invite_on(1, 10, 10, "bo"),
+    together(invite(1, 10, "ann bo"), invite_on(1, 10, 10, "bo")),
+  )
   expect ann(declined() + [change, invite_on(2, 10, each(10, 11), "ann")])
     == "declined ask_again declined"
 }
@@ -140,6 +144,60 @@ test "a no to the series lapses for good on a date that its sender has been off"
 // Moves the series to `hour`, apart from the 10th.
 fn move_all_but_10th(revision: Int, hour: Int) -> Text {
   together(invite(revision, hour, "ann bo"), invite_on(revision, 10, 10, "ann bo"))
+}
+
+test "a no to the series outlasts changes to one date, and invitations that keep the weekly time" {
+  change = each<List<Text>>(
+    [invite_on(1, 10, 11, "ann"), together(invite(2, 10, "ann cy"), invite_on(2, 10, 11, "ann"))],
+    [cancel(1, 10), invite(2, 10, "ann cy")],
+    [invite(1, 10, "ann bo", "EXDATE:{at(10, 10)}"), invite_on(2, 10, 12, "ann")],
+    [invite(1, 10, "ann", "LOCATION:Hall").replace("COUNT=5", "COUNT=9")],
+    [
+      invite(1, 11, "ann")
+        .replace("DTSTART:{at(3, 11)}", "DTSTART;TZID=Europe/Paris:20270103T110000"),
+    ],
+  )
+  expect ann(declined() + change) == "declined declined declined"
+}
+
+test "a no to the series lapses for good on every date, even one that stays as it was" {
+  change = each(
+    invite(1, 11, "ann bo"),
+    invite(1, 10, "ann bo").replace("PT1H", "PT2H"),
+    invite(1, 10, "ann bo").replace("20270103", "20270102"),
+    invite(1, 10, "ann bo")
+      .replace("DTSTART:{at(3, 10)}", "DTSTART;TZID=Europe/Paris:20270103T100000"),
+    invite(1, 10, "bo"),
+  )
+  earlier = reply("ann", each(:yes, :maybe, :no), 0, sent: 0)
+  texts = declined() + [earlier, together(change, invite_on(1, 10, 10, "ann bo"))]
+  expect ann(texts).words().get(1) == "ask_again"
+  expect ann(texts + [invite(2, 10, "ann bo")]) == "ask_again ask_again ask_again"
+  expect ann(texts + [invite(2, 10, "ann bo"), reply("ann", :yes, 2, sent: 0)])
+    == "confirmed confirmed confirmed"
+}
+
+test "a no to the series lapses once that's canceled, or its sender is taken off it" {
+  change = each(cancel(0), cancel(1), remove(1, "ann"))
+  expect ann(declined() + [change, invite(2, 10, "ann")]) == "ask_again ask_again ask_again"
+}
+
+test "a no to the series lapses on the day that the clocks skip its start" {
+  early = first().replace("DTSTART:{at(3, 10)}", "DTSTART;TZID=Europe/London:20270328T013000")
+  later = early.replace("SEQUENCE:0", "SEQUENCE:1").replace("T0130", "T0230")
+  series = series_of([early, reply("ann", :no, 0), later])
+  history = series.history(series.plan.first)
+  service = history.current() else panic("a service")
+  expect status(history, service.slot, "ann@x.org") is :ask_again
+}
+
+test "a no to the series doesn't answer its sender's first invitation to it" {
+  expect ann([invite(0, 10, "bo"), reply("ann", :no, 0), invite(1, 10, "ann bo")])
+    == "ask_again ask_again ask_again"
+}
+
+test "a no that's older than every invitation here counts for nothing" {
+  expect ann([invite(1, 10, "ann"), reply("ann", :no, 0)]) == "ask_again ask_again ask_again"
 }
 
 test "a yes to the series doesn't come back when the no that replaced it lapses" {

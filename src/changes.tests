@@ -1,7 +1,7 @@
 // Plays out a coordinator's changes and her volunteers' answers, some to invitations that are long
 // out of date. The messages are read back, in another order, and compared with a plain model.
 import random
-import ./answers
+import ./answers { Status }
 import ./ical
 import ./mailbox { Mailbox }
 import ./samples { january }
@@ -18,6 +18,7 @@ type Step =
   | drop(Sunday?, Name)
   // The u8 picks one of the invitations that have been sent.
   | accept(Sunday?, Name, u8)
+  | waver(Sunday?, Name, u8)
   | decline(Sunday?, Name, u8)
 
 type Steps = List<Step> where it.size <= 16
@@ -28,7 +29,7 @@ data ModelDate { hour: Hour?, asked: Map<Name, Int> }
 
 // `covers` is the dates for which a yes to the whole of this invitation would do.
 data Sent { revision: Int, sunday: Sunday?, covers: List<Sunday> }
-data Said { name: Name, sunday: Sunday?, to: Sent, is_yes: Bool }
+data Said { name: Name, sunday: Sunday?, to: Sent, response: Response }
 
 data Model {
   revision: Int = 0,
@@ -37,7 +38,11 @@ data Model {
   dates: List<ModelDate>,
   sent: List<Sent>,
   said: List<Said> = [],
+  // A no to the series has lapsed on a date if it's to an older revision than this.
+  refusals_since: Map<(Sunday, Name), Int> = Map(),
 }
+
+const sundays: List<Sunday> = [0, 1, 2]
 
 fn Model.new() -> Model {
   date = ModelDate { hour: 10, asked: Map.of_pairs([(Name.ann, 0), (Name.bo, 0)]) }
@@ -51,6 +56,13 @@ fn Model.new() -> Model {
 fn ModelDate.reschedule(edit self, hour: Hour, revision: Int) {
   @hour = hour
   for _, edit since in @asked { since = revision }
+}
+
+// Ends this person's refusals so far, on one date or on them all.
+fn Model.end_refusals(edit self, scope: Sunday?, name: Name) {
+  for sunday in sundays {
+    if scope is none or scope == sunday { @refusals_since[(sunday, name)] = @revision }
+  }
 }
 
 // Makes one of the coordinator's changes. Returns false if it should be refused.
@@ -97,38 +109,63 @@ fn Model.change(edit self, step: Step) -> Bool {
       for edit date in @dates { _ = date.asked.swap_remove(name) }
     }
     :drop(some(sunday), name) => if @dates[sunday].asked.swap_remove(name) is none { return false }
-    :accept(_, _, _) | :decline(_, _, _) => panic("not a change")
+    :accept(_, _, _) | :waver(_, _, _) | :decline(_, _, _) => panic("not a change")
   }
 
   @revision = next
+  match step {
+    :move(none, _) => for name in Name.all { @end_refusals(none, name) }
+    :add(none, name) => @end_refusals(none, name)
+    :drop(scope, name) => @end_refusals(scope, name)
+    else => {}
+  }
+
   true
 }
 
 fn Model.note_invitation(edit self, sunday: Sunday?) {
-  all: List<Sunday> = [0, 1, 2]
-  covers = all.filter(each => @dates[each].hour == @hour)
+  covers = sundays.filter(each => @dates[each].hour == @hour)
   @sent.push(Sent { revision: @revision, sunday, covers })
+  for held in sundays.filter(each => (sunday else each) == each and @dates[each].hour is not none) {
+    for name in Name.all {
+      if not @dates[held].asked.has(name) { @end_refusals(held, name) }
+    }
+  }
 }
 
 // Goes through someone's answers in the order that they gave them.
-fn Model.is_confirmed(self, sunday: Sunday, name: Name) -> Bool {
-  var for_series = false, for_date: Bool? = none
-  for said in @said.filter(said => said.name == name) {
+fn Model.status(self, sunday: Sunday, name: Name) -> Status {
+  theirs = @said.filter(said => said.name == name and (said.sunday else sunday) == sunday)
+  if theirs.is_empty() { return :no_answer }
+  var for_series: Said? = none, for_date: Response? = none
+  for index, said in theirs {
     is_current = said.to.revision >= @dates[sunday].asked[name]
-    if said.sunday == sunday and is_current { for_date = said.is_yes }
-    if said.sunday is none and is_current and said.to.covers.has(sunday) {
-      for_series = said.is_yes
-    }
-
-    if said.sunday is none and not said.is_yes {
-      if for_date == true { for_date = none }
-
-      // A no to the newest invitation holds even for a date that it didn't cover.
-      if @sent.last_where(sent => sent.sunday is none) == said.to { for_series = false }
+    is_covered = is_current and said.to.covers.has(sunday)
+    if said.sunday is not none {
+      if is_current { for_date = said.response }
+    } else if said.response is not :no {
+      if is_covered { for_series = said }
+    } else {
+      is_last = theirs[index + 1..].all(later => later.sunday is not none)
+      has_lapsed = said.to.revision < (@refusals_since.get((sunday, name)) else 0)
+      counts = (is_last or is_covered) and not has_lapsed
+      if for_date == :yes or (for_date == :maybe and counts) { for_date = none }
+      if counts {
+        for_series = said
+      } else if for_series is some(earlier)
+          and earlier.response is not :no
+          and earlier.to.revision <= said.to.revision {
+        for_series = none
+      }
     }
   }
 
-  for_date else for_series
+  match for_date else for_series?.response {
+    some(:yes) => :confirmed
+    some(:maybe) => :tentative
+    some(:no) => :declined
+    else => :ask_again
+  }
 }
 
 fn day_of(sunday: Sunday) -> Int { 3 + 7 * sunday }
@@ -147,22 +184,23 @@ fn letters_for(step: Step, notices: [Notice]) -> List<Letter> {
     :restore(sunday) => [restore(notices, january(day_of(sunday)), now)]
     :add(sunday, name) => [add(notices, date_of(sunday), [person(name)], now)]
     :drop(sunday, name) => [drop(notices, date_of(sunday), [person(name)], now)]
-    :accept(_, _, _) | :decline(_, _, _) => panic("not a change")
+    :accept(_, _, _) | :waver(_, _, _) | :decline(_, _, _) => panic("not a change")
   }
 }
 
 fn take_step(edit model: Model, edit texts: List<Text>, step: Step) {
-  if step is :accept(sunday, name, pick) | :decline(sunday, name, pick) {
+  if step is :accept(sunday, name, pick)
+      | :waver(sunday, name, pick)
+      | :decline(sunday, name, pick) {
     offers = model.sent.filter(sent => sent.sunday is none or sent.sunday == sunday).reversed()
-    said = Said {
-      name,
-      sunday,
-      to: offers[Int(pick) % offers.size],
-      is_yes: step is :accept(_, _, _),
+    response: Response = match step {
+      :accept(_, _, _) => :yes
+      :waver(_, _, _) => :maybe
+      else => :no
     }
 
+    said = Said { name, sunday, to: offers[Int(pick) % offers.size], response }
     model.said.push(said)
-    response: Response = if said.is_yes { :yes } else { :no }
     day = sunday.map(one => day_of(one))
     texts.push(samples.reply(name.name, response, said.to.revision, day, sent: model.said.size))
     return
@@ -195,8 +233,7 @@ fn play(steps: [Step], seed: u64) {
       address = person(name).address
       expect service.duty.has(address) == expected.asked.has(name)
       if expected.asked.has(name) {
-        expect (answers.status(history, service.slot, address) is :confirmed)
-          == model.is_confirmed(sunday, name)
+        expect answers.status(history, service.slot, address) == model.status(sunday, name)
       }
     }
   }
@@ -209,6 +246,16 @@ test "the rota agrees with the model when two have accepted from the start" (
   seed: u64,
 ) {
   play([Step.accept(none, :ann, 0), Step.accept(1, :bo, 0)] + steps, seed)
+}
+
+test "the rota agrees with the model when two have declined from the start" (
+  steps: Steps,
+  seed: u64,
+) {
+  play(
+    [Step.decline(none, :ann, 0), Step.waver(1, :bo, 0), Step.decline(none, :bo, 0)] + steps,
+    seed,
+  )
 }
 
 test "a move that stopped after the stand-in's letter is finished by running it again" {

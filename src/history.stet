@@ -1,11 +1,17 @@
 // All that has been said about one date of a series, and which of it is in force.
-import ./notice { Duty, Response, Revision }
+import ./notice { Duty, Person, Response, Revision }
 
 pub data Slot { start: Moment, length: Duration }
 
 Slot is Ordered
 
 pub data Service { slot: Slot, duty: Duty }
+
+// A weekly time, as it would fall on this date. `start` can be compared across time zones.
+pub data WeeklyTime { weekday: Int, start: Moment, length: Duration }
+
+// What an invitation says of the series as a whole, whatever it says of this date.
+pub data Terms { time: WeeklyTime, regulars: List<Person> }
 
 // Where a version came from. Between two that have the same revision, the higher `rank` wins.
 pub table Source      | rank: Int {
@@ -21,13 +27,14 @@ pub data Version {
   sent: Moment,
   source: Source,
   service: Service?,  // none if the message has nothing on this date
-  // These two are for an invitation to the series: when its first date starts, and whether this
-  // date is at some other time than its weekly one.
+  // The rest are for an invitation to the series: its terms, when its first date starts, and
+  // whether this date is at some other time than its weekly one.
+  terms: Terms? = none,
   series_start: Moment? = none,
   has_own_time: Bool = false,
 }
 
-pub data Removal { revision: Revision, address: Text }
+pub data Removal { revision: Revision, address: Text, is_for_date: Bool }
 
 // A reply to this date, or to the whole series.
 pub data Answer {
@@ -60,7 +67,7 @@ pub fn History.is_series_canceled(self) -> Bool {
   })
 }
 
-pub fn History.has_series_after(self, revision: Revision) -> Bool {
+fn History.has_series_after(self, revision: Revision) -> Bool {
   @versions.any(version => version.source is :series_invitation and version.revision > revision)
 }
 

@@ -1,6 +1,7 @@
 // The notices of one series, sorted by the date that each concerns.
-import time { Date }
-import ./history { Answer, History, Removal, Service, Slot, Version }
+import time { Date, TimeOfDay }
+import zone { LocalTime }
+import ./history { Answer, History, Removal, Service, Slot, Terms, Version, WeeklyTime }
 import ./notice { Event, Notice, Plan, Revision }
 import ./times { Time, TimeZone }
 
@@ -77,13 +78,15 @@ fn record(edit history: History, told: Notice, date: Date, zone: TimeZone) {
   match told.body {
     :plan(plan) => {
       service = plan.event_on(date).map(event => service_of(event, zone))
-      usual = slot_of(plan.usual_event(date), zone)
+      usual = plan.usual_event(date)
+      has_own_time = not plan.repeats_on(date) or service?.slot != slot_of(usual, zone)
       history.versions.push(Version {
         ..blank,
         source: :series_invitation,
         service,
+        terms: Terms { time: weekly_time(plan, date, zone), regulars: take usual.duty.people },
         series_start: zone.moment_of(plan.usual_start(plan.first)),
-        has_own_time: not plan.repeats_on(date) or service?.slot != usual,
+        has_own_time,
       })
     }
     :event(event) => history.versions.push(Version {
@@ -96,7 +99,11 @@ fn record(edit history: History, told: Notice, date: Date, zone: TimeZone) {
     }
     :cancellation => history.versions.push(blank)
     :removal(addresses) => for address in addresses {
-      history.removals.push(Removal { revision: told.revision, address })
+      history.removals.push(Removal {
+        revision: told.revision,
+        address,
+        is_for_date: told.recurrence is not none,
+      })
     }
     :reply(reply) => history.answers.push(Answer {
       address: reply.address,
@@ -107,6 +114,15 @@ fn record(edit history: History, told: Notice, date: Date, zone: TimeZone) {
       quoted_start: reply.quoted_start.map(start => zone.moment_of(start)),
     })
   }
+}
+
+const noon = TimeOfDay { hour: 12, minute: 0, second: 0, ms: 0 }
+
+// The start is counted from noon, or 01:30 and 02:30 would be alike on the day that one is skipped.
+fn weekly_time(plan: Plan, date: Date, zone: TimeZone) -> WeeklyTime {
+  at_noon = zone.moment_of(plan.zone.time(LocalTime { date, time: noon }))
+  start = at_noon + (date.at(plan.starts_at) - date.at(noon))
+  WeeklyTime { weekday: plan.first.weekday(), start, length: plan.length }
 }
 
 fn slot_of(event: Event, zone: TimeZone) -> Slot {
