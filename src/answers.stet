@@ -48,6 +48,10 @@ fn outdates(version: Version, answer: Answer, slot: Slot) -> Bool {
 
 // An answer stands while its sender has been on the duty, at this time, in every revision since.
 fn stands(history: History, answer: Answer, slot: Slot) -> Bool {
+  claim if result {
+    was_offered(history, answer, slot) and has_held_since(history, answer, slot)
+  }
+
   history.versions.any(version => is_reply_to(answer, version) and invites(version, answer.address))
     and not history.versions.any(version => outdates(version, answer, slot))
     and not history.is_removed_since(answer.revision, answer.address)
@@ -88,6 +92,10 @@ fn has_kept_terms(history: History, invitation: Version, answer: Answer) -> Bool
 // Says whether a no to the series is over on this date. It refuses the invitation that was in force
 // at its revision, so only a change from that one ends it, and not one that says the same again.
 fn has_lapsed(history: History, no: Answer) -> Bool {
+  claim if has_stayed_since(history, no) and has_series_held_since(history, no) { not result }
+  claim result or has_stayed_since(history, no)
+  claim if has_series_changed_since(history, no) { result }
+
   in_force = history.versions
     .filter_map(version => {
       is_known = version.terms is not none and version.revision <= no.revision
@@ -161,10 +169,25 @@ pub fn status(history: History, slot: Slot, address: Str) -> Status {
     }
   }
 
-  // Whoever is shown as declined said no, and hasn't been off this date since.
+  // Whoever is shown as declined said no, and hasn't been off this date since. If it was a no to
+  // the series, that hasn't changed for them either.
   claim if result is :declined {
     any no in history.answers {
-      no.address == address and no.response is :no and has_stayed_since(history, no)
+      no.address == address
+        and no.response is :no
+        and has_stayed_since(history, no)
+        and (no.is_for_date or not has_series_changed_since(history, no))
+    }
+  }
+
+  // Whoever's last word is a no to the series has declined, until that lapses.
+  claim every no in history.answers {
+    if no.address == address
+        and no.response is :no
+        and is_last_word_for_series(history, no)
+        and has_stayed_since(history, no)
+        and has_series_held_since(history, no) {
+      result is :declined
     }
   }
 
@@ -198,6 +221,10 @@ pub fn status(history: History, slot: Slot, address: Str) -> Status {
       and other.revision >= deciding.revision
       and is_unmatched(history, other)
   })
+
+  prove if deciding.response is :yes and not is_in_doubt {
+    stands(history, deciding, slot) and not was_taken_back(history, deciding)
+  }
 
   match deciding.response {
     :yes => if is_in_doubt { :ask_again } else { :confirmed }
@@ -276,6 +303,49 @@ spec fn is_last_for_date(history: History, answer: Answer) -> Bool {
       or not other.is_for_date
       or other == answer
       or other.sent < answer.sent
+  }
+}
+
+spec fn is_last_word_for_series(history: History, answer: Answer) -> Bool {
+  not answer.is_for_date and every other in history.answers {
+    other.address != answer.address or other == answer or other.sent < answer.sent
+  }
+}
+
+// The answer is to an invitation that had its sender on the series. No other since has changed that
+// or the weekly time, and the series hasn't been canceled.
+spec fn has_series_held_since(history: History, answer: Answer) -> Bool {
+  any asked in history.versions {
+    asked.revision == answer.revision
+      and asked.terms is some(terms)
+      and every version in history.versions {
+        if version.revision >= answer.revision {
+          version.source is not :series_cancellation
+            and if version.terms is some(newer) {
+              newer.time == terms.time and lists(newer.regulars, answer.address)
+            }
+        }
+      }
+  }
+}
+
+// The series has been canceled since the answer, or given another weekly time, or sent again
+// without its sender. (If the revision was used twice, that's true whichever was meant.)
+spec fn has_series_changed_since(history: History, answer: Answer) -> Bool {
+  any later in history.versions {
+    later.revision > answer.revision
+      and (later.source is :series_cancellation
+        or later.terms is some(newer)
+          and (any asked in history.versions {
+            asked.revision == answer.revision and asked.terms is not none
+          })
+          and every asked in history.versions {
+            if asked.revision == answer.revision and asked.terms is some(terms) {
+              newer.time != terms.time
+                or (lists(terms.regulars, answer.address)
+                  and not lists(newer.regulars, answer.address))
+            }
+          })
   }
 }
 
