@@ -1,4 +1,6 @@
 // Decides which answers still count on one date, and so who is confirmed.
+part proofs/others
+
 import ./history { Answer, History, Slot, Terms, Version }
 import ./notice { Person }
 
@@ -96,12 +98,7 @@ fn has_lapsed(history: History, no: Answer) -> Bool {
   claim result or has_stayed_since(history, no)
   claim if has_series_changed_since(history, no) { result }
 
-  in_force = history.versions
-    .filter_map(version => {
-      is_known = version.terms is not none and version.revision <= no.revision
-      if is_known { (version.revision, version.sent) } else { none }
-    })
-    .max()
+  in_force = history.series_in_force_at(no.revision)
   has_been_off(history, no) or not history.versions.any(version => {
     (version.revision, version.sent) == in_force and has_kept_terms(history, version, no)
   })

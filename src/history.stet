@@ -71,6 +71,16 @@ fn History.has_series_after(self, revision: Revision) -> Bool {
   @versions.any(version => version.source is :series_invitation and version.revision > revision)
 }
 
+// Returns the number and the stamp of the newest invitation to the series, as of `revision`.
+pub fn History.series_in_force_at(self, revision: Revision) -> (Revision, Moment)? {
+  @versions
+    .filter_map(version => {
+      is_known = version.terms is not none and version.revision <= revision
+      if is_known { (version.revision, version.sent) } else { none }
+    })
+    .max()
+}
+
 pub fn History.newest(self) -> read Version? { @versions.max_by(version => version.precedence()) }
 
 pub fn History.is_removed_since(self, revision: Revision, address: Str) -> Bool {

@@ -1,0 +1,137 @@
+// Adding or dropping one volunteer never changes where another stands.
+part of answers
+
+// `newest` is the invitation to the series that `add` starts from.
+pub proof fn others_change_nothing(
+  before: History,
+  after: History,
+  newest: Version,
+  slot: Slot,
+  address: Str,
+) {
+  require is_newest_series(before, newest), adds_only_others(before, after, newest, slot, address)
+
+  claim status(before, slot, address) == status(after, slot, address)
+
+  prove every answer in before.answers {
+    if answer.address == address {
+      stands(before, answer, slot) == stands(after, answer, slot)
+        and is_unmatched(before, answer) == is_unmatched(after, answer)
+        and has_lapsed(before, answer) == has_lapsed(after, answer)
+    }
+  } by {
+    answer_is_unmoved(before, after, newest, slot, answer)
+  }
+
+  spec theirs = before.answers.filter(answer => answer.address == address)
+  prove every answer in theirs {
+    counts_for_series(before, theirs, answer, slot)
+      == counts_for_series(after, theirs, answer, slot)
+  }
+
+  prove every answer in theirs {
+    is_withdrawn(before, theirs, answer, slot) == is_withdrawn(after, theirs, answer, slot)
+  }
+
+  proof filter_same(
+    theirs,
+    answer => answer.is_for_date and stands(before, answer, slot),
+    answer => answer.is_for_date and stands(after, answer, slot),
+  )
+  proof filter_same(
+    theirs,
+    answer => counts_for_series(before, theirs, answer, slot),
+    answer => counts_for_series(after, theirs, answer, slot),
+  )
+  prove deciding_answer(before, theirs, slot) == deciding_answer(after, theirs, slot)
+}
+
+spec fn is_newest_series(history: History, newest: Version) -> Bool {
+  history.versions.has(newest) and newest.terms is not none and every other in history.versions {
+    other.terms is none
+      or other.revision < newest.revision
+      or (other.revision == newest.revision and other.sent <= newest.sent)
+  }
+}
+
+// The new messages take other people off, or invite this person to what they're already on.
+spec fn adds_only_others(
+  before: History,
+  after: History,
+  newest: Version,
+  slot: Slot,
+  address: Str,
+) -> Bool {
+  identical(before.answers, after.answers)
+    and (every version in before.versions { after.versions.has(version) })
+    and (every version in after.versions {
+      before.versions.has(version) or restates(version, before, newest, slot, address)
+    })
+    and (every removal in before.removals { after.removals.has(removal) })
+    and (every removal in after.removals {
+      before.removals.has(removal) or removal.address != address
+    })
+}
+
+spec fn restates(
+  version: Version,
+  history: History,
+  newest: Version,
+  slot: Slot,
+  address: Str,
+) -> Bool {
+  (every answer in history.answers { answer.revision < version.revision })
+    and version.source is :series_invitation | :date_invitation
+    and offers(version, slot, address)
+    and if version.terms is some(terms) { repeats_terms(history, newest, terms, address) }
+}
+
+spec fn repeats_terms(history: History, newest: Version, terms: Terms, address: Str) -> Bool {
+  is_kept_on = every removal in history.removals {
+    removal.address != address or removal.is_for_date or removal.revision < newest.revision
+  }
+
+  newest.terms is some(before)
+    and before.time == terms.time
+    and lists(terms.regulars, address) == (lists(before.regulars, address) and is_kept_on)
+}
+
+proof fn answer_is_unmoved(
+  before: History,
+  after: History,
+  newest: Version,
+  slot: Slot,
+  answer: Answer,
+) {
+  require is_newest_series(before, newest), before.answers.has(answer)
+  require adds_only_others(before, after, newest, slot, answer.address)
+
+  claim stands(before, answer, slot) == stands(after, answer, slot)
+  claim is_unmatched(before, answer) == is_unmatched(after, answer)
+  claim has_lapsed(before, answer) == has_lapsed(after, answer)
+
+  spec in_force = before.series_in_force_at(answer.revision)
+  prove has_been_off(before, answer) == has_been_off(after, answer)
+  prove after.series_in_force_at(answer.revision) == in_force
+  prove every version in after.versions {
+    if (version.revision, version.sent) == in_force { before.versions.has(version) }
+  }
+
+  prove every version in before.versions {
+    if has_kept_terms(after, version, answer) { has_kept_terms(before, version, answer) }
+  }
+
+  if not has_lapsed(before, answer) {
+    if newest.revision <= answer.revision {
+      prove if newest.terms is not none { (newest.revision, newest.sent) == in_force }
+      prove if newest.terms is not none { has_kept_terms(after, newest, answer) }
+    } else {
+      prove every version in before.versions {
+        if (version.revision, version.sent) == in_force
+            and has_kept_terms(before, version, answer) {
+          has_kept_terms(after, version, answer)
+        }
+      }
+    }
+  }
+}
