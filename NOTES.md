@@ -2,9 +2,9 @@
 
 ## Open questions about the spec
 - **Does a no to the series count on a date that I was taken off and put back on before I sent it?**
-  Here it doesn't, until there's a newer invitation to the series for it to answer. Revision numbers
-  say what came first, as they do for a yes, and it may have crossed with the fresh request. That
-  date shows "ask again", or a maybe that I gave it, and `reply --on` declines it.
+  Here it doesn't, unless it answers an invitation that's newer than my being taken off. Revision
+  numbers say what came first, as they do for a yes, and it may have crossed with the fresh request.
+  That date shows "ask again", or a maybe that I gave it, and `reply --on` declines it.
 - **Does a no to the series count on a date that the very invitation I declined held without me?**
   Here it does, if I'm put on that date next, since only a later revision makes it lapse.
 - **Does a no to the series count if that revision isn't here, or didn't have me on the series?**
@@ -35,10 +35,12 @@ Which answer counts:
 - When someone's last answer to the series is no, it counts on all their dates, including those with
   their own time. It outlasts a single date's being moved, canceled or restored, and any newer
   invitation to the series that keeps the weekly time and still has them on that date.
-- A no to the series lapses for good on every date once a later revision changes the weekly time (its
-  weekday, start or length), cancels the series or takes them off the series. It lapses for good on
-  one date once they're taken off that date, or a later revision holds that date without them.
-- When it lapses, the earlier answers to the series that it replaced don't come back.
+- A no to the series lapses for good on every date once a later revision changes the weekly time
+  (its weekday, start or length), cancels the series or takes them off the series. It lapses for
+  good on one date once they're taken off that date, or a later revision holds that date without
+  them.
+- When it lapses, the earlier answers to the series that it replaced don't come back. Nor does an
+  earlier yes to one date, but a maybe does, if it hasn't lapsed itself.
 - Any other answer needs the invitation that it answers to be among the messages, and to name its
   sender. It lapses for good on a date once that's moved or canceled, or its sender is taken off it.
 - An acceptance outlives a revision that leaves the time alone.

@@ -55,21 +55,32 @@ Anything else, such as a monthly rule or an all-day event, is refused with the f
 ## What's proved
 - Someone is confirmed only if they said yes to a revision that had them on the duty at this very
   time, and no higher revision has moved it, canceled it or taken them off.
-- A yes doesn't confirm them once they've sent the same reply with a no, or, if it was for one date,
-  once they've declined the series. If their last word on a date is a no to its newest invitation,
-  they've declined it, whatever they said to the series.
+- A yes to one date doesn't confirm them once they've sent the same reply with a no, or declined the
+  series. Nor does a yes to the series, once they've declined that invitation or a newer one. If
+  their last word on a date is a no to its newest invitation, they've declined it, whatever they
+  said to the series.
 - Someone whose only answer is a yes to the newest invitation is confirmed, if it has them on that
   date, unless they answered the series and the date has its own time. (Here and above, the newest
   has a higher number than all the coordinator's other messages for that date.)
+- Someone whose last word is a no to an invitation that had them on the series has declined, however
+  the date has been moved, canceled or restored, until the no lapses as NOTES.md says. (That leaves
+  out a number that was used for two different invitations to the series.)
+- Someone is shown as declined only if they said no, and haven't been off that date since. If the no
+  was to the series, no later revision has canceled that. Nor has one changed the weekly time or
+  left them off the series, if their revision's invitation is here and its number was used once.
+- Where someone stands isn't changed by a message that takes others off, or by a newer invitation
+  that repeats their time, the weekly time and whether they're on the series.
 - The time in force on a date is one that its highest revision gave.
 - Filing a message about one date changes nothing that's known about any other date.
 - The same messages give the same rota and warnings, in any order and however often each is read.
 - A change is numbered above every message that it was given, and is for the date that was asked.
 - It never replaces or removes a file, and `show` writes none.
 
-The first four are about one date, given what each message says of it. These are only tested:
+The first seven are about one date, given what each message says of it. These are only tested:
 reading and writing calendar text, time zones, finding the date that a message is about and what it
-says of that date, and printing the rota. So is the rule that a change does what was asked and
-nothing else, which is compared with a plain model on generated changes and late answers. Other
-tests cover damaged files, two commands at once, a crash during a one-file change, and ten years of
-replies. No real calendar app has been tried: the samples in test/mail were written by hand.
+says of that date and of the weekly time, and printing the rota. So is the rule that a change does
+what was asked and nothing else, which is compared with a plain model on generated changes and late
+answers. That `add` and `drop` write messages that leave everyone else where they stand is tested on
+generated folders. Other tests cover damaged files, two commands at once, a crash during a one-file
+change, and ten years of replies. No real calendar app has been tried: the samples in test/mail were
+written by hand.
