@@ -1,8 +1,8 @@
 // Decides which answers still count on one date, and so who is confirmed.
-part proofs/others
+part proofs/others, proofs/statuses
 
 import ./history { Answer, History, Slot, Terms, Version }
-import ./notice { Person }
+import ./notice { Person, Response }
 
 pub table Status | label: Str {
   confirmed      | "confirmed"
