@@ -305,3 +305,17 @@ test "a no to the series doesn't come back with the weekly time" with scenarios 
   there_and_back = [ann_declines, "move m c --at 11:00", "move m c --at 10:00"]
   expect_ann_after(there_and_back, "ask again, ask again")
 }
+
+// Greenland's clocks go from 23:00 on Saturday the 27th straight to midnight.
+test "a service that the clocks push past midnight is still known by its date" with scenarios {
+  with_tool(() => {
+    _ = posted(
+      "invite m vigil --title Vigil --first 2027-03-20 --count 3 --at 23:30 --minutes 20"
+        + " --zone America/Nuuk --organizer pat@x.org --who ann@x.org"
+    )
+    expect posted("show m --from 2027-03-28 --to 2027-03-28").starts_with("Sun 2027-03-28 00:30")
+    _ = posted("cancel m vigil --on 2027-03-27")
+    expect posted("show m --from 2027-03-21 --to 2027-03-28")
+      == "Sun 2027-03-28 00:30-00:50  Vigil  [vigil]\n  canceled\n"
+  })
+}

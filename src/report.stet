@@ -75,10 +75,13 @@ fn printable(lines: [Text]) -> Text {
   lines.map(line => "{printf.replace_control_chars(line)}\n").join("")
 }
 
-// A date that's outside the window may have been moved into it, so every named one is tried.
+// A date that's outside the window may have been moved into it, so every named one is tried. So
+// is the day before the window, since a change of the clocks may push its start past midnight.
 fn dates_to_try(series: Series, window: Window) -> List<Date> {
   end = window.to else series.plan.last else time.date(Moment.from_ms(time.max_millis))
-  var dates = series.plan.dates_through(end).filter(date => window.has(date)) + series.named_dates()
+  weekly = series.plan.dates_through(end)
+    .filter(date => time.days_between(date, window.from else date) <= 1)
+  var dates = weekly + series.named_dates()
   dates.sort()
   dates.dedup()
   dates

@@ -67,7 +67,27 @@ pub fn TimeZone.moment_of(self, given: Time) -> Moment {
 
 // Returns the day that `given` is on, for a series that's kept in this zone.
 pub fn TimeZone.date_of(self, given: Time) -> Date {
-  if given.moment is none { given.wall.date } else { @wall_at(@moment_of(given)).date }
+  // A time with no zone is on the day that it names. Any other is on the day that this zone's
+  // clocks show then, unless it's one that they skip.
+  claim if given.moment is none or @kind is :floating { result == given.wall.date }
+  claim if given.moment is some(moment)
+      and @kind is not :floating
+      and is_ordinary(self, given.wall) {
+    result == @rules.to_local(moment).date
+  }
+
+  // A skipped time moves forward, perhaps past midnight, but it still names its own day.
+  moment = @moment_of(given)
+  if @resolve(given.wall) == moment { given.wall.date } else { @wall_at(moment).date }
+}
+
+spec fn is_ordinary(zone: TimeZone, wall: LocalTime) -> Bool {
+  0 < wall.date.year < 9999 and zone.rules.to_moment(wall) is not :skipped(_, _)
+}
+
+// A message that names a date by its start is filed under that date, whatever the clocks do.
+pub proof fn start_names_its_date(zone: TimeZone, wall: LocalTime) {
+  claim zone.date_of(zone.time(wall)) == wall.date
 }
 
 pub fn TimeZone.wall_at(self, moment: Moment) -> LocalTime { @rules.to_local(moment) }
