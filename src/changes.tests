@@ -350,3 +350,17 @@ test "adding or dropping a volunteer never changes where another stands" (
   if declined is some(revision) { texts.push(samples.reply("ann", :no, revision, sent: 2)) }
   expect_others_unmoved(texts)
 }
+
+test "of two invitations with one number and stamp, one is in force on every date" {
+  later_start = samples.invite(0, 10, "ann").replace("20270103", "20270110")
+  texts: List<Text> = [samples.invite(0, 11, "ann"), later_start]
+  written = letters_for(:add(none, :bo), Mailbox.of(texts).about("coffee"))[0].text()
+  for folder in [texts, texts.reversed(), texts + ical.split_messages(written)] {
+    series = samples.series_of(folder)
+    hours = [3, 10, 17].map(day => {
+      series.history(january(day)).current().map(held => time.time_of_day(held.slot.start))
+    })
+
+    expect hours == [none, hour_of(10), hour_of(10)]
+  }
+}

@@ -47,15 +47,19 @@ pub data Answer {
 }
 
 pub data History {
-  versions: List<Version> = [],
+  versions: List<Version> = [],  // the first is from the series' newest invitation
   removals: List<Removal> = [],
   answers: List<Answer> = [],
 }
 
-// Messages that tie in all else are told apart by what they say, so their order never matters.
+// Invitations to a date that tie in all else are told apart by what they say, so their order never
+// matters. Between those to the series the first wins, since one has to win on every date.
 fn Version.precedence(self) -> (Int, Int, Moment, List<(Slot, Duty)>) {
   var content = List<(Slot, Duty)>()
-  if @service is some(service) { content.push((service.slot, service.duty)) }
+  if @source is :date_invitation and @service is some(service) {
+    content.push((service.slot, service.duty))
+  }
+
   (@revision, @source.rank, @sent, content)
 }
 

@@ -10,28 +10,44 @@ pub type Series {
   // The newest invitation to the whole series. Dates are reckoned in its zone.
   pub readonly plan: Plan,
   pub readonly plan_revision: Revision,
-  for_every_date: List<Notice> = [],
+  for_every_date: List<Notice>,  // the first is that invitation
   for_one_date: Map<Date, List<Notice>> = Map(),
 }
 
-// Plans that tie in revision and time are told apart by what they say, so order never matters.
+// Plans that tie in revision and time are told apart by what they say. If that ties too, the
+// Mailbox's standard order decides.
 fn tie_breaker(plan: Plan) -> (Moment, Duration, notice.Duty, Int, Text) {
   start = plan.zone.moment_of(plan.usual_start(plan.first))
   last = if plan.last is some(date) { date.text() } else { "never" }
   (start, plan.length, plan.duty, plan.weeks_apart, last)
 }
 
+fn plan_in(invitation: Notice) -> read Plan {
+  :plan(plan) = invitation.body else panic("only invitations to the series were kept")
+  plan
+}
+
+fn newest_first(take invitations: List<Notice>) -> List<Notice> {
+  newest = invitations.find_max_by(each => (each.revision, each.sent, tie_breaker(plan_in(each))))
+  if newest is some(at) { invitations.swap(0, at) }
+  invitations
+}
+
 // Takes the notices of one series. Returns none if its invitation isn't among them.
 pub fn Series.of(take notices: List<Notice>) -> Series? {
-  plans = notices.filter_map(each => if each.body is :plan(plan) {
-    (each.series, each.revision, each.sent, plan)
-  } else {
-    none
-  })
+  invitations = newest_first(notices.filter(each => each.body is :plan(_)))
+  newest = try invitations.first()
+  var series = Series {
+    id: newest.series,
+    plan: plan_in(newest),
+    plan_revision: newest.revision,
+    for_every_date: invitations,
+  }
 
-  newest = try plans.max_by(((_, revision, sent, plan)) => (revision, sent, tie_breaker(plan)))
-  var series = Series { id: newest.0, plan: newest.3, plan_revision: newest.1 }
-  for each in take notices { series.add(each) }
+  for each in take notices {
+    if each.body is not :plan(_) { series.add(each) }
+  }
+
   series
 }
 
