@@ -78,8 +78,18 @@ pub fn last_date(first: Date, count: Weeks, weeks_apart: Weeks) -> Date? {
 
 // Says whether the weekly rule gives this date, whatever the exceptions say.
 pub fn Plan.repeats_on(self, date: Date) -> Bool {
+  claim result == is_weekly_date(self, date)
+
   if date < @first or (@last is some(last) and date > last) { return false }
   time.days_between(@first, date) % (7 * @weeks_apart) == 0
+}
+
+// The date is a whole number of repeats after the first, and isn't after the last.
+pub spec fn is_weekly_date(plan: Plan, date: Date) -> Bool {
+  days = time.epoch_day(date) - time.epoch_day(plan.first)
+  days >= 0
+    and days % (7 * plan.weeks_apart) == 0
+    and if plan.last is some(last) { time.epoch_day(date) <= time.epoch_day(last) }
 }
 
 pub fn Plan.dates_through(self, end: Date) -> List<Date> {
@@ -137,3 +147,4 @@ pub type Body =
 
 // One VEVENT. If it's about one date, `recurrence` is when the weekly rule puts that date.
 pub data Notice { series: Text, revision: Revision, sent: Moment, recurrence: Time?, body: Body }
+  where body is not :plan(_) or recurrence is none, body is not :event(_) or recurrence is not none

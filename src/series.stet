@@ -1,8 +1,10 @@
 // The notices of one series, sorted by the date that each concerns.
+part proofs/filing
+
 import time { Date, TimeOfDay }
 import zone { LocalTime }
 import ./history { Answer, History, Removal, Service, Slot, Terms, Version, WeeklyTime }
-import ./notice { Event, Notice, Plan, Revision }
+import ./notice { Event, Notice, Plan, Revision, is_weekly_date }
 import ./times { Time, TimeZone }
 
 pub type Series {
@@ -27,24 +29,39 @@ fn plan_in(invitation: Notice) -> read Plan {
   plan
 }
 
-fn newest_first(take invitations: List<Notice>) -> List<Notice> {
-  newest = invitations.find_max_by(each => (each.revision, each.sent, tie_breaker(plan_in(each))))
-  if newest is some(at) { invitations.swap(0, at) }
-  invitations
+fn find_newest(invitations: [Notice]) -> Int? {
+  claim (result is none) == invitations.is_empty()
+  claim if result is some(at) {
+    0 <= at < invitations.size and every other in invitations {
+      (other.revision, other.sent) <= (invitations[at].revision, invitations[at].sent)
+    }
+  }
+
+  ranks = invitations.map(each => (each.revision, each.sent, tie_breaker(plan_in(each))))
+  ranks.find(try ranks.max())
 }
 
 // Takes the notices of one series. Returns none if its invitation isn't among them.
 pub fn Series.of(take notices: List<Notice>) -> Series? {
-  invitations = newest_first(notices.filter(each => each.body is :plan(_)))
-  newest = try invitations.first()
+  claim (result is none) == every each in old notices { each.body is not :plan(_) }
+  claim if result is some(series) { series.holds(old notices) }
+
+  var invitations = notices.filter(each => each.body is :plan(_))
+  invitations.swap(0, try find_newest(invitations))
   var series = Series {
-    id: newest.series,
-    plan: plan_in(newest),
-    plan_revision: newest.revision,
+    id: invitations[0].series,
+    plan: plan_in(invitations[0]),
+    plan_revision: invitations[0].revision,
     for_every_date: invitations,
   }
 
-  for each in take notices {
+  spec started = series
+  prove is_permutation(started.for_every_date, invitations_in(notices))
+  for at, each in take notices {
+    invariant identical(series.plan, started.plan)
+    invariant series.id == started.id and series.plan_revision == started.plan_revision
+    invariant series.has_filed(started.for_every_date, (old notices)[..at])
+
     if each.body is not :plan(_) { series.add(each) }
   }
 
@@ -75,15 +92,31 @@ pub fn Series.history(self, date: Date) -> History {
 }
 
 fn history_of(date: Date, zone: TimeZone, for_every_date: [Notice], for_date: [Notice]) -> History {
+  claim is_record_of(result, for_every_date + for_date, date, zone)
+
   var history = History {}
-  for each in for_every_date { record(edit history, each, date, zone) }
-  for each in for_date { record(edit history, each, date, zone) }
+  for at, each in for_every_date {
+    invariant is_record_of(history, for_every_date[..at], date, zone)
+
+    record(edit history, each, date, zone)
+  }
+
+  for at, each in for_date {
+    invariant is_record_of(history, for_every_date + for_date[..at], date, zone)
+
+    record(edit history, each, date, zone)
+  }
+
   history
 }
 
 pub fn Series.is_canceled(self) -> Bool { @history(@plan.first).is_series_canceled() }
 
 fn record(edit history: History, told: Notice, date: Date, zone: TimeZone) {
+  claim history.versions == old history.versions + versions_in(told, date, zone)
+  claim history.removals == old history.removals + removals_in(told)
+  claim history.answers == old history.answers + answers_in(told, zone)
+
   blank = Version {
     revision: told.revision,
     sent: told.sent,
@@ -114,7 +147,9 @@ fn record(edit history: History, told: Notice, date: Date, zone: TimeZone) {
       history.versions.push(Version { ..blank, source: :series_cancellation })
     }
     :cancellation => history.versions.push(blank)
-    :removal(addresses) => for address in addresses {
+    :removal(addresses) => for at, address in addresses {
+      invariant history.removals == old history.removals + removals_in(told)[..at]
+
       history.removals.push(Removal {
         revision: told.revision,
         address,

@@ -1,0 +1,233 @@
+// Which date a message is about, and what it says of that date.
+part of series
+
+// A message is about the day that its RECURRENCE-ID names, or else about every date.
+pub spec fn concerns(told: Notice, date: Date, zone: TimeZone) -> Bool {
+  told.recurrence is none or is_just_for(told, date, zone)
+}
+
+pub spec fn is_just_for(told: Notice, date: Date, zone: TimeZone) -> Bool {
+  told.recurrence is some(start) and zone.date_of(start) == date
+}
+
+pub spec fn service_from(event: Event, zone: TimeZone) -> Service {
+  Service {
+    slot: Slot { start: zone.moment_of(event.start), length: event.length },
+    duty: event.duty,
+  }
+}
+
+pub spec fn weekly_slot(plan: Plan, date: Date, zone: TimeZone) -> Slot {
+  start = plan.zone.time(LocalTime { date, time: plan.starts_at })
+  Slot { start: zone.moment_of(start), length: plan.length }
+}
+
+// The service that an invitation to the series has on this date.
+pub spec fn planned(plan: Plan, date: Date, zone: TimeZone) -> Service? {
+  if plan.exceptions.get(date) is some(exception) { return service_from(try exception, zone) }
+
+  if not is_weekly_date(plan, date) { return none }
+  Service { slot: weekly_slot(plan, date, zone), duty: plan.duty }
+}
+
+// Two invitations in one zone have the same weekly time just when their weekday, start and length
+// are the same. That's so on every date, even one on which the clocks change.
+pub proof fn weekly_time_is_as_told(a: Plan, b: Plan, date: Date, zone: TimeZone) {
+  require identical(a.zone, b.zone)
+
+  claim (weekly_time(a, date, zone) == weekly_time(b, date, zone))
+    == (time.days_between(a.first, b.first) % 7 == 0
+      and a.starts_at == b.starts_at
+      and a.length == b.length)
+}
+
+// What a message says of a date that it concerns, if it's an invitation or a cancellation.
+pub spec fn version_in(told: Notice, date: Date, zone: TimeZone) -> Version? {
+  match told.body {
+    :plan(plan) => Version {
+      revision: told.revision,
+      sent: told.sent,
+      source: :series_invitation,
+      service: planned(plan, date, zone),
+      terms: Terms { time: weekly_time(plan, date, zone), regulars: plan.duty.people },
+      series_start: weekly_slot(plan, plan.first, zone).start,
+      has_own_time: not is_weekly_date(plan, date)
+        or planned(plan, date, zone)?.slot != weekly_slot(plan, date, zone),
+    }
+    :event(event) => Version {
+      revision: told.revision,
+      sent: told.sent,
+      source: :date_invitation,
+      service: service_from(event, zone),
+    }
+    :cancellation => Version {
+      revision: told.revision,
+      sent: told.sent,
+      source: if told.recurrence is none { :series_cancellation } else { :date_cancellation },
+      service: none,
+    }
+    :removal(_) | :reply(_) => none
+  }
+}
+
+spec fn versions_in(told: Notice, date: Date, zone: TimeZone) -> [Version] {
+  if version_in(told, date, zone) is some(version) { [version] } else { [] }
+}
+
+spec fn removals_in(told: Notice) -> [Removal] {
+  :removal(addresses) = told.body else return []
+  addresses.map(address => Removal {
+    revision: told.revision,
+    address,
+    is_for_date: told.recurrence is not none,
+  })
+}
+
+spec fn answers_in(told: Notice, zone: TimeZone) -> [Answer] {
+  :reply(reply) = told.body else return []
+  [
+    Answer {
+      address: reply.address,
+      response: reply.response,
+      revision: told.revision,
+      sent: told.sent,
+      is_for_date: told.recurrence is not none,
+      quoted_start: if reply.quoted_start is some(start) { zone.moment_of(start) } else { none },
+    },
+  ]
+}
+
+spec fn is_record_of(history: History, notices: [Notice], date: Date, zone: TimeZone) -> Bool {
+  history.versions == notices.flat_map(told => versions_in(told, date, zone))
+    and history.removals == notices.flat_map(told => removals_in(told))
+    and history.answers == notices.flat_map(told => answers_in(told, zone))
+}
+
+spec fn Series.has_filed(self, invitations: [Notice], notices: [Notice]) -> Bool {
+  identical(
+    @for_every_date,
+    invitations + notices.filter(told => told.recurrence is none and told.body is not :plan(_)),
+  )
+    and every date: Date {
+      identical(
+        @for_one_date.get(date) else [],
+        notices.filter(told => is_just_for(told, date, @plan.zone)),
+      )
+    }
+}
+
+pub spec fn invitations_in(notices: [Notice]) -> [Notice] {
+  notices.filter(told => told.body is :plan(_))
+}
+
+pub spec fn is_among(told: Notice, notices: [Notice]) -> Bool {
+  any each in notices { identical(each, told) }
+}
+
+// The series has these notices and no others, each under the date that it concerns, and its plan is
+// from the newest invitation.
+pub spec fn Series.holds(self, notices: [Notice]) -> Bool {
+  invitations = invitations_in(notices)
+  if invitations.size > Size.max_items() { return false }
+  at = find_newest(invitations) else return false
+  newest = @for_every_date.first() else return false
+  0 <= at < invitations.size
+    and identical(newest, invitations[at])
+    and newest.body is :plan(plan)
+    and identical(plan, @plan)
+    and newest.revision == @plan_revision
+    and newest.series == @id
+    and (every told in @for_every_date { told.recurrence is none and is_among(told, notices) })
+    and (every told in notices {
+      told.recurrence is not none or is_among(told, @for_every_date)
+    })
+    and every date: Date {
+      identical(
+        @for_one_date.get(date) else [],
+        notices.filter(told => is_just_for(told, date, @plan.zone)),
+      )
+    }
+}
+
+// A date's history has all that the messages about it say, and nothing else.
+pub spec fn is_history_of(history: History, notices: [Notice], date: Date, zone: TimeZone) -> Bool {
+  (every version in history.versions {
+    any told in notices {
+      concerns(told, date, zone) and version_in(told, date, zone) == version
+    }
+  })
+    and (every removal in history.removals {
+      any told in notices {
+        concerns(told, date, zone) and removals_in(told).has(removal)
+      }
+    })
+    and (every answer in history.answers {
+      any told in notices {
+        concerns(told, date, zone) and answers_in(told, zone).has(answer)
+      }
+    })
+    and every told in notices {
+      if concerns(told, date, zone) {
+        (if version_in(told, date, zone) is some(version) { history.versions.has(version) })
+          and (every removal in removals_in(told) { history.removals.has(removal) })
+          and every answer in answers_in(told, zone) { history.answers.has(answer) }
+      }
+    }
+}
+
+pub proof fn history_is_as_told(series: Series, notices: [Notice], date: Date) {
+  require series.holds(notices)
+
+  claim is_history_of(series.history(date), notices, date, series.plan.zone)
+
+  spec filed = series.for_every_date + (series.for_one_date.get(date) else [])
+  prove every told in filed {
+    concerns(told, date, series.plan.zone) and is_among(told, notices)
+  }
+
+  prove every told in notices {
+    if concerns(told, date, series.plan.zone) { is_among(told, filed) }
+  }
+
+  record_is_history(series.history(date), filed, notices, date, series.plan.zone)
+}
+
+proof fn record_is_history(
+  history: History,
+  filed: [Notice],
+  notices: [Notice],
+  date: Date,
+  zone: TimeZone,
+) {
+  require is_record_of(history, filed, date, zone)
+  require every told in filed { concerns(told, date, zone) and is_among(told, notices) }
+  require every told in notices {
+    if concerns(told, date, zone) { is_among(told, filed) }
+  }
+
+  claim is_history_of(history, notices, date, zone)
+
+  prove every version in history.versions {
+    any told in filed { versions_in(told, date, zone).has(version) }
+  }
+
+  prove every removal in history.removals {
+    any told in filed { removals_in(told).has(removal) }
+  }
+
+  prove every answer in history.answers {
+    any told in filed { answers_in(told, zone).has(answer) }
+  }
+
+  prove every told in filed {
+    every version in versions_in(told, date, zone) { history.versions.has(version) }
+  }
+
+  prove every told in filed {
+    every removal in removals_in(told) { history.removals.has(removal) }
+  }
+
+  prove every told in filed {
+    every answer in answers_in(told, zone) { history.answers.has(answer) }
+  }
+}
