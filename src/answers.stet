@@ -237,13 +237,13 @@ spec fn lists(people: [Person], address: Str) -> Bool {
   any person in people { person.address == address }
 }
 
-spec fn offers(version: Version, slot: Slot, address: Str) -> Bool {
+pub spec fn offers(version: Version, slot: Slot, address: Str) -> Bool {
   version.service is some(service) and service.slot == slot and lists(service.duty.people, address)
 }
 
 // The revision that was answered had this person on the duty at `slot`. If the answer repeats a
 // start, it's the right one, and an answer to the series isn't taken for a date's own time.
-spec fn was_offered(history: History, answer: Answer, slot: Slot) -> Bool {
+pub spec fn was_offered(history: History, answer: Answer, slot: Slot) -> Bool {
   any version in history.versions {
     version.revision == answer.revision
       and offers(version, slot, answer.address)
@@ -258,7 +258,7 @@ spec fn was_offered(history: History, answer: Answer, slot: Slot) -> Bool {
 }
 
 // No later revision has moved the duty, canceled it or taken this person off it.
-spec fn has_held_since(history: History, answer: Answer, slot: Slot) -> Bool {
+pub spec fn has_held_since(history: History, answer: Answer, slot: Slot) -> Bool {
   (every version in history.versions {
     if version.revision > answer.revision { offers(version, slot, answer.address) }
   })

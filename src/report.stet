@@ -1,17 +1,37 @@
 // The rota as it's printed: who is confirmed for each service.
+part proofs/listings
+
 import printf
 import time { Date }
 import zone { LocalTime }
 import ./answers { Status }
-import ./history { History, Service, Slot }
+import ./history { Answer, History, Slot }
 import ./mailbox { Mailbox }
-import ./series { Series }
+import ./notice { Notice, Person }
+import ./series {
+  Series, answers_in, concerns, history_is_as_told, is_history_of, planned, removals_in,
+  service_from, version_in, weekly_slot,
+}
+import ./times { TimeZone }
 import ./warnings
 
 // The days to show, including both ends.
 pub data Window { from: Date? = none, to: Date? = none, today: Date }
 
 const weeks_ahead = 12
+
+pub data Standing { person: Person, status: Status }
+
+// All that the rota shows of one date of a series.
+pub data Listing {
+  date: Date,
+  title: Text,
+  slot: Slot,
+  usual: Slot,                 // where the weekly rule puts it
+  standings: List<Standing>?,  // none if it's canceled
+}
+
+pub data Survey { listings: List<Listing> = [], warnings: Set<Text> = Set() }
 
 data Entry { start: Moment, series: Text, date: Date, lines: List<Text> }
 
@@ -36,20 +56,12 @@ pub fn rota(mailbox: Mailbox, window: Window) -> Rota {
       continue
     }
 
-    shown = window.for_series(series)
-    if window.to is none and shown.to is some(end) {
-      doubts.add("{id}: it never ends, so it's shown up to {end}. Use --to for another day")
-    }
-
+    Survey { listings, warnings: found } = take survey(series, window)
+    doubts.add_all(found)
     doubts.extend(warnings.for_series(id, notices))
-    for date in dates_to_try(series, shown) {
-      history = series.history(date)
-      entry = entry_for(series, date, history, shown)
-      if entry is not none or shown.has(date) {
-        doubts.extend(warnings.for_date(id, date, history))
-      }
-
-      if take entry is some(found) { entries.push(found) }
+    for listing in take listings {
+      lines = lines_for(series, listing)
+      entries.push(Entry { start: listing.slot.start, series: id, date: listing.date, lines })
     }
   }
 
@@ -75,6 +87,35 @@ fn printable(lines: [Text]) -> Text {
   lines.map(line => "{printf.replace_control_chars(line)}\n").join("")
 }
 
+// Finds what there is to show of one series.
+pub fn survey(series: Series, window: Window) -> Survey {
+  claim result.listings == dates_to_try(series, window.for_series(series))
+    .filter_map(date => listing_on(series, date, window.for_series(series)))
+
+  shown = window.for_series(series)
+  var found = Survey {}
+  if window.to is none and shown.to is some(end) {
+    found.warnings.add(
+      "{series.id}: it never ends, so it's shown up to {end}. Use --to for another day"
+    )
+  }
+
+  dates = dates_to_try(series, shown)
+  for at, date in dates {
+    invariant found.listings == dates[..at].filter_map(each => listing_on(series, each, shown))
+
+    history = series.history(date)
+    listing = listing_for(series, date, history, shown)
+    if listing is not none or shown.has(date) {
+      found.warnings.extend(warnings.for_date(series.id, date, history))
+    }
+
+    if take listing is some(one) { found.listings.push(one) }
+  }
+
+  found
+}
+
 // A date that's outside the window may have been moved into it, so every named one is tried. So
 // is the day before the window, since a change of the clocks may push its start past midnight.
 fn dates_to_try(series: Series, window: Window) -> List<Date> {
@@ -87,34 +128,32 @@ fn dates_to_try(series: Series, window: Window) -> List<Date> {
   dates
 }
 
-fn entry_for(series: Series, date: Date, history: History, window: Window) -> Entry? {
+fn listing_for(series: Series, date: Date, history: History, window: Window) -> Listing? {
   usual = series.slot_of(series.plan.usual_event(date))
   current = history.current()
   if current is none and not series.plan.repeats_on(date) { return none }
-  shown = copy current else Service { slot: usual, duty: series.plan.duty }
-  if not window.has(series.plan.zone.wall_at(shown.slot.start).date) { return none }
-  title = if shown.duty.title.is_empty() { "" } else { "{shown.duty.title}  " }
-  var lines = List<Text>()
-  lines.push("{when(series, shown.slot)}  {title}[{series.id}]")
-  if current is some(service) {
-    if service.slot != usual { lines.push("  moved from: {when(series, usual)}") }
-    lines.extend(people_lines(history, service))
-  } else {
-    lines.push("  canceled")
-  }
+  slot = current?.slot else usual
+  if not window.has(series.plan.zone.wall_at(slot.start).date) { return none }
+  service = take current
+    else return Listing { date, title: series.plan.duty.title, slot, usual, standings: none }
 
-  Entry { start: shown.slot.start, series: series.id, date, lines }
+  standings = service.duty.people.map(person => {
+    Standing { person, status: answers.status(history, slot, person.address) }
+  })
+
+  Listing { date, title: service.duty.title, slot, usual, standings }
 }
 
-fn people_lines(history: History, service: Service) -> List<Text> {
-  labels = service.duty.people.map(
-    person => (answers.status(history, service.slot, person.address), "{person}")
-  )
+fn lines_for(series: Series, listing: Listing) -> List<Text> {
+  title = if listing.title.is_empty() { "" } else { "{listing.title}  " }
   var lines = List<Text>()
-  if not labels.any(((status, _)) => status is :confirmed) { lines.push("  nobody is confirmed") }
+  lines.push("{when(series, listing.slot)}  {title}[{series.id}]")
+  standings = listing.standings else return lines + ["  canceled"]
+  if listing.slot != listing.usual { lines.push("  moved from: {when(series, listing.usual)}") }
+  if not standings.any(each => each.status is :confirmed) { lines.push("  nobody is confirmed") }
   for wanted in Status.all {
-    for (status, label) in labels {
-      if status == wanted { lines.push("  {status.label}: {label}") }
+    for each in standings {
+      if each.status == wanted { lines.push("  {wanted.label}: {each.person}") }
     }
   }
 

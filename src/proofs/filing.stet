@@ -74,7 +74,7 @@ spec fn versions_in(told: Notice, date: Date, zone: TimeZone) -> [Version] {
   if version_in(told, date, zone) is some(version) { [version] } else { [] }
 }
 
-spec fn removals_in(told: Notice) -> [Removal] {
+pub spec fn removals_in(told: Notice) -> [Removal] {
   :removal(addresses) = told.body else return []
   addresses.map(address => Removal {
     revision: told.revision,
@@ -83,7 +83,7 @@ spec fn removals_in(told: Notice) -> [Removal] {
   })
 }
 
-spec fn answers_in(told: Notice, zone: TimeZone) -> [Answer] {
+pub spec fn answers_in(told: Notice, zone: TimeZone) -> [Answer] {
   :reply(reply) = told.body else return []
   [
     Answer {

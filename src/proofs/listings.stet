@@ -1,0 +1,142 @@
+// What the rota shows of a series, given its messages.
+part of report
+
+fn listing_on(series: Series, date: Date, window: Window) -> Listing? {
+  listing_for(series, date, series.history(date), window)
+}
+
+// Accepting an old time never confirms. Whoever is shown as confirmed said yes to an invitation
+// for this very time, and every later message about the date has kept them on it at that time.
+pub proof fn confirmed_accepted_this_time(
+  notices: [Notice],
+  series: Series,
+  window: Window,
+  listing: Listing,
+  person: Person,
+) {
+  require series.holds(notices)
+  require survey(series, window).listings.has(listing)
+  require listing.standings is some(standings)
+    and standings.has(Standing { person, status: :confirmed })
+
+  claim any yes in notices {
+    accepts(yes, notices, listing.date, series.plan.zone, listing.slot, person.address)
+  }
+
+  prove listing_on(series, listing.date, window.for_series(series)) == listing
+
+  spec history = series.history(listing.date)
+  prove answers.status(history, listing.slot, person.address) is :confirmed
+  history_is_as_told(series, notices, listing.date)
+  prove every yes in history.answers {
+    if yes.address == person.address and is_good_yes(history, yes, listing.slot) {
+      any told in notices {
+        accepts(told, notices, listing.date, series.plan.zone, listing.slot, person.address)
+      }
+    }
+  } by {
+    yes_is_a_message(history, notices, listing.date, series.plan.zone, listing.slot, yes)
+  }
+}
+
+spec fn is_good_yes(history: History, yes: Answer, slot: Slot) -> Bool {
+  yes.response is :yes
+    and answers.was_offered(history, yes, slot)
+    and answers.has_held_since(history, yes, slot)
+}
+
+proof fn yes_is_a_message(
+  history: History,
+  notices: [Notice],
+  date: Date,
+  zone: TimeZone,
+  slot: Slot,
+  yes: Answer,
+) {
+  require is_history_of(history, notices, date, zone)
+  require history.answers.has(yes), is_good_yes(history, yes, slot)
+
+  claim any told in notices { accepts(told, notices, date, zone, slot, yes.address) }
+
+  prove every asked in notices {
+    if version_in(asked, date, zone) is some(version) {
+      version.revision == asked.revision
+        and answers.offers(version, slot, yes.address) == asks(asked, date, zone, slot, yes.address)
+    }
+  }
+
+  prove every later in notices {
+    if later.revision > yes.revision and concerns(later, date, zone) {
+      leaves_on(later, date, zone, slot, yes.address)
+    }
+  } by {
+    if later.body is :removal(addresses) {
+      prove every at, address in addresses { removals_in(later)[at].address == address }
+      prove every at, address in addresses { history.removals.has(removals_in(later)[at]) }
+    }
+  }
+
+  prove any asked in notices {
+    asked.revision == yes.revision
+      and concerns(asked, date, zone)
+      and asks(asked, date, zone, slot, yes.address)
+      and (yes.is_for_date or is_weekly_at(asked, date, zone, slot))
+  }
+
+  prove every told in notices {
+    if concerns(told, date, zone) and answers_in(told, zone).has(yes) {
+      accepts(told, notices, date, zone, slot, yes.address)
+    }
+  }
+}
+
+spec fn accepts(
+  yes: Notice,
+  notices: [Notice],
+  date: Date,
+  zone: TimeZone,
+  slot: Slot,
+  address: Str,
+) -> Bool {
+  yes.body is :reply(reply)
+    and reply.address == address
+    and reply.response is :yes
+    and concerns(yes, date, zone)
+    and (any asked in notices {
+      asked.revision == yes.revision
+        and concerns(asked, date, zone)
+        and asks(asked, date, zone, slot, address)
+        and (yes.recurrence is not none or is_weekly_at(asked, date, zone, slot))
+    })
+    and every later in notices {
+      if later.revision > yes.revision and concerns(later, date, zone) {
+        leaves_on(later, date, zone, slot, address)
+      }
+    }
+}
+
+spec fn is_weekly_at(told: Notice, date: Date, zone: TimeZone, slot: Slot) -> Bool {
+  told.body is :plan(plan) and weekly_slot(plan, date, zone) == slot
+}
+
+spec fn leaves_on(told: Notice, date: Date, zone: TimeZone, slot: Slot, address: Str) -> Bool {
+  match told.body {
+    :plan(_) | :event(_) => asks(told, date, zone, slot, address)
+    :cancellation => false
+    :removal(addresses) => not addresses.has(address)
+    :reply(_) => true
+  }
+}
+
+// The message is an invitation that has this person on the duty at `slot`.
+spec fn asks(told: Notice, date: Date, zone: TimeZone, slot: Slot, address: Str) -> Bool {
+  offered = match told.body {
+    :plan(plan) => planned(plan, date, zone)
+    :event(event) => some(service_from(event, zone))
+    else => none
+  }
+
+  offered is some(service)
+    and service.slot == slot
+    and any person in service.duty.people { person.address == address }
+}
