@@ -1,4 +1,6 @@
 // All that has been said about one date of a series, and which of it is in force.
+part proofs/in_force
+
 import ./notice { Duty, Person, Response, Revision }
 
 pub data Slot { start: Moment, length: Duration }

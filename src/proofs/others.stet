@@ -1,6 +1,80 @@
 // Adding or dropping one volunteer never changes where another stands.
 part of answers
 
+// Where someone stands depends only on their own answers, and not on the order of those.
+pub proof fn only_own_answers_count(
+  before: History,
+  answers: List<Answer>,
+  slot: Slot,
+  address: Str,
+) {
+  require every answer in before.answers { answer.address != address or answers.has(answer) }
+  require every answer in answers { answer.address != address or before.answers.has(answer) }
+
+  claim status(before, slot, address) == status(History { ..before, answers }, slot, address)
+
+  spec after = History { ..before, answers }
+  spec xs = before.answers.filter(answer => answer.address == address)
+  spec ys = answers.filter(answer => answer.address == address)
+  prove (every answer in xs { ys.has(answer) }) and every answer in ys { xs.has(answer) }
+  prove xs.is_empty() == ys.is_empty()
+  prove every answer in xs {
+    stands(before, answer, slot) == stands(after, answer, slot)
+      and is_unmatched(before, answer) == is_unmatched(after, answer)
+      and has_lapsed(before, answer) == has_lapsed(after, answer)
+  }
+
+  same_answers_decide(before, after, xs, ys, slot)
+}
+
+proof fn same_answers_decide(a: History, b: History, xs: [Answer], ys: [Answer], slot: Slot) {
+  require xs.size <= Size.max_items(), ys.size <= Size.max_items()
+  require (every answer in xs { ys.has(answer) }), (every answer in ys { xs.has(answer) })
+  require every answer in xs {
+    stands(a, answer, slot) == stands(b, answer, slot)
+      and has_lapsed(a, answer) == has_lapsed(b, answer)
+  }
+
+  claim match (deciding_answer(a, xs, slot), deciding_answer(b, ys, slot)) {
+    (some(x), some(y)) => x.sent == y.sent and x.revision == y.revision and x.response == y.response
+    (none, none) => true
+    else => false
+  }
+
+  prove every answer in xs {
+    counts_for_series(a, xs, answer, slot) == counts_for_series(b, ys, answer, slot)
+  }
+
+  prove every x in xs {
+    every y in ys {
+      if x.sent == y.sent and x.revision == y.revision and x.response == y.response {
+        is_withdrawn(a, xs, x, slot) == is_withdrawn(b, ys, y, slot)
+          and is_replaced(xs, x) == is_replaced(ys, y)
+      }
+    }
+  }
+
+  same_answers_same_last(
+    xs.filter(answer => answer.is_for_date and stands(a, answer, slot)),
+    ys.filter(answer => answer.is_for_date and stands(b, answer, slot)),
+  )
+  same_answers_same_last(
+    xs.filter(answer => counts_for_series(a, xs, answer, slot)),
+    ys.filter(answer => counts_for_series(b, ys, answer, slot)),
+  )
+}
+
+proof fn same_answers_same_last(xs: [Answer], ys: [Answer]) {
+  require xs.size <= Size.max_items(), ys.size <= Size.max_items()
+  require (every answer in xs { ys.has(answer) }), (every answer in ys { xs.has(answer) })
+
+  claim match (xs.max_by(answer => lateness(answer)), ys.max_by(answer => lateness(answer))) {
+    (some(x), some(y)) => x.sent == y.sent and x.revision == y.revision and x.response == y.response
+    (none, none) => true
+    else => false
+  }
+}
+
 // `newest` is the invitation to the series that `add` starts from.
 pub proof fn others_change_nothing(
   before: History,

@@ -1,0 +1,63 @@
+// Which version is in force on a date.
+part of history
+
+// The first version is from an invitation to the series, and no other such is newer.
+pub spec fn History.starts_with_plan(self) -> Bool {
+  first = @versions.first() else return false
+  first.source is :series_invitation and every other in @versions {
+    other.source is not :series_invitation
+      or (other.revision, other.sent) <= (first.revision, first.sent)
+  }
+}
+
+pub spec fn have_same_versions(a: History, b: History) -> Bool {
+  a.starts_with_plan()
+    and a.versions.first() == b.versions.first()
+    and (every version in a.versions { b.versions.has(version) })
+    and (every version in b.versions { a.versions.has(version) })
+    and every version in a.versions {
+      version.source is :series_invitation | :date_invitation or version.service is none
+    }
+}
+
+pub spec fn have_same_removals(a: History, b: History) -> Bool {
+  (every removal in a.removals { b.removals.has(removal) })
+    and every removal in b.removals { a.removals.has(removal) }
+}
+
+pub proof fn plan_wins_its_ties(history: History) {
+  require history.starts_with_plan()
+
+  claim history.newest() is some(newest)
+    and (newest.source is not :series_invitation or newest == history.versions[0])
+}
+
+// Apart from that first version, the order of a history doesn't matter.
+pub proof fn same_versions_same_newest(a: History, b: History) {
+  require have_same_versions(a, b)
+
+  claim a.is_series_canceled() == b.is_series_canceled()
+  claim a.newest() is some(x)
+    and b.newest() is some(y)
+    and x.revision == y.revision
+    and x.service == y.service
+
+  plan_wins_its_ties(a)
+  plan_wins_its_ties(b)
+  if a.newest() is some(x) and b.newest() is some(y) { prove x.precedence() == y.precedence() }
+}
+
+pub proof fn same_history_same_service(a: History, b: History) {
+  require have_same_versions(a, b), have_same_removals(a, b)
+
+  claim a.current() == b.current()
+
+  same_versions_same_newest(a, b)
+  if a.newest() is some(newest) and newest.service is some(service) {
+    filter_same(
+      service.duty.people,
+      person => not a.is_removed_since(newest.revision, person.address),
+      person => not b.is_removed_since(newest.revision, person.address),
+    )
+  }
+}
