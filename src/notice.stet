@@ -93,8 +93,23 @@ pub spec fn is_weekly_date(plan: Plan, date: Date) -> Bool {
 }
 
 pub fn Plan.dates_through(self, end: Date) -> List<Date> {
+  claim every date: Date {
+    result.has(date) == (is_weekly_date(self, date) and date <= end)
+  }
+
   var dates = List<Date>(), next: Date? = @first
   while next is some(date) and date <= end and @repeats_on(date) {
+    invariant if next is some(coming) {
+      time.epoch_day(coming) == time.epoch_day(@first) + dates.size * (7 * @weeks_apart)
+    }
+
+    invariant every each: Date {
+      dates.has(each)
+        == (is_weekly_date(self, each)
+          and each <= end
+          and if next is some(coming) { each < coming })
+    }
+
     dates.push(date)
     next = date.plus_days(7 * @weeks_apart)
   }

@@ -7,10 +7,10 @@ import zone { LocalTime }
 import ./answers { Status }
 import ./history { Answer, History, Slot }
 import ./mailbox { Mailbox }
-import ./notice { Notice, Person }
+import ./notice { Notice, Person, is_weekly_date }
 import ./series {
-  Series, answers_in, concerns, history_is_as_told, is_history_of, planned, removals_in,
-  service_from, version_in, weekly_slot,
+  Saving, date_is_untouched, is_just_for, plan_is_kept, Series, answers_in, concerns,
+  history_is_as_told, is_history_of, planned, removals_in, service_from, version_in, weekly_slot,
 }
 import ./times { TimeZone }
 import ./warnings
@@ -89,8 +89,9 @@ fn printable(lines: [Text]) -> Text {
 
 // Finds what there is to show of one series.
 pub fn survey(series: Series, window: Window) -> Survey {
-  claim result.listings == dates_to_try(series, window.for_series(series))
-    .filter_map(date => listing_on(series, date, window.for_series(series)))
+  // Each date is listed just once, and none that's in the window is left out.
+  claim result.listings.strictly_sorted((a, b) => a.date < b.date)
+  claim lists_all(result.listings, series, window.for_series(series))
 
   shown = window.for_series(series)
   var found = Survey {}
@@ -102,7 +103,12 @@ pub fn survey(series: Series, window: Window) -> Survey {
 
   dates = dates_to_try(series, shown)
   for at, date in dates {
-    invariant found.listings == dates[..at].filter_map(each => listing_on(series, each, shown))
+    invariant found.listings.strictly_sorted((a, b) => a.date < b.date)
+    invariant every listed in found.listings {
+      dates[..at].has(listed.date) and listing_on(series, listed.date, shown) == listed
+    }
+
+    invariant every each in dates[..at] { has_listed(found.listings, series, each, shown) }
 
     history = series.history(date)
     listing = listing_for(series, date, history, shown)
@@ -119,6 +125,9 @@ pub fn survey(series: Series, window: Window) -> Survey {
 // A date that's outside the window may have been moved into it, so every named one is tried. So
 // is the day before the window, since a change of the clocks may push its start past midnight.
 fn dates_to_try(series: Series, window: Window) -> List<Date> {
+  claim result.strictly_sorted((x, y) => x < y)
+  claim every date: Date { result.has(date) == is_tried(series, date, window) }
+
   end = window.to else series.plan.last else time.date(Moment.from_ms(time.max_millis))
   weekly = series.plan.dates_through(end)
     .filter(date => time.days_between(date, window.from else date) <= 1)

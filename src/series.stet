@@ -1,9 +1,12 @@
 // The notices of one series, sorted by the date that each concerns.
-part proofs/filing
+part proofs/filing, proofs/saving
 
 import time { Date, TimeOfDay }
 import zone { LocalTime }
-import ./history { Answer, History, Removal, Service, Slot, Terms, Version, WeeklyTime }
+import ./answers
+import ./history {
+  same_history_same_service, Answer, History, Removal, Service, Slot, Terms, Version, WeeklyTime,
+}
 import ./notice { Event, Notice, Plan, Revision, is_weekly_date }
 import ./times { Time, TimeZone }
 
@@ -218,7 +221,13 @@ pub fn Series.current_plan(self) -> Plan {
 
 // Returns, in order, the dates that the plan or another message singles out.
 pub fn Series.named_dates(self) -> List<Date> {
+  claim every date: Date { result.has(date) == @is_named(date) }
+
   var dates = (@for_one_date.keys() + @plan.exceptions.keys()).sorted()
   dates.dedup()
   dates
+}
+
+pub spec fn Series.is_named(self, date: Date) -> Bool {
+  @for_one_date.has(date) or @plan.exceptions.has(date)
 }

@@ -108,12 +108,13 @@ spec fn Series.has_filed(self, invitations: [Notice], notices: [Notice]) -> Bool
     @for_every_date,
     invitations + notices.filter(told => told.recurrence is none and told.body is not :plan(_)),
   )
-    and every date: Date {
+    and (every date: Date {
       identical(
         @for_one_date.get(date) else [],
         notices.filter(told => is_just_for(told, date, @plan.zone)),
       )
-    }
+    })
+    and every _, filed in @for_one_date { not filed.is_empty() }
 }
 
 pub spec fn invitations_in(notices: [Notice]) -> [Notice] {
@@ -127,6 +128,7 @@ pub spec fn is_among(told: Notice, notices: [Notice]) -> Bool {
 // The series has these notices and no others, each under the date that it concerns, and its plan is
 // from the newest invitation.
 pub spec fn Series.holds(self, notices: [Notice]) -> Bool {
+  opaque
   invitations = invitations_in(notices)
   if invitations.size > Size.max_items() { return false }
   at = find_newest(invitations) else return false
@@ -141,12 +143,18 @@ pub spec fn Series.holds(self, notices: [Notice]) -> Bool {
     and (every told in notices {
       told.recurrence is not none or is_among(told, @for_every_date)
     })
-    and every date: Date {
+    and (every date: Date {
       identical(
         @for_one_date.get(date) else [],
         notices.filter(told => is_just_for(told, date, @plan.zone)),
       )
-    }
+    })
+    and every _, filed in @for_one_date { not filed.is_empty() }
+}
+
+// What the series' newest invitation says of a date.
+pub spec fn Series.plan_version(self, date: Date) -> Version? {
+  version_in(try @for_every_date.first(), date, @plan.zone)
 }
 
 // A date's history has all that the messages about it say, and nothing else.
@@ -166,19 +174,25 @@ pub spec fn is_history_of(history: History, notices: [Notice], date: Date, zone:
         concerns(told, date, zone) and answers_in(told, zone).has(answer)
       }
     })
-    and every told in notices {
-      if concerns(told, date, zone) {
-        (if version_in(told, date, zone) is some(version) { history.versions.has(version) })
-          and (every removal in removals_in(told) { history.removals.has(removal) })
-          and every answer in answers_in(told, zone) { history.answers.has(answer) }
-      }
+    and has_all_of(history, notices, date, zone)
+}
+
+pub spec fn has_all_of(history: History, notices: [Notice], date: Date, zone: TimeZone) -> Bool {
+  every told in notices {
+    if concerns(told, date, zone) {
+      (if version_in(told, date, zone) is some(version) { history.versions.has(version) })
+        and (every removal in removals_in(told) { history.removals.has(removal) })
+        and every answer in answers_in(told, zone) { history.answers.has(answer) }
     }
+  }
 }
 
 pub proof fn history_is_as_told(series: Series, notices: [Notice], date: Date) {
   require series.holds(notices)
 
   claim is_history_of(series.history(date), notices, date, series.plan.zone)
+  claim series.history(date).starts_with_plan()
+  claim series.history(date).versions.first() == series.plan_version(date)
 
   spec filed = series.for_every_date + (series.for_one_date.get(date) else [])
   prove every told in filed {
@@ -190,6 +204,14 @@ pub proof fn history_is_as_told(series: Series, notices: [Notice], date: Date) {
   }
 
   record_is_history(series.history(date), filed, notices, date, series.plan.zone)
+  flat_map_join(filed[..1], filed[1..], told => versions_in(told, date, series.plan.zone))
+  prove series.history(date).versions.first() == series.plan_version(date)
+  prove every told in notices {
+    if told.body is :plan(_) {
+      (told.revision, told.sent)
+        <= (series.for_every_date[0].revision, series.for_every_date[0].sent)
+    }
+  }
 }
 
 proof fn record_is_history(
@@ -229,5 +251,15 @@ proof fn record_is_history(
 
   prove every told in filed {
     every answer in answers_in(told, zone) { history.answers.has(answer) }
+  }
+}
+
+pub proof fn named_dates_are_as_told(series: Series, notices: [Notice]) {
+  require series.holds(notices)
+
+  claim every date: Date {
+    series.is_named(date)
+      == (series.plan.exceptions.has(date)
+        or any told in notices { is_just_for(told, date, series.plan.zone) })
   }
 }

@@ -5,6 +5,27 @@ fn listing_on(series: Series, date: Date, window: Window) -> Listing? {
   listing_for(series, date, series.history(date), window)
 }
 
+spec fn is_tried(series: Series, date: Date, window: Window) -> Bool {
+  series.is_named(date)
+    or (is_weekly_date(series.plan, date)
+      and (if window.from is some(from) { time.days_between(date, from) <= 1 })
+      and if window.to is some(to) { date <= to })
+}
+
+spec fn has_listed(listings: [Listing], series: Series, date: Date, window: Window) -> Bool {
+  listing_on(series, date, window) returns _
+    and if listing_on(series, date, window) is some(one) { listings.has(one) }
+}
+
+spec fn lists_all(listings: [Listing], series: Series, window: Window) -> Bool {
+  (every listing in listings {
+    is_tried(series, listing.date, window) and listing_on(series, listing.date, window) == listing
+  })
+    and every date: Date {
+      if is_tried(series, date, window) { has_listed(listings, series, date, window) }
+    }
+}
+
 // Accepting an old time never confirms. Whoever is shown as confirmed said yes to an invitation
 // for this very time, and every later message about the date has kept them on it at that time.
 pub proof fn confirmed_accepted_this_time(
@@ -139,4 +160,68 @@ spec fn asks(told: Notice, date: Date, zone: TimeZone, slot: Slot, address: Str)
   offered is some(service)
     and service.slot == slot
     and any person in service.duty.people { person.address == address }
+}
+
+// Canceling one date leaves the rest untouched, and so does any other message about one date. The
+// rota shows the same services on the other dates, with everyone where they stood.
+pub proof fn other_dates_are_untouched(saving: Saving, date: Date, window: Window) {
+  require saving.is_valid()
+  require every told in saving.written { is_just_for(told, date, saving.was.plan.zone) }
+
+  claim if survey(saving.was, window) returns was and survey(saving.now, window) returns now {
+    agree_but_for(date, was.listings, now.listings)
+  }
+
+  plan_is_kept(saving)
+  prove window.for_series(saving.now) == window.for_series(saving.was)
+  if survey(saving.was, window) returns was and survey(saving.now, window) returns now {
+    listings_agree(saving, date, window.for_series(saving.was), was.listings, now.listings)
+  }
+}
+
+spec fn agree_but_for(date: Date, was: [Listing], now: [Listing]) -> Bool {
+  (every listing in was { listing.date == date or now.has(listing) })
+    and every listing in now { listing.date == date or was.has(listing) }
+}
+
+proof fn listings_agree(
+  saving: Saving,
+  date: Date,
+  window: Window,
+  was: [Listing],
+  now: [Listing],
+) {
+  require saving.is_valid()
+  require every told in saving.written { is_just_for(told, date, saving.was.plan.zone) }
+  require lists_all(was, saving.was, window), lists_all(now, saving.now, window)
+
+  claim agree_but_for(date, was, now)
+
+  prove every listing in was {
+    if listing.date != date { now.has(listing) }
+  } by {
+    listing_is_untouched(saving, listing.date, window)
+    prove has_listed(now, saving.now, listing.date, window)
+  }
+
+  prove every listing in now {
+    if listing.date != date { was.has(listing) }
+  } by {
+    listing_is_untouched(saving, listing.date, window)
+    prove has_listed(was, saving.was, listing.date, window)
+  }
+}
+
+proof fn listing_is_untouched(saving: Saving, date: Date, window: Window) {
+  require saving.is_valid()
+  require every told in saving.written { not concerns(told, date, saving.was.plan.zone) }
+
+  claim is_tried(saving.now, date, window) == is_tried(saving.was, date, window)
+  claim if listing_on(saving.was, date, window) returns was
+      and listing_on(saving.now, date, window) returns now {
+    now == was
+  }
+
+  plan_is_kept(saving)
+  date_is_untouched(saving, date)
 }

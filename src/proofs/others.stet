@@ -75,6 +75,30 @@ proof fn same_answers_same_last(xs: [Answer], ys: [Answer]) {
   }
 }
 
+// Someone stands where they did if all that's new is about other people, or says the same again.
+pub proof fn status_is_kept(before: History, after: History, slot: Slot, address: Str) {
+  require before.starts_with_plan(), before.versions[0].terms is not none
+  require every version in before.versions {
+    version.terms is none or version.source is :series_invitation
+  }
+
+  require every answer in before.answers { answer.address != address or after.answers.has(answer) }
+  require every answer in after.answers { answer.address != address or before.answers.has(answer) }
+  require adds_only_others(
+    before,
+    History { ..after, answers: before.answers },
+    before.versions[0],
+    slot,
+    address,
+  )
+
+  claim status(before, slot, address) == status(after, slot, address)
+
+  spec between = History { ..after, answers: before.answers }
+  others_change_nothing(before, between, before.versions[0], slot, address)
+  only_own_answers_count(between, after.answers, slot, address)
+}
+
 // `newest` is the invitation to the series that `add` starts from.
 pub proof fn others_change_nothing(
   before: History,

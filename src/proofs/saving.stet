@@ -1,0 +1,147 @@
+// What happens to a series when more messages are saved in its folder.
+part of series
+
+// The notices of one series before and after some are `written`, and the Series of each.
+pub data Saving {
+  before: List<Notice>,
+  written: List<Notice>,
+  after: List<Notice>,
+  was: Series,
+  now: Series,
+}
+
+pub spec fn Saving.is_valid(self) -> Bool {
+  opaque
+  @was.holds(@before) and @now.holds(@after) and are_merged(@before, @written, @after)
+}
+
+// `after` has both lists, in any order that keeps the series' invitations as they were.
+pub spec fn are_merged(before: [Notice], written: [Notice], after: [Notice]) -> Bool {
+  (every told in before { is_among(told, after) })
+    and (every told in written { is_among(told, after) })
+    and (every told in after { is_among(told, before) or is_among(told, written) })
+    and (has_plan(written) or identical(invitations_in(after), invitations_in(before)))
+}
+
+pub spec fn has_plan(notices: [Notice]) -> Bool {
+  any told in notices { told.body is :plan(_) }
+}
+
+pub proof fn plan_is_kept(saving: Saving) {
+  require saving.is_valid(), not has_plan(saving.written)
+
+  claim identical(saving.now.plan, saving.was.plan) and saving.now.id == saving.was.id
+  claim every date: Date {
+    saving.now.plan_version(date) == saving.was.plan_version(date)
+  }
+}
+
+// `now` has all that `was` has, and what `written` says of the date, and nothing else.
+pub spec fn gains(
+  was: History,
+  now: History,
+  written: [Notice],
+  date: Date,
+  zone: TimeZone,
+) -> Bool {
+  (every version in was.versions { now.versions.has(version) })
+    and (every removal in was.removals { now.removals.has(removal) })
+    and (every answer in was.answers { now.answers.has(answer) })
+    and (every version in now.versions {
+      was.versions.has(version) or any told in written {
+        concerns(told, date, zone) and version_in(told, date, zone) == version
+      }
+    })
+    and (every removal in now.removals {
+      was.removals.has(removal) or any told in written {
+        concerns(told, date, zone) and removals_in(told).has(removal)
+      }
+    })
+    and (every answer in now.answers {
+      was.answers.has(answer) or any told in written {
+        concerns(told, date, zone) and answers_in(told, zone).has(answer)
+      }
+    })
+    and has_all_of(now, written, date, zone)
+}
+
+pub proof fn history_gains(saving: Saving, date: Date) {
+  require saving.is_valid(), identical(saving.now.plan.zone, saving.was.plan.zone)
+
+  claim gains(
+    saving.was.history(date),
+    saving.now.history(date),
+    saving.written,
+    date,
+    saving.was.plan.zone,
+  )
+
+  history_is_as_told(saving.was, saving.before, date)
+  history_is_as_told(saving.now, saving.after, date)
+  merged_histories(
+    saving.was.history(date),
+    saving.now.history(date),
+    saving.before,
+    saving.written,
+    saving.after,
+    date,
+    saving.was.plan.zone,
+  )
+}
+
+proof fn merged_histories(
+  was: History,
+  now: History,
+  before: [Notice],
+  written: [Notice],
+  after: [Notice],
+  date: Date,
+  zone: TimeZone,
+) {
+  require is_history_of(was, before, date, zone), is_history_of(now, after, date, zone)
+  require are_merged(before, written, after)
+
+  claim gains(was, now, written, date, zone)
+}
+
+// What's true of every history that's made from messages.
+pub spec fn is_well_formed(history: History) -> Bool {
+  history.starts_with_plan() and every version in history.versions {
+    (version.terms is not none) == (version.source is :series_invitation)
+      and (version.source is :series_invitation | :date_invitation or version.service is none)
+  }
+}
+
+pub proof fn history_is_well_formed(series: Series, notices: [Notice], date: Date) {
+  require series.holds(notices)
+
+  claim is_well_formed(series.history(date))
+
+  history_is_as_told(series, notices, date)
+}
+
+// Messages about other dates leave this one's service as it was, and everyone where they stood.
+pub proof fn date_is_untouched(saving: Saving, date: Date) {
+  require saving.is_valid()
+  require every told in saving.written { not concerns(told, date, saving.was.plan.zone) }
+
+  claim saving.now.is_named(date) == saving.was.is_named(date)
+  claim saving.now.history(date).current() == saving.was.history(date).current()
+  claim every slot: Slot {
+    every address: Text {
+      answers.status(saving.now.history(date), slot, address)
+        == answers.status(saving.was.history(date), slot, address)
+    }
+  } by {
+    answers.status_is_kept(saving.was.history(date), saving.now.history(date), slot, address)
+  }
+
+  plan_is_kept(saving)
+  named_dates_are_as_told(saving.was, saving.before)
+  named_dates_are_as_told(saving.now, saving.after)
+  history_gains(saving, date)
+  history_is_as_told(saving.was, saving.before, date)
+  history_is_as_told(saving.now, saving.after, date)
+  history_is_well_formed(saving.was, saving.before, date)
+  same_history_same_service(saving.was.history(date), saving.now.history(date))
+}
