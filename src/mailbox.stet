@@ -1,6 +1,9 @@
 // A set of messages, read and sorted into series.
+part proofs/reading
+
 import ./message
 import ./notice { Notice }
+import ./series { are_merged, has_plan, invitations_in, is_among }
 
 // `text` is the message itself, by which the caller can tell which file it came from.
 pub data Rejected { text: Text, reason: Text }
@@ -37,15 +40,34 @@ fn in_standard_order(texts: [Text]) -> List<Text> {
 }
 
 fn read_all(texts: [Text]) -> Mailbox {
+  claim if succeeds {
+    every id: Text { identical(result.about(id), all_about(texts, id)) }
+  }
+
   var mailbox = Mailbox { by_series: Map(), ignored: [] }, rejected = List<Rejected>()
-  for text in texts {
+  for at, text in texts {
+    invariant if rejected.is_empty() {
+      every id: Text { identical(mailbox.about(id), all_about(texts[..at], id)) }
+    }
+
     parsed = message.read(text) catch problem {
       rejected.push(Rejected { text, reason: problem.reason })
       continue
     }
 
+    prove texts[..at + 1] == texts[..at] + [text]
     match take parsed {
-      :notices(notices) => for each in take notices {
+      :notices(notices) => for done, each in take notices {
+        invariant if rejected.is_empty() {
+          every id: Text {
+            identical(
+              mailbox.about(id),
+              all_about(texts[..at], id)
+                + (notices_in(text) else [])[..done].filter(told => told.series == id),
+            )
+          }
+        }
+
         mailbox.by_series.get_or_insert(each.series, []).push(each)
       }
       :ignored(kind) => mailbox.ignored.push(kind)
