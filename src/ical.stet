@@ -141,9 +141,13 @@ fn parameter_end(line: Str, start: Int) -> Int? {
   none
 }
 
+// Calendar text has only one kind of line break, so a CR that was kept couldn't be written again.
+pub fn one_line_break(text: Str) -> Text { text.replace("\r", "\n") }
+
 // Removes a parameter's quotes, and the escapes of RFC 6868.
 fn decode_parameter(written: Str) -> Text {
-  written.replace("\"", "")
+  one_line_break(written)
+    .replace("\"", "")
     .split_text("^^")
     .map(part => part.replace("^'", "\"").replace("^n", "\n"))
     .join("^")
@@ -151,7 +155,7 @@ fn decode_parameter(written: Str) -> Text {
 
 pub fn unescape(value: Str) -> Text {
   var text = "", is_escaped = false
-  for c in value.chars {
+  for c in one_line_break(value).chars {
     if is_escaped {
       // Some writers don't escape a backslash, so one that starts no escape is kept.
       if c is not 'n' | 'N' | '\\' | ',' | ';' { text.push('\\') }

@@ -1,8 +1,9 @@
 // A message that's to be sent, and its calendar text.
 import time { Date }
 import ./ical { Component, Property, escape }
-import ./notice { Event, Person, Plan, Response, Revision }
-import ./times
+import ./message
+import ./notice { Event, Notice, Person, Plan, Response, Revision }
+import ./times { TimeZone }
 
 pub table Purpose | method: Str {
   invitation      | "REQUEST"
@@ -118,4 +119,58 @@ fn person_line(name: Str, person: Person) -> Property {
   var property = Property { name, value: "mailto:{person.address}" }
   if not person.name.is_empty() { property.parameters.push(("CN", person.name)) }
   property
+}
+
+// Says whether the text, once it's saved and read again, will mean what this letter does. The
+// proofs about changes rest on this check, since reading and writing text are only tested.
+pub fn Letter.reads_back(self) -> Bool {
+  texts = ical.split_messages(@text()) catch _ { return false }
+  [only] = texts else return false
+  read = message.read(only) catch _ { return false }
+  read is :notices(notices) and @is_read_as(notices)
+}
+
+pub fn Letter.is_read_as(self, notices: [Notice]) -> Bool {
+  notices.all(told => @says(told))
+    and notices.any(told => (told.recurrence is none) == (@date is none))
+}
+
+// An invitation to the series also has a notice for each date that differs from the rest.
+pub fn Letter.says(self, told: Notice) -> Bool {
+  if told.series != @series or told.revision != @revision { return false }
+  if not (@sent - 1s < told.sent <= @sent) { return false }  // A stamp has whole seconds.
+  zone = @plan.zone
+  date = told.recurrence.map(start => zone.date_of(start))
+  if @purpose is :invitation and @date is none and date is some(one) {
+    return told.body is :event(event) and is_same_event(event, @plan.event_on(one), zone)
+  }
+
+  people = @event.duty.people
+  date == @date and match told.body {
+    :plan(plan) => @purpose is :invitation and is_same_plan(plan, @plan)
+    :event(event) => @purpose is :invitation and is_same_event(event, @event, zone)
+    :cancellation => @purpose is :cancellation
+    :removal(addresses) =>
+      @purpose is :removal and addresses == people.map(person => person.address)
+    :reply(reply) => @purpose is :reply
+      and reply.address == people.first()?.address
+      and reply.response == @response
+      and reply.quoted_start.map(start => zone.moment_of(start)) == zone.moment_of(@event.start)
+  }
+}
+
+fn is_same_event(a: Event?, b: Event?, zone: TimeZone) -> Bool {
+  x = a else return b is none
+  y = b else return false
+  zone.moment_of(x.start) == zone.moment_of(y.start) and x.length == y.length and x.duty == y.duty
+}
+
+fn is_same_plan(a: Plan, b: Plan) -> Bool {
+  a.zone.is_same_as(b.zone)
+    and (a.organizer, a.first, a.last, a.weeks_apart)
+      == (b.organizer, b.first, b.last, b.weeks_apart)
+    and (a.starts_at, a.length) == (b.starts_at, b.length)
+    and a.duty == b.duty
+    and a.exceptions.all((date, event) => is_same_event(event, b.event_on(date), a.zone))
+    and b.exceptions.all((date, event) => is_same_event(event, a.event_on(date), a.zone))
 }

@@ -37,6 +37,10 @@ fn post(
     fail Refusal { reason: "{series}: {refusal.reason}" }
   }
 
+  if not letters.all(letter => letter.reads_back()) {
+    fail Refusal { reason: "{series}: that can't be written in a way that reads back the same" }
+  }
+
   for letter in letters {
     name = folders.save(path, letter)
     recipients = if letter.to.is_empty() {
@@ -59,6 +63,10 @@ fn moved(notices: [Notice], move: Move, now: Moment) -> List<Letter> {
 fn run(command: Command) {
   // No file is ever replaced or removed.
   claim never uses files except [files.read, io.lock, io.make_folders, io.save_new]
+
+  // Nothing is saved that would be read as something else, or would make the folder unreadable.
+  claim before folders.save(_, letter) { letter.reads_back() }
+  claim never uses io.save_new except [folders.save]
 
   match command {
     :show(paths, days) => show(paths, days)

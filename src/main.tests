@@ -319,3 +319,12 @@ test "a service that the clocks push past midnight is still known by its date" w
       == "Sun 2027-03-28 00:30-00:50  Vigil  [vigil]\n  canceled\n"
   })
 }
+
+test "nothing is written that would be read as another series" with scenarios {
+  with_tool(() => {
+    result = run_command("invite mail 'a\rb' {tea}")
+    expect result.exit_code == 1 and result.stdout == ""
+    expect result.stderr.ends_with("that can't be written in a way that reads back the same\n")
+    expect not posted("show mail").contains("Tea")
+  })
+}

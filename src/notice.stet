@@ -1,6 +1,7 @@
 // What a message says about a series, once its text has been read.
 import time { Date, TimeOfDay }
 import zone { LocalTime }
+import ./ical
 import ./times { Time, TimeZone }
 
 // A SEQUENCE, whose range RFC 5545 gives.
@@ -18,7 +19,8 @@ pub fn Person.of(address: Str, name: Str) -> Person? {
   if user.is_empty() or host.is_empty() { return none }
   if address.bytes.any(c => c <= ' ' or c is '<' | '>' | ',' | ':') { return none }
   is_named = not name.trim().equals_no_case_ascii(address)
-  Person { address: address.lower_ascii(), name: if is_named { name.trim() } else { "" } }
+  shown = if is_named { ical.one_line_break(name.trim()) } else { "" }
+  Person { address: address.lower_ascii(), name: shown }
 }
 
 // Reads ann@example.org or Ann Lee <ann@example.org>.

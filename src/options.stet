@@ -1,6 +1,7 @@
 // The command line.
 import cli
 import time { Date, TimeOfDay }
+import ./ical { one_line_break }
 import ./notice { Duty, Person, Plan, Response, Weeks }
 import ./times { TimeZone }
 
@@ -100,6 +101,10 @@ pub fn Invite.plan(self) -> Plan {
     weeks_apart: @apart,
     starts_at: @at,
     length: 1m * @minutes,
-    duty: Duty { title: @title, place: @place, people: notice.each_once(@who) },
+    duty: Duty {
+      title: one_line_break(@title),
+      place: one_line_break(@place),
+      people: notice.each_once(@who),
+    },
   }
 }

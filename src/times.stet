@@ -16,6 +16,27 @@ type ZoneKind =
   | defined(Text, Component)  // any other name, with the VTIMEZONE that explained it
 
 pub type TimeZone { kind: ZoneKind, rules: zone.Zone }
+  claim has_rules(@kind, @rules)
+
+// A zone's rules follow from its kind.
+spec fn has_rules(kind: ZoneKind, rules: zone.Zone) -> Bool {
+  opaque
+  identical(rules_of(kind), some(rules))
+}
+
+fn rules_of(kind: ZoneKind) -> zone.Zone? {
+  match kind {
+    :floating | :utc => zone.Zone.new_utc()
+    :known(name) => tzdata.load(name)
+    :defined(_, definition) => defined_rules(definition) catch _ { none }
+  }
+}
+
+pub fn TimeZone.is_same_as(self, other: TimeZone) -> Bool {
+  claim if result { identical(self, other) }
+
+  @kind == other.kind
+}
 
 // In the order of `Date.weekday`.
 const weekday_codes: [Str; 7] = ["MO", "TU", "WE", "TH", "FR", "SA", "SU"]
