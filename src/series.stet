@@ -1,14 +1,15 @@
 // The notices of one series, sorted by the date that each concerns.
-part proofs/filing, proofs/saving
+part proofs/filing, proofs/restating, proofs/saving
 
 import time { Date, TimeOfDay }
 import zone { LocalTime }
 import ./answers
 import ./history {
-  same_history_same_service, Answer, History, Removal, Service, Slot, Terms, Version, WeeklyTime,
+  plan_wins_its_ties, same_history_same_service, Answer, History, Removal, Service, Slot, Terms,
+  Version, WeeklyTime,
 }
-import ./notice { Event, Notice, Plan, Revision, is_weekly_date }
-import ./times { Time, TimeZone }
+import ./notice { Duty, Event, Notice, Person, Plan, Revision, is_weekly_date }
+import ./times { TimeZone }
 
 pub type Series {
   pub readonly id: Text,
@@ -190,20 +191,27 @@ fn service_of(event: Event, zone: TimeZone) -> Service {
 pub fn Series.slot_of(self, event: Event) -> Slot { slot_of(event, @plan.zone) }
 
 pub fn Series.event_of(self, service: Service) -> Event {
-  start = Time { wall: @plan.zone.wall_at(service.slot.start), moment: service.slot.start }
+  start = @plan.zone.time_at(service.slot.start)
   Event { start, length: service.slot.length, duty: service.duty }
 }
 
 // Returns the plan with every change since it was sent, as one invitation would state it today.
 pub fn Series.current_plan(self) -> Plan {
-  var plan = Plan { ..@plan, exceptions: Map() }
-  for each in @for_every_date {
-    if each.revision >= @plan_revision and each.body is :removal(addresses) {
-      plan.duty.people.retain(person => not addresses.has(person.address))
-    }
+  claim identical(result, Plan { ..@plan, duty: result.duty, exceptions: result.exceptions })
+  claim result.duty == Duty { ..@plan.duty, people: @regulars() }
+  claim every date: Date {
+    if @is_named(date) { @is_stated_by(result, date) } else { not result.exceptions.has(date) }
   }
 
-  for date in @named_dates() {
+  var plan = Plan { ..@plan, exceptions: Map() }
+  plan.duty.people.retain(person => not @has_dropped(person.address))
+  dates = @named_dates()
+  spec weekly = plan
+  for at, date in dates {
+    invariant identical(plan, Plan { ..weekly, exceptions: plan.exceptions })
+    invariant every each in dates[..at] { @is_stated_by(plan, each) }
+    invariant every each, _ in plan.exceptions { dates[..at].has(each) }
+
     current = @history(date).current()
     usual: Service? = if plan.repeats_on(date) {
       service_of(plan.usual_event(date), plan.zone)
@@ -219,8 +227,16 @@ pub fn Series.current_plan(self) -> Plan {
   plan
 }
 
+// Says whether someone has been taken off the whole series since its newest invitation.
+fn Series.has_dropped(self, address: Str) -> Bool {
+  @for_every_date.any(each => {
+    each.revision >= @plan_revision and each.body is :removal(addresses) and addresses.has(address)
+  })
+}
+
 // Returns, in order, the dates that the plan or another message singles out.
 pub fn Series.named_dates(self) -> List<Date> {
+  claim result.strictly_sorted((x, y) => x < y)
   claim every date: Date { result.has(date) == @is_named(date) }
 
   var dates = (@for_one_date.keys() + @plan.exceptions.keys()).sorted()

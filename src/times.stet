@@ -70,6 +70,7 @@ pub fn TimeZone.of(property: Property, calendar: Component) -> TimeZone {
 
 // As RFC 5545 says, a time that comes twice means the first, and one that's skipped moves forward.
 fn TimeZone.resolve(self, wall: LocalTime) -> Moment {
+  if @kind is :floating { return wall.date.at(wall.time) }
   match @rules.to_moment(wall) {
     :unique(moment) | :ambiguous(moment, _) | :skipped(_, moment) => moment
   }
@@ -111,7 +112,19 @@ pub proof fn start_names_its_date(zone: TimeZone, wall: LocalTime) {
   claim zone.date_of(zone.time(wall)) == wall.date
 }
 
-pub fn TimeZone.wall_at(self, moment: Moment) -> LocalTime { @rules.to_local(moment) }
+pub fn TimeZone.wall_at(self, moment: Moment) -> LocalTime {
+  if @kind is not :floating { return @rules.to_local(moment) }
+  LocalTime { date: time.date(moment), time: time.time_of_day(moment) }
+}
+
+pub fn TimeZone.time_at(self, moment: Moment) -> Time { Time { wall: @wall_at(moment), moment } }
+
+// A start can be stated again from its moment alone.
+pub proof fn moment_can_be_restated(zone: TimeZone, given: Time) {
+  claim zone.moment_of(zone.time_at(zone.moment_of(given))) == zone.moment_of(given)
+
+  time.epoch_day_round_trip(given.wall.date)
+}
 
 // Reads one of a property's values. A date alone is read as its midnight.
 pub fn read(property: Property, value: Str, calendar: Component) -> Time {

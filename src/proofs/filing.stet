@@ -39,6 +39,10 @@ pub proof fn weekly_time_is_as_told(a: Plan, b: Plan, date: Date, zone: TimeZone
     == (time.days_between(a.first, b.first) % 7 == 0
       and a.starts_at == b.starts_at
       and a.length == b.length)
+
+  prove (weekly_time(a, date, zone).start == weekly_time(b, date, zone).start)
+    == (date.at(a.starts_at) == date.at(b.starts_at))
+  prove (date.at(a.starts_at) == date.at(b.starts_at)) == (a.starts_at == b.starts_at)
 }
 
 // What a message says of a date that it concerns, if it's an invitation or a cancellation.

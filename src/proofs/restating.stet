@@ -1,0 +1,130 @@
+// The plan that a change starts from has every date just as the rota shows it.
+part of series
+
+// Those on the newest invitation to the series who haven't been taken off it since.
+pub spec fn Series.regulars(self) -> List<Person> {
+  @plan.duty.people.filter(person => not @has_dropped(person.address))
+}
+
+fn Series.service_on(self, date: Date) -> Service? { @history(date).current() }
+
+spec fn Series.is_stated_by(self, plan: Plan, date: Date) -> Bool {
+  zone = @plan.zone
+  @service_on(date) returns _
+    and if @service_on(date) is some(service) {
+      zone.moment_of(zone.time_at(service.slot.start)) != service.slot.start
+        or planned(plan, date, zone) == service
+    } else {
+      planned(plan, date, zone) is none
+    }
+}
+
+pub proof fn current_plan_is_current(series: Series, notices: [Notice], date: Date) {
+  require series.holds(notices), not series.history(date).is_series_canceled()
+
+  claim planned(series.current_plan(), date, series.plan.zone) == series.history(date).current()
+
+  if series.is_named(date) {
+    start_can_be_restated(series, notices, date)
+  } else {
+    plain_date_follows_plan(series, notices, date)
+  }
+}
+
+proof fn start_can_be_restated(series: Series, notices: [Notice], date: Date) {
+  require series.holds(notices)
+
+  claim if series.history(date).current() is some(service) {
+    series.plan.zone.moment_of(series.plan.zone.time_at(service.slot.start)) == service.slot.start
+  }
+
+  spec zone = series.plan.zone
+  history_is_as_told(series, notices, date)
+  prove every told in notices {
+    if version_in(told, date, zone) is some(version) and version.service is some(service) {
+      zone.moment_of(zone.time_at(service.slot.start)) == service.slot.start
+    }
+  } by {
+    if told.body is :event(event) { times.moment_can_be_restated(zone, event.start) }
+    if told.body is :plan(plan) {
+      times.moment_can_be_restated(zone, plan.zone.time(LocalTime { date, time: plan.starts_at }))
+      if plan.exceptions.get(date) is some(some(event)) {
+        times.moment_can_be_restated(zone, event.start)
+      }
+    }
+  }
+}
+
+// A date that no message singles out has the weekly time and the regulars, or no service.
+proof fn plain_date_follows_plan(series: Series, notices: [Notice], date: Date) {
+  require series.holds(notices), not series.is_named(date)
+  require not series.history(date).is_series_canceled()
+
+  claim series.history(date).current()
+    == if is_weekly_date(series.plan, date) {
+      some(Service {
+        slot: weekly_slot(series.plan, date, series.plan.zone),
+        duty: Duty { ..series.plan.duty, people: series.regulars() },
+      })
+    } else {
+      none
+    }
+
+  spec history = series.history(date)
+  history_is_as_told(series, notices, date)
+  named_dates_are_as_told(series, notices)
+  plan_wins_its_ties(history)
+  prove every version in history.versions {
+    version.source is :series_invitation | :series_cancellation
+  }
+
+  prove history.newest() is some(newest) and newest == history.versions[0]
+  prove history.versions[0].revision == series.plan_revision
+  prove history.versions[0].service == planned(series.plan, date, series.plan.zone)
+  prove every removal in history.removals { not removal.is_for_date }
+  prove every person in series.plan.duty.people {
+    history.is_removed_since(series.plan_revision, person.address)
+      == series.has_dropped(person.address)
+  } by {
+    dropped_is_as_told(series, notices, date, person.address)
+  }
+
+  filter_same(
+    series.plan.duty.people,
+    person => not history.is_removed_since(series.plan_revision, person.address),
+    person => not series.has_dropped(person.address),
+  )
+}
+
+proof fn dropped_is_as_told(series: Series, notices: [Notice], date: Date, address: Text) {
+  require series.holds(notices)
+
+  claim series.has_dropped(address) == any removal in series.history(date).removals {
+    removal.address == address
+      and not removal.is_for_date
+      and removal.revision >= series.plan_revision
+  }
+
+  history_is_as_told(series, notices, date)
+  prove series.has_dropped(address) == any told in notices {
+    told.recurrence is none and told.revision >= series.plan_revision and takes_off(told, address)
+  }
+
+  prove every told in notices {
+    takes_off(told, address) == any removal in removals_in(told) { removal.address == address }
+  } by {
+    removal_is_as_told(told, address)
+  }
+}
+
+pub spec fn takes_off(told: Notice, address: Text) -> Bool {
+  told.body is :removal(addresses) and addresses.has(address)
+}
+
+pub proof fn removal_is_as_told(told: Notice, address: Text) {
+  claim takes_off(told, address) == any removal in removals_in(told) { removal.address == address }
+
+  if told.body is :removal(addresses) {
+    prove every at, each in addresses { removals_in(told)[at].address == each }
+  }
+}
