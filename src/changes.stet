@@ -1,9 +1,18 @@
 // Turns a change of plan, or an answer, into the messages that say so.
+part proofs/effects
+
 import time { Date, TimeOfDay }
 import zone { LocalTime }
+import ./answers
+import ./history { Service, Slot }
 import ./letter { Letter, Purpose }
-import ./notice { Event, Notice, Person, Plan, Response, Revision }
-import ./series { Series }
+import ./notice { Duty, Event, Notice, Person, Plan, Response, Revision }
+import ./series {
+  Saving, Series, all_give, concerns, current_plan_is_current, canceled_on_every_date,
+  date_is_untouched, has_plan, is_just_for, plan_is_kept, plan_is_newest, planned, service_from,
+  weekly_slot, written_service_is_current,
+}
+import ./times { TimeZone }
 
 // Why something can't be done, to follow the name of the series.
 pub data Refusal { reason: Text }
@@ -16,6 +25,13 @@ fn next_revision(notices: [Notice]) -> Revision {
 
 spec fn outranks(letter: Letter, notices: [Notice]) -> Bool {
   every each in notices { each.revision < letter.revision }
+}
+
+// The letter names its dates by the same clocks as the series does.
+spec fn is_in_zone_of(letter: Letter, notices: [Notice]) -> Bool {
+  notices.size <= Size.max_items()
+    and Series.of(notices) is some(series)
+    and identical(letter.plan.zone, series.plan.zone)
 }
 
 fn organizer_of(plan: Plan) -> Person {
@@ -79,6 +95,7 @@ fn no_service(plan: Plan, date: Date) -> Refusal {
 
 pub fn cancel(notices: [Notice], date: Date?, now: Moment) -> Letter {
   claim if succeeds { result.date == date and outranks(result, notices) }
+  claim if succeeds { is_in_zone_of(result, notices) }
 
   var letter = draft(:cancellation, live_series(notices), date, next_revision(notices), now)
   letter.event.duty.people = letter.to
@@ -88,6 +105,7 @@ pub fn cancel(notices: [Notice], date: Date?, now: Moment) -> Letter {
 // Takes people off one date, or off every date.
 pub fn drop(notices: [Notice], date: Date?, people: [Person], now: Moment) -> Letter {
   claim if succeeds { result.date == date and outranks(result, notices) }
+  claim if succeeds { is_in_zone_of(result, notices) }
 
   var letter = draft(:removal, live_series(notices), date, next_revision(notices), now)
   letter.to = notice.each_once(people.map(person => find_among(letter.to, person, date)))
@@ -107,6 +125,7 @@ fn scope_name(date: Date?) -> Text {
 // Puts people on one date, or on every date. Only they need to be told.
 pub fn add(notices: [Notice], date: Date?, people: [Person], now: Moment) -> Letter {
   claim if succeeds { result.date == date and outranks(result, notices) }
+  claim if succeeds { is_in_zone_of(result, notices) }
 
   var letter = draft(:invitation, live_series(notices), date, next_revision(notices), now)
   if people.first_where(person => letter.event.duty.has(person.address)) is some(person) {
@@ -128,6 +147,7 @@ pub fn add(notices: [Notice], date: Date?, people: [Person], now: Moment) -> Let
 // Brings a canceled date back, at the series' time and with its people.
 pub fn restore(notices: [Notice], date: Date, now: Moment) -> Letter {
   claim if succeeds { result.date == date and outranks(result, notices) }
+  claim if succeeds { is_in_zone_of(result, notices) }
 
   var letter = draft(:invitation, live_series(notices), none, next_revision(notices), now)
   if letter.plan.event_on(date) is not none { fail Refusal { reason: "{date} isn't canceled" } }
@@ -143,6 +163,7 @@ pub data Timing { day: Date? = none, starts_at: TimeOfDay? = none, length: Durat
 
 pub fn move_date(notices: [Notice], date: Date, timing: Timing, now: Moment) -> Letter {
   claim if succeeds { result.date == date and outranks(result, notices) }
+  claim if succeeds { is_in_zone_of(result, notices) }
 
   series = live_series(notices)
   var letter = draft(:invitation, series, date, next_revision(notices), now)
@@ -211,6 +232,8 @@ pub fn reply(
   response: Response,
   now: Moment,
 ) -> Letter {
+  claim if succeeds { result.date == date and is_in_zone_of(result, notices) }
+
   series = live_series(notices)
   revision = if date is some(one) and series.history(one).newest() is some(version) {
     version.revision

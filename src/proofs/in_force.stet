@@ -61,3 +61,30 @@ pub proof fn same_history_same_service(a: History, b: History) {
     )
   }
 }
+
+// Versions that outrank all the rest and agree with each other decide what's in force.
+pub proof fn newer_versions_decide(was: History, now: History, revision: Int, service: Service?) {
+  require not was.is_series_canceled()
+  require every version in was.versions {
+    version.revision < revision and now.versions.has(version)
+  }
+
+  require any version in now.versions { version.revision == revision }
+  require every version in now.versions {
+    was.versions.has(version)
+      or (version.revision == revision
+        and version.service == service
+        and (service is none or version.source is not :series_cancellation))
+  }
+
+  require every removal in now.removals { removal.revision < revision }
+
+  claim now.current() == service
+
+  prove now.newest() is some(newest) and newest.revision == revision and newest.service == service
+
+  if service is some(held) {
+    prove not now.is_series_canceled()
+    filter_all(held.duty.people, person => not now.is_removed_since(revision, person.address))
+  }
+}

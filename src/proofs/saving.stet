@@ -145,3 +145,93 @@ pub proof fn date_is_untouched(saving: Saving, date: Date) {
   history_is_well_formed(saving.was, saving.before, date)
   same_history_same_service(saving.was.history(date), saving.now.history(date))
 }
+
+// Whether a series is canceled doesn't depend on the date that's asked about.
+pub proof fn canceled_on_every_date(series: Series, notices: [Notice], date: Date) {
+  require series.holds(notices)
+
+  claim series.history(date).is_series_canceled() == series.is_canceled()
+
+  canceled_is_as_told(series, notices, date)
+  canceled_is_as_told(series, notices, series.plan.first)
+}
+
+proof fn canceled_is_as_told(series: Series, notices: [Notice], date: Date) {
+  require series.holds(notices)
+
+  claim series.history(date).is_series_canceled() == any told in notices {
+    told.body is :cancellation and told.recurrence is none and told.revision >= series.plan_revision
+  }
+
+  history_is_as_told(series, notices, date)
+  prove series.history(date).versions[0].revision == series.plan_revision
+}
+
+// All that's written has one number, which is higher than any before it.
+pub spec fn Saving.is_at(self, revision: Int) -> Bool {
+  (every told in @before { told.revision < revision })
+    and every told in @written { told.revision == revision }
+}
+
+pub proof fn history_is_older(saving: Saving, revision: Int, date: Date) {
+  require saving.is_valid(), saving.is_at(revision)
+
+  claim every version in saving.was.history(date).versions { version.revision < revision }
+  claim every removal in saving.was.history(date).removals { removal.revision < revision }
+  claim every answer in saving.was.history(date).answers { answer.revision < revision }
+
+  history_is_as_told(saving.was, saving.before, date)
+}
+
+// The plan is the one that was written, or else it stays.
+pub proof fn plan_is_newest(saving: Saving, revision: Int) {
+  require saving.is_valid(), saving.is_at(revision), has_plan(saving.written)
+
+  claim any told in saving.written {
+    told.body is :plan(plan) and identical(plan, saving.now.plan)
+  }
+
+  plan_is_as_told(saving.now, saving.after)
+}
+
+proof fn plan_is_as_told(series: Series, notices: [Notice]) {
+  require series.holds(notices)
+
+  claim any told in notices {
+    told.revision == series.plan_revision
+      and told.body is :plan(plan)
+      and identical(plan, series.plan)
+  }
+
+  claim every told in notices {
+    told.body is not :plan(_) or told.revision <= series.plan_revision
+  }
+}
+
+// Each of the messages that concern the date gives it this service, and there's at least one.
+pub spec fn all_give(written: [Notice], date: Date, zone: TimeZone, service: Service?) -> Bool {
+  (any told in written { concerns(told, date, zone) }) and every told in written {
+    if concerns(told, date, zone) {
+      version_in(told, date, zone) is some(version) and version.service == service
+    }
+  }
+}
+
+pub proof fn written_service_is_current(
+  saving: Saving,
+  revision: Int,
+  date: Date,
+  service: Service?,
+) {
+  require saving.is_valid(), saving.is_at(revision), not saving.was.is_canceled()
+  require identical(saving.now.plan.zone, saving.was.plan.zone)
+  require all_give(saving.written, date, saving.was.plan.zone, service)
+  require saving.was.history(date) returns _
+
+  claim saving.now.history(date).current() == service
+
+  canceled_on_every_date(saving.was, saving.before, date)
+  history_is_older(saving, revision, date)
+  history_gains(saving, date)
+  newer_versions_decide(saving.was.history(date), saving.now.history(date), revision, service)
+}

@@ -1,0 +1,106 @@
+// A change makes that change and no other. Each rule here compares a series before and after the
+// letter that a command writes, as `Letter.reads_back` has checked that it will be read.
+part of changes
+
+spec fn posts(saving: Saving, letter: Letter) -> Bool {
+  is_from_before(saving) and letter.is_read_as(saving.written)
+}
+
+spec fn is_from_before(saving: Saving) -> Bool {
+  saving.is_valid() and Series.of(saving.before) is some(series) and identical(series, saving.was)
+}
+
+// The letter starts from the series as it stands, which hasn't been canceled.
+spec fn is_drafted(letter: Letter, saving: Saving) -> Bool {
+  identical(letter.plan.zone, saving.was.plan.zone) and outranks(letter, saving.before)
+}
+
+// Whatever a letter about one date says, the rota's other dates are untouched, by
+// `report.other_dates_are_untouched`.
+pub proof fn letter_is_just_for_its_date(saving: Saving, letter: Letter, date: Date) {
+  require posts(saving, letter), letter.date == date
+  require identical(letter.plan.zone, saving.was.plan.zone)
+
+  claim every told in saving.written { is_just_for(told, date, saving.was.plan.zone) }
+}
+
+pub proof fn cancel_calls_it_off(saving: Saving, scope: Date?, now: Moment, date: Date) {
+  require cancel(saving.before, scope, now) succeeds
+  require posts(saving, cancel(saving.before, scope, now)), scope is none or scope == date
+  require saving.was.history(date) returns _
+
+  claim saving.now.history(date).current() is none
+
+  spec letter = cancel(saving.before, scope, now)
+  prove letter.purpose is :cancellation and is_drafted(letter, saving)
+  prove every told in saving.written { told.body is :cancellation }
+  plan_is_kept(saving)
+  written_service_is_current(saving, letter.revision, date, none)
+}
+
+proof fn date_is_as_invited(saving: Saving, letter: Letter, date: Date) {
+  require posts(saving, letter), is_drafted(letter, saving), not saving.was.is_canceled()
+  require letter.purpose is :invitation, letter.date == date, saving.was.history(date) returns _
+
+  claim saving.now.history(date).current() == service_from(letter.event, saving.was.plan.zone)
+
+  prove every told in saving.written { told.body is :event(_) }
+
+  plan_is_kept(saving)
+  written_service_is_current(
+    saving,
+    letter.revision,
+    date,
+    service_from(letter.event, saving.was.plan.zone),
+  )
+}
+
+// A canceled date comes back at the weekly time, with the regulars.
+pub proof fn restore_brings_it_back(saving: Saving, date: Date, now: Moment) {
+  require restore(saving.before, date, now) succeeds,
+    posts(saving, restore(saving.before, date, now))
+
+  claim saving.was.history(date).current() is none
+  claim saving.now.history(date).current() == Service {
+    slot: weekly_slot(saving.was.plan, date, saving.was.plan.zone),
+    duty: Duty { ..saving.was.plan.duty, people: saving.was.regulars() },
+  }
+
+  starts_from_current(saving, date)
+  date_is_as_invited(saving, restore(saving.before, date, now), date)
+}
+
+proof fn starts_from_current(saving: Saving, date: Date) {
+  require saving.is_valid(), not saving.was.is_canceled()
+
+  claim planned(saving.was.current_plan(), date, saving.was.plan.zone)
+    == saving.was.history(date).current()
+
+  canceled_on_every_date(saving.was, saving.before, date)
+  current_plan_is_current(saving.was, saving.before, date)
+}
+
+// A date gets the day, the time and the length that were asked for. It keeps those that weren't,
+// and its duty and people.
+pub proof fn move_date_moves_it(saving: Saving, date: Date, timing: Timing, now: Moment) {
+  require move_date(saving.before, date, timing, now) succeeds
+  require posts(saving, move_date(saving.before, date, timing, now))
+
+  claim saving.was.history(date).current() is some(was)
+    and saving.now.history(date).current() is some(moved)
+    and moved.duty == was.duty
+    and moved.slot.length == (timing.length else was.slot.length)
+    and moved.slot.start == retimed(was.slot.start, timing, saving.was.plan.zone)
+
+  starts_from_current(saving, date)
+  date_is_as_invited(saving, move_date(saving.before, date, timing, now), date)
+}
+
+spec fn retimed(start: Moment, timing: Timing, zone: TimeZone) -> Moment {
+  if timing.day is none and timing.starts_at is none { return start }
+  wall = zone.wall_at(start)
+  zone.moment_of(zone.time(LocalTime {
+    date: timing.day else wall.date,
+    time: timing.starts_at else wall.time,
+  }))
+}
