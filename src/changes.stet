@@ -4,13 +4,13 @@ part proofs/effects
 import time { Date, TimeOfDay }
 import zone { LocalTime }
 import ./answers
-import ./history { Service, Slot }
+import ./history { History, Service, Slot }
 import ./letter { Letter, Purpose }
-import ./notice { Duty, Event, Notice, Person, Plan, Response, Revision }
+import ./notice { Duty, Event, Notice, Person, Plan, Response, Revision, includes }
 import ./series {
   Saving, Series, all_give, concerns, current_plan_is_current, canceled_on_every_date,
   date_is_untouched, has_plan, is_just_for, plan_is_kept, plan_is_newest, planned, service_from,
-  weekly_slot, written_service_is_current,
+  weekly_slot, written_service_is_current, written_removal_takes_off,
 }
 import ./times { TimeZone }
 
@@ -106,6 +106,11 @@ pub fn cancel(notices: [Notice], date: Date?, now: Moment) -> Letter {
 pub fn drop(notices: [Notice], date: Date?, people: [Person], now: Moment) -> Letter {
   claim if succeeds { result.date == date and outranks(result, notices) }
   claim if succeeds { is_in_zone_of(result, notices) }
+  claim if succeeds {
+    result.purpose is :removal and every address: Text {
+      includes(result.event.duty.people, address) == includes(people, address)
+    }
+  }
 
   var letter = draft(:removal, live_series(notices), date, next_revision(notices), now)
   letter.to = notice.each_once(people.map(person => find_among(letter.to, person, date)))
@@ -114,6 +119,8 @@ pub fn drop(notices: [Notice], date: Date?, people: [Person], now: Moment) -> Le
 }
 
 fn find_among(people: [Person], wanted: Person, date: Date?) -> Person {
+  claim if succeeds { result.address == wanted.address }
+
   people.first_where(person => person.address == wanted.address)
     else fail Refusal { reason: "{wanted.address} isn't on {scope_name(date)}" }
 }

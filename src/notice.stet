@@ -35,9 +35,24 @@ pub Person is FromText {
 
 // Puts people in order of address, with none twice.
 pub fn each_once(people: [Person]) -> List<Person> {
+  claim every address: Text { includes(result, address) == includes(people, address) }
+
   var sorted = people.sorted()
+  proof dedup_keeps_addresses(sorted)
   sorted.dedup_by(person => person.address)
   sorted
+}
+
+pub spec fn includes(people: [Person], address: Text) -> Bool {
+  any person in people { person.address == address }
+}
+
+proof fn dedup_keeps_addresses(people: [Person]) {
+  claim every address: Text {
+    includes(people.deduped_by(person => person.address), address) == includes(people, address)
+  }
+
+  if people.size > 0 { dedup_keeps_addresses(people[..people.size - 1]) }
 }
 
 pub Person is Shown {
@@ -54,7 +69,16 @@ Duty is Ordered
 pub fn Duty.has(self, address: Str) -> Bool { @people.any(person => person.address == address) }
 
 pub fn Duty.add(edit self, people: [Person]) {
+  claim has_gained(old self, self, people)
+
   @people = each_once(@people + people.filter(person => not @has(person.address)))
+}
+
+// The duty is the same, except that these people are on it too.
+pub spec fn has_gained(was: Duty, now: Duty, people: [Person]) -> Bool {
+  now == Duty { ..was, people: now.people } and every address: Text {
+    includes(now.people, address) == (includes(was.people, address) or includes(people, address))
+  }
 }
 
 pub data Event { start: Time, length: Duration, duty: Duty }

@@ -104,3 +104,47 @@ spec fn retimed(start: Moment, timing: Timing, zone: TimeZone) -> Moment {
     time: timing.starts_at else wall.time,
   }))
 }
+
+// Those who are dropped are off the date. Its time and duty stay, and so does everyone else, where
+// they stood.
+pub proof fn drop_takes_off_just_them(
+  saving: Saving,
+  scope: Date?,
+  people: [Person],
+  now: Moment,
+  date: Date,
+) {
+  require drop(saving.before, scope, people, now) succeeds
+  require posts(saving, drop(saving.before, scope, people, now)), scope is none or scope == date
+
+  claim saving.now.history(date).current() == taken_off(saving.was.history(date).current(), people)
+  claim if saving.was.history(date).current() is some(service) {
+    every other in service.duty.people {
+      includes(people, other.address)
+        or answers.status(saving.now.history(date), service.slot, other.address)
+          == answers.status(saving.was.history(date), service.slot, other.address)
+    }
+  }
+
+  spec letter = drop(saving.before, scope, people, now)
+  spec addresses = letter.event.duty.people.map(person => person.address)
+  prove every address: Text { addresses.has(address) == includes(people, address) } by {
+    map_is(letter.event.duty.people, person => person.address)
+  }
+
+  prove every told in saving.written { told.body is :removal(named) and named == addresses }
+  written_removal_takes_off(saving, letter.revision, date, addresses)
+  if saving.was.history(date).current() is some(service) {
+    filter_same(
+      service.duty.people,
+      person => not addresses.has(person.address),
+      person => not includes(people, person.address),
+    )
+  }
+}
+
+spec fn taken_off(service: Service?, people: [Person]) -> Service? {
+  held = try service
+  staying = held.duty.people.filter(person => not includes(people, person.address))
+  Service { ..held, duty: Duty { ..held.duty, people: staying } }
+}

@@ -88,3 +88,53 @@ pub proof fn newer_versions_decide(was: History, now: History, revision: Int, se
     filter_all(held.duty.people, person => not now.is_removed_since(revision, person.address))
   }
 }
+
+// Removals that outrank every version take their people off, and change nothing else.
+pub proof fn removals_take_off(was: History, now: History, revision: Int, addresses: [Text]) {
+  require have_same_versions(was, now),
+    every version in was.versions { version.revision < revision }
+  require every removal in was.removals { now.removals.has(removal) }
+  require every removal in now.removals {
+    was.removals.has(removal) or addresses.has(removal.address)
+  }
+
+  require every address in addresses {
+    any removal in now.removals { removal.address == address and removal.revision == revision }
+  }
+
+  claim now.current() == without(was.current(), addresses)
+
+  same_versions_same_newest(was, now)
+  if was.newest() is some(newest) and newest.service is some(service) {
+    prove every person in service.duty.people {
+      now.is_removed_since(newest.revision, person.address)
+        == (was.is_removed_since(newest.revision, person.address) or addresses.has(person.address))
+    }
+
+    filter_twice(
+      service.duty.people,
+      person => not was.is_removed_since(newest.revision, person.address),
+      person => not addresses.has(person.address),
+      person => not now.is_removed_since(newest.revision, person.address),
+    )
+  }
+}
+
+proof fn filter_twice(
+  people: [Person],
+  first: fn(Person) -> Bool,
+  second: fn(Person) -> Bool,
+  both: fn(Person) -> Bool,
+) {
+  require every person in people { both(person) == (first(person) and second(person)) }
+
+  claim people.filter(first).filter(second) == people.filter(both)
+
+  if people.size > 0 { filter_twice(people[..people.size - 1], first, second, both) }
+}
+
+pub spec fn without(service: Service?, addresses: [Text]) -> Service? {
+  held = try service
+  people = held.duty.people.filter(person => not addresses.has(person.address))
+  Service { ..held, duty: Duty { ..held.duty, people } }
+}

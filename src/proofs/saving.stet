@@ -235,3 +235,53 @@ pub proof fn written_service_is_current(
   history_gains(saving, date)
   newer_versions_decide(saving.was.history(date), saving.now.history(date), revision, service)
 }
+
+pub proof fn written_removal_takes_off(
+  saving: Saving,
+  revision: Int,
+  date: Date,
+  addresses: [Text],
+) {
+  require saving.is_valid(), saving.is_at(revision), saving.written.size > 0
+  require every told in saving.written {
+    concerns(told, date, saving.was.plan.zone)
+      and told.body is :removal(named)
+      and named == addresses
+  }
+
+  claim saving.now.history(date).current() == without(saving.was.history(date).current(), addresses)
+  claim every slot: Slot {
+    every address: Text {
+      if not addresses.has(address) {
+        answers.status(saving.now.history(date), slot, address)
+          == answers.status(saving.was.history(date), slot, address)
+      }
+    }
+  } by {
+    answers.status_is_kept(saving.was.history(date), saving.now.history(date), slot, address)
+  }
+
+  plan_is_kept(saving)
+  history_gains(saving, date)
+  history_is_older(saving, revision, date)
+  history_is_as_told(saving.was, saving.before, date)
+  history_is_as_told(saving.now, saving.after, date)
+  history_is_well_formed(saving.was, saving.before, date)
+  prove every removal in saving.now.history(date).removals {
+    saving.was.history(date).removals.has(removal) or addresses.has(removal.address)
+  }
+
+  prove every address in addresses {
+    any removal in saving.now.history(date).removals {
+      removal.address == address and removal.revision == revision
+    }
+  } by {
+    removal_is_as_told(saving.written[0], address)
+    prove takes_off(saving.written[0], address) and saving.written[0].revision == revision
+    prove every removal in removals_in(saving.written[0]) {
+      removal.revision == revision and saving.now.history(date).removals.has(removal)
+    }
+  }
+
+  removals_take_off(saving.was.history(date), saving.now.history(date), revision, addresses)
+}
