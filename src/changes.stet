@@ -6,11 +6,12 @@ import zone { LocalTime }
 import ./answers
 import ./history { History, Service, Slot }
 import ./letter { Letter, Purpose }
-import ./notice { Duty, Event, Notice, Person, Plan, Response, Revision, includes }
+import ./notice { Duty, Event, Notice, Person, Plan, Response, Revision, has_gained, includes }
 import ./series {
   Saving, Series, all_give, concerns, current_plan_is_current, canceled_on_every_date,
   date_is_untouched, has_plan, is_just_for, plan_is_kept, plan_is_newest, planned, service_from,
-  weekly_slot, written_service_is_current, written_removal_takes_off,
+  weekly_slot, written_service_is_current, written_plan_is_current, invited_again_keeps_status,
+  written_removal_takes_off,
 }
 import ./times { TimeZone }
 
@@ -141,14 +142,34 @@ pub fn add(notices: [Notice], date: Date?, people: [Person], now: Moment) -> Let
 
   letter.to = notice.each_once(people)
   letter.event.duty.add(people)
-  if date is none {
-    letter.plan.duty.add(people)
-    for _, edit exception in letter.plan.exceptions {
-      if edit exception is some(event) { event.duty.add(people) }
-    }
+  if date is none { add_to_every_date(edit letter.plan, people) }
+  letter
+}
+
+fn add_to_every_date(edit plan: Plan, people: [Person]) {
+  claim identical(plan, Plan { ..old plan, duty: plan.duty, exceptions: plan.exceptions })
+  claim has_gained(old plan.duty, plan.duty, people)
+  claim every date: Date {
+    is_joined(planned(old plan, date, plan.zone), planned(plan, date, plan.zone), people)
   }
 
-  letter
+  plan.duty.add(people)
+  spec before = plan
+  dates = plan.exceptions.keys()
+  for at, date in dates {
+    invariant identical(plan, Plan { ..before, exceptions: plan.exceptions })
+    invariant every each: Date {
+      if dates[..at].has(each) and before.exceptions.get(each) is some(some(was)) {
+        plan.exceptions.get(each) is some(some(now))
+          and now == Event { ..was, duty: now.duty }
+          and has_gained(was.duty, now.duty, people)
+      } else {
+        plan.exceptions.get(each) == before.exceptions.get(each)
+      }
+    }
+
+    if edit plan.exceptions[date] is some(event) { event.duty.add(people) }
+  }
 }
 
 // Brings a canceled date back, at the series' time and with its people.

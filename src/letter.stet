@@ -3,6 +3,7 @@ import time { Date }
 import ./ical { Component, Property, escape }
 import ./message
 import ./notice { Event, Notice, Person, Plan, Response, Revision }
+import ./series { agrees_with, planned }
 import ./times { TimeZone }
 
 pub table Purpose | method: Str {
@@ -137,6 +138,8 @@ pub fn Letter.is_read_as(self, notices: [Notice]) -> Bool {
 
 // An invitation to the series also has a notice for each date that differs from the rest.
 pub fn Letter.says(self, told: Notice) -> Bool {
+  claim if result and @purpose is :invitation and @date is none { agrees_with(told, @plan) }
+
   if told.series != @series or told.revision != @revision { return false }
   if not (@sent - 1s < told.sent <= @sent) { return false }  // A stamp has whole seconds.
   zone = @plan.zone
@@ -166,6 +169,11 @@ fn is_same_event(a: Event?, b: Event?, zone: TimeZone) -> Bool {
 }
 
 fn is_same_plan(a: Plan, b: Plan) -> Bool {
+  claim if result {
+    identical(a, Plan { ..b, exceptions: a.exceptions })
+      and every date: Date { planned(a, date, b.zone) == planned(b, date, b.zone) }
+  }
+
   a.zone.is_same_as(b.zone)
     and (a.organizer, a.first, a.last, a.weeks_apart)
       == (b.organizer, b.first, b.last, b.weeks_apart)

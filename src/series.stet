@@ -8,7 +8,7 @@ import ./history {
   newer_versions_decide, removals_take_off, without, plan_wins_its_ties, same_history_same_service,
   Answer, History, Removal, Service, Slot, Terms, Version, WeeklyTime,
 }
-import ./notice { Duty, Event, Notice, Person, Plan, Revision, is_weekly_date }
+import ./notice { Duty, Event, Notice, Person, Plan, Revision, includes, is_weekly_date }
 import ./times { TimeZone }
 
 pub type Series {

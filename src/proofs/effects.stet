@@ -42,6 +42,14 @@ proof fn date_is_as_invited(saving: Saving, letter: Letter, date: Date) {
   require posts(saving, letter), is_drafted(letter, saving), not saving.was.is_canceled()
   require letter.purpose is :invitation, letter.date == date, saving.was.history(date) returns _
 
+  claim saving.is_at(letter.revision), not has_plan(saving.written)
+  claim identical(saving.now.plan, saving.was.plan)
+  claim all_give(
+    saving.written,
+    date,
+    letter.plan.zone,
+    service_from(letter.event, letter.plan.zone),
+  )
   claim saving.now.history(date).current() == service_from(letter.event, saving.was.plan.zone)
 
   prove every told in saving.written { told.body is :event(_) }
@@ -147,4 +155,79 @@ spec fn taken_off(service: Service?, people: [Person]) -> Service? {
   held = try service
   staying = held.duty.people.filter(person => not includes(people, person.address))
   Service { ..held, duty: Duty { ..held.duty, people: staying } }
+}
+
+// Those who are added are on the date, if it's held. Its time and duty stay, and so does everyone
+// else, where they stood.
+pub proof fn add_puts_on_just_them(
+  saving: Saving,
+  scope: Date?,
+  people: [Person],
+  now: Moment,
+  date: Date,
+) {
+  require add(saving.before, scope, people, now) succeeds
+  require posts(saving, add(saving.before, scope, people, now)), scope is none or scope == date
+
+  claim is_joined(saving.was.history(date).current(), saving.now.history(date).current(), people)
+  claim if saving.was.history(date).current() is some(service) {
+    every other in service.duty.people {
+      includes(people, other.address)
+        or answers.status(saving.now.history(date), service.slot, other.address)
+          == answers.status(saving.was.history(date), service.slot, other.address)
+    }
+  }
+
+  spec letter = add(saving.before, scope, people, now)
+  spec zone = saving.was.plan.zone
+  spec joined = if scope is none {
+    planned(letter.plan, date, zone)
+  } else {
+    some(service_from(letter.event, zone))
+  }
+
+  starts_from_current(saving, date)
+  prove is_joined(saving.was.history(date).current(), joined, people)
+  if scope is none {
+    series_is_as_invited(saving, letter, date)
+  } else {
+    date_is_as_invited(saving, letter, date)
+  }
+
+  prove saving.now.history(date).current() == joined
+  if saving.was.history(date).current() is some(service) and joined is some(held) {
+    prove every other in service.duty.people {
+      if not includes(people, other.address) {
+        answers.status(saving.now.history(date), held.slot, other.address)
+          == answers.status(saving.was.history(date), held.slot, other.address)
+      }
+    } by {
+      prove includes(service.duty.people, other.address)
+      prove saving.keeps_terms(other.address)
+      invited_again_keeps_status(saving, letter.revision, date, held, other.address)
+    }
+  }
+}
+
+// The service is the same, except that these people are on it too. One that's canceled stays so.
+spec fn is_joined(was: Service?, now: Service?, people: [Person]) -> Bool {
+  before = was else return now is none
+  now is some(after) and after.slot == before.slot and has_gained(before.duty, after.duty, people)
+}
+
+proof fn series_is_as_invited(saving: Saving, letter: Letter, date: Date) {
+  require posts(saving, letter), is_drafted(letter, saving), not saving.was.is_canceled()
+  require letter.purpose is :invitation, letter.date is none, saving.was.history(date) returns _
+
+  claim saving.states(letter.plan), saving.is_at(letter.revision)
+  claim identical(saving.now.plan, Plan { ..letter.plan, exceptions: saving.now.plan.exceptions })
+  claim all_give(
+    saving.written,
+    date,
+    letter.plan.zone,
+    planned(letter.plan, date, letter.plan.zone),
+  )
+  claim saving.now.history(date).current() == planned(letter.plan, date, letter.plan.zone)
+
+  written_plan_is_current(saving, letter.revision, letter.plan, date)
 }

@@ -171,7 +171,7 @@ spec fn adds_only_others(
     })
 }
 
-spec fn restates(
+pub spec fn restates(
   version: Version,
   history: History,
   newest: Version,
@@ -184,7 +184,7 @@ spec fn restates(
     and if version.terms is some(terms) { repeats_terms(history, newest, terms, address) }
 }
 
-spec fn repeats_terms(history: History, newest: Version, terms: Terms, address: Str) -> Bool {
+pub spec fn repeats_terms(history: History, newest: Version, terms: Terms, address: Str) -> Bool {
   is_kept_on = every removal in history.removals {
     removal.address != address or removal.is_for_date or removal.revision < newest.revision
   }

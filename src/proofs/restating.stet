@@ -128,3 +128,97 @@ pub proof fn removal_is_as_told(told: Notice, address: Text) {
     prove every at, each in addresses { removals_in(told)[at].address == each }
   }
 }
+
+// The message is an invitation to the series or to one date, and says of it what `plan` does.
+pub spec fn agrees_with(told: Notice, plan: Plan) -> Bool {
+  match told.body {
+    :plan(given) => identical(given, Plan { ..plan, exceptions: given.exceptions })
+      and every date: Date {
+        planned(given, date, plan.zone) == planned(plan, date, plan.zone)
+      }
+    :event(event) => told.recurrence is some(start)
+      and planned(plan, plan.zone.date_of(start), plan.zone) == service_from(event, plan.zone)
+    else => false
+  }
+}
+
+pub spec fn Saving.states(self, plan: Plan) -> Bool {
+  identical(plan.zone, @was.plan.zone)
+    and has_plan(@written)
+    and every told in @written { agrees_with(told, plan) }
+}
+
+pub proof fn written_plan_is_current(saving: Saving, revision: Int, plan: Plan, date: Date) {
+  require saving.is_valid(), saving.is_at(revision), not saving.was.is_canceled()
+  require saving.states(plan), saving.was.history(date) returns _
+
+  claim identical(saving.now.plan, Plan { ..plan, exceptions: saving.now.plan.exceptions })
+  claim all_give(saving.written, date, plan.zone, planned(plan, date, plan.zone))
+  claim saving.now.history(date).current() == planned(plan, date, plan.zone)
+
+  plan_is_newest(saving, revision)
+  written_service_is_current(saving, revision, date, planned(plan, date, plan.zone))
+}
+
+// Any invitation to the series keeps its weekly time, and whether this person is a regular.
+pub spec fn Saving.keeps_terms(self, address: Text) -> Bool {
+  every told in @written {
+    if told.body is :plan(plan) {
+      identical(plan.zone, @was.plan.zone)
+        and (plan.first, plan.starts_at, plan.length)
+          == (@was.plan.first, @was.plan.starts_at, @was.plan.length)
+        and includes(plan.duty.people, address) == includes(@was.regulars(), address)
+    }
+  }
+}
+
+// Someone who is invited again at the time that they had stands where they did.
+pub proof fn invited_again_keeps_status(
+  saving: Saving,
+  revision: Int,
+  date: Date,
+  service: Service,
+  address: Text,
+) {
+  require saving.is_valid(), saving.is_at(revision), saving.keeps_terms(address)
+  require identical(saving.now.plan.zone, saving.was.plan.zone)
+  require all_give(saving.written, date, saving.was.plan.zone, service),
+    includes(service.duty.people, address)
+
+  claim answers.status(saving.now.history(date), service.slot, address)
+    == answers.status(saving.was.history(date), service.slot, address)
+
+  spec was = saving.was.history(date)
+  spec zone = saving.was.plan.zone
+  history_gains(saving, date)
+  history_is_older(saving, revision, date)
+  history_is_well_formed(saving.was, saving.before, date)
+  regular_is_as_told(saving.was, saving.before, date, address)
+  prove every told in saving.written {
+    if concerns(told, date, zone) {
+      version_in(told, date, zone) is some(version)
+        and answers.restates(version, was, was.versions[0], service.slot, address)
+        and removals_in(told).size == 0
+        and answers_in(told, zone).size == 0
+    }
+  }
+
+  answers.status_is_kept(was, saving.now.history(date), service.slot, address)
+}
+
+proof fn regular_is_as_told(series: Series, notices: [Notice], date: Date, address: Text) {
+  require series.holds(notices)
+
+  claim every terms: Terms {
+    if terms.time == weekly_time(series.plan, date, series.plan.zone)
+        and includes(terms.regulars, address) == includes(series.regulars(), address) {
+      answers.repeats_terms(series.history(date), series.history(date).versions[0], terms, address)
+    }
+  }
+
+  history_is_as_told(series, notices, date)
+  dropped_is_as_told(series, notices, date, address)
+  prove series.history(date).versions[0].revision == series.plan_revision
+  prove includes(series.regulars(), address)
+    == (includes(series.plan.duty.people, address) and not series.has_dropped(address))
+}
