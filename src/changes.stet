@@ -8,7 +8,7 @@ import ./history { History, Service, Slot }
 import ./letter { Letter, Purpose }
 import ./notice { Duty, Event, Notice, Person, Plan, Response, Revision, has_gained, includes }
 import ./series {
-  Saving, Series, all_give, concerns, current_plan_is_current, canceled_on_every_date,
+  Saving, Series, agrees_with, all_give, concerns, current_plan_is_current, canceled_on_every_date,
   date_is_untouched, has_plan, is_just_for, plan_is_kept, plan_is_newest, planned, service_from,
   weekly_slot, written_service_is_current, written_plan_is_current, invited_again_keeps_status,
   written_removal_takes_off,
@@ -226,6 +226,17 @@ pub fn move_series(
     every letter in result { outranks(letter, notices) }
   }
 
+  claim if succeeds {
+    Series.of(notices) is some(series)
+      and series.is_canceled() returns _
+      and not series.is_canceled()
+      and result.last() is some(whole)
+      and whole.date is none
+      and series.current_plan() returns _
+      and is_moved(series.current_plan(), whole.plan, starts_at, length)
+      and every letter in result { goes_with(letter, whole) }
+  }
+
   series = live_series(notices)
   var whole = draft(:invitation, series, none, next_revision(notices), now)
   before = whole.plan
@@ -238,8 +249,28 @@ pub fn move_series(
   whole.event = whole.plan.usual_event(whole.plan.first)
   whole.to = whole.plan.duty.people
   var letters = List<Letter>()
-  for date, exception in before.exceptions {
-    event = exception else continue
+  spec started = whole
+  dates = before.exceptions.keys()
+  for at, date in dates {
+    invariant identical(whole, Letter {
+      ..started,
+      plan: Plan { ..started.plan, exceptions: whole.plan.exceptions },
+    })
+
+    invariant every each: Date {
+      if dates[..at].has(each) {
+        planned(whole.plan, each, before.zone)
+          == moved_service(planned(before, each, before.zone), before, started.plan, each)
+      } else {
+        whole.plan.exceptions.get(each) == before.exceptions.get(each)
+      }
+    }
+
+    invariant every letter in letters {
+      goes_with(letter, whole) and letter.date is some(one) and dates[..at].has(one)
+    }
+
+    event = before.exceptions[date] else continue
     if series.slot_of(event) != series.slot_of(before.usual_event(date)) { continue }
     moved = Event { ..whole.plan.usual_event(date), duty: event.duty }
     whole.plan.exceptions[date] = some(moved)

@@ -231,3 +231,90 @@ proof fn series_is_as_invited(saving: Saving, letter: Letter, date: Date) {
 
   written_plan_is_current(saving, letter.revision, letter.plan, date)
 }
+
+// Every date that was at the weekly time moves with it. The others stay where they are, canceled or
+// not, and no date's duty or people change.
+pub proof fn move_series_moves_it(
+  saving: Saving,
+  starts_at: TimeOfDay?,
+  length: Duration?,
+  now: Moment,
+  date: Date,
+) {
+  require move_series(saving.before, starts_at, length, now) succeeds
+  require posts_all(saving, move_series(saving.before, starts_at, length, now))
+
+  claim saving.now.history(date).current() == moved_service(
+    saving.was.history(date).current(),
+    saving.was.plan,
+    Plan {
+      ..saving.was.plan,
+      starts_at: starts_at else saving.was.plan.starts_at,
+      length: length else saving.was.plan.length,
+    },
+    date,
+  )
+
+  spec letters = move_series(saving.before, starts_at, length, now)
+  spec whole = letters[letters.size - 1]
+  prove is_moved(saving.was.current_plan(), whole.plan, starts_at, length)
+  letters_state_plan(saving, letters, whole)
+  starts_from_current(saving, date)
+  written_plan_is_current(saving, whole.revision, whole.plan, date)
+}
+
+spec fn posts_all(saving: Saving, letters: [Letter]) -> Bool {
+  is_from_before(saving)
+    and (every told in saving.written {
+      any letter in letters { letter.says(told) }
+    })
+    and every letter in letters {
+      any told in saving.written {
+        letter.says(told) and (told.recurrence is none) == (letter.date is none)
+      }
+    }
+}
+
+proof fn letters_state_plan(saving: Saving, letters: [Letter], whole: Letter) {
+  require posts_all(saving, letters), is_drafted(whole, saving)
+  require letters.size > 0, identical(letters[letters.size - 1], whole), whole.date is none
+  require every letter in letters { goes_with(letter, whole) }
+
+  claim saving.states(whole.plan), saving.is_at(whole.revision)
+
+  prove every letter in letters {
+    every told in saving.written {
+      if letter.says(told) {
+        agrees_with(told, whole.plan) and told.revision == whole.revision
+      }
+    }
+  }
+}
+
+spec fn moved_service(service: Service?, was: Plan, now: Plan, date: Date) -> Service? {
+  held = try service
+  if held.slot != weekly_slot(was, date, was.zone) { return held }
+  Service { ..held, slot: weekly_slot(now, date, was.zone) }
+}
+
+spec fn is_moved(was: Plan, now: Plan, starts_at: TimeOfDay?, length: Duration?) -> Bool {
+  identical(now, Plan {
+    ..was,
+    starts_at: starts_at else was.starts_at,
+    length: length else was.length,
+    exceptions: now.exceptions,
+  })
+    and every date: Date {
+      planned(now, date, was.zone) == moved_service(planned(was, date, was.zone), was, now, date)
+    }
+}
+
+// The letter is the invitation to the whole series, or says of one date what that does.
+spec fn goes_with(letter: Letter, whole: Letter) -> Bool {
+  zone = whole.plan.zone
+  letter.purpose is :invitation and letter.revision == whole.revision and match letter.date {
+    none => identical(letter.plan, whole.plan)
+    some(date) => identical(letter.plan.zone, zone)
+      and planned(whole.plan, date, zone) == service_from(letter.event, zone)
+  }
+}
