@@ -318,3 +318,52 @@ spec fn goes_with(letter: Letter, whole: Letter) -> Bool {
       and planned(whole.plan, date, zone) == service_from(letter.event, zone)
   }
 }
+
+// An answer is written as it was given. It changes no service, and nobody else's standing.
+pub proof fn reply_moves_nobody_else(
+  saving: Saving,
+  scope: Date?,
+  who: Person,
+  response: Response,
+  now: Moment,
+  date: Date,
+  other: Text,
+) {
+  require reply(saving.before, scope, who, response, now) succeeds
+  require posts(saving, reply(saving.before, scope, who, response, now)), other != who.address
+
+  claim every told in saving.written {
+    told.body is :reply(said) and said.address == who.address and said.response == response
+  }
+
+  claim saving.now.history(date).current() == saving.was.history(date).current()
+  claim every slot: Slot {
+    answers.status(saving.now.history(date), slot, other)
+      == answers.status(saving.was.history(date), slot, other)
+  }
+
+  answers_change_only_theirs(saving, date, other)
+}
+
+// A new series has just the dates of its plan, whatever the folder held of a canceled one.
+pub proof fn invite_starts_it(
+  notices: [Notice],
+  id: Str,
+  plan: Plan,
+  now: Moment,
+  written: [Notice],
+  after: [Notice],
+  series: Series,
+  date: Date,
+) {
+  require invite(notices, id, plan, now) succeeds,
+    invite(notices, id, plan, now).is_read_as(written)
+  require are_merged(notices, written, after), series.holds(after)
+
+  claim series.history(date).current() == planned(plan, date, plan.zone)
+
+  spec letter = invite(notices, id, plan, now)
+  prove has_plan(written)
+    and every told in written { agrees_with(told, plan) and told.revision == letter.revision }
+  new_plan_is_current(series, notices, written, after, letter.revision, plan, date)
+}

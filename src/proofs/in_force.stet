@@ -81,11 +81,22 @@ pub proof fn newer_versions_decide(was: History, now: History, revision: Int, se
 
   claim now.current() == service
 
-  prove now.newest() is some(newest) and newest.revision == revision and newest.service == service
+  highest_versions_decide(now, revision, service)
+}
+
+pub proof fn highest_versions_decide(history: History, revision: Int, service: Service?) {
+  require service is none or not history.is_series_canceled()
+  require any version in history.versions { version.revision == revision }
+  require every version in history.versions {
+    version.revision < revision or (version.revision == revision and version.service == service)
+  }
+
+  require every removal in history.removals { removal.revision < revision }
+
+  claim history.current() == service
 
   if service is some(held) {
-    prove not now.is_series_canceled()
-    filter_all(held.duty.people, person => not now.is_removed_since(revision, person.address))
+    filter_all(held.duty.people, person => not history.is_removed_since(revision, person.address))
   }
 }
 

@@ -222,3 +222,39 @@ proof fn regular_is_as_told(series: Series, notices: [Notice], date: Date, addre
   prove includes(series.regulars(), address)
     == (includes(series.plan.duty.people, address) and not series.has_dropped(address))
 }
+
+pub proof fn new_plan_is_current(
+  series: Series,
+  before: [Notice],
+  written: [Notice],
+  after: [Notice],
+  revision: Int,
+  plan: Plan,
+  date: Date,
+) {
+  require series.holds(after), are_merged(before, written, after), has_plan(written)
+  require every told in before { told.revision < revision }
+  require every told in written { told.revision == revision and agrees_with(told, plan) }
+
+  claim series.history(date).current() == planned(plan, date, plan.zone)
+
+  spec history = series.history(date)
+  plan_is_as_told(series, after)
+  prove series.plan_revision == revision and identical(series.plan.zone, plan.zone)
+  history_is_as_told(series, after, date)
+  prove every told in after {
+    told.revision < revision or (told.revision == revision and agrees_with(told, plan))
+  }
+
+  prove every removal in history.removals { removal.revision < revision }
+  prove history.versions[0].revision == revision
+  prove every version in history.versions {
+    version.revision < revision
+      or (version.revision == revision
+        and version.service == planned(plan, date, plan.zone)
+        and version.source is not :series_cancellation)
+  }
+
+  prove not history.is_series_canceled()
+  highest_versions_decide(history, revision, planned(plan, date, plan.zone))
+}

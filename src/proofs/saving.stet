@@ -285,3 +285,24 @@ pub proof fn written_removal_takes_off(
 
   removals_take_off(saving.was.history(date), saving.now.history(date), revision, addresses)
 }
+
+// Answers change no service, and leave everyone who didn't send them where they stood.
+pub proof fn answers_change_only_theirs(saving: Saving, date: Date, address: Text) {
+  require saving.is_valid()
+  require every told in saving.written { told.body is :reply(reply) and reply.address != address }
+
+  claim saving.now.history(date).current() == saving.was.history(date).current()
+  claim every slot: Slot {
+    answers.status(saving.now.history(date), slot, address)
+      == answers.status(saving.was.history(date), slot, address)
+  } by {
+    answers.status_is_kept(saving.was.history(date), saving.now.history(date), slot, address)
+  }
+
+  plan_is_kept(saving)
+  history_gains(saving, date)
+  history_is_as_told(saving.was, saving.before, date)
+  history_is_as_told(saving.now, saving.after, date)
+  history_is_well_formed(saving.was, saving.before, date)
+  same_history_same_service(saving.was.history(date), saving.now.history(date))
+}
