@@ -30,8 +30,13 @@ pub fn read(path: Path, name: Str) -> List<Found> {
 }
 
 pub fn mailbox_of(files: [Found]) -> Mailbox {
+  // No file is passed over, and nor is any message that's rejected.
+  claim if succeeds { ical.split_messages never failed and Mailbox.of never failed }
+
   var names = Map<Text, List<Text>>(), problems = List<Text>()
   for file in files {
+    invariant if problems.is_empty() { ical.split_messages never failed }
+
     texts = ical.split_messages(file.contents) catch problem {
       problems.push("{file.name}: {problem.reason}")
       continue

@@ -1,6 +1,8 @@
 // A set of messages, read and sorted into series.
 part proofs/reading
 
+import ./ical
+import ./letter { Letter }
 import ./message
 import ./notice { Notice }
 import ./series { are_merged, has_plan, invitations_in, is_among }
@@ -16,7 +18,11 @@ pub type Mailbox {
 
 // Takes the texts that `ical.split_messages` returns. It fails if any can't be read, since that one
 // might be the message that moves a duty or withdraws an answer.
-pub fn Mailbox.of(texts: [Text]) -> Mailbox { read_all(in_standard_order(texts)) }
+pub fn Mailbox.of(texts: [Text]) -> Mailbox {
+  claim succeeds == every text in texts { is_readable(text) }
+
+  read_all(in_standard_order(texts))
+}
 
 pub fn Mailbox.about(self, series: Str) -> [Notice] { @by_series.get(series) else return [] }
 
@@ -40,12 +46,14 @@ fn in_standard_order(texts: [Text]) -> List<Text> {
 }
 
 fn read_all(texts: [Text]) -> Mailbox {
+  claim succeeds == every text in texts { is_readable(text) }
   claim if succeeds {
     every id: Text { identical(result.about(id), all_about(texts, id)) }
   }
 
   var mailbox = Mailbox { by_series: Map(), ignored: [] }, rejected = List<Rejected>()
   for at, text in texts {
+    invariant rejected.is_empty() == every each in texts[..at] { is_readable(each) }
     invariant if rejected.is_empty() {
       every id: Text { identical(mailbox.about(id), all_about(texts[..at], id)) }
     }

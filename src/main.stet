@@ -14,6 +14,12 @@ import ./report { Window }
 fn show(paths: Paths, days: Show) {
   claim never uses files except [files.read]
 
+  // No rota is printed from messages that couldn't all be read.
+  claim if folders.read failed _ or folders.mailbox_of failed _ { io.with_stdout never called }
+  claim before report.rota(given, _) {
+    last folders.mailbox_of returned read and identical(read, given)
+  }
+
   var found = List<Found>()
   for path in paths { found.append(folders.read(path.path(), path.text())) }
   window = Window { from: days.from, to: days.to, today: time.date(Clock.now()) }

@@ -26,6 +26,47 @@ spec fn lists_all(listings: [Listing], series: Series, window: Window) -> Bool {
     }
 }
 
+// Each listing has the service that's in force on its date, and where each of its people stands.
+pub proof fn listing_is_what_is_in_force(series: Series, window: Window, listing: Listing) {
+  require survey(series, window).listings.has(listing)
+
+  claim match (series.history(listing.date).current(), listing.standings) {
+    (some(service), some(standings)) => listing.slot == service.slot
+      and listing.title == service.duty.title
+      and standings.size == service.duty.people.size
+      and every at, each in standings {
+        each.person == service.duty.people[at]
+          and each.status
+            == answers.status(series.history(listing.date), service.slot, each.person.address)
+      }
+    (none, none) => is_weekly_date(series.plan, listing.date)
+    else => false
+  }
+
+  prove listing_on(series, listing.date, window.for_series(series)) == listing
+}
+
+// No service that starts in the window is left out, even if it was moved in from outside.
+pub proof fn no_service_is_left_out(
+  notices: [Notice],
+  series: Series,
+  window: Window,
+  date: Date,
+  service: Service,
+) {
+  require series.holds(notices), series.history(date).current() == service
+  require window.for_series(series).has(series.plan.zone.wall_at(service.slot.start).date)
+  require series.is_named(date) or window.for_series(series).has(date)
+
+  claim any listing in survey(series, window).listings { listing.date == date }
+
+  if not series.is_named(date) { plain_date_follows_plan(series, notices, date) }
+  prove is_tried(series, date, window.for_series(series))
+  prove has_listed(survey(series, window).listings, series, date, window.for_series(series))
+  prove listing_on(series, date, window.for_series(series)) is some(listing)
+    and listing.date == date
+}
+
 // Accepting an old time never confirms. Whoever is shown as confirmed said yes to an invitation
 // for this very time, and every later message about the date has kept them on it at that time.
 pub proof fn confirmed_accepted_this_time(

@@ -1,9 +1,12 @@
 // What saving more messages in a folder does to the notices of a series.
 part of mailbox
 
+spec fn is_readable(text: Text) -> Bool { notices_in(text) is not none }
+
+// Returns none if the message can't be read.
 fn notices_in(text: Str) -> List<Notice>? {
   parsed = message.read(text) catch _ { return none }
-  :notices(notices) = take parsed else return none
+  :notices(notices) = take parsed else return List<Notice>()
   notices
 }
 
@@ -68,4 +71,19 @@ proof fn invitations_by_text(texts: [Text], id: Text) {
     invitations_in(all_about(texts, id)),
     texts.flat_map(text => invitations_about(text, id)),
   )
+}
+
+// Once a letter that reads back is saved, its series gains just what the letter says.
+pub proof fn saved_letter_is_read(letter: Letter, written: [Text]) {
+  require letter.reads_back(), ical.split_messages(letter.text()) succeeds
+  require written == ical.split_messages(letter.text())
+
+  claim all_about(written, letter.series).size <= Size.max_items()
+    and letter.is_read_as(all_about(written, letter.series))
+
+  prove written.size == 1
+  prove notices_in(written[0]) is some(notices) and letter.is_read_as(notices)
+
+  filter_all(notices_in(written[0]) else [], told => told.series == letter.series)
+  prove identical(all_about(written, letter.series), notices_in(written[0]) else [])
 }

@@ -56,7 +56,7 @@ proof fn start_can_be_restated(series: Series, notices: [Notice], date: Date) {
 }
 
 // A date that no message singles out has the weekly time and the regulars, or no service.
-proof fn plain_date_follows_plan(series: Series, notices: [Notice], date: Date) {
+pub proof fn plain_date_follows_plan(series: Series, notices: [Notice], date: Date) {
   require series.holds(notices), not series.is_named(date)
   require not series.history(date).is_series_canceled()
 
