@@ -4,6 +4,7 @@ import random
 import ./answers { Status }
 import ./ical
 import ./mailbox { Mailbox }
+import ./report { Window }
 import ./samples { january }
 
 type Sunday = Int where 0 <= it <= 2
@@ -188,6 +189,51 @@ fn letters_for(step: Step, notices: [Notice]) -> List<Letter> {
   }
 }
 
+// Whoever gains or loses a duty, or has its time changed, is sent a letter that covers that date.
+fn expect_those_concerned_are_told(before: [ModelDate], after: [ModelDate], letters: [Letter]) {
+  for sunday in sundays {
+    date = january(day_of(sunday))
+    for name in Name.all {
+      if before[sunday].hour_for(name) != after[sunday].hour_for(name) {
+        expect letters.any(
+          letter => (letter.date else date) == date and letter.to.has(person(name))
+        )
+      }
+    }
+  }
+}
+
+fn ModelDate.hour_for(self, name: Name) -> Hour? {
+  if @asked.has(name) { @hour } else { none }
+}
+
+// Writes one date as the rota should print it.
+fn Model.printed(self, sunday: Sunday) -> Text {
+  day = "Sun {january(day_of(sunday))}"
+  hour = @dates[sunday].hour else @hour
+  var text = "{day} {hours_from(hour)} UTC  Coffee  [coffee]\n"
+  if @dates[sunday].hour is none { return text + "  canceled\n" }
+  if hour != @hour { text += "  moved from: {day} {hours_from(@hour)} UTC\n" }
+  on_duty = Name.all.filter(name => @dates[sunday].asked.has(name))
+  if not on_duty.any(name => @status(sunday, name) is :confirmed) {
+    text += "  nobody is confirmed\n"
+  }
+
+  for wanted in [Status.confirmed, :tentative, :declined, :ask_again, :no_answer] {
+    for name in on_duty.filter(name => @status(sunday, name) == wanted) {
+      text += "  {wanted.name.replace("_", " ")}: {name.name}@x.org\n"
+    }
+  }
+
+  text
+}
+
+fn hours_from(hour: Int) -> Text { "{hour.zero_pad(2)}:00-{hour + 1}:00" }
+
+fn printed_rota(texts: [Text]) -> Text {
+  report.rota(Mailbox.of(texts), Window { today: january(1) }).text
+}
+
 fn take_step(edit model: Model, edit texts: List<Text>, step: Step) {
   if step is :accept(sunday, name, pick)
       | :waver(sunday, name, pick)
@@ -207,8 +253,14 @@ fn take_step(edit model: Model, edit texts: List<Text>, step: Step) {
   }
 
   letters = letters_for(step, Mailbox.of(texts).about("coffee")) catch Refusal(_) { [] }
+  before = copy model.dates
   expect model.change(step) == not letters.is_empty()
-  for letter in letters { texts.extend(ical.split_messages(letter.text())) }
+  expect_those_concerned_are_told(before, model.dates, letters)
+  for letter in letters {
+    expect letter.reads_back()
+    texts.extend(ical.split_messages(letter.text()))
+  }
+
   if letters.is_empty() { return }
   if step is :move(sunday, _) | :add(sunday, _) { model.note_invitation(sunday) }
   if step is :restore(sunday) { model.note_invitation(sunday) }
@@ -219,6 +271,7 @@ fn play(steps: [Step], seed: u64) {
   var texts: List<Text> = [samples.invite(0, 10, "ann bo").replace("COUNT=5", "COUNT=3")]
   var rng = random.new(seed)
   for step in steps { take_step(edit model, edit texts, step) }
+  expect printed_rota(texts) == sundays.map(sunday => model.printed(sunday)).join("\n")
 
   // This bypasses a Mailbox, whose sorting would hide a rule that depended on the order.
   rng.shuffle(edit texts)
@@ -362,5 +415,26 @@ test "of two invitations with one number and stamp, one is in force on every dat
     })
 
     expect hours == [none, hour_of(10), hour_of(10)]
+  }
+}
+
+test "canceling one date leaves the rest of the printed rota as it was" (
+  folder: Folder,
+  sunday: Sunday,
+) {
+  texts = [samples.invite(0, 10, "ann bo")] + folder.map(posted => posted.text())
+  letters = letters_for(:cancel(sunday), Mailbox.of(texts).about("coffee")) catch Refusal(_) {
+    return
+  }
+
+  before = printed_rota(texts).split_text("\n\n").list()
+  after = printed_rota(texts + ical.split_messages(letters[0].text())).split_text("\n\n").list()
+  expect after.size == before.size
+  for at, service in after {
+    if at == sunday {
+      expect service.ends_with("\n  canceled")
+    } else {
+      expect service == before[at]
+    }
   }
 }
