@@ -253,11 +253,6 @@ pub fn move_series(
   spec started = whole
   dates = before.exceptions.keys()
   for at, date in dates {
-    invariant identical(whole, Letter {
-      ..started,
-      plan: Plan { ..started.plan, exceptions: whole.plan.exceptions },
-    })
-
     invariant every each: Date {
       if dates[..at].has(each) {
         planned(whole.plan, each, before.zone)

@@ -38,21 +38,12 @@ pub fn each_once(people: [Person]) -> List<Person> {
   claim every address: Text { includes(result, address) == includes(people, address) }
 
   var sorted = people.sorted()
-  proof dedup_keeps_addresses(sorted)
   sorted.dedup_by(person => person.address)
   sorted
 }
 
 pub spec fn includes(people: [Person], address: Text) -> Bool {
   any person in people { person.address == address }
-}
-
-proof fn dedup_keeps_addresses(people: [Person]) {
-  claim every address: Text {
-    includes(people.deduped_by(person => person.address), address) == includes(people, address)
-  }
-
-  if people.size > 0 { dedup_keeps_addresses(people[..people.size - 1]) }
 }
 
 pub Person is Shown {

@@ -66,9 +66,15 @@ pub fn Series.of(take notices: List<Notice>) -> Series? {
     invariant series.id == started.id and series.plan_revision == started.plan_revision
     invariant series.has_filed(started.for_every_date, (old notices)[..at])
 
+    spec before = series
     if each.body is not :plan(_) { series.add(each) }
+
+    // This makes the proof much quicker.
+    proof filing_adds_one(before, series, started.for_every_date, old notices, at)
   }
 
+  // So does this.
+  proof all_are_filed(series, started.for_every_date, old notices)
   series
 }
 
@@ -84,6 +90,8 @@ fn Series.add(edit self, take added: Notice) {
       other == date or identical(@history(other), (old self).history(other))
     }
   }
+
+  claim @has_added(old self, old added)
 
   match @date_of(added) {
     some(date) => @for_one_date.get_or_insert(date, []).push(added)
@@ -151,9 +159,7 @@ fn record(edit history: History, told: Notice, date: Date, zone: TimeZone) {
       history.versions.push(Version { ..blank, source: :series_cancellation })
     }
     :cancellation => history.versions.push(blank)
-    :removal(addresses) => for at, address in addresses {
-      invariant history.removals == old history.removals + removals_in(told)[..at]
-
+    :removal(addresses) => for address in addresses {
       history.removals.push(Removal {
         revision: told.revision,
         address,

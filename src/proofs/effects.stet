@@ -52,8 +52,6 @@ proof fn date_is_as_invited(saving: Saving, letter: Letter, date: Date) {
   )
   claim saving.now.history(date).current() == service_from(letter.event, saving.was.plan.zone)
 
-  prove every told in saving.written { told.body is :event(_) }
-
   plan_is_kept(saving)
   written_service_is_current(
     saving,
@@ -136,19 +134,9 @@ pub proof fn drop_takes_off_just_them(
 
   spec letter = drop(saving.before, scope, people, now)
   spec addresses = letter.event.duty.people.map(person => person.address)
-  prove every address: Text { addresses.has(address) == includes(people, address) } by {
-    map_is(letter.event.duty.people, person => person.address)
-  }
+  prove every address: Text { addresses.has(address) == includes(people, address) }
 
-  prove every told in saving.written { told.body is :removal(named) and named == addresses }
   written_removal_takes_off(saving, letter.revision, date, addresses)
-  if saving.was.history(date).current() is some(service) {
-    filter_same(
-      service.duty.people,
-      person => not addresses.has(person.address),
-      person => not includes(people, person.address),
-    )
-  }
 }
 
 spec fn taken_off(service: Service?, people: [Person]) -> Service? {
@@ -203,7 +191,6 @@ pub proof fn add_puts_on_just_them(
       }
     } by {
       prove includes(service.duty.people, other.address)
-      prove saving.keeps_terms(other.address)
       invited_again_keeps_status(saving, letter.revision, date, held, other.address)
     }
   }
@@ -281,14 +268,6 @@ proof fn letters_state_plan(saving: Saving, letters: [Letter], whole: Letter) {
   require every letter in letters { goes_with(letter, whole) }
 
   claim saving.states(whole.plan), saving.is_at(whole.revision)
-
-  prove every letter in letters {
-    every told in saving.written {
-      if letter.says(told) {
-        agrees_with(told, whole.plan) and told.revision == whole.revision
-      }
-    }
-  }
 }
 
 spec fn moved_service(service: Service?, was: Plan, now: Plan, date: Date) -> Service? {
@@ -363,7 +342,5 @@ pub proof fn invite_starts_it(
   claim series.history(date).current() == planned(plan, date, plan.zone)
 
   spec letter = invite(notices, id, plan, now)
-  prove has_plan(written)
-    and every told in written { agrees_with(told, plan) and told.revision == letter.revision }
   new_plan_is_current(series, notices, written, after, letter.revision, plan, date)
 }

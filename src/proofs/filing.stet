@@ -42,7 +42,6 @@ pub proof fn weekly_time_is_as_told(a: Plan, b: Plan, date: Date, zone: TimeZone
 
   prove (weekly_time(a, date, zone).start == weekly_time(b, date, zone).start)
     == (date.at(a.starts_at) == date.at(b.starts_at))
-  prove (date.at(a.starts_at) == date.at(b.starts_at)) == (a.starts_at == b.starts_at)
 }
 
 // What a message says of a date that it concerns, if it's an invitation or a cancellation.
@@ -108,6 +107,7 @@ spec fn is_record_of(history: History, notices: [Notice], date: Date, zone: Time
 }
 
 spec fn Series.has_filed(self, invitations: [Notice], notices: [Notice]) -> Bool {
+  opaque
   identical(
     @for_every_date,
     invitations + notices.filter(told => told.recurrence is none and told.body is not :plan(_)),
@@ -119,6 +119,53 @@ spec fn Series.has_filed(self, invitations: [Notice], notices: [Notice]) -> Bool
       )
     })
     and every _, filed in @for_one_date { not filed.is_empty() }
+}
+
+spec fn Series.has_added(self, before: Series, told: Notice) -> Bool {
+  identical(
+    @for_every_date,
+    before.for_every_date + if told.recurrence is none { [told] } else { [] },
+  )
+    and (every date: Date {
+      identical(
+        @for_one_date.get(date) else [],
+        (before.for_one_date.get(date) else [])
+          + if is_just_for(told, date, @plan.zone) { [told] } else { [] },
+      )
+    })
+    and every date, filed in @for_one_date {
+      not filed.is_empty() or before.for_one_date.get(date)?.size == 0
+    }
+}
+
+proof fn filing_adds_one(
+  before: Series,
+  after: Series,
+  invitations: [Notice],
+  notices: [Notice],
+  at: Int,
+) {
+  require 0 <= at < notices.size,
+    before.has_filed(invitations, notices[..at]),
+    identical(after.plan, before.plan)
+  require if notices[at].body is :plan(_) {
+    identical(after, before)
+  } else {
+    after.has_added(before, notices[at])
+  }
+
+  claim after.has_filed(invitations, notices[..at + 1])
+}
+
+proof fn all_are_filed(series: Series, invitations: [Notice], notices: [Notice]) {
+  require series.has_filed(invitations, notices),
+    is_permutation(invitations, invitations_in(notices))
+
+  claim invitations.size == 0 or identical(series.for_every_date[0], invitations[0])
+  claim every told in series.for_every_date { told.recurrence is none and is_among(told, notices) }
+  claim every told in notices {
+    told.recurrence is not none or is_among(told, series.for_every_date)
+  }
 }
 
 pub spec fn invitations_in(notices: [Notice]) -> [Notice] {
@@ -247,14 +294,6 @@ proof fn record_is_history(
 
   prove every told in filed {
     every version in versions_in(told, date, zone) { history.versions.has(version) }
-  }
-
-  prove every told in filed {
-    every removal in removals_in(told) { history.removals.has(removal) }
-  }
-
-  prove every told in filed {
-    every answer in answers_in(told, zone) { history.answers.has(answer) }
   }
 }
 

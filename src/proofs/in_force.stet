@@ -80,8 +80,6 @@ pub proof fn newer_versions_decide(was: History, now: History, revision: Int, se
   require every removal in now.removals { removal.revision < revision }
 
   claim now.current() == service
-
-  highest_versions_decide(now, revision, service)
 }
 
 pub proof fn highest_versions_decide(history: History, revision: Int, service: Service?) {
@@ -94,10 +92,6 @@ pub proof fn highest_versions_decide(history: History, revision: Int, service: S
   require every removal in history.removals { removal.revision < revision }
 
   claim history.current() == service
-
-  if service is some(held) {
-    filter_all(held.duty.people, person => not history.is_removed_since(revision, person.address))
-  }
 }
 
 // Removals that outrank every version take their people off, and change nothing else.
@@ -117,11 +111,6 @@ pub proof fn removals_take_off(was: History, now: History, revision: Int, addres
 
   same_versions_same_newest(was, now)
   if was.newest() is some(newest) and newest.service is some(service) {
-    prove every person in service.duty.people {
-      now.is_removed_since(newest.revision, person.address)
-        == (was.is_removed_since(newest.revision, person.address) or addresses.has(person.address))
-    }
-
     filter_twice(
       service.duty.people,
       person => not was.is_removed_since(newest.revision, person.address),

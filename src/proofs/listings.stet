@@ -42,8 +42,6 @@ pub proof fn listing_is_what_is_in_force(series: Series, window: Window, listing
     (none, none) => is_weekly_date(series.plan, listing.date)
     else => false
   }
-
-  prove listing_on(series, listing.date, window.for_series(series)) == listing
 }
 
 // No service that starts in the window is left out, even if it was moved in from outside.
@@ -61,10 +59,6 @@ pub proof fn no_service_is_left_out(
   claim any listing in survey(series, window).listings { listing.date == date }
 
   if not series.is_named(date) { plain_date_follows_plan(series, notices, date) }
-  prove is_tried(series, date, window.for_series(series))
-  prove has_listed(survey(series, window).listings, series, date, window.for_series(series))
-  prove listing_on(series, date, window.for_series(series)) is some(listing)
-    and listing.date == date
 }
 
 // Accepting an old time never confirms. Whoever is shown as confirmed said yes to an invitation
@@ -242,14 +236,12 @@ proof fn listings_agree(
     if listing.date != date { now.has(listing) }
   } by {
     listing_is_untouched(saving, listing.date, window)
-    prove has_listed(now, saving.now, listing.date, window)
   }
 
   prove every listing in now {
     if listing.date != date { was.has(listing) }
   } by {
     listing_is_untouched(saving, listing.date, window)
-    prove has_listed(was, saving.was, listing.date, window)
   }
 }
 

@@ -85,5 +85,4 @@ pub proof fn saved_letter_is_read(letter: Letter, written: [Text]) {
   prove notices_in(written[0]) is some(notices) and letter.is_read_as(notices)
 
   filter_all(notices_in(written[0]) else [], told => told.series == letter.series)
-  prove identical(all_about(written, letter.series), notices_in(written[0]) else [])
 }

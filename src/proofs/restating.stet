@@ -47,7 +47,6 @@ proof fn start_can_be_restated(series: Series, notices: [Notice], date: Date) {
   } by {
     if told.body is :event(event) { times.moment_can_be_restated(zone, event.start) }
     if told.body is :plan(plan) {
-      times.moment_can_be_restated(zone, plan.zone.time(LocalTime { date, time: plan.starts_at }))
       if plan.exceptions.get(date) is some(some(event)) {
         times.moment_can_be_restated(zone, event.start)
       }
@@ -81,7 +80,6 @@ pub proof fn plain_date_follows_plan(series: Series, notices: [Notice], date: Da
   prove history.newest() is some(newest) and newest == history.versions[0]
   prove history.versions[0].revision == series.plan_revision
   prove history.versions[0].service == planned(series.plan, date, series.plan.zone)
-  prove every removal in history.removals { not removal.is_for_date }
   prove every person in series.plan.duty.people {
     history.is_removed_since(series.plan_revision, person.address)
       == series.has_dropped(person.address)
@@ -123,10 +121,6 @@ pub spec fn takes_off(told: Notice, address: Text) -> Bool {
 
 pub proof fn removal_is_as_told(told: Notice, address: Text) {
   claim takes_off(told, address) == any removal in removals_in(told) { removal.address == address }
-
-  if told.body is :removal(addresses) {
-    prove every at, each in addresses { removals_in(told)[at].address == each }
-  }
 }
 
 // The message is an invitation to the series or to one date, and says of it what `plan` does.
@@ -218,7 +212,6 @@ proof fn regular_is_as_told(series: Series, notices: [Notice], date: Date, addre
 
   history_is_as_told(series, notices, date)
   dropped_is_as_told(series, notices, date, address)
-  prove series.history(date).versions[0].revision == series.plan_revision
   prove includes(series.regulars(), address)
     == (includes(series.plan.duty.people, address) and not series.has_dropped(address))
 }
@@ -246,8 +239,6 @@ pub proof fn new_plan_is_current(
     told.revision < revision or (told.revision == revision and agrees_with(told, plan))
   }
 
-  prove every removal in history.removals { removal.revision < revision }
-  prove history.versions[0].revision == revision
   prove every version in history.versions {
     version.revision < revision
       or (version.revision == revision
@@ -255,6 +246,5 @@ pub proof fn new_plan_is_current(
         and version.source is not :series_cancellation)
   }
 
-  prove not history.is_series_canceled()
   highest_versions_decide(history, revision, planned(plan, date, plan.zone))
 }

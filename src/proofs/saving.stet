@@ -152,6 +152,7 @@ pub proof fn canceled_on_every_date(series: Series, notices: [Notice], date: Dat
 
   claim series.history(date).is_series_canceled() == series.is_canceled()
 
+  // Both are decided by the same messages, which are about the whole series.
   canceled_is_as_told(series, notices, date)
   canceled_is_as_told(series, notices, series.plan.first)
 }
@@ -303,6 +304,5 @@ pub proof fn answers_change_only_theirs(saving: Saving, date: Date, address: Tex
   history_gains(saving, date)
   history_is_as_told(saving.was, saving.before, date)
   history_is_as_told(saving.now, saving.after, date)
-  history_is_well_formed(saving.was, saving.before, date)
   same_history_same_service(saving.was.history(date), saving.now.history(date))
 }
