@@ -8,11 +8,11 @@ import ./history { History, Service, Slot }
 import ./letter { Letter, Purpose }
 import ./notice { Duty, Event, Notice, Person, Plan, Response, Revision, has_gained, includes }
 import ./series {
-  Saving, Series, agrees_with, answers_change_only_theirs, are_merged, new_plan_is_current,
-  all_give, concerns, current_plan_is_current, canceled_on_every_date, date_is_untouched, has_plan,
-  is_just_for, plan_is_kept, plan_is_newest, planned, service_from, weekly_slot,
-  written_service_is_current, written_plan_is_current, invited_again_keeps_status,
-  written_removal_takes_off,
+  Saving, Series, agrees_with, all_give, answers_change_only_theirs, are_merged,
+  canceled_on_every_date, concerns, current_plan_is_current, date_is_untouched, has_plan,
+  invited_again_keeps_status, is_just_for, new_plan_is_current, plan_is_kept, plan_is_newest,
+  planned, service_from, weekly_slot, written_plan_is_current, written_removal_takes_off,
+  written_service_is_current,
 }
 import ./times { TimeZone }
 

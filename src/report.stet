@@ -9,9 +9,9 @@ import ./history { Answer, History, Service, Slot }
 import ./mailbox { Mailbox }
 import ./notice { Notice, Person, is_weekly_date }
 import ./series {
-  Saving, date_is_untouched, is_just_for, plain_date_follows_plan, plan_is_kept, Series, answers_in,
-  concerns, history_is_as_told, is_history_of, planned, removals_in, service_from, version_in,
-  weekly_slot,
+  Saving, Series, answers_in, concerns, date_is_untouched, history_is_as_told, is_history_of,
+  is_just_for, plain_date_follows_plan, plan_is_kept, planned, removals_in, service_from,
+  version_in, weekly_slot,
 }
 import ./times { TimeZone }
 import ./warnings

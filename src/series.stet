@@ -5,8 +5,8 @@ import time { Date, TimeOfDay }
 import zone { LocalTime }
 import ./answers
 import ./history {
-  highest_versions_decide, newer_versions_decide, removals_take_off, without, plan_wins_its_ties,
-  same_history_same_service, Answer, History, Removal, Service, Slot, Terms, Version, WeeklyTime,
+  Answer, History, Removal, Service, Slot, Terms, Version, WeeklyTime, highest_versions_decide,
+  newer_versions_decide, plan_wins_its_ties, removals_take_off, same_history_same_service, without,
 }
 import ./notice { Duty, Event, Notice, Person, Plan, Revision, includes, is_weekly_date }
 import ./times { TimeZone }
