@@ -23,13 +23,15 @@
 ## Other rules
 Which message is in force:
 - The highest revision wins. At the same number, a cancellation beats an invitation to one date,
-  which beats one to the series. After that, the later DTSTAMP wins.
+  which beats one to the series. After that, the later DTSTAMP wins. If two invitations to the
+  series tie in both, one is chosen by what it says, and it's the one in force on every date.
 - A newer invitation to the whole series undoes older changes to single dates, unless it repeats
   them. The invitations that this program writes always do.
 - A canceled series stays canceled, on every date, until a newer invitation to the whole of it.
 - A CANCEL that lists attendees and has no STATUS:CANCELLED only takes those people off (RFC 5546).
 - A message with no METHOD, or with PUBLISH, is an invitation, but its PARTSTATs confirm nobody.
 - A RECURRENCE-ID or an EXDATE names a day in the series' time zone, whatever its time of day.
+  A start that the clocks skip still names its own day, even if it's pushed past midnight.
 
 Which answer counts:
 - When someone's last answer to the series is no, it counts on all their dates, including those with
@@ -59,6 +61,7 @@ Reading and showing:
   with no events, are ignored with a warning. A warning doesn't change the exit code.
 - A series that never ends is shown to twelve weeks past today, `--from` or its first date, whichever
   is latest, unless there's a `--to`. The calendar ends with the year 9999, in UTC.
+- A carriage return in a title, a place, a description or a name is read as a line break.
 - Times are shown in each series' own zone. IANA names use the database that's built in. Any other
   name needs a VTIMEZONE in the same message, whose newest yearly rules are used for every year.
 
@@ -67,5 +70,7 @@ Changing:
   cancel it and invite again.
 - Moving a series leaves a date that has its own time where it is. A stand-in on a date that does
   move gets a message of their own. If that run is cut short, running it again finishes the move.
+- An extra date, outside the weekly rule, moves with the series if it's at the weekly time.
 - `add` and `drop` write only to the people concerned. `restore` uses the series' time and people.
 - A rewritten invitation keeps the title, place, description and people, but not alarms or the like.
+- A command is refused, and writes nothing, if one of its messages wouldn't read back as meant.

@@ -53,34 +53,71 @@ It reads other calendars' messages too, for single events and for series on one 
 Anything else, such as a monthly rule or an all-day event, is refused with the file's name.
 
 ## What's proved
-- Someone is confirmed only if they said yes to a revision that had them on the duty at this very
-  time, and no higher revision has moved it, canceled it or taken them off.
+These hold for any messages, once their text has been read, and reach as far as the list of services
+and standings that's handed over to be printed. They don't rule out a crash. The longer proofs are
+in src/proofs.
+
+Which message counts:
+- A date is judged by all the messages about it or about its series, and by no others. A message is
+  about the day that its RECURRENCE-ID falls on in the series' zone, and what an invitation says of
+  a date is its exception for that date, or else its weekly rule.
+- Two invitations in one zone have the same weekly time just when weekday, start and length agree.
+- The time in force on a date is one that its highest revision gave.
+- Each date is listed at most once, with the service that's in force and where each of its people
+  stands. No service that starts in the days asked for is left out, unless it's there only because a
+  change of the clocks pushed it past midnight, which is tested.
+- The same messages give the same rota and warnings, in any order and however often each is read.
+
+Where someone stands:
+- Someone is shown as confirmed only if they said yes to a revision that had them on the duty at
+  this very time, and no higher revision has moved it, canceled it or taken them off. The same goes
+  for tentative and a maybe. Either way, they haven't since sent the same reply with another answer.
 - A yes to one date doesn't confirm them once they've sent the same reply with a no, or declined the
   series. Nor does a yes to the series, once they've declined that invitation or a newer one. If
   their last word on a date is a no to its newest invitation, they've declined it, whatever they
-  said to the series.
-- Someone whose only answer is a yes to the newest invitation is confirmed, if it has them on that
-  date, unless they answered the series and the date has its own time. (Here and above, the newest
-  has a higher number than all the coordinator's other messages for that date.)
+  said to the series. (The newest has a higher number than the coordinator's other messages for it.)
+- Someone's last word is what's shown, if every message from its revision on has had them on the
+  duty at this time, and any start that it repeats is right. For a word on the series, that's a yes,
+  a maybe or an undecided, on a date that was at the weekly time and has no answer of its own that
+  still fits.
 - Someone whose last word is a no to an invitation that had them on the series has declined, however
   the date has been moved, canceled or restored, until the no lapses as NOTES.md says. (That leaves
   out a number that was used for two different invitations to the series.)
 - Someone is shown as declined only if they said no, and haven't been off that date since. If the no
   was to the series, no later revision has canceled that. Nor has one changed the weekly time or
   left them off the series, if their revision's invitation is here and its number was used once.
-- Where someone stands isn't changed by a message that takes others off, or by a newer invitation
-  that repeats their time, the weekly time and whether they're on the series.
-- The time in force on a date is one that its highest revision gave.
-- Filing a message about one date changes nothing that's known about any other date.
-- The same messages give the same rota and warnings, in any order and however often each is read.
-- A change is numbered above every message that it was given, and is for the date that was asked.
-- It never replaces or removes a file, and `show` writes none.
+- Someone who hasn't replied is shown as "no answer". Nobody else is, unless they replied undecided
+  to the duty as it stands. Someone whose answers are all outdated, as above, is "ask again".
 
-The first seven are about one date, given what each message says of it. These are only tested:
-reading and writing calendar text, time zones, finding the date that a message is about and what it
-says of that date and of the weekly time, and printing the rota. So is the rule that a change does
-what was asked and nothing else, which is compared with a plain model on generated changes and late
-answers. That `add` and `drop` write messages that leave everyone else where they stand is tested on
-generated folders. Other tests cover damaged files, two commands at once, a crash during a one-file
-change, and ten years of replies. No real calendar app has been tried: the samples in test/mail were
-written by hand.
+What a change does:
+- Any message about one date, such as its cancellation, leaves the same services listed on every
+  other date, with everyone where they stood. Every command with `--on` writes such a message.
+- `invite` gives just the dates of its plan, and `cancel` calls off the date or all of them.
+  `restore` brings a date back at the weekly time, with the series' people.
+- `move --on` gives a date the day, time and length that were asked for, and keeps the rest. `move`
+  takes along the dates that were at the weekly time, and no others. Neither changes who is on.
+- `add` and `drop` put on or take off just those named. Every time and duty stays, canceled dates
+  stay canceled, and everyone else stands where they did.
+- `reply` writes the answer that was given, and changes no service and nobody else's standing.
+- A change is numbered above every message that it was given.
+- It never replaces or removes a file, and `show` writes none. It prints no rota if a file that it
+  found, or a message in one, can't be read.
+
+## What's checked as it runs
+Before a message is saved, its text is read back and compared with what was meant, and the command
+is refused if they differ. It's proved that nothing is saved without that check, and the proofs
+about changes rest on it.
+
+## What's only tested
+- Reading calendar text, which includes finding the exceptions that are sent with an invitation.
+- Turning a zone's clock times into moments, and comparing weekly times across zones.
+- Finding the files, passing the command line on, going through the series, choosing the days to
+  show, and sorting and printing the services and the warnings. The printed rota is compared with a
+  plain model on generated changes and late answers.
+- When a change is refused, and who its messages are for. The same model checks both.
+- Which of two messages with one number is in force, and where someone stands in the cases that are
+  left out above, such as when a late answer to an old time follows a current one.
+
+Other tests cover damaged files, two commands at once, a crash during a one-file change, letters at
+each kind of clock change, and ten years of replies. No real calendar app has been tried: the
+samples in test/mail were written by hand.
