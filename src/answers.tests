@@ -207,3 +207,34 @@ test "a yes to the series doesn't come back when the no that replaced it lapses"
   expect ann(left) == "declined declined declined"
   expect ann(left + [move_all_but_10th(2, 12)]) == "ask_again ask_again ask_again"
 }
+
+test "a later no to the time that's in force isn't passed over for its old revision" {
+  restored = [first(), cancel(1, 10), invite_on(2, 10, 10, "ann"), reply("ann", :yes, 2, 10)]
+  expect ann(restored + [reply("ann", :no, 0, 10, sent: 1)]) == "no_answer ask_again no_answer"
+
+  moved_back: List<Text> = [
+    first(),
+    invite(1, 11, "ann"),
+    invite(2, 10, "ann"),
+    reply("ann", :yes, 2),
+  ]
+  left = moved_back + [reply("ann", :no, 0, sent: 1)]
+  expect ann(left) == "ask_again ask_again ask_again"
+  expect ann(left + [reply("ann", :yes, 2, sent: 2)]) == "confirmed confirmed confirmed"
+}
+
+test "a later no that doesn't say which of two times it's for puts a yes in doubt" {
+  texts = [first(), invite(0, 11, "ann", sent: 1), reply("ann", :yes, 0, sent: 2, quoting: 11)]
+  expect ann(texts + [reply("ann", :no, 0, 10, sent: 3)]) == "confirmed ask_again confirmed"
+  expect ann(texts + [reply("ann", :no, 0, 10, sent: 3, quoting: 10)])
+    == "confirmed confirmed confirmed"
+}
+
+test "a later answer that matches no invitation puts a yes in doubt, even with a lower number" {
+  texts = [invite(1, 11, "ann"), reply("ann", :yes, 1)]
+  expect ann(texts + [reply("ann", each(:no, :maybe), 0, sent: 1)])
+    == "ask_again ask_again ask_again"
+
+  unnumbered = reply("ann", :no, 0, sent: 1, quoting: 11).replace("SEQUENCE:0\n", "")
+  expect ann(texts + [first(), unnumbered]) == "ask_again ask_again ask_again"
+}
