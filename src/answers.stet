@@ -166,6 +166,19 @@ pub fn status(history: History, slot: Slot, address: Str) -> Status {
     }
   }
 
+  // Nobody is confirmed who has since refused this time, or answered something unknown, whatever
+  // revision they gave.
+  claim every other in history.answers {
+    if result is :confirmed and other.address == address and casts_doubt(history, other, slot) {
+      any yes in history.answers {
+        yes.address == address
+          and yes.response is :yes
+          and yes.sent >= other.sent
+          and was_offered(history, yes, slot)
+      }
+    }
+  }
+
   // Whoever is shown as declined said no, and hasn't been off this date since. If it was a no to
   // the series, that hasn't changed for them either.
   claim if result is :declined {
@@ -292,6 +305,25 @@ spec fn was_taken_back(history: History, yes: Answer) -> Bool {
       (false, true) => false
     }
   }
+}
+
+// The answer is a no to a message that had this date at `slot`, or nothing here shows what it's to.
+spec fn casts_doubt(history: History, answer: Answer, slot: Slot) -> Bool {
+  (every version in history.versions { not could_answer(answer, version) })
+    or answer.response is :no and any version in history.versions {
+      could_answer(answer, version) and version.service?.slot == slot
+    }
+}
+
+// Nothing in the answer shows that it's to some other message.
+spec fn could_answer(answer: Answer, version: Version) -> Bool {
+  version.revision == answer.revision
+    and if answer.is_for_date {
+      answer.quoted_start is none or answer.quoted_start == version.service?.slot.start
+    } else {
+      version.source is :series_invitation
+        and (answer.quoted_start is none or answer.quoted_start == version.series_start)
+    }
 }
 
 spec fn is_last_for_date(history: History, answer: Answer) -> Bool {

@@ -28,9 +28,10 @@ type Steps = List<Step> where it.size <= 16
 // been on the duty at this hour.
 data ModelDate { hour: Hour?, asked: Map<Name, Int> }
 
-// `covers` is the dates for which a yes to the whole of this invitation would do.
-data Sent { revision: Int, sunday: Sunday?, covers: List<Sunday> }
-data Said { name: Name, sunday: Sunday?, to: Sent, response: Response }
+// `covers` is the dates for which a yes to the whole of this invitation would do, and `hours` is
+// when each date was then.
+data Sent { revision: Int, sunday: Sunday?, covers: List<Sunday>, hours: List<Hour?> }
+data Said { turn: Int, name: Name, sunday: Sunday?, to: Sent, response: Response }
 
 data Model {
   revision: Int = 0,
@@ -50,7 +51,7 @@ fn Model.new() -> Model {
   Model {
     regulars: Set.of([Name.ann, Name.bo]),
     dates: List.filled(3, date),
-    sent: [Sent { revision: 0, sunday: none, covers: [0, 1, 2] }],
+    sent: [Sent { revision: 0, sunday: none, covers: [0, 1, 2], hours: [10, 10, 10] }],
   }
 }
 
@@ -126,7 +127,7 @@ fn Model.change(edit self, step: Step) -> Bool {
 
 fn Model.note_invitation(edit self, sunday: Sunday?) {
   covers = sundays.filter(each => @dates[each].hour == @hour)
-  @sent.push(Sent { revision: @revision, sunday, covers })
+  @sent.push(Sent { revision: @revision, sunday, covers, hours: @dates.map(date => date.hour) })
   for held in sundays.filter(each => (sunday else each) == each and @dates[each].hour is not none) {
     for name in Name.all {
       if not @dates[held].asked.has(name) { @end_refusals(held, name) }
@@ -138,19 +139,19 @@ fn Model.note_invitation(edit self, sunday: Sunday?) {
 fn Model.status(self, sunday: Sunday, name: Name) -> Status {
   theirs = @said.filter(said => said.name == name and (said.sunday else sunday) == sunday)
   if theirs.is_empty() { return :no_answer }
-  var for_series: Said? = none, for_date: Response? = none
+  var for_series: Said? = none, for_date: Said? = none
   for index, said in theirs {
     is_current = said.to.revision >= @dates[sunday].asked[name]
     is_covered = is_current and said.to.covers.has(sunday)
     if said.sunday is not none {
-      if is_current { for_date = said.response }
+      if is_current { for_date = said }
     } else if said.response is not :no {
       if is_covered { for_series = said }
     } else {
       is_last = theirs[index + 1..].all(later => later.sunday is not none)
       has_lapsed = said.to.revision < (@refusals_since.get((sunday, name)) else 0)
       counts = (is_last or is_covered) and not has_lapsed
-      if for_date == :yes or (for_date == :maybe and counts) { for_date = none }
+      if for_date?.response == :yes or (for_date?.response == :maybe and counts) { for_date = none }
       if counts {
         for_series = said
       } else if for_series is some(earlier)
@@ -161,10 +162,17 @@ fn Model.status(self, sunday: Sunday, name: Name) -> Status {
     }
   }
 
-  match for_date else for_series?.response {
-    some(:yes) => :confirmed
-    some(:maybe) => :tentative
-    some(:no) => :declined
+  deciding = (for_date else for_series) else return :ask_again
+  has_refused_since = theirs.any(said => {
+    said.turn > deciding.turn
+      and said.response is :no
+      and said.to.hours[sunday] == @dates[sunday].hour
+  })
+
+  match deciding.response {
+    :yes if not has_refused_since => :confirmed
+    :maybe => :tentative
+    :no => :declined
     else => :ask_again
   }
 }
@@ -245,7 +253,8 @@ fn take_step(edit model: Model, edit texts: List<Text>, step: Step) {
       else => :no
     }
 
-    said = Said { name, sunday, to: offers[Int(pick) % offers.size], response }
+    to = offers[Int(pick) % offers.size]
+    said = Said { turn: model.said.size, name, sunday, to, response }
     model.said.push(said)
     day = sunday.map(one => day_of(one))
     texts.push(samples.reply(name.name, response, said.to.revision, day, sent: model.said.size))
