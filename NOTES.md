@@ -1,6 +1,9 @@
 # Notes
 
 ## Open questions about the spec
+- **Am I still confirmed if, after my yes, I decline an old invitation that had this very time?**
+  Here I'm "ask again". That no has lapsed, so I haven't declined, but rule 2 forbids confirming me.
+  The alternative is to ignore it, as a no to some other time is ignored.
 - **Does a no to the series count on a date that I was taken off and put back on before I sent it?**
   Here it doesn't, unless it answers an invitation that's newer than my being taken off. Revision
   numbers say what came first, as they do for a yes, and it may have crossed with the fresh request.
@@ -51,6 +54,8 @@ Which answer counts:
 - An answer for a date beats one for the series, except that declining the series takes back earlier
   promises for single dates. Otherwise the last one sent wins, and in a tie, the least willing.
 - A later answer that matches no invitation here turns a yes into "ask again", with a warning.
+- So does a later no that doesn't count, with no warning, if it may have been to this very time, as
+  when it answers the invitation from before a date was canceled and restored.
 - If one revision number was used for two times, only an answer that repeats the new start counts.
 - Delegating is declining. A reply that answers for several people is refused.
 - People are known by email address, in any case. Nothing checks who really sent a file.

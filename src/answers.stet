@@ -153,6 +153,13 @@ pub fn is_unmatched(history: History, answer: Answer) -> Bool {
   not history.versions.any(version => is_reply_to(answer, version))
 }
 
+// Says whether `answer` is a no that may have been to the service at `slot`, even one that has
+// lapsed.
+fn may_refuse(history: History, answer: Answer, slot: Slot) -> Bool {
+  answer.response is :no
+    and history.versions.any(version => is_reply_to(answer, version) and is_at(version, slot))
+}
+
 // Returns where someone stands on the service that's now at `slot`.
 pub fn status(history: History, slot: Slot, address: Str) -> Status {
   // Whoever is confirmed said yes to this very time, which has held ever since, as has their yes.
@@ -225,11 +232,12 @@ pub fn status(history: History, slot: Slot, address: Str) -> Status {
   if theirs.is_empty() { return :no_answer }
   deciding = deciding_answer(history, theirs, slot) else return :ask_again
 
-  // They've since answered something that we haven't seen, so their yes may be to an old time.
+  // They've since answered something that we haven't seen, so their yes may be to an old time. Or
+  // they've refused this time in a way that doesn't count, as by answering an old invitation.
   is_in_doubt = theirs.any(other => {
-    other.sent >= deciding.sent
-      and other.revision >= deciding.revision
-      and is_unmatched(history, other)
+    ((other.sent, other.revision) >= (deciding.sent, deciding.revision)
+        and is_unmatched(history, other))
+      or (other.sent > deciding.sent and may_refuse(history, other, slot))
   })
 
   prove if deciding.response is :yes and not is_in_doubt {

@@ -174,6 +174,8 @@ test "a no to the series lapses for good on every date, even one that stays as i
   expect ann(texts).words().get(1) == "ask_again"
   expect ann(texts + [invite(2, 10, "ann bo")]) == "ask_again ask_again ask_again"
   expect ann(texts + [invite(2, 10, "ann bo"), reply("ann", :yes, 2, sent: 0)])
+    == "ask_again ask_again ask_again"
+  expect ann(texts + [invite(2, 10, "ann bo"), reply("ann", :yes, 2, sent: each(1, 2))])
     == "confirmed confirmed confirmed"
 }
 

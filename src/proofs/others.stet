@@ -115,6 +115,7 @@ pub proof fn others_change_nothing(
     if answer.address == address {
       stands(before, answer, slot) == stands(after, answer, slot)
         and is_unmatched(before, answer) == is_unmatched(after, answer)
+        and may_refuse(before, answer, slot) == may_refuse(after, answer, slot)
         and has_lapsed(before, answer) == has_lapsed(after, answer)
     }
   } by {
@@ -206,6 +207,7 @@ proof fn answer_is_unmoved(
 
   claim stands(before, answer, slot) == stands(after, answer, slot)
   claim is_unmatched(before, answer) == is_unmatched(after, answer)
+  claim may_refuse(before, answer, slot) == may_refuse(after, answer, slot)
   claim has_lapsed(before, answer) == has_lapsed(after, answer)
 
   spec in_force = before.series_in_force_at(answer.revision)
