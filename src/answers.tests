@@ -240,3 +240,17 @@ test "a later answer that matches no invitation puts a yes in doubt, even with a
   unnumbered = reply("ann", :no, 0, sent: 1, quoting: 11).replace("SEQUENCE:0\n", "")
   expect ann(texts + [first(), unnumbered]) == "ask_again ask_again ask_again"
 }
+
+// Ann accepts revision 0 from 10:00 on the 3rd or on `day`, and repeats its end or its length.
+fn accepting(day: Int?, hours: Int) -> Text {
+  end = each("DTEND:{at(day else 3, 10 + hours)}", "DURATION:PT{hours}H")
+  reply("ann", :yes, 0, day, quoting: 10).replace("END:VEVENT", "{end}\nEND:VEVENT")
+}
+
+test "if a length changed and its number didn't, only an answer that quotes the new one counts" {
+  longer = invite(0, 10, "ann", sent: 1).replace("PT1H", "PT4H")
+  texts = each<List<Text>>([longer], [first(), longer])
+  day: Int? = each(none, 10)
+  expect ann(texts + [accepting(day, hours: 1)]).words().get(1) == "ask_again"
+  expect ann(texts + [accepting(day, hours: 4)]).words().get(1) == "confirmed"
+}

@@ -328,3 +328,12 @@ test "nothing is written that would be read as another series" with scenarios {
     expect not posted("show mail").contains("Tea")
   })
 }
+
+test "reply settles a duty that was made longer without a new number" with scenarios {
+  with_tool(() => {
+    write_file("mail/longer.ics", invite(0, 10, "ann bo", sent: 1).replace("PT1H", "PT4H"))
+    _ = posted("reply mail coffee --who bo@x.org --says yes")
+    expect run_command("show mail --to 2027-01-03").stdout
+      .ends_with("  confirmed: bo@x.org\n  ask again: ann@x.org\n")
+  })
+}
