@@ -262,20 +262,26 @@ pub spec fn offers(version: Version, slot: Slot, address: Str) -> Bool {
   version.service is some(service) and service.slot == slot and lists(service.duty.people, address)
 }
 
-// The revision that was answered had this person on the duty at `slot`. If the answer repeats a
-// start, it's the right one, and an answer to the series isn't taken for a date's own time.
+// The revision that was answered had this person on the duty at `slot`. Any start or length that
+// the answer repeats is the right one, and an answer to the series isn't taken for a date's own
+// time.
 pub spec fn was_offered(history: History, answer: Answer, slot: Slot) -> Bool {
   any version in history.versions {
     version.revision == answer.revision
       and offers(version, slot, answer.address)
       and if answer.is_for_date {
-        answer.quoted_start is none or answer.quoted_start == slot.start
+        fits_quote(answer, slot.start, slot.length)
       } else {
         version.source is :series_invitation
           and not version.has_own_time
-          and (answer.quoted_start is none or answer.quoted_start == version.series_start)
+          and fits_quote(answer, version.series_start, version.terms?.time.length)
       }
   }
+}
+
+spec fn fits_quote(answer: Answer, start: Moment?, length: Duration?) -> Bool {
+  (answer.quoted_start is none or answer.quoted_start == start)
+    and (answer.quoted_length is none or answer.quoted_length == length)
 }
 
 // No later revision has moved the duty, canceled it or taken this person off it.

@@ -345,7 +345,7 @@ type Mail =
   | removal(Sunday?, Name)
   | answer(Sunday?, Name, Response, Hour?)
 
-data Posted { revision: Few, sent: Few, mail: Mail }
+data Posted { revision: Few, sent: Few, is_long: Bool, mail: Mail }
 type Folder = List<Posted> where it.size <= 8
 
 fn names_in(team: Team) -> Text {
@@ -353,7 +353,7 @@ fn names_in(team: Team) -> Text {
 }
 
 fn Posted.text(self) -> Text {
-  match @mail {
+  text = match @mail {
     :whole(hour, team, exception) => {
       whole = samples.invite(@revision, hour, names_in(team), sent: @sent)
       (sunday, own_hour, own_team) = exception else return whole
@@ -371,6 +371,8 @@ fn Posted.text(self) -> Text {
       samples.reply(name.name, response, @revision, day, @sent, quoting.map(hour => Int(hour)))
     }
   }
+
+  if @is_long { text.replace("PT1H", "PT2H") } else { text }
 }
 
 // Lists where everyone but `changed` stands on each date.
@@ -445,5 +447,27 @@ test "canceling one date leaves the rest of the printed rota as it was" (
     } else {
       expect service == before[at]
     }
+  }
+}
+
+test "an answer that reply writes for a date is shown, whatever else the folder holds" (
+  folder: Folder,
+  sunday: Sunday,
+  response: Response,
+) {
+  texts = [samples.invite(0, 10, "ann bo")] + folder.map(posted => posted.text())
+  date = january(day_of(sunday))
+  service = samples.series_of(texts).history(date).current() else return
+  expected: Status = match response {
+    :yes => :confirmed
+    :maybe => :tentative
+    :undecided => :no_answer
+    :no => :declined
+  }
+
+  for who in service.duty.people {
+    letter = reply(Mailbox.of(texts).about("coffee"), date, who, response, Moment.epoch())
+    history = samples.series_of(texts + ical.split_messages(letter.text())).history(date)
+    expect answers.status(history, service.slot, who.address) == expected
   }
 }

@@ -46,6 +46,7 @@ pub data Answer {
   sent: Moment,
   is_for_date: Bool,
   quoted_start: Moment? = none,
+  quoted_length: Duration? = none,
 }
 
 pub data History {

@@ -159,6 +159,7 @@ pub fn Letter.says(self, told: Notice) -> Bool {
       and reply.address == people.first()?.address
       and reply.response == @response
       and reply.quoted_start.map(start => zone.moment_of(start)) == zone.moment_of(@event.start)
+      and reply.quoted_length == @event.length
   }
 }
 

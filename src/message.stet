@@ -127,6 +127,22 @@ fn read_reply(event: Component, calendar: Component) -> Reply {
     address: read_attendee(attendee).address,
     response: read_response(attendee),
     quoted_start: event.optional("DTSTART").map(start => read_time(start, calendar)),
+    quoted_length: read_length(event, calendar),
+  }
+}
+
+// Returns none if the event doesn't say how long it is.
+fn read_length(event: Component, calendar: Component) -> Duration? {
+  match (event.optional("DTEND"), event.optional("DURATION")) {
+    (some(_), some(_)) => fail Problem { reason: "a VEVENT has both DTEND and DURATION" }
+    (some(end), none) => {
+      start = try event.optional("DTSTART")
+      zone = TimeZone.of(start, calendar)
+      zone.moment_of(read_time(end, calendar)) - zone.moment_of(read_time(start, calendar))
+    }
+    (none, some(duration)) => times.parse_length(duration.value)
+      else fail Problem { reason: "DURATION isn't a length of time: {excerpt(duration.value)}" }
+    (none, none) => none
   }
 }
 
@@ -134,17 +150,7 @@ fn read_event(event: Component, calendar: Component) -> Event {
   property = event.required("DTSTART")
   start = read_time(property, calendar)
   if not property.value.has('T') { fail Problem { reason: "an all-day event isn't supported" } }
-  length = match (event.optional("DTEND"), event.optional("DURATION")) {
-    (some(_), some(_)) => fail Problem { reason: "a VEVENT has both DTEND and DURATION" }
-    (some(end), none) => {
-      zone = TimeZone.of(property, calendar)
-      zone.moment_of(read_time(end, calendar)) - zone.moment_of(start)
-    }
-    (none, some(duration)) => times.parse_length(duration.value)
-      else fail Problem { reason: "DURATION isn't a length of time: {excerpt(duration.value)}" }
-    (none, none) => 0s
-  }
-
+  length = read_length(event, calendar) else 0s
   if length < 0s { fail Problem { reason: "a VEVENT ends before it starts" } }
   duty = Duty {
     title: event.text("SUMMARY"),

@@ -167,8 +167,13 @@ pub table Response | partstat: Str {
   no               | "DECLINED"
 }
 
-// Most calendars repeat the start that they're answering, which is `quoted_start`.
-pub data Reply { address: Text, response: Response, quoted_start: Time? = none }
+// Most calendars quote the start and the length that they're answering.
+pub data Reply {
+  address: Text,
+  response: Response,
+  quoted_start: Time? = none,
+  quoted_length: Duration? = none,
+}
 
 pub type Body =
   | plan(Plan)    // an invitation to the whole series

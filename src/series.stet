@@ -173,6 +173,7 @@ fn record(edit history: History, told: Notice, date: Date, zone: TimeZone) {
       sent: told.sent,
       is_for_date: told.recurrence is not none,
       quoted_start: reply.quoted_start.map(start => zone.moment_of(start)),
+      quoted_length: reply.quoted_length,
     })
   }
 }

@@ -96,6 +96,7 @@ pub spec fn answers_in(told: Notice, zone: TimeZone) -> [Answer] {
       sent: told.sent,
       is_for_date: told.recurrence is not none,
       quoted_start: if reply.quoted_start is some(start) { zone.moment_of(start) } else { none },
+      quoted_length: reply.quoted_length,
     },
   ]
 }
