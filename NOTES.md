@@ -56,7 +56,8 @@ Which answer counts:
 - A later answer that matches no invitation here turns a yes into "ask again", with a warning.
 - So does a later no that doesn't count, with no warning, if it may have been to this very time, as
   when it answers the invitation from before a date was canceled and restored.
-- If one revision number was used for two times, only an answer that repeats the new start counts.
+- An answer that repeats a start or a length is only to an invitation that had them. If one revision
+  number was used for two times, only an answer that repeats what's new counts.
 - Delegating is declining. A reply that answers for several people is refused.
 - People are known by email address, in any case. Nothing checks who really sent a file.
 

@@ -79,9 +79,9 @@ Where someone stands:
 - Nobody is confirmed if, since their last yes to this time, they've said no to any invitation that
   had this date at this time, or sent an answer that matches no message.
 - Someone's last word is what's shown, if every message from its revision on has had them on the
-  duty at this time, and any start that it repeats is right. For a word on the series, that's a yes,
-  a maybe or an undecided, on a date that was at the weekly time and has no answer of its own that
-  still fits.
+  duty at this time, and any start or length that it repeats is right. For a word on the series,
+  that's a yes, a maybe or an undecided, on a date that was at the weekly time and has no answer of
+  its own that still fits.
 - Someone whose last word is a no to an invitation that had them on the series has declined, however
   the date has been moved, canceled or restored, until the no lapses as NOTES.md says. (That leaves
   out a number that was used for two different invitations to the series.)

@@ -16,12 +16,13 @@ pub table Status | label: Str {
 pub fn is_reply_to(answer: Answer, version: Version) -> Bool {
   if version.revision != answer.revision { return false }
   if not answer.is_for_date and version.source is not :series_invitation { return false }
-  quoted = answer.quoted_start else return true
-  if answer.is_for_date {
-    version.service?.slot.start == quoted
+  (start, length) = if answer.is_for_date {
+    (version.service?.slot.start, version.service?.slot.length)
   } else {
-    version.series_start == quoted
+    (version.series_start, version.terms?.time.length)
   }
+
+  (answer.quoted_start else start) == start and (answer.quoted_length else length) == length
 }
 
 fn is_at(version: Version, slot: Slot) -> Bool {
@@ -312,7 +313,9 @@ spec fn was_taken_back(history: History, yes: Answer) -> Bool {
   any no in history.answers {
     no.address == yes.address and no.response is :no and match (yes.is_for_date, no.is_for_date) {
       (true, true) => {
-        no.sent >= yes.sent and no.revision == yes.revision and no.quoted_start == yes.quoted_start
+        no.sent >= yes.sent
+          and no.revision == yes.revision
+          and (no.quoted_start, no.quoted_length) == (yes.quoted_start, yes.quoted_length)
       }
       (true, false) => no.sent > yes.sent
       (false, false) => no.sent >= yes.sent and no.revision >= yes.revision
@@ -333,10 +336,10 @@ spec fn casts_doubt(history: History, answer: Answer, slot: Slot) -> Bool {
 spec fn could_answer(answer: Answer, version: Version) -> Bool {
   version.revision == answer.revision
     and if answer.is_for_date {
-      answer.quoted_start is none or answer.quoted_start == version.service?.slot.start
+      fits_quote(answer, version.service?.slot.start, version.service?.slot.length)
     } else {
       version.source is :series_invitation
-        and (answer.quoted_start is none or answer.quoted_start == version.series_start)
+        and fits_quote(answer, version.series_start, version.terms?.time.length)
     }
 }
 

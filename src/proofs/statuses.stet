@@ -74,6 +74,7 @@ spec fn answers_again(again: Answer, answer: Answer) -> Bool {
     and again.is_for_date == answer.is_for_date
     and again.revision == answer.revision
     and again.quoted_start == answer.quoted_start
+    and again.quoted_length == answer.quoted_length
     and again.sent > answer.sent
 }
 
