@@ -63,6 +63,8 @@ Which answer counts:
 
 Reading and showing:
 - In a folder, every .ics file is read, in subfolders too, apart from hidden ones.
+- A link in the folder stops every command, since there may be messages behind it, unless it's hidden
+  or is an .ics file that leads to another file in the folder. The folder itself may be a link.
 - One unreadable message stops every command. COUNTER, DECLINECOUNTER and REFRESH messages, and those
   with no events, are ignored with a warning. A warning doesn't change the exit code.
 - A series that never ends is shown to twelve weeks past today, `--from` or its first date, whichever

@@ -17,12 +17,15 @@ pub fn read(path: Path, name: Str) -> List<Found> {
   if io.stat(path)?.kind != :folder { return [Found { name, contents: io.read(path) }] }
   var found = List<Found>()
   for entry in io.walk(path, below => not is_hidden(below)) {
-    is_calendar = entry.name.lower_ascii().ends_with(".ics") and entry.stat.kind is not :folder
-    if is_calendar and not is_hidden(entry.name) {
+    if is_hidden(entry.name) or entry.stat.kind is :folder { continue }
+    if entry.name.lower_ascii().ends_with(".ics") {
       found.push(Found {
         name: "{name.trim_suffix("/")}/{entry.name}",
         contents: io.read(entry.path),
       })
+    } else if entry.stat.kind is :link {
+      // It may lead to a folder of messages, and we may not look outside this one to see.
+      fail io.error(entry.path, :link)
     }
   }
 
