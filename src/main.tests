@@ -337,3 +337,11 @@ test "reply settles a duty that was made longer without a new number" with scena
       .ends_with("  confirmed: bo@x.org\n  ask again: ann@x.org\n")
   })
 }
+
+test "a list of people in one --who is refused, and not taken for one person" with scenarios {
+  list = each("Cy <cy@x.org>, Di <di@x.org>", "cy@x.org;di@x.org")
+  with_tool(() => {
+    expect run_command("add mail coffee --who '{list}'").exit_code == 2
+    expect day(3) == untouched
+  })
+}
