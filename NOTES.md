@@ -74,6 +74,7 @@ Reading and showing:
   name needs a VTIMEZONE in the same message, whose newest yearly rules are used for every year.
 
 Changing:
+- Each `--who` is one person. One that holds a second email address, even as its name, is refused.
 - A change to a series applies to its past dates too. To change its weekday or its number of dates,
   cancel it and invite again.
 - Moving a series leaves a date that has its own time where it is. A stand-in on a date that does

@@ -25,12 +25,24 @@ pub fn Person.of(address: Str, name: Str) -> Person? {
 
 // Reads ann@example.org or Ann Lee <ann@example.org>.
 pub Person is FromText {
-  misfit = "must have an email address"
+  misfit = "must have just one email address"
 
   fn read(text: Str) -> Person? {
-    (name, some(rest)) = text.trim().cut_last('<') else return Person.of(text.trim(), "")
-    Person.of(try rest.strip_suffix(">"), name)
+    person = try match text.trim().cut_last('<') {
+      (name, some(rest)) => Person.of(try rest.strip_suffix(">"), name)
+      (address, none) => Person.of(address, "")
+    }
+
+    if has_only_address(text, person.address) { person } else { none }
   }
+}
+
+const around_addresses = ascii_set(" \t\r\n,;:<>()\"")
+
+// A list of people that's pasted from an email would otherwise pass for one long name or address.
+fn has_only_address(text: Str, address: Str) -> Bool {
+  named = text.split_in(around_addresses).filter_map(word => Person.of(word.trim_chars("'"), ""))
+  address.count("@") == 1 and named.all(person => person.address == address)
 }
 
 // Puts people in order of address, with none twice.
