@@ -345,3 +345,15 @@ test "a list of people in one --who is refused, and not taken for one person" wi
     expect day(3) == untouched
   })
 }
+
+test "an option that's given twice is refused, and not half obeyed" with scenarios {
+  arguments = each(
+    "cancel mail coffee --on 2027-01-03 --on 2027-01-10",
+    "reply mail coffee --who ann@x.org --who bo@x.org --says no",
+  )
+  with_tool(() => {
+    result = run_command(arguments)
+    expect result.exit_code == 2 and result.stderr.contains("was given twice")
+    expect [day(3), day(10)] == [untouched, untouched]
+  })
+}
