@@ -75,6 +75,7 @@ Reading and showing:
 
 Changing:
 - Each `--who` is one person. One that holds a second email address, even as its name, is refused.
+- No option may be given twice, apart from `--who` for `invite`, `add` and `drop`.
 - A change to a series applies to its past dates too. To change its weekday or its number of dates,
   cancel it and invite again.
 - Moving a series leaves a date that has its own time where it is. A stand-in on a date that does

@@ -103,7 +103,7 @@ fn run(command: Command) {
 fn tell(message: Str) { Log.line("rota: {system.unquoted_line(message)}") }
 
 fn main() -> u8 {
-  command = cli.read<Command>("rota") catch e { return cli.report(e) }
+  command = cli.read<Command>("rota", reject_repeats: true) catch e { return cli.report(e) }
   run(command) catch failure {
     match failure {
       BadFiles(bad) => for line in bad.lines { tell(line) }
