@@ -357,3 +357,13 @@ test "an option that's given twice is refused, and not half obeyed" with scenari
     expect [day(3), day(10)] == [untouched, untouched]
   })
 }
+
+test "a no counts, however its sender's calendar spells their address" with scenarios {
+  (typed, sent) = each(("ann+rota", "ann%2Brota"), ("zoë", "zo%C3%AB"), ("ZOË", "zoë"))
+  with_tool(() => {
+    _ = posted("add mail coffee --who {typed}@x.org")
+    _ = posted("reply mail coffee --who {typed}@x.org --says yes")
+    write_file("mail/no.ics", reply(sent, :no, 1).replace("STAMP:2027", "STAMP:2099"))
+    expect run_command("show mail --to 2027-01-03").stdout.contains("  declined: ")
+  })
+}
