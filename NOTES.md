@@ -59,7 +59,8 @@ Which answer counts:
 - An answer that repeats a start or a length is only to an invitation that had them. If one revision
   number was used for two times, only an answer that repeats what's new counts.
 - Delegating is declining. A reply that answers for several people is refused.
-- People are known by email address, in any case. Nothing checks who really sent a file.
+- People are known by email address, in any case, once a mailto:'s escapes such as %2B are undone.
+  Nothing checks who really sent a file.
 
 Reading and showing:
 - In a folder, every .ics file is read, in subfolders too, apart from hidden ones.

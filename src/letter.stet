@@ -117,7 +117,7 @@ fn Letter.vevent(self, date: Date?, event: Event) -> Component {
 }
 
 fn person_line(name: Str, person: Person) -> Property {
-  var property = Property { name, value: "mailto:{person.address}" }
+  var property = Property { name, value: "mailto:{person.address.replace("%", "%25")}" }
   if not person.name.is_empty() { property.parameters.push(("CN", person.name)) }
   property
 }

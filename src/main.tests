@@ -359,7 +359,13 @@ test "an option that's given twice is refused, and not half obeyed" with scenari
 }
 
 test "a no counts, however its sender's calendar spells their address" with scenarios {
-  (typed, sent) = each(("ann+rota", "ann%2Brota"), ("zoë", "zo%C3%AB"), ("ZOË", "zoë"))
+  (typed, sent) = each(
+    ("ann+rota", "ann%2Brota"),
+    ("zoë", "zo%C3%AB"),
+    ("ZOË", "zoë"),
+    ("a%41", "a%2541"),
+    ("a%z", "a%z"),
+  )
   with_tool(() => {
     _ = posted("add mail coffee --who {typed}@x.org")
     _ = posted("reply mail coffee --who {typed}@x.org --says yes")

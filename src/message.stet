@@ -91,10 +91,15 @@ fn read_recurrence(event: Component, calendar: Component) -> Time? {
 
 fn read_person(property: Property) -> Person? {
   value = property.value.trim().lower_ascii()
+  name = property.parameter("CN") else ""
 
   // Apple's servers write an id of their own as the value, and put the address in EMAIL.
-  address = value.strip_prefix("mailto:") else property.parameter("EMAIL") else value
-  Person.of(address.trim(), property.parameter("CN") else "")
+  escaped = value.strip_prefix("mailto:")
+    else return Person.of((property.parameter("EMAIL") else value).trim(), name)
+
+  // A URI may have %2B for a +, but some writers don't escape even a %.
+  decoded = escaped.trim().percent_decode() else ""
+  Person.of(decoded, name) else Person.of(escaped.trim(), name)
 }
 
 fn read_attendee(property: Property) -> Person {

@@ -1,5 +1,6 @@
 // What a message says about a series, once its text has been read.
 import time { Date, TimeOfDay }
+import unicode
 import zone { LocalTime }
 import ./ical
 import ./times { Time, TimeZone }
@@ -18,9 +19,10 @@ pub fn Person.of(address: Str, name: Str) -> Person? {
   (user, some(host)) = address.cut_last('@') else return none
   if user.is_empty() or host.is_empty() { return none }
   if address.bytes.any(c => c <= ' ' or c is '<' | '>' | ',' | ':') { return none }
-  is_named = not name.trim().equals_no_case_ascii(address)
+  lower = unicode.lower_simple(address)
+  is_named = unicode.lower_simple(name.trim()) != lower
   shown = if is_named { ical.one_line_break(name.trim()) } else { "" }
-  Person { address: address.lower_ascii(), name: shown }
+  Person { address: lower, name: shown }
 }
 
 // Reads ann@example.org or Ann Lee <ann@example.org>.
