@@ -13,6 +13,20 @@
 - **Does a no to the series count if that revision isn't here, or didn't have me on the series?**
   Here it does, with a warning. It's taken to refuse the invitation that was in force at its number,
   and needs one. If I wasn't on the series, it also lapses when I'm put on it.
+- **Should "decline and propose a new time" take back my yes?** It arrives as a COUNTER. Here it's
+  ignored, with a warning that names nobody, so I stay confirmed. It could count as a no.
+- **Should a delegate's acceptance stop every command?** It lists both the delegate and whoever
+  asked them, so here it's refused until the file is removed. It could count as a no and a yes.
+- **Should a message be ignored silently when it's stamped later but loses on its number?** Here it
+  is. If another calendar moves a date in revision 1, and later leaves it out of the series by an
+  EXDATE in revision 1, the service is still shown, with its people confirmed. It could warn.
+- **Should a cancellation of a day that has no service be ignored silently?** Here it is, as when it
+  names a moved service by its new day, which then goes ahead. It could warn.
+- **Should an answer that's stamped in the future outrank my later ones?** Here it does, so a yes
+  from a clock that's years fast beats a real no, until `reply` records that. It could warn.
+- **Should a regular who's off one date be sent that date when the series moves?** Here they get the
+  same invitation as the rest, which has the date without their name, so their calendar may show it
+  again. They could get a message of their own that leaves it out.
 
 ## Rules that must always hold
 1. Accepting an old time never confirms me for a rescheduled duty.
@@ -71,6 +85,7 @@ Reading and showing:
 - A series that never ends is shown to twelve weeks past today, `--from` or its first date, whichever
   is latest, unless there's a `--to`. The calendar ends with the year 9999, in UTC.
 - A carriage return in a title, a place, a description or a name is read as a line break.
+- A day in a DURATION is 24 hours, even if the clocks change during it.
 - Times are shown in each series' own zone. IANA names use the database that's built in. Any other
   name needs a VTIMEZONE in the same message, whose newest yearly rules are used for every year.
 
@@ -80,8 +95,10 @@ Changing:
 - A change to a series applies to its past dates too. To change its weekday or its number of dates,
   cancel it and invite again.
 - Moving a series leaves a date that has its own time where it is. A stand-in on a date that does
-  move gets a message of their own. If that run is cut short, running it again finishes the move.
-- An extra date, outside the weekly rule, moves with the series if it's at the weekly time.
+  move gets a message of their own. If that run is cut short, running it again finishes the move,
+  but doesn't name the messages that the first run saved, which still have to be sent.
+- An extra date, outside the weekly rule, moves with the series if it's at the weekly time. At
+  any other time, it's shown as moved from the weekly time on its own day.
 - `add` and `drop` write only to the people concerned. `restore` uses the series' time and people.
 - A rewritten invitation keeps the title, place, description and people, but not alarms or the like.
 - A command is refused, and writes nothing, if one of its messages wouldn't read back as meant.

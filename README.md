@@ -117,9 +117,11 @@ about changes rest on it.
   show, and sorting and printing the services and the warnings. The printed rota is compared with a
   plain model on generated changes and late answers.
 - When a change is refused, and who its messages are for. The same model checks both.
+- That the answer which `reply` writes is to the invitation in force, and so is the one shown.
+- That two spellings of an address are one person, and that two people are never read as one.
 - Which of two messages with one number is in force, and where someone stands in the cases that are
   left out above, such as when a late answer to an old time follows a current one.
 
-Other tests cover damaged files, two commands at once, a crash during a one-file change, letters at
-each kind of clock change, and ten years of replies. No real calendar app has been tried: the
-samples in test/mail were written by hand.
+Other tests cover damaged files, links in the folder, two commands at once, a crash during a one-file
+change, letters at each kind of clock change, and ten years of replies. No real calendar app has
+been tried: the samples in test/mail were written by hand.
