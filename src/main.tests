@@ -2,7 +2,7 @@
 import server/scenarios {
   CommandResult, check_all_or_nothing, check_concurrent, read_file, run_command, write_file,
 }
-import ./samples { invite, january, reply }
+import ./samples { counter, invite, january, reply }
 
 // Runs a test's commands on a machine where Ann and Bo have been invited, and Ann has accepted.
 fn with_tool(scene: fn()) {
@@ -371,5 +371,36 @@ test "a no counts, however its sender's calendar spells their address" with scen
     _ = posted("reply mail coffee --who {typed}@x.org --says yes")
     write_file("mail/no.ics", reply(sent, :no, 1).replace("STAMP:2027", "STAMP:2099"))
     expect run_command("show mail --to 2027-01-03").stdout.contains("  declined: ")
+  })
+}
+
+test "declining with a proposal of a new time takes back a yes, and moves nothing" with scenarios {
+  with_tool(() => {
+    write_file("mail/counter.ics", counter("ann", :no, 0, 17, sent: 1))
+    result = run_command("show mail --from 2027-01-10 --to 2027-01-17")
+    expect result.stdout == """
+      Sun 2027-01-10 10:00-11:00 UTC  Coffee  [coffee]
+        confirmed: ann@x.org
+        no answer: bo@x.org
+
+      Sun 2027-01-17 10:00-11:00 UTC  Coffee  [coffee]
+        nobody is confirmed
+        declined: ann@x.org
+        no answer: bo@x.org
+
+      """
+    expect result.exit_code == 0 and result.stderr.contains("ann@x.org")
+  })
+}
+
+test "a proposal of a new time can be a maybe, but not a yes" with scenarios {
+  with_tool(() => {
+    write_file("mail/ann.ics", counter("ann", :maybe, 0, sent: 1))
+    write_file("mail/bo.ics", counter("bo", :yes, 0, sent: 2))
+    result = run_command("show mail")
+    service = "10:00-11:00 UTC  Coffee  [coffee]\n"
+      + "  nobody is confirmed\n  tentative: ann@x.org\n  no answer: bo@x.org\n"
+    expect result.stdout.count(service) == 5
+    expect result.exit_code == 0 and result.stderr.contains("bo@x.org")
   })
 }

@@ -70,6 +70,19 @@ pub fn reply(
   calendar("REPLY", event(revision, lines, sent))
 }
 
+// Answers as `reply` does, and proposes two hours from 15:00 instead.
+pub fn counter(
+  who: Str,
+  response: Response,
+  revision: Int,
+  day: Int? = none,
+  sent: Int = 0,
+) -> Text {
+  reply(who, response, revision, day, sent, quoting: 15)
+    .replace("METHOD:REPLY", "METHOD:COUNTER")
+    .replace("END:VEVENT", "DURATION:PT2H\nEND:VEVENT")
+}
+
 pub fn series_of(texts: [Text]) -> Series {
   var notices = List<Notice>()
   for text in texts {
