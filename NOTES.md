@@ -13,8 +13,6 @@
 - **Does a no to the series count if that revision isn't here, or didn't have me on the series?**
   Here it does, with a warning. It's taken to refuse the invitation that was in force at its number,
   and needs one. If I wasn't on the series, it also lapses when I'm put on it.
-- **Should "decline and propose a new time" take back my yes?** It arrives as a COUNTER. Here it's
-  ignored, with a warning that names nobody, so I stay confirmed. It could count as a no.
 - **Should a delegate's acceptance stop every command?** It lists both the delegate and whoever
   asked them, so here it's refused until the file is removed. It could count as a no and a yes.
 - **Should a message be ignored silently when it's stamped later but loses on its number?** Here it
@@ -36,6 +34,7 @@
 5. A message that's written for a change makes that change and no other, and outranks all before it.
 6. No message is ever overwritten, and no rota is printed from messages that couldn't all be read.
 7. Adding or dropping another volunteer never changes where I stand, on any date.
+8. A proposal of a new time never confirms anyone or moves a service.
 
 ## Other rules
 Which message is in force:
@@ -72,6 +71,10 @@ Which answer counts:
   when it answers the invitation from before a date was canceled and restored.
 - An answer that repeats a start or a length is only to an invitation that had them. If one revision
   number was used for two times, only an answer that repeats what's new counts.
+- A COUNTER whose only attendee is DECLINED or TENTATIVE counts as that reply, with its revision,
+  stamp and date. The start and length that it proposes aren't read. Any other COUNTER is ignored,
+  as is one whose series, number, stamp, date or address can't be read. Each of its events is judged
+  alone, and gets a warning that names the series and the attendees, where they can be read.
 - Delegating is declining. A reply that answers for several people is refused.
 - People are known by email address, in any case, once a mailto:'s escapes such as %2B are undone.
   Nothing checks who really sent a file.
@@ -80,8 +83,8 @@ Reading and showing:
 - In a folder, every .ics file is read, in subfolders too, apart from hidden ones.
 - A link in the folder stops every command, since there may be messages behind it, unless it's hidden
   or is an .ics file that leads to another file in the folder. The folder itself may be a link.
-- One unreadable message stops every command. COUNTER, DECLINECOUNTER and REFRESH messages, and those
-  with no events, are ignored with a warning. A warning doesn't change the exit code.
+- One unreadable message stops every command. DECLINECOUNTER and REFRESH messages, and those with no
+  events, are ignored with a warning. A warning doesn't change the exit code.
 - A series that never ends is shown to twelve weeks past today, `--from` or its first date, whichever
   is latest, unless there's a `--to`. The calendar ends with the year 9999, in UTC.
 - A carriage return in a title, a place, a description or a name is read as a line break.

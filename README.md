@@ -62,6 +62,7 @@ Which message counts:
   about the day that its RECURRENCE-ID falls on in the series' zone, and what an invitation says of
   a date is its exception for that date, or else its weekly rule.
 - Two invitations in one zone have the same weekly time just when weekday, start and length agree.
+- A proposal of a new time (a COUNTER) is read as nothing but a no or a maybe, with no time in it.
 - The time in force on a date is one that its highest revision gave.
 - Each date is listed at most once, with the service that's in force and where each of its people
   stands. No service that starts in the days asked for is left out, unless it's there only because a
@@ -111,7 +112,8 @@ is refused if they differ. It's proved that nothing is saved without that check,
 about changes rest on it.
 
 ## What's only tested
-- Reading calendar text, which includes finding the exceptions that are sent with an invitation.
+- Reading calendar text, which includes finding the exceptions that are sent with an invitation, and
+  which COUNTERs count as answers.
 - Turning a zone's clock times into moments, and comparing weekly times across zones.
 - Finding the files, passing the command line on, going through the series, choosing the days to
   show, and sorting and printing the services and the warnings. The printed rota is compared with a

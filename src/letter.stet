@@ -128,7 +128,7 @@ pub fn Letter.reads_back(self) -> Bool {
   texts = ical.split_messages(@text()) catch _ { return false }
   [only] = texts else return false
   read = message.read(only) catch _ { return false }
-  read is :notices(notices) and @is_read_as(notices)
+  @is_read_as(read.notices)
 }
 
 pub fn Letter.is_read_as(self, notices: [Notice]) -> Bool {

@@ -3,7 +3,7 @@ part proofs/reading
 
 import ./ical
 import ./letter { Letter }
-import ./message
+import ./message { Message }
 import ./notice { Notice }
 import ./series { are_merged, has_plan, invitations_in, is_among }
 
@@ -13,7 +13,7 @@ pub data Unreadable { messages: List<Rejected> }
 
 pub type Mailbox {
   pub readonly by_series: Map<Text, List<Notice>>,
-  pub readonly ignored: List<Text>,  // what kind each message was that can't change a rota
+  pub readonly warnings: List<Text>,  // of what was in the messages that can't change a rota
 }
 
 // Takes the texts that `ical.split_messages` returns. It fails if any can't be read, since that one
@@ -51,7 +51,7 @@ fn read_all(texts: [Text]) -> Mailbox {
     every id: Text { identical(result.about(id), all_about(texts, id)) }
   }
 
-  var mailbox = Mailbox { by_series: Map(), ignored: [] }, rejected = List<Rejected>()
+  var mailbox = Mailbox { by_series: Map(), warnings: [] }, rejected = List<Rejected>()
   for at, text in texts {
     invariant rejected.is_empty() == every each in texts[..at] { is_readable(each) }
     invariant if rejected.is_empty() {
@@ -64,21 +64,20 @@ fn read_all(texts: [Text]) -> Mailbox {
     }
 
     prove texts[..at + 1] == texts[..at] + [text]
-    match take parsed {
-      :notices(notices) => for done, each in take notices {
-        invariant if rejected.is_empty() {
-          every id: Text {
-            identical(
-              mailbox.about(id),
-              all_about(texts[..at], id)
-                + (notices_in(text) else [])[..done].filter(told => told.series == id),
-            )
-          }
+    Message { notices, warnings } = take parsed
+    mailbox.warnings.append(warnings)
+    for done, each in take notices {
+      invariant if rejected.is_empty() {
+        every id: Text {
+          identical(
+            mailbox.about(id),
+            all_about(texts[..at], id)
+              + (notices_in(text) else [])[..done].filter(told => told.series == id),
+          )
         }
-
-        mailbox.by_series.get_or_insert(each.series, []).push(each)
       }
-      :ignored(kind) => mailbox.ignored.push(kind)
+
+      mailbox.by_series.get_or_insert(each.series, []).push(each)
     }
   }
 

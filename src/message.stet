@@ -4,28 +4,76 @@ import ./ical { Component, Problem, Property, excerpt }
 import ./notice { Body, Duty, Event, Notice, Person, Plan, Reply, Response, Revision, Weeks }
 import ./times { Time, TimeZone }
 
-type Method = request | cancel | reply
+type Method = request | cancel | reply | counter
 
-// A message is `ignored` if it's of a kind that can't change a rota, such as a counter-proposal.
-pub type Message = notices(List<Notice>) | ignored(Text)
+// The warnings say what was in it that can't change a rota, such as a proposal of a new time.
+pub data Message { notices: List<Notice> = [], warnings: List<Text> = [] }
 
 // Reads one of the texts that `ical.split_messages` returns.
 pub fn read(text: Str) -> Message {
+  // A proposal of a new time can only be a no or a maybe, and stops no command.
+  claim if ical.parse(text) returns parsed
+      and parsed.keyword("METHOD") returns kind
+      and kind == "COUNTER" {
+    succeeds and every told in result.notices { is_bare_no_or_maybe(told) }
+  }
+
   calendar = ical.parse(text)
+  events = calendar.children.filter(child => child.name == "VEVENT")
   name = calendar.keyword("METHOD")
   method: Method = match name {
     "REQUEST" | "PUBLISH" | "" => :request
     "CANCEL" => :cancel
     "REPLY" => :reply
-    "COUNTER" | "DECLINECOUNTER" | "REFRESH" => return :ignored("a {name} message")
+    "COUNTER" if not events.is_empty() => return read_counter(events, calendar)
+    "COUNTER" | "DECLINECOUNTER" | "REFRESH" => return ignored("a {name} message")
     else => fail Problem { reason: "METHOD {excerpt(name)} isn't supported" }
   }
 
-  events = calendar.children.filter(child => child.name == "VEVENT")
-  if events.is_empty() { return :ignored("a message with no events") }
-  var notices = events.map(event => read_notice(method, event, calendar))
+  if events.is_empty() { return ignored("a message with no events") }
+  var notices = events.flat_map(event => read_notices(method, event, calendar))
   attach_exceptions(edit notices)
-  :notices(notices)
+  Message { notices }
+}
+
+fn ignored(what: Str) -> Message { Message { warnings: ["ignored {what}"] } }
+
+spec fn is_bare_no_or_maybe(told: Notice) -> Bool {
+  told.body is :reply(reply)
+    and reply.response is :no | :maybe
+    and reply.quoted_start is none
+    and reply.quoted_length is none
+}
+
+fn read_counter(events: [Component], calendar: Component) -> Message {
+  var message = Message {}
+  for event in events {
+    invariant every told in message.notices { is_bare_no_or_maybe(told) }
+
+    answers = read_notices(:counter, event, calendar) catch Problem(_) { [] }
+    message.warnings.push(counter_warning(event, is_counted: not answers.is_empty()))
+    message.notices.append(answers)
+  }
+
+  message
+}
+
+// Names as much of the series and the attendees as can be read.
+fn counter_warning(event: Component, is_counted: Bool) -> Text {
+  series = ("{read_series(event)}: ") catch Problem(_) { "" }
+  people = notice.each_once(event.all("ATTENDEE").filter_map(attendee => read_person(attendee)))
+  addresses = people.map(person => person.address).join(", ")
+  counter = if people.is_empty() {
+    "a COUNTER message"
+  } else {
+    "a COUNTER message for {addresses}"
+  }
+
+  if is_counted {
+    "{series}took the answer in {counter}, but not the time that it proposes"
+  } else {
+    "{series}ignored {counter}"
+  }
 }
 
 // An invitation to a series doesn't undo the changes to single dates that are sent along with it,
@@ -47,24 +95,31 @@ fn attach_exceptions(edit notices: List<Notice>) {
   }
 }
 
-fn read_notice(method: Method, event: Component, calendar: Component) -> Notice {
-  series = ical.unescape(event.required("UID").value.trim())
-  if series.is_empty() { fail Problem { reason: "a UID is empty" } }
+fn read_notices(method: Method, event: Component, calendar: Component) -> List<Notice> {
+  series = read_series(event)
   recurrence = read_recurrence(event, calendar)
   is_canceled = event.keyword("STATUS") == "CANCELLED"
-  body: Body = match method {
-    :reply => :reply(read_reply(event, calendar))
-    :request | :cancel if is_canceled => :cancellation
-    :request if recurrence is none => :plan(read_plan(event, calendar))
-    :request => :event(read_event(event, calendar))
+  bodies: List<Body> = match method {
+    :reply => [:reply(read_reply(event, calendar))]
+    :counter => if read_counter_reply(event) is some(reply) { [:reply(reply)] } else { [] }
+    :request | :cancel if is_canceled => [:cancellation]
+    :request if recurrence is none => [:plan(read_plan(event, calendar))]
+    :request => [:event(read_event(event, calendar))]
     :cancel => {
       addresses = read_people(event).map(person => person.address)
-      if addresses.is_empty() { :cancellation } else { :removal(addresses) }
+      if addresses.is_empty() { [:cancellation] } else { [:removal(addresses)] }
     }
   }
 
   sent = TimeZone.utc().moment_of(read_time(event.required("DTSTAMP"), calendar))
-  Notice { series, revision: read_revision(event), sent, recurrence, body }
+  revision = read_revision(event)
+  bodies.map(body => Notice { series, revision, sent, recurrence, body })
+}
+
+fn read_series(event: Component) -> Text {
+  series = ical.unescape(event.required("UID").value.trim())
+  if series.is_empty() { fail Problem { reason: "a UID is empty" } }
+  series
 }
 
 fn read_time(property: Property, calendar: Component) -> Time {
@@ -111,8 +166,12 @@ fn read_people(event: Component) -> List<Person> {
   notice.each_once(event.all("ATTENDEE").map(attendee => read_attendee(attendee)))
 }
 
+fn partstat_of(attendee: Property) -> Text {
+  (attendee.parameter("PARTSTAT") else "").upper_ascii()
+}
+
 fn read_response(attendee: Property) -> Response {
-  partstat = (attendee.parameter("PARTSTAT") else "").upper_ascii()
+  partstat = partstat_of(attendee)
   if partstat == "DELEGATED" { return :no }
 
   // RFC 5545 says to treat a value that isn't known as NEEDS-ACTION.
@@ -134,6 +193,13 @@ fn read_reply(event: Component, calendar: Component) -> Reply {
     quoted_start: event.optional("DTSTART").map(start => read_time(start, calendar)),
     quoted_length: read_length(event, calendar),
   }
+}
+
+// A COUNTER's start and length are a proposal, and not what's being answered, so they aren't read.
+fn read_counter_reply(event: Component) -> Reply? {
+  attendee = event.required("ATTENDEE")
+  if partstat_of(attendee) is not "DECLINED" | "TENTATIVE" { return none }
+  Reply { address: read_attendee(attendee).address, response: read_response(attendee) }
 }
 
 // Returns none if the event doesn't say how long it is.

@@ -1,9 +1,6 @@
-import ./samples { at, calendar, duty, event, january }
+import ./samples { at, calendar, counter, duty, event, january }
 
-fn notices_in(method: Str, events: Str) -> List<Notice> {
-  :notices(notices) = read(calendar(method, events)) else panic("the message was ignored")
-  notices
-}
+fn notices_in(method: Str, events: Str) -> List<Notice> { read(calendar(method, events)).notices }
 
 fn body_of(method: Str, lines: Str) -> Body { notices_in(method, event(0, lines))[0].body }
 
@@ -55,7 +52,7 @@ test "an invitation needs a start, and can't end before it" {
 
 expect notices_in("CANCEL", event(each(-1, 2_147_483_648), "")) fails Problem { .. }
 expect plan_of("DTSTART;TZID=Europe/Paris:20270103T100000\nDTEND:{at(3, 11)}").length == 2h
-expect read(calendar("COUNTER", event(0, ""))) is :ignored(_)
+expect notices_in("COUNTER", event(0, "")).is_empty()
 expect read(calendar("ADD", event(0, ""))) fails Problem { .. }
 
 test "people are known by their address, whatever its case" {
@@ -88,4 +85,24 @@ test "an invitation includes the older changes that it's sent with, and no newer
     + event(3, "RECURRENCE-ID:{at(17, 10)}\n{duty(17, 11, "ann")}")
   :plan(plan) = notices_in("REQUEST", events)[1].body else panic("not a plan")
   expect plan.exceptions.keys() == [january(10)]
+}
+
+test "a COUNTER that can't be read is ignored, and named as far as it can be" {
+  for_ann = "ignored a COUNTER message for ann@x.org"
+  (good, bad, warning) = each<(Str, Str, Text)>(
+    ("DTSTAMP", "X-STAMP", "coffee: {for_ann}"),
+    ("SEQUENCE:0", "SEQUENCE:x", "coffee: {for_ann}"),
+    ("RECURRENCE-ID", "RECURRENCE-ID;RANGE=THISANDFUTURE", "coffee: {for_ann}"),
+    ("END:VEVENT", "ATTENDEE:nobody\nEND:VEVENT", "coffee: {for_ann}"),
+    ("UID:coffee", "UID:", for_ann),
+    ("ann@x.org", "ann", "coffee: ignored a COUNTER message"),
+    ("VEVENT", "VTODO", "ignored a COUNTER message"),
+  )
+  message = read(counter("ann", :no, 0, 17).replace(good, bad))
+  expect message.notices.is_empty() and message.warnings == [warning]
+}
+
+test "a COUNTER's no counts even if the time that it proposes makes no sense" {
+  text = counter("ann", :no, 0, 17).replace(each(at(17, 15), "PT2H"), "soon")
+  expect read(text).notices[0].body is :reply(Reply { response: :no, .. })
 }

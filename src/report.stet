@@ -50,7 +50,7 @@ fn Window.for_series(self, series: Series) -> Window {
 pub data Rota { text: Text, warnings: List<Text> }
 
 pub fn rota(mailbox: Mailbox, window: Window) -> Rota {
-  var entries = List<Entry>(), doubts = Set.of(mailbox.ignored.map(kind => "ignored {kind}"))
+  var entries = List<Entry>(), doubts = Set.of(mailbox.warnings)
   for id, notices in mailbox.by_series {
     series = Series.of(notices) else {
       doubts.add("{id}: its invitation is missing, so its other messages are left out")

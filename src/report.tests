@@ -1,4 +1,4 @@
-import ./samples { cancel, invite, invite_on, january, reply }
+import ./samples { cancel, counter, invite, invite_on, january, reply }
 
 fn rota_of(texts: [Text], from: Int = 1, to: Int = 31) -> Text {
   rota(Mailbox.of(texts), Window { from: january(from), to: january(to), today: january(7) }).text
@@ -80,7 +80,11 @@ test "a message that doesn't fit gets one warning" {
       cancel(1).replace("coffee", "tea"),
       "tea: its invitation is missing, so its other messages are left out",
     ),
-    (reply("ann", :yes, 0).replace("REPLY", "COUNTER"), "ignored a COUNTER message"),
+    (counter("ann", :yes, 0), "coffee: ignored a COUNTER message for ann@x.org"),
+    (
+      counter("ann", :no, 0),
+      "coffee: took the answer in a COUNTER message for ann@x.org, but not the time that it proposes",
+    ),
   )
   expect warnings_of([invite(0, 10, "ann"), text]) == [warning]
 }

@@ -85,9 +85,6 @@ pub fn counter(
 
 pub fn series_of(texts: [Text]) -> Series {
   var notices = List<Notice>()
-  for text in texts {
-    if message.read(text) is :notices(more) { notices.extend(more) }
-  }
-
+  for text in texts { notices.extend(message.read(text).notices) }
   Series.of(notices) else panic("there's no invitation")
 }

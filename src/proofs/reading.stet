@@ -6,8 +6,7 @@ spec fn is_readable(text: Text) -> Bool { notices_in(text) is not none }
 // Returns none if the message can't be read.
 fn notices_in(text: Str) -> List<Notice>? {
   parsed = message.read(text) catch _ { return none }
-  :notices(notices) = take parsed else return List<Notice>()
-  notices
+  parsed.notices
 }
 
 spec fn one_about(text: Text, id: Text) -> List<Notice> {
