@@ -404,3 +404,22 @@ test "a proposal of a new time can be a maybe, but not a yes" with scenarios {
     expect result.exit_code == 0 and result.stderr.contains("bo@x.org")
   })
 }
+
+test "a delegate's acceptance declines for whoever asked them" with scenarios {
+  with_tool(() => {
+    ann = "ATTENDEE;PARTSTAT=DELEGATED;DELEGATED-TO=\"mailto:cy@x.org\":mailto:ann@x.org"
+    handover = reply("cy", :yes, 0, 17, sent: 1).replace("END:VEVENT", "{ann}\nEND:VEVENT")
+    write_file("mail/cy.ics", handover)
+    expect run_command("show mail --from 2027-01-17 --to 2027-01-17") == CommandResult {
+      stdout: "Sun 2027-01-17 10:00-11:00 UTC  Coffee  [coffee]\n"
+        + "  nobody is confirmed\n  declined: ann@x.org\n  no answer: bo@x.org\n",
+      stderr: "rota: coffee on 2027-01-17: cy@x.org answered revision 0,"
+        + " but it doesn't invite them on that date\n",
+    }
+
+    expect day(10) == untouched
+    _ = posted("add mail coffee --on 2027-01-17 --who cy@x.org")
+    write_file("mail/cy.ics", handover.replace("SEQUENCE:0", "SEQUENCE:1"))
+    expect day(17) == "10:00-11:00; confirmed: cy; declined: ann; no answer: bo"
+  })
+}
