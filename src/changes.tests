@@ -523,3 +523,35 @@ test "a COUNTER gives the rota of its one no or maybe, or of no message, and is 
       and counter.guests.all(guest => warning.contains(person(guest.name).address))
   })
 }
+
+fn expect_read_as_plain_replies(texts: [Text], returned: Returned) {
+  answering = returned.guests.filter(guest => {
+    returned.guests.size == 1 or guest.partstat is not :needs_action
+  })
+
+  is_handover = answering.size == 2
+    and Set.of(answering.map(guest => guest.name)).size == 2
+    and answering.count(guest => guest.partstat is :delegated) == 1
+  if answering.size != 1 and not is_handover {
+    expect Mailbox.of(texts + [returned.text("REPLY")]) fails mailbox.Unreadable { .. }
+    return
+  }
+
+  window = Window { today: january(1) }
+  replies = answering.map(guest => returned.plain_reply(guest))
+  expect report.rota(Mailbox.of(texts + [returned.text("REPLY")]), window)
+    == report.rota(Mailbox.of(texts + replies), window)
+}
+
+test "a reply is from one person, or from each of two in a handover, or is refused" (
+  folder: Folder,
+  returned: Returned,
+  giver: Name,
+) {
+  texts = [samples.invite(0, 10, "ann bo")] + folder.map(posted => posted.text())
+  expect_read_as_plain_replies(texts, returned)
+
+  // A handover is seldom drawn by chance.
+  guests = [Guest { name: giver, partstat: :delegated }] + returned.guests.first_items(2)
+  expect_read_as_plain_replies(texts, Returned { ..returned, guests })
+}
