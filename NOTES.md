@@ -13,8 +13,6 @@
 - **Does a no to the series count if that revision isn't here, or didn't have me on the series?**
   Here it does, with a warning. It's taken to refuse the invitation that was in force at its number,
   and needs one. If I wasn't on the series, it also lapses when I'm put on it.
-- **Should a delegate's acceptance stop every command?** It lists both the delegate and whoever
-  asked them, so here it's refused until the file is removed. It could count as a no and a yes.
 - **Should a message be ignored silently when it's stamped later but loses on its number?** Here it
   is. If another calendar moves a date in revision 1, and later leaves it out of the series by an
   EXDATE in revision 1, the service is still shown, with its people confirmed. It could warn.
@@ -75,7 +73,9 @@ Which answer counts:
   stamp and date. The start and length that it proposes aren't read. Any other COUNTER is ignored,
   as is one whose series, number, stamp, date or address can't be read. Each of its events is judged
   alone, and gets a warning that names the series and the attendees, where they can be read.
-- Delegating is declining. A reply that answers for several people is refused.
+- Delegating is declining. A reply that answers for two people, just one of them DELEGATED, counts
+  as a reply from each, so the delegate is only confirmed if they were invited. Any other reply that
+  answers for several people is refused. Other guests that it lists as undecided aren't counted.
 - People are known by email address, in any case, once a mailto:'s escapes such as %2B are undone.
   Nothing checks who really sent a file.
 

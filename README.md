@@ -113,7 +113,7 @@ about changes rest on it.
 
 ## What's only tested
 - Reading calendar text, which includes finding the exceptions that are sent with an invitation, and
-  which COUNTERs count as answers.
+  whose answers a COUNTER or a delegate's reply holds.
 - Turning a zone's clock times into moments, and comparing weekly times across zones.
 - Finding the files, passing the command line on, going through the series, choosing the days to
   show, and sorting and printing the services and the warnings. The printed rota is compared with a

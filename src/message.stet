@@ -100,7 +100,7 @@ fn read_notices(method: Method, event: Component, calendar: Component) -> List<N
   recurrence = read_recurrence(event, calendar)
   is_canceled = event.keyword("STATUS") == "CANCELLED"
   bodies: List<Body> = match method {
-    :reply => [:reply(read_reply(event, calendar))]
+    :reply => answering(event).map(attendee => Body.reply(read_reply(attendee, event, calendar)))
     :counter => if read_counter_reply(event) is some(reply) { [:reply(reply)] } else { [] }
     :request | :cancel if is_canceled => [:cancellation]
     :request if recurrence is none => [:plan(read_plan(event, calendar))]
@@ -170,15 +170,18 @@ fn partstat_of(attendee: Property) -> Text {
   (attendee.parameter("PARTSTAT") else "").upper_ascii()
 }
 
+fn has_delegated(attendee: Property) -> Bool { partstat_of(attendee) == "DELEGATED" }
+
 fn read_response(attendee: Property) -> Response {
+  if has_delegated(attendee) { return :no }
   partstat = partstat_of(attendee)
-  if partstat == "DELEGATED" { return :no }
 
   // RFC 5545 says to treat a value that isn't known as NEEDS-ACTION.
   Response.all.first_where(response => response.partstat == partstat) else :undecided
 }
 
-fn read_reply(event: Component, calendar: Component) -> Reply {
+// Returns the attendees that a reply answers for.
+fn answering(event: Component) -> List<Property> {
   var attendees = event.all("ATTENDEE")
 
   // Some calendars list the other guests too, and a delegate is listed with whoever asked them.
@@ -186,7 +189,19 @@ fn read_reply(event: Component, calendar: Component) -> Reply {
     attendees.retain(attendee => read_response(attendee) is not :undecided)
   }
 
-  [attendee] = attendees else fail Problem { reason: "a reply has to answer for just one ATTENDEE" }
+  match attendees {
+    [_] => attendees
+    [one, other] if is_handover(one, other) => attendees
+    else => fail Problem { reason: "a reply has to answer for just one ATTENDEE" }
+  }
+}
+
+fn is_handover(one: Property, other: Property) -> Bool {
+  has_delegated(one) != has_delegated(other)
+    and read_attendee(one).address != read_attendee(other).address
+}
+
+fn read_reply(attendee: Property, event: Component, calendar: Component) -> Reply {
   Reply {
     address: read_attendee(attendee).address,
     response: read_response(attendee),

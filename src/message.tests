@@ -75,7 +75,7 @@ test "a reply is from the one attendee who answers" {
   ann = "ATTENDEE;PARTSTAT=delegated:mailto:ann@x.org"
   expect body_of("REPLY", "ATTENDEE:mailto:bo@x.org\n{ann}")
     is :reply(Reply { address: "ann@x.org", response: :no, .. })
-  expect body_of("REPLY", "{ann}\nATTENDEE;PARTSTAT=ACCEPTED:mailto:bo@x.org") fails Problem { .. }
+  expect body_of("REPLY", "{ann}\nATTENDEE;PARTSTAT=DELEGATED:mailto:bo@x.org") fails Problem { .. }
   expect body_of("REPLY", "") fails Problem { .. }
 }
 
