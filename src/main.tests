@@ -423,3 +423,17 @@ test "a delegate's acceptance declines for whoever asked them" with scenarios {
     expect day(17) == "10:00-11:00; confirmed: cy; declined: ann; no answer: bo"
   })
 }
+
+test "moving the series tells a regular again of a date that they're off" with scenarios {
+  with_tool(() => {
+    _ = posted("drop mail coffee --on 2027-01-17 --who ann@x.org")
+    expect posted("move mail coffee --at 11:00") == """
+      mail/coffee-r2-invitation.ics: send to ann@x.org, bo@x.org
+      mail/coffee-r3-removal-2027-01-17.ics: send to ann@x.org
+
+      """
+    expect day(17) == "11:00-12:00; nobody is confirmed; no answer: bo"
+    _ = posted("reply mail coffee --who bo@x.org --says yes")
+    expect day(17) == "11:00-12:00; confirmed: bo"
+  })
+}
