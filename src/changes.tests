@@ -135,6 +135,16 @@ fn Model.note_invitation(edit self, sunday: Sunday?) {
   }
 }
 
+// After the series has moved, one more revision takes regulars off the dates that they're not on.
+fn Model.note_removals(edit self) {
+  absences = sundays.filter(each => @dates[each].hour is not none).flat_map(held => {
+    @regulars.keys().filter(name => not @dates[held].asked.has(name)).map(name => (held, name))
+  })
+
+  if not absences.is_empty() { @revision += 1 }
+  for (sunday, name) in absences { @end_refusals(sunday, name) }
+}
+
 // Goes through someone's answers in the order that they gave them.
 fn Model.status(self, sunday: Sunday, name: Name) -> Status {
   theirs = @said.filter(said => said.name == name and (said.sunday else sunday) == sunday)
@@ -211,6 +221,23 @@ fn expect_those_concerned_are_told(before: [ModelDate], after: [ModelDate], lett
   }
 }
 
+// A calendar goes by the highest number that it's sent, and shows each date that's in an
+// invitation, whoever is named on it. That has to leave each person with just the dates that
+// they're on.
+fn expect_calendars_are_right(dates: [ModelDate], letters: [Letter]) {
+  for sunday in sundays {
+    date = january(day_of(sunday))
+    for name in Name.all {
+      theirs =
+        letters.filter(letter => (letter.date else date) == date and letter.to.has(person(name)))
+      newest = theirs.max_by(letter => letter.revision) else continue
+      is_shown = newest.purpose is :invitation
+        and (newest.date == date or newest.plan.event_on(date) is not none)
+      expect is_shown == dates[sunday].asked.has(name)
+    }
+  }
+}
+
 fn ModelDate.hour_for(self, name: Name) -> Hour? {
   if @asked.has(name) { @hour } else { none }
 }
@@ -242,6 +269,10 @@ fn printed_rota(texts: [Text]) -> Text {
   report.rota(Mailbox.of(texts), Window { today: january(1) }).text
 }
 
+fn texts_of(letters: [Letter]) -> List<Text> {
+  letters.flat_map(letter => ical.split_messages(letter.text()))
+}
+
 fn take_step(edit model: Model, edit texts: List<Text>, step: Step) {
   if step is :accept(sunday, name, pick)
       | :waver(sunday, name, pick)
@@ -265,6 +296,7 @@ fn take_step(edit model: Model, edit texts: List<Text>, step: Step) {
   before = copy model.dates
   expect model.change(step) == not letters.is_empty()
   expect_those_concerned_are_told(before, model.dates, letters)
+  expect_calendars_are_right(model.dates, letters)
   for letter in letters {
     expect letter.reads_back()
     texts.extend(ical.split_messages(letter.text()))
@@ -273,6 +305,7 @@ fn take_step(edit model: Model, edit texts: List<Text>, step: Step) {
   if letters.is_empty() { return }
   if step is :move(sunday, _) | :add(sunday, _) { model.note_invitation(sunday) }
   if step is :restore(sunday) { model.note_invitation(sunday) }
+  if step is :move(none, _) { model.note_removals() }
 }
 
 fn play(steps: [Step], seed: u64) {
@@ -398,8 +431,7 @@ fn expect_others_unmoved(texts: [Text]) {
     before = standings_without(name, texts)
     for step in scopes.flat_map(scope => [Step.add(scope, name), Step.drop(scope, name)]) {
       letters = letters_for(step, mailbox.about("coffee")) catch Refusal(_) { continue }
-      written = letters.flat_map(letter => ical.split_messages(letter.text()))
-      expect standings_without(name, texts + written) == before
+      expect standings_without(name, texts + texts_of(letters)) == before
     }
   }
 }
@@ -470,6 +502,39 @@ test "an answer that reply writes for a date is shown, whatever else the folder 
     history = samples.series_of(texts + ical.split_messages(letter.text())).history(date)
     expect answers.status(history, service.slot, who.address) == expected
   }
+}
+
+test "a move ends with a removal for each date that lacks a regular, and those change nothing" (
+  folder: Folder,
+  teams: [Team; 2],
+) {
+  texts = folder.map(posted => posted.text()) + [
+    samples.invite(0, 10, "ann bo"),
+    samples.invite_on(3, 17, 10, names_in(teams[0])),
+    samples.invite_on(3, 3, 9, names_in(teams[1])),
+  ]
+  letters = letters_for(:move(none, 11), Mailbox.of(texts).about("coffee")) catch Refusal(_) {
+    return
+  }
+
+  at = letters.find_where(letter => letter.date is none) else panic("an invitation to the series")
+  moved = texts + texts_of(letters[..at + 1])
+  expected = [3, 10, 17].filter_map(day => {
+    service = try samples.series_of(moved).history(january(day)).current()
+    off = letters[at].to.filter(regular => not service.duty.people.has(regular))
+    if off.is_empty() { none } else { (some(january(day)), off) }
+  })
+
+  removals = letters[at + 1..]
+  expect removals.map(removal => (removal.date, removal.to)) == expected
+  for removal in removals {
+    expect removal.purpose is :removal and removal.revision == letters[at].revision + 1
+    expect removal.event.duty.people == removal.to and removal.reads_back()
+  }
+
+  window = Window { today: january(1) }
+  expect report.rota(Mailbox.of(moved + texts_of(removals)), window)
+    == report.rota(Mailbox.of(moved), window)
 }
 
 table Partstat | word: Str      | response: Response {
