@@ -20,9 +20,6 @@
   names a moved service by its new day, which then goes ahead. It could warn.
 - **Should an answer that's stamped in the future outrank my later ones?** Here it does, so a yes
   from a clock that's years fast beats a real no, until `reply` records that. It could warn.
-- **Should a regular who's off one date be sent that date when the series moves?** Here they get the
-  same invitation as the rest, which has the date without their name, so their calendar may show it
-  again. They could get a message of their own that leaves it out.
 
 ## Rules that must always hold
 1. Accepting an old time never confirms me for a rescheduled duty.
@@ -99,7 +96,11 @@ Changing:
   cancel it and invite again.
 - Moving a series leaves a date that has its own time where it is. A stand-in on a date that does
   move gets a message of their own. If that run is cut short, running it again finishes the move,
-  but doesn't name the messages that the first run saved, which still have to be sent.
+  but doesn't name the invitations that the first run saved, which still have to be sent.
+- For each date that goes ahead without some of the series' people, moving the series also writes
+  them a removal, as `drop --on` would. These are all numbered one above the new invitation, and
+  listed after it, in date order. They change nothing in the rota. They're saved before it, so a run
+  that's cut short may leave some that needn't be sent, since the next run writes its own.
 - An extra date, outside the weekly rule, moves with the series if it's at the weekly time. At
   any other time, it's shown as moved from the weekly time on its own day.
 - `add` and `drop` write only to the people concerned. `restore` uses the series' time and people.

@@ -98,7 +98,8 @@ What a change does:
 - `invite` gives just the dates of its plan, and `cancel` calls off the date or all of them.
   `restore` brings a date back at the weekly time, with the series' people.
 - `move --on` gives a date the day, time and length that were asked for, and keeps the rest. `move`
-  takes along the dates that were at the weekly time, and no others. Neither changes who is on.
+  takes along the dates that were at the weekly time, and no others. Neither changes who is on,
+  even with the removals that `move` writes for regulars who are off a date.
 - `add` and `drop` put on or take off just those named. Every time and duty stays, canceled dates
   stay canceled, and everyone else stands where they did.
 - `reply` writes the answer that was given, and changes no service and nobody else's standing.
@@ -119,11 +120,12 @@ about changes rest on it.
   show, and sorting and printing the services and the warnings. The printed rota is compared with a
   plain model on generated changes and late answers.
 - When a change is refused, and who its messages are for. The same model checks both.
+- That `move` writes every removal that's due, and that those leave everyone where they stood.
 - That the answer which `reply` writes is to the invitation in force, and so is the one shown.
 - That two spellings of an address are one person, and that two people are never read as one.
 - Which of two messages with one number is in force, and where someone stands in the cases that are
   left out above, such as when a late answer to an old time follows a current one.
 
-Other tests cover damaged files, links in the folder, two commands at once, a crash during a one-file
-change, letters at each kind of clock change, and ten years of replies. No real calendar app has
+Other tests cover damaged files, links in the folder, two commands at once, a crash during a move,
+letters at each kind of clock change, and ten years of replies. No real calendar app has
 been tried: the samples in test/mail were written by hand.

@@ -11,8 +11,8 @@ import ./series {
   Saving, Series, agrees_with, all_give, answers_change_only_theirs, are_merged,
   canceled_on_every_date, concerns, current_plan_is_current, date_is_untouched, has_plan,
   invited_again_keeps_status, is_just_for, new_plan_is_current, plan_is_kept, plan_is_newest,
-  planned, service_from, weekly_slot, written_plan_is_current, written_removal_takes_off,
-  written_service_is_current,
+  planned, service_from, takes_nobody_from, weekly_slot, written_plan_is_current,
+  written_removal_takes_off, written_service_is_current,
 }
 import ./times { TimeZone }
 
@@ -22,7 +22,11 @@ pub data Refusal { reason: Text }
 // Even a reply's number is passed, or a stray answer could confirm someone for the new revision.
 fn next_revision(notices: [Notice]) -> Revision {
   highest = notices.map(each => each.revision).max() else return 0
-  Revision.of(highest + 1) else fail Refusal { reason: "its revision numbers have run out" }
+  revision_after(highest)
+}
+
+fn revision_after(revision: Revision) -> Revision {
+  Revision.of(revision + 1) else fail Refusal { reason: "its revision numbers have run out" }
 }
 
 spec fn outranks(letter: Letter, notices: [Notice]) -> Bool {
@@ -231,11 +235,10 @@ pub fn move_series(
     Series.of(notices) is some(series)
       and series.is_canceled() returns _
       and not series.is_canceled()
-      and result.last() is some(whole)
-      and whole.date is none
+      and result.first_where(letter => letter.date is none) is some(whole)
       and series.current_plan() returns _
       and is_moved(series.current_plan(), whole.plan, starts_at, length)
-      and every letter in result { goes_with(letter, whole) }
+      and every letter in result { goes_with(letter, whole) or follows(letter, whole) }
   }
 
   series = live_series(notices)
@@ -276,7 +279,31 @@ pub fn move_series(
     }
   }
 
-  letters + [whole]
+  removals = removals_after(whole)
+  letters + [whole] + removals
+}
+
+// A regular's calendar shows every date in an invitation to the series, even one that they're off.
+fn removals_after(whole: Letter) -> List<Letter> {
+  claim if succeeds {
+    every letter in result { follows(letter, whole) }
+  }
+
+  // A removal says nothing of the other dates, so each needn't hold a copy of them all.
+  blank = Letter { ..whole, purpose: :removal, plan: Plan { ..whole.plan, exceptions: Map() } }
+  var letters = List<Letter>()
+  for date in whole.plan.exceptions.keys().sorted() {
+    invariant every letter in letters { follows(letter, whole) }
+
+    var event = whole.plan.event_on(date) else continue
+    absent = whole.plan.duty.people.filter(person => not event.duty.has(person.address))
+    if absent.is_empty() { continue }
+    event.duty.people = absent
+    revision = revision_after(whole.revision)
+    letters.push(Letter { ..blank, revision, date, event, to: absent })
+  }
+
+  letters
 }
 
 // Writes someone's answer to the newest invitation, for one date or for the series.

@@ -47,8 +47,13 @@ fn post(
     fail Refusal { reason: "{series}: that can't be written in a way that reads back the same" }
   }
 
-  for letter in letters {
-    name = folders.save(path, letter)
+  // A move can't be run again once its invitation is saved, so its removals are saved first.
+  early_names = letters.map(letter => {
+    if letter.purpose is :removal { some(folders.save(path, letter)) } else { none }
+  })
+
+  for at, letter in letters {
+    name = early_names[at] else folders.save(path, letter)
     recipients = if letter.to.is_empty() {
       "nobody"
     } else {

@@ -179,6 +179,7 @@ test "moving the series keeps what was changed on single dates" with scenarios {
     expect posted("move mail coffee --at 11:00") == """
       mail/coffee-r5-invitation-2027-01-17.ics: send to cy@x.org
       mail/coffee-r5-invitation.ics: send to ann@x.org, bo@x.org
+      mail/coffee-r6-removal-2027-01-17.ics: send to bo@x.org
 
       """
     expect day(3) == "11:00-12:00; canceled"
@@ -210,7 +211,14 @@ test "two changes at once act as if one came after the other" with scenarios {
 }
 
 test "whatever fails, a change is made whole or not at all" with scenarios {
-  with_tool(() => check_all_or_nothing("move mail coffee --at 11:00", reads: ["show mail"]))
+  has_removal = each(false, true)
+  with_tool(() => {
+    if has_removal {
+      _ = posted("drop mail coffee --on 2027-01-17 --who ann@x.org")
+    }
+
+    check_all_or_nothing("move mail coffee --at 11:00", reads: ["show mail"])
+  })
 }
 
 test "reply answers the newest invitation, and outranks the sender's earlier answers"
@@ -435,5 +443,31 @@ test "moving the series tells a regular again of a date that they're off" with s
     expect day(17) == "11:00-12:00; nobody is confirmed; no answer: bo"
     _ = posted("reply mail coffee --who bo@x.org --says yes")
     expect day(17) == "11:00-12:00; confirmed: bo"
+  })
+}
+
+test "a move needs a second revision number only if it has removals" with scenarios {
+  with_tool(() => {
+    _ = posted("drop mail coffee --on 2027-01-17 --who ann@x.org")
+    write_file("mail/stray.ics", reply("bo", :yes, 2_147_483_646, 31))
+    expect run_command("move mail coffee --at 11:00")
+      == refusal("rota: coffee: its revision numbers have run out")
+    expect day(3) == untouched
+    write_file("mail/cancel.ics", samples.cancel(2, 17))
+    expect posted("move mail coffee --at 11:00").lines().size == 1
+  })
+}
+
+test "wherever the disk fails, a move that's run again doesn't lose its removal" with scenarios {
+  passing = each(0..12)
+  with_tool(() => {
+    _ = posted("drop mail coffee --on 2027-01-17 --who ann@x.org")
+    scenarios.main_host()
+      .edit_disk(disk => { disk.failing_changes = [disk.changes_tried + passing] })
+    for _ in 0..2 { _ = run_command("move mail coffee --at 11:00") }
+    moved = [2, 4].first_where(
+      number => read_file("mail/coffee-r{number}-invitation.ics") is not none
+    ) else panic("it wasn't moved")
+    expect read_file("mail/coffee-r{moved + 1}-removal-2027-01-17.ics") is not none
   })
 }

@@ -243,11 +243,14 @@ pub proof fn move_series_moves_it(
   )
 
   spec letters = move_series(saving.before, starts_at, length, now)
-  spec whole = letters[letters.size - 1]
+  spec at = letters.find_where(letter => letter.date is none) else 0
+  spec whole = letters[at]
   prove is_moved(saving.was.current_plan(), whole.plan, starts_at, length)
-  letters_state_plan(saving, letters, whole)
+  letters_state_plan(saving, letters, at, whole)
   starts_from_current(saving, date)
-  written_plan_is_current(saving, whole.revision, whole.plan, date)
+  new_plan_is_current(
+    saving.now, saving.before, saving.written, saving.after, whole.revision, whole.plan, date,
+  )
 }
 
 spec fn posts_all(saving: Saving, letters: [Letter]) -> Bool {
@@ -262,12 +265,16 @@ spec fn posts_all(saving: Saving, letters: [Letter]) -> Bool {
     }
 }
 
-proof fn letters_state_plan(saving: Saving, letters: [Letter], whole: Letter) {
-  require posts_all(saving, letters), is_drafted(whole, saving)
-  require letters.size > 0, identical(letters[letters.size - 1], whole), whole.date is none
-  require every letter in letters { goes_with(letter, whole) }
+proof fn letters_state_plan(saving: Saving, letters: [Letter], at: Int, whole: Letter) {
+  require posts_all(saving, letters), 0 <= at < letters.size, identical(letters[at], whole)
+  require whole.purpose is :invitation, whole.date is none
+  require every letter in letters { goes_with(letter, whole) or follows(letter, whole) }
 
-  claim saving.states(whole.plan), saving.is_at(whole.revision)
+  claim has_plan(saving.written)
+  claim every told in saving.written {
+    (told.revision == whole.revision and agrees_with(told, whole.plan))
+      or takes_nobody_from(told, whole.plan)
+  }
 }
 
 spec fn moved_service(service: Service?, was: Plan, now: Plan, date: Date) -> Service? {
@@ -296,6 +303,18 @@ spec fn goes_with(letter: Letter, whole: Letter) -> Bool {
     some(date) => identical(letter.plan.zone, zone)
       and planned(whole.plan, date, zone) == service_from(letter.event, zone)
   }
+}
+
+// The letter outranks the invitation to the series, and takes off a date nobody who's on it there.
+spec fn follows(letter: Letter, whole: Letter) -> Bool {
+  letter.purpose is :removal
+    and letter.revision == whole.revision + 1
+    and identical(letter.plan.zone, whole.plan.zone)
+    and letter.date is some(date)
+    and planned(whole.plan, date, whole.plan.zone) is some(service)
+    and every person in letter.event.duty.people {
+      not includes(service.duty.people, person.address)
+    }
 }
 
 // An answer is written as it was given. It changes no service, and nobody else's standing.

@@ -89,7 +89,9 @@ pub proof fn highest_versions_decide(history: History, revision: Int, service: S
     version.revision < revision or (version.revision == revision and version.service == service)
   }
 
-  require every removal in history.removals { removal.revision < revision }
+  require every removal in history.removals {
+    if removal.revision >= revision and service is some(held) { not held.duty.has(removal.address) }
+  }
 
   claim history.current() == service
 }

@@ -136,6 +136,14 @@ pub spec fn agrees_with(told: Notice, plan: Plan) -> Bool {
   }
 }
 
+// The message takes off one date only people whom `plan` doesn't have on it.
+pub spec fn takes_nobody_from(told: Notice, plan: Plan) -> Bool {
+  told.body is :removal(addresses)
+    and told.recurrence is some(start)
+    and planned(plan, plan.zone.date_of(start), plan.zone) is some(service)
+    and every address in addresses { not includes(service.duty.people, address) }
+}
+
 pub spec fn Saving.states(self, plan: Plan) -> Bool {
   identical(plan.zone, @was.plan.zone)
     and has_plan(@written)
@@ -227,7 +235,9 @@ pub proof fn new_plan_is_current(
 ) {
   require series.holds(after), are_merged(before, written, after), has_plan(written)
   require every told in before { told.revision < revision }
-  require every told in written { told.revision == revision and agrees_with(told, plan) }
+  require every told in written {
+    (told.revision == revision and agrees_with(told, plan)) or takes_nobody_from(told, plan)
+  }
 
   claim series.history(date).current() == planned(plan, date, plan.zone)
 
@@ -236,7 +246,9 @@ pub proof fn new_plan_is_current(
   prove series.plan_revision == revision and identical(series.plan.zone, plan.zone)
   history_is_as_told(series, after, date)
   prove every told in after {
-    told.revision < revision or (told.revision == revision and agrees_with(told, plan))
+    told.revision < revision
+      or (told.revision == revision and agrees_with(told, plan))
+      or takes_nobody_from(told, plan)
   }
 
   prove every version in history.versions {
