@@ -471,3 +471,8 @@ test "wherever the disk fails, a move that's run again doesn't lose its removal"
     expect read_file("mail/coffee-r{moved + 1}-removal-2027-01-17.ics") is not none
   })
 }
+
+test "a maybe doesn't come back when the no that took it back lapses" with scenarios {
+  maybe = "reply m c --on 2027-01-17 --who ann@x.org --says maybe"
+  expect_ann_after([move_17th, maybe, ann_declines, "move m c --at 09:00"], "ask again, ask again")
+}
