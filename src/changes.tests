@@ -161,7 +161,8 @@ fn Model.status(self, sunday: Sunday, name: Name) -> Status {
       is_last = theirs[index + 1..].all(later => later.sunday is not none)
       has_lapsed = said.to.revision < (@refusals_since.get((sunday, name)) else 0)
       counts = (is_last or is_covered) and not has_lapsed
-      if for_date?.response == :yes or (for_date?.response == :maybe and counts) { for_date = none }
+      if for_date?.response == :maybe { for_series = none }
+      if for_date?.response != :no { for_date = none }
       if counts {
         for_series = said
       } else if for_series is some(earlier)
@@ -351,6 +352,14 @@ test "the rota agrees with the model when two have declined from the start" (
     [Step.decline(none, :ann, 0), Step.waver(1, :bo, 0), Step.decline(none, :bo, 0)] + steps,
     seed,
   )
+}
+
+test "the rota agrees with the model when a late no has taken back a maybe" (
+  steps: Steps,
+  seed: u64,
+) {
+  answered = [Step.accept(none, :ann, 0), Step.waver(1, :ann, 0), Step.decline(none, :ann, 1)]
+  play([Step.move(none, 11)] + answered + steps, seed)
 }
 
 test "a move that stopped after the stand-in's letter is finished by running it again" {

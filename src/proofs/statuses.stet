@@ -15,6 +15,15 @@ pub proof fn status_is_what_was_said(history: History, slot: Slot, address: Str)
       and every again in history.answers { not answers_again(again, answer) }
   }
 
+  // Nobody is tentative or confirmed by an answer to one date from before they declined the series.
+  claim status(history, slot, address) is :no_answer or any answer in history.answers {
+    answer.address == address
+      and shown_as(answer.response) == status(history, slot, address)
+      and was_offered(history, answer, slot)
+      and has_held_since(history, answer, slot)
+      and (not answer.is_for_date or every no in history.answers { not leaves_after(no, answer) })
+  }
+
   spec theirs = history.answers.filter(answer => answer.address == address)
   prove every answer in theirs {
     every again in theirs {
@@ -54,6 +63,25 @@ pub proof fn last_word_is_shown(history: History, slot: Slot, last: Answer) {
   prove every other in theirs { other == last or other.sent < last.sent }
   prove not is_withdrawn(history, theirs, last, slot) and not is_replaced(theirs, last)
   prove deciding_answer(history, theirs, slot) == last
+}
+
+// Once a no to the series has taken back a maybe to one date, no older answer takes its place.
+pub proof fn maybe_is_taken_back(history: History, slot: Slot, maybe: Answer) {
+  require history.answers.has(maybe), maybe.response is :maybe
+  require is_last_for_date(history, maybe), still_fits(history, maybe, slot)
+  require any no in history.answers { leaves_after(no, maybe) }
+
+  claim status(history, slot, maybe.address) is :declined | :ask_again or any later in history.answers {
+    later.address == maybe.address
+      and shown_as(later.response) == status(history, slot, maybe.address)
+      and was_offered(history, later, slot)
+      and has_held_since(history, later, slot)
+      and any no in history.answers { leaves_after(no, maybe) and later.sent > no.sent }
+  }
+}
+
+spec fn leaves_after(no: Answer, answer: Answer) -> Bool {
+  no.address == answer.address and no.response is :no and not no.is_for_date and no.sent > answer.sent
 }
 
 spec fn shown_as(response: Response) -> Status {
