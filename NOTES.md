@@ -7,7 +7,7 @@
 - **Does a no to the series count on a date that I was taken off and put back on before I sent it?**
   Here it doesn't, unless it answers an invitation that's newer than my being taken off. Revision
   numbers say what came first, as they do for a yes, and it may have crossed with the fresh request.
-  That date shows "ask again", or a maybe that I gave it, and `reply --on` declines it.
+  That date shows "ask again", and `reply --on` declines it.
 - **Does a no to the series count on a date that the very invitation I declined held without me?**
   Here it does, if I'm put on that date next, since only a later revision makes it lapse.
 - **Does a no to the series count if that revision isn't here, or didn't have me on the series?**
@@ -30,6 +30,8 @@
 6. No message is ever overwritten, and no rota is printed from messages that couldn't all be read.
 7. Adding or dropping another volunteer never changes where I stand, on any date.
 8. A proposal of a new time never confirms anyone or moves a service.
+9. Nobody is tentative or confirmed by an answer to one date that they sent before declining the
+   series.
 
 ## Other rules
 Which message is in force:
@@ -52,8 +54,10 @@ Which answer counts:
   (its weekday, start or length), cancels the series or takes them off the series. It lapses for
   good on one date once they're taken off that date, or a later revision holds that date without
   them.
-- When it lapses, the earlier answers to the series that it replaced don't come back. Nor does an
-  earlier yes to one date, but a maybe does, if it hasn't lapsed itself.
+- When it lapses, the earlier answers to the series that it replaced don't come back.
+- Any no to the series, even one that doesn't count, takes back an earlier yes or maybe to one date
+  for good. Where a maybe was in force, they're "ask again" unless that no or a later answer counts
+  there. An older answer never takes its place. A further no finds nothing to take back.
 - Any other answer needs the invitation that it answers to be among the messages, and to name its
   sender. It lapses for good on a date once that's moved or canceled, or its sender is taken off it.
 - An acceptance outlives a revision that leaves the time alone.

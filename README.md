@@ -77,6 +77,9 @@ Where someone stands:
   series. Nor does a yes to the series, once they've declined that invitation or a newer one. If
   their last word on a date is a no to its newest invitation, they've declined it, whatever they
   said to the series. (The newest has a higher number than the coordinator's other messages for it.)
+- Nobody is tentative or confirmed by an answer to one date that they sent before declining the
+  series. If their last answer to the date was a maybe that still fits, only an answer from after
+  that no can make them either.
 - Nobody is confirmed if, since their last yes to this time, they've said no to any invitation that
   had this date at this time, or sent an answer that matches no message.
 - Someone's last word is what's shown, if every message from its revision on has had them on the

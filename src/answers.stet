@@ -115,12 +115,21 @@ fn counts_for_series(history: History, theirs: [Answer], answer: Answer, slot: S
 }
 
 // Leaving the series takes back what was promised for single dates. To be safe, even a no to an old
-// invitation takes back a yes. It mustn't take back a maybe, which could uncover an earlier yes.
+// invitation takes back a yes or a maybe.
 fn is_withdrawn(history: History, theirs: [Answer], answer: Answer, slot: Slot) -> Bool {
   answer.response is not :no and theirs.any(other => {
     declines_series(other)
       and other.sent > answer.sent
-      and (answer.response is :yes or counts_for_series(history, theirs, other, slot))
+      and (answer.response is :yes | :maybe or counts_for_series(history, theirs, other, slot))
+  })
+}
+
+// Says whether `answer` is a no to the series that took back `withdrawn`, or came after one.
+fn is_since_withdrawal(theirs: [Answer], withdrawn: Answer, answer: Answer) -> Bool {
+  theirs.any(no => {
+    declines_series(no)
+      and no.sent > withdrawn.sent
+      and (answer.sent > no.sent or (answer.sent == no.sent and answer.response is :no))
   })
 }
 
@@ -139,14 +148,17 @@ fn lateness(answer: Answer) -> (Moment, Int, Int) {
 // An answer for the date beats one for the series.
 fn deciding_answer(history: History, theirs: [Answer], slot: Slot) -> Answer? {
   for_date = theirs.filter(answer => answer.is_for_date and stands(history, answer, slot))
-  if for_date.max_by(answer => lateness(answer)) is some(last)
-      and not is_withdrawn(history, theirs, last, slot) {
-    return last
-  }
+  last_for_date = for_date.max_by(answer => lateness(answer))
+  if last_for_date is some(own) and not is_withdrawn(history, theirs, own, slot) { return own }
 
   for_series = theirs.filter(answer => counts_for_series(history, theirs, answer, slot))
   last = try for_series.max_by(answer => lateness(answer))
-  if is_replaced(theirs, last) { none } else { last }
+
+  // Taking back a maybe mustn't uncover an older answer, such as a yes.
+  is_uncovered = last_for_date is some(withdrawn)
+    and withdrawn.response is :maybe
+    and not is_since_withdrawal(theirs, withdrawn, last)
+  if is_uncovered or is_replaced(theirs, last) { none } else { last }
 }
 
 // Says whether `answer` is a reply to an invitation that isn't among the messages.

@@ -100,8 +100,22 @@ test "a late no to an old time doesn't turn a maybe into a yes" {
     reply("ann", :yes, 1),
     reply("ann", :maybe, 1, 10, sent: 1),
   ]
-  expect ann(texts + [reply("ann", :no, 0, sent: 2)]) == "confirmed tentative confirmed"
+  expect ann(texts + [reply("ann", :no, 0, sent: 2)]) == "confirmed ask_again confirmed"
   expect ann(texts + [reply("ann", :no, 1, sent: 2)]) == "declined declined declined"
+}
+
+test "only an answer from after the no takes the place of a withdrawn maybe" {
+  texts: List<Text> = [
+    first(),
+    invite(1, 11, "ann"),
+    reply("ann", :maybe, 1, 10, sent: 1),
+    reply("ann", :no, 0, sent: 3),
+  ]
+  expect ann(texts + [reply("ann", :yes, 1, sent: each(2, 3))]) == "confirmed ask_again confirmed"
+  expect ann(texts + [reply("ann", :maybe, 1, sent: 2)]) == "tentative ask_again tentative"
+  back = texts + [reply("ann", :yes, 1, sent: 4)]
+  expect ann(back) == "confirmed confirmed confirmed"
+  expect ann(back + [reply("ann", :no, 0, sent: 5)]) == "confirmed confirmed confirmed"
 }
 
 test "an answer to a revision that's missing confirms nothing, and puts a yes in doubt" {

@@ -71,17 +71,21 @@ pub proof fn maybe_is_taken_back(history: History, slot: Slot, maybe: Answer) {
   require is_last_for_date(history, maybe), still_fits(history, maybe, slot)
   require any no in history.answers { leaves_after(no, maybe) }
 
-  claim status(history, slot, maybe.address) is :declined | :ask_again or any later in history.answers {
-    later.address == maybe.address
-      and shown_as(later.response) == status(history, slot, maybe.address)
-      and was_offered(history, later, slot)
-      and has_held_since(history, later, slot)
-      and any no in history.answers { leaves_after(no, maybe) and later.sent > no.sent }
-  }
+  claim status(history, slot, maybe.address) is :declined | :ask_again
+    or any later in history.answers {
+      later.address == maybe.address
+        and shown_as(later.response) == status(history, slot, maybe.address)
+        and was_offered(history, later, slot)
+        and has_held_since(history, later, slot)
+        and any no in history.answers { leaves_after(no, maybe) and later.sent > no.sent }
+    }
 }
 
 spec fn leaves_after(no: Answer, answer: Answer) -> Bool {
-  no.address == answer.address and no.response is :no and not no.is_for_date and no.sent > answer.sent
+  no.address == answer.address
+    and no.response is :no
+    and not no.is_for_date
+    and no.sent > answer.sent
 }
 
 spec fn shown_as(response: Response) -> Status {
