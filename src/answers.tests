@@ -155,6 +155,26 @@ test "a no to the series lapses for good on a date that its sender has been off"
     == "declined ask_again declined"
 }
 
+test "a no to the series doesn't count on a date that was going ahead without its sender" {
+  without_her = together(invite(1, 10, "ann bo"), invite_on(1, 10, 10, "bo"))
+  (change, answered) = each(
+    (without_her, 1),
+    (invite_on(0, 10, 10, "bo"), 0),
+    (invite_on(1, 10, 10, "bo"), 2),
+    (remove(1, "ann", 10), 2),
+  )
+  texts = [first(), change, reply("ann", :no, answered), invite_on(3, 10, 10, "ann")]
+  expect ann(texts) == "declined ask_again declined"
+  expect ann(texts + [cancel(answered, 10)]) == "declined declined declined"
+}
+
+test "a stand-in's no to the series counts once they're on the date" {
+  texts = [invite(0, 10, "bo"), invite_on(1, 10, 10, "ann bo")]
+  expect ann(texts + [reply("ann", :no, 0)]).words().get(1) == "ask_again"
+  expect ann(texts + [reply("ann", :no, 1)]).words().get(1) == "declined"
+  expect ann(texts + [reply("ann", :no, 1), invite(1, 10, "bo")]).words().get(1) == "declined"
+}
+
 // Moves the series to `hour`, apart from the 10th.
 fn move_all_but_10th(revision: Int, hour: Int) -> Text {
   together(invite(revision, hour, "ann bo"), invite_on(revision, 10, 10, "ann bo"))

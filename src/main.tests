@@ -476,3 +476,8 @@ test "a maybe doesn't come back when the no that took it back lapses" with scena
   maybe = "reply m c --on 2027-01-17 --who ann@x.org --says maybe"
   expect_ann_after([move_17th, maybe, ann_declines, "move m c --at 09:00"], "ask again, ask again")
 }
+
+test "a no to the series doesn't refuse a date that its sender was off at the time" with scenarios {
+  on_17th = "m c --on 2027-01-17 --who ann@x.org"
+  expect_ann_after(["drop {on_17th}", add_cy, ann_declines, "add {on_17th}"], "declined, ask again")
+}
