@@ -95,9 +95,14 @@ fn has_kept_terms(history: History, invitation: Version, answer: Answer) -> Bool
 // Says whether a no to the series is over on this date. It refuses the invitation that was in force
 // at its revision, so only a change from that one ends it, and not one that says the same again.
 fn has_lapsed(history: History, no: Answer) -> Bool {
-  claim if has_stayed_since(history, no) and has_series_held_since(history, no) { not result }
+  claim if was_not_off_then(history, no)
+      and has_stayed_since(history, no)
+      and has_series_held_since(history, no) {
+    not result
+  }
+
   claim result or has_stayed_since(history, no)
-  claim if has_series_changed_since(history, no) { result }
+  claim if was_off_then(history, no) or has_series_changed_since(history, no) { result }
 
   in_force = history.series_in_force_at(no.revision)
   has_been_off(history, no) or not history.versions.any(version => {
@@ -200,21 +205,24 @@ pub fn status(history: History, slot: Slot, address: Str) -> Status {
   }
 
   // Whoever is shown as declined said no, and hasn't been off this date since. If it was a no to
-  // the series, that hasn't changed for them either.
+  // the series, they weren't off this date then, and the series hasn't changed for them either.
   claim if result is :declined {
     any no in history.answers {
       no.address == address
         and no.response is :no
         and has_stayed_since(history, no)
-        and (no.is_for_date or not has_series_changed_since(history, no))
+        and (no.is_for_date
+          or not (was_off_then(history, no) or has_series_changed_since(history, no)))
     }
   }
 
-  // Whoever's last word is a no to the series has declined, until that lapses.
+  // Whoever's last word is a no to the series has declined the dates that they weren't off, until
+  // that lapses.
   claim every no in history.answers {
     if no.address == address
         and no.response is :no
         and is_last_word_for_series(history, no)
+        and was_not_off_then(history, no)
         and has_stayed_since(history, no)
         and has_series_held_since(history, no) {
       result is :declined
@@ -317,6 +325,41 @@ spec fn has_stayed_since(history: History, answer: Answer) -> Bool {
     and every removal in history.removals {
       removal.address != answer.address or removal.revision < answer.revision
     }
+}
+
+// As of the revision answered, this date was going ahead without them. (If messages tie in number,
+// kind and stamp, that's true whichever was in force.)
+spec fn was_off_then(history: History, answer: Answer) -> Bool {
+  (any version in history.versions { is_newest_at(history, version, answer.revision) })
+    and every version in history.versions {
+      if is_newest_at(history, version, answer.revision) {
+        goes_ahead_without(history, version, answer)
+      }
+    }
+}
+
+// As of the revision answered, they were on this date or it had no service, whichever was in force.
+spec fn was_not_off_then(history: History, answer: Answer) -> Bool {
+  every version in history.versions {
+    if is_newest_at(history, version, answer.revision) {
+      not goes_ahead_without(history, version, answer)
+    }
+  }
+}
+
+spec fn is_newest_at(history: History, version: Version, revision: Int) -> Bool {
+  version.revision <= revision and every other in history.versions {
+    other.revision > revision
+      or (other.revision, other.source.rank, other.sent)
+        <= (version.revision, version.source.rank, version.sent)
+  }
+}
+
+spec fn goes_ahead_without(history: History, version: Version, answer: Answer) -> Bool {
+  version.service is some(service)
+    and (not lists(service.duty.people, answer.address) or any removal in history.removals {
+      removal.address == answer.address and version.revision <= removal.revision <= answer.revision
+    })
 }
 
 // They've since said no to the same invitation, or have declined the series after accepting a date

@@ -28,9 +28,9 @@ type Steps = List<Step> where it.size <= 16
 // been on the duty at this hour.
 data ModelDate { hour: Hour?, asked: Map<Name, Int> }
 
-// `covers` is the dates for which a yes to the whole of this invitation would do, and `hours` is
-// when each date was then.
-data Sent { revision: Int, sunday: Sunday?, covers: List<Sunday>, hours: List<Hour?> }
+// `covers` is the dates for which a yes to the whole of this invitation would do, and `dates` is
+// how each date stood then.
+data Sent { revision: Int, sunday: Sunday?, covers: List<Sunday>, dates: List<ModelDate> }
 data Said { turn: Int, name: Name, sunday: Sunday?, to: Sent, response: Response }
 
 data Model {
@@ -51,7 +51,7 @@ fn Model.new() -> Model {
   Model {
     regulars: Set.of([Name.ann, Name.bo]),
     dates: List.filled(3, date),
-    sent: [Sent { revision: 0, sunday: none, covers: [0, 1, 2], hours: [10, 10, 10] }],
+    sent: [Sent { revision: 0, sunday: none, covers: [0, 1, 2], dates: List.filled(3, date) }],
   }
 }
 
@@ -127,7 +127,7 @@ fn Model.change(edit self, step: Step) -> Bool {
 
 fn Model.note_invitation(edit self, sunday: Sunday?) {
   covers = sundays.filter(each => @dates[each].hour == @hour)
-  @sent.push(Sent { revision: @revision, sunday, covers, hours: @dates.map(date => date.hour) })
+  @sent.push(Sent { revision: @revision, sunday, covers, dates: @dates })
   for held in sundays.filter(each => (sunday else each) == each and @dates[each].hour is not none) {
     for name in Name.all {
       if not @dates[held].asked.has(name) { @end_refusals(held, name) }
@@ -160,7 +160,8 @@ fn Model.status(self, sunday: Sunday, name: Name) -> Status {
     } else {
       is_last = theirs[index + 1..].all(later => later.sunday is not none)
       has_lapsed = said.to.revision < (@refusals_since.get((sunday, name)) else 0)
-      counts = (is_last or is_covered) and not has_lapsed
+      was_off = said.to.dates[sunday].hour is not none and not said.to.dates[sunday].asked.has(name)
+      counts = (is_last or is_covered) and not has_lapsed and not was_off
       if for_date?.response == :maybe { for_series = none }
       if for_date?.response != :no { for_date = none }
       if counts {
@@ -177,7 +178,7 @@ fn Model.status(self, sunday: Sunday, name: Name) -> Status {
   has_refused_since = theirs.any(said => {
     said.turn > deciding.turn
       and said.response is :no
-      and said.to.hours[sunday] == @dates[sunday].hour
+      and said.to.dates[sunday].hour == @dates[sunday].hour
   })
 
   match deciding.response {
@@ -360,6 +361,14 @@ test "the rota agrees with the model when a late no has taken back a maybe" (
 ) {
   answered = [Step.accept(none, :ann, 0), Step.waver(1, :ann, 0), Step.decline(none, :ann, 1)]
   play([Step.move(none, 11)] + answered + steps, seed)
+}
+
+test "the rota agrees with the model when someone declines while off a date" (
+  before: Steps,
+  seed: u64,
+) {
+  declining = [Step.drop(1, :ann), Step.add(none, :cy), Step.decline(none, :ann, 0)]
+  play(before + declining + [Step.add(1, :ann)], seed)
 }
 
 test "a move that stopped after the stand-in's letter is finished by running it again" {

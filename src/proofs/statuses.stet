@@ -116,7 +116,9 @@ spec fn has_only_outdated(history: History, slot: Slot, address: Str) -> Bool {
     if answer.address != address {
       true
     } else if answer.response is :no and not answer.is_for_date {
-      not has_stayed_since(history, answer) or has_series_changed_since(history, answer)
+      was_off_then(history, answer)
+        or not has_stayed_since(history, answer)
+        or has_series_changed_since(history, answer)
     } else {
       not was_offered(history, answer, slot) or not has_held_since(history, answer, slot)
     }
