@@ -8,8 +8,6 @@
   Here it doesn't, unless it answers an invitation that's newer than my being taken off. Revision
   numbers say what came first, as they do for a yes, and it may have crossed with the fresh request.
   That date shows "ask again", and `reply --on` declines it.
-- **Does a no to the series count on a date that the very invitation I declined held without me?**
-  Here it does, if I'm put on that date next, since only a later revision makes it lapse.
 - **Does a no to the series count if that revision isn't here, or didn't have me on the series?**
   Here it does, with a warning. It's taken to refuse the invitation that was in force at its number,
   and needs one. If I wasn't on the series, it also lapses when I'm put on it.
@@ -54,7 +52,10 @@ Which answer counts:
   (its weekday, start or length), cancels the series or takes them off the series. It lapses for
   good on one date once they're taken off that date, or a later revision holds that date without
   them.
-- When it lapses, the earlier answers to the series that it replaced don't come back.
+- A no to the series doesn't count on a date that, as of the revision answered, was going ahead
+  without its sender, even if they're put on it later. It does count on one that was canceled then.
+  If two invitations tied in number and stamp, it's enough that either had them on the date.
+- When a no lapses, the earlier answers to the series that it replaced don't come back.
 - Any no to the series, even one that doesn't count, takes back an earlier yes or maybe to one date
   for good. Where a maybe was in force, they're "ask again" unless that no or a later answer counts
   there. An older answer never takes its place. A further no finds nothing to take back.

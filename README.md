@@ -88,10 +88,13 @@ Where someone stands:
   its own that still fits.
 - Someone whose last word is a no to an invitation that had them on the series has declined, however
   the date has been moved, canceled or restored, until the no lapses as NOTES.md says. (That leaves
-  out a number that was used for two different invitations to the series.)
+  out a date that was going ahead without them as of that revision, a number that was used for two
+  different invitations to the series, and messages that tie in stamp too and disagree about them.)
 - Someone is shown as declined only if they said no, and haven't been off that date since. If the no
-  was to the series, no later revision has canceled that. Nor has one changed the weekly time or
-  left them off the series, if their revision's invitation is here and its number was used once.
+  was to the series, the date wasn't going ahead without them as of that revision (by at least one
+  message, if several tie), and no later revision has canceled the series. Nor has one changed the
+  weekly time or left them off the series, if their revision's invitation is here and its number was
+  used once.
 - Someone who hasn't replied is shown as "no answer". Nobody else is, unless they replied undecided
   to the duty as it stands. Someone whose answers are all outdated, as above, is "ask again".
 

@@ -62,8 +62,10 @@ fn stands(history: History, answer: Answer, slot: Slot) -> Bool {
 
 fn declines_series(answer: Answer) -> Bool { answer.response is :no and not answer.is_for_date }
 
-// Says whether the sender has been off this date since, even if they're back on it now.
+// Says whether the sender was off this date as of the revision that they answered, or has been
+// since, even if they're back on it now.
 fn has_been_off(history: History, answer: Answer) -> Bool {
+  if history.was_held_without(answer.revision, answer.address) { return true }
   history.is_removed_since(answer.revision, answer.address) or history.versions.any(version => {
     version.revision > answer.revision
       and version.service is not none

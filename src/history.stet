@@ -94,6 +94,20 @@ pub fn History.is_removed_since(self, revision: Revision, address: Str) -> Bool 
   @removals.any(removal => removal.revision >= revision and removal.address == address)
 }
 
+// Says whether the version that was in force at `revision` has this date going ahead, and doesn't
+// name this person or has lost them since. If several tied, it has to be so of each.
+pub fn History.was_held_without(self, revision: Revision, address: Str) -> Bool {
+  in_force = @versions
+      .filter_map(version => if version.revision <= revision { version.precedence() } else { none })
+      .max()
+    else return false
+  @versions.all(version => {
+    version.precedence() != in_force
+      or version.service is some(service)
+        and (not service.duty.has(address) or @is_removed_since(version.revision, address))
+  })
+}
+
 // Returns the service as it's now planned, or none if there's none on this date.
 pub fn History.current(self) -> Service? {
   // The time is one that the highest revision gave.
