@@ -1,5 +1,6 @@
 import ./samples {
-  at, calendar, cancel, duty, event, invite, invite_on, january, remove, reply, series_of, together,
+  at, calendar, cancel, counter, duty, event, invite, invite_on, january, remove, reply, series_of,
+  together,
 }
 
 // Gives Ann's status on the 3rd, the 10th and the 17th, with - where there's no service.
@@ -287,4 +288,32 @@ test "if a length changed and its number didn't, only an answer that quotes the 
   day: Int? = each(none, 10)
   expect ann(texts + [accepting(day, hours: 1)]).words().get(1) == "ask_again"
   expect ann(texts + [accepting(day, hours: 4)]).words().get(1) == "confirmed"
+}
+
+// The same answer, as a plain reply and with a proposal of a new time.
+fn either_way(response: Response, revision: Int, sent: Int) -> Text {
+  each(reply("ann", response, revision, sent: sent), counter("ann", response, revision, sent: sent))
+}
+
+test "a maybe that follows a no to the series doesn't uncover an older yes" {
+  texts = [
+    invite(0, 10, "ann", "EXDATE:{at(10, 10)}"),
+    invite(1, 10, "ann"),
+    reply("ann", :yes, 1, sent: 1),
+    reply("ann", :no, 0, sent: 2),
+  ]
+  expect ann(texts) == "declined declined declined"
+  expect ann(texts + [either_way(:maybe, 0, sent: 3)]) == "tentative ask_again tentative"
+}
+
+test "a no that takes back a doubtful yes doesn't confirm its sender" {
+  texts = [
+    first(),
+    invite(1, 11, "ann"),
+    reply("ann", :yes, 1, 10, sent: 1),
+    reply("ann", :no, 2, 10, sent: 2),
+    reply("ann", :yes, 1, sent: 3),
+  ]
+  expect ann(texts) == "confirmed ask_again confirmed"
+  expect ann(texts + [either_way(:no, 0, sent: 4)]) == "confirmed ask_again confirmed"
 }
