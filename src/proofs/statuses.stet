@@ -81,6 +81,20 @@ pub proof fn maybe_is_taken_back(history: History, slot: Slot, maybe: Answer) {
     }
 }
 
+// A no or a maybe never confirms someone who wasn't confirmed, unless they've said yes since.
+pub proof fn only_a_yes_confirms(before: History, answers: List<Answer>, slot: Slot, said: Answer) {
+  require said.response is :no | :maybe
+  require every answer in before.answers { answers.has(answer) }
+  require every answer in answers { before.answers.has(answer) or answer == said }
+  require every yes in before.answers {
+    if yes.address == said.address and yes.response is :yes { yes.sent < said.sent }
+  }
+
+  claim if status(History { ..before, answers }, slot, said.address) is :confirmed {
+    status(before, slot, said.address) is :confirmed
+  }
+}
+
 spec fn leaves_after(no: Answer, answer: Answer) -> Bool {
   no.address == answer.address
     and no.response is :no
