@@ -69,6 +69,9 @@ Which answer counts:
 - A later answer that matches no invitation here turns a yes into "ask again", with a warning.
 - So does a later no that doesn't count, with no warning, if it may have been to this very time, as
   when it answers the invitation from before a date was canceled and restored.
+- A no or a maybe never turns someone to confirmed, unless they've said yes since. They're "ask
+  again" if it follows a no to the series that hasn't lapsed, and doesn't itself count on that date,
+  or if it takes back a yes to one date that was already in doubt, and leaves only an older yes.
 - An answer that repeats a start or a length is only to an invitation that had them. If one revision
   number was used for two times, only an answer that repeats what's new counts.
 - A COUNTER whose only attendee is DECLINED or TENTATIVE counts as that reply, with its revision,

@@ -80,6 +80,8 @@ Where someone stands:
 - Nobody is tentative or confirmed by an answer to one date that they sent before declining the
   series. If their last answer to the date was a maybe that still fits, only an answer from after
   that no can make them either.
+- A no or a maybe, and so a COUNTER, never confirms someone who wasn't confirmed, if it's stamped
+  later than their last yes.
 - Nobody is confirmed if, since their last yes to this time, they've said no to any invitation that
   had this date at this time, or sent an answer that matches no message.
 - Someone's last word is what's shown, if every message from its revision on has had them on the

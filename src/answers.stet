@@ -131,9 +131,20 @@ fn is_withdrawn(history: History, theirs: [Answer], answer: Answer, slot: Slot) 
   })
 }
 
-// Says whether `answer` is a no to the series that took back `withdrawn`, or came after one.
-fn is_since_withdrawal(theirs: [Answer], withdrawn: Answer, answer: Answer) -> Bool {
-  theirs.any(no => {
+// Says whether `answer`, which is to the series, is too old to take the place of `withdrawn`. None
+// from before the no does that for a maybe, and no yes does it for a yes that was in doubt.
+fn is_uncovered(
+  history: History,
+  theirs: [Answer],
+  answer: Answer,
+  withdrawn: Answer,
+  slot: Slot,
+) -> Bool {
+  was_unconfirmed = withdrawn.response is :maybe
+    or (withdrawn.response is :yes
+      and answer.response is :yes
+      and is_in_doubt(history, theirs, withdrawn, slot))
+  was_unconfirmed and not theirs.any(no => {
     declines_series(no)
       and no.sent > withdrawn.sent
       and (answer.sent > no.sent or (answer.sent == no.sent and answer.response is :no))
@@ -152,20 +163,23 @@ fn lateness(answer: Answer) -> (Moment, Int, Int) {
   (answer.sent, answer.revision, Int(answer.response))
 }
 
+fn last_for_date(history: History, theirs: [Answer], slot: Slot) -> Answer? {
+  for_date = theirs.filter(answer => answer.is_for_date and stands(history, answer, slot))
+  for_date.max_by(answer => lateness(answer))
+}
+
+fn last_for_series(history: History, theirs: [Answer], slot: Slot) -> Answer? {
+  for_series = theirs.filter(answer => counts_for_series(history, theirs, answer, slot))
+  for_series.max_by(answer => lateness(answer))
+}
+
 // An answer for the date beats one for the series.
 fn deciding_answer(history: History, theirs: [Answer], slot: Slot) -> Answer? {
-  for_date = theirs.filter(answer => answer.is_for_date and stands(history, answer, slot))
-  last_for_date = for_date.max_by(answer => lateness(answer))
-  if last_for_date is some(own) and not is_withdrawn(history, theirs, own, slot) { return own }
-
-  for_series = theirs.filter(answer => counts_for_series(history, theirs, answer, slot))
-  last = try for_series.max_by(answer => lateness(answer))
-
-  // Taking back a maybe mustn't uncover an older answer, such as a yes.
-  is_uncovered = last_for_date is some(withdrawn)
-    and withdrawn.response is :maybe
-    and not is_since_withdrawal(theirs, withdrawn, last)
-  if is_uncovered or is_replaced(theirs, last) { none } else { last }
+  for_date = last_for_date(history, theirs, slot)
+  if for_date is some(own) and not is_withdrawn(history, theirs, own, slot) { return own }
+  last = try last_for_series(history, theirs, slot)
+  if for_date is some(own) and is_uncovered(history, theirs, last, own, slot) { return none }
+  if is_replaced(theirs, last) { none } else { last }
 }
 
 // Says whether `answer` is a reply to an invitation that isn't among the messages.
@@ -178,6 +192,23 @@ pub fn is_unmatched(history: History, answer: Answer) -> Bool {
 fn may_refuse(history: History, answer: Answer, slot: Slot) -> Bool {
   answer.response is :no
     and history.versions.any(version => is_reply_to(answer, version) and is_at(version, slot))
+}
+
+// Says whether `no` is a no to the series that hasn't lapsed, and that no yes to it has followed.
+fn has_left_series(history: History, theirs: [Answer], no: Answer) -> Bool {
+  declines_series(no)
+    and not theirs.any(yes => yes.response is :yes and not yes.is_for_date and yes.sent > no.sent)
+    and not has_lapsed(history, no)
+}
+
+// They've since answered something that we haven't seen, so their yes may be to an old time. Or
+// they've refused this date in a way that doesn't count, as by answering an old invitation.
+fn is_in_doubt(history: History, theirs: [Answer], yes: Answer, slot: Slot) -> Bool {
+  theirs.any(other => {
+    ((other.sent, other.revision) >= (yes.sent, yes.revision) and is_unmatched(history, other))
+      or (other.sent > yes.sent
+        and (may_refuse(history, other, slot) or has_left_series(history, theirs, other)))
+  })
 }
 
 // Returns where someone stands on the service that's now at `slot`.
@@ -255,20 +286,12 @@ pub fn status(history: History, slot: Slot, address: Str) -> Status {
   if theirs.is_empty() { return :no_answer }
   deciding = deciding_answer(history, theirs, slot) else return :ask_again
 
-  // They've since answered something that we haven't seen, so their yes may be to an old time. Or
-  // they've refused this time in a way that doesn't count, as by answering an old invitation.
-  is_in_doubt = theirs.any(other => {
-    ((other.sent, other.revision) >= (deciding.sent, deciding.revision)
-        and is_unmatched(history, other))
-      or (other.sent > deciding.sent and may_refuse(history, other, slot))
-  })
-
-  prove if deciding.response is :yes and not is_in_doubt {
+  prove if deciding.response is :yes and not is_in_doubt(history, theirs, deciding, slot) {
     stands(history, deciding, slot) and not was_taken_back(history, deciding)
   }
 
   match deciding.response {
-    :yes => if is_in_doubt { :ask_again } else { :confirmed }
+    :yes => if is_in_doubt(history, theirs, deciding, slot) { :ask_again } else { :confirmed }
     :maybe => :tentative
     :undecided => :no_answer
     :no => :declined

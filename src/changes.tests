@@ -149,7 +149,7 @@ fn Model.note_removals(edit self) {
 fn Model.status(self, sunday: Sunday, name: Name) -> Status {
   theirs = @said.filter(said => said.name == name and (said.sunday else sunday) == sunday)
   if theirs.is_empty() { return :no_answer }
-  var for_series: Said? = none, for_date: Said? = none
+  var for_series: Said? = none, for_date: Said? = none, has_left = false
   for index, said in theirs {
     is_current = said.to.revision >= @dates[sunday].asked[name]
     is_covered = is_current and said.to.covers.has(sunday)
@@ -157,11 +157,13 @@ fn Model.status(self, sunday: Sunday, name: Name) -> Status {
       if is_current { for_date = said }
     } else if said.response is not :no {
       if is_covered { for_series = said }
+      if said.response is :yes { has_left = false }
     } else {
       is_last = theirs[index + 1..].all(later => later.sunday is not none)
       has_lapsed = said.to.revision < (@refusals_since.get((sunday, name)) else 0)
       was_off = said.to.dates[sunday].hour is not none and not said.to.dates[sunday].asked.has(name)
       counts = (is_last or is_covered) and not has_lapsed and not was_off
+      if not has_lapsed and not was_off { has_left = true }
       if for_date?.response == :maybe { for_series = none }
       if for_date?.response != :no { for_date = none }
       if counts {
@@ -182,7 +184,7 @@ fn Model.status(self, sunday: Sunday, name: Name) -> Status {
   })
 
   match deciding.response {
-    :yes if not has_refused_since => :confirmed
+    :yes if not has_refused_since and (for_date is not none or not has_left) => :confirmed
     :maybe => :tentative
     :no => :declined
     else => :ask_again
