@@ -1,4 +1,4 @@
-import ./samples { cancel, counter, invite, invite_on, january, reply }
+import ./samples { at, cancel, counter, invite, invite_on, january, reply, together }
 
 fn rota_of(texts: [Text], from: Int = 1, to: Int = 31) -> Text {
   rota(Mailbox.of(texts), Window { from: january(from), to: january(to), today: january(7) }).text
@@ -91,4 +91,22 @@ test "a message that doesn't fit gets one warning" {
 
 test "an answer that's merely out of date gets no warning" {
   expect warnings_of([invite(0, 10, "ann"), invite(1, 11, "ann"), reply("ann", :yes, 0)]).is_empty()
+}
+
+test "a cancellation that names a moved service's new day gets a warning, and changes nothing" {
+  moved = invite_on(1, 17, 10, "ann bo").replace("START:20270117", "START:20270116")
+  texts: List<Text> = [invite(0, 10, "ann bo"), moved, reply("ann", :yes, 1, 17)]
+  expect rota_of(texts + [cancel(2, 16)]) == rota_of(texts)
+  expect warnings_of(texts + [cancel(2, 16)])
+    == ["coffee on 2027-01-16: a cancellation names this day, which was never one of its dates"]
+}
+
+test "a later EXDATE that loses gets a warning, even if it's sent along with the winner" {
+  moved = invite_on(1, 17, 11, "ann bo")
+  left_out = invite(1, 10, "ann bo", "EXDATE:{at(17, 10)}", sent: 1)
+  texts =
+    [invite(0, 10, "ann bo")] + each<List<Text>>([moved, left_out], [together(left_out, moved)])
+  expect rota_of(texts) == rota_of([texts[0], moved])
+  expect warnings_of(texts)
+    == ["coffee on 2027-01-17: it goes ahead by revision 1, though a later message cancels it"]
 }
