@@ -110,3 +110,67 @@ test "a later EXDATE that loses gets a warning, even if it's sent along with the
   expect warnings_of(texts)
     == ["coffee on 2027-01-17: it goes ahead by revision 1, though a later message cancels it"]
 }
+
+type Few = Int where 0 <= it <= 2
+
+table Day  | number: Int {
+  first    | 3
+  saturday | 9
+  second   | 10
+}
+
+// `whole` is an invitation to one Sunday or two, with any EXDATE.
+type Order = whole(Bool, Day?) | single(Day) | cancellation(Day) | removal(Day)
+
+data Issued { revision: Few, sent: Few, order: Order }
+
+fn Issued.text(self) -> Text {
+  text = match @order {
+    :whole(has_second, left_out) => {
+      exdate = if left_out is some(day) { "EXDATE:{at(day.number, 10)}" } else { "" }
+      invite(@revision, 10, "ann", exdate)
+        .replace("COUNT=5", if has_second { "COUNT=2" } else { "COUNT=1" })
+    }
+    :single(day) => invite_on(@revision, day.number, 11, "ann")
+    :cancellation(day) => cancel(@revision, day.number)
+    :removal(day) => samples.remove(@revision, "ann", day.number)
+  }
+
+  // The title shows the stamp of the invitation in force.
+  text.replace("T000000Z", "T00000{@sent}Z").replace("Coffee", "sent {@sent}")
+}
+
+fn Order.has(self, day: Day) -> Bool {
+  match self {
+    :whole(has_second, _) => day is :first or (has_second and day is :second)
+    :single(one) => one == day
+    :cancellation(_) | :removal(_) => false
+  }
+}
+
+fn Order.calls_off(self, day: Day) -> Bool {
+  self is :cancellation(one) | :whole(_, some(one)) and one == day
+}
+
+test "just the cancellations that went astray get a warning, on the days shown" (
+  more: List<Issued>,
+  has_second: Bool,
+) {
+  all = [Issued { revision: 0, sent: 0, order: :whole(has_second, none) }] + more.first_items(6)
+  mailbox = Mailbox.of(all.map(each => each.text()))
+  for day in Day.all {
+    date = january(day.number)
+    shown = rota(mailbox, Window { from: date, to: date, today: date })
+    is_stray =
+      all.any(each => each.order == :cancellation(day)) and not all.any(each => each.order.has(day))
+    is_overruled = [0, 1].any(in_force => {
+      shown.text.contains("sent {in_force}")
+        and not shown.text.contains("canceled")
+        and all.any(each => each.sent > in_force and each.order.calls_off(day))
+    })
+
+    warned = shown.warnings.filter(warning => warning.contains("cancel"))
+    expect warned.size == if is_stray or is_overruled { 1 } else { 0 }
+    expect warned.all(warning => warning.starts_with("coffee on {date}: "))
+  }
+}
