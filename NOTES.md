@@ -11,11 +11,6 @@
 - **Does a no to the series count if that revision isn't here, or didn't have me on the series?**
   Here it does, with a warning. It's taken to refuse the invitation that was in force at its number,
   and needs one. If I wasn't on the series, it also lapses when I'm put on it.
-- **Should a message be ignored silently when it's stamped later but loses on its number?** Here it
-  is. If another calendar moves a date in revision 1, and later leaves it out of the series by an
-  EXDATE in revision 1, the service is still shown, with its people confirmed. It could warn.
-- **Should a cancellation of a day that has no service be ignored silently?** Here it is, as when it
-  names a moved service by its new day, which then goes ahead. It could warn.
 - **Should an answer that's stamped in the future outrank my later ones?** Here it does, so a yes
   from a clock that's years fast beats a real no, until `reply` records that. It could warn.
 
@@ -90,6 +85,10 @@ Reading and showing:
   or is an .ics file that leads to another file in the folder. The folder itself may be a link.
 - One unreadable message stops every command. DECLINECOUNTER and REFRESH messages, and those with no
   events, are ignored with a warning. A warning doesn't change the exit code.
+- A cancellation of a day that was never one of the series' dates, such as a moved service's new day,
+  gets a warning. So does a service that goes ahead though a cancellation of that date, or an EXDATE
+  for it, is stamped later than the invitation in force. Each names the series and the day, and is
+  given if that day is in the range shown, or its service has been moved into the range.
 - A series that never ends is shown to twelve weeks past today, `--from` or its first date, whichever
   is latest, unless there's a `--to`. The calendar ends with the year 9999, in UTC.
 - A carriage return in a title, a place, a description or a name is read as a line break.

@@ -127,6 +127,7 @@ about changes rest on it.
 - Finding the files, passing the command line on, going through the series, choosing the days to
   show, and sorting and printing the services and the warnings. The printed rota is compared with a
   plain model on generated changes and late answers.
+- Which cancellations get a warning.
 - When a change is refused, and who its messages are for. The same model checks both.
 - That `move` writes every removal that's due, and that those leave everyone where they stood.
 - That the answer which `reply` writes is to the invitation in force, and so is the one shown.

@@ -30,10 +30,12 @@ pub data Version {
   source: Source,
   service: Service?,  // none if the message has nothing on this date
   // The rest are for an invitation to the series: its terms, when its first date starts, and
-  // whether this date is at some other time than its weekly one.
+  // whether this date is at some other time than its weekly one, is in its rule, or has an EXDATE.
   terms: Terms? = none,
   series_start: Moment? = none,
   has_own_time: Bool = false,
+  is_in_rule: Bool = false,
+  has_exdate: Bool = false,
 }
 
 pub data Removal { revision: Revision, address: Text, is_for_date: Bool }

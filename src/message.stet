@@ -113,7 +113,10 @@ fn read_notices(method: Method, event: Component, calendar: Component) -> List<N
 
   sent = TimeZone.utc().moment_of(read_time(event.required("DTSTAMP"), calendar))
   revision = read_revision(event)
-  bodies.map(body => Notice { series, revision, sent, recurrence, body })
+  bodies.map(body => {
+    exdates: Set<Date> = if body is :plan(plan) { Set.of(plan.exceptions.keys()) } else { Set() }
+    Notice { series, revision, sent, recurrence, body, exdates }
+  })
 }
 
 fn read_series(event: Component) -> Text {

@@ -197,5 +197,11 @@ pub type Body =
   | reply(Reply)
 
 // One VEVENT. If it's about one date, `recurrence` is when the weekly rule puts that date.
-pub data Notice { series: Text, revision: Revision, sent: Moment, recurrence: Time?, body: Body }
-  where body is not :plan(_) or recurrence is none, body is not :event(_) or recurrence is not none
+pub data Notice {
+  series: Text,
+  revision: Revision,
+  sent: Moment,
+  recurrence: Time?,
+  body: Body,
+  exdates: Set<Date> = Set(),  // a plan's, even those that an event sent along with it overrules
+} where body is not :plan(_) or recurrence is none, body is not :event(_) or recurrence is not none

@@ -174,3 +174,13 @@ test "just the cancellations that went astray get a warning, on the days shown" 
     expect warned.all(warning => warning.starts_with("coffee on {date}: "))
   }
 }
+
+test "a service that's shown on its new day still gets the warning about its cancellation" {
+  moved = invite_on(1, 17, 10, "ann").replace("START:20270117", "START:20270116")
+  mailbox = Mailbox.of([invite(0, 10, "ann"), moved, cancel(0, 17).replace("T000000Z", "T000100Z")])
+  counts = [15, 16, 17, 18].map(day => {
+    rota(mailbox, Window { from: january(day), to: january(day), today: january(7) }).warnings.size
+  })
+
+  expect counts == [0, 1, 1, 0]
+}

@@ -140,7 +140,8 @@ fn record(edit history: History, told: Notice, date: Date, zone: TimeZone) {
     :plan(plan) => {
       service = plan.event_on(date).map(event => service_of(event, zone))
       usual = plan.usual_event(date)
-      has_own_time = not plan.repeats_on(date) or service?.slot != slot_of(usual, zone)
+      is_in_rule = plan.repeats_on(date)
+      has_own_time = not is_in_rule or service?.slot != slot_of(usual, zone)
       history.versions.push(Version {
         ..blank,
         source: :series_invitation,
@@ -148,6 +149,8 @@ fn record(edit history: History, told: Notice, date: Date, zone: TimeZone) {
         terms: Terms { time: weekly_time(plan, date, zone), regulars: take usual.duty.people },
         series_start: zone.moment_of(plan.usual_start(plan.first)),
         has_own_time,
+        is_in_rule,
+        has_exdate: told.exdates.has(date),
       })
     }
     :event(event) => history.versions.push(Version {

@@ -30,7 +30,26 @@ pub fn for_date(series: Str, date: Date, history: History) -> List<Text> {
     }
   }
 
+  if cancellation_problem(history) is some(problem) {
+    warnings.push("{series} on {date}: {problem}")
+  }
+
   warnings
+}
+
+fn cancellation_problem(history: History) -> Text? {
+  if not history.versions.any(version => version.is_in_rule or version.service is not none) {
+    if not history.versions.any(version => version.source is :date_cancellation) { return none }
+    return "a cancellation names this day, which was never one of its dates"
+  }
+
+  in_force = try history.newest()
+  is_overruled = history.versions.any(version => {
+    (version.source is :date_cancellation or version.has_exdate) and version.sent > in_force.sent
+  })
+
+  if not is_overruled or history.current() is none { return none }
+  "it goes ahead by revision {in_force.revision}, though a later message cancels it"
 }
 
 fn answer_problem(history: History, answer: Answer) -> Str? {

@@ -56,6 +56,8 @@ pub spec fn version_in(told: Notice, date: Date, zone: TimeZone) -> Version? {
       series_start: weekly_slot(plan, plan.first, zone).start,
       has_own_time: not is_weekly_date(plan, date)
         or planned(plan, date, zone)?.slot != weekly_slot(plan, date, zone),
+      is_in_rule: is_weekly_date(plan, date),
+      has_exdate: told.exdates.has(date),
     }
     :event(event) => Version {
       revision: told.revision,
