@@ -1,7 +1,7 @@
 // Decides which answers still count on one date, and so who is confirmed.
 part proofs/others, proofs/statuses
 
-import ./history { Answer, History, Slot, Terms, Version }
+import ./history { Answer, History, Slot, Terms, Version, same_past_same_absence }
 import ./notice { Person, Response }
 
 pub table Status | label: Str {
@@ -164,11 +164,31 @@ fn lateness(answer: Answer) -> (Moment, Int, Int) {
 }
 
 fn last_for_date(history: History, theirs: [Answer], slot: Slot) -> Answer? {
+  claim if result is some(last) {
+    theirs.has(last) and last.is_for_date and stands(history, last, slot)
+  }
+
+  claim every answer in theirs {
+    if answer.is_for_date and stands(history, answer, slot) {
+      result is some(last) and lateness(answer) <= lateness(last)
+    }
+  }
+
   for_date = theirs.filter(answer => answer.is_for_date and stands(history, answer, slot))
   for_date.max_by(answer => lateness(answer))
 }
 
 fn last_for_series(history: History, theirs: [Answer], slot: Slot) -> Answer? {
+  claim if result is some(last) {
+    theirs.has(last) and counts_for_series(history, theirs, last, slot)
+  }
+
+  claim every answer in theirs {
+    if counts_for_series(history, theirs, answer, slot) {
+      result is some(last) and lateness(answer) <= lateness(last)
+    }
+  }
+
   for_series = theirs.filter(answer => counts_for_series(history, theirs, answer, slot))
   for_series.max_by(answer => lateness(answer))
 }
@@ -260,6 +280,8 @@ pub fn status(history: History, slot: Slot, address: Str) -> Status {
         and has_series_held_since(history, no) {
       result is :declined
     }
+  } by {
+    last_no_decides(history, history.answers.filter(answer => answer.address == address), no, slot)
   }
 
   // No answer to the series overrules someone whose last word on this date is no.

@@ -96,13 +96,27 @@ pub fn History.is_removed_since(self, revision: Revision, address: Str) -> Bool 
   @removals.any(removal => removal.revision >= revision and removal.address == address)
 }
 
+// Returns the precedence of the version that was in force at `revision`.
+fn History.precedence_at(self, revision: Revision) -> (Int, Int, Moment, List<(Slot, Duty)>)? {
+  claim if result is some(highest) {
+    any version in @versions {
+      version.revision <= revision and version.precedence() == highest
+    }
+  }
+
+  claim every version in @versions {
+    if version.revision <= revision { result is some(highest) and version.precedence() <= highest }
+  }
+
+  @versions
+    .filter_map(version => if version.revision <= revision { version.precedence() } else { none })
+    .max()
+}
+
 // Says whether the version that was in force at `revision` has this date going ahead, and doesn't
 // name this person or has lost them since. If several tied, it has to be so of each.
 pub fn History.was_held_without(self, revision: Revision, address: Str) -> Bool {
-  in_force = @versions
-      .filter_map(version => if version.revision <= revision { version.precedence() } else { none })
-      .max()
-    else return false
+  in_force = @precedence_at(revision) else return false
   @versions.all(version => {
     version.precedence() != in_force
       or version.service is some(service)

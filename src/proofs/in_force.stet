@@ -140,3 +140,30 @@ pub spec fn without(service: Service?, addresses: [Text]) -> Service? {
   people = held.duty.people.filter(person => not addresses.has(person.address))
   Service { ..held, duty: Duty { ..held.duty, people } }
 }
+
+// Newer versions and other people's removals don't change whether someone was off at a revision.
+pub proof fn same_past_same_absence(a: History, b: History, revision: Revision, address: Str) {
+  require every version in a.versions { b.versions.has(version) }
+  require every version in b.versions { a.versions.has(version) or version.revision > revision }
+  require every removal in a.removals { b.removals.has(removal) }
+  require every removal in b.removals { a.removals.has(removal) or removal.address != address }
+
+  claim a.was_held_without(revision, address) == b.was_held_without(revision, address)
+
+  prove (a.precedence_at(revision) is none) == (b.precedence_at(revision) is none)
+
+  if a.precedence_at(revision) is some(x) and b.precedence_at(revision) is some(y) {
+    prove x <= y
+    prove y <= x
+    prove x == y
+  }
+
+  prove a.precedence_at(revision) == b.precedence_at(revision)
+  prove every version in a.versions {
+    a.is_removed_since(version.revision, address) == b.is_removed_since(version.revision, address)
+  }
+
+  prove every version in b.versions {
+    if version.precedence() == b.precedence_at(revision) { a.versions.has(version) }
+  }
+}

@@ -18,60 +18,61 @@ pub proof fn only_own_answers_count(
   spec ys = answers.filter(answer => answer.address == address)
   prove (every answer in xs { ys.has(answer) }) and every answer in ys { xs.has(answer) }
   prove xs.is_empty() == ys.is_empty()
-  prove every answer in xs {
-    stands(before, answer, slot) == stands(after, answer, slot)
-      and is_unmatched(before, answer) == is_unmatched(after, answer)
-      and has_lapsed(before, answer) == has_lapsed(after, answer)
-  }
-
+  prove are_judged_alike(before, after, xs, slot)
   same_answers_decide(before, after, xs, ys, slot)
+}
+
+// The coordinator's messages in both histories say the same of each of these answers.
+spec fn are_judged_alike(a: History, b: History, answers: [Answer], slot: Slot) -> Bool {
+  every answer in answers {
+    stands(a, answer, slot) == stands(b, answer, slot)
+      and is_unmatched(a, answer) == is_unmatched(b, answer)
+      and may_refuse(a, answer, slot) == may_refuse(b, answer, slot)
+      and has_lapsed(a, answer) == has_lapsed(b, answer)
+  }
+}
+
+spec fn are_alike(a: Answer?, b: Answer?) -> Bool {
+  match (a, b) {
+    (some(x), some(y)) => x.sent == y.sent and x.revision == y.revision and x.response == y.response
+    (none, none) => true
+    else => false
+  }
 }
 
 proof fn same_answers_decide(a: History, b: History, xs: [Answer], ys: [Answer], slot: Slot) {
   require xs.size <= Size.max_items(), ys.size <= Size.max_items()
   require (every answer in xs { ys.has(answer) }), (every answer in ys { xs.has(answer) })
-  require every answer in xs {
-    stands(a, answer, slot) == stands(b, answer, slot)
-      and has_lapsed(a, answer) == has_lapsed(b, answer)
+  require are_judged_alike(a, b, xs, slot)
+
+  claim are_alike(deciding_answer(a, xs, slot), deciding_answer(b, ys, slot))
+  claim if deciding_answer(a, xs, slot) is some(x) and deciding_answer(b, ys, slot) is some(y) {
+    is_in_doubt(a, xs, x, slot) == is_in_doubt(b, ys, y, slot)
   }
 
-  claim match (deciding_answer(a, xs, slot), deciding_answer(b, ys, slot)) {
-    (some(x), some(y)) => x.sent == y.sent and x.revision == y.revision and x.response == y.response
-    (none, none) => true
-    else => false
-  }
-
+  prove every no in xs { has_left_series(a, xs, no) == has_left_series(b, ys, no) }
   prove every answer in xs {
     counts_for_series(a, xs, answer, slot) == counts_for_series(b, ys, answer, slot)
   }
 
   prove every x in xs {
     every y in ys {
-      if x.sent == y.sent and x.revision == y.revision and x.response == y.response {
+      if are_alike(x, y) {
         is_withdrawn(a, xs, x, slot) == is_withdrawn(b, ys, y, slot)
           and is_replaced(xs, x) == is_replaced(ys, y)
+          and is_in_doubt(a, xs, x, slot) == is_in_doubt(b, ys, y, slot)
       }
     }
   }
 
-  same_answers_same_last(
-    xs.filter(answer => answer.is_for_date and stands(a, answer, slot)),
-    ys.filter(answer => answer.is_for_date and stands(b, answer, slot)),
-  )
-  same_answers_same_last(
-    xs.filter(answer => counts_for_series(a, xs, answer, slot)),
-    ys.filter(answer => counts_for_series(b, ys, answer, slot)),
-  )
-}
+  prove are_alike(last_for_date(a, xs, slot), last_for_date(b, ys, slot))
+  prove are_alike(last_for_series(a, xs, slot), last_for_series(b, ys, slot))
 
-proof fn same_answers_same_last(xs: [Answer], ys: [Answer]) {
-  require xs.size <= Size.max_items(), ys.size <= Size.max_items()
-  require (every answer in xs { ys.has(answer) }), (every answer in ys { xs.has(answer) })
-
-  claim match (xs.max_by(answer => lateness(answer)), ys.max_by(answer => lateness(answer))) {
-    (some(x), some(y)) => x.sent == y.sent and x.revision == y.revision and x.response == y.response
-    (none, none) => true
-    else => false
+  if last_for_date(a, xs, slot) is some(own_x)
+      and last_for_date(b, ys, slot) is some(own_y)
+      and last_for_series(a, xs, slot) is some(x)
+      and last_for_series(b, ys, slot) is some(y) {
+    prove is_uncovered(a, xs, x, own_x, slot) == is_uncovered(b, ys, y, own_y, slot)
   }
 }
 
@@ -123,26 +124,7 @@ pub proof fn others_change_nothing(
   }
 
   spec theirs = before.answers.filter(answer => answer.address == address)
-  prove every answer in theirs {
-    counts_for_series(before, theirs, answer, slot)
-      == counts_for_series(after, theirs, answer, slot)
-  }
-
-  prove every answer in theirs {
-    is_withdrawn(before, theirs, answer, slot) == is_withdrawn(after, theirs, answer, slot)
-  }
-
-  proof filter_same(
-    theirs,
-    answer => answer.is_for_date and stands(before, answer, slot),
-    answer => answer.is_for_date and stands(after, answer, slot),
-  )
-  proof filter_same(
-    theirs,
-    answer => counts_for_series(before, theirs, answer, slot),
-    answer => counts_for_series(after, theirs, answer, slot),
-  )
-  prove deciding_answer(before, theirs, slot) == deciding_answer(after, theirs, slot)
+  same_answers_decide(before, after, theirs, theirs, slot)
 }
 
 spec fn is_newest_series(history: History, newest: Version) -> Bool {
@@ -211,6 +193,7 @@ proof fn answer_is_unmoved(
   claim has_lapsed(before, answer) == has_lapsed(after, answer)
 
   spec in_force = before.series_in_force_at(answer.revision)
+  same_past_same_absence(before, after, answer.revision, answer.address)
   prove has_been_off(before, answer) == has_been_off(after, answer)
   prove after.series_in_force_at(answer.revision) == in_force
   prove every version in after.versions {

@@ -79,6 +79,16 @@ pub proof fn maybe_is_taken_back(history: History, slot: Slot, maybe: Answer) {
         and has_held_since(history, later, slot)
         and any no in history.answers { leaves_after(no, maybe) and later.sent > no.sent }
     }
+
+  spec theirs = history.answers.filter(answer => answer.address == maybe.address)
+  prove theirs.has(maybe) and stands(history, maybe, slot)
+  prove last_for_date(history, theirs, slot) == maybe
+  prove is_withdrawn(history, theirs, maybe, slot)
+  if deciding_answer(history, theirs, slot) is some(deciding) and deciding.response is not :no {
+    prove theirs.has(deciding) and stands(history, deciding, slot)
+    prove not is_uncovered(history, theirs, deciding, maybe, slot)
+    prove any no in history.answers { leaves_after(no, maybe) and deciding.sent > no.sent }
+  }
 }
 
 // A no or a maybe never confirms someone who wasn't confirmed, unless they've said yes since.
@@ -93,6 +103,150 @@ pub proof fn only_a_yes_confirms(before: History, answers: List<Answer>, slot: S
   claim if status(History { ..before, answers }, slot, said.address) is :confirmed {
     status(before, slot, said.address) is :confirmed
   }
+
+  spec after = History { ..before, answers }
+  spec xs = before.answers.filter(answer => answer.address == said.address)
+  spec ys = answers.filter(answer => answer.address == said.address)
+  prove are_judged_alike(before, after, ys, slot)
+  prove gains_no_yes(xs, ys, said)
+  if deciding_answer(after, ys, slot) is some(yes)
+      and yes.response is :yes
+      and not is_in_doubt(after, ys, yes, slot) {
+    yes_decided_before(before, after, xs, ys, slot, said, yes)
+  }
+}
+
+// `ys` is `xs` with a no or a maybe that's later than every yes.
+spec fn gains_no_yes(xs: [Answer], ys: [Answer], said: Answer) -> Bool {
+  xs.size <= Size.max_items()
+    and ys.size <= Size.max_items()
+    and said.response is :no | :maybe
+    and (every answer in xs {
+      ys.has(answer) and (answer.response is not :yes or answer.sent < said.sent)
+    })
+    and every answer in ys { xs.has(answer) or answer == said }
+}
+
+proof fn yes_decided_before(
+  a: History,
+  b: History,
+  xs: [Answer],
+  ys: [Answer],
+  slot: Slot,
+  said: Answer,
+  yes: Answer,
+) {
+  require gains_no_yes(xs, ys, said), are_judged_alike(a, b, ys, slot)
+  require deciding_answer(b, ys, slot) == yes,
+    yes.response is :yes,
+    not is_in_doubt(b, ys, yes, slot)
+
+  claim deciding_answer(a, xs, slot) is some(was)
+    and was.response is :yes
+    and not is_in_doubt(a, xs, was, slot)
+
+  prove ys.has(yes) and xs.has(yes) and yes.sent < said.sent
+
+  if last_for_date(b, ys, slot) is some(own) and not is_withdrawn(b, ys, own, slot) {
+    prove own == yes
+    date_answer_was_last(a, b, xs, ys, slot, said)
+    if last_for_date(a, xs, slot) is some(was) {
+      prove not is_withdrawn(a, xs, was, slot)
+      doubt_only_grows(a, b, xs, ys, slot, said, was, yes)
+    }
+  } else {
+    series_yes_was_last(a, b, xs, ys, slot, said, yes)
+    prove last_for_date(b, ys, slot) != said
+    date_answer_was_last(a, b, xs, ys, slot, said)
+    if last_for_series(a, xs, slot) is some(was) {
+      prove not is_replaced(xs, was)
+      doubt_only_grows(a, b, xs, ys, slot, said, was, yes)
+      if last_for_date(a, xs, slot) is some(x) and last_for_date(b, ys, slot) is some(y) {
+        prove is_withdrawn(b, ys, y, slot) and not is_uncovered(b, ys, yes, y, slot)
+        doubt_only_grows(a, b, xs, ys, slot, said, x, y)
+        prove not is_uncovered(a, xs, was, x, slot)
+        if y.response is :undecided {
+          prove every no in ys {
+            if declines_series(no) and counts_for_series(b, ys, no, slot) {
+              xs.has(no) and counts_for_series(a, xs, no, slot)
+            }
+          }
+        }
+
+        prove is_withdrawn(a, xs, x, slot)
+          or (x.response is :yes and not is_in_doubt(a, xs, x, slot))
+      }
+    }
+  }
+}
+
+proof fn date_answer_was_last(
+  a: History,
+  b: History,
+  xs: [Answer],
+  ys: [Answer],
+  slot: Slot,
+  said: Answer,
+) {
+  require gains_no_yes(xs, ys, said), are_judged_alike(a, b, ys, slot)
+  require last_for_date(b, ys, slot) != said
+
+  claim are_alike(last_for_date(a, xs, slot), last_for_date(b, ys, slot))
+}
+
+proof fn series_yes_was_last(
+  a: History,
+  b: History,
+  xs: [Answer],
+  ys: [Answer],
+  slot: Slot,
+  said: Answer,
+  yes: Answer,
+) {
+  require gains_no_yes(xs, ys, said), are_judged_alike(a, b, ys, slot)
+  require last_for_series(b, ys, slot) == yes, yes.response is :yes
+  require not is_in_doubt(b, ys, yes, slot), not is_replaced(ys, yes)
+
+  claim are_alike(last_for_series(a, xs, slot), yes)
+
+  prove xs.has(yes) and counts_for_series(a, xs, yes, slot)
+
+  if last_for_series(a, xs, slot) is some(was) {
+    prove ys.has(was) and lateness(yes) <= lateness(was)
+    if not counts_for_series(b, ys, was, slot) { prove has_left_series(b, ys, was) }
+  }
+}
+
+proof fn doubt_only_grows(
+  a: History,
+  b: History,
+  xs: [Answer],
+  ys: [Answer],
+  slot: Slot,
+  said: Answer,
+  x: Answer,
+  y: Answer,
+) {
+  require gains_no_yes(xs, ys, said), are_judged_alike(a, b, ys, slot), are_alike(x, y)
+
+  claim if is_in_doubt(a, xs, x, slot) { is_in_doubt(b, ys, y, slot) }
+
+  prove every no in xs {
+    if has_left_series(a, xs, no) { has_left_series(b, ys, no) }
+  }
+}
+
+proof fn last_no_decides(history: History, theirs: [Answer], no: Answer, slot: Slot) {
+  require theirs.size <= Size.max_items(),
+    theirs.has(no),
+    declines_series(no),
+    not has_lapsed(history, no)
+  require every other in theirs { other == no or other.sent < no.sent }
+
+  claim deciding_answer(history, theirs, slot)?.response == :no
+
+  prove counts_for_series(history, theirs, no, slot)
+  prove last_for_series(history, theirs, slot) == no
 }
 
 spec fn leaves_after(no: Answer, answer: Answer) -> Bool {
