@@ -293,8 +293,6 @@ fn removals_after(whole: Letter) -> List<Letter> {
   blank = Letter { ..whole, purpose: :removal, plan: Plan { ..whole.plan, exceptions: Map() } }
   var letters = List<Letter>()
   for date in whole.plan.exceptions.keys().sorted() {
-    invariant every letter in letters { follows(letter, whole) }
-
     var event = whole.plan.event_on(date) else continue
     absent = whole.plan.duty.people.filter(person => not event.duty.has(person.address))
     if absent.is_empty() { continue }

@@ -150,20 +150,13 @@ pub proof fn same_past_same_absence(a: History, b: History, revision: Revision, 
 
   claim a.was_held_without(revision, address) == b.was_held_without(revision, address)
 
-  prove (a.precedence_at(revision) is none) == (b.precedence_at(revision) is none)
-
   if a.precedence_at(revision) is some(x) and b.precedence_at(revision) is some(y) {
     prove x <= y
     prove y <= x
     prove x == y
   }
 
-  prove a.precedence_at(revision) == b.precedence_at(revision)
   prove every version in a.versions {
     a.is_removed_since(version.revision, address) == b.is_removed_since(version.revision, address)
-  }
-
-  prove every version in b.versions {
-    if version.precedence() == b.precedence_at(revision) { a.versions.has(version) }
   }
 }

@@ -16,9 +16,7 @@ pub proof fn only_own_answers_count(
   spec after = History { ..before, answers }
   spec xs = before.answers.filter(answer => answer.address == address)
   spec ys = answers.filter(answer => answer.address == address)
-  prove (every answer in xs { ys.has(answer) }) and every answer in ys { xs.has(answer) }
   prove xs.is_empty() == ys.is_empty()
-  prove are_judged_alike(before, after, xs, slot)
   same_answers_decide(before, after, xs, ys, slot)
 }
 

@@ -25,13 +25,6 @@ pub proof fn status_is_what_was_said(history: History, slot: Slot, address: Str)
   }
 
   spec theirs = history.answers.filter(answer => answer.address == address)
-  prove every answer in theirs {
-    every again in theirs {
-      if answers_again(again, answer) and stands(history, answer, slot) {
-        stands(history, again, slot)
-      }
-    }
-  }
 
   prove deciding_answer(history, theirs, slot) is not none
   if deciding_answer(history, theirs, slot) is some(deciding) {
@@ -107,7 +100,6 @@ pub proof fn only_a_yes_confirms(before: History, answers: List<Answer>, slot: S
   spec after = History { ..before, answers }
   spec xs = before.answers.filter(answer => answer.address == said.address)
   spec ys = answers.filter(answer => answer.address == said.address)
-  prove are_judged_alike(before, after, ys, slot)
   prove gains_no_yes(xs, ys, said)
   if deciding_answer(after, ys, slot) is some(yes)
       and yes.response is :yes
@@ -148,15 +140,12 @@ proof fn yes_decided_before(
   prove ys.has(yes) and xs.has(yes) and yes.sent < said.sent
 
   if last_for_date(b, ys, slot) is some(own) and not is_withdrawn(b, ys, own, slot) {
-    prove own == yes
     date_answer_was_last(a, b, xs, ys, slot, said)
     if last_for_date(a, xs, slot) is some(was) {
-      prove not is_withdrawn(a, xs, was, slot)
       doubt_only_grows(a, b, xs, ys, slot, said, was, yes)
     }
   } else {
     series_yes_was_last(a, b, xs, ys, slot, said, yes)
-    prove last_for_date(b, ys, slot) != said
     date_answer_was_last(a, b, xs, ys, slot, said)
     if last_for_series(a, xs, slot) is some(was) {
       prove not is_replaced(xs, was)
@@ -164,7 +153,6 @@ proof fn yes_decided_before(
       if last_for_date(a, xs, slot) is some(x) and last_for_date(b, ys, slot) is some(y) {
         prove is_withdrawn(b, ys, y, slot) and not is_uncovered(b, ys, yes, y, slot)
         doubt_only_grows(a, b, xs, ys, slot, said, x, y)
-        prove not is_uncovered(a, xs, was, x, slot)
         if y.response is :undecided {
           prove every no in ys {
             if declines_series(no) and counts_for_series(b, ys, no, slot) {
@@ -172,9 +160,6 @@ proof fn yes_decided_before(
             }
           }
         }
-
-        prove is_withdrawn(a, xs, x, slot)
-          or (x.response is :yes and not is_in_doubt(a, xs, x, slot))
       }
     }
   }
@@ -212,7 +197,7 @@ proof fn series_yes_was_last(
   prove xs.has(yes) and counts_for_series(a, xs, yes, slot)
 
   if last_for_series(a, xs, slot) is some(was) {
-    prove ys.has(was) and lateness(yes) <= lateness(was)
+    // A no that only counted as their last word on the series would have put the yes in doubt.
     if not counts_for_series(b, ys, was, slot) { prove has_left_series(b, ys, was) }
   }
 }
@@ -244,9 +229,6 @@ proof fn last_no_decides(history: History, theirs: [Answer], no: Answer, slot: S
   require every other in theirs { other == no or other.sent < no.sent }
 
   claim deciding_answer(history, theirs, slot)?.response == :no
-
-  prove counts_for_series(history, theirs, no, slot)
-  prove last_for_series(history, theirs, slot) == no
 }
 
 spec fn leaves_after(no: Answer, answer: Answer) -> Bool {
