@@ -164,7 +164,12 @@ fn Model.status(self, sunday: Sunday, name: Name) -> Status {
       was_off = said.to.dates[sunday].hour is not none and not said.to.dates[sunday].asked.has(name)
       counts = (is_last or is_covered) and not has_lapsed and not was_off
       if not has_lapsed and not was_off { has_left = true }
-      if for_date?.response == :maybe { for_series = none }
+      was_in_doubt =
+        for_date is some(own) and own.response is :yes and @has_refused_since(theirs, own, sunday)
+      if for_date?.response == :maybe or (was_in_doubt and for_series?.response == :yes) {
+        for_series = none
+      }
+
       if for_date?.response != :no { for_date = none }
       if counts {
         for_series = said
@@ -177,18 +182,21 @@ fn Model.status(self, sunday: Sunday, name: Name) -> Status {
   }
 
   deciding = (for_date else for_series) else return :ask_again
-  has_refused_since = theirs.any(said => {
-    said.turn > deciding.turn
-      and said.response is :no
-      and said.to.dates[sunday].hour == @dates[sunday].hour
-  })
-
+  is_in_doubt = @has_refused_since(theirs, deciding, sunday) or (for_date is none and has_left)
   match deciding.response {
-    :yes if not has_refused_since and (for_date is not none or not has_left) => :confirmed
+    :yes if not is_in_doubt => :confirmed
     :maybe => :tentative
     :no => :declined
     else => :ask_again
   }
+}
+
+fn Model.has_refused_since(self, theirs: [Said], yes: Said, sunday: Sunday) -> Bool {
+  theirs.any(said => {
+    said.turn > yes.turn
+      and said.response is :no
+      and said.to.dates[sunday].hour == @dates[sunday].hour
+  })
 }
 
 fn day_of(sunday: Sunday) -> Int { 3 + 7 * sunday }
@@ -371,6 +379,34 @@ test "the rota agrees with the model when someone declines while off a date" (
 ) {
   declining = [Step.drop(1, :ann), Step.add(none, :cy), Step.decline(none, :ann, 0)]
   play(before + declining + [Step.add(1, :ann)], seed)
+}
+
+test "an older yes stays covered when an answer that followed a withdrawn maybe is withdrawn too" {
+  late_no = Step.decline(none, :ann, 1)
+  wavering = [Step.move(none, 11), Step.accept(none, :ann, 0), Step.waver(1, :ann, 0)]
+  play(wavering + [late_no, Step.accept(1, :ann, 0), late_no], 0)
+
+  // A maybe that she replaced herself was never taken back.
+  play(wavering + [Step.accept(1, :ann, 0), late_no], 0)
+}
+
+test "the rota agrees with the model when one person keeps answering old invitations" (
+  words: [(Bool, Few, Few); 7],
+  seed: u64,
+) {
+  changed: List<Step> = [Step.move(none, 11), Step.cancel(1), Step.add(none, :cy), Step.restore(1)]
+  resent = [Step.drop(none, :cy), Step.add(none, :cy)]
+  steps = words.map(((is_for_date, word, pick)) => {
+    sunday: Sunday? = if is_for_date { 1 } else { none }
+    match word {
+      0 => Step.waver(sunday, :ann, u8(pick))
+      1 => Step.decline(sunday, :ann, u8(pick))
+      2 => Step.accept(sunday, :ann, u8(pick))
+      else => Step.accept(sunday, :ann, 0)
+    }
+  })
+
+  play(changed + resent + steps, seed)
 }
 
 test "a move that stopped after the stand-in's letter is finished by running it again" {
