@@ -78,8 +78,8 @@ Where someone stands:
   their last word on a date is a no to its newest invitation, they've declined it, whatever they
   said to the series. (The newest has a higher number than the coordinator's other messages for it.)
 - Nobody is tentative or confirmed by an answer to one date that they sent before declining the
-  series. If their last answer to the date was a maybe that still fits, only an answer from after
-  that no can make them either.
+  series. If their answer to the date was then a maybe that still fits, only an answer from after
+  they declined can make them either.
 - A no or a maybe, and so a COUNTER, never confirms someone who wasn't confirmed, if it's stamped
   later than their last yes.
 - Nobody is confirmed if, since their last yes to this time, they've said no to any invitation that

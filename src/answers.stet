@@ -131,23 +131,35 @@ fn is_withdrawn(history: History, theirs: [Answer], answer: Answer, slot: Slot) 
   })
 }
 
-// Says whether `answer`, which is to the series, is too old to take the place of `withdrawn`. None
-// from before the no does that for a maybe, and no yes does it for a yes that was in doubt.
-fn is_uncovered(
-  history: History,
-  theirs: [Answer],
-  answer: Answer,
-  withdrawn: Answer,
-  slot: Slot,
-) -> Bool {
-  was_unconfirmed = withdrawn.response is :maybe
-    or (withdrawn.response is :yes
-      and answer.response is :yes
-      and is_in_doubt(history, theirs, withdrawn, slot))
-  was_unconfirmed and not theirs.any(no => {
+// Says whether `answer` is a no to the series that followed `earlier`, or came after one.
+fn is_after_leaving(theirs: [Answer], earlier: Answer, answer: Answer) -> Bool {
+  theirs.any(no => {
     declines_series(no)
-      and no.sent > withdrawn.sent
+      and no.sent > earlier.sent
       and (answer.sent > no.sent or (answer.sent == no.sent and answer.response is :no))
+  })
+}
+
+// Says whether `own` counted for the date until a no to the series, with no other in between.
+fn counted_until_leaving(history: History, theirs: [Answer], own: Answer, slot: Slot) -> Bool {
+  own.is_for_date and stands(history, own, slot) and theirs.all(other => {
+    not other.is_for_date
+      or lateness(other) <= lateness(own)
+      or not stands(history, other, slot)
+      or is_after_leaving(theirs, own, other)
+  })
+}
+
+// Says whether `answer`, which is to the series, is too old to take the place of one for the date
+// that a no took back. Nothing from before that no replaces a maybe, and no yes a doubtful yes.
+fn is_uncovered(history: History, theirs: [Answer], answer: Answer, slot: Slot) -> Bool {
+  theirs.any(own => {
+    counted_until_leaving(history, theirs, own, slot)
+      and not is_after_leaving(theirs, own, answer)
+      and (own.response is :maybe
+        or (own.response is :yes
+          and answer.response is :yes
+          and is_in_doubt(history, theirs, own, slot)))
   })
 }
 
@@ -198,7 +210,7 @@ fn deciding_answer(history: History, theirs: [Answer], slot: Slot) -> Answer? {
   for_date = last_for_date(history, theirs, slot)
   if for_date is some(own) and not is_withdrawn(history, theirs, own, slot) { return own }
   last = try last_for_series(history, theirs, slot)
-  if for_date is some(own) and is_uncovered(history, theirs, last, own, slot) { return none }
+  if for_date is not none and is_uncovered(history, theirs, last, slot) { return none }
   if is_replaced(theirs, last) { none } else { last }
 }
 

@@ -66,11 +66,18 @@ proof fn same_answers_decide(a: History, b: History, xs: [Answer], ys: [Answer],
   prove are_alike(last_for_date(a, xs, slot), last_for_date(b, ys, slot))
   prove are_alike(last_for_series(a, xs, slot), last_for_series(b, ys, slot))
 
-  if last_for_date(a, xs, slot) is some(own_x)
-      and last_for_date(b, ys, slot) is some(own_y)
-      and last_for_series(a, xs, slot) is some(x)
-      and last_for_series(b, ys, slot) is some(y) {
-    prove is_uncovered(a, xs, x, own_x, slot) == is_uncovered(b, ys, y, own_y, slot)
+  prove every own in xs {
+    every answer in xs {
+      is_after_leaving(xs, own, answer) == is_after_leaving(ys, own, answer)
+    }
+  }
+
+  prove every own in xs {
+    counted_until_leaving(a, xs, own, slot) == counted_until_leaving(b, ys, own, slot)
+  }
+
+  if last_for_series(a, xs, slot) is some(x) and last_for_series(b, ys, slot) is some(y) {
+    prove is_uncovered(a, xs, x, slot) == is_uncovered(b, ys, y, slot)
   }
 }
 

@@ -58,11 +58,15 @@ pub proof fn last_word_is_shown(history: History, slot: Slot, last: Answer) {
   prove deciding_answer(history, theirs, slot) == last
 }
 
-// Once a no to the series has taken back a maybe to one date, no older answer takes its place.
-pub proof fn maybe_is_taken_back(history: History, slot: Slot, maybe: Answer) {
-  require history.answers.has(maybe), maybe.response is :maybe
-  require is_last_for_date(history, maybe), still_fits(history, maybe, slot)
-  require any no in history.answers { leaves_after(no, maybe) }
+// Once a no to the series has taken back a maybe to one date, no older answer ever takes its place.
+pub proof fn maybe_is_taken_back(history: History, slot: Slot, maybe: Answer, left: Answer) {
+  require history.answers.has(maybe), maybe.response is :maybe, maybe.is_for_date
+  require still_fits(history, maybe, slot), history.answers.has(left), leaves_after(left, maybe)
+  require every other in history.answers {
+    if other.address == maybe.address and other.is_for_date and other != maybe {
+      other.sent < maybe.sent or other.sent > left.sent
+    }
+  }
 
   claim status(history, slot, maybe.address) is :declined | :ask_again
     or any later in history.answers {
@@ -75,11 +79,11 @@ pub proof fn maybe_is_taken_back(history: History, slot: Slot, maybe: Answer) {
 
   spec theirs = history.answers.filter(answer => answer.address == maybe.address)
   prove theirs.has(maybe) and stands(history, maybe, slot)
-  prove last_for_date(history, theirs, slot) == maybe
+  prove counted_until_leaving(history, theirs, maybe, slot)
   prove is_withdrawn(history, theirs, maybe, slot)
   if deciding_answer(history, theirs, slot) is some(deciding) and deciding.response is not :no {
     prove theirs.has(deciding) and stands(history, deciding, slot)
-    prove not is_uncovered(history, theirs, deciding, maybe, slot)
+    prove is_after_leaving(theirs, maybe, deciding)
     prove any no in history.answers { leaves_after(no, maybe) and deciding.sent > no.sent }
   }
 }
@@ -151,7 +155,10 @@ proof fn yes_decided_before(
       prove not is_replaced(xs, was)
       doubt_only_grows(a, b, xs, ys, slot, said, was, yes)
       if last_for_date(a, xs, slot) is some(x) and last_for_date(b, ys, slot) is some(y) {
-        prove is_withdrawn(b, ys, y, slot) and not is_uncovered(b, ys, yes, y, slot)
+        prove is_withdrawn(b, ys, y, slot) and not is_uncovered(b, ys, yes, slot)
+        prove counted_until_leaving(b, ys, y, slot)
+        prove y.sent < said.sent
+        yes_was_not_uncovered(a, b, xs, ys, slot, said, was, yes)
         doubt_only_grows(a, b, xs, ys, slot, said, x, y)
         if y.response is :undecided {
           prove every no in ys {
@@ -202,6 +209,38 @@ proof fn series_yes_was_last(
   }
 }
 
+proof fn yes_was_not_uncovered(
+  a: History,
+  b: History,
+  xs: [Answer],
+  ys: [Answer],
+  slot: Slot,
+  said: Answer,
+  x: Answer,
+  y: Answer,
+) {
+  require gains_no_yes(xs, ys, said), are_judged_alike(a, b, ys, slot), are_alike(x, y)
+  require every own in ys {
+    if own.is_for_date and stands(b, own, slot) { xs.has(own) }
+  }
+
+  require not is_uncovered(b, ys, y, slot), y.sent < said.sent
+
+  claim not is_uncovered(a, xs, x, slot)
+
+  prove every own in xs {
+    if is_in_doubt(a, xs, own, slot) { is_in_doubt(b, ys, own, slot) }
+  } by {
+    doubt_only_grows(a, b, xs, ys, slot, said, own, own)
+  }
+
+  prove every own in xs {
+    if counted_until_leaving(a, xs, own, slot) { counted_until_leaving(b, ys, own, slot) }
+  }
+
+  prove every own in xs { is_after_leaving(xs, own, x) == is_after_leaving(ys, own, y) }
+}
+
 proof fn doubt_only_grows(
   a: History,
   b: History,
@@ -229,6 +268,8 @@ proof fn last_no_decides(history: History, theirs: [Answer], no: Answer, slot: S
   require every other in theirs { other == no or other.sent < no.sent }
 
   claim deciding_answer(history, theirs, slot)?.response == :no
+
+  prove not is_uncovered(history, theirs, no, slot)
 }
 
 spec fn leaves_after(no: Answer, answer: Answer) -> Bool {
