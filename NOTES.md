@@ -1,18 +1,9 @@
 # Notes
 
 ## Open questions about the spec
-- **Am I still confirmed if, after my yes, I decline an old invitation that had this very time?**
-  Here I'm "ask again". That no has lapsed, so I haven't declined, but rule 2 forbids confirming me.
-  The alternative is to ignore it, as a no to some other time is ignored.
-- **Does a no to the series count on a date that I was taken off and put back on before I sent it?**
-  Here it doesn't, unless it answers an invitation that's newer than my being taken off. Revision
-  numbers say what came first, as they do for a yes, and it may have crossed with the fresh request.
-  That date shows "ask again", and `reply --on` declines it.
-- **Does a no to the series count if that revision isn't here, or didn't have me on the series?**
-  Here it does, with a warning. It's taken to refuse the invitation that was in force at its number,
-  and needs one. If I wasn't on the series, it also lapses when I'm put on it.
-- **Should an answer that's stamped in the future outrank my later ones?** Here it does, so a yes
-  from a clock that's years fast beats a real no, until `reply` records that. It could warn.
+- **Should three more messages that go astray get a warning?** Here they change nothing, silently: a
+  cancellation of the whole series that's stamped later but loses on its number, an EXDATE for a day
+  that was never one of the dates, and a removal of a volunteer that misses in either way.
 
 ## Rules that must always hold
 1. Accepting an old time never confirms me for a rescheduled duty.
@@ -50,6 +41,11 @@ Which answer counts:
 - A no to the series doesn't count on a date that, as of the revision answered, was going ahead
   without its sender, even if they're put on it later. It does count on one that was canceled then.
   If two invitations tied in number and stamp, it's enough that either had them on the date.
+- A no to the series doesn't count on a date that its sender has been taken off since that revision,
+  even if they were put back before they sent it. `reply --on` declines that date.
+- A no to a revision that isn't here, or from someone who isn't on the series, counts with a warning.
+  It refuses the invitation that was in force at its number, and needs one. If they weren't on the
+  series, it also lapses when they're put on it.
 - When a no lapses, the earlier answers to the series that it replaced don't come back.
 - Any no to the series, even one that doesn't count, takes back an earlier yes or maybe to one date
   for good. Where a maybe was in force, they're "ask again" unless that no or a later answer counts
@@ -62,8 +58,8 @@ Which answer counts:
 - An answer for a date beats one for the series, except that declining the series takes back earlier
   promises for single dates. Otherwise the last one sent wins, and in a tie, the least willing.
 - A later answer that matches no invitation here turns a yes into "ask again", with a warning.
-- So does a later no that doesn't count, with no warning, if it may have been to this very time, as
-  when it answers the invitation from before a date was canceled and restored.
+- So does a later no to an old invitation with this very time, with no warning, as when it answers
+  the invitation from before a date was canceled and restored.
 - A no or a maybe never turns someone to confirmed, unless they've said yes since. They're "ask
   again" if it follows a no to the series that hasn't lapsed, and doesn't itself count on that date,
   or if it takes back a yes to one date that was already in doubt, and leaves only an older yes.
@@ -76,6 +72,7 @@ Which answer counts:
 - Delegating is declining. A reply that answers for two people, just one of them DELEGATED, counts
   as a reply from each, so the delegate is only confirmed if they were invited. Any other reply that
   answers for several people is refused. Other guests that it lists as undecided aren't counted.
+- Stamps are believed, even in the future. `reply` stamps its answer after all the sender's others.
 - People are known by email address, in any case, once a mailto:'s escapes such as %2B are undone.
   Nothing checks who really sent a file.
 
@@ -83,8 +80,9 @@ Reading and showing:
 - In a folder, every .ics file is read, in subfolders too, apart from hidden ones.
 - A link in the folder stops every command, since there may be messages behind it, unless it's hidden
   or is an .ics file that leads to another file in the folder. The folder itself may be a link.
-- One unreadable message stops every command. DECLINECOUNTER and REFRESH messages, and those with no
-  events, are ignored with a warning. A warning doesn't change the exit code.
+- One unreadable message stops every command, unless it's a COUNTER whose lines are well formed.
+  DECLINECOUNTER and REFRESH messages, and those with no events, are ignored with a warning. A
+  warning doesn't change the exit code.
 - A cancellation of a day that was never one of the series' dates, such as a moved service's new day,
   gets a warning. So does a service that goes ahead though a cancellation of that date, or an EXDATE
   for it, is stamped later than the invitation in force. Each names the series and the day, and is

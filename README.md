@@ -51,6 +51,12 @@ a change is refused, and with 2 for a wrong command line.
 
 It reads other calendars' messages too, for single events and for series on one day of the week.
 Anything else, such as a monthly rule or an all-day event, is refused with the file's name.
+"Decline and propose a new time" counts as a no, and so does delegating. `show` warns of a proposed
+time, and of a cancellation of one date that seems to have gone astray.
+
+**It believes each message's time stamp, even one in the future.** So a yes from a device whose clock
+is years fast outranks a real no that's sent afterwards. `reply` overrides such an answer. Give it
+`--on` if that answer was to one date.
 
 ## What's proved
 These hold for any messages, once their text has been read, and reach as far as the list of services
@@ -127,8 +133,8 @@ about changes rest on it.
 - Finding the files, passing the command line on, going through the series, choosing the days to
   show, and sorting and printing the services and the warnings. The printed rota is compared with a
   plain model on generated changes and late answers.
-- Which cancellations get a warning.
 - When a change is refused, and who its messages are for. The same model checks both.
+- Which cancellations get a warning.
 - That `move` writes every removal that's due, and that those leave everyone where they stood.
 - That the answer which `reply` writes is to the invitation in force, and so is the one shown.
 - That two spellings of an address are one person, and that two people are never read as one.
@@ -136,5 +142,5 @@ about changes rest on it.
   left out above, such as when a late answer to an old time follows a current one.
 
 Other tests cover damaged files, links in the folder, two commands at once, a crash during a move,
-letters at each kind of clock change, and ten years of replies. No real calendar app has
-been tried: the samples in test/mail were written by hand.
+letters at each kind of clock change, and ten years of replies. No real calendar app has been tried:
+the samples in test/mail were written by hand.

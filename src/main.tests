@@ -481,3 +481,14 @@ test "a no to the series doesn't refuse a date that its sender was off at the ti
   on_17th = "m c --on 2027-01-17 --who ann@x.org"
   expect_ann_after(["drop {on_17th}", add_cy, ann_declines, "add {on_17th}"], "declined, ask again")
 }
+
+test "a yes that's stamped in the future beats a real no, until reply records that" with scenarios {
+  (on, option) = each<(Int?, Str)>((none, ""), (17, " --on 2027-01-17"))
+  with_tool(() => {
+    write_file("mail/fast.ics", reply("ann", :yes, 0, on).replace("STAMP:2027", "STAMP:2099"))
+    write_file("mail/real.ics", reply("ann", :no, 0, on, sent: 1))
+    expect day(17) == untouched
+    _ = posted("reply mail coffee{option} --who ann@x.org --says no")
+    expect day(17).contains("declined: ann")
+  })
+}
