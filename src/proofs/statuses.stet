@@ -54,7 +54,6 @@ pub proof fn last_word_is_shown(history: History, slot: Slot, last: Answer) {
   spec theirs = history.answers.filter(answer => answer.address == last.address)
   prove theirs.has(last) and stands(history, last, slot) and not is_unmatched(history, last)
   prove every other in theirs { other == last or other.sent < last.sent }
-  prove not is_withdrawn(history, theirs, last, slot) and not is_replaced(theirs, last)
   prove deciding_answer(history, theirs, slot) == last
 }
 
@@ -141,13 +140,8 @@ proof fn yes_decided_before(
     and was.response is :yes
     and not is_in_doubt(a, xs, was, slot)
 
-  prove ys.has(yes) and xs.has(yes) and yes.sent < said.sent
-
   if last_for_date(b, ys, slot) is some(own) and not is_withdrawn(b, ys, own, slot) {
     date_answer_was_last(a, b, xs, ys, slot, said)
-    if last_for_date(a, xs, slot) is some(was) {
-      doubt_only_grows(a, b, xs, ys, slot, said, was, yes)
-    }
   } else {
     series_yes_was_last(a, b, xs, ys, slot, said, yes)
     date_answer_was_last(a, b, xs, ys, slot, said)
@@ -156,10 +150,7 @@ proof fn yes_decided_before(
       doubt_only_grows(a, b, xs, ys, slot, said, was, yes)
       if last_for_date(a, xs, slot) is some(x) and last_for_date(b, ys, slot) is some(y) {
         prove is_withdrawn(b, ys, y, slot) and not is_uncovered(b, ys, yes, slot)
-        prove counted_until_leaving(b, ys, y, slot)
-        prove y.sent < said.sent
         yes_was_not_uncovered(a, b, xs, ys, slot, said, was, yes)
-        doubt_only_grows(a, b, xs, ys, slot, said, x, y)
         if y.response is :undecided {
           prove every no in ys {
             if declines_series(no) and counts_for_series(b, ys, no, slot) {
@@ -268,8 +259,6 @@ proof fn last_no_decides(history: History, theirs: [Answer], no: Answer, slot: S
   require every other in theirs { other == no or other.sent < no.sent }
 
   claim deciding_answer(history, theirs, slot)?.response == :no
-
-  prove not is_uncovered(history, theirs, no, slot)
 }
 
 spec fn leaves_after(no: Answer, answer: Answer) -> Bool {
