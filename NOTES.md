@@ -1,9 +1,8 @@
 # Notes
 
 ## Open questions about the spec
-- **Should three more messages that go astray get a warning?** Here they change nothing, silently: a
-  cancellation of the whole series that's stamped later but loses on its number, an EXDATE for a day
-  that was never one of the dates, and a removal of a volunteer that misses in either way.
+- **Should `cover` look for a stand-in for someone who's double-booked?** It doesn't, since they
+  haven't declined. So `gaps` can show a service as short while `cover` has nobody to ask.
 
 ## Rules that must always hold
 1. Accepting an old time never confirms me for a rescheduled duty.
@@ -16,6 +15,11 @@
 8. A proposal of a new time never confirms anyone or moves a service.
 9. Nobody is tentative or confirmed by an answer to one date that they sent before declining the
    series.
+10. `cover` never asks anyone who isn't free, so it never puts someone in two places at once.
+11. `gaps` leaves out a service that's going ahead in its range only if enough people are confirmed
+    for it and not double-booked.
+12. Setting a number or asking for cover confirms nobody, moves nothing, and leaves everyone already
+    on a service where they stood.
 
 ## Other rules
 Which message is in force:
@@ -87,6 +91,8 @@ Reading and showing:
   gets a warning. So does a service that goes ahead though a cancellation of that date, or an EXDATE
   for it, is stamped later than the invitation in force. Each names the series and the day, and is
   given if that day is in the range shown, or its service has been moved into the range.
+- A series that goes ahead, though a cancellation of the whole of it is stamped later than the
+  invitation to it that's in force, gets a warning that names it, whatever days are shown.
 - A series that never ends is shown to twelve weeks past today, `--from` or its first date, whichever
   is latest, unless there's a `--to`. The calendar ends with the year 9999, in UTC.
 - A carriage return in a title, a place, a description or a name is read as a line break.
@@ -111,3 +117,31 @@ Changing:
 - `add` and `drop` write only to the people concerned. `restore` uses the series' time and people.
 - A rewritten invitation keeps the title, place, description and people, but not alarms or the like.
 - A command is refused, and writes nothing, if one of its messages wouldn't read back as meant.
+
+How many are needed:
+- An event's X-ROTA-NEED is a whole number from 0 to 999. Any other value, or two different ones,
+  makes an invitation unreadable. It isn't read in a reply or a cancellation, or written in one.
+- A date with no number of its own follows the series' invitation in force, even after it's been
+  moved or has had people added. A series with none needs 1.
+- A date's own number outlasts every change but `restore`, even if the series' number comes to equal
+  it for a while. A canceled series that's started again has only the number that `invite` gives it.
+- `need` is refused for a date that already needs that many, even by following the series.
+
+Gaps and cover:
+- Services overlap if one starts with or during the other, even in one series or across zones. A
+  time with no zone is compared as if it were in UTC. A canceled service overlaps nothing.
+- Someone confirmed for two overlapping services is double-booked, and counts for neither in `gaps`.
+- Nearby services are those going ahead, in any series, whose day as shown is at most 84 days from
+  this one's. Neither they nor overlaps are limited by the days asked for.
+- Someone is free if they're shown as confirmed on a nearby service with exactly the same title, no
+  invitation in the folder has had them on this date of this series, they aren't on an overlapping
+  service, and they aren't declined on any service that day. Being double-booked on that nearby
+  service doesn't matter.
+- Whoever is on the fewest nearby services that they haven't declined comes first, then by address.
+- `cover` goes in `show`'s order, and counts each person that it asks as on that service from then
+  on. It gives them the name from the earliest nearby service of that title that confirms and names
+  them.
+- `cover` warns only of services that stay short. It names a moved one by its original date, and
+  gives its new day too.
+- If `cover` is cut short, running it again asks the rest, but doesn't name the invitations that the
+  first run saved, which still have to be sent.
