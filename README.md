@@ -52,7 +52,9 @@ a change is refused, and with 2 for a wrong command line.
 It reads other calendars' messages too, for single events and for series on one day of the week.
 Anything else, such as a monthly rule or an all-day event, is refused with the file's name.
 "Decline and propose a new time" counts as a no, and so does delegating. `show` warns of a proposed
-time, and of a cancellation of one date that seems to have gone astray.
+time, and of a cancellation of one date or of the series that seems to have gone astray. Two kinds of
+message change nothing and get no warning: an EXDATE for a day that was never one of the dates, and
+a removal of a volunteer that names such a day, or is stamped later but loses on its number.
 
 **It believes each message's time stamp, even one in the future.** So a yes from a device whose clock
 is years fast outranks a real no that's sent afterwards. `reply` overrides such an answer. Give it

@@ -60,6 +60,7 @@ pub fn rota(mailbox: Mailbox, window: Window) -> Rota {
     Survey { listings, warnings: found } = take survey(series, window)
     doubts.add_all(found)
     doubts.extend(warnings.for_series(id, notices))
+    if warnings.for_lost_cancellation(series) is some(doubt) { doubts.add(doubt) }
     for listing in take listings {
       lines = lines_for(series, listing)
       entries.push(Entry { start: listing.slot.start, series: id, date: listing.date, lines })

@@ -184,3 +184,19 @@ test "a service that's shown on its new day still gets the warning about its can
 
   expect counts == [0, 1, 1, 0]
 }
+
+test "a series that goes ahead despite a later cancellation gets a warning, whatever is shown" {
+  (revision, sent) = (each(0..4), each(0..4))
+  canceled = cancel(revision).replace("T000000Z", "T000{sent}00Z")
+
+  // Neither an older invitation nor one to a single date is the series' invitation in force.
+  others = [
+    invite(0, 10, "ann", sent: 9),
+    invite_on(4, 3, 10, "ann").replace("T000000Z", "T001000Z"),
+  ]
+  mailbox = Mailbox.of(others + [invite(2, 10, "ann", sent: 1), canceled])
+  day = january(each(3, 4))
+  warning = "coffee: it goes ahead by revision 2, though a later message cancels the series"
+  expected: List<Text> = if revision < 2 and sent > 1 { [warning] } else { [] }
+  expect rota(mailbox, Window { from: day, to: day, today: day }).warnings == expected
+}

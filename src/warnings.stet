@@ -3,6 +3,7 @@ import time { Date }
 import ./answers
 import ./history { Answer, History }
 import ./notice { Notice }
+import ./series { Series }
 
 // A warning about the whole series has the same words on every date, so it can be shown once.
 pub fn for_date(series: Str, date: Date, history: History) -> List<Text> {
@@ -65,6 +66,16 @@ fn answer_problem(history: History, answer: Answer) -> Str? {
   } else {
     none
   }
+}
+
+// Warns of a series that goes ahead only because a later cancellation of it has a lower number.
+pub fn for_lost_cancellation(series: Series) -> Text? {
+  history = series.history(series.plan.first)
+  (revision, sent) = try history.series_in_force_at(series.plan_revision)
+  is_overruled =
+    history.versions.any(version => version.source is :series_cancellation and version.sent > sent)
+  if not is_overruled or history.is_series_canceled() { return none }
+  "{series.id}: it goes ahead by revision {revision}, though a later message cancels the series"
 }
 
 // Warns of those who answered for the whole series, though no invitation to it names them.
