@@ -1,7 +1,7 @@
 // All that has been said about one date of a series, and which of it is in force.
 part proofs/in_force
 
-import ./notice { Duty, Person, Response, Revision }
+import ./notice { Duty, DutyKey, Person, Response, Revision }
 
 pub data Slot { start: Moment, length: Duration }
 
@@ -59,10 +59,10 @@ pub data History {
 
 // Invitations to a date that tie in all else are told apart by what they say, so their order never
 // matters. Between those to the series the first wins, since one has to win on every date.
-fn Version.precedence(self) -> (Int, Int, Moment, List<(Slot, Duty)>) {
-  var content = List<(Slot, Duty)>()
+fn Version.precedence(self) -> (Int, Int, Moment, List<(Slot, DutyKey)>) {
+  var content = List<(Slot, DutyKey)>()
   if @source is :date_invitation and @service is some(service) {
-    content.push((service.slot, service.duty))
+    content.push((service.slot, service.duty.key()))
   }
 
   (@revision, @source.rank, @sent, content)
@@ -97,7 +97,7 @@ pub fn History.is_removed_since(self, revision: Revision, address: Str) -> Bool 
 }
 
 // Returns the precedence of the version that was in force at `revision`.
-fn History.precedence_at(self, revision: Revision) -> (Int, Int, Moment, List<(Slot, Duty)>)? {
+fn History.precedence_at(self, revision: Revision) -> (Int, Int, Moment, List<(Slot, DutyKey)>)? {
   claim if result is some(highest) {
     any version in @versions {
       version.revision <= revision and version.precedence() == highest

@@ -105,6 +105,8 @@ fn Letter.vevent(self, date: Date?, event: Event) -> Component {
     vevent.add("DESCRIPTION", escape(event.duty.description))
   }
 
+  need = if date is none { @plan.need } else { event.duty.own_need }
+  if @purpose is :invitation and need is some(people) { vevent.add("X-ROTA-NEED", "{people}") }
   vevent.properties.push(person_line("ORGANIZER", @organizer))
   for person in event.duty.people {
     var attendee = person_line("ATTENDEE", person)
@@ -178,7 +180,7 @@ fn is_same_plan(a: Plan, b: Plan) -> Bool {
   a.zone.is_same_as(b.zone)
     and (a.organizer, a.first, a.last, a.weeks_apart)
       == (b.organizer, b.first, b.last, b.weeks_apart)
-    and (a.starts_at, a.length) == (b.starts_at, b.length)
+    and (a.starts_at, a.length, a.need) == (b.starts_at, b.length, b.need)
     and a.duty == b.duty
     and a.exceptions.all((date, event) => is_same_event(event, b.event_on(date), a.zone))
     and b.exceptions.all((date, event) => is_same_event(event, a.event_on(date), a.zone))

@@ -88,6 +88,8 @@ test "invite checks its options" with scenarios {
     ("Europe/London", "Narnia"),
     ("--count 2", "--count 999999"),
     ("--count 2", "--count 0"),
+    ("--count 2", "--count 2 --need 1000"),
+    ("--count 2", "--count 2 --need -1"),
     ("pat@x.org", "pat"),
     ("15:00", "15:00:00.5"),
   )
@@ -490,5 +492,16 @@ test "a yes that's stamped in the future beats a real no, until reply records th
     expect day(17) == untouched
     _ = posted("reply mail coffee{option} --who ann@x.org --says no")
     expect day(17).contains("declined: ann")
+  })
+}
+
+test "invite writes a number only if it's given one, and show doesn't print it" with scenarios {
+  need = each(0, 1, 999)
+  with_tool(() => {
+    _ = posted("invite plain tea {tea}")
+    _ = posted("invite new tea {tea} --need {need}")
+    expect read_file("plain/tea-r0-invitation.ics")?.contains("X-ROTA-NEED") == false
+    expect read_file("new/tea-r0-invitation.ics")?.contains("\r\nX-ROTA-NEED:{need}\r\n") == true
+    expect posted("show new") == posted("show plain")
   })
 }

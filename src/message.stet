@@ -1,7 +1,7 @@
 // Reads invitations, replies and cancellations (RFC 5546) as notices.
 import time { Date }
 import ./ical { Component, Problem, Property, excerpt }
-import ./notice { Body, Duty, Event, Notice, Person, Plan, Reply, Response, Revision, Weeks }
+import ./notice { Body, Duty, Event, Need, Notice, Person, Plan, Reply, Response, Revision, Weeks }
 import ./times { Time, TimeZone }
 
 type Method = request | cancel | reply | counter
@@ -138,6 +138,15 @@ fn read_revision(event: Component) -> Revision {
   fail Problem { reason: "SEQUENCE isn't a revision number: {excerpt(sequence.value)}" }
 }
 
+fn read_need(event: Component) -> Need? {
+  need = event.optional("X-ROTA-NEED") else return none
+  if need.value.trim().to_int() is some(number) and Need.of(number) is some(people) {
+    return people
+  }
+
+  fail Problem { reason: "X-ROTA-NEED isn't a number from 0 to 999: {excerpt(need.value)}" }
+}
+
 fn read_recurrence(event: Component, calendar: Component) -> Time? {
   id = event.optional("RECURRENCE-ID") else return none
   if id.parameter("RANGE") is not none {
@@ -246,6 +255,7 @@ fn read_event(event: Component, calendar: Component) -> Event {
     place: event.text("LOCATION"),
     description: event.text("DESCRIPTION"),
     people: read_people(event),
+    own_need: read_need(event),
   }
 
   Event { start, length, duty }
@@ -265,7 +275,8 @@ fn read_plan(event: Component, calendar: Component) -> Plan {
     weeks_apart: 1,
     starts_at: first.start.wall.time,
     length: first.length,
-    duty: first.duty,
+    duty: Duty { ..first.duty, own_need: none },
+    need: first.duty.own_need,
   }
 
   if event.optional("RRULE") is some(rule) { apply_rule(edit plan, rule, calendar) }

@@ -106,3 +106,19 @@ test "a COUNTER's no counts even if the time that it proposes makes no sense" {
   text = counter("ann", :no, 0, 17).replace(each(at(17, 15), "PT2H"), "soon")
   expect read(text).notices[0].body is :reply(Reply { response: :no, .. })
 }
+
+test "a series' number is kept apart from a date's own" {
+  (value, need) = each<(Str, Need)>(("0", 0), (" 2 ", 2), ("999", 999))
+  lines = "{duty(3, 10, "ann")}\nx-rota-need:{value}"
+  expect plan_of(lines).need == need and plan_of(lines).duty.own_need is none
+  :event(single) = body_of("REQUEST", "{lines}\nRECURRENCE-ID:{at(3, 10)}") else panic("an event")
+  expect single.duty.own_need == need
+}
+
+test "a bad number makes an invitation unreadable, but not a reply or a cancellation" {
+  value = each("", "-1", "1000", "two", "1.5", "1,2", "99999999999999999999", "1\nX-ROTA-NEED:2")
+  lines = "{duty(3, 10, "ann")}\nX-ROTA-NEED:{value}\n{each<Text>("", "RECURRENCE-ID:{at(3, 10)}")}"
+  expect body_of("REQUEST", lines) fails Problem { .. }
+  expect body_of("REPLY", lines) is :reply(_)
+  expect body_of("CANCEL", lines) is :removal(_)
+}

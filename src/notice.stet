@@ -9,6 +9,9 @@ import ./times { Time, TimeZone }
 pub type Revision = Int where 0 <= it <= 2_147_483_647
 pub type Weeks = Int where 1 <= it <= 2_147_483_647
 
+// How many people a service needs.
+pub type Need = Int where 0 <= it <= 999
+
 // The address is in lower case, and it alone says who this is. The name may be empty.
 pub data Person { address: Text, name: Text = "" }
 
@@ -67,9 +70,22 @@ pub Person is Shown {
 }
 
 // What's to be done and by whom. The people are in order of address.
-pub data Duty { title: Text, place: Text = "", description: Text = "", people: List<Person> }
+pub data Duty {
+  title: Text,
+  place: Text = "",
+  description: Text = "",
+  people: List<Person>,
+  // One date's own number. The series' is in its Plan, so that a date which is given a copy of the
+  // weekly duty still follows the series.
+  own_need: Need? = none,
+}
 
-Duty is Ordered
+// Puts duties in an order in which no two that differ tie.
+pub type DutyKey = (Text, Text, Text, List<Person>, Int)
+
+pub fn Duty.key(self) -> DutyKey {
+  (@title, @place, @description, @people, @own_need.map(need => Int(need)) else -1)
+}
 
 pub fn Duty.has(self, address: Str) -> Bool { @people.any(person => person.address == address) }
 
@@ -98,6 +114,7 @@ pub data Plan {
   starts_at: TimeOfDay,
   length: Duration,
   duty: Duty,
+  need: Need? = none,
   // The dates that differ from the rest. One that's left out has none.
   exceptions: Map<Date, Event?> = Map(),
 }

@@ -2,7 +2,7 @@
 import cli
 import time { Date, TimeOfDay }
 import ./ical { one_line_break }
-import ./notice { Duty, Person, Plan, Response, Weeks }
+import ./notice { Duty, Need, Person, Plan, Response, Weeks }
 import ./times { TimeZone }
 
 // Keeps track of a weekly rota that's sent as calendar invitations.
@@ -31,16 +31,17 @@ pub data Show {
 } where not (from is some(first) and to is some(last) and first > last), "--from is after --to"
 
 pub data Invite {
-  title: Text,        // what the duty is called
-  place: Text = "",   // where it is
-  first: Date,        // the first date, such as 2027-01-10
-  count: Weeks,       // how many dates there are
-  apart: Weeks = 1,   // how many weeks apart they are
-  at: TimeOfDay,      // when it starts, such as 10:30
-  minutes: Minutes,   // how long it lasts
-  zone: ZoneName,     // the time zone, such as Europe/London
-  organizer: Person,  // who gets the replies
-  who: People,        // a volunteer, as ann@example.org or "Ann Lee <ann@example.org>"
+  title: Text,         // what the duty is called
+  place: Text = "",    // where it is
+  first: Date,         // the first date, such as 2027-01-10
+  count: Weeks,        // how many dates there are
+  apart: Weeks = 1,    // how many weeks apart they are
+  at: TimeOfDay,       // when it starts, such as 10:30
+  minutes: Minutes,    // how long it lasts
+  zone: ZoneName,      // the time zone, such as Europe/London
+  organizer: Person,   // who gets the replies
+  who: People,         // a volunteer, as ann@example.org or "Ann Lee <ann@example.org>"
+  need: Need? = none,  // how many people each date needs, if that isn't 1
 }
   where notice.last_date(first, count, apart) is not none, "the series runs past the year 9999",
     at.ms == 0, "--at can't have a fraction of a second"
@@ -89,7 +90,8 @@ pub Invite is cli.Cli {
   first as "--first DATE",
   at as "--at TIME",
   organizer as "--organizer PERSON",
-  who as "--who PERSON"
+  who as "--who PERSON",
+  need as "--need N"
 }
 
 pub fn Invite.plan(self) -> Plan {
@@ -106,5 +108,6 @@ pub fn Invite.plan(self) -> Plan {
       place: one_line_break(@place),
       people: notice.each_once(@who),
     },
+    need: @need,
   }
 }
