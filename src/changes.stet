@@ -6,7 +6,9 @@ import zone { LocalTime }
 import ./answers
 import ./history { History, Service, Slot }
 import ./letter { Letter, Purpose }
-import ./notice { Duty, Event, Notice, Person, Plan, Response, Revision, has_gained, includes }
+import ./notice {
+  Duty, Event, Need, Notice, Person, Plan, Response, Revision, has_gained, includes,
+}
 import ./series {
   Saving, Series, agrees_with, all_give, answers_change_only_theirs, are_merged,
   canceled_on_every_date, concerns, current_plan_is_current, date_is_untouched, has_plan,
@@ -177,7 +179,23 @@ fn add_to_every_date(edit plan: Plan, people: [Person]) {
   }
 }
 
-// Brings a canceled date back, at the series' time and with its people.
+// Sets how many people one date needs, or each date that has no number of its own. No volunteer's
+// duty changes, so nobody needs to be told.
+pub fn need(notices: [Notice], date: Date?, people: Need, now: Moment) -> Letter {
+  claim if succeeds { result.date == date and outranks(result, notices) }
+  claim if succeeds { is_in_zone_of(result, notices) }
+
+  var letter = draft(:invitation, live_series(notices), date, next_revision(notices), now)
+  if letter.plan.need_for(letter.event.duty) == people {
+    fail Refusal { reason: "{scope_name(date)} already needs {people}" }
+  }
+
+  if date is none { letter.plan.need = people } else { letter.event.duty.own_need = people }
+  letter.to = []
+  letter
+}
+
+// Brings a canceled date back, at the series' time and with its people and its number.
 pub fn restore(notices: [Notice], date: Date, now: Moment) -> Letter {
   claim if succeeds { result.date == date and outranks(result, notices) }
   claim if succeeds { is_in_zone_of(result, notices) }

@@ -17,6 +17,7 @@ type Step =
   | restore(Sunday)
   | add(Sunday?, Name)
   | drop(Sunday?, Name)
+  | need(Sunday?, Few)
   // The u8 picks one of the invitations that have been sent.
   | accept(Sunday?, Name, u8)
   | waver(Sunday?, Name, u8)
@@ -26,7 +27,7 @@ type Steps = List<Step> where it.size <= 16
 
 // An hour of none means that it's canceled. `asked` has the revision since which each person has
 // been on the duty at this hour.
-data ModelDate { hour: Hour?, asked: Map<Name, Int> }
+data ModelDate { hour: Hour?, asked: Map<Name, Int>, own_need: Few? = none }
 
 // `covers` is the dates for which a yes to the whole of this invitation would do, and `dates` is
 // how each date stood then.
@@ -36,6 +37,7 @@ data Said { turn: Int, name: Name, sunday: Sunday?, to: Sent, response: Response
 data Model {
   revision: Int = 0,
   hour: Hour = 10,
+  need: Few = 1,
   regulars: Set<Name>,
   dates: List<ModelDate>,
   sent: List<Sent>,
@@ -111,6 +113,17 @@ fn Model.change(edit self, step: Step) -> Bool {
       for edit date in @dates { _ = date.asked.swap_remove(name) }
     }
     :drop(some(sunday), name) => if @dates[sunday].asked.swap_remove(name) is none { return false }
+    :need(none, people) => {
+      if people == @need { return false }
+      @need = people
+    }
+    :need(some(sunday), people) => {
+      if @dates[sunday].hour is none or (@dates[sunday].own_need else @need) == people {
+        return false
+      }
+
+      @dates[sunday].own_need = people
+    }
     :accept(_, _, _) | :waver(_, _, _) | :decline(_, _, _) => panic("not a change")
   }
 
@@ -215,6 +228,7 @@ fn letters_for(step: Step, notices: [Notice]) -> List<Letter> {
     :restore(sunday) => [restore(notices, january(day_of(sunday)), now)]
     :add(sunday, name) => [add(notices, date_of(sunday), [person(name)], now)]
     :drop(sunday, name) => [drop(notices, date_of(sunday), [person(name)], now)]
+    :need(sunday, people) => [need(notices, date_of(sunday), people, now)]
     :accept(_, _, _) | :waver(_, _, _) | :decline(_, _, _) => panic("not a change")
   }
 }
@@ -315,7 +329,7 @@ fn take_step(edit model: Model, edit texts: List<Text>, step: Step) {
   }
 
   if letters.is_empty() { return }
-  if step is :move(sunday, _) | :add(sunday, _) { model.note_invitation(sunday) }
+  if step is :move(sunday, _) | :add(sunday, _) | :need(sunday, _) { model.note_invitation(sunday) }
   if step is :restore(sunday) { model.note_invitation(sunday) }
   if step is :move(none, _) { model.note_removals() }
 }
@@ -336,6 +350,7 @@ fn play(steps: [Step], seed: u64) {
     expect history.current().map(service => Int(time.time_of_day(service.slot.start).hour))
       == expected.hour.map(hour => Int(hour))
     service = history.current() else continue
+    expect series.plan.need_for(service.duty) == (expected.own_need else model.need)
     for name in Name.all {
       address = person(name).address
       expect service.duty.has(address) == expected.asked.has(name)
@@ -379,6 +394,14 @@ test "the rota agrees with the model when someone declines while off a date" (
 ) {
   declining = [Step.drop(1, :ann), Step.add(none, :cy), Step.decline(none, :ann, 0)]
   play(before + declining + [Step.add(1, :ann)], seed)
+}
+
+test "the rota agrees with the model when one date has a number of its own" (
+  steps: Steps,
+  seed: u64,
+) {
+  numbered = [Step.need(none, 2), Step.need(1, 3), Step.add(2, :cy), Step.need(none, 3)]
+  play([Step.accept(none, :ann, 0)] + numbered + steps + [Step.need(none, 0)], seed)
 }
 
 test "an older yes stays covered when an answer that followed a withdrawn maybe is withdrawn too" {
@@ -501,6 +524,23 @@ test "adding or dropping a volunteer never changes where another stands" (
   // A no to the series has the most rules, and is seldom drawn by chance.
   if declined is some(revision) { texts.push(samples.reply("ann", :no, revision, sent: 2)) }
   expect_others_unmoved(texts)
+}
+
+test "setting a number leaves the printed rota as it was" (folder: Folder, sunday: Sunday?) {
+  texts = [samples.invite(0, 10, "ann bo")] + folder.map(posted => posted.text())
+  letters = letters_for(:need(sunday, 2), Mailbox.of(texts).about("coffee")) catch Refusal(_) {
+    return
+  }
+
+  expect letters.all(letter => letter.reads_back() and letter.to.is_empty())
+  expect printed_rota(texts + texts_of(letters)) == printed_rota(texts)
+}
+
+test "of two invitations to a date that differ only in their numbers, the same one is in force" {
+  plain = samples.invite_on(1, 10, 10, "ann")
+  numbered = plain.replace("END:VEVENT", "X-ROTA-NEED:0\nEND:VEVENT")
+  texts = [samples.invite(0, 10, "ann")] + each<List<Text>>([plain, numbered], [numbered, plain])
+  expect samples.series_of(texts).history(january(10)).current()?.duty.own_need == 0
 }
 
 test "of two invitations with one number and stamp, one is in force on every date" {

@@ -97,6 +97,8 @@ test "every kind of letter reads back, whatever the clocks do" {
   notices = posting(notices, changes.move_series(notices, none, 2h, now))
   notices = posting(notices, [changes.restore(notices, second, now)])
   notices = posting(notices, [changes.add(notices, second, [bo], now)])
+  notices = posting(notices, [changes.need(notices, second, 2, now)])
+  notices = posting(notices, [changes.need(notices, none, 3, now)])
   notices = posting(notices, [changes.reply(notices, second, bo, :maybe, now)])
   notices = posting(notices, changes.move_series(notices, none, 3h, now))
   notices =

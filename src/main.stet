@@ -98,6 +98,9 @@ fn run(command: Command) {
     :drop(folder, id, staff) => {
       post(folder, id, (known, now) => [changes.drop(known, staff.on, staff.who, now)])
     }
+    :need(folder, id, count) => {
+      post(folder, id, (known, now) => [changes.need(known, count.on, count.people, now)])
+    }
     :reply(folder, id, reply) => {
       post(folder, id, (known, now) => [changes.reply(known, reply.on, reply.who, reply.says, now)])
     }

@@ -505,3 +505,27 @@ test "invite writes a number only if it's given one, and show doesn't print it" 
     expect posted("show new") == posted("show plain")
   })
 }
+
+test "need writes to nobody, and is refused if it's canceled or needs that many" with scenarios {
+  with_tool(() => {
+    expect run_command("need mail coffee --people 1")
+      == refusal("rota: coffee: the series already needs 1")
+    expect posted("need mail coffee --people 2")
+      == "mail/coffee-r1-invitation.ics: send to nobody\n"
+    expect run_command("need mail coffee --on 2027-01-10 --people 2")
+      == refusal("rota: coffee: 2027-01-10 already needs 2")
+    expect posted("need mail coffee --on 2027-01-10 --people 0")
+      == "mail/coffee-r2-invitation-2027-01-10.ics: send to nobody\n"
+    expect [day(3), day(10)] == [untouched, untouched]
+    for wrong in ["", "--people 1000", "--people -1"] {
+      expect run_command("need mail coffee {wrong}").exit_code == 2
+    }
+
+    _ = posted("cancel mail coffee --on 2027-01-10")
+    expect run_command("need mail coffee --on 2027-01-10 --people 3")
+      == refusal("rota: coffee: 2027-01-10 has been canceled")
+    _ = posted("cancel mail coffee")
+    expect run_command("need mail coffee --people 3")
+      == refusal("rota: coffee: it has been canceled")
+  })
+}

@@ -178,6 +178,9 @@ pub fn Plan.event_on(self, date: Date) -> Event? {
   if @repeats_on(date) { @usual_event(date) } else { none }
 }
 
+// Returns how many people are needed on a date of this plan that has this duty.
+pub fn Plan.need_for(self, duty: Duty) -> Need { duty.own_need else @need else 1 }
+
 // Returns those who are on any of the plan's dates.
 pub fn Plan.everyone(self) -> List<Person> {
   var people = @duty.people

@@ -14,6 +14,7 @@ pub type Command =
   | restore(folder: cli.File, series: Text, Restore)  // bring back a canceled date
   | add(folder: cli.File, series: Text, Staffing)  // put volunteers on a series, or one date
   | drop(folder: cli.File, series: Text, Staffing)  // take volunteers off a series, or one date
+  | need(folder: cli.File, series: Text, Headcount)  // set how many a series, or one date, needs
   | reply(folder: cli.File, series: Text, Reply)  // write a volunteer's answer
 
 pub type Paths = List<cli.File> where it.size > 0
@@ -69,6 +70,11 @@ pub data Staffing {
   who: People,  // a volunteer, as ann@example.org or "Ann Lee <ann@example.org>"
 }
 
+pub data Headcount {
+  on: Date?,     // just this date of the series
+  people: Need,  // how many people are needed
+}
+
 pub data Reply {
   on: Date?,    // just this date of the series
   who: Person,  // the volunteer's address
@@ -82,6 +88,7 @@ pub Move is cli.Cli { on as "--on DATE", to as "--to DATE", at as "--at TIME" }
 pub Restore is cli.Cli { on as "--on DATE" }
 pub Scope is cli.Cli { on as "--on DATE" }
 pub Staffing is cli.Cli { on as "--on DATE", who as "--who PERSON" }
+pub Headcount is cli.Cli { on as "--on DATE", people as "--people N" }
 
 pub Reply is cli.Cli { on as "--on DATE", who as "--who PERSON", says as "--says" }
 
