@@ -6,12 +6,15 @@ import system
 import time
 import ./changes { Refusal, Timing }
 import ./folders { BadFiles, Found }
+import ./gaps
 import ./letter { Letter }
 import ./notice { Notice }
 import ./options { Command, Move, Paths, Show }
 import ./report { Window }
 
-fn show(paths: Paths, days: Show) {
+type View = everything | gaps
+
+fn show(paths: Paths, days: Show, view: View) {
   claim never uses files except [files.read]
 
   // No rota is printed from messages that couldn't all be read.
@@ -20,10 +23,19 @@ fn show(paths: Paths, days: Show) {
     last folders.mailbox_of returned read and identical(read, given)
   }
 
+  claim before gaps.rota(given, _) {
+    last folders.mailbox_of returned read and identical(read, given)
+  }
+
   var found = List<Found>()
   for path in paths { found.append(folders.read(path.path(), path.text())) }
   window = Window { from: days.from, to: days.to, today: time.date(Clock.now()) }
-  rota = report.rota(folders.mailbox_of(found), window)
+  mailbox = folders.mailbox_of(found)
+  rota = match view {
+    :everything => report.rota(mailbox, window)
+    :gaps => gaps.rota(mailbox, window)
+  }
+
   io.with_stdout(print => print(rota.text))
   for warning in rota.warnings { tell(warning) }
 }
@@ -80,7 +92,8 @@ fn run(command: Command) {
   claim never uses io.save_new except [folders.save]
 
   match command {
-    :show(paths, days) => show(paths, days)
+    :show(paths, days) => show(paths, days, :everything)
+    :gaps(paths, days) => show(paths, days, :gaps)
     :invite(folder, id, invite) => {
       io.make_folders(folder.path())
       post(folder, id, (known, now) => [changes.invite(known, id, invite.plan(), now)])

@@ -2,7 +2,7 @@
 import server/scenarios {
   CommandResult, check_all_or_nothing, check_concurrent, read_file, run_command, write_file,
 }
-import ./samples { counter, invite, january, reply }
+import ./samples { about, counter, invite, january, replies, reply, team }
 
 // Runs a test's commands on a machine where Ann and Bo have been invited, and Ann has accepted.
 fn with_tool(scene: fn()) {
@@ -527,5 +527,69 @@ test "need writes to nobody, and is refused if it's canceled or needs that many"
     _ = posted("cancel mail coffee")
     expect run_command("need mail coffee --people 3")
       == refusal("rota: coffee: it has been canceled")
+  })
+}
+
+// Runs a test's commands on a machine that has these messages in the folder m.
+fn with_messages(texts: [Text], scene: fn()) {
+  scenarios.run(main, autostart: false, () => {
+    for at, text in texts { write_file("m/{at}.ics", text) }
+    scene()
+  })
+}
+
+test "gaps counts someone who's double-booked for neither service" with scenarios {
+  texts = [
+    team("c", "Coffee", "20270110T1000", "ann bo", rule: "COUNT=3", need: 2),
+    team("s", "Sound", "20270110T1100", "ann"),
+    team("w", "Washing up", "20270110T1130", "bo"),
+    about("c", samples.invite_on(1, 17, 11, "ann bo").replace("PT1H", "PT90M")),
+    about("c", reply("bo", :yes, 1, 17, sent: 1)),
+    about("c", samples.cancel(2, 24)),
+  ]
+    + replies("c", :yes, "ann bo")
+    + replies("s", :yes, "ann")
+    + replies("w", :yes, "bo")
+  with_messages(texts, () => {
+    expect posted("gaps m") == """
+      Sun 2027-01-10 10:00-11:30  Coffee  [c]
+        1 of 2 confirmed
+        double-booked: ann@x.org
+
+      Sun 2027-01-10 11:00-12:30  Sound  [s]
+        0 of 1 confirmed
+        double-booked: ann@x.org
+
+      Sun 2027-01-17 11:00-12:30  Coffee  [c]
+        moved from: Sun 2027-01-17 10:00-11:30
+        1 of 2 confirmed
+        chase: ann@x.org
+
+      """
+  })
+}
+
+test "gaps warns of a later cancellation of the series, even if it has no gaps" with scenarios {
+  texts = [team("vestry", "Coffee", "20270110T1000", "ann")] + replies("vestry", :yes, "ann")
+  canceled = about("vestry", samples.cancel(1).replace("20270101", "20270105"))
+  with_messages(texts.map(text => text.replace("SEQUENCE:0", "SEQUENCE:2")) + [canceled], () => {
+    expect run_command("gaps m") == CommandResult {
+      stdout: "No gaps.\n",
+      stderr: "rota: vestry: it goes ahead by revision 2, though a later message cancels the series\n",
+    }
+  })
+}
+
+test "gaps has just the warnings and the failures of show" with scenarios {
+  with_tool(() => {
+    write_file("mail/endless.ics", team("tea", "Tea", "20270110T1500", "cy", rule: "INTERVAL=1"))
+    write_file("mail/stray.ics", reply("bo", :yes, 7, 24))
+    write_file("bad/need.ics", team("tea", "Tea", "20270110T1500", "cy", need: 1000))
+    for arguments in ["mail", "mail --to 2027-01-17", "mail bad", "nowhere", "mail --to soon"] {
+      (shown, short) = (run_command("show {arguments}"), run_command("gaps {arguments}"))
+      expect short.exit_code == shown.exit_code
+      expect short.stderr == shown.stderr.replace("rota show", "rota gaps")
+      expect short.stdout.count("[tea]") == shown.stdout.count("[tea]")
+    }
   })
 }

@@ -8,6 +8,7 @@ import ./times { TimeZone }
 // Keeps track of a weekly rota that's sent as calendar invitations.
 pub type Command =
   | show(paths: Paths, Show)  // print who is confirmed, from these .ics files and folders
+  | gaps(paths: Paths, Show)  // print the services that have too few confirmed
   | invite(folder: cli.File, series: NewId, Invite)  // start a weekly series
   | move(folder: cli.File, series: Text, Move)  // change the time of a series, or one date
   | cancel(folder: cli.File, series: Text, Scope)  // call off a series, or one date

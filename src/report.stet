@@ -7,7 +7,7 @@ import zone { LocalTime }
 import ./answers { Status }
 import ./history { Answer, History, Service, Slot }
 import ./mailbox { Mailbox }
-import ./notice { Notice, Person, is_weekly_date }
+import ./notice { Need, Notice, Person, is_weekly_date }
 import ./series {
   Saving, Series, answers_in, concerns, date_is_untouched, history_is_as_told, is_history_of,
   is_just_for, plain_date_follows_plan, plan_is_kept, planned, removals_in, service_from,
@@ -28,7 +28,8 @@ pub data Listing {
   date: Date,
   title: Text,
   slot: Slot,
-  usual: Slot,                 // where the weekly rule puts it
+  usual: Slot,  // where the weekly rule puts it
+  need: Need,
   standings: List<Standing>?,  // none if it's canceled
 }
 
@@ -50,6 +51,16 @@ fn Window.for_series(self, series: Series) -> Window {
 pub data Rota { text: Text, warnings: List<Text> }
 
 pub fn rota(mailbox: Mailbox, window: Window) -> Rota {
+  compile(mailbox, window, "No services.", (series, listing) => lines_for(series, listing))
+}
+
+// Puts the services in order, with the warnings. One that's given no lines is left out.
+pub fn compile(
+  mailbox: Mailbox,
+  window: Window,
+  if_empty: Str,
+  describe: fn(Series, Listing) -> List<Text>?,
+) -> Rota {
   var entries = List<Entry>(), doubts = Set.of(mailbox.warnings)
   for id, notices in mailbox.by_series {
     series = Series.of(notices) else {
@@ -62,7 +73,7 @@ pub fn rota(mailbox: Mailbox, window: Window) -> Rota {
     doubts.extend(warnings.for_series(id, notices))
     if warnings.for_lost_cancellation(series) is some(doubt) { doubts.add(doubt) }
     for listing in take listings {
-      lines = lines_for(series, listing)
+      lines = describe(series, listing) else continue
       entries.push(Entry { start: listing.slot.start, series: id, date: listing.date, lines })
     }
   }
@@ -70,7 +81,7 @@ pub fn rota(mailbox: Mailbox, window: Window) -> Rota {
   entries.sort()
   services = entries.map(entry => printable(entry.lines))
   Rota {
-    text: if services.is_empty() { "No services.\n" } else { services.join("\n") },
+    text: if services.is_empty() { "{if_empty}\n" } else { services.join("\n") },
     warnings: doubts.keys().sorted(),
   }
 }
@@ -145,22 +156,29 @@ fn listing_for(series: Series, date: Date, history: History, window: Window) -> 
   if current is none and not series.plan.repeats_on(date) { return none }
   slot = current?.slot else usual
   if not window.has(series.plan.zone.wall_at(slot.start).date) { return none }
+  need = series.plan.need_for(current?.duty else series.plan.duty)
   service = take current
-    else return Listing { date, title: series.plan.duty.title, slot, usual, standings: none }
+    else return Listing { date, title: series.plan.duty.title, slot, usual, need, standings: none }
 
   standings = service.duty.people.map(person => {
     Standing { person, status: answers.status(history, slot, person.address) }
   })
 
-  Listing { date, title: service.duty.title, slot, usual, standings }
+  Listing { date, title: service.duty.title, slot, usual, need, standings }
 }
 
-fn lines_for(series: Series, listing: Listing) -> List<Text> {
+// Says which service this is and when, and when it was if it has been moved.
+pub fn heading(series: Series, listing: Listing) -> List<Text> {
   title = if listing.title.is_empty() { "" } else { "{listing.title}  " }
   var lines = List<Text>()
   lines.push("{when(series, listing.slot)}  {title}[{series.id}]")
-  standings = listing.standings else return lines + ["  canceled"]
   if listing.slot != listing.usual { lines.push("  moved from: {when(series, listing.usual)}") }
+  lines
+}
+
+fn lines_for(series: Series, listing: Listing) -> List<Text> {
+  var lines = heading(series, listing)
+  standings = listing.standings else return lines + ["  canceled"]
   if not standings.any(each => each.status is :confirmed) { lines.push("  nobody is confirmed") }
   for wanted in Status.all {
     for each in standings {

@@ -83,6 +83,30 @@ pub fn counter(
     .replace("END:VEVENT", "DURATION:PT2H\nEND:VEVENT")
 }
 
+// An invitation to any series, in London. `start` is such as 20270110T1000, and `rule` is the rest
+// of a weekly one.
+pub fn team(
+  id: Str,
+  title: Str,
+  start: Str,
+  people: Str,
+  rule: Str = "COUNT=1",
+  minutes: Int = 90,
+  need: Int? = none,
+) -> Text {
+  var lines = "DTSTART;TZID=Europe/London:{start}00\nDURATION:PT{minutes}M\nSUMMARY:{title}\n"
+    + "RRULE:FREQ=WEEKLY;{rule}\nORGANIZER:mailto:pat@x.org\n{attendees(people)}"
+  if need is some(number) { lines += "\nX-ROTA-NEED:{number}" }
+  about(id, calendar("REQUEST", event(0, lines)))
+}
+
+pub fn about(id: Str, message: Str) -> Text { message.replace("UID:coffee", "UID:{id}") }
+
+// Each of these people's answers to the whole of a series' first invitation.
+pub fn replies(id: Str, response: Response, people: Str) -> List<Text> {
+  people.words().map(who => about(id, reply(who, response, 0)))
+}
+
 pub fn series_of(texts: [Text]) -> Series {
   var notices = List<Notice>()
   for text in texts { notices.extend(message.read(text).notices) }

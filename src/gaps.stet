@@ -1,0 +1,26 @@
+// The services that are short of people, as they're printed.
+import ./mailbox { Mailbox }
+import ./report { Listing, Rota, Window }
+import ./schedule { Held, Schedule }
+import ./series { Series }
+
+pub fn rota(mailbox: Mailbox, window: Window) -> Rota {
+  all = Schedule.of(mailbox, window)
+  report.compile(mailbox, window, "No gaps.", (series, listing) => lines_for(all, series, listing))
+}
+
+// Returns none if the service is canceled, or has enough people.
+fn lines_for(all: Schedule, series: Series, listing: Listing) -> List<Text>? {
+  held = try Held.of(series, listing)
+  short = try all.shortfall(held)
+  unsure = held.standings.filter(each => each.status is :tentative | :ask_again | :no_answer)
+  var lines = report.heading(series, listing)
+  lines.push("  {short.confirmed} of {held.need} confirmed")
+  add_list(edit lines, "double-booked", short.double_booked)
+  add_list(edit lines, "chase", unsure.map(each => each.person.address))
+  lines
+}
+
+fn add_list(edit lines: List<Text>, label: Str, addresses: [Text]) {
+  if not addresses.is_empty() { lines.push("  {label}: {addresses.join(", ")}") }
+}
