@@ -593,3 +593,31 @@ test "gaps has just the warnings and the failures of show" with scenarios {
     }
   })
 }
+
+// Two teams take turns at Coffee. Bo has declined, and Di is reading on the 10th.
+fn two_teams() -> List<Text> {
+  [
+    team("a", "Coffee", "20270110T1000", "ann bo", rule: "INTERVAL=2;COUNT=2", need: 2),
+    team("b", "Coffee", "20270117T1000", "cy di ed flo", rule: "INTERVAL=2;COUNT=2"),
+    team("r", "Reading", "20270110T1100", "di gil", minutes: 30),
+  ]
+    + replies("a", :yes, "ann")
+    + replies("a", :no, "bo")
+    + replies("b", :yes, "cy di ed")
+    + replies("r", :yes, "di gil")
+}
+
+test "gaps lists who is free, with the least busy first" with scenarios {
+  with_messages(two_teams(), () => {
+    expect posted("gaps m --to 2027-01-24") == """
+      Sun 2027-01-10 10:00-11:30  Coffee  [a]
+        1 of 2 confirmed
+        free: cy@x.org, ed@x.org
+
+      Sun 2027-01-24 10:00-11:30  Coffee  [a]
+        1 of 2 confirmed
+        free: cy@x.org, ed@x.org, di@x.org
+
+      """
+  })
+}

@@ -1,12 +1,15 @@
 // The services that are going ahead in every series, and how they bear on each other.
 import time { Date }
-import ./history { Slot }
+import ./history { History, Slot }
 import ./mailbox { Mailbox }
-import ./notice { Need }
+import ./notice { Need, Person }
 import ./report { Listing, Standing, Window }
 import ./series { Series }
 
 const nearby_days = 84
+
+// No zone's clocks are anything like this far from UTC, so a service starts within this of its day.
+const zone_margin = 7 * 24h
 
 // A service that's going ahead. Its series knows it by `date`, and it's shown on `day`.
 pub data Held {
@@ -18,6 +21,8 @@ pub data Held {
   need: Need,
   standings: List<Standing>,
 }
+  where day.start_of_day() - slot.start <= zone_margin,
+    slot.start - day.start_of_day() <= zone_margin
 
 // Returns none if the service is canceled.
 pub fn Held.of(series: Series, listing: Listing) -> Held? {
@@ -36,6 +41,10 @@ fn Held.is_same_date(self, other: Held) -> Bool { @series == other.series and @d
 
 fn Held.confirmed(self) -> List<Text> {
   @standings.filter(each => each.status is :confirmed).map(each => each.person.address)
+}
+
+fn Held.is_nearby(self, other: Held) -> Bool {
+  time.days_between(@day, other.day).abs() <= nearby_days
 }
 
 fn overlap(a: Slot, b: Slot) -> Bool {
@@ -72,10 +81,10 @@ fn held_in(series: Series, window: Window) -> List<Held> {
   report.survey(series, window).listings.filter_map(listing => Held.of(series, listing))
 }
 
-// Returns a run of services that has all those which overlap this one, so that a long rota needn't
-// be searched from end to end.
+// Returns a run of services that has all those which overlap this one or are nearby, so that a long
+// rota needn't be searched from end to end.
 fn Schedule.around(self, held: Held) -> [Held] {
-  reach = max(@longest, held.slot.length)
+  reach = max(max(@longest, held.slot.length), nearby_days * 24h + 2 * zone_margin)
   first = @services.partition_point(other => held.slot.start - other.slot.start > reach)
   end = @services.partition_point(other => other.slot.start - held.slot.start <= reach)
   @services[first..end]
@@ -97,4 +106,63 @@ pub fn Schedule.shortfall(self, held: Held) -> Shortfall? {
   confirmed = promised.count(address => not elsewhere.has(address))
   if confirmed >= held.need { return none }
   Shortfall { confirmed, double_booked: promised.filter(address => elsewhere.has(address)) }
+}
+
+// Returns those who could stand in, with the least busy first. `history` is of the service's date.
+pub fn Schedule.free_for(self, held: Held, history: History) -> List<Person> {
+  others = @around(held)
+  var ruled_out = busy_at(held, others)
+  for version in history.versions {
+    if version.service is some(service) {
+      ruled_out.extend(service.duty.people.map(person => person.address))
+    }
+  }
+
+  free = known_for(held, others, ruled_out).values()
+  loads = loads_near(held, others, free)
+  free.sorted_by(person => (loads[person.address], person.address[..]))
+}
+
+// Finds those who are on an overlapping service, or have declined one that day.
+fn busy_at(held: Held, others: [Held]) -> Set<Text> {
+  var busy = Set<Text>()
+  for other in others {
+    is_overlapping = overlap(other.slot, held.slot)
+    if not is_overlapping and other.day != held.day { continue }
+    for each in other.standings {
+      if is_overlapping or each.status is :declined { busy.add(each.person.address) }
+    }
+  }
+
+  busy
+}
+
+// Finds, by address, the rest of those who are confirmed for the same duty nearby.
+fn known_for(held: Held, others: [Held], ruled_out: Set<Text>) -> Map<Text, Person> {
+  var known = Map<Text, Person>()
+  for other in others {
+    if other.title != held.title or not held.is_nearby(other) { continue }
+    for each in other.standings {
+      if each.status is not :confirmed or ruled_out.has(each.person.address) { continue }
+      is_named = known.get(each.person.address) is some(person) and not person.name.is_empty()
+      if not is_named { known[each.person.address] = each.person }
+    }
+  }
+
+  known
+}
+
+// Counts the nearby services that each of these people is on and hasn't declined.
+fn loads_near(held: Held, others: [Held], people: [Person]) -> Map<Text, Int> {
+  var loads = Map.of(people, person => (person.address, 0))
+  for other in others {
+    if not held.is_nearby(other) { continue }
+    for each in other.standings {
+      if each.status is not :declined and edit loads.get(each.person.address) is some(load) {
+        load += 1
+      }
+    }
+  }
+
+  loads
 }
