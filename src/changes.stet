@@ -22,12 +22,12 @@ import ./times { TimeZone }
 pub data Refusal { reason: Text }
 
 // Even a reply's number is passed, or a stray answer could confirm someone for the new revision.
-fn next_revision(notices: [Notice]) -> Revision {
+pub fn next_revision(notices: [Notice]) -> Revision {
   highest = notices.map(each => each.revision).max() else return 0
   revision_after(highest)
 }
 
-fn revision_after(revision: Revision) -> Revision {
+pub fn revision_after(revision: Revision) -> Revision {
   Revision.of(revision + 1) else fail Refusal { reason: "its revision numbers have run out" }
 }
 
@@ -151,6 +151,31 @@ pub fn add(notices: [Notice], date: Date?, people: [Person], now: Moment) -> Let
   letter.event.duty.add(people)
   if date is none { add_to_every_date(edit letter.plan, people) }
   letter
+}
+
+// Writes what `add` would for one date. It doesn't work out the series' other dates, since `cover`
+// may write to hundreds of them.
+pub fn add_stand_ins(
+  series: Series,
+  date: Date,
+  people: [Person],
+  revision: Revision,
+  now: Moment,
+) -> Letter {
+  service = series.history(date).current() else fail no_service(series.plan, date)
+  var event = series.event_of(service)
+  event.duty.add(people)
+  Letter {
+    purpose: :invitation,
+    series: series.id,
+    revision,
+    sent: now,
+    organizer: organizer_of(series.plan),
+    plan: Plan { ..series.plan, exceptions: Map() },
+    date,
+    event,
+    to: notice.each_once(people),
+  }
 }
 
 fn add_to_every_date(edit plan: Plan, people: [Person]) {

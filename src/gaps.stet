@@ -14,12 +14,11 @@ fn lines_for(all: Schedule, series: Series, listing: Listing) -> List<Text>? {
   held = try Held.of(series, listing)
   short = try all.shortfall(held)
   unsure = held.standings.filter(each => each.status is :tentative | :ask_again | :no_answer)
-  free = all.free_for(held, series.history(held.date))
   var lines = report.heading(series, listing)
   lines.push("  {short.confirmed} of {held.need} confirmed")
   add_list(edit lines, "double-booked", short.double_booked)
   add_list(edit lines, "chase", unsure.map(each => each.person.address))
-  add_list(edit lines, "free", free.map(person => person.address))
+  add_list(edit lines, "free", all.free_for(held).map(person => person.address))
   lines
 }
 

@@ -5,11 +5,12 @@ import printf
 import system
 import time
 import ./changes { Refusal, Timing }
+import ./cover
 import ./folders { BadFiles, Found }
 import ./gaps
 import ./letter { Letter }
 import ./notice { Notice }
-import ./options { Command, Move, Paths, Show }
+import ./options { Command, Days, Move, Paths, Show }
 import ./report { Window }
 
 type View = everything | gaps
@@ -55,8 +56,31 @@ fn post(
     fail Refusal { reason: "{series}: {refusal.reason}" }
   }
 
-  if not letters.all(letter => letter.reads_back()) {
-    fail Refusal { reason: "{series}: that can't be written in a way that reads back the same" }
+  save_and_list(folder, letters)
+}
+
+fn ask_for_cover(folder: cli.File, days: Days) {
+  path = folder.path()
+  _lock = io.lock("{path}/")
+  mailbox = folders.mailbox_of(folders.read(path, folder.text()))
+  now = Clock.now()
+  arranged =
+    cover.arrange(mailbox, Window { from: days.from, to: days.to, today: time.date(now) }, now)
+  save_and_list(folder, arranged.letters)
+  if arranged.letters.is_empty() {
+    // A run that was cut short may have left its last invitation where a power cut would lose it.
+    io.sync(path)
+    Console.print("Nobody to ask.")
+  }
+
+  for warning in arranged.warnings { tell(warning) }
+}
+
+// Saves none of the letters unless they all read back.
+fn save_and_list(folder: cli.File, letters: [Letter]) {
+  path = folder.path()
+  if letters.first_where(letter => not letter.reads_back()) is some(bad) {
+    fail Refusal { reason: "{bad.series}: that can't be written in a way that reads back the same" }
   }
 
   // A move can't be run again once its invitation is saved, so its removals are saved first.
@@ -85,7 +109,7 @@ fn moved(notices: [Notice], move: Move, now: Moment) -> List<Letter> {
 
 fn run(command: Command) {
   // No file is ever replaced or removed.
-  claim never uses files except [files.read, io.lock, io.make_folders, io.save_new]
+  claim never uses files except [files.read, io.lock, io.make_folders, io.save_new, io.sync]
 
   // Nothing is saved that would be read as something else, or would make the folder unreadable.
   claim before folders.save(_, letter) { letter.reads_back() }
@@ -114,6 +138,7 @@ fn run(command: Command) {
     :need(folder, id, count) => {
       post(folder, id, (known, now) => [changes.need(known, count.on, count.people, now)])
     }
+    :cover(folder, days) => ask_for_cover(folder, days)
     :reply(folder, id, reply) => {
       post(folder, id, (known, now) => [changes.reply(known, reply.on, reply.who, reply.says, now)])
     }

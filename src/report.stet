@@ -39,7 +39,7 @@ data Entry { start: Moment, series: Text, date: Date, lines: List<Text> }
 
 Entry is Ordered
 
-fn Window.has(self, date: Date) -> Bool { (@from else date) <= date <= (@to else date) }
+pub fn Window.has(self, date: Date) -> Bool { (@from else date) <= date <= (@to else date) }
 
 // Gives a series that never ends a last day to show.
 fn Window.for_series(self, series: Series) -> Window {

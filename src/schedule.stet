@@ -1,6 +1,6 @@
 // The services that are going ahead in every series, and how they bear on each other.
 import time { Date }
-import ./history { History, Slot }
+import ./history { Slot }
 import ./mailbox { Mailbox }
 import ./notice { Need, Person }
 import ./report { Listing, Standing, Window }
@@ -43,6 +43,9 @@ fn Held.confirmed(self) -> List<Text> {
   @standings.filter(each => each.status is :confirmed).map(each => each.person.address)
 }
 
+// Counts those on it who haven't declined.
+pub fn Held.expected(self) -> Int { @standings.count(each => each.status is not :declined) }
+
 fn Held.is_nearby(self, other: Held) -> Bool {
   time.days_between(@day, other.day).abs() <= nearby_days
 }
@@ -53,13 +56,14 @@ fn overlap(a: Slot, b: Slot) -> Bool {
 
 pub type Schedule {
   pub readonly services: List<Held>,  // in the order that the rota shows them
+  pub readonly series: Map<Text, Series>,
   longest: Duration,
 }
 
-fn Schedule.new(take services: List<Held>) -> Schedule {
+fn Schedule.new(take services: List<Held>, take all_series: List<Series>) -> Schedule {
   services.sort_by(held => (held.slot.start, held.series[..], held.date))
   longest = services.map(held => held.slot.length).max() else 0s
-  Schedule { services, longest }
+  Schedule { services, series: Map.of(all_series, each => (each.id, each)), longest }
 }
 
 // Finds the services in the window, and all that they overlap or that are nearby.
@@ -69,12 +73,12 @@ pub fn Schedule.of(mailbox: Mailbox, window: Window) -> Schedule {
     .flat_map(series => held_in(series, window))
     .map(held => { max(held.day, time.date(held.slot.start + held.slot.length)) })
 
-  last = ends.max() else return Schedule.new([])
+  last = ends.max() else return Schedule.new([], all_series)
   horizon = last.plus_days(nearby_days) else time.date(Moment.from_ms(time.max_millis))
 
   // There's no first day, since a service that began any time before may still be going on.
   wider = Window { to: horizon, today: window.today }
-  Schedule.new(all_series.flat_map(series => held_in(series, wider)))
+  Schedule.new(all_series.flat_map(series => held_in(series, wider)), all_series)
 }
 
 fn held_in(series: Series, window: Window) -> List<Held> {
@@ -108,11 +112,11 @@ pub fn Schedule.shortfall(self, held: Held) -> Shortfall? {
   Shortfall { confirmed, double_booked: promised.filter(address => elsewhere.has(address)) }
 }
 
-// Returns those who could stand in, with the least busy first. `history` is of the service's date.
-pub fn Schedule.free_for(self, held: Held, history: History) -> List<Person> {
+// Returns those who could stand in, with the least busy first.
+pub fn Schedule.free_for(self, held: Held) -> List<Person> {
   others = @around(held)
   var ruled_out = busy_at(held, others)
-  for version in history.versions {
+  for version in @series[held.series].history(held.date).versions {
     if version.service is some(service) {
       ruled_out.extend(service.duty.people.map(person => person.address))
     }
@@ -121,6 +125,16 @@ pub fn Schedule.free_for(self, held: Held, history: History) -> List<Person> {
   free = known_for(held, others, ruled_out).values()
   loads = loads_near(held, others, free)
   free.sorted_by(person => (loads[person.address], person.address[..]))
+}
+
+// Puts free people on one of the services until it has enough, and returns them.
+pub fn Schedule.fill(edit self, at: Int) -> List<Person> {
+  wanted = @services[at].need - @services[at].expected()
+  if wanted <= 0 { return [] }
+  var asked = @free_for(@services[at])
+  asked.truncate(wanted)
+  @services[at].standings.extend(asked.map(person => Standing { person, status: :no_answer }))
+  asked
 }
 
 // Finds those who are on an overlapping service, or have declined one that day.
