@@ -33,3 +33,10 @@ test "$(grep -c '^  ask again: ' out)" = 40
 "$PROGRAM" show long > out
 test "$(grep -c '^  confirmed: ' out)" = 416010
 tail -n 2 out | grep -q '^Sun 9999-12-26 10:00-11:00'
+
+"$PROGRAM" need long coffee --people 999 > out
+"$PROGRAM" gaps long > out
+test "$(grep -c '^  1 of 999 confirmed$' out)" = 416010
+"$PROGRAM" cover long --from 9999-01-01 --to 9999-12-31 > out 2> warnings
+test "$(cat out)" = "Nobody to ask."
+test "$(grep -c 'too few are free' warnings)" = 52
