@@ -4,7 +4,7 @@ part proofs/effects
 import time { Date, TimeOfDay }
 import zone { LocalTime }
 import ./answers
-import ./history { History, Service, Slot }
+import ./history { History, Service, Slot, is_new_to }
 import ./letter { Letter, Purpose }
 import ./notice {
   Duty, Event, Need, Notice, Person, Plan, Response, Revision, has_gained, includes,
@@ -12,9 +12,9 @@ import ./notice {
 import ./series {
   Saving, Series, agrees_with, all_give, answers_change_only_theirs, are_merged,
   canceled_on_every_date, concerns, current_plan_is_current, date_is_untouched, has_plan,
-  invited_again_keeps_status, is_just_for, new_plan_is_current, plan_is_kept, plan_is_newest,
-  planned, service_from, takes_nobody_from, weekly_slot, written_plan_is_current,
-  written_removal_takes_off, written_service_is_current,
+  invited_again_keeps_status, is_just_for, new_plan_is_current, newcomer_is_not_confirmed,
+  start_can_be_restated, plan_is_kept, plan_is_newest, planned, service_from, takes_nobody_from,
+  weekly_slot, written_plan_is_current, written_removal_takes_off, written_service_is_current,
 }
 import ./times { TimeZone }
 

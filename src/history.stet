@@ -1,7 +1,7 @@
 // All that has been said about one date of a series, and which of it is in force.
 part proofs/in_force
 
-import ./notice { Duty, DutyKey, Person, Response, Revision }
+import ./notice { Duty, DutyKey, Person, Response, Revision, includes }
 
 pub data Slot { start: Moment, length: Duration }
 
@@ -139,4 +139,11 @@ pub fn History.current(self) -> Service? {
   var service = try newest.service
   service.duty.people.retain(person => not @is_removed_since(newest.revision, person.address))
   service
+}
+
+// No revision has had this person on this date.
+pub spec fn is_new_to(history: History, address: Text) -> Bool {
+  every version in history.versions {
+    if version.service is some(service) { not includes(service.duty.people, address) }
+  }
 }

@@ -6,7 +6,8 @@ import zone { LocalTime }
 import ./answers
 import ./history {
   Answer, History, Removal, Service, Slot, Terms, Version, WeeklyTime, highest_versions_decide,
-  newer_versions_decide, plan_wins_its_ties, removals_take_off, same_history_same_service, without,
+  is_new_to, newer_versions_decide, plan_wins_its_ties, removals_take_off,
+  same_history_same_service, without,
 }
 import ./notice { Duty, Event, Notice, Person, Plan, Revision, includes, is_weekly_date }
 import ./times { TimeZone }

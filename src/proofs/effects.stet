@@ -158,6 +158,7 @@ pub proof fn add_puts_on_just_them(
   require posts(saving, add(saving.before, scope, people, now)), scope is none or scope == date
 
   claim is_joined(saving.was.history(date).current(), saving.now.history(date).current(), people)
+    and saving.now.plan.need == saving.was.plan.need
   claim if saving.was.history(date).current() is some(service) {
     every other in service.duty.people {
       includes(people, other.address)
@@ -202,6 +203,123 @@ spec fn is_joined(was: Service?, now: Service?, people: [Person]) -> Bool {
   now is some(after) and after.slot == before.slot and has_gained(before.duty, after.duty, people)
 }
 
+// The number is set, and nothing else changes. A date keeps its own when the series' is set.
+pub proof fn need_sets_just_the_number(
+  saving: Saving,
+  scope: Date?,
+  people: Need,
+  now: Moment,
+  date: Date,
+) {
+  require need(saving.before, scope, people, now) succeeds
+  require posts(saving, need(saving.before, scope, people, now)), scope is none or scope == date
+  require saving.was.history(date).current() returns _, saving.now.history(date).current() returns _
+
+  claim if scope is none {
+    saving.now.plan.need == people
+      and saving.now.history(date).current() == saving.was.history(date).current()
+  } else {
+    saving.now.plan.need == saving.was.plan.need
+      and saving.was.history(date).current() is some(was)
+      and saving.now.history(date).current()
+        == Service { ..was, duty: Duty { ..was.duty, own_need: people } }
+  }
+
+  claim if saving.was.history(date).current() is some(service) {
+    every person in service.duty.people {
+      answers.status(saving.now.history(date), service.slot, person.address)
+        == answers.status(saving.was.history(date), service.slot, person.address)
+    }
+  }
+
+  spec letter = need(saving.before, scope, people, now)
+  spec zone = saving.was.plan.zone
+  starts_from_current(saving, date)
+  if scope is none {
+    prove planned(letter.plan, date, zone) == saving.was.history(date).current()
+    series_is_as_invited(saving, letter, date)
+  } else {
+    prove saving.was.history(date).current() is some(was)
+      and service_from(letter.event, zone)
+        == Service { ..was, duty: Duty { ..was.duty, own_need: people } }
+    date_is_as_invited(saving, letter, date)
+  }
+
+  if saving.was.history(date).current() is some(service)
+      and saving.now.history(date).current() is some(held) {
+    prove held.slot == service.slot and held.duty.people == service.duty.people
+    prove every person in service.duty.people {
+      answers.status(saving.now.history(date), held.slot, person.address)
+        == answers.status(saving.was.history(date), held.slot, person.address)
+    } by {
+      prove includes(held.duty.people, person.address)
+      invited_again_keeps_status(saving, letter.revision, date, held, person.address)
+    }
+  }
+}
+
+// Stand-ins are put on the date. Its time, duty and number stay, and so does everyone who was on
+// it, where they stood. `series` may be from before the letters about other dates were saved.
+pub proof fn stand_ins_join_just_that_date(
+  saving: Saving,
+  series: Series,
+  notices: [Notice],
+  date: Date,
+  people: [Person],
+  revision: Revision,
+  now: Moment,
+) {
+  require series.holds(notices), identical(series.plan, saving.was.plan)
+  require series.history(date).current() == saving.was.history(date).current()
+  require add_stand_ins(series, date, people, revision, now) succeeds
+  require posts(saving, add_stand_ins(series, date, people, revision, now))
+  require every told in saving.before { told.revision < revision }
+  require saving.was.is_canceled() returns _, saving.now.history(date).current() returns _
+
+  claim every told in saving.written { is_just_for(told, date, saving.was.plan.zone) }
+  claim identical(saving.now.plan, saving.was.plan)
+  claim is_joined(saving.was.history(date).current(), saving.now.history(date).current(), people)
+  claim if saving.was.history(date).current() is some(service) {
+    every person in service.duty.people {
+      answers.status(saving.now.history(date), service.slot, person.address)
+        == answers.status(saving.was.history(date), service.slot, person.address)
+    }
+  }
+
+  // Nobody who's new to the date is confirmed, whatever they've sent.
+  claim if saving.was.history(date).current() is some(service) {
+    every address: Text {
+      if is_new_to(saving.was.history(date), address) {
+        answers.status(saving.now.history(date), service.slot, address) is not :confirmed
+      }
+    }
+  }
+
+  spec letter = add_stand_ins(series, date, people, revision, now)
+  spec held = service_from(letter.event, saving.was.plan.zone)
+  start_can_be_restated(series, notices, date)
+  canceled_on_every_date(saving.was, saving.before, date)
+  prove is_joined(saving.was.history(date).current(), held, people)
+  date_is_as_invited(saving, letter, date)
+  if saving.was.history(date).current() is some(service) {
+    prove every person in service.duty.people {
+      answers.status(saving.now.history(date), held.slot, person.address)
+        == answers.status(saving.was.history(date), held.slot, person.address)
+    } by {
+      prove includes(service.duty.people, person.address)
+      invited_again_keeps_status(saving, revision, date, held, person.address)
+    }
+
+    prove every address: Text {
+      if is_new_to(saving.was.history(date), address) {
+        answers.status(saving.now.history(date), held.slot, address) is not :confirmed
+      }
+    } by {
+      newcomer_is_not_confirmed(saving, revision, date, held.slot, address)
+    }
+  }
+}
+
 proof fn series_is_as_invited(saving: Saving, letter: Letter, date: Date) {
   require posts(saving, letter), is_drafted(letter, saving), not saving.was.is_canceled()
   require letter.purpose is :invitation, letter.date is none, saving.was.history(date) returns _
@@ -240,7 +358,7 @@ pub proof fn move_series_moves_it(
       length: length else saving.was.plan.length,
     },
     date,
-  )
+  ) and saving.now.plan.need == saving.was.plan.need
 
   spec letters = move_series(saving.before, starts_at, length, now)
   spec at = letters.find_where(letter => letter.date is none) else 0
@@ -359,6 +477,7 @@ pub proof fn invite_starts_it(
   require are_merged(notices, written, after), series.holds(after)
 
   claim series.history(date).current() == planned(plan, date, plan.zone)
+    and series.plan.need == plan.need
 
   spec letter = invite(notices, id, plan, now)
   new_plan_is_current(series, notices, written, after, letter.revision, plan, date)

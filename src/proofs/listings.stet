@@ -33,6 +33,7 @@ pub proof fn listing_is_what_is_in_force(series: Series, window: Window, listing
   claim match (series.history(listing.date).current(), listing.standings) {
     (some(service), some(standings)) => listing.slot == service.slot
       and listing.title == service.duty.title
+      and listing.need == (service.duty.own_need else series.plan.need else 1)
       and standings.size == service.duty.people.size
       and every at, each in standings {
         each.person == service.duty.people[at]

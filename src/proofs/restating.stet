@@ -31,7 +31,7 @@ pub proof fn current_plan_is_current(series: Series, notices: [Notice], date: Da
   }
 }
 
-proof fn start_can_be_restated(series: Series, notices: [Notice], date: Date) {
+pub proof fn start_can_be_restated(series: Series, notices: [Notice], date: Date) {
   require series.holds(notices)
 
   claim if series.history(date).current() is some(service) {
@@ -208,6 +208,29 @@ pub proof fn invited_again_keeps_status(
   answers.status_is_kept(was, saving.now.history(date), service.slot, address)
 }
 
+// Someone whom no earlier revision had on the date hasn't yet said yes to it.
+pub proof fn newcomer_is_not_confirmed(
+  saving: Saving,
+  revision: Int,
+  date: Date,
+  slot: Slot,
+  address: Text,
+) {
+  require saving.is_valid(), saving.is_at(revision)
+  require identical(saving.now.plan.zone, saving.was.plan.zone)
+  require every told in saving.written { told.body is not :reply(_) }
+  require is_new_to(saving.was.history(date), address)
+
+  claim answers.status(saving.now.history(date), slot, address) is not :confirmed
+
+  history_gains(saving, date)
+  history_is_older(saving, revision, date)
+  prove every answer in saving.now.history(date).answers { answer.revision < revision }
+  prove every version in saving.now.history(date).versions {
+    version.revision == revision or saving.was.history(date).versions.has(version)
+  }
+}
+
 proof fn regular_is_as_told(series: Series, notices: [Notice], date: Date, address: Text) {
   require series.holds(notices)
 
@@ -240,6 +263,7 @@ pub proof fn new_plan_is_current(
   }
 
   claim series.history(date).current() == planned(plan, date, plan.zone)
+    and series.plan.need == plan.need
 
   spec history = series.history(date)
   plan_is_as_told(series, after)
