@@ -1,8 +1,10 @@
 // The services that are going ahead in every series, and how they bear on each other.
+part proofs/staffing
+
 import time { Date }
-import ./history { Slot }
+import ./history { History, Slot, is_new_to }
 import ./mailbox { Mailbox }
-import ./notice { Need, Person }
+import ./notice { Need, Person, includes }
 import ./report { Listing, Standing, Window }
 import ./series { Series }
 
@@ -40,6 +42,8 @@ pub fn Held.of(series: Series, listing: Listing) -> Held? {
 fn Held.is_same_date(self, other: Held) -> Bool { @series == other.series and @date == other.date }
 
 fn Held.confirmed(self) -> List<Text> {
+  claim every address: Text { result.has(address) == is_confirmed(self, address) }
+
   @standings.filter(each => each.status is :confirmed).map(each => each.person.address)
 }
 
@@ -47,10 +51,14 @@ fn Held.confirmed(self) -> List<Text> {
 pub fn Held.expected(self) -> Int { @standings.count(each => each.status is not :declined) }
 
 fn Held.is_nearby(self, other: Held) -> Bool {
+  claim result == is_within_84_days(self, other)
+
   time.days_between(@day, other.day).abs() <= nearby_days
 }
 
 fn overlap(a: Slot, b: Slot) -> Bool {
+  claim result == clash(a, b)
+
   a.start == b.start or 0s < b.start - a.start < a.length or 0s < a.start - b.start < b.length
 }
 
@@ -59,6 +67,7 @@ pub type Schedule {
   pub readonly series: Map<Text, Series>,
   longest: Duration,
 }
+  claim is_by_start(@services), every held in @services { held.slot.length <= @longest }
 
 fn Schedule.new(take services: List<Held>, take all_series: List<Series>) -> Schedule {
   services.sort_by(held => (held.slot.start, held.series[..], held.date))
@@ -88,6 +97,11 @@ fn held_in(series: Series, window: Window) -> List<Held> {
 // Returns a run of services that has all those which overlap this one or are nearby, so that a long
 // rota needn't be searched from end to end.
 fn Schedule.around(self, held: Held) -> [Held] {
+  claim every other in result { @services.has(other) }
+  claim every other in @services {
+    if clash(other.slot, held.slot) or is_within_84_days(held, other) { result.has(other) }
+  }
+
   reach = max(max(@longest, held.slot.length), nearby_days * 24h + 2 * zone_margin)
   first = @services.partition_point(other => held.slot.start - other.slot.start > reach)
   end = @services.partition_point(other => other.slot.start - held.slot.start <= reach)
@@ -99,11 +113,28 @@ pub data Shortfall { confirmed: Int, double_booked: List<Text> }
 
 // Returns none if enough people are confirmed.
 pub fn Schedule.shortfall(self, held: Held) -> Shortfall? {
+  claim (result is none) == (dependable(@services, held) >= held.need)
+  claim if result is some(short) {
+    short.confirmed == dependable(@services, held) and every address: Text {
+      short.double_booked.has(address)
+        == (is_confirmed(held, address) and is_confirmed_elsewhere(@services, held, address))
+    }
+  }
+
+  others = @around(held)
   var elsewhere = Set<Text>()
-  for other in @around(held) {
+  for at, other in others {
+    invariant every address: Text {
+      elsewhere.has(address) == is_confirmed_elsewhere(others[..at], held, address)
+    }
+
     if overlap(other.slot, held.slot) and not other.is_same_date(held) {
       elsewhere.extend(other.confirmed())
     }
+  }
+
+  prove every address: Text {
+    elsewhere.has(address) == is_confirmed_elsewhere(@services, held, address)
   }
 
   promised = held.confirmed()
@@ -114,21 +145,33 @@ pub fn Schedule.shortfall(self, held: Held) -> Shortfall? {
 
 // Returns those who could stand in, with the least busy first.
 pub fn Schedule.free_for(self, held: Held) -> List<Person> {
-  others = @around(held)
-  var ruled_out = busy_at(held, others)
-  for version in @series[held.series].history(held.date).versions {
-    if version.service is some(service) {
-      ruled_out.extend(service.duty.people.map(person => person.address))
-    }
+  claim every address: Text {
+    includes(result, address)
+      == (is_available(@services, held, address) and is_new_to(@history_of(held), address))
   }
 
+  others = @around(held)
+  ruled_out = busy_at(held, others).union(ever_on(@history_of(held)))
   free = known_for(held, others, ruled_out).values()
   loads = loads_near(held, others, free)
   free.sorted_by(person => (loads[person.address], person.address[..]))
 }
 
+pub fn Schedule.history_of(self, held: Held) -> History { @series[held.series].history(held.date) }
+
 // Puts free people on one of the services until it has enough, and returns them.
 pub fn Schedule.fill(edit self, at: Int) -> List<Person> {
+  // Only free people are asked, and nothing else changes.
+  claim every person in result {
+    is_available(old @services, (old @services)[at], person.address)
+      and is_new_to((old self).history_of((old @services)[at]), person.address)
+  }
+
+  claim identical(@series, old @series) and gains(old @services, @services, at, result)
+
+  // Nobody is put in two places at once.
+  claim has_no_new_clash(old @services, @services)
+
   wanted = @services[at].need - @services[at].expected()
   if wanted <= 0 { return [] }
   var asked = @free_for(@services[at])
@@ -137,8 +180,26 @@ pub fn Schedule.fill(edit self, at: Int) -> List<Person> {
   asked
 }
 
+// Finds those whom any revision has had on this date.
+fn ever_on(history: History) -> Set<Text> {
+  claim every address: Text { result.has(address) == not is_new_to(history, address) }
+
+  var addresses = Set<Text>()
+  for version in history.versions {
+    if version.service is some(service) {
+      addresses.extend(service.duty.people.map(person => person.address))
+    }
+  }
+
+  addresses
+}
+
 // Finds those who are on an overlapping service, or have declined one that day.
 fn busy_at(held: Held, others: [Held]) -> Set<Text> {
+  claim every address: Text {
+    result.has(address) == any other in others { keeps_from(other, held, address) }
+  }
+
   var busy = Set<Text>()
   for other in others {
     is_overlapping = overlap(other.slot, held.slot)
@@ -153,6 +214,12 @@ fn busy_at(held: Held, others: [Held]) -> Set<Text> {
 
 // Finds, by address, the rest of those who are confirmed for the same duty nearby.
 fn known_for(held: Held, others: [Held], ruled_out: Set<Text>) -> Map<Text, Person> {
+  claim every address, person in result { person.address == address }
+  claim every address: Text {
+    result.has(address)
+      == (not ruled_out.has(address) and any other in others { vouches_for(other, held, address) })
+  }
+
   var known = Map<Text, Person>()
   for other in others {
     if other.title != held.title or not held.is_nearby(other) { continue }
