@@ -31,7 +31,7 @@ pub fn revision_after(revision: Revision) -> Revision {
   Revision.of(revision + 1) else fail Refusal { reason: "its revision numbers have run out" }
 }
 
-spec fn outranks(letter: Letter, notices: [Notice]) -> Bool {
+pub spec fn outranks(letter: Letter, notices: [Notice]) -> Bool {
   every each in notices { each.revision < letter.revision }
 }
 
@@ -162,6 +162,14 @@ pub fn add_stand_ins(
   revision: Revision,
   now: Moment,
 ) -> Letter {
+  claim if succeeds {
+    result.series == series.id and result.date == date and result.revision == revision
+  }
+
+  claim if succeeds {
+    every person in result.to { includes(people, person.address) }
+  }
+
   service = series.history(date).current() else fail no_service(series.plan, date)
   var event = series.event_of(service)
   event.duty.add(people)

@@ -9,11 +9,29 @@ import ./schedule { Held, Schedule }
 pub data Cover { letters: List<Letter> = [], warnings: List<Text> = [] }
 
 pub fn arrange(mailbox: Mailbox, window: Window, now: Moment) -> Cover {
+  claim if succeeds and Schedule.of(mailbox, window) returns found {
+    every letter in result.letters { asks_only_free(letter, found) }
+  }
+
+  claim if succeeds {
+    every letter in result.letters { changes.outranks(letter, mailbox.about(letter.series)) }
+  }
+
   var all = Schedule.of(mailbox, window), cover = Cover {}, last_used = Map<Text, Revision>()
-  for at in 0..all.services.size {
-    if not window.has(all.services[at].day) { continue }
-    asked = all.fill(at)
-    held = all.services[at]
+  spec found = all
+  stand_ins = all.fill(window)
+  for at, held in all.services {
+    invariant every letter in cover.letters { asks_only_free(letter, found) }
+    invariant every letter in cover.letters {
+      changes.outranks(letter, mailbox.about(letter.series))
+    }
+
+    invariant every id, used in last_used {
+      every told in mailbox.about(id) { told.revision < used }
+    }
+
+    if not window.has(held.day) { continue }
+    asked = stand_ins[at]
     if held.expected() < held.need { cover.warnings.push(still_short(held)) }
     if asked.is_empty() { continue }
     letter = {
@@ -27,11 +45,24 @@ pub fn arrange(mailbox: Mailbox, window: Window, now: Moment) -> Cover {
       fail Refusal { reason: "{held.series}: {refusal.reason}" }
     }
 
+    prove letter.series == held.series and letter.series == found.services[at].series
+    prove letter.date == found.services[at].date
+    prove every person in asked { found.is_free(found.services[at], person.address) }
+    prove every person in letter.to { found.is_free(found.services[at], person.address) }
+    prove asks_only_free(letter, found)
     last_used[held.series] = letter.revision
     cover.letters.push(letter)
   }
 
   cover
+}
+
+spec fn asks_only_free(letter: Letter, all: Schedule) -> Bool {
+  any held in all.services {
+    letter.series == held.series
+      and letter.date == held.date
+      and every person in letter.to { all.is_free(held, person.address) }
+  }
 }
 
 fn still_short(held: Held) -> Text {

@@ -1,7 +1,7 @@
 // The services that are short of people, as they're printed.
 import ./mailbox { Mailbox }
 import ./report { Listing, Rota, Window }
-import ./schedule { Held, Schedule }
+import ./schedule { Held, Schedule, dependable }
 import ./series { Series }
 
 pub fn rota(mailbox: Mailbox, window: Window) -> Rota {
@@ -11,6 +11,9 @@ pub fn rota(mailbox: Mailbox, window: Window) -> Rota {
 
 // Returns none if the service is canceled, or has enough people.
 fn lines_for(all: Schedule, series: Series, listing: Listing) -> List<Text>? {
+  claim (result is not none)
+    == (Held.of(series, listing) is some(held) and dependable(all.services, held) < listing.need)
+
   held = try Held.of(series, listing)
   short = try all.shortfall(held)
   unsure = held.standings.filter(each => each.status is :tentative | :ask_again | :no_answer)

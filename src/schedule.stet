@@ -68,6 +68,7 @@ pub type Schedule {
   longest: Duration,
 }
   claim is_by_start(@services), every held in @services { held.slot.length <= @longest }
+  claim every id, each in @series { each.id == id }
 
 fn Schedule.new(take services: List<Held>, take all_series: List<Series>) -> Schedule {
   services.sort_by(held => (held.slot.start, held.series[..], held.date))
@@ -145,10 +146,7 @@ pub fn Schedule.shortfall(self, held: Held) -> Shortfall? {
 
 // Returns those who could stand in, with the least busy first.
 pub fn Schedule.free_for(self, held: Held) -> List<Person> {
-  claim every address: Text {
-    includes(result, address)
-      == (is_available(@services, held, address) and is_new_to(@history_of(held), address))
-  }
+  claim every address: Text { includes(result, address) == @is_free(held, address) }
 
   others = @around(held)
   ruled_out = busy_at(held, others).union(ever_on(@history_of(held)))
@@ -157,20 +155,63 @@ pub fn Schedule.free_for(self, held: Held) -> List<Person> {
   free.sorted_by(person => (loads[person.address], person.address[..]))
 }
 
-pub fn Schedule.history_of(self, held: Held) -> History { @series[held.series].history(held.date) }
+fn Schedule.history_of(self, held: Held) -> History { @series[held.series].history(held.date) }
 
-// Puts free people on one of the services until it has enough, and returns them.
-pub fn Schedule.fill(edit self, at: Int) -> List<Person> {
+// Puts free people on the services in the window, in order. Returns who was put on each service.
+pub fn Schedule.fill(edit self, window: Window) -> List<List<Person>> {
   // Only free people are asked, and nothing else changes.
-  claim every person in result {
-    is_available(old @services, (old @services)[at], person.address)
-      and is_new_to((old self).history_of((old @services)[at]), person.address)
+  claim identical(@series, old @series),
+    result.size == @services.size,
+    @services.size == (old @services).size
+  claim every at, asked in result {
+    is_joined((old @services)[at], @services[at], asked)
+      and every person in asked { (old self).is_free((old @services)[at], person.address) }
   }
-
-  claim identical(@series, old @series) and gains(old @services, @services, at, result)
 
   // Nobody is put in two places at once.
   claim has_no_new_clash(old @services, @services)
+
+  spec was = self
+  var asked = List<List<Person>>()
+  for at in 0..@services.size {
+    invariant identical(@series, was.series), asked.size == at, @services.size == was.services.size
+    invariant every i in 0..@services.size {
+      is_joined(was.services[i], @services[i], if i < at { asked[i] } else { [] })
+    }
+
+    invariant every i in 0..at {
+      every person in asked[i] { was.is_free(was.services[i], person.address) }
+    }
+
+    invariant has_no_new_clash(was.services, @services)
+
+    spec before = self
+    prove @services[at] == was.services[at]
+    people: List<Person> = if window.has(@services[at].day) { @fill_one(at) } else { [] }
+    prove every person in people { was.is_free(was.services[at], person.address) } by {
+      was_available_before(was.services, before.services, was.services[at], person.address)
+    }
+
+    asked.push(people)
+  }
+
+  asked
+}
+
+fn Schedule.fill_one(edit self, at: Int) -> List<Person> {
+  claim every person in result { (old self).is_free((old @services)[at], person.address) }
+  claim identical(@series, old @series), @services.size == (old @services).size
+  claim every i in 0..@services.size {
+    is_joined((old @services)[i], @services[i], if i == at { result } else { [] })
+  }
+
+  claim has_no_new_clash(old @services, @services)
+
+  // It asks as many as are lacking, or else everyone who's free.
+  claim result.size == max(lacking((old @services)[at]), 0)
+    or result.size < lacking((old @services)[at]) and every address: Text {
+      includes(result, address) == (old self).is_free((old @services)[at], address)
+    }
 
   wanted = @services[at].need - @services[at].expected()
   if wanted <= 0 { return [] }

@@ -40,7 +40,7 @@ spec fn is_confirmed_elsewhere(services: [Held], held: Held, address: Text) -> B
 }
 
 // How many are confirmed and not double-booked.
-spec fn dependable(services: [Held], held: Held) -> Int {
+pub spec fn dependable(services: [Held], held: Held) -> Int {
   held.standings.count(each => {
     each.status is :confirmed and not is_confirmed_elsewhere(services, held, each.person.address)
   })
@@ -55,27 +55,41 @@ spec fn keeps_from(other: Held, held: Held, address: Text) -> Bool {
     or (other.day == held.day and is_declined(other, address))
 }
 
-// They're free, as far as the services show. They also have to be new to the date.
-pub spec fn is_available(services: [Held], held: Held, address: Text) -> Bool {
+spec fn is_available(services: [Held], held: Held, address: Text) -> Bool {
   (any other in services { vouches_for(other, held, address) })
     and every other in services { not keeps_from(other, held, address) }
 }
 
-// The services are the same, except that one has these people too, with no answer.
-pub spec fn gains(was: [Held], now: [Held], at: Int, people: [Person]) -> Bool {
-  now.size == was.size and every i in 0..was.size {
-    if i == at {
-      now[i] == Held { ..was[i], standings: now[i].standings }
-        and now[i].standings
-          == was[i].standings + people.map(person => Standing { person, status: :no_answer })
-    } else {
-      now[i] == was[i]
-    }
+pub spec fn Schedule.is_free(self, held: Held, address: Text) -> Bool {
+  is_available(@services, held, address)
+    and @series.get(held.series) is some(series)
+    and is_new_to(series.history(held.date), address)
+}
+
+spec fn lacking(held: Held) -> Int {
+  held.need - held.standings.count(each => each.status is not :declined)
+}
+
+// The service is the same, except that these people are on it too, with no answer.
+spec fn is_joined(was: Held, now: Held, people: [Person]) -> Bool {
+  now == Held { ..was, standings: now.standings }
+    and now.standings
+      == was.standings + people.map(person => Standing { person, status: :no_answer })
+}
+
+// Asking some people makes nobody free who wasn't.
+proof fn was_available_before(was: [Held], now: [Held], held: Held, address: Text) {
+  require is_available(now, held, address), now.size == was.size
+  require every i in 0..was.size {
+    vouches_for(now[i], held, address) == vouches_for(was[i], held, address)
+      and (keeps_from(now[i], held, address) or not keeps_from(was[i], held, address))
   }
+
+  claim is_available(was, held, address)
 }
 
 // Whoever is now on two overlapping services was on both of them before.
-pub spec fn has_no_new_clash(was: [Held], now: [Held]) -> Bool {
+spec fn has_no_new_clash(was: [Held], now: [Held]) -> Bool {
   now.size == was.size
     and (every i in 0..now.size { now[i].slot == was[i].slot })
     and every i in 0..now.size {
