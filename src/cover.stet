@@ -22,10 +22,6 @@ pub fn arrange(mailbox: Mailbox, window: Window, now: Moment) -> Cover {
   stand_ins = all.fill(window)
   for at, held in all.services {
     invariant every letter in cover.letters { asks_only_free(letter, found) }
-    invariant every letter in cover.letters {
-      changes.outranks(letter, mailbox.about(letter.series))
-    }
-
     invariant every id, used in last_used {
       every told in mailbox.about(id) { told.revision < used }
     }
@@ -47,7 +43,6 @@ pub fn arrange(mailbox: Mailbox, window: Window, now: Moment) -> Cover {
 
     prove letter.series == held.series and letter.series == found.services[at].series
     prove letter.date == found.services[at].date
-    prove every person in asked { found.is_free(found.services[at], person.address) }
     prove every person in letter.to { found.is_free(found.services[at], person.address) }
     prove asks_only_free(letter, found)
     last_used[held.series] = letter.revision

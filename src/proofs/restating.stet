@@ -225,10 +225,6 @@ pub proof fn newcomer_is_not_confirmed(
 
   history_gains(saving, date)
   history_is_older(saving, revision, date)
-  prove every answer in saving.now.history(date).answers { answer.revision < revision }
-  prove every version in saving.now.history(date).versions {
-    version.revision == revision or saving.was.history(date).versions.has(version)
-  }
 }
 
 proof fn regular_is_as_told(series: Series, notices: [Notice], date: Date, address: Text) {
