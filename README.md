@@ -1,7 +1,8 @@
 # rota
 
 Keeps track of a weekly volunteer rota that's sent as calendar invitations (iCalendar `.ics` files).
-It prints who is confirmed for each service, and writes the messages to send when the plan changes.
+It prints who is confirmed for each service, finds cover for those that are short, and writes the
+messages to send when the plan changes.
 
 A folder of messages is all that it keeps. Save each reply that you get into that folder, and mail
 each file that it writes to the people that it names. It sends nothing itself.
@@ -39,7 +40,10 @@ the series' UID, so choose one that no other calendar event will have.
 | Command | What it does |
 |-|-|
 | `show PATH...` | Prints the rota from files and folders, between `--from` and `--to` if they're given |
-| `invite FOLDER SERIES` | Starts a series, every week or `--every` few weeks |
+| `gaps PATH...` | Prints just the services that have too few confirmed, with the same options |
+| `invite FOLDER SERIES` | Starts a series, every week or `--every` few weeks. `--need` says how many people it needs |
+| `need FOLDER SERIES` | Changes that number to `--people`, from 0 to 999. Its message needn't be sent |
+| `cover FOLDER` | Asks free people to stand in on the short services from `--from` to `--to` |
 | `move FOLDER SERIES` | Changes the time with `--at` or `--minutes`, or one date's day with `--to` |
 | `cancel FOLDER SERIES` | Calls it off. `restore` brings back one date |
 | `add FOLDER SERIES` | Puts `--who` on it. `drop` takes them off |
@@ -48,6 +52,20 @@ the series' UID, so choose one that no other calendar event will have.
 `--on DATE` limits a change or a reply to one date. A moved service is still known by its original
 date. `rota COMMAND --help` lists the options. It exits with 1 if a file can't be read or written or
 a change is refused, and with 2 for a wrong command line.
+
+A series needs one person unless it's given a number, and each date follows its series until it's
+given its own. Under each short service's heading, `gaps` prints:
+```text
+  1 of 3 confirmed
+  double-booked: ann@example.org
+  chase: bo@example.org, di@example.org
+  free: ed@example.org, cy@example.org
+```
+Ann is also confirmed for an overlapping service, so she counts for neither. Bo and Di have neither
+confirmed nor declined. Ed and Cy are confirmed for a service with this title within twelve weeks,
+have never been on this date, aren't on an overlapping service and haven't declined one that day.
+The least busy comes first. `cover` adds them in that order, until enough people are on the service
+who haven't declined, and warns if it runs out. It doesn't replace someone who's double-booked.
 
 It reads other calendars' messages too, for single events and for series on one day of the week.
 Anything else, such as a monthly rule or an all-day event, is refused with the file's name.
@@ -72,9 +90,9 @@ Which message counts:
 - Two invitations in one zone have the same weekly time just when weekday, start and length agree.
 - A proposal of a new time (a COUNTER) is read as nothing but a no or a maybe, with no time in it.
 - The time in force on a date is one that its highest revision gave.
-- Each date is listed at most once, with the service that's in force and where each of its people
-  stands. No service that starts in the days asked for is left out, unless it's there only because a
-  change of the clocks pushed it past midnight, which is tested.
+- Each date is listed at most once, with the service that's in force, how many it needs and where
+  each of its people stands. No service that starts in the days asked for is left out, unless it's
+  there only because a change of the clocks pushed it past midnight, which is tested.
 - The same messages give the same rota and warnings, in any order and however often each is read.
 
 Where someone stands:
@@ -108,6 +126,14 @@ Where someone stands:
 - Someone who hasn't replied is shown as "no answer". Nobody else is, unless they replied undecided
   to the duty as it stands. Someone whose answers are all outdated, as above, is "ask again".
 
+Gaps and cover, given the services that were gathered from all the series:
+- `gaps` describes a service just when it's going ahead and too few are confirmed for it and not
+  double-booked. It has that count right, and who is double-booked.
+- Someone is found to be free just when they meet all four conditions.
+- `cover` chooses and writes to only people who are free for that service, and chooses nobody for
+  two overlapping services in one run. For each service that it goes through, it chooses as many as
+  are lacking, or else all who are free.
+
 What a change does:
 - Any message about one date, such as its cancellation, leaves the same services listed on every
   other date, with everyone where they stood. Every command with `--on` writes such a message.
@@ -118,10 +144,16 @@ What a change does:
   even with the removals that `move` writes for regulars who are off a date.
 - `add` and `drop` put on or take off just those named. Every time and duty stays, canceled dates
   stay canceled, and everyone else stands where they did.
+- `need` sets the number of the series or of the date, and changes nothing else. Everyone stands
+  where they did. `move`, `add` and `drop` keep each date's own number, and `move` and `add` the
+  series' too. `restore` gives a date the series' duty, and so its number.
+- An invitation from `cover` puts just those asked on its date, and keeps its time, duty and number.
+  Everyone who was on it stands where they did, and nobody who's new to it is confirmed. (That's
+  given that it's numbered above the run's earlier invitations to the series, which is tested.)
 - `reply` writes the answer that was given, and changes no service and nobody else's standing.
 - A change is numbered above every message that it was given.
-- It never replaces or removes a file, and `show` writes none. It prints no rota if a file that it
-  found, or a message in one, can't be read.
+- It never replaces or removes a file, and `show` and `gaps` write none. They print no rota if a
+  file that they found, or a message in one, can't be read.
 
 ## What's checked as it runs
 Before a message is saved, its text is read back and compared with what was meant, and the command
@@ -136,6 +168,10 @@ about changes rest on it.
   show, and sorting and printing the services and the warnings. The printed rota is compared with a
   plain model on generated changes and late answers.
 - When a change is refused, and who its messages are for. The same model checks both.
+- Gathering the services that are nearby or overlap, beyond the days asked for, and the day that
+  each is on. The order of those who are free, their names, who is to be chased, which services
+  `cover` goes through, that it writes to just those it chose, and its warnings. `gaps` and `cover`
+  are compared with a plain model that runs `add --on`, on generated rotas.
 - Which cancellations get a warning.
 - That `move` writes every removal that's due, and that those leave everyone where they stood.
 - That the answer which `reply` writes is to the invitation in force, and so is the one shown.
@@ -143,6 +179,7 @@ about changes rest on it.
 - Which of two messages with one number is in force, and where someone stands in the cases that are
   left out above, such as when a late answer to an old time follows a current one.
 
-Other tests cover damaged files, links in the folder, two commands at once, a crash during a move,
-letters at each kind of clock change, and ten years of replies. No real calendar app has been tried:
-the samples in test/mail were written by hand.
+Other tests cover damaged files, links in the folder, two commands at once, a crash during a move or
+`cover`, letters at each kind of clock change, ten years of replies, and a year of twenty series and
+two hundred volunteers. No real calendar app has been tried: the samples in test/mail were written
+by hand.
