@@ -1,8 +1,10 @@
 # Notes
 
 ## Open questions about the spec
-- **Should `cover` look for a stand-in for someone who's double-booked?** It doesn't, since they
-  haven't declined. So `gaps` can show a service as short while `cover` has nobody to ask.
+- **Should `--prefer` ever ask someone who isn't free?** It doesn't, by rule 10. The ticket only says
+  to pass over those who are already on the service. `cover` also passes over, with no warning, a
+  preferred person who is on an overlapping service, has declined one that day, was taken off this
+  date, or isn't confirmed for a nearby service with this title. `add --on` still puts them on.
 
 ## Rules that must always hold
 1. Accepting an old time never confirms me for a rescheduled duty.
@@ -15,11 +17,14 @@
 8. A proposal of a new time never confirms anyone or moves a service.
 9. Nobody is tentative or confirmed by an answer to one date that they sent before declining the
    series.
-10. `cover` never asks anyone who isn't free, so it never puts someone in two places at once.
+10. `cover` never asks anyone who isn't free, even if they're preferred, so it never puts someone in
+    two places at once.
 11. `gaps` leaves out a service that's going ahead in its range only if enough people are confirmed
     for it and not double-booked.
 12. Setting a number or asking for cover confirms nobody, moves nothing, and leaves everyone already
     on a service where they stood.
+13. A preference never makes `cover` ask more people for a service than it lacks.
+14. Without `--prefer`, `cover` asks just the people that the usual order gives.
 
 ## Other rules
 Which message is in force:
@@ -102,7 +107,7 @@ Reading and showing:
 
 Changing:
 - Each `--who` is one person. One that holds a second email address, even as its name, is refused.
-- No option may be given twice, apart from `--who` for `invite`, `add` and `drop`.
+- No option may be given twice, apart from `--prefer`, and `--who` for `invite`, `add` and `drop`.
 - A change to a series applies to its past dates too. To change its weekday or its number of dates,
   cancel it and invite again.
 - Moving a series leaves a date that has its own time where it is. A stand-in on a date that does
@@ -141,6 +146,12 @@ Gaps and cover:
 - `cover` goes in `show`'s order, and counts each person that it asks as on that service from then
   on. It gives them the name from the earliest nearby service of that title that confirms and names
   them.
+- On each service, the preferred people who are free come first, in the order given, however busy
+  they are. Someone given twice keeps their first place. A name in `--prefer` isn't used.
+- A preferred address has to be an attendee of some invitation in the folder, to a series or to one
+  date, even one that's since been replaced or canceled. Being an organizer, or being named in a
+  reply or a cancellation, isn't enough. Otherwise `cover` is refused, even if nothing is short, and
+  names every such address.
 - `cover` warns only of services that stay short. It names a moved one by its original date, and
   gives its new day too.
 - If `cover` is cut short, running it again asks the rest, but doesn't name the invitations that the
