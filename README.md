@@ -65,7 +65,11 @@ Ann is also confirmed for an overlapping service, so she counts for neither. Bo 
 confirmed nor declined. Ed and Cy are confirmed for a service with this title within twelve weeks,
 have never been on this date, aren't on an overlapping service and haven't declined one that day.
 The least busy comes first. `cover` adds them in that order, until enough people are on the service
-who haven't declined, and warns if it runs out. It doesn't replace someone who's double-booked.
+who haven't declined, and warns if it runs out.
+
+`cover` doesn't replace someone who's double-booked, so `gaps` can show a service as short while
+`cover` has nobody to ask. Which service they keep is your choice. Once you've dropped them from the
+other, `cover` can fill it.
 
 It reads other calendars' messages too, for single events and for series on one day of the week.
 Anything else, such as a monthly rule or an all-day event, is refused with the file's name.

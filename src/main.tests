@@ -666,6 +666,22 @@ test "cover puts nobody in two places, and warns if too few are free" with scena
   })
 }
 
+test "cover replaces someone who's double-booked only once they've been dropped" with scenarios {
+  texts = [
+    team("c", "Coffee", "20270110T1000", "ann"),
+    team("s", "Sound", "20270110T1100", "ann"),
+    team("t", "Coffee", "20270117T1000", "bo"),
+  ]
+    + replies("c", :yes, "ann")
+    + replies("s", :yes, "ann")
+    + replies("t", :yes, "bo")
+  with_messages(texts, () => {
+    expect posted(cover_january) == "Nobody to ask.\n"
+    _ = posted("drop m c --on 2027-01-10 --who ann@x.org")
+    expect posted(cover_january) == "m/c-r2-invitation-2027-01-10.ics: send to bo@x.org\n"
+  })
+}
+
 test "cover finds a moved service on its new day, and keeps a stand-in's name" with scenarios {
   named = team("n", "Coffee", "20270207T1000", "cy").replace("ATTENDEE:", "ATTENDEE;CN=Cy Lee:")
   with_messages(two_teams() + [named] + replies("n", :yes, "cy"), () => {
