@@ -8,7 +8,8 @@ import ./schedule { Held, Schedule }
 
 pub data Cover { letters: List<Letter> = [], warnings: List<Text> = [] }
 
-pub fn arrange(mailbox: Mailbox, window: Window, now: Moment) -> Cover {
+// `preferred` has the addresses of those to ask first, in order.
+pub fn arrange(mailbox: Mailbox, window: Window, preferred: [Text], now: Moment) -> Cover {
   claim if succeeds and Schedule.of(mailbox, window) returns found {
     every letter in result.letters { asks_only_free(letter, found) }
   }
@@ -19,7 +20,7 @@ pub fn arrange(mailbox: Mailbox, window: Window, now: Moment) -> Cover {
 
   var all = Schedule.of(mailbox, window), cover = Cover {}, last_used = Map<Text, Revision>()
   spec found = all
-  stand_ins = all.fill(window)
+  stand_ins = all.fill(window, preferred)
   for at, held in all.services {
     invariant every letter in cover.letters { asks_only_free(letter, found) }
     invariant every id, used in last_used {

@@ -195,13 +195,18 @@ fn plain_gaps(texts: [Text], first: Date, last: Date) -> Text {
   if printed.is_empty() { "No gaps.\n" } else { printed.join("\n") }
 }
 
-fn plain_cover(take texts: List<Text>, first: Date, last: Date) -> Cover {
+fn plain_cover(take texts: List<Text>, first: Date, last: Date, preferred: [Text]) -> Cover {
   var cover = Cover {}
   for at, one in plain_services(texts) {
     if not (first <= one.day <= last) { continue }
     all = plain_services(texts)
     wanted = max(one.need - one.with_status(not_declined).size, 0)
-    asked = all[at].free(all).first_items(wanted).map(who => Person { address: who })
+    free = all[at].free(all)
+    var asked = List<Person>()
+    for who in preferred + free {
+      if asked.size < wanted and free.has(who) { asked.push_unique(Person { address: who }) }
+    }
+
     if asked.size < wanted { cover.warnings.push("{one.id} on {one.date}") }
     if asked.is_empty() { continue }
     letter = changes.add(Mailbox.of(texts).about(one.id), one.date, asked, now())
@@ -227,11 +232,19 @@ test "gaps agrees with a plain model" (parish: Parish, pick: Few) {
 test "cover writes what add would, for the people that a plain model asks" (
   parish: Parish,
   pick: Few,
+  keenest: List<Name>,
 ) {
   texts = parish.texts()
+  preferred = keenest.map(name => address(name))
+  expect_plain_cover(texts, pick, [])
+  expect_plain_cover(texts, pick, preferred)
+}
+
+fn expect_plain_cover(texts: List<Text>, pick: Few, preferred: [Text]) {
   (first, last) = days(pick)
   window = Window { from: first, to: last, today: first }
-  (cover, expected) = (arrange(Mailbox.of(texts), window, now()), plain_cover(texts, first, last))
+  cover = arrange(Mailbox.of(texts), window, preferred, now())
+  expected = plain_cover(texts, first, last, preferred)
   expect texts_of(cover.letters) == texts_of(expected.letters)
   expect cover.letters.map(letter => letter.to) == expected.letters.map(letter => letter.to)
   expect cover.warnings.size == expected.warnings.size
@@ -239,14 +252,23 @@ test "cover writes what add would, for the people that a plain model asks" (
 
   // A run that was cut short is finished by the next.
   for saved in 1..=cover.letters.size {
-    again = arrange(Mailbox.of(texts + texts_of(cover.letters[..saved])), window, now())
+    again = arrange(Mailbox.of(texts + texts_of(cover.letters[..saved])), window, preferred, now())
     expect texts_of(again.letters) == texts_of(cover.letters[saved..])
   }
 }
 
-test "cover only adds people, who aren't confirmed and aren't anywhere else" (parish: Parish) {
+test "cover only adds people, who aren't confirmed and aren't anywhere else" (
+  parish: Parish,
+  keenest: List<Name>,
+) {
   texts = parish.texts()
-  cover = arrange(Mailbox.of(texts), Window { today: january(1) }, now())
+  preferred = keenest.map(name => address(name))
+  expect_harmless_cover(texts, [])
+  expect_harmless_cover(texts, preferred)
+}
+
+fn expect_harmless_cover(texts: List<Text>, preferred: [Text]) {
+  cover = arrange(Mailbox.of(texts), Window { today: january(1) }, preferred, now())
   (before, after) = (plain_services(texts), plain_services(texts + texts_of(cover.letters)))
   expect after.size == before.size
   for at, one in after {
@@ -256,6 +278,7 @@ test "cover only adds people, who aren't confirmed and aren't anywhere else" (pa
       if before[at].people.has(who) { continue }
       expect status is :no_answer | :ask_again
       expect not one.clashes(after).any(other => other.people.has(who))
+      expect one.with_status(not_declined).size <= one.need
     }
   }
 }

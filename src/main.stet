@@ -10,7 +10,7 @@ import ./folders { BadFiles, Found }
 import ./gaps
 import ./letter { Letter }
 import ./notice { Notice }
-import ./options { Command, Days, Move, Paths, Show }
+import ./options { Command, Covering, Move, Paths, Show }
 import ./report { Window }
 
 type View = everything | gaps
@@ -59,13 +59,13 @@ fn post(
   save_and_list(folder, letters)
 }
 
-fn ask_for_cover(folder: cli.File, days: Days) {
+fn ask_for_cover(folder: cli.File, covering: Covering) {
   path = folder.path()
   _lock = io.lock("{path}/")
   mailbox = folders.mailbox_of(folders.read(path, folder.text()))
   now = Clock.now()
-  arranged =
-    cover.arrange(mailbox, Window { from: days.from, to: days.to, today: time.date(now) }, now)
+  window = Window { from: covering.from, to: covering.to, today: time.date(now) }
+  arranged = cover.arrange(mailbox, window, covering.prefer.map(person => person.address), now)
   save_and_list(folder, arranged.letters)
   if arranged.letters.is_empty() {
     // A run that was cut short may have left its last invitation where a power cut would lose it.
@@ -138,7 +138,7 @@ fn run(command: Command) {
     :need(folder, id, count) => {
       post(folder, id, (known, now) => [changes.need(known, count.on, count.people, now)])
     }
-    :cover(folder, days) => ask_for_cover(folder, days)
+    :cover(folder, covering) => ask_for_cover(folder, covering)
     :reply(folder, id, reply) => {
       post(folder, id, (known, now) => [changes.reply(known, reply.on, reply.who, reply.says, now)])
     }

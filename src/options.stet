@@ -16,7 +16,7 @@ pub type Command =
   | add(folder: cli.File, series: Text, Staffing)  // put volunteers on a series, or one date
   | drop(folder: cli.File, series: Text, Staffing)  // take volunteers off a series, or one date
   | need(folder: cli.File, series: Text, Headcount)  // set how many a series, or one date, needs
-  | cover(folder: cli.File, Days)  // ask free volunteers to stand in on the short services
+  | cover(folder: cli.File, Covering)  // ask free volunteers to stand in on the short services
   | reply(folder: cli.File, series: Text, Reply)  // write a volunteer's answer
 
 pub type Paths = List<cli.File> where it.size > 0
@@ -33,9 +33,10 @@ pub data Show {
   to: Date?,    // the last day to show
 } where not (from is some(first) and to is some(last) and first > last), "--from is after --to"
 
-pub data Days {
-  from: Date,  // the first day to cover
-  to: Date,    // the last day to cover
+pub data Covering {
+  from: Date,            // the first day to cover
+  to: Date,              // the last day to cover
+  prefer: List<Person>,  // a volunteer to ask first, if they're free
 } where from <= to, "--from is after --to"
 
 pub data Invite {
@@ -90,7 +91,10 @@ pub data Reply {
 
 pub Command is cli.Cli
 pub Show is cli.Cli { from as "--from DATE", to as "--to DATE" }
-pub Days is cli.Cli { from as "--from DATE", to as "--to DATE" }
+
+pub Covering is cli.Cli {
+  from as "--from DATE", to as "--to DATE", prefer as "--prefer PERSON"
+}
 
 pub Move is cli.Cli { on as "--on DATE", to as "--to DATE", at as "--at TIME" }
 pub Restore is cli.Cli { on as "--on DATE" }

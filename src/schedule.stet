@@ -158,7 +158,7 @@ pub fn Schedule.free_for(self, held: Held) -> List<Person> {
 fn Schedule.history_of(self, held: Held) -> History { @series[held.series].history(held.date) }
 
 // Puts free people on the services in the window, in order. Returns who was put on each service.
-pub fn Schedule.fill(edit self, window: Window) -> List<List<Person>> {
+pub fn Schedule.fill(edit self, window: Window, preferred: [Text]) -> List<List<Person>> {
   // Only free people are asked, and nothing else changes.
   claim identical(@series, old @series),
     result.size == @services.size,
@@ -187,7 +187,7 @@ pub fn Schedule.fill(edit self, window: Window) -> List<List<Person>> {
 
     spec before = self
     prove @services[at] == was.services[at]
-    people: List<Person> = if window.has(@services[at].day) { @fill_one(at) } else { [] }
+    people: List<Person> = if window.has(@services[at].day) { @fill_one(at, preferred) } else { [] }
     prove every person in people { was.is_free(was.services[at], person.address) } by {
       was_available_before(was.services, before.services, was.services[at], person.address)
     }
@@ -198,7 +198,7 @@ pub fn Schedule.fill(edit self, window: Window) -> List<List<Person>> {
   asked
 }
 
-fn Schedule.fill_one(edit self, at: Int) -> List<Person> {
+fn Schedule.fill_one(edit self, at: Int, preferred: [Text]) -> List<Person> {
   claim every person in result { (old self).is_free((old @services)[at], person.address) }
   claim identical(@series, old @series), @services.size == (old @services).size
   claim every i in 0..@services.size {
@@ -216,6 +216,9 @@ fn Schedule.fill_one(edit self, at: Int) -> List<Person> {
   wanted = @services[at].need - @services[at].expected()
   if wanted <= 0 { return [] }
   var asked = @free_for(@services[at])
+
+  // The sort is stable, so those who aren't preferred stay in their usual order.
+  asked.sort_by_int(person => preferred.find(person.address) else preferred.size)
   asked.truncate(wanted)
   @services[at].standings.extend(asked.map(person => Standing { person, status: :no_answer }))
   asked
