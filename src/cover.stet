@@ -18,6 +18,7 @@ pub fn arrange(mailbox: Mailbox, window: Window, preferred: [Text], now: Moment)
     every letter in result.letters { changes.outranks(letter, mailbox.about(letter.series)) }
   }
 
+  refuse_strangers(mailbox, preferred)
   var all = Schedule.of(mailbox, window), cover = Cover {}, last_used = Map<Text, Revision>()
   spec found = all
   stand_ins = all.fill(window, preferred)
@@ -51,6 +52,14 @@ pub fn arrange(mailbox: Mailbox, window: Window, preferred: [Text], now: Moment)
   }
 
   cover
+}
+
+// An address that has never been invited has been mistyped.
+fn refuse_strangers(mailbox: Mailbox, addresses: [Text]) {
+  strangers = Set.of(addresses).keys().filter(address => not mailbox.has_invited(address))
+  if not strangers.is_empty() {
+    fail Refusal { reason: "no invitation has {strangers.join(" or ")} as an attendee" }
+  }
 }
 
 spec fn asks_only_free(letter: Letter, all: Schedule) -> Bool {

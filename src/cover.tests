@@ -100,6 +100,13 @@ fn Parish.texts(self) -> List<Text> {
   texts
 }
 
+// Returns the addresses of those of these people who are on some team.
+fn Parish.invited(self, names: [Name]) -> List<Text> {
+  names
+    .filter(name => @teams.any(team => team.parts[Int(name)] is not :off | :away))
+    .map(name => address(name))
+}
+
 data Plain {
   id: Text,
   date: Date,
@@ -235,7 +242,7 @@ test "cover writes what add would, for the people that a plain model asks" (
   keenest: List<Name>,
 ) {
   texts = parish.texts()
-  preferred = keenest.map(name => address(name))
+  preferred = parish.invited(keenest)
   expect_plain_cover(texts, pick, [])
   expect_plain_cover(texts, pick, preferred)
 }
@@ -262,7 +269,7 @@ test "cover only adds people, who aren't confirmed and aren't anywhere else" (
   keenest: List<Name>,
 ) {
   texts = parish.texts()
-  preferred = keenest.map(name => address(name))
+  preferred = parish.invited(keenest)
   expect_harmless_cover(texts, [])
   expect_harmless_cover(texts, preferred)
 }
@@ -281,4 +288,18 @@ fn expect_harmless_cover(texts: List<Text>, preferred: [Text]) {
       expect one.with_status(not_declined).size <= one.need
     }
   }
+}
+
+test "cover is refused if someone who's preferred is on no team" (
+  parish: Parish,
+  keenest: List<Name>,
+) {
+  if parish.invited(keenest).size == keenest.size { return }
+  preferred = keenest.map(name => address(name))
+  expect arrange(
+    Mailbox.of(parish.texts()),
+    Window { today: january(1) },
+    preferred,
+    now(),
+  ) fails Refusal { .. }
 }

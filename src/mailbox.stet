@@ -26,6 +26,11 @@ pub fn Mailbox.of(texts: [Text]) -> Mailbox {
 
 pub fn Mailbox.about(self, series: Str) -> [Notice] { @by_series.get(series) else return [] }
 
+// Says whether any invitation has this attendee, even one that isn't in force.
+pub fn Mailbox.has_invited(self, address: Str) -> Bool {
+  @by_series.any((_, notices) => notices.any(told => told.invites(address)))
+}
+
 pub proof fn order_is_ignored(a: [Text], b: [Text]) {
   require (every text in a { b.has(text) }), (every text in b { a.has(text) })
 

@@ -850,3 +850,46 @@ test "each --prefer is one person, and only cover takes it" with scenarios {
     expect asked_given("") == ["cy", "di"]
   })
 }
+
+test "cover names each preferred address that's in no invitation, and writes nothing"
+    with scenarios {
+  with_busy_ed(() => {
+    expect run_command("{cover_winter} --prefer ed@x.org --prefer edd@x.org")
+      == refusal("rota: no invitation has edd@x.org as an attendee")
+    expect posted(cover_winter) == """
+      m/a-r1-invitation-2027-01-24.ics: send to cy@x.org
+      m/a-r2-invitation-2027-02-07.ics: send to di@x.org
+
+      """
+
+    // By now nothing is short.
+    expect run_command("{cover_winter} --prefer edd@x.org --prefer dy@x.org --prefer EDD@x.org")
+      == refusal("rota: no invitation has edd@x.org or dy@x.org as an attendee")
+  })
+}
+
+test "any invitation makes an address one that can be preferred" with scenarios {
+  texts = each<List<Text>>(
+    [invite(0, 15, "ann zoe"), invite(1, 15, "ann")],
+    [invite(0, 15, "zoe"), samples.cancel(1)],
+    [samples.together(invite(0, 15, "ann"), samples.invite_on(0, 17, 15, "zoe"))],
+    [samples.invite_on(1, 17, 15, "zoe")],
+    [team("old", "Coffee", "20200105T1000", "Z%6Fe").replace("REQUEST", "PUBLISH")],
+  )
+  with_messages(two_teams() + texts, () => {
+    expect asked_given("--prefer zoe@x.org") == ["cy", "ed"]
+  })
+}
+
+test "being an organizer, replying or being taken off isn't being invited" with scenarios {
+  text = each(
+    invite(1, 15, "ann").replace("pat@", "zoe@"),
+    reply("zoe", :yes, 0),
+    samples.remove(1, "zoe"),
+    invite(1, 15, "zoe", more: "STATUS:CANCELLED"),
+  )
+  with_messages(two_teams() + [invite(0, 15, "ann"), text], () => {
+    expect run_command("{cover_winter} --prefer zoe@x.org")
+      == refusal("rota: no invitation has zoe@x.org as an attendee")
+  })
+}

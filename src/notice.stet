@@ -225,3 +225,12 @@ pub data Notice {
   body: Body,
   exdates: Set<Date> = Set(),  // a plan's, even those that an event sent along with it overrules
 } where body is not :plan(_) or recurrence is none, body is not :event(_) or recurrence is not none
+
+// A plan's exceptions are left out, since each is also a notice of its own.
+pub fn Notice.invites(self, address: Str) -> Bool {
+  match @body {
+    :plan(plan) => plan.duty.has(address)
+    :event(event) => event.duty.has(address)
+    :cancellation | :removal(_) | :reply(_) => false
+  }
+}
