@@ -40,6 +40,14 @@ PYTHON
 test "$(grep -c '^  8 of 10 confirmed$' out)" = 1040
 test "$(grep '^  free: ' out | grep -o @ | wc -l)" = $((1040 * 24))
 
+# Everyone is preferred, from the last down. p199 is asked by all three of the other teams for that
+# duty, on each of the 41 Sundays that they haven't declined.
+cp -R mail keen
+"$PROGRAM" cover keen --from 2027-01-01 --to 2027-12-31 \
+  $(seq -f '--prefer p%g@example.org' 199 -1 0) > out
+test "$(grep -c ': send to [^,]*, [^,]*$' out)" = 1040
+test "$(grep -c p199@ out)" = $((41 * 3))
+
 "$PROGRAM" cover mail --from 2027-01-01 --to 2027-12-31 > out
 test "$(grep -c ': send to [^,]*, [^,]*$' out)" = 1040
 test "$("$PROGRAM" cover mail --from 2027-01-01 --to 2027-12-31)" = "Nobody to ask."
