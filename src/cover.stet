@@ -2,7 +2,7 @@
 import ./changes { Refusal }
 import ./letter { Letter }
 import ./mailbox { Mailbox }
-import ./notice { Revision }
+import ./notice { Revision, includes }
 import ./report { Window }
 import ./schedule { Held, Schedule }
 
@@ -16,6 +16,10 @@ pub fn arrange(mailbox: Mailbox, window: Window, preferred: [Text], now: Moment)
 
   claim if succeeds {
     every letter in result.letters { changes.outranks(letter, mailbox.about(letter.series)) }
+  }
+
+  claim if succeeds {
+    every address in preferred { is_attendee(mailbox, address) }
   }
 
   refuse_strangers(mailbox, preferred)
@@ -56,9 +60,20 @@ pub fn arrange(mailbox: Mailbox, window: Window, preferred: [Text], now: Moment)
 
 // An address that has never been invited has been mistyped.
 fn refuse_strangers(mailbox: Mailbox, addresses: [Text]) {
+  claim succeeds == every address in addresses { is_attendee(mailbox, address) }
+
   strangers = Set.of(addresses).keys().filter(address => not mailbox.has_invited(address))
   if not strangers.is_empty() {
     fail Refusal { reason: "no invitation has {strangers.join(" or ")} as an attendee" }
+  }
+}
+
+spec fn is_attendee(mailbox: Mailbox, address: Text) -> Bool {
+  any _, notices in mailbox.by_series {
+    any told in notices {
+      (told.body is :plan(plan) and includes(plan.duty.people, address))
+        or (told.body is :event(event) and includes(event.duty.people, address))
+    }
   }
 }
 

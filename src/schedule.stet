@@ -171,6 +171,9 @@ pub fn Schedule.fill(edit self, window: Window, preferred: [Text]) -> List<List<
   // Nobody is put in two places at once.
   claim has_no_new_clash(old @services, @services)
 
+  // Whoever is preferred, no service gets more people than it lacks.
+  claim every at, asked in result { asked.size <= max(lacking((old @services)[at]), 0) }
+
   spec was = self
   var asked = List<List<Person>>()
   for at in 0..@services.size {
@@ -183,6 +186,7 @@ pub fn Schedule.fill(edit self, window: Window, preferred: [Text]) -> List<List<
       every person in asked[i] { was.is_free(was.services[i], person.address) }
     }
 
+    invariant every i in 0..at { asked[i].size <= max(lacking(was.services[i]), 0) }
     invariant has_no_new_clash(was.services, @services)
 
     spec before = self
@@ -212,6 +216,18 @@ fn Schedule.fill_one(edit self, at: Int, preferred: [Text]) -> List<Person> {
     or result.size < lacking((old @services)[at]) and every address: Text {
       includes(result, address) == (old self).is_free((old @services)[at], address)
     }
+
+  // Someone who's preferred and free is left out only for those who were given before them.
+  claim every place, address in preferred {
+    if (old self).is_free((old @services)[at], address) and not includes(result, address) {
+      every person in result { preferred[..place].has(person.address) }
+    }
+  }
+
+  // With no preference, it goes in the order that `gaps` lists them.
+  claim if preferred.is_empty() and not result.is_empty() {
+    result == (old self).free_for((old @services)[at]).first_items(result.size)
+  }
 
   wanted = @services[at].need - @services[at].expected()
   if wanted <= 0 { return [] }
