@@ -43,7 +43,7 @@ the series' UID, so choose one that no other calendar event will have.
 | `gaps PATH...` | Prints just the services that have too few confirmed, with the same options |
 | `invite FOLDER SERIES` | Starts a series, every week or `--every` few weeks. `--need` says how many people it needs |
 | `need FOLDER SERIES` | Changes that number to `--people`, from 0 to 999. Its message needn't be sent |
-| `cover FOLDER` | Asks free people to stand in on the short services from `--from` to `--to` |
+| `cover FOLDER` | Asks free people to stand in on the short services from `--from` to `--to`. `--prefer` says who to ask first |
 | `move FOLDER SERIES` | Changes the time with `--at` or `--minutes`, or one date's day with `--to` |
 | `cancel FOLDER SERIES` | Calls it off. `restore` brings back one date |
 | `add FOLDER SERIES` | Puts `--who` on it. `drop` takes them off |
@@ -66,6 +66,11 @@ confirmed nor declined. Ed and Cy are confirmed for a service with this title wi
 have never been on this date, aren't on an overlapping service and haven't declined one that day.
 The least busy comes first. `cover` adds them in that order, until enough people are on the service
 who haven't declined, and warns if it runs out.
+
+`cover --prefer ed@example.org --prefer cy@example.org` asks Ed and then Cy before the others on each
+service, however busy they are, for that run alone. **They still have to be free for it,** and are
+passed over without a warning where they aren't. `add --on` can put them on all the same. If no
+invitation in the folder has a preferred address, `cover` names it, writes nothing and exits with 1.
 
 `cover` doesn't replace someone who's double-booked, so `gaps` can show a service as short while
 `cover` has nobody to ask. Which service they keep is your choice. Once you've dropped them from the
@@ -136,7 +141,11 @@ Gaps and cover, given the services that were gathered from all the series:
 - Someone is found to be free just when they meet all four conditions.
 - `cover` chooses and writes to only people who are free for that service, and chooses nobody for
   two overlapping services in one run. For each service that it goes through, it chooses as many as
-  are lacking, or else all who are free.
+  are lacking, or else all who are free. All of that holds whoever is preferred.
+- Someone who's preferred, and is free when a service's turn comes, is left out of it only if all who
+  are chosen were given before them. With no preference, `cover` chooses from the top of the list of
+  those who are then free.
+- A preferred address is refused just when no invitation has it as an attendee.
 
 What a change does:
 - Any message about one date, such as its cancellation, leaves the same services listed on every
@@ -173,9 +182,10 @@ about changes rest on it.
   plain model on generated changes and late answers.
 - When a change is refused, and who its messages are for. The same model checks both.
 - Gathering the services that are nearby or overlap, beyond the days asked for, and the day that
-  each is on. The order of those who are free, their names, who is to be chased, which services
-  `cover` goes through, that it writes to just those it chose, and its warnings. `gaps` and `cover`
-  are compared with a plain model that runs `add --on`, on generated rotas.
+  each is on. The usual order of those who are free, that the rest follow the preferred in that
+  order, their names, who is to be chased, which services `cover` goes through, that it writes to
+  just those it chose, and its warnings. `gaps` and `cover`, with and without preferences, are
+  compared with a plain model that runs `add --on`, on generated rotas.
 - Which cancellations get a warning.
 - That `move` writes every removal that's due, and that those leave everyone where they stood.
 - That the answer which `reply` writes is to the invitation in force, and so is the one shown.
