@@ -88,9 +88,9 @@ is years fast outranks a real no that's sent afterwards. `reply` overrides such 
 `--on` if that answer was to one date.
 
 ## What's proved
-These hold for any messages, once their text has been read, and reach as far as the list of services
-and standings that's handed over to be printed. They don't rule out a crash. The longer proofs are
-in src/proofs.
+These rules hold for any messages, in any series whose invitation is among them. The proofs start once
+the text has been read, and stop before the rota is printed. They don't rule out a crash. The longer
+ones are in src/proofs.
 
 Which message counts:
 - A date is judged by all the messages about it or about its series, and by no others. A message is
@@ -98,13 +98,17 @@ Which message counts:
   a date is its exception for that date, or else its weekly rule.
 - Two invitations in one zone have the same weekly time just when weekday, start and length agree.
 - A proposal of a new time (a COUNTER) is read as nothing but a no or a maybe, with no time in it.
-- The time in force on a date is one that its highest revision gave.
+- The time in force on a date is one that its highest revision gave, even if a message with a lower
+  number was sent later.
 - Each date is listed at most once, with the service that's in force, how many it needs and where
   each of its people stands. No service that starts in the days asked for is left out, unless it's
   there only because a change of the clocks pushed it past midnight, which is tested.
 - The same messages give the same rota and warnings, in any order and however often each is read.
 
-Where someone stands:
+Where someone stands on a date. These rules cover answers to the series or to that date, and not one
+that names a moved service by its new day, even if it's a no. An answer "still fits" if every message
+from its revision on has had its sender on the duty at this time, and any start or length that it
+repeats is right.
 - Someone is shown as confirmed only if they said yes to a revision that had them on the duty at
   this very time, and no higher revision has moved it, canceled it or taken them off. The same goes
   for tentative and a maybe. Either way, they haven't since sent the same reply with another answer.
@@ -119,10 +123,9 @@ Where someone stands:
   later than their last yes.
 - Nobody is confirmed if, since their last yes to this time, they've said no to any invitation that
   had this date at this time, or sent an answer that matches no message.
-- Someone's last word is what's shown, if every message from its revision on has had them on the
-  duty at this time, and any start or length that it repeats is right. For a word on the series,
-  that's a yes, a maybe or an undecided, on a date that was at the weekly time and has no answer of
-  its own that still fits.
+- Someone's last answer is what's shown, if it still fits. If it's to the series, it has to be a yes,
+  a maybe or an undecided, and the date has to have been at the weekly time, with no answer of its
+  own that still fits.
 - Someone whose last word is a no to an invitation that had them on the series has declined, however
   the date has been moved, canceled or restored, until the no lapses as NOTES.md says. (That leaves
   out a date that was going ahead without them as of that revision, a number that was used for two
@@ -135,19 +138,21 @@ Where someone stands:
 - Someone who hasn't replied is shown as "no answer". Nobody else is, unless they replied undecided
   to the duty as it stands. Someone whose answers are all outdated, as above, is "ask again".
 
-Gaps and cover, given the services that were gathered from all the series:
+Gaps and cover. Gathering the services from all the series is only tested, and a time with no zone is
+compared as if it were in UTC.
 - `gaps` describes a service just when it's going ahead and too few are confirmed for it and not
   double-booked. It has that count right, and who is double-booked.
-- Someone is found to be free just when they meet all four conditions.
-- `cover` chooses and writes to only people who are free for that service, and chooses nobody for
-  two overlapping services in one run. For each service that it goes through, it chooses as many as
-  are lacking, or else all who are free. All of that holds whoever is preferred.
-- Someone who's preferred, and is free when a service's turn comes, is left out of it only if all who
-  are chosen were given before them. With no preference, `cover` chooses from the top of the list of
-  those who are then free.
+- Someone is free just when they're confirmed for a service with this title within twelve weeks, have
+  never been on this date, aren't on an overlapping service and haven't declined one that day.
+- Whoever is preferred, `cover` writes only to people who are free for that service. It chooses nobody
+  for two overlapping services, and no more people than a service lacks. That it writes to just those
+  it chose is only tested.
+- In choosing for one service, it takes as many as are lacking, or else all who are free. The preferred
+  who are free come first, in order. With no preference, it starts at the top of the free list. That a
+  run makes this choice for every short service, with your `--prefer` list, is only tested.
 - A preferred address is refused just when no invitation has it as an attendee.
 
-What a change does:
+What a change does, if it isn't refused:
 - Any message about one date, such as its cancellation, leaves the same services listed on every
   other date, with everyone where they stood. Every command with `--on` writes such a message.
 - `invite` gives just the dates of its plan, and `cancel` calls off the date or all of them.
@@ -164,9 +169,12 @@ What a change does:
   Everyone who was on it stands where they did, and nobody who's new to it is confirmed. (That's
   given that it's numbered above the run's earlier invitations to the series, which is tested.)
 - `reply` writes the answer that was given, and changes no service and nobody else's standing.
-- A change is numbered above every message that it was given.
-- It never replaces or removes a file, and `show` and `gaps` write none. They print no rota if a
-  file that they found, or a message in one, can't be read.
+- A change is numbered above every message about its series that was read.
+
+Files:
+- No command replaces or removes a file, and `show` and `gaps` write none.
+- `show` and `gaps` print no rota once a file or a message has been reported as unreadable. That none
+  is skipped without a report is only tested.
 
 ## What's checked as it runs
 Before a message is saved, its text is read back and compared with what was meant, and the command
@@ -177,15 +185,15 @@ about changes rest on it.
 - Reading calendar text, which includes finding the exceptions that are sent with an invitation, and
   whose answers a COUNTER or a delegate's reply holds.
 - Turning a zone's clock times into moments, and comparing weekly times across zones.
-- Finding the files, passing the command line on, going through the series, choosing the days to
-  show, and sorting and printing the services and the warnings. The printed rota is compared with a
-  plain model on generated changes and late answers.
-- When a change is refused, and who its messages are for. The same model checks both.
+- Finding and opening the files, passing the command line on, going through the series, choosing the
+  days to show, and sorting and printing the services and the warnings. The printed rota is compared
+  with a plain model on generated changes and late answers.
+- When a change is refused, that its messages are all saved, and who they're for. The same model
+  checks those.
 - Gathering the services that are nearby or overlap, beyond the days asked for, and the day that
   each is on. The usual order of those who are free, that the rest follow the preferred in that
-  order, their names, who is to be chased, which services `cover` goes through, that it writes to
-  just those it chose, and its warnings. `gaps` and `cover`, with and without preferences, are
-  compared with a plain model that runs `add --on`, on generated rotas.
+  order, their names, who is to be chased, and `cover`'s warnings. `gaps` and `cover`, with and without
+  preferences, are compared with a plain model that runs `add --on`, on generated rotas.
 - Which cancellations get a warning.
 - That `move` writes every removal that's due, and that those leave everyone where they stood.
 - That the answer which `reply` writes is to the invitation in force, and so is the one shown.
