@@ -893,3 +893,63 @@ test "being an organizer, replying or being taken off isn't being invited" with 
       == refusal("rota: no invitation has zoe@x.org as an attendee")
   })
 }
+
+// Ann has Coffee at 10:00 on the 10th and the 17th.
+fn coffee(people: Str = "ann") -> Text {
+  team("c", "Coffee", "20270110T1000", people, rule: "COUNT=2")
+}
+
+// An invitation to the 17th of that series. `start` is such as 1000.
+fn seventeenth(start: Str, people: Str) -> Text {
+  team("c", "Coffee", "20270117T{start}", people)
+    .replace("RRULE:FREQ=WEEKLY;COUNT=1", "RECURRENCE-ID;TZID=Europe/London:20270117T100000")
+}
+
+// Gives a first message another number, and stamps it on a day in January.
+fn revised(text: Str, revision: Int, stamped: Int) -> Text {
+  text
+    .replace("SEQUENCE:0", "SEQUENCE:{revision}")
+    .replace("DTSTAMP:20270101", "DTSTAMP:202701{stamped.zero_pad(2)}")
+}
+
+fn text_of(path: Str) -> Text { read_file(path) else panic("a saved message") }
+
+// Runs a command, and describes each message about one date by its RECURRENCE-ID and recipients.
+fn ids_sent(arguments: Str) -> List<Text> {
+  posted(arguments).lines().filter_map(line => {
+    (path, to) = line.cut_text(": send to ")
+    text = text_of(path)
+    if text.contains("FREQ=WEEKLY") { return none }
+    id = try text.lines().first_where(each => each.starts_with("RECURRENCE-ID"))
+    "{id.last_bytes(6)} {try to}".replace("@x.org", "")
+  })
+}
+
+test "a stand-in's update and cancellation name the duty that they hold" with scenarios {
+  with_messages([coffee(), revised(seventeenth("1000", "ann cy"), 1, 2)], () => {
+    expect posted("move m c --at 11:00") == """
+      m/c-r2-invitation-2027-01-17.ics: send to cy@x.org
+      m/c-r2-invitation.ics: send to ann@x.org
+
+      """
+    id = "RECURRENCE-ID;TZID=Europe/London:20270117T"
+    expect text_of("m/c-r2-invitation-2027-01-17.ics").contains("{id}100000")
+    expect posted("cancel m c --on 2027-01-17") == """
+      m/c-r3-cancellation-2027-01-17.ics: send to ann@x.org
+      m/c-r3-cancellation-2027-01-17-2.ics: send to cy@x.org
+
+      """
+    for_ann = text_of("m/c-r3-cancellation-2027-01-17.ics")
+    expect for_ann.contains("{id}110000")
+    expect text_of("m/c-r3-cancellation-2027-01-17-2.ics")
+      == for_ann.replace("{id}110000", "{id}100000")
+  })
+}
+
+test "a stand-in on a date with its own time keeps their RECURRENCE-ID too" with scenarios {
+  with_messages([coffee(), revised(seventeenth("1500", "ann cy"), 1, 2)], () => {
+    expect ids_sent("move m c --at 11:00").is_empty()
+    expect ids_sent("move m c --on 2027-01-17 --at 16:00") == ["110000 ann", "100000 cy"]
+    expect ids_sent("drop m c --on 2027-01-17 --who cy@x.org") == ["100000 cy"]
+  })
+}
