@@ -2,6 +2,7 @@
 import server/scenarios {
   CommandResult, check_all_or_nothing, check_concurrent, read_file, run_command, write_file,
 }
+import ./calendars { Calendar }
 import ./samples { about, counter, invite, january, replies, reply, team }
 
 // Runs a test's commands on a machine where Ann and Bo have been invited, and Ann has accepted.
@@ -952,4 +953,80 @@ test "a stand-in on a date with its own time keeps their RECURRENCE-ID too" with
     expect ids_sent("move m c --on 2027-01-17 --at 16:00") == ["110000 ann", "100000 cy"]
     expect ids_sent("drop m c --on 2027-01-17 --who cy@x.org") == ["100000 cy"]
   })
+}
+
+type Hour = Int where 9 <= it <= 12
+type Name = ann | bo | cy | di
+
+// A change to the 17th, or to the whole series.
+type Change =
+  | move_series(Hour)
+  | move_date(Hour)
+  | cancel
+  | restore
+  | need
+  | stand_in(Name, Name)
+  | stand_down(Name, Name)
+  | join(Name)
+  | leave(Name)
+
+type Changes = List<Change> where it.size <= 6
+
+fn Change.command(self) -> Text {
+  on = "m c --on 2027-01-17"
+  match self {
+    :move_series(hour) => "move m c --at {hour.zero_pad(2)}:00"
+    :move_date(hour) => "move {on} --at {hour.zero_pad(2)}:00"
+    :cancel => "cancel {on}"
+    :restore => "restore {on}"
+    :need => "need {on} --people 2"
+    :stand_in(one, other) => "add {on} --who {one.name}@x.org --who {other.name}@x.org"
+    :stand_down(one, other) => "drop {on} --who {one.name}@x.org --who {other.name}@x.org"
+    :join(name) => "add m c --who {name.name}@x.org"
+    :leave(name) => "drop m c --who {name.name}@x.org"
+  }
+}
+
+// Mails each file to just those it's listed for, and compares the stand-ins' calendars with `show`.
+fn expect_stand_ins_hold_what_is_shown(made: [Change]) {
+  var held = Map.of(Name.all, name => (name, Calendar {})), regulars = Set.of([Name.ann])
+  for change in made {
+    result = run_command(change.command())
+    expect result.exit_code is 0 | 1
+    if result.exit_code == 1 { continue }
+    if change is :join(name) { regulars.add(name) }
+    if change is :leave(name) { _ = regulars.swap_remove(name) }
+    shown = posted("show m --from 2027-01-17")
+    start = "20270117T{shown.trim_prefix("Sun 2027-01-17 ").first_bytes(2)}0000"
+    for name, edit calendar in held {
+      for line in result.stdout.lines().filter(line => line.contains("{name.name}@")) {
+        calendar.receive(text_of(line.cut(':').0))
+      }
+
+      expected: List<Text> = if shown.contains("{name.name}@") { [start] } else { [] }
+      if not regulars.has(name) { expect calendar.duties.values() == expected }
+    }
+  }
+}
+
+test "a stand-in holds one duty at the time shown, or none if they're off" (
+  before: Changes,
+  after: Changes,
+) with scenarios {
+  set_time_limit(120s)
+  moved = [Change.stand_in(:cy, :cy), Change.move_series(11)]
+  with_messages([coffee()], () => expect_stand_ins_hold_what_is_shown(before + moved + after))
+}
+
+test "a newcomer who's asked along with an earlier stand-in keeps their own copy" with scenarios {
+  hour = each<Hour>(9, 11)
+  with_messages([coffee()], () => expect_stand_ins_hold_what_is_shown([
+    :stand_in(:cy, :cy),
+    :move_series(hour),
+    :stand_down(:cy, :cy),
+    :stand_in(:cy, :di),
+    :move_series(12),
+    :move_series(10),
+    :cancel,
+  ]))
 }
