@@ -25,6 +25,8 @@
     on a service where they stood.
 13. A preference never makes `cover` ask more people for a service than it lacks.
 14. Without `--prefer`, `cover` asks just the people that the usual order gives.
+15. A stand-in who gets every message addressed to them holds one duty for that date, at the time
+    shown, and none once it's canceled or they're dropped.
 
 ## Other rules
 Which message is in force:
@@ -117,6 +119,14 @@ Changing:
   them a removal, as `drop --on` would. These are all numbered one above the new invitation, and
   listed after it, in date order. They change nothing in the rota. They're saved before it, so a run
   that's cut short may leave some that needn't be sent, since the next run writes its own.
+- An invitation, cancellation or removal for one date gives a regular the weekly time as its
+  RECURRENCE-ID. Anyone else gets that of the lowest-numbered invitation to that date that has them,
+  if there is one, even if they've been off it since. In a tie, it's the one stamped first, and then
+  the one at that revision's weekly time. It's written as a time in the series' zone.
+- Each RECURRENCE-ID that's needed gets a copy, listed with just its own recipients. The weekly time's
+  comes first, then the others, earliest first. `need` and `reply` always use the weekly time.
+- The first copy that's saved makes the change. If the run is cut short there, running it again
+  doesn't write the other copies, so their recipients have to be told another way.
 - An extra date, outside the weekly rule, moves with the series if it's at the weekly time. At
   any other time, it's shown as moved from the weekly time on its own day.
 - `add` and `drop` write only to the people concerned. `restore` uses the series' time and people.

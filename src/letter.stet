@@ -4,7 +4,7 @@ import ./ical { Component, Property, escape }
 import ./message
 import ./notice { Event, Notice, Person, Plan, Response, Revision }
 import ./series { agrees_with, planned }
-import ./times { TimeZone }
+import ./times { Time, TimeZone }
 
 pub table Purpose | method: Str {
   invitation      | "REQUEST"
@@ -24,6 +24,7 @@ pub data Letter {
   event: Event,  // that date, or else the series' first
   to: List<Person>,
   response: Response? = none,  // what a reply says
+  held_id: Time? = none,       // the date's RECURRENCE-ID, if it isn't the weekly time
 }
 
 pub fn Letter.text(self) -> Text {
@@ -91,7 +92,8 @@ fn Letter.vevent(self, date: Date?, event: Event) -> Component {
   var vevent = Component { name: "VEVENT" }
   vevent.add("UID", escape(@series))
   if date is some(one) {
-    vevent.properties.push(@plan.zone.property("RECURRENCE-ID", @plan.usual_start(one)))
+    id = @held_id else @plan.usual_start(one)
+    vevent.properties.push(@plan.zone.property("RECURRENCE-ID", id))
   }
 
   vevent.add("SEQUENCE", "{@revision}")

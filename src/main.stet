@@ -5,6 +5,7 @@ import printf
 import system
 import time
 import ./changes { Refusal, Timing }
+import ./copies
 import ./cover
 import ./folders { BadFiles, Found }
 import ./gaps
@@ -56,7 +57,7 @@ fn post(
     fail Refusal { reason: "{series}: {refusal.reason}" }
   }
 
-  save_and_list(folder, letters)
+  save_and_list(folder, copies.to_send(letters, mailbox.about(series)))
 }
 
 fn ask_for_cover(folder: cli.File, covering: Covering) {
@@ -66,6 +67,8 @@ fn ask_for_cover(folder: cli.File, covering: Covering) {
   now = Clock.now()
   window = Window { from: covering.from, to: covering.to, today: time.date(now) }
   arranged = cover.arrange(mailbox, window, covering.prefer.map(person => person.address), now)
+
+  // Nobody who's asked has ever been on that date, so one copy does for them all.
   save_and_list(folder, arranged.letters)
   if arranged.letters.is_empty() {
     // A run that was cut short may have left its last invitation where a power cut would lose it.

@@ -955,6 +955,40 @@ test "a stand-in on a date with its own time keeps their RECURRENCE-ID too" with
   })
 }
 
+test "the weekly time's copy comes first, and then the others from the earliest" with scenarios {
+  with_messages([coffee()], () => {
+    for (who, at) in [("bo", "09:00"), ("cy", "11:00"), ("di", "10:30")] {
+      _ = posted("add m c --on 2027-01-17 --who {who}@x.org")
+      _ = posted("move m c --at {at}")
+    }
+
+    expect ids_sent("add m c --on 2027-01-17 --who ed@x.org") == ["103000 ed"]
+    others: List<Text> = ["090000 cy", "100000 bo", "110000 di"]
+    expect ids_sent("move m c --minutes 60") == ["103000 ed"] + others
+    expect ids_sent("need m c --on 2027-01-17 --people 2") == ["103000 nobody"]
+    expect ids_sent("reply m c --on 2027-01-17 --who bo@x.org --says yes") == ["103000 pat"]
+    expect ids_sent("cancel m c --on 2027-01-17") == ["103000 ann, ed"] + others
+    _ = posted("add m c --who bo@x.org")
+    expect ids_sent("restore m c --on 2027-01-17") == ["103000 ann, bo"]
+  })
+}
+
+test "a RECURRENCE-ID that's the weekly time in another zone needs no copy" with scenarios {
+  in_utc = seventeenth("1000", "ann cy")
+    .replace("ID;TZID=Europe/London:20270117T100000", "ID:20270117T100000Z")
+  with_messages([coffee(), in_utc], () => {
+    expect ids_sent("cancel m c --on 2027-01-17") == ["100000 ann, cy"]
+  })
+}
+
+test "a stand-in keeps a RECURRENCE-ID that the clocks skip" with scenarios {
+  with_messages([team("c", "Vigil", "20270328T0130", "ann")], () => {
+    _ = posted("add m c --on 2027-03-28 --who cy@x.org")
+    _ = posted("move m c --at 02:30")
+    expect ids_sent("cancel m c --on 2027-03-28") == ["023000 ann", "013000 cy"]
+  })
+}
+
 type Hour = Int where 9 <= it <= 12
 type Name = ann | bo | cy | di
 

@@ -10,7 +10,7 @@ import ./history {
   same_history_same_service, without,
 }
 import ./notice { Duty, Event, Notice, Person, Plan, Revision, includes, is_weekly_date }
-import ./times { TimeZone }
+import ./times { Time, TimeZone }
 
 pub type Series {
   pub readonly id: Text,
@@ -243,6 +243,34 @@ fn Series.has_dropped(self, address: Str) -> Bool {
   @for_every_date.any(each => {
     each.revision >= @plan_revision and each.body is :removal(addresses) and addresses.has(address)
   })
+}
+
+// Returns the RECURRENCE-ID of the lowest-numbered invitation to this date that names this person.
+pub fn Series.first_id_for(self, date: Date, address: Str) -> Time? {
+  theirs = (try @for_one_date.get(date)).filter(
+    each => each.body is :event(event) and event.duty.has(address)
+  )
+  lowest = try theirs.map(each => (each.revision, each.sent)).min()
+
+  // Each copy of an invitation names everyone, but a newcomer was sent the one at the weekly time.
+  copies = theirs.filter(each => (each.revision, each.sent) == lowest)
+  (try copies.max_by(each => @last_weekly_revision(each, date))).recurrence
+}
+
+// Returns the last revision, up to its own, in which an invitation's RECURRENCE-ID was the weekly
+// time, or -1 if it never was.
+fn Series.last_weekly_revision(self, invitation: Notice, date: Date) -> Int {
+  id = invitation.recurrence.map(start => @plan.zone.as_written(start))
+  var last = -1
+  for each in @for_every_date {
+    if each.revision <= invitation.revision
+        and each.body is :plan(plan)
+        and @plan.zone.as_written(plan.usual_start(date)) == id {
+      last = max(last, each.revision)
+    }
+  }
+
+  last
 }
 
 // Returns, in order, the dates that the plan or another message singles out.

@@ -135,12 +135,18 @@ pub fn read(property: Property, value: Str, calendar: Component) -> Time {
   TimeZone.of(Property { ..property, value }, calendar).time(wall)
 }
 
-// Writes a property such as DTSTART, by this zone's clocks.
-pub fn TimeZone.property(self, name: Str, given: Time) -> Property {
+// Restates a time by this zone's clocks, so that two are equal if they'd be written alike.
+pub fn TimeZone.as_written(self, given: Time) -> Time {
   moment = @moment_of(given)
 
   // A time that the clocks skip is kept as it was given, since a weekly series repeats it.
-  wall = if @resolve(given.wall) == moment { given.wall } else { @wall_at(moment) }
+  Time { wall: if @resolve(given.wall) == moment { given.wall } else { @wall_at(moment) }, moment }
+}
+
+// Writes a property such as DTSTART, by this zone's clocks.
+pub fn TimeZone.property(self, name: Str, given: Time) -> Property {
+  moment = @moment_of(given)
+  wall = @as_written(given).wall
   match @kind {
     :floating => Property { name, value: wall_text(wall) }
     :known(id) | :defined(id, _) if @resolve(wall) == moment => {
