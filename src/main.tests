@@ -1064,3 +1064,50 @@ test "a newcomer who's asked along with an earlier stand-in keeps their own copy
     :cancel,
   ]))
 }
+
+const lost_time = "it goes ahead, though a later invitation gives it another time"
+
+test "show warns of a rescheduling that loses on its number" with scenarios {
+  numbered = coffee("ann bo").replace("END:VEVENT", "X-ROTA-NEED:2\nEND:VEVENT")
+  texts = [
+    coffee(),
+    revised(numbered.replace("ATTENDEE:mailto:bo@x.org", ""), 1, 2),
+    revised(numbered, 2, 3),
+    revised(about("c", reply("bo", :yes, 0)), 2, 4),
+    revised(coffee().replace("T1000", "T1400"), 1, 5),
+  ]
+  with_messages(texts, () => {
+    stdout = """
+      Sun 2027-01-10 10:00-11:30  Coffee  [c]
+        confirmed: bo@x.org
+        no answer: ann@x.org
+
+      Sun 2027-01-17 10:00-11:30  Coffee  [c]
+        confirmed: bo@x.org
+        no answer: ann@x.org
+
+      """
+    expect run_command("show m")
+      == CommandResult { stdout, stderr: "rota: c on 2027-01-10: {lost_time}\n" }
+  })
+}
+
+test "gaps warns of one date that stays behind, though it isn't short" with scenarios {
+  texts = [
+    coffee(),
+    revised(seventeenth("1000", "ann bo"), 1, 2),
+    revised(about("c", reply("bo", :yes, 0, 17, quoting: 10)), 1, 3),
+    revised(coffee().replace("T1000", "T1400"), 1, 5),
+  ]
+  with_messages(texts, () => {
+    stdout = """
+      Sun 2027-01-10 14:00-15:30  Coffee  [c]
+        0 of 1 confirmed
+        chase: ann@x.org
+        free: bo@x.org
+
+      """
+    expect run_command("gaps m")
+      == CommandResult { stdout, stderr: "rota: c on 2027-01-17: {lost_time}\n" }
+  })
+}
