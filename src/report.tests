@@ -200,3 +200,66 @@ test "a series that goes ahead despite a later cancellation gets a warning, what
   expected: List<Text> = if revision < 2 and sent > 1 { [warning] } else { [] }
   expect rota(mailbox, Window { from: day, to: day, today: day }).warnings == expected
 }
+
+type Hour = Int where 10 <= it <= 11
+
+// `whole` is an invitation to two Sundays, with any exception and its number.
+type Offer = whole(Hour, (Day, Hour, Few)?) | single(Day, Hour) | cancellation(Day)
+
+data Offered { revision: Few, sent: Few, is_long: Bool, offer: Offer }
+
+fn Offered.text(self) -> Text {
+  text = match @offer {
+    :whole(hour, none) => invite(@revision, hour, "ann")
+    :whole(hour, some((day, own_hour, number))) =>
+      together(invite(@revision, hour, "ann"), invite_on(number, day.number, own_hour, "ann"))
+    :single(day, hour) => invite_on(@revision, day.number, hour, "ann")
+    :cancellation(day) => cancel(@revision, day.number)
+  }
+
+  // The title shows the stamp of the invitation in force.
+  text
+    .replace("COUNT=5", "COUNT=2")
+    .replace("PT1H", if @is_long { "PT2H" } else { "PT1H" })
+    .replace("T000000Z", "T00000{@sent}Z")
+    .replace("Coffee", "sent {@sent}")
+}
+
+// Returns the time that the message gives this day, as the rota would print it.
+fn Offered.time_on(self, day: Day) -> Text? {
+  hour = match @offer {
+    :whole(_, some((one, own_hour, _))) | :single(one, own_hour) if one == day => own_hour
+    :whole(weekly, _) if day is not :saturday => weekly
+    else => return none
+  }
+
+  "{hour}:00-{hour + if @is_long { 2 } else { 1 }}:00"
+}
+
+fn lost_time(day: Int) -> Text {
+  "coffee on {january(day)}: it goes ahead, though a later invitation gives it another time"
+}
+
+test "the first service shown at a time that a later invitation changed gets the one warning" (
+  more: List<Offered>,
+  from: Day,
+) {
+  first = Offered { revision: 1, sent: 0, is_long: false, offer: :whole(10, none) }
+  all = [first] + more.first_items(5)
+  mailbox = Mailbox.of(all.map(each => each.text()))
+  shown = rota(mailbox, Window { from: january(from.number), today: january(7) })
+  changed = Day.all.filter(day => {
+    service = shown.text.split_text("\n\n").first_where(
+      each => each.contains("{january(day.number)}") and not each.contains("canceled")
+    ) else return false
+
+    line = service.lines()[0]
+    in_force = [0, 1, 2].first_where(sent => line.contains("sent {sent}")) else panic("a stamp")
+    all.any(each => {
+      each.sent > in_force and each.time_on(day) is some(given) and not line.contains(given)
+    })
+  })
+
+  expect shown.warnings.filter(warning => warning.contains("another time"))
+    == changed.first_items(1).map(day => lost_time(day.number))
+}
