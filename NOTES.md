@@ -27,6 +27,7 @@
 14. Without `--prefer`, `cover` asks just the people that the usual order gives.
 15. A stand-in who gets every message addressed to them holds one duty for that date, at the time
     shown, and none once it's canceled or they're dropped.
+16. A service is never shown without a warning at a time that a later-stamped invitation has changed.
 
 ## Other rules
 Which message is in force:
@@ -100,6 +101,12 @@ Reading and showing:
   given if that day is in the range shown, or its service has been moved into the range.
 - A series that goes ahead, though a cancellation of the whole of it is stamped later than the
   invitation to it that's in force, gets a warning that names it, whatever days are shown.
+- A service in the range shown that goes ahead, though an invitation stamped later than the one in
+  force gives it another start or length, gets a warning, even in `gaps` if it isn't short. There's
+  one for each series, which names the first such service by its original date.
+- A later invitation that starts the series on another day, and lacks this date, counts as giving it
+  another start. One that only ends the series sooner doesn't, and nor does one that carries an
+  exception with the time that's shown.
 - A series that never ends is shown to twelve weeks past today, `--from` or its first date, whichever
   is latest, unless there's a `--to`. The calendar ends with the year 9999, in UTC.
 - A carriage return in a title, a place, a description or a name is read as a line break.

@@ -36,6 +36,11 @@ pub data Version {
   has_own_time: Bool = false,
   is_in_rule: Bool = false,
   has_exdate: Bool = false,
+  carries: (Revision, Moment)? = none,  // any invitation to this date that's in the same message
+}
+
+pub fn Version.is_carried_by(self, whole: Version) -> Bool {
+  @source is :date_invitation and whole.carries == (@revision, @sent)
 }
 
 pub data Removal { revision: Revision, address: Text, is_for_date: Bool }

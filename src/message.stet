@@ -86,8 +86,9 @@ fn attach_exceptions(edit notices: List<Notice>) {
   for edit notice in notices {
     if edit notice.body is :plan(plan) and dated.get(notice.series) is some(changes) {
       for change in changes {
-        if change.revision > notice.revision { break }
         date = plan.zone.date_of(change.recurrence else panic("only dated notices were kept"))
+        if change.body is :event(_) { notice.carries[date] = (change.revision, change.sent) }
+        if change.revision > notice.revision { continue }
         if change.body is :event(event) { plan.exceptions[date] = some(event) }
         if change.body is :cancellation { plan.exceptions[date] = none }
       }

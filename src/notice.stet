@@ -224,6 +224,8 @@ pub data Notice {
   recurrence: Time?,
   body: Body,
   exdates: Set<Date> = Set(),  // a plan's, even those that an event sent along with it overrules
+  // For a plan, the number and the stamp of each date's newest event that's sent along with it.
+  carries: Map<Date, (Revision, Moment)> = Map(),
 } where body is not :plan(_) or recurrence is none, body is not :event(_) or recurrence is not none
 
 // A plan's exceptions are left out, since each is also a notice of its own.

@@ -107,7 +107,7 @@ pub fn survey(series: Series, window: Window) -> Survey {
   claim lists_all(result.listings, series, window.for_series(series))
 
   shown = window.for_series(series)
-  var found = Survey {}
+  var found = Survey {}, rescheduled: Date? = none
   if window.to is none and shown.to is some(end) {
     found.warnings.add(
       "{series.id}: it never ends, so it's shown up to {end}. Use --to for another day"
@@ -129,7 +129,18 @@ pub fn survey(series: Series, window: Window) -> Survey {
       found.warnings.extend(warnings.for_date(series.id, date, history))
     }
 
-    if take listing is some(one) { found.listings.push(one) }
+    one = take listing else continue
+    if rescheduled is none
+        and one.standings is not none
+        and warnings.has_lost_rescheduling(series, date, history) {
+      rescheduled = date
+    }
+
+    found.listings.push(one)
+  }
+
+  if rescheduled is some(date) {
+    found.warnings.add(warnings.lost_rescheduling(series.id, date))
   }
 
   found

@@ -263,3 +263,31 @@ test "the first service shown at a time that a later invitation changed gets the
   expect shown.warnings.filter(warning => warning.contains("another time"))
     == changed.first_items(1).map(day => lost_time(day.number))
 }
+
+test "a later invitation that moves the series to other days gets the warning" {
+  (rule, day) = each(("COUNT=5", "04"), ("COUNT=5", "10"), ("COUNT=1", "02"), ("COUNT=1", "10"))
+  moved = invite(0, 10, "ann", sent: 1).replace("START:20270103", "START:202701{day}")
+  texts = [invite(1, 10, "ann"), moved].map(text => text.replace("COUNT=5", rule))
+  expect warnings_of(texts) == [lost_time(3)]
+}
+
+test "a later invitation that leaves each time as it's shown gets no warning" {
+  moved = invite_on(2, 17, 11, "ann")
+  later = each(
+    together(invite(0, 10, "ann bo", sent: 1), moved),
+    invite(0, 10, "ann", sent: 1).replace("COUNT=5", "COUNT=2"),
+  )
+  expect warnings_of([invite(1, 10, "ann"), moved, later]).is_empty()
+}
+
+test "a rescheduling gets its warning only where the service is shown as going ahead" {
+  moved = invite_on(1, 17, 10, "ann").replace("START:20270117", "START:20270116")
+  texts: List<Text> = [invite(0, 10, "ann", sent: 1), moved]
+  warned = [16, 17].map(day => {
+    window = Window { from: january(day), to: january(day), today: january(7) }
+    rota(Mailbox.of(texts), window).warnings
+  })
+
+  expect warned[0] == [lost_time(17)] and warned[1].is_empty()
+  expect warnings_of(texts + [cancel(0)]).is_empty()
+}

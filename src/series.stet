@@ -152,6 +152,7 @@ fn record(edit history: History, told: Notice, date: Date, zone: TimeZone) {
         has_own_time,
         is_in_rule,
         has_exdate: told.exdates.has(date),
+        carries: told.carries.get(date),
       })
     }
     :event(event) => history.versions.push(Version {

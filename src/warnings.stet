@@ -1,7 +1,7 @@
 // Things in the messages that the coordinator should look into.
 import time { Date }
 import ./answers
-import ./history { Answer, History }
+import ./history { Answer, History, Version }
 import ./notice { Notice }
 import ./series { Series }
 
@@ -66,6 +66,35 @@ fn answer_problem(history: History, answer: Answer) -> Str? {
   } else {
     none
   }
+}
+
+pub fn lost_rescheduling(series: Str, date: Date) -> Text {
+  "{series} on {date}: it goes ahead, though a later invitation gives it another time"
+}
+
+// Says whether an invitation that's stamped later than the one in force has moved this date.
+pub fn has_lost_rescheduling(series: Series, date: Date, history: History) -> Bool {
+  in_force = history.newest() else return false
+  slot = in_force.service?.slot else return false
+  history.versions.any(later => {
+    if later.sent <= in_force.sent { return false }
+    has_moved = match later.service {
+      some(service) => service.slot != slot
+      none => is_on_other_days(series, date, later)
+    }
+
+    // The weekly time doesn't apply to a date whose exception is sent along with it.
+    has_moved
+      and not history.versions.any(own => own.is_carried_by(later) and own.service?.slot == slot)
+  })
+}
+
+// Says whether an invitation lacks this date because it starts the series on another day.
+fn is_on_other_days(series: Series, date: Date, invitation: Version) -> Bool {
+  invitation.series_start is some(start)
+    and series.plan.zone.wall_at(start).date != series.plan.first
+    and series.plan.repeats_on(date)
+    and not invitation.is_in_rule
 }
 
 // Warns of a series that goes ahead only because a later cancellation of it has a lower number.

@@ -58,6 +58,7 @@ pub spec fn version_in(told: Notice, date: Date, zone: TimeZone) -> Version? {
         or planned(plan, date, zone)?.slot != weekly_slot(plan, date, zone),
       is_in_rule: is_weekly_date(plan, date),
       has_exdate: told.exdates.has(date),
+      carries: told.carries.get(date),
     }
     :event(event) => Version {
       revision: told.revision,
