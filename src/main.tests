@@ -1111,3 +1111,52 @@ test "gaps warns of one date that stays behind, though it isn't short" with scen
       == CommandResult { stdout, stderr: "rota: c on 2027-01-17: {lost_time}\n" }
   })
 }
+
+// The series with an EXDATE for the 17th, at revision 2.
+fn coffee_deleted() -> Text {
+  revised(coffee(), 2, 5).replace("END:VEVENT", "EXDATE:20270117T100000Z\nEND:VEVENT")
+}
+
+test "an EXDATE cancels its date, though an older exception is sent with it" with scenarios {
+  moved = revised(seventeenth("1100", "ann"), 1, 3)
+  texts = [
+    coffee(),
+    revised(about("c", reply("ann", :yes, 0)), 0, 2),
+    moved,
+    revised(about("c", reply("ann", :yes, 0, 17)), 1, 4),
+    samples.together(coffee_deleted(), moved),
+  ]
+  with_messages(texts, () => {
+    expect posted("show m") == """
+      Sun 2027-01-10 10:00-11:30  Coffee  [c]
+        confirmed: ann@x.org
+
+      Sun 2027-01-17 10:00-11:30  Coffee  [c]
+        canceled
+
+      """
+  })
+}
+
+test "an exception that beats its message's EXDATE gets a warning while it's in force"
+    with scenarios {
+  texts = [
+    samples.together(coffee_deleted(), revised(seventeenth("1100", "ann"), 2, 5)),
+    revised(about("c", reply("ann", :yes, 0, 17)), 2, 6),
+  ]
+  with_messages(texts, () => {
+    stdout = """
+      Sun 2027-01-17 11:00-12:30  Coffee  [c]
+        moved from: Sun 2027-01-17 10:00-11:30
+        confirmed: ann@x.org
+
+      """
+    expect run_command("show m --from 2027-01-17") == CommandResult {
+      stdout,
+      stderr: "rota: c on 2027-01-17: it goes ahead by revision 2, though a later message cancels it\n",
+    }
+
+    _ = posted("move m c --on 2027-01-17 --at 12:00")
+    expect posted("show m --from 2027-01-17").starts_with("Sun 2027-01-17 12:00")
+  })
+}
