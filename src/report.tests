@@ -291,3 +291,25 @@ test "a rescheduling gets its warning only where the service is shown as going a
   expect warned[0] == [lost_time(17)] and warned[1].is_empty()
   expect warnings_of(texts + [cancel(0)]).is_empty()
 }
+
+test "the newest invitation's EXDATE cancels its date, or else loses with a warning" (
+  whole: (Few, Few),
+  exceptions: List<(Few, Few, Hour)>,
+  is_sent_alone_too: Bool,
+  is_series_first: Bool,
+) {
+  (revision, sent) = whole
+  carried = exceptions.first_items(2)
+  var text = invite(revision, 10, "ann", "EXDATE:{at(17, 10)}", sent), texts = List<Text>()
+  for (number, stamp, hour) in carried {
+    single = invite_on(number, 17, hour, "ann").replace("T000000Z", "T000{stamp}00Z")
+    text = if is_series_first { together(text, single) } else { together(single, text) }
+    if is_sent_alone_too { texts.push(single) }
+  }
+
+  day = january(17)
+  shown = rota(Mailbox.of(texts + [text]), Window { from: day, to: day, today: day })
+  is_outranked = carried.any(((number, _, _)) => number >= revision)
+  expect shown.text.ends_with("  canceled\n") == not is_outranked
+  expect shown.warnings.any(warning => warning.ends_with("cancels it")) == is_outranked
+}
