@@ -36,6 +36,9 @@ Which message is in force:
   series tie in both, one is chosen by what it says, and it's the one in force on every date.
 - A newer invitation to the whole series undoes older changes to single dates, unless it repeats
   them. The invitations that this program writes always do.
+- An EXDATE cancels its date even if the same message carries an exception for it with a lower number.
+  One with the series' number or a higher one wins. While that's in force, the date gets the warning
+  for a cancellation that lost, whatever the stamps.
 - A canceled series stays canceled, on every date, until a newer invitation to the whole of it.
 - A CANCEL that lists attendees and has no STATUS:CANCELLED only takes those people off (RFC 5546).
 - A message with no METHOD, or with PUBLISH, is an invitation, but its PARTSTATs confirm nobody.

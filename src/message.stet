@@ -77,7 +77,8 @@ fn counter_warning(event: Component, is_counted: Bool) -> Text {
 }
 
 // An invitation to a series doesn't undo the changes to single dates that are sent along with it,
-// even those with lower numbers. One with a higher number came after it, so it's no part of it.
+// even those with lower numbers, except by an EXDATE. One with a higher number came after it, so
+// it's no part of it.
 fn attach_exceptions(edit notices: List<Notice>) {
   dated = notices
     .filter(notice => notice.recurrence is not none)
@@ -89,6 +90,7 @@ fn attach_exceptions(edit notices: List<Notice>) {
         date = plan.zone.date_of(change.recurrence else panic("only dated notices were kept"))
         if change.body is :event(_) { notice.carries[date] = (change.revision, change.sent) }
         if change.revision > notice.revision { continue }
+        if change.revision < notice.revision and notice.exdates.has(date) { continue }
         if change.body is :event(event) { plan.exceptions[date] = some(event) }
         if change.body is :cancellation { plan.exceptions[date] = none }
       }

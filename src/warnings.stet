@@ -46,7 +46,8 @@ fn cancellation_problem(history: History) -> Text? {
 
   in_force = try history.newest()
   is_overruled = history.versions.any(version => {
-    (version.source is :date_cancellation or version.has_exdate) and version.sent > in_force.sent
+    (version.source is :date_cancellation or version.has_exdate)
+      and (version.sent > in_force.sent or in_force.is_carried_by(version))
   })
 
   if not is_overruled or history.current() is none { return none }
