@@ -1160,3 +1160,15 @@ test "an exception that beats its message's EXDATE gets a warning while it's in 
     expect posted("show m --from 2027-01-17").starts_with("Sun 2027-01-17 12:00")
   })
 }
+
+test "a no with no METHOD is refused, and not taken for an invitation" with scenarios {
+  with_tool(() => {
+    write_file(
+      "mail/bare.ics",
+      reply("ann", :no, 0, sent: 1, quoting: 10).replace("METHOD:REPLY\n", ""),
+    )
+    expect run_command("show mail") == refusal(
+      "rota: mail/bare.ics: it needs a METHOD, since it could be a reply or an invitation"
+    )
+  })
+}
