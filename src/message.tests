@@ -122,3 +122,46 @@ test "a bad number makes an invitation unreadable, but not a reply or a cancella
   expect body_of("REPLY", lines) is :reply(_)
   expect body_of("CANCEL", lines) is :removal(_)
 }
+
+table Mark     | parameter: Str           | is_answer: Bool {
+  bare         | ""                       | false
+  needs_action | ";PARTSTAT=NEEDS-ACTION" | false
+  unknown      | ";PARTSTAT=X-LATER"      | false
+  accepted     | ";PARTSTAT=ACCEPTED"     | true
+  tentative    | ";partstat=Tentative"    | true
+  declined     | ";PARTSTAT=\"DECLINED\"" | true
+  delegated    | ";PARTSTAT=delegated"    | true
+}
+
+table Guest | ending: Str                      | who: Str {
+  ann       | ":mailto:ann@x.org"              | "ann"
+  ann_again | ";CN=Ann:MAILTO:Ann@X.org"       | "ann"
+  bo        | ":mailto:bo@x.org"               | "bo"
+  hall      | ";CUTYPE=ROOM:mailto:hall@x.org" | "hall"
+}
+
+type Guests = List<(Guest, Mark)> where it.size <= 2
+
+fn lines_for(guests: Guests) -> Text {
+  guests.map(((guest, mark)) => "ATTENDEE{mark.parameter}{guest.ending}").join("\n")
+}
+
+test "a message with no METHOD is an invitation, unless it has one attendee who has answered" (
+  on_series: Guests,
+  on_date: Guests?,
+) {
+  var events = event(0, duty(3, 10, "") + lines_for(on_series))
+  if on_date is some(guests) {
+    events += event(0, "RECURRENCE-ID:{at(3, 10)}\n{duty(3, 11, "")}{lines_for(guests)}")
+  }
+
+  bare = calendar("REQUEST", events).replace("METHOD:REQUEST\n", "")
+  named = on_series + (on_date else [])
+  if Set.of(named.map(each => each.0.who)).size == 1 and named.any(each => each.1.is_answer) {
+    expect read(bare) fails Problem { .. }
+  } else {
+    expect read(bare).notices[0].body is :plan(_)
+  }
+
+  for method in ["REQUEST", "PUBLISH"] { expect notices_in(method, events)[0].body is :plan(_) }
+}
