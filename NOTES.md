@@ -42,6 +42,8 @@ Which message is in force:
 - A canceled series stays canceled, on every date, until a newer invitation to the whole of it.
 - A CANCEL that lists attendees and has no STATUS:CANCELLED only takes those people off (RFC 5546).
 - A message with no METHOD, or with PUBLISH, is an invitation, but its PARTSTATs confirm nobody.
+  README.md says when one with no METHOD is refused. For that, attendees are counted by address over
+  all of its events, and rooms count too.
 - A RECURRENCE-ID or an EXDATE names a day in the series' time zone, whatever its time of day.
   A start that the clocks skip still names its own day, even if it's pushed past midnight.
 

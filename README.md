@@ -83,6 +83,11 @@ time, and of a cancellation of one date or of the series that seems to have gone
 message change nothing and get no warning: an EXDATE for a day that was never one of the dates, and
 a removal of a volunteer that names such a day, or is stamped later but loses on its number.
 
+**A message with no METHOD is refused if it names only one attendee,** and has them as ACCEPTED,
+TENTATIVE, DECLINED or DELEGATED, since it could be a reply or an invitation. Like any unreadable file,
+it stops every command. Add a line `METHOD:REPLY` or `METHOD:REQUEST` below its `BEGIN:VCALENDAR`. Any
+other message with no METHOD is read as an invitation.
+
 **It believes each message's time stamp, even one in the future.** So a yes from a device whose clock
 is years fast outranks a real no that's sent afterwards. `reply` overrides such an answer. Give it
 `--on` if that answer was to one date.

@@ -22,6 +22,9 @@ pub fn read(text: Str) -> Message {
   events = calendar.children.filter(child => child.name == "VEVENT")
   name = calendar.keyword("METHOD")
   method: Method = match name {
+    "" if could_be_reply(events) => fail Problem {
+      reason: "it needs a METHOD, since it could be a reply or an invitation",
+    }
     "REQUEST" | "PUBLISH" | "" => :request
     "CANCEL" => :cancel
     "REPLY" => :reply
@@ -34,6 +37,13 @@ pub fn read(text: Str) -> Message {
   var notices = events.flat_map(event => read_notices(method, event, calendar))
   attach_exceptions(edit notices)
   Message { notices }
+}
+
+// Says whether the events name only one attendee between them, and give an answer for them.
+fn could_be_reply(events: [Component]) -> Bool {
+  attendees = events.flat_map(event => event.all("ATTENDEE"))
+  Set.of(attendees.map(attendee => read_person(attendee)?.address else attendee.value)).size == 1
+    and attendees.any(attendee => read_response(attendee) is not :undecided)
 }
 
 fn ignored(what: Str) -> Message { Message { warnings: ["ignored {what}"] } }
