@@ -28,6 +28,7 @@
 15. A stand-in who gets every message addressed to them holds one duty for that date, at the time
     shown, and none once it's canceled or they're dropped.
 16. A service is never shown without a warning at a time that a later-stamped invitation has changed.
+17. A room never fills a place on a service.
 
 ## Other rules
 Which message is in force:
@@ -92,6 +93,16 @@ Which answer counts:
 - Stamps are believed, even in the future. `reply` stamps its answer after all the sender's others.
 - People are known by email address, in any case, once a mailto:'s escapes such as %2B are undone.
   Nothing checks who really sent a file.
+
+Attendees who take no part (CUTYPE=ROOM, CUTYPE=RESOURCE or ROLE=NON-PARTICIPANT):
+- Each event is judged by its own marks, so someone may take no part in the series and yet be on one
+  date. One mark is enough if they're listed twice. They need no email address.
+- Their answers and COUNTERs to that revision are left out, with no warning, whatever time they
+  repeat. But a no still takes back a yes or a maybe that they'd sent as a volunteer, by rules 2 and 9.
+  A COUNTER that would be ignored from anyone gets its usual warning.
+- If another invitation with that number gives them a part, their answer is to that one, unless it's
+  stamped between the two.
+- `reply` and `drop` refuse them, as not being on. `--prefer` accepts their address.
 
 Reading and showing:
 - In a folder, every .ics file is read, in subfolders too, apart from hidden ones.

@@ -243,8 +243,37 @@ fn is_in_doubt(history: History, theirs: [Answer], yes: Answer, slot: Slot) -> B
   })
 }
 
+// A bystander's answer is left out, unless it's a no that follows a yes or a maybe of theirs as a
+// volunteer. Nobody is to be counted on who has said no since.
+fn is_heeded(history: History, answer: Answer) -> Bool {
+  not history.is_from_bystander(answer)
+    or answer.response is :no and history.answers.any(earlier => {
+      earlier.address == answer.address
+        and earlier.response is :yes | :maybe
+        and earlier.sent <= answer.sent
+        and not history.is_from_bystander(earlier)
+    })
+}
+
+fn heeded(history: History) -> History {
+  History { ..history, answers: history.answers.filter(answer => is_heeded(history, answer)) }
+}
+
 // Returns where someone stands on the service that's now at `slot`.
 pub fn status(history: History, slot: Slot, address: Str) -> Status {
+  claim result == judge(heeded(history), slot, address)
+
+  // Few people have an answer to leave out, and the rest need no copy of the history.
+  if history.answers.all(answer => answer.address != address or is_heeded(history, answer)) {
+    proof only_own_answers_count(history, heeded(history).answers, slot, address)
+    return judge(history, slot, address)
+  }
+
+  judge(heeded(history), slot, address)
+}
+
+// Returns where someone stands, by all of their answers in `history`.
+fn judge(history: History, slot: Slot, address: Str) -> Status {
   // Whoever is confirmed said yes to this very time, which has held ever since, as has their yes.
   claim if result is :confirmed {
     any yes in history.answers {
@@ -332,7 +361,7 @@ pub fn status(history: History, slot: Slot, address: Str) -> Status {
   }
 }
 
-// The terms below are for the claims on `status`. They call none of the code above, on purpose.
+// The terms below are for the claims on `judge`. They call none of the code above, on purpose.
 
 spec fn lists(people: [Person], address: Str) -> Bool {
   any person in people { person.address == address }

@@ -317,3 +317,31 @@ test "a no that takes back a doubtful yes doesn't confirm its sender" {
   expect ann(texts) == "confirmed ask_again confirmed"
   expect ann(texts + [either_way(:no, 0, sent: 4)]) == "confirmed ask_again confirmed"
 }
+
+// Ann is only told of the series.
+fn without_part(revision: Int, sent: Int = 0) -> Text {
+  invite(revision, 10, "bo", "ATTENDEE;ROLE=NON-PARTICIPANT:mailto:ann@x.org", sent)
+}
+
+test "someone who's later given a part has yet to answer, even if the number is the same" {
+  revision = each(0, 1)
+  texts = [
+    without_part(0),
+    reply("ann", each(Response.all), 0, sent: 1),
+    invite(revision, 10, "ann bo", sent: 2),
+  ]
+  expect ann(texts) == "no_answer no_answer no_answer"
+  expect ann(texts + [reply("ann", :yes, revision, sent: 3)]) == "confirmed confirmed confirmed"
+}
+
+test "a no to an invitation that gives someone no part still takes back an earlier promise" {
+  (promise, shown) = each<(Response, Str)>((:yes, "confirmed"), (:maybe, "tentative"))
+  texts = [without_part(0), invite_on(1, 10, 10, "ann bo"), reply("ann", promise, 1, 10, sent: 2)]
+  expect ann(texts + [reply("ann", :no, 0, sent: 1)]) == "no_answer {shown} no_answer"
+  expect ann(texts + [reply("ann", :no, 0, sent: 3)]) == "no_answer ask_again no_answer"
+}
+
+test "such a no unsettles a yes to the series too" {
+  texts = [without_part(0), invite(1, 10, "ann bo"), reply("ann", :yes, 1, sent: 1)]
+  expect ann(texts + [reply("ann", :no, 0, 10, sent: 2)]) == "confirmed ask_again confirmed"
+}

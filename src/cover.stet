@@ -73,6 +73,7 @@ spec fn is_attendee(mailbox: Mailbox, address: Text) -> Bool {
     any told in notices {
       (told.body is :plan(plan) and includes(plan.duty.people, address))
         or (told.body is :event(event) and includes(event.duty.people, address))
+        or told.bystanders.has(address)
     }
   }
 }

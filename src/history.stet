@@ -28,7 +28,8 @@ pub data Version {
   revision: Revision,
   sent: Moment,
   source: Source,
-  service: Service?,  // none if the message has nothing on this date
+  service: Service?,            // none if the message has nothing on this date
+  bystanders: List<Text> = [],  // the attendees that take no part, such as rooms
   // The rest are for an invitation to the series: its terms, when its first date starts, and
   // whether this date is at some other time than its weekly one, is in its rule, or has an EXDATE.
   terms: Terms? = none,
@@ -99,6 +100,33 @@ pub fn History.newest(self) -> read Version? { @versions.max_by(version => versi
 
 pub fn History.is_removed_since(self, revision: Revision, address: Str) -> Bool {
   @removals.any(removal => removal.revision >= revision and removal.address == address)
+}
+
+// Says whether an answer has this version's number, and is to a date or else to a series'
+// invitation.
+fn Version.is_named_by(self, answer: Answer) -> Bool {
+  @revision == answer.revision and (answer.is_for_date or @source is :series_invitation)
+}
+
+fn Version.gives_part_to(self, answer: Answer) -> Bool {
+  if answer.is_for_date {
+    return @service is some(service) and service.duty.has(answer.address)
+  }
+
+  @terms is some(terms) and terms.regulars.any(person => person.address == answer.address)
+}
+
+// Says whether an answer is to an invitation in which its sender takes no part. If another with
+// that number gives them one, the answer is to that, unless it was sent between the two.
+pub fn History.is_from_bystander(self, answer: Answer) -> Bool {
+  @versions.any(marking => {
+    marking.is_named_by(answer)
+      and marking.bystanders.has(answer.address)
+      and @versions.all(other => {
+        not (other.is_named_by(answer) and other.gives_part_to(answer))
+          or marking.sent <= answer.sent < other.sent
+      })
+  })
 }
 
 // Returns the precedence of the version that was in force at `revision`.

@@ -61,7 +61,7 @@ fn read_counter(events: [Component], calendar: Component) -> Message {
     invariant every told in message.notices { is_bare_no_or_maybe(told) }
 
     answers = read_notices(:counter, event, calendar) catch Problem(_) { [] }
-    message.warnings.push(counter_warning(event, is_counted: not answers.is_empty()))
+    if answers.is_empty() { message.warnings.push(counter_warning(event)) }
     message.notices.append(answers)
   }
 
@@ -69,21 +69,12 @@ fn read_counter(events: [Component], calendar: Component) -> Message {
 }
 
 // Names as much of the series and the attendees as can be read.
-fn counter_warning(event: Component, is_counted: Bool) -> Text {
+fn counter_warning(event: Component) -> Text {
   series = ("{read_series(event)}: ") catch Problem(_) { "" }
   people = notice.each_once(event.all("ATTENDEE").filter_map(attendee => read_person(attendee)))
   addresses = people.map(person => person.address).join(", ")
-  counter = if people.is_empty() {
-    "a COUNTER message"
-  } else {
-    "a COUNTER message for {addresses}"
-  }
-
-  if is_counted {
-    "{series}took the answer in {counter}, but not the time that it proposes"
-  } else {
-    "{series}ignored {counter}"
-  }
+  whose = if people.is_empty() { "" } else { " for {addresses}" }
+  "{series}ignored a COUNTER message{whose}"
 }
 
 // An invitation to a series doesn't undo the changes to single dates that are sent along with it,
@@ -100,6 +91,10 @@ fn attach_exceptions(edit notices: List<Notice>) {
         date = plan.zone.date_of(change.recurrence else panic("only dated notices were kept"))
         if change.body is :event(_) { notice.carries[date] = (change.revision, change.sent) }
         if change.revision > notice.revision { continue }
+        for address in change.bystanders {
+          if not plan.duty.has(address) { notice.bystanders.push_unique(address) }
+        }
+
         if change.revision < notice.revision and notice.exdates.has(date) { continue }
         if change.body is :event(event) { plan.exceptions[date] = some(event) }
         if change.body is :cancellation { plan.exceptions[date] = none }
@@ -128,7 +123,8 @@ fn read_notices(method: Method, event: Component, calendar: Component) -> List<N
   revision = read_revision(event)
   bodies.map(body => {
     exdates: Set<Date> = if body is :plan(plan) { Set.of(plan.exceptions.keys()) } else { Set() }
-    Notice { series, revision, sent, recurrence, body, exdates }
+    bystanders: List<Text> = if body is :plan(_) | :event(_) { read_bystanders(event) } else { [] }
+    Notice { series, revision, sent, recurrence, body, exdates, bystanders }
   })
 }
 
@@ -191,9 +187,29 @@ fn read_people(event: Component) -> List<Person> {
   notice.each_once(event.all("ATTENDEE").map(attendee => read_attendee(attendee)))
 }
 
-fn partstat_of(attendee: Property) -> Text {
-  (attendee.parameter("PARTSTAT") else "").upper_ascii()
+// Returns an invitation's people. Someone who's listed twice takes no part if either line says so.
+fn read_volunteers(event: Component) -> List<Person> {
+  bystanders = Set.of(read_bystanders(event))
+  listed = event.all("ATTENDEE").filter(line => takes_part(line)).map(line => read_attendee(line))
+  notice.each_once(listed.filter(person => not bystanders.has(person.address)))
 }
+
+fn read_bystanders(event: Component) -> List<Text> {
+  event.all("ATTENDEE")
+    .filter(line => not takes_part(line))
+    .filter_map(line => read_person(line)?.address)
+}
+
+fn takes_part(attendee: Property) -> Bool {
+  keyword_of(attendee, "CUTYPE") is not "ROOM" | "RESOURCE"
+    and keyword_of(attendee, "ROLE") != "NON-PARTICIPANT"
+}
+
+fn keyword_of(attendee: Property, name: Str) -> Text {
+  (attendee.parameter(name) else "").upper_ascii()
+}
+
+fn partstat_of(attendee: Property) -> Text { keyword_of(attendee, "PARTSTAT") }
 
 fn has_delegated(attendee: Property) -> Bool { partstat_of(attendee) == "DELEGATED" }
 
@@ -239,7 +255,11 @@ fn read_reply(attendee: Property, event: Component, calendar: Component) -> Repl
 fn read_counter_reply(event: Component) -> Reply? {
   attendee = event.required("ATTENDEE")
   if partstat_of(attendee) is not "DECLINED" | "TENTATIVE" { return none }
-  Reply { address: read_attendee(attendee).address, response: read_response(attendee) }
+  Reply {
+    address: read_attendee(attendee).address,
+    response: read_response(attendee),
+    has_proposal: true,
+  }
 }
 
 // Returns none if the event doesn't say how long it is.
@@ -267,7 +287,7 @@ fn read_event(event: Component, calendar: Component) -> Event {
     title: event.text("SUMMARY"),
     place: event.text("LOCATION"),
     description: event.text("DESCRIPTION"),
-    people: read_people(event),
+    people: read_volunteers(event),
     own_need: read_need(event),
   }
 

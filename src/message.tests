@@ -165,3 +165,20 @@ test "a message with no METHOD is an invitation, unless it has one attendee who 
 
   for method in ["REQUEST", "PUBLISH"] { expect notices_in(method, events)[0].body is :plan(_) }
 }
+
+test "a room is none of an invitation's people, even if it's listed twice or has no address" {
+  lines = """
+    {duty(3, 10, "ann hall")}
+    ATTENDEE;CUTYPE=Room:mailto:Hall@x.org
+    ATTENDEE;CUTYPE=RESOURCE:urn:uuid:1
+    ATTENDEE;CUTYPE=GROUP;ROLE=OPT-PARTICIPANT:mailto:youth@x.org
+    """
+  expect plan_of(lines).duty.people.map(person => person.address) == ["ann@x.org", "youth@x.org"]
+}
+
+test "a room's marks mean nothing in a reply or a cancellation" {
+  line = "ATTENDEE;CUTYPE=ROOM;ROLE=NON-PARTICIPANT;PARTSTAT=ACCEPTED:mailto:ann@x.org"
+  expect body_of("CANCEL", line) is :removal(["ann@x.org"])
+  expect body_of("REPLY", line) is :reply(Reply { address: "ann@x.org", response: :yes, .. })
+  expect notices_in(each("CANCEL", "REPLY"), event(0, line))[0].bystanders.is_empty()
+}

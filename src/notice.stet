@@ -207,6 +207,7 @@ pub data Reply {
   response: Response,
   quoted_start: Time? = none,
   quoted_length: Duration? = none,
+  has_proposal: Bool = false,  // it came in a COUNTER, whose time isn't read
 }
 
 pub type Body =
@@ -226,11 +227,13 @@ pub data Notice {
   exdates: Set<Date> = Set(),  // a plan's, even those that an event sent along with it overrules
   // For a plan, the number and the stamp of each date's newest event that's sent along with it.
   carries: Map<Date, (Revision, Moment)> = Map(),
+  // The addresses of an invitation's attendees that take no part, such as rooms.
+  bystanders: List<Text> = [],
 } where body is not :plan(_) or recurrence is none, body is not :event(_) or recurrence is not none
 
 // A plan's exceptions are left out, since each is also a notice of its own.
 pub fn Notice.invites(self, address: Str) -> Bool {
-  match @body {
+  @bystanders.has(address) or match @body {
     :plan(plan) => plan.duty.has(address)
     :event(event) => event.duty.has(address)
     :cancellation | :removal(_) | :reply(_) => false

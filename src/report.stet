@@ -65,12 +65,13 @@ pub fn compile(
   for id, notices in mailbox.by_series {
     series = Series.of(notices) else {
       doubts.add("{id}: its invitation is missing, so its other messages are left out")
+      doubts.extend(notices.filter_map(told => warnings.for_proposal(told)))
       continue
     }
 
     Survey { listings, warnings: found } = take survey(series, window)
     doubts.add_all(found)
-    doubts.extend(warnings.for_series(id, notices))
+    doubts.extend(warnings.for_replies(series, notices))
     if warnings.for_lost_cancellation(series) is some(doubt) { doubts.add(doubt) }
     for listing in take listings {
       lines = describe(series, listing) else continue

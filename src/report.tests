@@ -313,3 +313,13 @@ test "the newest invitation's EXDATE cancels its date, or else loses with a warn
   expect shown.text.ends_with("  canceled\n") == not is_outranked
   expect shown.warnings.any(warning => warning.ends_with("cancels it")) == is_outranked
 }
+
+test "a room that's booked for one exception may answer the whole invitation" {
+  booked = invite_on(0, 17, 11, "ann hall").replace(":mailto:hall", ";CUTYPE=ROOM:mailto:hall")
+  answer = reply("hall", :yes, 1, each<Int?>(none, 17))
+  expect warnings_of([together(invite(1, 10, "ann"), booked), answer]).is_empty()
+}
+
+test "a proposed time gets its warning even if the invitation is missing" {
+  expect warnings_of([counter("ann", :no, 0)]).count(warning => warning.contains("COUNTER")) == 1
+}

@@ -9,7 +9,7 @@ import ./history {
   is_new_to, newer_versions_decide, plan_wins_its_ties, removals_take_off,
   same_history_same_service, without,
 }
-import ./notice { Duty, Event, Notice, Person, Plan, Revision, includes, is_weekly_date }
+import ./notice { Duty, Event, Notice, Person, Plan, Reply, Revision, includes, is_weekly_date }
 import ./times { Time, TimeZone }
 
 pub type Series {
@@ -135,6 +135,7 @@ fn record(edit history: History, told: Notice, date: Date, zone: TimeZone) {
     sent: told.sent,
     source: :date_cancellation,
     service: none,
+    bystanders: told.bystanders,
   }
 
   match told.body {
@@ -171,16 +172,26 @@ fn record(edit history: History, told: Notice, date: Date, zone: TimeZone) {
         is_for_date: told.recurrence is not none,
       })
     }
-    :reply(reply) => history.answers.push(Answer {
-      address: reply.address,
-      response: reply.response,
-      revision: told.revision,
-      sent: told.sent,
-      is_for_date: told.recurrence is not none,
-      quoted_start: reply.quoted_start.map(start => zone.moment_of(start)),
-      quoted_length: reply.quoted_length,
-    })
+    :reply(reply) => history.answers.push(answer_of(told, reply, zone))
   }
+}
+
+fn answer_of(told: Notice, reply: Reply, zone: TimeZone) -> Answer {
+  Answer {
+    address: reply.address,
+    response: reply.response,
+    revision: told.revision,
+    sent: told.sent,
+    is_for_date: told.recurrence is not none,
+    quoted_start: reply.quoted_start.map(start => zone.moment_of(start)),
+    quoted_length: reply.quoted_length,
+  }
+}
+
+// Says whether a notice is an answer to an invitation in which its sender takes no part.
+pub fn Series.is_from_bystander(self, told: Notice) -> Bool {
+  :reply(reply) = told.body else return false
+  @history(@date_of(told) else @plan.first).is_from_bystander(answer_of(told, reply, @plan.zone))
 }
 
 const noon = TimeOfDay { hour: 12, minute: 0, second: 0, ms: 0 }

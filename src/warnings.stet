@@ -9,7 +9,7 @@ import ./series { Series }
 pub fn for_date(series: Str, date: Date, history: History) -> List<Text> {
   var warnings = List<Text>()
   for answer in history.answers {
-    if answer_problem(history, answer) is some(problem) {
+    if answer_problem(history, answer) is some(problem) and not history.is_from_bystander(answer) {
       scope = if answer.is_for_date { " on {date}" } else { "" }
       warnings.push(
         "{series}{scope}: {answer.address} answered revision {answer.revision}, {problem}"
@@ -108,18 +108,31 @@ pub fn for_lost_cancellation(series: Series) -> Text? {
   "{series.id}: it goes ahead by revision {revision}, though a later message cancels the series"
 }
 
-// Warns of those who answered for the whole series, though no invitation to it names them.
-pub fn for_series(series: Str, notices: [Notice]) -> List<Text> {
-  var invited = Set<Text>()
+// Warns of proposed times, and of those who answered for the whole series though no invitation to
+// it has them. A bystander's answer gets no warning.
+pub fn for_replies(series: Series, notices: [Notice]) -> List<Text> {
+  var invited = Set<Text>(), bystanders = Set<Text>(), warnings = List<Text>()
   for each in notices {
+    bystanders.extend(each.bystanders)
     if each.body is :plan(plan) {
       invited.extend(plan.duty.people.map(person => person.address))
     }
   }
 
-  notices.filter_map(each => {
-    :reply(reply) = each.body else return none
-    if each.recurrence is not none or invited.has(reply.address) { return none }
-    "{series}: {reply.address} answered, but isn't invited to the series"
-  })
+  for each in notices {
+    :reply(reply) = each.body else continue
+    if bystanders.has(reply.address) and series.is_from_bystander(each) { continue }
+    if for_proposal(each) is some(warning) { warnings.push(warning) }
+    if each.recurrence is none and not invited.has(reply.address) {
+      warnings.push("{series.id}: {reply.address} answered, but isn't invited to the series")
+    }
+  }
+
+  warnings
+}
+
+pub fn for_proposal(told: Notice) -> Text? {
+  :reply(reply) = told.body else return none
+  if not reply.has_proposal { return none }
+  "{told.series}: took the answer in a COUNTER message for {reply.address}, but not the time that it proposes"
 }

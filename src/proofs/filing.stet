@@ -52,6 +52,7 @@ pub spec fn version_in(told: Notice, date: Date, zone: TimeZone) -> Version? {
       sent: told.sent,
       source: :series_invitation,
       service: planned(plan, date, zone),
+      bystanders: told.bystanders,
       terms: Terms { time: weekly_time(plan, date, zone), regulars: plan.duty.people },
       series_start: weekly_slot(plan, plan.first, zone).start,
       has_own_time: not is_weekly_date(plan, date)
@@ -65,12 +66,14 @@ pub spec fn version_in(told: Notice, date: Date, zone: TimeZone) -> Version? {
       sent: told.sent,
       source: :date_invitation,
       service: service_from(event, zone),
+      bystanders: told.bystanders,
     }
     :cancellation => Version {
       revision: told.revision,
       sent: told.sent,
       source: if told.recurrence is none { :series_cancellation } else { :date_cancellation },
       service: none,
+      bystanders: told.bystanders,
     }
     :removal(_) | :reply(_) => none
   }

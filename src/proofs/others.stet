@@ -11,7 +11,7 @@ pub proof fn only_own_answers_count(
   require every answer in before.answers { answer.address != address or answers.has(answer) }
   require every answer in answers { answer.address != address or before.answers.has(answer) }
 
-  claim status(before, slot, address) == status(History { ..before, answers }, slot, address)
+  claim judge(before, slot, address) == judge(History { ..before, answers }, slot, address)
 
   spec after = History { ..before, answers }
   spec xs = before.answers.filter(answer => answer.address == address)
@@ -100,9 +100,17 @@ pub proof fn status_is_kept(before: History, after: History, slot: Slot, address
 
   claim status(before, slot, address) == status(after, slot, address)
 
-  spec between = History { ..after, answers: before.answers }
-  others_change_nothing(before, between, before.versions[0], slot, address)
-  only_own_answers_count(between, after.answers, slot, address)
+  prove every answer in before.answers {
+    before.is_from_bystander(answer) == after.is_from_bystander(answer)
+  }
+
+  prove every answer in before.answers {
+    if answer.address == address { is_heeded(before, answer) == is_heeded(after, answer) }
+  }
+
+  spec between = History { ..after, answers: heeded(before).answers }
+  others_change_nothing(heeded(before), between, before.versions[0], slot, address)
+  only_own_answers_count(between, heeded(after).answers, slot, address)
 }
 
 // `newest` is the invitation to the series that `add` starts from.
@@ -115,7 +123,7 @@ pub proof fn others_change_nothing(
 ) {
   require is_newest_series(before, newest), adds_only_others(before, after, newest, slot, address)
 
-  claim status(before, slot, address) == status(after, slot, address)
+  claim judge(before, slot, address) == judge(after, slot, address)
 
   prove every answer in before.answers {
     if answer.address == address {

@@ -5,20 +5,20 @@ part of answers
 // answered the same invitation again. So did anyone who has replied and is shown as "no answer".
 pub proof fn status_is_what_was_said(history: History, slot: Slot, address: Str) {
   require has_answered(history, address)
-  require status(history, slot, address) is :confirmed | :tentative | :no_answer
+  require judge(history, slot, address) is :confirmed | :tentative | :no_answer
 
   claim any answer in history.answers {
     answer.address == address
-      and shown_as(answer.response) == status(history, slot, address)
+      and shown_as(answer.response) == judge(history, slot, address)
       and was_offered(history, answer, slot)
       and has_held_since(history, answer, slot)
       and every again in history.answers { not answers_again(again, answer) }
   }
 
   // Nobody is tentative or confirmed by an answer to one date from before they declined the series.
-  claim status(history, slot, address) is :no_answer or any answer in history.answers {
+  claim judge(history, slot, address) is :no_answer or any answer in history.answers {
     answer.address == address
-      and shown_as(answer.response) == status(history, slot, address)
+      and shown_as(answer.response) == judge(history, slot, address)
       and was_offered(history, answer, slot)
       and has_held_since(history, answer, slot)
       and (not answer.is_for_date or every no in history.answers { not leaves_after(no, answer) })
@@ -28,7 +28,7 @@ pub proof fn status_is_what_was_said(history: History, slot: Slot, address: Str)
 
   prove deciding_answer(history, theirs, slot) is not none
   if deciding_answer(history, theirs, slot) is some(deciding) {
-    prove theirs.has(deciding) and shown_as(deciding.response) == status(history, slot, address)
+    prove theirs.has(deciding) and shown_as(deciding.response) == judge(history, slot, address)
     prove stands(history, deciding, slot)
     prove every again in theirs { not answers_again(again, deciding) }
   }
@@ -36,20 +36,20 @@ pub proof fn status_is_what_was_said(history: History, slot: Slot, address: Str)
 
 // Whoever hasn't replied has no answer, and whoever has only outdated answers is asked again.
 pub proof fn status_without_an_answer(history: History, slot: Slot, address: Str) {
-  claim if not has_answered(history, address) { status(history, slot, address) is :no_answer }
+  claim if not has_answered(history, address) { judge(history, slot, address) is :no_answer }
   claim if has_answered(history, address) and has_only_outdated(history, slot, address) {
-    status(history, slot, address) is :ask_again
+    judge(history, slot, address) is :ask_again
   }
 }
 
 // Someone's last word is what's shown, if it still fits the duty. A last word on the series gives
-// way to an answer for the date, and `status` has its own claim about a no to the series.
+// way to an answer for the date, and `judge` has its own claim about a no to the series.
 pub proof fn last_word_is_shown(history: History, slot: Slot, last: Answer) {
   require history.answers.has(last), is_last_word(history, last), still_fits(history, last, slot)
   require last.is_for_date
     or (last.response is not :no and not has_answer_for_date(history, slot, last.address))
 
-  claim status(history, slot, last.address) == shown_as(last.response)
+  claim judge(history, slot, last.address) == shown_as(last.response)
 
   spec theirs = history.answers.filter(answer => answer.address == last.address)
   prove theirs.has(last) and stands(history, last, slot) and not is_unmatched(history, last)
@@ -67,10 +67,10 @@ pub proof fn maybe_is_taken_back(history: History, slot: Slot, maybe: Answer, le
     }
   }
 
-  claim status(history, slot, maybe.address) is :declined | :ask_again
+  claim judge(history, slot, maybe.address) is :declined | :ask_again
     or any later in history.answers {
       later.address == maybe.address
-        and shown_as(later.response) == status(history, slot, maybe.address)
+        and shown_as(later.response) == judge(history, slot, maybe.address)
         and was_offered(history, later, slot)
         and has_held_since(history, later, slot)
         and any no in history.answers { leaves_after(no, maybe) and later.sent > no.sent }
@@ -96,8 +96,8 @@ pub proof fn only_a_yes_confirms(before: History, answers: List<Answer>, slot: S
     if yes.address == said.address and yes.response is :yes { yes.sent < said.sent }
   }
 
-  claim if status(History { ..before, answers }, slot, said.address) is :confirmed {
-    status(before, slot, said.address) is :confirmed
+  claim if judge(History { ..before, answers }, slot, said.address) is :confirmed {
+    judge(before, slot, said.address) is :confirmed
   }
 
   spec after = History { ..before, answers }
