@@ -1,5 +1,5 @@
 // Decides which answers still count on one date, and so who is confirmed.
-part proofs/others, proofs/statuses
+part proofs/bystanders, proofs/others, proofs/statuses
 
 import ./history { Answer, History, Slot, Terms, Version, same_past_same_absence }
 import ./notice { Person, Response }

@@ -22,16 +22,26 @@ fn is_same_for_all(letter: Letter) -> Bool {
 
 // The weekly time's copy comes first, and then the earliest.
 fn copies_of(letter: Letter, series: Series) -> List<Letter> {
+  // The copies differ only in their RECURRENCE-IDs, so each makes the change that the letter does.
+  claim not result.is_empty() and every each in result {
+    identical(each, Letter { ..letter, to: each.to, held_id: each.held_id })
+  }
+
+  claim every each in result {
+    every told: Notice { each.says(told) == letter.says(told) }
+  }
+
+  // They go to just the letter's recipients.
+  claim every person: Person {
+    letter.to.has(person) == any each in result { each.to.has(person) }
+  }
+
   date = letter.date else return [letter]
   if is_same_for_all(letter) { return [letter] }
-  var ids = List<Time?>()
-  for person in letter.to { ids.push_unique(id_held_by(person, letter, date, series)) }
-  ids.sort_by(id => (id is not none, letter.plan.zone.moment_of(id else letter.event.start)))
-  ids.map(held_id => Letter {
-    ..letter,
-    held_id,
-    to: letter.to.filter(person => id_held_by(person, letter, date, series) == held_id),
-  })
+  recipients = letter.to.group_by(person => id_held_by(person, letter, date, series))
+  recipients.keys()
+    .sorted_by(id => (id is not none, letter.plan.zone.moment_of(id else letter.event.start)))
+    .map(held_id => Letter { ..letter, held_id, to: recipients[held_id] })
 }
 
 // Returns none if they know the date by the letter's weekly time.

@@ -33,7 +33,11 @@ pub data Listing {
   standings: List<Standing>?,  // none if it's canceled
 }
 
-pub data Survey { listings: List<Listing> = [], warnings: Set<Text> = Set() }
+pub data Survey {
+  listings: List<Listing> = [],
+  warnings: Set<Text> = Set(),
+  rescheduled: Date? = none,  // the first that goes ahead, though a later invitation has moved it
+}
 
 data Entry { start: Moment, series: Text, date: Date, lines: List<Text> }
 
@@ -69,8 +73,9 @@ pub fn compile(
       continue
     }
 
-    Survey { listings, warnings: found } = take survey(series, window)
+    Survey { listings, warnings: found, rescheduled } = take survey(series, window)
     doubts.add_all(found)
+    if rescheduled is some(date) { doubts.add(warnings.lost_rescheduling(id, date)) }
     doubts.extend(warnings.for_replies(series, notices))
     if warnings.for_lost_cancellation(series) is some(doubt) { doubts.add(doubt) }
     for listing in take listings {
@@ -107,8 +112,16 @@ pub fn survey(series: Series, window: Window) -> Survey {
   claim result.listings.strictly_sorted((a, b) => a.date < b.date)
   claim lists_all(result.listings, series, window.for_series(series))
 
+  // No service is listed at a time that a later invitation has changed, unless the series has a
+  // warning for that date or an earlier one.
+  claim every listed in result.listings {
+    if is_out_of_date(listed, series.history(listed.date)) {
+      result.rescheduled is some(first) and first <= listed.date
+    }
+  }
+
   shown = window.for_series(series)
-  var found = Survey {}, rescheduled: Date? = none
+  var found = Survey {}
   if window.to is none and shown.to is some(end) {
     found.warnings.add(
       "{series.id}: it never ends, so it's shown up to {end}. Use --to for another day"
@@ -123,6 +136,12 @@ pub fn survey(series: Series, window: Window) -> Survey {
     }
 
     invariant every each in dates[..at] { has_listed(found.listings, series, each, shown) }
+    invariant if found.rescheduled is some(first) { dates[..at].has(first) }
+    invariant every listed in found.listings {
+      if is_out_of_date(listed, series.history(listed.date)) {
+        found.rescheduled is some(first) and first <= listed.date
+      }
+    }
 
     history = series.history(date)
     listing = listing_for(series, date, history, shown)
@@ -131,17 +150,13 @@ pub fn survey(series: Series, window: Window) -> Survey {
     }
 
     one = take listing else continue
-    if rescheduled is none
+    if found.rescheduled is none
         and one.standings is not none
         and warnings.has_lost_rescheduling(series, date, history) {
-      rescheduled = date
+      found.rescheduled = date
     }
 
     found.listings.push(one)
-  }
-
-  if rescheduled is some(date) {
-    found.warnings.add(warnings.lost_rescheduling(series.id, date))
   }
 
   found

@@ -26,6 +26,21 @@ spec fn lists_all(listings: [Listing], series: Series, window: Window) -> Bool {
     }
 }
 
+// The service goes ahead, though an invitation that's stamped later than the one in force has it at
+// another time, and carries no exception with this one.
+spec fn is_out_of_date(listing: Listing, history: History) -> Bool {
+  listing.standings is not none
+    and history.newest() is some(in_force)
+    and any later in history.versions {
+      later.sent > in_force.sent
+        and later.service is some(service)
+        and service.slot != listing.slot
+        and every own in history.versions {
+          later.carries != (own.revision, own.sent) or own.service?.slot != listing.slot
+        }
+    }
+}
+
 // Each listing has the service that's in force on its date, and where each of its people stands.
 pub proof fn listing_is_what_is_in_force(series: Series, window: Window, listing: Listing) {
   require survey(series, window).listings.has(listing)

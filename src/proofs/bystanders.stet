@@ -1,0 +1,56 @@
+// Leaving out the answers of those who take no part confirms nobody who shouldn't be.
+part of answers
+
+// Whoever is confirmed or tentative said so as a volunteer. If that was for one date, they haven't
+// declined the series since, even as a bystander.
+pub proof fn promise_is_a_volunteers(history: History, slot: Slot, address: Str) {
+  require status(history, slot, address) is :confirmed | :tentative
+
+  claim any answer in history.answers {
+    answer.address == address
+      and shown_as(answer.response) == status(history, slot, address)
+      and not history.is_from_bystander(answer)
+      and was_offered(history, answer, slot)
+      and has_held_since(history, answer, slot)
+      and (not answer.is_for_date or every no in history.answers { not leaves_after(no, answer) })
+  }
+
+  status_without_an_answer(heeded(history), slot, address)
+  status_is_what_was_said(heeded(history), slot, address)
+  later_no_is_heeded(history)
+}
+
+// Nobody is confirmed who has since refused this time, even as a bystander.
+pub proof fn no_refusal_is_lost(history: History, slot: Slot, no: Answer) {
+  require history.answers.has(no), no.response is :no, casts_doubt(history, no, slot)
+  require status(history, slot, no.address) is :confirmed
+
+  claim any yes in history.answers {
+    yes.address == no.address
+      and yes.response is :yes
+      and yes.sent >= no.sent
+      and was_offered(history, yes, slot)
+  }
+
+  later_no_is_heeded(history)
+}
+
+proof fn later_no_is_heeded(history: History) {
+  claim every promise in heeded(history).answers {
+    every no in history.answers {
+      if promise.response is :yes | :maybe
+          and no.response is :no
+          and no.address == promise.address
+          and no.sent >= promise.sent {
+        heeded(history).answers.has(no)
+      }
+    }
+  }
+}
+
+// Someone whom no invitation marks has all of their answers counted.
+pub proof fn volunteer_is_heeded(history: History, slot: Slot, address: Text) {
+  require every version in history.versions { not version.bystanders.has(address) }
+
+  claim status(history, slot, address) == judge(history, slot, address)
+}
