@@ -197,7 +197,6 @@ fn add_to_every_date(edit plan: Plan, people: [Person]) {
   spec before = plan
   dates = plan.exceptions.keys()
   for at, date in dates {
-    invariant identical(plan, Plan { ..before, exceptions: plan.exceptions })
     invariant every each: Date {
       if dates[..at].has(each) and before.exceptions.get(each) is some(some(was)) {
         plan.exceptions.get(each) is some(some(now))

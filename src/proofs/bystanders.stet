@@ -17,6 +17,8 @@ pub proof fn promise_is_a_volunteers(history: History, slot: Slot, address: Str)
 
   status_without_an_answer(heeded(history), slot, address)
   status_is_what_was_said(heeded(history), slot, address)
+
+  // So a no that followed would have been among the answers that were judged.
   later_no_is_heeded(history)
 }
 

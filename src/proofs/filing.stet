@@ -298,10 +298,6 @@ proof fn record_is_history(
   prove every answer in history.answers {
     any told in filed { answers_in(told, zone).has(answer) }
   }
-
-  prove every told in filed {
-    every version in versions_in(told, date, zone) { history.versions.has(version) }
-  }
 }
 
 pub proof fn named_dates_are_as_told(series: Series, notices: [Notice]) {

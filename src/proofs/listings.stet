@@ -224,7 +224,6 @@ pub proof fn other_dates_are_untouched(saving: Saving, date: Date, window: Windo
   }
 
   plan_is_kept(saving)
-  prove window.for_series(saving.now) == window.for_series(saving.was)
   if survey(saving.was, window) returns was and survey(saving.now, window) returns now {
     listings_agree(saving, date, window.for_series(saving.was), was.listings, now.listings)
   }

@@ -80,7 +80,6 @@ pub proof fn saved_letter_is_read(letter: Letter, written: [Text]) {
   claim all_about(written, letter.series).size <= Size.max_items()
     and letter.is_read_as(all_about(written, letter.series))
 
-  prove written.size == 1
   prove notices_in(written[0]) is some(notices) and letter.is_read_as(notices)
 
   filter_all(notices_in(written[0]) else [], told => told.series == letter.series)

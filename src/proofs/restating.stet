@@ -45,6 +45,7 @@ pub proof fn start_can_be_restated(series: Series, notices: [Notice], date: Date
       zone.moment_of(zone.time_at(service.slot.start)) == service.slot.start
     }
   } by {
+    // A date's own start comes from an invitation to it, or from a plan's exception.
     if told.body is :event(event) { times.moment_can_be_restated(zone, event.start) }
     if told.body is :plan(plan) {
       if plan.exceptions.get(date) is some(some(event)) {
@@ -278,5 +279,6 @@ pub proof fn new_plan_is_current(
         and version.source is not :series_cancellation)
   }
 
+  canceled_is_as_told(series, after, date)  // This makes the proof quicker.
   highest_versions_decide(history, revision, planned(plan, date, plan.zone))
 }
