@@ -1,10 +1,12 @@
 # Notes
 
 ## Open questions about the spec
-- **Should `--prefer` ever ask someone who isn't free?** It doesn't, by rule 10. The ticket only says
-  to pass over those who are already on the service. `cover` also passes over, with no warning, a
-  preferred person who is on an overlapping service, has declined one that day, was taken off this
-  date, or isn't confirmed for a nearby service with this title. `add --on` still puts them on.
+- **Should a non-participant's no leave their earlier yes alone?** The ticket says that their answers
+  change nothing, but rules 2 and 9 outrank it. So someone who accepts a duty as a volunteer, and then
+  declines an invitation to the series that gives them no part, is no longer confirmed.
+- **Should the warning about a lost rescheduling outlast your next change?** It compares stamps with
+  the invitation in force, as the ticket says. `add`, `need` and `cover` restate the time that's shown
+  with a new stamp, so they end the warning for those dates, and give none themselves.
 
 ## Rules that must always hold
 1. Accepting an old time never confirms me for a rescheduled duty.

@@ -53,6 +53,10 @@ the series' UID, so choose one that no other calendar event will have.
 date. `rota COMMAND --help` lists the options. It exits with 1 if a file can't be read or written or
 a change is refused, and with 2 for a wrong command line.
 
+A stand-in's calendar knows their date by the weekly time at which they were first invited. So once the
+series has moved, a change to one date may be written in several copies, ending in -2, -3 and so on.
+Mail each to just the people that it's listed with.
+
 A series needs one person unless it's given a number, and each date follows its series until it's
 given its own. Under each short service's heading, `gaps` prints:
 ```text
@@ -79,9 +83,19 @@ other, `cover` can fill it.
 It reads other calendars' messages too, for single events and for series on one day of the week.
 Anything else, such as a monthly rule or an all-day event, is refused with the file's name.
 "Decline and propose a new time" counts as a no, and so does delegating. `show` warns of a proposed
-time, and of a cancellation of one date or of the series that seems to have gone astray. Two kinds of
-message change nothing and get no warning: an EXDATE for a day that was never one of the dates, and
-a removal of a volunteer that names such a day, or is stamped later but loses on its number.
+time, and of a cancellation of one date or of the series that seems to have gone astray. It also warns
+of the first service in each series that a later invitation gives another time, but with too low a
+number to win. Use `move` if you meant that time. `gaps` gives the same warnings.
+
+Some messages change nothing and get no warning: an EXDATE or a removal of a volunteer that names a day
+which was never one of the dates, a later removal that loses on its number, and a later invitation
+that loses but moves nothing, such as one that changes the people or ends the series sooner.
+
+An attendee that an invitation marks CUTYPE=ROOM, CUTYPE=RESOURCE or ROLE=NON-PARTICIPANT isn't one of
+its people. Their answers to it are left out, except that a no still takes back what they'd promised
+as a volunteer. The messages that `rota` writes leave such attendees out, so **you must rebook a room
+yourself** after a change, and release it after a cancellation. If an invitation lists a room with no
+such mark, as those from earlier versions of `rota` do, `drop` it.
 
 **A message with no METHOD is refused if it names only one attendee,** and has them as ACCEPTED,
 TENTATIVE, DECLINED or DELEGATED, since it could be a reply or an invitation. Like any unreadable file,
@@ -108,12 +122,19 @@ Which message counts:
 - Each date is listed at most once, with the service that's in force, how many it needs and where
   each of its people stands. No service that starts in the days asked for is left out, unless it's
   there only because a change of the clocks pushed it past midnight, which is tested.
+- If a listed service goes ahead, though a later-stamped invitation has that date at another start or
+  length, then it or an earlier date of its series is picked for the warning. (That leaves out an
+  invitation whose exception for the date has the time that's shown.)
 - The same messages give the same rota and warnings, in any order and however often each is read.
 
 Where someone stands on a date. These rules cover answers to the series or to that date, and not one
 that names a moved service by its new day, even if it's a no. An answer "still fits" if every message
 from its revision on has had its sender on the duty at this time, and any start or length that it
-repeats is right.
+repeats is right. Answers to an invitation that gives their sender no part are left out first, as
+NOTES.md says. Nobody loses an answer that way unless some invitation marks them.
+- Nobody is confirmed or tentative by an answer to an invitation that gave them no part. But even a no
+  to such an invitation keeps them from being confirmed, if it's to this time and follows their last
+  yes. And if it's to the series, it takes back an earlier yes or maybe to one date.
 - Someone is shown as confirmed only if they said yes to a revision that had them on the duty at
   this very time, and no higher revision has moved it, canceled it or taken them off. The same goes
   for tentative and a maybe. Either way, they haven't since sent the same reply with another answer.
@@ -174,6 +195,8 @@ What a change does, if it isn't refused:
   Everyone who was on it stands where they did, and nobody who's new to it is confirmed. (That's
   given that it's numbered above the run's earlier invitations to the series, which is tested.)
 - `reply` writes the answer that was given, and changes no service and nobody else's standing.
+- The copies of a message differ only in their RECURRENCE-IDs, so each makes the same change. Between
+  them they go to all of its recipients, and to nobody else.
 - A change is numbered above every message about its series that was read.
 
 Files:
@@ -188,7 +211,12 @@ about changes rest on it.
 
 ## What's only tested
 - Reading calendar text, which includes finding the exceptions that are sent with an invitation, and
-  whose answers a COUNTER or a delegate's reply holds.
+  whose answers a COUNTER or a delegate's reply holds. So are whether an EXDATE beats such an
+  exception, and refusing a message with no METHOD.
+- That a room is none of an invitation's people, and so fills no place, and which answers are taken to
+  be to an invitation that gives their sender no part.
+- Which RECURRENCE-ID each recipient gets. On generated changes, a model of each stand-in's calendar
+  has to hold just the duty that's shown. It takes a message about the whole series to replace all else.
 - Turning a zone's clock times into moments, and comparing weekly times across zones.
 - Finding and opening the files, passing the command line on, going through the series, choosing the
   days to show, and sorting and printing the services and the warnings. The printed rota is compared
@@ -199,7 +227,8 @@ about changes rest on it.
   each is on. The usual order of those who are free, that the rest follow the preferred in that
   order, their names, who is to be chased, and `cover`'s warnings. `gaps` and `cover`, with and without
   preferences, are compared with a plain model that runs `add --on`, on generated rotas.
-- Which cancellations get a warning.
+- Which cancellations get a warning. That a lost rescheduling's warning is printed, that it's given
+  when the series was moved to other days, and that there's none without cause.
 - That `move` writes every removal that's due, and that those leave everyone where they stood.
 - That the answer which `reply` writes is to the invitation in force, and so is the one shown.
 - That two spellings of an address are one person, and that two people are never read as one.
