@@ -11,7 +11,11 @@ import ./times { Time }
 pub fn to_send(take letters: List<Letter>, notices: [Notice]) -> List<Letter> {
   if letters.all(letter => is_same_for_all(letter)) { return letters }
   series = Series.of(notices) else panic("only a series with an invitation has dates to change")
-  letters.flat_map(letter => copies_of(letter, series))
+
+  // A move's letters each hold the whole plan, so each is let go as soon as it's copied.
+  var copies = List<Letter>()
+  for letter in take letters { copies.append(copies_of(letter, series)) }
+  copies
 }
 
 fn is_same_for_all(letter: Letter) -> Bool {
