@@ -773,7 +773,7 @@ test "a volunteer's answer to an invitation that gives them no part changes noth
 ) {
   (response, revision, sunday, sent) = answer
   others = folder.filter(posted => {
-    // A no takes back an earlier promise, by rules 2 and 9. answers.tests has those cases.
+    // Even this no takes back an earlier promise. answers.tests has those cases.
     is_promise = posted.mail is :answer(_, :ann, :yes | :maybe, _) and posted.sent <= sent
     posted.revision != revision and not (response is :no and is_promise)
   })
