@@ -335,16 +335,6 @@ fn judge(history: History, slot: Slot, address: Str) -> Status {
     }
   }
 
-  // Someone whose only answer is a yes to the newest invitation is confirmed.
-  claim every yes in history.answers {
-    if yes.address == address
-        and yes.response is :yes
-        and (every other in history.answers { other.address != address or other == yes })
-        and is_to_newest(history, yes, slot) {
-      result is :confirmed
-    }
-  }
-
   theirs = history.answers.filter(answer => answer.address == address)
   if theirs.is_empty() { return :no_answer }
   deciding = deciding_answer(history, theirs, slot) else return :ask_again
