@@ -123,7 +123,12 @@ fn counts_for_series(history: History, theirs: [Answer], answer: Answer, slot: S
 
 // Leaving the series takes back what was promised for single dates. To be safe, even a no to an old
 // invitation takes back a yes or a maybe.
-fn is_withdrawn(history: History, theirs: [Answer], answer: Answer, slot: Slot) -> Bool {
+fn is_date_answer_taken_back(
+  history: History,
+  theirs: [Answer],
+  answer: Answer,
+  slot: Slot,
+) -> Bool {
   answer.response is not :no and theirs.any(other => {
     declines_series(other)
       and other.sent > answer.sent
@@ -152,7 +157,12 @@ fn counted_until_leaving(history: History, theirs: [Answer], own: Answer, slot: 
 
 // Says whether `answer`, which is to the series, is too old to take the place of one for the date
 // that a no took back. Nothing from before that no replaces a maybe, and no yes a doubtful yes.
-fn is_uncovered(history: History, theirs: [Answer], answer: Answer, slot: Slot) -> Bool {
+fn is_too_old_to_fall_back_on(
+  history: History,
+  theirs: [Answer],
+  answer: Answer,
+  slot: Slot,
+) -> Bool {
   theirs.any(own => {
     counted_until_leaving(history, theirs, own, slot)
       and not is_after_leaving(theirs, own, answer)
@@ -164,7 +174,7 @@ fn is_uncovered(history: History, theirs: [Answer], answer: Answer, slot: Slot) 
 }
 
 // An answer to the series doesn't come back when a no that replaced it lapses.
-fn is_replaced(theirs: [Answer], answer: Answer) -> Bool {
+fn is_series_answer_taken_back(theirs: [Answer], answer: Answer) -> Bool {
   answer.response is not :no and theirs.any(other => {
     declines_series(other) and other.sent >= answer.sent and other.revision >= answer.revision
   })
@@ -208,10 +218,16 @@ fn last_for_series(history: History, theirs: [Answer], slot: Slot) -> Answer? {
 // An answer for the date beats one for the series.
 fn deciding_answer(history: History, theirs: [Answer], slot: Slot) -> Answer? {
   for_date = last_for_date(history, theirs, slot)
-  if for_date is some(own) and not is_withdrawn(history, theirs, own, slot) { return own }
+  if for_date is some(own) and not is_date_answer_taken_back(history, theirs, own, slot) {
+    return own
+  }
+
   last = try last_for_series(history, theirs, slot)
-  if for_date is not none and is_uncovered(history, theirs, last, slot) { return none }
-  if is_replaced(theirs, last) { none } else { last }
+  if for_date is not none and is_too_old_to_fall_back_on(history, theirs, last, slot) {
+    return none
+  }
+
+  if is_series_answer_taken_back(theirs, last) { none } else { last }
 }
 
 // Says whether `answer` is a reply to an invitation that isn't among the messages.
@@ -245,7 +261,7 @@ fn is_in_doubt(history: History, theirs: [Answer], yes: Answer, slot: Slot) -> B
 
 // A bystander's answer is left out, unless it's a no that follows a yes or a maybe of theirs as a
 // volunteer. Nobody is to be counted on who has said no since.
-fn is_heeded(history: History, answer: Answer) -> Bool {
+fn is_volunteers_word(history: History, answer: Answer) -> Bool {
   not history.is_from_bystander(answer)
     or answer.response is :no and history.answers.any(earlier => {
       earlier.address == answer.address
@@ -255,25 +271,30 @@ fn is_heeded(history: History, answer: Answer) -> Bool {
     })
 }
 
-fn heeded(history: History) -> History {
-  History { ..history, answers: history.answers.filter(answer => is_heeded(history, answer)) }
+fn volunteers_only(history: History) -> History {
+  History {
+    ..history,
+    answers: history.answers.filter(answer => is_volunteers_word(history, answer)),
+  }
 }
 
 // Returns where someone stands on the service that's now at `slot`.
-pub fn status(history: History, slot: Slot, address: Str) -> Status {
-  claim result == judge(heeded(history), slot, address)
+pub fn status_as_volunteer(history: History, slot: Slot, address: Str) -> Status {
+  claim result == status_by_all_answers(volunteers_only(history), slot, address)
 
   // Few people have an answer to leave out, and the rest need no copy of the history.
-  if history.answers.all(answer => answer.address != address or is_heeded(history, answer)) {
-    proof only_own_answers_count(history, heeded(history).answers, slot, address)
-    return judge(history, slot, address)
+  if history.answers.all(
+    answer => answer.address != address or is_volunteers_word(history, answer)
+  ) {
+    proof only_own_answers_count(history, volunteers_only(history).answers, slot, address)
+    return status_by_all_answers(history, slot, address)
   }
 
-  judge(heeded(history), slot, address)
+  status_by_all_answers(volunteers_only(history), slot, address)
 }
 
 // Returns where someone stands, by all of their answers in `history`.
-fn judge(history: History, slot: Slot, address: Str) -> Status {
+fn status_by_all_answers(history: History, slot: Slot, address: Str) -> Status {
   // Whoever is confirmed said yes to this very time, which has held ever since, as has their yes.
   claim if result is :confirmed {
     any yes in history.answers {

@@ -16,7 +16,7 @@ fn describe(texts: [Text]) -> Text {
     .map(day => {
       history = series.history(january(day))
       service = history.current() else return "-"
-      status(history, service.slot, "ann@x.org").name
+      status_as_volunteer(history, service.slot, "ann@x.org").name
     })
     .join(" ")
 }
@@ -225,7 +225,7 @@ test "a no to the series lapses on the day that the clocks skip its start" {
   series = series_of([early, reply("ann", :no, 0), later])
   history = series.history(series.plan.first)
   service = history.current() else panic("a service")
-  expect status(history, service.slot, "ann@x.org") is :ask_again
+  expect status_as_volunteer(history, service.slot, "ann@x.org") is :ask_again
 }
 
 test "a no to the series doesn't answer its sender's first invitation to it" {
@@ -295,7 +295,7 @@ fn either_way(response: Response, revision: Int, sent: Int) -> Text {
   each(reply("ann", response, revision, sent: sent), counter("ann", response, revision, sent: sent))
 }
 
-test "a maybe that follows a no to the series doesn't uncover an older yes" {
+test "a maybe that follows a no to the series doesn't bring back an older yes" {
   texts = [
     invite(0, 10, "ann", "EXDATE:{at(10, 10)}"),
     invite(1, 10, "ann"),

@@ -357,7 +357,8 @@ fn play(steps: [Step], seed: u64) {
       address = person(name).address
       expect service.duty.has(address) == expected.asked.has(name)
       if expected.asked.has(name) {
-        expect answers.status(history, service.slot, address) == model.status(sunday, name)
+        expect answers.status_as_volunteer(history, service.slot, address)
+          == model.status(sunday, name)
       }
     }
   }
@@ -406,7 +407,7 @@ test "the rota agrees with the model when one date has a number of its own" (
   play([Step.accept(none, :ann, 0)] + numbered + steps + [Step.need(none, 0)], seed)
 }
 
-test "an older yes stays covered when an answer that followed a withdrawn maybe is withdrawn too" {
+test "an older yes doesn't come back when the answer after a withdrawn maybe is withdrawn too" {
   late_no = Step.decline(none, :ann, 1)
   wavering = [Step.move(none, 11), Step.accept(none, :ann, 0), Step.waver(1, :ann, 0)]
   play(wavering + [late_no, Step.accept(1, :ann, 0), late_no], 0)
@@ -497,7 +498,9 @@ fn standings_without(changed: Name, texts: [Text]) -> List<Text> {
     history = series.history(january(day))
     service = history.current() else continue
     for other in service.duty.people.filter(other => other != person(changed)) {
-      standings.push("{day} {other} {answers.status(history, service.slot, other.address).name}")
+      standings.push(
+        "{day} {other} {answers.status_as_volunteer(history, service.slot, other.address).name}"
+      )
     }
   }
 
@@ -598,7 +601,7 @@ test "an answer that reply writes for a date is shown, whatever else the folder 
   for who in service.duty.people {
     letter = reply(Mailbox.of(texts).about("coffee"), date, who, response, Moment.epoch())
     history = samples.series_of(texts + ical.split_messages(letter.text())).history(date)
-    expect answers.status(history, service.slot, who.address) == expected
+    expect answers.status_as_volunteer(history, service.slot, who.address) == expected
   }
 }
 

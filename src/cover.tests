@@ -135,7 +135,7 @@ fn plain_services(texts: [Text]) -> List<Plain> {
         end: service.slot.start + service.slot.length,
         need: service.duty.own_need else series.plan.need else 1,
         people: Map.of(service.duty.people, person => {
-          (person.address, answers.status(history, service.slot, person.address))
+          (person.address, answers.status_as_volunteer(history, service.slot, person.address))
         }),
         ever_on: Name.all.map(name => address(name)).filter(who => {
           history.versions.any(version => version.service?.duty.has(who) == true)

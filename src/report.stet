@@ -188,7 +188,7 @@ fn listing_for(series: Series, date: Date, history: History, window: Window) -> 
     else return Listing { date, title: series.plan.duty.title, slot, usual, need, standings: none }
 
   standings = service.duty.people.map(person => {
-    Standing { person, status: answers.status(history, slot, person.address) }
+    Standing { person, status: answers.status_as_volunteer(history, slot, person.address) }
   })
 
   Listing { date, title: service.duty.title, slot, usual, need, standings }

@@ -4,28 +4,28 @@ part of answers
 // Whoever is confirmed or tentative said so as a volunteer. If that was for one date, they haven't
 // declined the series since, even as a bystander.
 pub proof fn promise_is_a_volunteers(history: History, slot: Slot, address: Str) {
-  require status(history, slot, address) is :confirmed | :tentative
+  require status_as_volunteer(history, slot, address) is :confirmed | :tentative
 
   claim any answer in history.answers {
     answer.address == address
-      and shown_as(answer.response) == status(history, slot, address)
+      and shown_as(answer.response) == status_as_volunteer(history, slot, address)
       and not history.is_from_bystander(answer)
       and was_offered(history, answer, slot)
       and has_held_since(history, answer, slot)
       and (not answer.is_for_date or every no in history.answers { not leaves_after(no, answer) })
   }
 
-  status_without_an_answer(heeded(history), slot, address)
-  status_is_what_was_said(heeded(history), slot, address)
+  lack_of_an_answer_is_shown(volunteers_only(history), slot, address)
+  shown_answer_was_given(volunteers_only(history), slot, address)
 
   // So a no that followed would have been among the answers that were judged.
-  later_no_is_heeded(history)
+  later_no_is_kept(history)
 }
 
 // Nobody is confirmed who has since refused this time, even as a bystander.
 pub proof fn no_refusal_is_lost(history: History, slot: Slot, no: Answer) {
   require history.answers.has(no), no.response is :no, casts_doubt(history, no, slot)
-  require status(history, slot, no.address) is :confirmed
+  require status_as_volunteer(history, slot, no.address) is :confirmed
 
   claim any yes in history.answers {
     yes.address == no.address
@@ -34,25 +34,25 @@ pub proof fn no_refusal_is_lost(history: History, slot: Slot, no: Answer) {
       and was_offered(history, yes, slot)
   }
 
-  later_no_is_heeded(history)
+  later_no_is_kept(history)
 }
 
-proof fn later_no_is_heeded(history: History) {
-  claim every promise in heeded(history).answers {
+proof fn later_no_is_kept(history: History) {
+  claim every promise in volunteers_only(history).answers {
     every no in history.answers {
       if promise.response is :yes | :maybe
           and no.response is :no
           and no.address == promise.address
           and no.sent >= promise.sent {
-        heeded(history).answers.has(no)
+        volunteers_only(history).answers.has(no)
       }
     }
   }
 }
 
 // Someone whom no invitation marks has all of their answers counted.
-pub proof fn volunteer_is_heeded(history: History, slot: Slot, address: Text) {
+pub proof fn volunteer_loses_no_answer(history: History, slot: Slot, address: Text) {
   require every version in history.versions { not version.bystanders.has(address) }
 
-  claim status(history, slot, address) == judge(history, slot, address)
+  claim status_as_volunteer(history, slot, address) == status_by_all_answers(history, slot, address)
 }

@@ -127,8 +127,8 @@ pub proof fn drop_takes_off_just_them(
   claim if saving.was.history(date).current() is some(service) {
     every other in service.duty.people {
       includes(people, other.address)
-        or answers.status(saving.now.history(date), service.slot, other.address)
-          == answers.status(saving.was.history(date), service.slot, other.address)
+        or answers.status_as_volunteer(saving.now.history(date), service.slot, other.address)
+          == answers.status_as_volunteer(saving.was.history(date), service.slot, other.address)
     }
   }
 
@@ -162,8 +162,8 @@ pub proof fn add_puts_on_just_them(
   claim if saving.was.history(date).current() is some(service) {
     every other in service.duty.people {
       includes(people, other.address)
-        or answers.status(saving.now.history(date), service.slot, other.address)
-          == answers.status(saving.was.history(date), service.slot, other.address)
+        or answers.status_as_volunteer(saving.now.history(date), service.slot, other.address)
+          == answers.status_as_volunteer(saving.was.history(date), service.slot, other.address)
     }
   }
 
@@ -187,8 +187,8 @@ pub proof fn add_puts_on_just_them(
   if saving.was.history(date).current() is some(service) and joined is some(held) {
     prove every other in service.duty.people {
       if not includes(people, other.address) {
-        answers.status(saving.now.history(date), held.slot, other.address)
-          == answers.status(saving.was.history(date), held.slot, other.address)
+        answers.status_as_volunteer(saving.now.history(date), held.slot, other.address)
+          == answers.status_as_volunteer(saving.was.history(date), held.slot, other.address)
       }
     } by {
       prove includes(service.duty.people, other.address)
@@ -227,8 +227,8 @@ pub proof fn need_sets_just_the_number(
 
   claim if saving.was.history(date).current() is some(service) {
     every person in service.duty.people {
-      answers.status(saving.now.history(date), service.slot, person.address)
-        == answers.status(saving.was.history(date), service.slot, person.address)
+      answers.status_as_volunteer(saving.now.history(date), service.slot, person.address)
+        == answers.status_as_volunteer(saving.was.history(date), service.slot, person.address)
     }
   }
 
@@ -249,8 +249,8 @@ pub proof fn need_sets_just_the_number(
       and saving.now.history(date).current() is some(held) {
     prove held.slot == service.slot and held.duty.people == service.duty.people
     prove every person in service.duty.people {
-      answers.status(saving.now.history(date), held.slot, person.address)
-        == answers.status(saving.was.history(date), held.slot, person.address)
+      answers.status_as_volunteer(saving.now.history(date), held.slot, person.address)
+        == answers.status_as_volunteer(saving.was.history(date), held.slot, person.address)
     } by {
       prove includes(held.duty.people, person.address)
       invited_again_keeps_status(saving, letter.revision, date, held, person.address)
@@ -281,8 +281,8 @@ pub proof fn stand_ins_join_just_that_date(
   claim is_joined(saving.was.history(date).current(), saving.now.history(date).current(), people)
   claim if saving.was.history(date).current() is some(service) {
     every person in service.duty.people {
-      answers.status(saving.now.history(date), service.slot, person.address)
-        == answers.status(saving.was.history(date), service.slot, person.address)
+      answers.status_as_volunteer(saving.now.history(date), service.slot, person.address)
+        == answers.status_as_volunteer(saving.was.history(date), service.slot, person.address)
     }
   }
 
@@ -290,7 +290,8 @@ pub proof fn stand_ins_join_just_that_date(
   claim if saving.was.history(date).current() is some(service) {
     every address: Text {
       if is_new_to(saving.was.history(date), address) {
-        answers.status(saving.now.history(date), service.slot, address) is not :confirmed
+        answers.status_as_volunteer(saving.now.history(date), service.slot, address)
+          is not :confirmed
       }
     }
   }
@@ -303,8 +304,8 @@ pub proof fn stand_ins_join_just_that_date(
   date_is_as_invited(saving, letter, date)
   if saving.was.history(date).current() is some(service) {
     prove every person in service.duty.people {
-      answers.status(saving.now.history(date), held.slot, person.address)
-        == answers.status(saving.was.history(date), held.slot, person.address)
+      answers.status_as_volunteer(saving.now.history(date), held.slot, person.address)
+        == answers.status_as_volunteer(saving.was.history(date), held.slot, person.address)
     } by {
       prove includes(service.duty.people, person.address)
       invited_again_keeps_status(saving, revision, date, held, person.address)
@@ -312,7 +313,7 @@ pub proof fn stand_ins_join_just_that_date(
 
     prove every address: Text {
       if is_new_to(saving.was.history(date), address) {
-        answers.status(saving.now.history(date), held.slot, address) is not :confirmed
+        answers.status_as_volunteer(saving.now.history(date), held.slot, address) is not :confirmed
       }
     } by {
       newcomer_is_not_confirmed(saving, revision, date, held.slot, address)
@@ -454,8 +455,8 @@ pub proof fn reply_moves_nobody_else(
 
   claim saving.now.history(date).current() == saving.was.history(date).current()
   claim every slot: Slot {
-    answers.status(saving.now.history(date), slot, other)
-      == answers.status(saving.was.history(date), slot, other)
+    answers.status_as_volunteer(saving.now.history(date), slot, other)
+      == answers.status_as_volunteer(saving.was.history(date), slot, other)
   }
 
   answers_change_only_theirs(saving, date, other)

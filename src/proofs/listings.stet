@@ -52,8 +52,11 @@ pub proof fn listing_is_what_is_in_force(series: Series, window: Window, listing
       and standings.size == service.duty.people.size
       and every at, each in standings {
         each.person == service.duty.people[at]
-          and each.status
-            == answers.status(series.history(listing.date), service.slot, each.person.address)
+          and each.status == answers.status_as_volunteer(
+            series.history(listing.date),
+            service.slot,
+            each.person.address,
+          )
       }
     (none, none) => is_weekly_date(series.plan, listing.date)
     else => false
@@ -98,7 +101,7 @@ pub proof fn confirmed_accepted_this_time(
   prove listing_on(series, listing.date, window.for_series(series)) == listing
 
   spec history = series.history(listing.date)
-  prove answers.status(history, listing.slot, person.address) is :confirmed
+  prove answers.status_as_volunteer(history, listing.slot, person.address) is :confirmed
   history_is_as_told(series, notices, listing.date)
   prove every yes in history.answers {
     if yes.address == person.address and is_good_yes(history, yes, listing.slot) {

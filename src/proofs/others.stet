@@ -11,7 +11,8 @@ pub proof fn only_own_answers_count(
   require every answer in before.answers { answer.address != address or answers.has(answer) }
   require every answer in answers { answer.address != address or before.answers.has(answer) }
 
-  claim judge(before, slot, address) == judge(History { ..before, answers }, slot, address)
+  claim status_by_all_answers(before, slot, address)
+    == status_by_all_answers(History { ..before, answers }, slot, address)
 
   spec after = History { ..before, answers }
   spec xs = before.answers.filter(answer => answer.address == address)
@@ -56,8 +57,8 @@ proof fn same_answers_decide(a: History, b: History, xs: [Answer], ys: [Answer],
   prove every x in xs {
     every y in ys {
       if are_alike(x, y) {
-        is_withdrawn(a, xs, x, slot) == is_withdrawn(b, ys, y, slot)
-          and is_replaced(xs, x) == is_replaced(ys, y)
+        is_date_answer_taken_back(a, xs, x, slot) == is_date_answer_taken_back(b, ys, y, slot)
+          and is_series_answer_taken_back(xs, x) == is_series_answer_taken_back(ys, y)
           and is_in_doubt(a, xs, x, slot) == is_in_doubt(b, ys, y, slot)
       }
     }
@@ -77,7 +78,7 @@ proof fn same_answers_decide(a: History, b: History, xs: [Answer], ys: [Answer],
   }
 
   if last_for_series(a, xs, slot) is some(x) and last_for_series(b, ys, slot) is some(y) {
-    prove is_uncovered(a, xs, x, slot) == is_uncovered(b, ys, y, slot)
+    prove is_too_old_to_fall_back_on(a, xs, x, slot) == is_too_old_to_fall_back_on(b, ys, y, slot)
   }
 }
 
@@ -98,19 +99,21 @@ pub proof fn status_is_kept(before: History, after: History, slot: Slot, address
     address,
   )
 
-  claim status(before, slot, address) == status(after, slot, address)
+  claim status_as_volunteer(before, slot, address) == status_as_volunteer(after, slot, address)
 
   prove every answer in before.answers {
     before.is_from_bystander(answer) == after.is_from_bystander(answer)
   }
 
   prove every answer in before.answers {
-    if answer.address == address { is_heeded(before, answer) == is_heeded(after, answer) }
+    if answer.address == address {
+      is_volunteers_word(before, answer) == is_volunteers_word(after, answer)
+    }
   }
 
-  spec between = History { ..after, answers: heeded(before).answers }
-  others_change_nothing(heeded(before), between, before.versions[0], slot, address)
-  only_own_answers_count(between, heeded(after).answers, slot, address)
+  spec between = History { ..after, answers: volunteers_only(before).answers }
+  others_change_nothing(volunteers_only(before), between, before.versions[0], slot, address)
+  only_own_answers_count(between, volunteers_only(after).answers, slot, address)
 }
 
 // `newest` is the invitation to the series that `add` starts from.
@@ -123,7 +126,7 @@ pub proof fn others_change_nothing(
 ) {
   require is_newest_series(before, newest), adds_only_others(before, after, newest, slot, address)
 
-  claim judge(before, slot, address) == judge(after, slot, address)
+  claim status_by_all_answers(before, slot, address) == status_by_all_answers(after, slot, address)
 
   prove every answer in before.answers {
     if answer.address == address {

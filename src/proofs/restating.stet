@@ -188,8 +188,8 @@ pub proof fn invited_again_keeps_status(
   require all_give(saving.written, date, saving.was.plan.zone, service),
     includes(service.duty.people, address)
 
-  claim answers.status(saving.now.history(date), service.slot, address)
-    == answers.status(saving.was.history(date), service.slot, address)
+  claim answers.status_as_volunteer(saving.now.history(date), service.slot, address)
+    == answers.status_as_volunteer(saving.was.history(date), service.slot, address)
 
   spec was = saving.was.history(date)
   spec zone = saving.was.plan.zone
@@ -222,7 +222,7 @@ pub proof fn newcomer_is_not_confirmed(
   require every told in saving.written { told.body is not :reply(_) }
   require is_new_to(saving.was.history(date), address)
 
-  claim answers.status(saving.now.history(date), slot, address) is not :confirmed
+  claim answers.status_as_volunteer(saving.now.history(date), slot, address) is not :confirmed
 
   history_gains(saving, date)
   history_is_older(saving, revision, date)

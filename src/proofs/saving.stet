@@ -129,8 +129,8 @@ pub proof fn date_is_untouched(saving: Saving, date: Date) {
   claim saving.now.history(date).current() == saving.was.history(date).current()
   claim every slot: Slot {
     every address: Text {
-      answers.status(saving.now.history(date), slot, address)
-        == answers.status(saving.was.history(date), slot, address)
+      answers.status_as_volunteer(saving.now.history(date), slot, address)
+        == answers.status_as_volunteer(saving.was.history(date), slot, address)
     }
   } by {
     answers.status_is_kept(saving.was.history(date), saving.now.history(date), slot, address)
@@ -254,8 +254,8 @@ pub proof fn written_removal_takes_off(
   claim every slot: Slot {
     every address: Text {
       if not addresses.has(address) {
-        answers.status(saving.now.history(date), slot, address)
-          == answers.status(saving.was.history(date), slot, address)
+        answers.status_as_volunteer(saving.now.history(date), slot, address)
+          == answers.status_as_volunteer(saving.was.history(date), slot, address)
       }
     }
   } by {
@@ -294,8 +294,8 @@ pub proof fn answers_change_only_theirs(saving: Saving, date: Date, address: Tex
 
   claim saving.now.history(date).current() == saving.was.history(date).current()
   claim every slot: Slot {
-    answers.status(saving.now.history(date), slot, address)
-      == answers.status(saving.was.history(date), slot, address)
+    answers.status_as_volunteer(saving.now.history(date), slot, address)
+      == answers.status_as_volunteer(saving.was.history(date), slot, address)
   } by {
     answers.status_is_kept(saving.was.history(date), saving.now.history(date), slot, address)
   }

@@ -3,53 +3,58 @@ part of answers
 
 // Whoever is confirmed or tentative said just that, of the duty as it now stands, and hasn't
 // answered the same invitation again. So did anyone who has replied and is shown as "no answer".
-pub proof fn status_is_what_was_said(history: History, slot: Slot, address: Str) {
+pub proof fn shown_answer_was_given(history: History, slot: Slot, address: Str) {
   require has_answered(history, address)
-  require judge(history, slot, address) is :confirmed | :tentative | :no_answer
+  require status_by_all_answers(history, slot, address) is :confirmed | :tentative | :no_answer
 
   claim any answer in history.answers {
     answer.address == address
-      and shown_as(answer.response) == judge(history, slot, address)
+      and shown_as(answer.response) == status_by_all_answers(history, slot, address)
       and was_offered(history, answer, slot)
       and has_held_since(history, answer, slot)
       and every again in history.answers { not answers_again(again, answer) }
   }
 
   // Nobody is tentative or confirmed by an answer to one date from before they declined the series.
-  claim judge(history, slot, address) is :no_answer or any answer in history.answers {
-    answer.address == address
-      and shown_as(answer.response) == judge(history, slot, address)
-      and was_offered(history, answer, slot)
-      and has_held_since(history, answer, slot)
-      and (not answer.is_for_date or every no in history.answers { not leaves_after(no, answer) })
-  }
+  claim status_by_all_answers(history, slot, address) is :no_answer
+    or any answer in history.answers {
+      answer.address == address
+        and shown_as(answer.response) == status_by_all_answers(history, slot, address)
+        and was_offered(history, answer, slot)
+        and has_held_since(history, answer, slot)
+        and (not answer.is_for_date or every no in history.answers { not leaves_after(no, answer) })
+    }
 
   spec theirs = history.answers.filter(answer => answer.address == address)
 
   prove deciding_answer(history, theirs, slot) is not none
   if deciding_answer(history, theirs, slot) is some(deciding) {
-    prove theirs.has(deciding) and shown_as(deciding.response) == judge(history, slot, address)
+    prove theirs.has(deciding)
+      and shown_as(deciding.response) == status_by_all_answers(history, slot, address)
     prove stands(history, deciding, slot)
     prove every again in theirs { not answers_again(again, deciding) }
   }
 }
 
 // Whoever hasn't replied has no answer, and whoever has only outdated answers is asked again.
-pub proof fn status_without_an_answer(history: History, slot: Slot, address: Str) {
-  claim if not has_answered(history, address) { judge(history, slot, address) is :no_answer }
+pub proof fn lack_of_an_answer_is_shown(history: History, slot: Slot, address: Str) {
+  claim if not has_answered(history, address) {
+    status_by_all_answers(history, slot, address) is :no_answer
+  }
+
   claim if has_answered(history, address) and has_only_outdated(history, slot, address) {
-    judge(history, slot, address) is :ask_again
+    status_by_all_answers(history, slot, address) is :ask_again
   }
 }
 
 // Someone's last word is what's shown, if it still fits the duty. A last word on the series gives
-// way to an answer for the date, and `judge` has its own claim about a no to the series.
+// way to an answer for the date. `status_by_all_answers` has a claim about a no to the series.
 pub proof fn last_word_is_shown(history: History, slot: Slot, last: Answer) {
   require history.answers.has(last), is_last_word(history, last), still_fits(history, last, slot)
   require last.is_for_date
     or (last.response is not :no and not has_answer_for_date(history, slot, last.address))
 
-  claim judge(history, slot, last.address) == shown_as(last.response)
+  claim status_by_all_answers(history, slot, last.address) == shown_as(last.response)
 
   spec theirs = history.answers.filter(answer => answer.address == last.address)
   prove theirs.has(last) and stands(history, last, slot) and not is_unmatched(history, last)
@@ -67,10 +72,10 @@ pub proof fn maybe_is_taken_back(history: History, slot: Slot, maybe: Answer, le
     }
   }
 
-  claim judge(history, slot, maybe.address) is :declined | :ask_again
+  claim status_by_all_answers(history, slot, maybe.address) is :declined | :ask_again
     or any later in history.answers {
       later.address == maybe.address
-        and shown_as(later.response) == judge(history, slot, maybe.address)
+        and shown_as(later.response) == status_by_all_answers(history, slot, maybe.address)
         and was_offered(history, later, slot)
         and has_held_since(history, later, slot)
         and any no in history.answers { leaves_after(no, maybe) and later.sent > no.sent }
@@ -79,7 +84,7 @@ pub proof fn maybe_is_taken_back(history: History, slot: Slot, maybe: Answer, le
   spec theirs = history.answers.filter(answer => answer.address == maybe.address)
   prove theirs.has(maybe) and stands(history, maybe, slot)
   prove counted_until_leaving(history, theirs, maybe, slot)
-  prove is_withdrawn(history, theirs, maybe, slot)
+  prove is_date_answer_taken_back(history, theirs, maybe, slot)
   if deciding_answer(history, theirs, slot) is some(deciding) and deciding.response is not :no {
     prove theirs.has(deciding) and stands(history, deciding, slot)
     prove is_after_leaving(theirs, maybe, deciding)
@@ -96,8 +101,8 @@ pub proof fn only_a_yes_confirms(before: History, answers: List<Answer>, slot: S
     if yes.address == said.address and yes.response is :yes { yes.sent < said.sent }
   }
 
-  claim if judge(History { ..before, answers }, slot, said.address) is :confirmed {
-    judge(before, slot, said.address) is :confirmed
+  claim if status_by_all_answers(History { ..before, answers }, slot, said.address) is :confirmed {
+    status_by_all_answers(before, slot, said.address) is :confirmed
   }
 
   spec after = History { ..before, answers }
@@ -140,17 +145,18 @@ proof fn yes_decided_before(
     and was.response is :yes
     and not is_in_doubt(a, xs, was, slot)
 
-  if last_for_date(b, ys, slot) is some(own) and not is_withdrawn(b, ys, own, slot) {
+  if last_for_date(b, ys, slot) is some(own) and not is_date_answer_taken_back(b, ys, own, slot) {
     date_answer_was_last(a, b, xs, ys, slot, said)
   } else {
     series_yes_was_last(a, b, xs, ys, slot, said, yes)
     date_answer_was_last(a, b, xs, ys, slot, said)
     if last_for_series(a, xs, slot) is some(was) {
-      prove not is_replaced(xs, was)
+      prove not is_series_answer_taken_back(xs, was)
       doubt_only_grows(a, b, xs, ys, slot, said, was, yes)
       if last_for_date(a, xs, slot) is some(x) and last_for_date(b, ys, slot) is some(y) {
-        prove is_withdrawn(b, ys, y, slot) and not is_uncovered(b, ys, yes, slot)
-        yes_was_not_uncovered(a, b, xs, ys, slot, said, was, yes)
+        prove is_date_answer_taken_back(b, ys, y, slot)
+          and not is_too_old_to_fall_back_on(b, ys, yes, slot)
+        yes_was_not_too_old(a, b, xs, ys, slot, said, was, yes)
         if y.response is :undecided {
           prove every no in ys {
             if declines_series(no) and counts_for_series(b, ys, no, slot) {
@@ -188,7 +194,7 @@ proof fn series_yes_was_last(
 ) {
   require gains_no_yes(xs, ys, said), are_judged_alike(a, b, ys, slot)
   require last_for_series(b, ys, slot) == yes, yes.response is :yes
-  require not is_in_doubt(b, ys, yes, slot), not is_replaced(ys, yes)
+  require not is_in_doubt(b, ys, yes, slot), not is_series_answer_taken_back(ys, yes)
 
   claim are_alike(last_for_series(a, xs, slot), yes)
 
@@ -200,7 +206,7 @@ proof fn series_yes_was_last(
   }
 }
 
-proof fn yes_was_not_uncovered(
+proof fn yes_was_not_too_old(
   a: History,
   b: History,
   xs: [Answer],
@@ -215,9 +221,9 @@ proof fn yes_was_not_uncovered(
     if own.is_for_date and stands(b, own, slot) { xs.has(own) }
   }
 
-  require not is_uncovered(b, ys, y, slot), y.sent < said.sent
+  require not is_too_old_to_fall_back_on(b, ys, y, slot), y.sent < said.sent
 
-  claim not is_uncovered(a, xs, x, slot)
+  claim not is_too_old_to_fall_back_on(a, xs, x, slot)
 
   prove every own in xs {
     if is_in_doubt(a, xs, own, slot) { is_in_doubt(b, ys, own, slot) }
