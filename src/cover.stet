@@ -62,7 +62,7 @@ pub fn arrange(mailbox: Mailbox, window: Window, preferred: [Text], now: Moment)
 fn refuse_strangers(mailbox: Mailbox, addresses: [Text]) {
   claim succeeds == every address in addresses { is_attendee(mailbox, address) }
 
-  strangers = Set.of(addresses).keys().filter(address => not mailbox.has_invited(address))
+  strangers = Set.of(addresses).keys().filter(address => not mailbox.has_attendee(address))
   if not strangers.is_empty() {
     fail Refusal { reason: "no invitation has {strangers.join(" or ")} as an attendee" }
   }
@@ -71,9 +71,11 @@ fn refuse_strangers(mailbox: Mailbox, addresses: [Text]) {
 spec fn is_attendee(mailbox: Mailbox, address: Text) -> Bool {
   any _, notices in mailbox.by_series {
     any told in notices {
-      (told.body is :plan(plan) and includes(plan.duty.people, address))
-        or (told.body is :event(event) and includes(event.duty.people, address))
-        or told.bystanders.has(address)
+      match told.body {
+        :plan(plan, extras) => includes(plan.duty.people, address) or extras.bystanders.has(address)
+        :event(event, bystanders) => includes(event.duty.people, address) or bystanders.has(address)
+        else => false
+      }
     }
   }
 }

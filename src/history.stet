@@ -1,7 +1,7 @@
 // All that has been said about one date of a series, and which of it is in force.
 part proofs/in_force
 
-import ./notice { Duty, DutyKey, Person, Response, Revision, includes }
+import ./notice { Duty, DutyKey, Edition, Person, Response, Revision, includes }
 
 pub data Slot { start: Moment, length: Duration }
 
@@ -37,11 +37,11 @@ pub data Version {
   has_own_time: Bool = false,
   is_in_rule: Bool = false,
   has_exdate: Bool = false,
-  carries: (Revision, Moment)? = none,  // any invitation to this date that's in the same message
+  carries: Edition? = none,  // any invitation to this date that's in the same message
 }
 
 pub fn Version.is_carried_by(self, whole: Version) -> Bool {
-  @source is :date_invitation and whole.carries == (@revision, @sent)
+  @source is :date_invitation and whole.carries == Edition { revision: @revision, sent: @sent }
 }
 
 pub data Removal { revision: Revision, address: Text, is_for_date: Bool }

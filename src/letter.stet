@@ -149,13 +149,13 @@ pub fn Letter.says(self, told: Notice) -> Bool {
   zone = @plan.zone
   date = told.recurrence.map(start => zone.date_of(start))
   if @purpose is :invitation and @date is none and date is some(one) {
-    return told.body is :event(event) and is_same_event(event, @plan.event_on(one), zone)
+    return told.body is :event(event, _) and is_same_event(event, @plan.event_on(one), zone)
   }
 
   people = @event.duty.people
   date == @date and match told.body {
-    :plan(plan) => @purpose is :invitation and is_same_plan(plan, @plan)
-    :event(event) => @purpose is :invitation and is_same_event(event, @event, zone)
+    :plan(plan, _) => @purpose is :invitation and is_same_plan(plan, @plan)
+    :event(event, _) => @purpose is :invitation and is_same_event(event, @event, zone)
     :cancellation => @purpose is :cancellation
     :removal(addresses) =>
       @purpose is :removal and addresses == people.map(person => person.address)

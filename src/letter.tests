@@ -89,7 +89,7 @@ fn posting(notices: [Notice], letters: [Letter]) -> List<Notice> {
 
 test "every kind of letter reads back, whatever the clocks do" {
   var notices = series_from(each(Start.all).line)
-  :plan(plan) = copy notices[0].body else panic("a plan")
+  :plan(plan, _) = copy notices[0].body else panic("a plan")
   second = plan.first.plus_days(7) else panic("a date")
   now = january(7).start_of_day() + 300ms
   bo = Person { address: "bo@x.org", name: "Bo" }

@@ -27,8 +27,8 @@ pub fn Mailbox.of(texts: [Text]) -> Mailbox {
 pub fn Mailbox.about(self, series: Str) -> [Notice] { @by_series.get(series) else return [] }
 
 // Says whether any invitation has this attendee, even one that isn't in force.
-pub fn Mailbox.has_invited(self, address: Str) -> Bool {
-  @by_series.any((_, notices) => notices.any(told => told.invites(address)))
+pub fn Mailbox.has_attendee(self, address: Str) -> Bool {
+  @by_series.any((_, notices) => notices.any(told => told.has_attendee(address)))
 }
 
 pub proof fn order_is_ignored(a: [Text], b: [Text]) {

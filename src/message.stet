@@ -1,7 +1,9 @@
 // Reads invitations, replies and cancellations (RFC 5546) as notices.
 import time { Date }
 import ./ical { Component, Problem, Property, excerpt }
-import ./notice { Body, Duty, Event, Need, Notice, Person, Plan, Reply, Response, Revision, Weeks }
+import ./notice {
+  Body, Duty, Event, Extras, Need, Notice, Person, Plan, Reply, Response, Revision, Weeks,
+}
 import ./times { Time, TimeZone }
 
 type Method = request | cancel | reply | counter
@@ -35,7 +37,7 @@ pub fn read(text: Str) -> Message {
 
   if events.is_empty() { return ignored("a message with no events") }
   var notices = events.flat_map(event => read_notices(method, event, calendar))
-  attach_exceptions(edit notices)
+  attach_changes(edit notices)
   Message { notices }
 }
 
@@ -77,30 +79,43 @@ fn counter_warning(event: Component) -> Text {
   "{series}ignored a COUNTER message{whose}"
 }
 
-// An invitation to a series doesn't undo the changes to single dates that are sent along with it,
-// even those with lower numbers, except by an EXDATE. One with a higher number came after it, so
-// it's no part of it.
-fn attach_exceptions(edit notices: List<Notice>) {
+// Tells each invitation to a series of the changes to single dates that are sent along with it.
+fn attach_changes(edit notices: List<Notice>) {
   dated = notices
     .filter(notice => notice.recurrence is not none)
     .sorted_by(notice => (notice.revision, notice.body is :cancellation, notice.sent))
     .group_by(notice => notice.series)
   for edit notice in notices {
-    if edit notice.body is :plan(plan) and dated.get(notice.series) is some(changes) {
+    revision = notice.revision
+    if edit notice.body is :plan(plan, extras) and dated.get(notice.series) is some(changes) {
       for change in changes {
         date = plan.zone.date_of(change.recurrence else panic("only dated notices were kept"))
-        if change.body is :event(_) { notice.carries[date] = (change.revision, change.sent) }
-        if change.revision > notice.revision { continue }
-        for address in change.bystanders {
-          if not plan.duty.has(address) { notice.bystanders.push_unique(address) }
-        }
 
-        if change.revision < notice.revision and notice.exdates.has(date) { continue }
-        if change.body is :event(event) { plan.exceptions[date] = some(event) }
-        if change.body is :cancellation { plan.exceptions[date] = none }
+        // The warnings need to know of each invitation that it carries, whatever its number.
+        if change.body is :event(_, _) { extras.carried[date] = change.edition() }
+
+        // A change with a higher number came after the invitation, so it's no part of it.
+        if change.revision > revision { continue }
+        adopt_bystanders(edit extras, plan, change)
+        is_deleted = change.revision < revision and extras.exdates.has(date)
+        if not is_deleted { keep_as_exception(edit plan, date, change) }
       }
     }
   }
+}
+
+// A room that's booked for just one date may still answer the whole invitation.
+fn adopt_bystanders(edit extras: Extras, plan: Plan, change: Notice) {
+  for address in change.bystanders() {
+    if not plan.duty.has(address) { extras.bystanders.push_unique(address) }
+  }
+}
+
+// An invitation doesn't undo a change that it carries, even one with a lower number, unless it has
+// an EXDATE for that date.
+fn keep_as_exception(edit plan: Plan, date: Date, change: Notice) {
+  if change.body is :event(event, _) { plan.exceptions[date] = some(event) }
+  if change.body is :cancellation { plan.exceptions[date] = none }
 }
 
 fn read_notices(method: Method, event: Component, calendar: Component) -> List<Notice> {
@@ -111,8 +126,12 @@ fn read_notices(method: Method, event: Component, calendar: Component) -> List<N
     :reply => answering(event).map(attendee => Body.reply(read_reply(attendee, event, calendar)))
     :counter => if read_counter_reply(event) is some(reply) { [:reply(reply)] } else { [] }
     :request | :cancel if is_canceled => [:cancellation]
-    :request if recurrence is none => [:plan(read_plan(event, calendar))]
-    :request => [:event(read_event(event, calendar))]
+    :request if recurrence is none => {
+      plan = read_plan(event, calendar)
+      exdates = Set.of(plan.exceptions.keys())
+      [:plan(plan, Extras { bystanders: read_bystanders(event), exdates })]
+    }
+    :request => [:event(read_event(event, calendar), read_bystanders(event))]
     :cancel => {
       addresses = read_people(event).map(person => person.address)
       if addresses.is_empty() { [:cancellation] } else { [:removal(addresses)] }
@@ -121,11 +140,7 @@ fn read_notices(method: Method, event: Component, calendar: Component) -> List<N
 
   sent = TimeZone.utc().moment_of(read_time(event.required("DTSTAMP"), calendar))
   revision = read_revision(event)
-  bodies.map(body => {
-    exdates: Set<Date> = if body is :plan(plan) { Set.of(plan.exceptions.keys()) } else { Set() }
-    bystanders: List<Text> = if body is :plan(_) | :event(_) { read_bystanders(event) } else { [] }
-    Notice { series, revision, sent, recurrence, body, exdates, bystanders }
-  })
+  bodies.map(body => Notice { series, revision, sent, recurrence, body })
 }
 
 fn read_series(event: Component) -> Text {

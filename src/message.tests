@@ -5,7 +5,7 @@ fn notices_in(method: Str, events: Str) -> List<Notice> { read(calendar(method, 
 fn body_of(method: Str, lines: Str) -> Body { notices_in(method, event(0, lines))[0].body }
 
 fn plan_of(lines: Str) -> Plan {
-  :plan(plan) = body_of("REQUEST", lines) else panic("not a plan")
+  :plan(plan, _) = body_of("REQUEST", lines) else panic("not a plan")
   plan
 }
 
@@ -83,7 +83,7 @@ test "an invitation includes the older changes that it's sent with, and no newer
   events = event(1, "RECURRENCE-ID:{at(10, 10)}\n{duty(10, 11, "ann")}")
     + event(2, "{duty(3, 10, "ann")}\nRRULE:FREQ=WEEKLY")
     + event(3, "RECURRENCE-ID:{at(17, 10)}\n{duty(17, 11, "ann")}")
-  :plan(plan) = notices_in("REQUEST", events)[1].body else panic("not a plan")
+  :plan(plan, _) = notices_in("REQUEST", events)[1].body else panic("not a plan")
   expect plan.exceptions.keys() == [january(10)]
 }
 
@@ -111,7 +111,8 @@ test "a series' number is kept apart from a date's own" {
   (value, need) = each<(Str, Need)>(("0", 0), (" 2 ", 2), ("999", 999))
   lines = "{duty(3, 10, "ann")}\nx-rota-need:{value}"
   expect plan_of(lines).need == need and plan_of(lines).duty.own_need is none
-  :event(single) = body_of("REQUEST", "{lines}\nRECURRENCE-ID:{at(3, 10)}") else panic("an event")
+  :event(single, _) =
+    body_of("REQUEST", "{lines}\nRECURRENCE-ID:{at(3, 10)}") else panic("an event")
   expect single.duty.own_need == need
 }
 
@@ -160,10 +161,10 @@ test "a message with no METHOD is an invitation, unless it has one attendee who 
   if Set.of(named.map(each => each.0.who)).size == 1 and named.any(each => each.1.is_answer) {
     expect read(bare) fails Problem { .. }
   } else {
-    expect read(bare).notices[0].body is :plan(_)
+    expect read(bare).notices[0].body is :plan(_, _)
   }
 
-  for method in ["REQUEST", "PUBLISH"] { expect notices_in(method, events)[0].body is :plan(_) }
+  for method in ["REQUEST", "PUBLISH"] { expect notices_in(method, events)[0].body is :plan(_, _) }
 }
 
 test "a room is none of an invitation's people, even if it's listed twice or has no address" {
@@ -180,5 +181,5 @@ test "a room's marks mean nothing in a reply or a cancellation" {
   line = "ATTENDEE;CUTYPE=ROOM;ROLE=NON-PARTICIPANT;PARTSTAT=ACCEPTED:mailto:ann@x.org"
   expect body_of("CANCEL", line) is :removal(["ann@x.org"])
   expect body_of("REPLY", line) is :reply(Reply { address: "ann@x.org", response: :yes, .. })
-  expect notices_in(each("CANCEL", "REPLY"), event(0, line))[0].bystanders.is_empty()
+  expect notices_in(each("CANCEL", "REPLY"), event(0, line))[0].bystanders().is_empty()
 }

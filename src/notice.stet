@@ -210,32 +210,49 @@ pub data Reply {
   has_proposal: Bool = false,  // it came in a COUNTER, whose time isn't read
 }
 
+// The addresses of an invitation's attendees that take no part, such as rooms.
+pub type Bystanders = List<Text>
+
+// A message's number and stamp. The higher number is the newer, and then the later stamp.
+pub data Edition { revision: Revision, sent: Moment }
+
+Edition is Ordered
+
+// What was read along with a plan. None of it is written again.
+pub data Extras {
+  bystanders: Bystanders,
+  exdates: Set<Date>,                   // even those that an invitation to that date overrules
+  carried: Map<Date, Edition> = Map(),  // the newest invitation to each date in the same message
+}
+
 pub type Body =
-  | plan(Plan)    // an invitation to the whole series
-  | event(Event)  // an invitation to one date
+  | plan(Plan, Extras)        // an invitation to the whole series
+  | event(Event, Bystanders)  // an invitation to one date
   | cancellation
   | removal(List<Text>)  // these addresses are taken off, and the duty goes ahead
   | reply(Reply)
 
 // One VEVENT. If it's about one date, `recurrence` is when the weekly rule puts that date.
-pub data Notice {
-  series: Text,
-  revision: Revision,
-  sent: Moment,
-  recurrence: Time?,
-  body: Body,
-  exdates: Set<Date> = Set(),  // a plan's, even those that an event sent along with it overrules
-  // For a plan, the number and the stamp of each date's newest event that's sent along with it.
-  carries: Map<Date, (Revision, Moment)> = Map(),
-  // The addresses of an invitation's attendees that take no part, such as rooms.
-  bystanders: List<Text> = [],
-} where body is not :plan(_) or recurrence is none, body is not :event(_) or recurrence is not none
+pub data Notice { series: Text, revision: Revision, sent: Moment, recurrence: Time?, body: Body }
+  where body is not :plan(_, _) or recurrence is none,
+    body is not :event(_, _) or recurrence is not none
 
-// A plan's exceptions are left out, since each is also a notice of its own.
-pub fn Notice.invites(self, address: Str) -> Bool {
-  @bystanders.has(address) or match @body {
-    :plan(plan) => plan.duty.has(address)
-    :event(event) => event.duty.has(address)
+pub fn Notice.edition(self) -> Edition { Edition { revision: @revision, sent: @sent } }
+
+pub fn Notice.bystanders(self) -> [Text] {
+  match @body {
+    :plan(_, extras) => extras.bystanders
+    :event(_, bystanders) => bystanders
+    :cancellation | :removal(_) | :reply(_) => []
+  }
+}
+
+// Says whether this is an invitation that lists someone, even as a bystander. A plan's exceptions
+// are left out, since each is also a notice of its own.
+pub fn Notice.has_attendee(self, address: Str) -> Bool {
+  @bystanders().has(address) or match @body {
+    :plan(plan, _) => plan.duty.has(address)
+    :event(event, _) => event.duty.has(address)
     :cancellation | :removal(_) | :reply(_) => false
   }
 }

@@ -30,7 +30,7 @@ fn tie_breaker(plan: Plan) -> (Moment, Duration, notice.DutyKey, Int, Text) {
 }
 
 fn plan_in(invitation: Notice) -> read Plan {
-  :plan(plan) = invitation.body else panic("only invitations to the series were kept")
+  :plan(plan, _) = invitation.body else panic("only invitations to the series were kept")
   plan
 }
 
@@ -48,10 +48,10 @@ fn find_newest(invitations: [Notice]) -> Int? {
 
 // Takes the notices of one series. Returns none if its invitation isn't among them.
 pub fn Series.of(take notices: List<Notice>) -> Series? {
-  claim (result is none) == every each in old notices { each.body is not :plan(_) }
+  claim (result is none) == every each in old notices { each.body is not :plan(_, _) }
   claim if result is some(series) { series.holds(old notices) }
 
-  var invitations = notices.filter(each => each.body is :plan(_))
+  var invitations = notices.filter(each => each.body is :plan(_, _))
   invitations.swap(0, try find_newest(invitations))
   var series = Series {
     id: invitations[0].series,
@@ -68,7 +68,7 @@ pub fn Series.of(take notices: List<Notice>) -> Series? {
     invariant series.has_filed(started.for_every_date, (old notices)[..at])
 
     spec before = series
-    if each.body is not :plan(_) { series.add(each) }
+    if each.body is not :plan(_, _) { series.add(each) }
 
     // This makes the proof much quicker.
     proof filing_adds_one(before, series, started.for_every_date, old notices, at)
@@ -135,11 +135,11 @@ fn record(edit history: History, told: Notice, date: Date, zone: TimeZone) {
     sent: told.sent,
     source: :date_cancellation,
     service: none,
-    bystanders: told.bystanders,
+    bystanders: told.bystanders(),
   }
 
   match told.body {
-    :plan(plan) => {
+    :plan(plan, extras) => {
       service = plan.event_on(date).map(event => service_of(event, zone))
       usual = plan.usual_event(date)
       is_in_rule = plan.repeats_on(date)
@@ -152,11 +152,11 @@ fn record(edit history: History, told: Notice, date: Date, zone: TimeZone) {
         series_start: zone.moment_of(plan.usual_start(plan.first)),
         has_own_time,
         is_in_rule,
-        has_exdate: told.exdates.has(date),
-        carries: told.carries.get(date),
+        has_exdate: extras.exdates.has(date),
+        carries: extras.carried.get(date),
       })
     }
-    :event(event) => history.versions.push(Version {
+    :event(event, _) => history.versions.push(Version {
       ..blank,
       source: :date_invitation,
       service: service_of(event, zone),
@@ -260,7 +260,7 @@ fn Series.has_dropped(self, address: Str) -> Bool {
 // Returns the RECURRENCE-ID of the lowest-numbered invitation to this date that names this person.
 pub fn Series.first_id_for(self, date: Date, address: Str) -> Time? {
   theirs = (try @for_one_date.get(date)).filter(
-    each => each.body is :event(event) and event.duty.has(address)
+    each => each.body is :event(event, _) and event.duty.has(address)
   )
   lowest = try theirs.map(each => (each.revision, each.sent)).min()
 
@@ -276,7 +276,7 @@ fn Series.last_weekly_revision(self, invitation: Notice, date: Date) -> Int {
   var last = -1
   for each in @for_every_date {
     if each.revision <= invitation.revision
-        and each.body is :plan(plan)
+        and each.body is :plan(plan, _)
         and @plan.zone.as_written(plan.usual_start(date)) == id {
       last = max(last, each.revision)
     }

@@ -113,8 +113,8 @@ pub fn for_lost_cancellation(series: Series) -> Text? {
 pub fn for_replies(series: Series, notices: [Notice]) -> List<Text> {
   var invited = Set<Text>(), bystanders = Set<Text>(), warnings = List<Text>()
   for each in notices {
-    bystanders.extend(each.bystanders)
-    if each.body is :plan(plan) {
+    bystanders.extend(each.bystanders())
+    if each.body is :plan(plan, _) {
       invited.extend(plan.duty.people.map(person => person.address))
     }
   }

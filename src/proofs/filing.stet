@@ -47,33 +47,32 @@ pub proof fn weekly_time_is_as_told(a: Plan, b: Plan, date: Date, zone: TimeZone
 // What a message says of a date that it concerns, if it's an invitation or a cancellation.
 pub spec fn version_in(told: Notice, date: Date, zone: TimeZone) -> Version? {
   match told.body {
-    :plan(plan) => Version {
+    :plan(plan, extras) => Version {
       revision: told.revision,
       sent: told.sent,
       source: :series_invitation,
       service: planned(plan, date, zone),
-      bystanders: told.bystanders,
+      bystanders: extras.bystanders,
       terms: Terms { time: weekly_time(plan, date, zone), regulars: plan.duty.people },
       series_start: weekly_slot(plan, plan.first, zone).start,
       has_own_time: not is_weekly_date(plan, date)
         or planned(plan, date, zone)?.slot != weekly_slot(plan, date, zone),
       is_in_rule: is_weekly_date(plan, date),
-      has_exdate: told.exdates.has(date),
-      carries: told.carries.get(date),
+      has_exdate: extras.exdates.has(date),
+      carries: extras.carried.get(date),
     }
-    :event(event) => Version {
+    :event(event, bystanders) => Version {
       revision: told.revision,
       sent: told.sent,
       source: :date_invitation,
       service: service_from(event, zone),
-      bystanders: told.bystanders,
+      bystanders,
     }
     :cancellation => Version {
       revision: told.revision,
       sent: told.sent,
       source: if told.recurrence is none { :series_cancellation } else { :date_cancellation },
       service: none,
-      bystanders: told.bystanders,
     }
     :removal(_) | :reply(_) => none
   }
@@ -117,7 +116,7 @@ spec fn Series.has_filed(self, invitations: [Notice], notices: [Notice]) -> Bool
   opaque
   identical(
     @for_every_date,
-    invitations + notices.filter(told => told.recurrence is none and told.body is not :plan(_)),
+    invitations + notices.filter(told => told.recurrence is none and told.body is not :plan(_, _)),
   )
     and (every date: Date {
       identical(
@@ -155,7 +154,7 @@ proof fn filing_adds_one(
   require 0 <= at < notices.size,
     before.has_filed(invitations, notices[..at]),
     identical(after.plan, before.plan)
-  require if notices[at].body is :plan(_) {
+  require if notices[at].body is :plan(_, _) {
     identical(after, before)
   } else {
     after.has_added(before, notices[at])
@@ -176,7 +175,7 @@ proof fn all_are_filed(series: Series, invitations: [Notice], notices: [Notice])
 }
 
 pub spec fn invitations_in(notices: [Notice]) -> [Notice] {
-  notices.filter(told => told.body is :plan(_))
+  notices.filter(told => told.body is :plan(_, _))
 }
 
 pub spec fn is_among(told: Notice, notices: [Notice]) -> Bool {
@@ -193,7 +192,7 @@ pub spec fn Series.holds(self, notices: [Notice]) -> Bool {
   newest = @for_every_date.first() else return false
   0 <= at < invitations.size
     and identical(newest, invitations[at])
-    and newest.body is :plan(plan)
+    and newest.body is :plan(plan, _)
     and identical(plan, @plan)
     and newest.revision == @plan_revision
     and newest.series == @id
@@ -265,7 +264,7 @@ pub proof fn history_is_as_told(series: Series, notices: [Notice], date: Date) {
   flat_map_join(filed[..1], filed[1..], told => versions_in(told, date, series.plan.zone))
   prove series.history(date).versions.first() == series.plan_version(date)
   prove every told in notices {
-    if told.body is :plan(_) {
+    if told.body is :plan(_, _) {
       (told.revision, told.sent)
         <= (series.for_every_date[0].revision, series.for_every_date[0].sent)
     }

@@ -36,7 +36,8 @@ spec fn is_out_of_date(listing: Listing, history: History) -> Bool {
         and later.service is some(service)
         and service.slot != listing.slot
         and every own in history.versions {
-          later.carries != (own.revision, own.sent) or own.service?.slot != listing.slot
+          later.carries != Edition { revision: own.revision, sent: own.sent }
+            or own.service?.slot != listing.slot
         }
     }
 }
@@ -191,12 +192,12 @@ spec fn accepts(
 }
 
 spec fn is_weekly_at(told: Notice, date: Date, zone: TimeZone, slot: Slot) -> Bool {
-  told.body is :plan(plan) and weekly_slot(plan, date, zone) == slot
+  told.body is :plan(plan, _) and weekly_slot(plan, date, zone) == slot
 }
 
 spec fn leaves_on(told: Notice, date: Date, zone: TimeZone, slot: Slot, address: Str) -> Bool {
   match told.body {
-    :plan(_) | :event(_) => asks(told, date, zone, slot, address)
+    :plan(_, _) | :event(_, _) => asks(told, date, zone, slot, address)
     :cancellation => false
     :removal(addresses) => not addresses.has(address)
     :reply(_) => true
@@ -206,8 +207,8 @@ spec fn leaves_on(told: Notice, date: Date, zone: TimeZone, slot: Slot, address:
 // The message is an invitation that has this person on the duty at `slot`.
 spec fn asks(told: Notice, date: Date, zone: TimeZone, slot: Slot, address: Str) -> Bool {
   offered = match told.body {
-    :plan(plan) => planned(plan, date, zone)
-    :event(event) => some(service_from(event, zone))
+    :plan(plan, _) => planned(plan, date, zone)
+    :event(event, _) => some(service_from(event, zone))
     else => none
   }
 

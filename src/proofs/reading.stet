@@ -62,7 +62,7 @@ proof fn all_about_has(texts: [Text], id: Text) {
 }
 
 spec fn invitations_about(text: Text, id: Text) -> List<Notice> {
-  one_about(text, id).filter(told => told.body is :plan(_))
+  one_about(text, id).filter(told => told.body is :plan(_, _))
 }
 
 proof fn invitations_by_text(texts: [Text], id: Text) {

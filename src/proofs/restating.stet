@@ -46,8 +46,8 @@ pub proof fn start_can_be_restated(series: Series, notices: [Notice], date: Date
     }
   } by {
     // A date's own start comes from an invitation to it, or from a plan's exception.
-    if told.body is :event(event) { times.moment_can_be_restated(zone, event.start) }
-    if told.body is :plan(plan) {
+    if told.body is :event(event, _) { times.moment_can_be_restated(zone, event.start) }
+    if told.body is :plan(plan, _) {
       if plan.exceptions.get(date) is some(some(event)) {
         times.moment_can_be_restated(zone, event.start)
       }
@@ -127,11 +127,11 @@ pub proof fn removal_is_as_told(told: Notice, address: Text) {
 // The message is an invitation to the series or to one date, and says of it what `plan` does.
 pub spec fn agrees_with(told: Notice, plan: Plan) -> Bool {
   match told.body {
-    :plan(given) => identical(given, Plan { ..plan, exceptions: given.exceptions })
+    :plan(given, _) => identical(given, Plan { ..plan, exceptions: given.exceptions })
       and every date: Date {
         planned(given, date, plan.zone) == planned(plan, date, plan.zone)
       }
-    :event(event) => told.recurrence is some(start)
+    :event(event, _) => told.recurrence is some(start)
       and planned(plan, plan.zone.date_of(start), plan.zone) == service_from(event, plan.zone)
     else => false
   }
@@ -166,7 +166,7 @@ pub proof fn written_plan_is_current(saving: Saving, revision: Int, plan: Plan, 
 // Any invitation to the series keeps its weekly time, and whether this person is a regular.
 pub spec fn Saving.keeps_terms(self, address: Text) -> Bool {
   every told in @written {
-    if told.body is :plan(plan) {
+    if told.body is :plan(plan, _) {
       identical(plan.zone, @was.plan.zone)
         and (plan.first, plan.starts_at, plan.length)
           == (@was.plan.first, @was.plan.starts_at, @was.plan.length)

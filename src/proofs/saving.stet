@@ -24,7 +24,7 @@ pub spec fn are_merged(before: [Notice], written: [Notice], after: [Notice]) -> 
 }
 
 pub spec fn has_plan(notices: [Notice]) -> Bool {
-  any told in notices { told.body is :plan(_) }
+  any told in notices { told.body is :plan(_, _) }
 }
 
 pub proof fn plan_is_kept(saving: Saving) {
@@ -189,7 +189,7 @@ pub proof fn plan_is_newest(saving: Saving, revision: Int) {
   require saving.is_valid(), saving.is_at(revision), has_plan(saving.written)
 
   claim any told in saving.written {
-    told.body is :plan(plan) and identical(plan, saving.now.plan)
+    told.body is :plan(plan, _) and identical(plan, saving.now.plan)
   }
 
   plan_is_as_told(saving.now, saving.after)
@@ -200,12 +200,12 @@ proof fn plan_is_as_told(series: Series, notices: [Notice]) {
 
   claim any told in notices {
     told.revision == series.plan_revision
-      and told.body is :plan(plan)
+      and told.body is :plan(plan, _)
       and identical(plan, series.plan)
   }
 
   claim every told in notices {
-    told.body is not :plan(_) or told.revision <= series.plan_revision
+    told.body is not :plan(_, _) or told.revision <= series.plan_revision
   }
 }
 
