@@ -223,18 +223,21 @@ fn outdates(version: Version, answer: Answer, slot: Slot) -> Bool {
 
   // If one number was used for two times, an answer that doesn't say which counts for neither. An
   // answer to the series is to its weekly time, and may be older than a date's own.
-  is_reply_to(answer, version)
-    and (not is_at(version, slot) or (version.has_own_time and not answer.is_for_date))
+  if not is_reply_to(answer, version) { return false }
+  not is_at(version, slot)
+    or (not answer.is_for_date
+      and version.source is :series_invitation(terms)
+      and terms.has_own_time)
 }
 
 // Says whether `version` could be the message that `answer` was a reply to.
 pub fn is_reply_to(answer: Answer, version: Version) -> Bool {
   if version.revision != answer.revision { return false }
-  if not answer.is_for_date and version.source is not :series_invitation { return false }
   (start, length) = if answer.is_for_date {
     (version.service?.slot.start, version.service?.slot.length)
   } else {
-    (version.series_start, version.terms?.time.length)
+    :series_invitation(terms) = version.source else return false
+    (some(terms.first_start), some(terms.time.length))
   }
 
   (answer.quoted_start else start) == start and (answer.quoted_length else length) == length
@@ -262,7 +265,7 @@ fn has_lapsed(history: History, no: Answer) -> Bool {
 
   in_force = history.series_in_force_at(no.revision)
   has_been_off(history, no) or not history.versions.any(version => {
-    (version.revision, version.sent) == in_force and has_kept_terms(history, version, no)
+    version.edition() == in_force and has_kept_terms(history, version, no)
   })
 }
 
@@ -279,7 +282,7 @@ fn has_been_off(history: History, answer: Answer) -> Bool {
 
 // Says whether the series has gone on as `invitation` gave it, for the sender of `answer`.
 fn has_kept_terms(history: History, invitation: Version, answer: Answer) -> Bool {
-  terms = invitation.terms else return false
+  :series_invitation(terms) = invitation.source else return false
   was_regular = is_regular(terms, answer.address) and not history.removals.any(removal => {
     removal.address == answer.address
       and not removal.is_for_date
@@ -288,7 +291,7 @@ fn has_kept_terms(history: History, invitation: Version, answer: Answer) -> Bool
 
   history.versions.all(version => {
     if version.source is :series_cancellation { return version.revision < invitation.revision }
-    newer = version.terms else return true
+    :series_invitation(newer) = version.source else return true
     version.revision <= answer.revision
       or (newer.time == terms.time and is_regular(newer, answer.address) == was_regular)
   })

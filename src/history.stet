@@ -1,7 +1,7 @@
 // All that has been said about one date of a series, and which of it is in force.
 part proofs/in_force
 
-import ./notice { Duty, DutyKey, Edition, Person, Response, Revision, includes }
+import ./notice { Bystanders, Duty, DutyKey, Edition, Person, Response, Revision, includes }
 
 pub data Slot { start: Moment, length: Duration }
 
@@ -12,15 +12,31 @@ pub data Service { slot: Slot, duty: Duty }
 // A weekly time, as it would fall on this date. `start` can be compared across time zones.
 pub data WeeklyTime { weekday: Int, start: Moment, length: Duration }
 
-// What an invitation says of the series as a whole, whatever it says of this date.
-pub data Terms { time: WeeklyTime, regulars: List<Person> }
+// What an invitation to the series says, besides the service that it has on this date.
+pub data Terms {
+  time: WeeklyTime,
+  regulars: List<Person>,
+  first_start: Moment,  // when the weekly rule starts the series
+  is_in_rule: Bool,     // the weekly rule gives this date
+  has_own_time: Bool,   // this date has no service at the rule's time
+  has_exdate: Bool,     // an EXDATE names this date, even one that's overruled
+  carried: Edition?,    // any invitation to this date that's in the same message
+}
 
-// Where a version came from. Between two that have the same revision, the higher `rank` wins.
-pub table Source      | rank: Int {
-  series_invitation   | 0
-  date_invitation     | 1
-  date_cancellation   | 2
-  series_cancellation | 2
+// Where a version came from.
+pub type Source =
+  | series_invitation(Terms)
+  | date_invitation
+  | date_cancellation
+  | series_cancellation
+
+// Between two versions that have the same revision, the higher rank wins.
+pub fn Source.rank(self) -> Int {
+  match self {
+    :series_invitation(_) => 0
+    :date_invitation => 1
+    :date_cancellation | :series_cancellation => 2
+  }
 }
 
 // What one of the coordinator's messages says about this date.
@@ -28,20 +44,15 @@ pub data Version {
   revision: Revision,
   sent: Moment,
   source: Source,
-  service: Service?,            // none if the message has nothing on this date
-  bystanders: List<Text> = [],  // the attendees that take no part, such as rooms
-  // The rest are for an invitation to the series: its terms, when its first date starts, and
-  // whether this date is at some other time than its weekly one, is in its rule, or has an EXDATE.
-  terms: Terms? = none,
-  series_start: Moment? = none,
-  has_own_time: Bool = false,
-  is_in_rule: Bool = false,
-  has_exdate: Bool = false,
-  carries: Edition? = none,  // any invitation to this date that's in the same message
+  service: Service?,  // none if the message has nothing on this date
+  bystanders: Bystanders = [],
 }
 
-pub fn Version.is_carried_by(self, whole: Version) -> Bool {
-  @source is :date_invitation and whole.carries == Edition { revision: @revision, sent: @sent }
+pub fn Version.edition(self) -> Edition { Edition { revision: @revision, sent: @sent } }
+
+// Says whether this is an invitation to the date that was sent along with one on these terms.
+pub fn Version.is_carried_by(self, terms: Terms) -> Bool {
+  @source is :date_invitation and terms.carried == @edition()
 }
 
 pub data Removal { revision: Revision, address: Text, is_for_date: Bool }
@@ -71,7 +82,7 @@ fn Version.precedence(self) -> (Int, Int, Moment, List<(Slot, DutyKey)>) {
     content.push((service.slot, service.duty.key()))
   }
 
-  (@revision, @source.rank, @sent, content)
+  (@revision, @source.rank(), @sent, content)
 }
 
 // Only a newer invitation to the whole series brings a canceled series back. A date that has been
@@ -83,15 +94,15 @@ pub fn History.is_series_canceled(self) -> Bool {
 }
 
 fn History.has_series_after(self, revision: Revision) -> Bool {
-  @versions.any(version => version.source is :series_invitation and version.revision > revision)
+  @versions.any(version => version.source is :series_invitation(_) and version.revision > revision)
 }
 
-// Returns the number and the stamp of the newest invitation to the series, as of `revision`.
-pub fn History.series_in_force_at(self, revision: Revision) -> (Revision, Moment)? {
+// Finds the newest invitation to the series, as of `revision`.
+pub fn History.series_in_force_at(self, revision: Revision) -> Edition? {
   @versions
     .filter_map(version => {
-      is_known = version.terms is not none and version.revision <= revision
-      if is_known { (version.revision, version.sent) } else { none }
+      is_known = version.source is :series_invitation(_) and version.revision <= revision
+      if is_known { version.edition() } else { none }
     })
     .max()
 }
@@ -105,7 +116,7 @@ pub fn History.is_removed_since(self, revision: Revision, address: Str) -> Bool 
 // Says whether an answer has this version's number, and is to a date or else to a series'
 // invitation.
 fn Version.is_named_by(self, answer: Answer) -> Bool {
-  @revision == answer.revision and (answer.is_for_date or @source is :series_invitation)
+  @revision == answer.revision and (answer.is_for_date or @source is :series_invitation(_))
 }
 
 fn Version.gives_part_to(self, answer: Answer) -> Bool {
@@ -113,7 +124,8 @@ fn Version.gives_part_to(self, answer: Answer) -> Bool {
     return @service is some(service) and service.duty.has(answer.address)
   }
 
-  @terms is some(terms) and terms.regulars.any(person => person.address == answer.address)
+  @source is :series_invitation(terms)
+    and terms.regulars.any(person => person.address == answer.address)
 }
 
 // Says whether an answer is to an invitation in which its sender takes no part. If another with

@@ -7,7 +7,7 @@ import zone { LocalTime }
 import ./answers { Status }
 import ./history { Answer, History, Service, Slot }
 import ./mailbox { Mailbox }
-import ./notice { Edition, Need, Notice, Person, is_weekly_date }
+import ./notice { Need, Notice, Person, is_weekly_date }
 import ./series {
   Saving, Series, answers_in, concerns, date_is_untouched, history_is_as_told, is_history_of,
   is_just_for, plain_date_follows_plan, plan_is_kept, planned, removals_in, service_from,

@@ -144,17 +144,17 @@ fn record(edit history: History, told: Notice, date: Date, zone: TimeZone) {
       usual = plan.usual_event(date)
       is_in_rule = plan.repeats_on(date)
       has_own_time = not is_in_rule or service?.slot != slot_of(usual, zone)
-      history.versions.push(Version {
-        ..blank,
-        source: :series_invitation,
-        service,
-        terms: Terms { time: weekly_time(plan, date, zone), regulars: take usual.duty.people },
-        series_start: zone.moment_of(plan.usual_start(plan.first)),
-        has_own_time,
+      terms = Terms {
+        time: weekly_time(plan, date, zone),
+        regulars: take usual.duty.people,
+        first_start: zone.moment_of(plan.usual_start(plan.first)),
         is_in_rule,
+        has_own_time,
         has_exdate: extras.exdates.has(date),
-        carries: extras.carried.get(date),
-      })
+        carried: extras.carried.get(date),
+      }
+
+      history.versions.push(Version { ..blank, source: :series_invitation(terms), service })
     }
     :event(event, _) => history.versions.push(Version {
       ..blank,

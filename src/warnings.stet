@@ -1,7 +1,7 @@
 // Things in the messages that the coordinator should look into.
 import time { Date }
 import ./answers
-import ./history { Answer, History, Version }
+import ./history { Answer, History, Terms }
 import ./notice { Notice }
 import ./series { Series }
 
@@ -20,7 +20,7 @@ pub fn for_date(series: Str, date: Date, history: History) -> List<Text> {
   if history.newest() is some(newest) and newest.service is some(service) {
     is_ambiguous = history.versions.any(other => {
       other.revision == newest.revision
-        and other.source == newest.source
+        and other.source.rank() == newest.source.rank()
         and other.service is some(rival)
         and rival.slot != service.slot
     })
@@ -39,15 +39,22 @@ pub fn for_date(series: Str, date: Date, history: History) -> List<Text> {
 }
 
 fn cancellation_problem(history: History) -> Text? {
-  if not history.versions.any(version => version.is_in_rule or version.service is not none) {
+  is_a_date = history.versions.any(version => {
+    version.service is not none
+      or (version.source is :series_invitation(terms) and terms.is_in_rule)
+  })
+
+  if not is_a_date {
     if not history.versions.any(version => version.source is :date_cancellation) { return none }
     return "a cancellation names this day, which was never one of its dates"
   }
 
   in_force = try history.newest()
-  is_overruled = history.versions.any(version => {
-    (version.source is :date_cancellation or version.has_exdate)
-      and (version.sent > in_force.sent or in_force.is_carried_by(version))
+  is_overruled = history.versions.any(version => match version.source {
+    :date_cancellation => version.sent > in_force.sent
+    :series_invitation(terms) =>
+      terms.has_exdate and (version.sent > in_force.sent or in_force.is_carried_by(terms))
+    :date_invitation | :series_cancellation => false
   })
 
   if not is_overruled or history.current() is none { return none }
@@ -79,33 +86,31 @@ pub fn has_lost_rescheduling(series: Series, date: Date, history: History) -> Bo
   slot = in_force.service?.slot else return false
   history.versions.any(later => {
     if later.sent <= in_force.sent { return false }
-    has_moved = match later.service {
-      some(service) => service.slot != slot
-      none => is_on_other_days(series, date, later)
-    }
+    has_moved = later.service is some(service) and service.slot != slot
+    :series_invitation(terms) = later.source else return has_moved
 
     // The weekly time doesn't apply to a date whose exception is sent along with it.
-    has_moved
-      and not history.versions.any(own => own.is_carried_by(later) and own.service?.slot == slot)
+    (has_moved or (later.service is none and is_on_other_days(series, date, terms)))
+      and not history.versions.any(own => own.is_carried_by(terms) and own.service?.slot == slot)
   })
 }
 
 // Says whether an invitation lacks this date because it starts the series on another day.
-fn is_on_other_days(series: Series, date: Date, invitation: Version) -> Bool {
-  invitation.series_start is some(start)
-    and series.plan.zone.wall_at(start).date != series.plan.first
+fn is_on_other_days(series: Series, date: Date, terms: Terms) -> Bool {
+  series.plan.zone.wall_at(terms.first_start).date != series.plan.first
     and series.plan.repeats_on(date)
-    and not invitation.is_in_rule
+    and not terms.is_in_rule
 }
 
 // Warns of a series that goes ahead only because a later cancellation of it has a lower number.
 pub fn for_lost_cancellation(series: Series) -> Text? {
   history = series.history(series.plan.first)
-  (revision, sent) = try history.series_in_force_at(series.plan_revision)
-  is_overruled =
-    history.versions.any(version => version.source is :series_cancellation and version.sent > sent)
+  in_force = try history.series_in_force_at(series.plan_revision)
+  is_overruled = history.versions.any(
+    version => version.source is :series_cancellation and version.sent > in_force.sent
+  )
   if not is_overruled or history.is_series_canceled() { return none }
-  "{series.id}: it goes ahead by revision {revision}, though a later message cancels the series"
+  "{series.id}: it goes ahead by revision {in_force.revision}, though a later message cancels the series"
 }
 
 // Warns of proposed times, and of those who answered for the whole series though no invitation to

@@ -20,9 +20,9 @@ pub spec fn was_offered(history: History, answer: Answer, slot: Slot) -> Bool {
       and if answer.is_for_date {
         fits_quote(answer, slot.start, slot.length)
       } else {
-        version.source is :series_invitation
-          and not version.has_own_time
-          and fits_quote(answer, version.series_start, version.terms?.time.length)
+        version.source is :series_invitation(terms)
+          and not terms.has_own_time
+          and fits_quote(answer, terms.first_start, terms.time.length)
       }
   }
 }
@@ -77,8 +77,8 @@ spec fn was_not_off_then(history: History, answer: Answer) -> Bool {
 spec fn is_newest_at(history: History, version: Version, revision: Int) -> Bool {
   version.revision <= revision and every other in history.versions {
     other.revision > revision
-      or (other.revision, other.source.rank, other.sent)
-        <= (version.revision, version.source.rank, version.sent)
+      or (other.revision, other.source.rank(), other.sent)
+        <= (version.revision, version.source.rank(), version.sent)
   }
 }
 
@@ -120,8 +120,8 @@ spec fn could_answer(answer: Answer, version: Version) -> Bool {
     and if answer.is_for_date {
       fits_quote(answer, version.service?.slot.start, version.service?.slot.length)
     } else {
-      version.source is :series_invitation
-        and fits_quote(answer, version.series_start, version.terms?.time.length)
+      version.source is :series_invitation(terms)
+        and fits_quote(answer, terms.first_start, terms.time.length)
     }
 }
 
@@ -145,11 +145,11 @@ spec fn is_last_word_for_series(history: History, answer: Answer) -> Bool {
 spec fn has_series_held_since(history: History, answer: Answer) -> Bool {
   any asked in history.versions {
     asked.revision == answer.revision
-      and asked.terms is some(terms)
+      and asked.source is :series_invitation(terms)
       and every version in history.versions {
         if version.revision >= answer.revision {
           version.source is not :series_cancellation
-            and if version.terms is some(newer) {
+            and if version.source is :series_invitation(newer) {
               newer.time == terms.time and lists(newer.regulars, answer.address)
             }
         }
@@ -163,12 +163,12 @@ spec fn has_series_changed_since(history: History, answer: Answer) -> Bool {
   any later in history.versions {
     later.revision > answer.revision
       and (later.source is :series_cancellation
-        or later.terms is some(newer)
+        or later.source is :series_invitation(newer)
           and (any asked in history.versions {
-            asked.revision == answer.revision and asked.terms is not none
+            asked.revision == answer.revision and asked.source is :series_invitation(_)
           })
           and every asked in history.versions {
-            if asked.revision == answer.revision and asked.terms is some(terms) {
+            if asked.revision == answer.revision and asked.source is :series_invitation(terms) {
               newer.time != terms.time
                 or (lists(terms.regulars, answer.address)
                   and not lists(newer.regulars, answer.address))
@@ -182,7 +182,7 @@ spec fn is_to_newest(history: History, answer: Answer, slot: Slot) -> Bool {
   was_offered(history, answer, slot)
     and (every removal in history.removals { removal.revision < answer.revision })
     and any newest in history.versions {
-      newest.source is :series_invitation | :date_invitation
+      newest.source is :series_invitation(_) | :date_invitation
         and newest.revision == answer.revision
         and every other in history.versions { other == newest or other.revision < newest.revision }
     }

@@ -50,16 +50,18 @@ pub spec fn version_in(told: Notice, date: Date, zone: TimeZone) -> Version? {
     :plan(plan, extras) => Version {
       revision: told.revision,
       sent: told.sent,
-      source: :series_invitation,
+      source: :series_invitation(Terms {
+        time: weekly_time(plan, date, zone),
+        regulars: plan.duty.people,
+        first_start: weekly_slot(plan, plan.first, zone).start,
+        is_in_rule: is_weekly_date(plan, date),
+        has_own_time: not is_weekly_date(plan, date)
+          or planned(plan, date, zone)?.slot != weekly_slot(plan, date, zone),
+        has_exdate: extras.exdates.has(date),
+        carried: extras.carried.get(date),
+      }),
       service: planned(plan, date, zone),
       bystanders: extras.bystanders,
-      terms: Terms { time: weekly_time(plan, date, zone), regulars: plan.duty.people },
-      series_start: weekly_slot(plan, plan.first, zone).start,
-      has_own_time: not is_weekly_date(plan, date)
-        or planned(plan, date, zone)?.slot != weekly_slot(plan, date, zone),
-      is_in_rule: is_weekly_date(plan, date),
-      has_exdate: extras.exdates.has(date),
-      carries: extras.carried.get(date),
     }
     :event(event, bystanders) => Version {
       revision: told.revision,

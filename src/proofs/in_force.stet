@@ -4,8 +4,8 @@ part of history
 // The first version is from an invitation to the series, and no other such is newer.
 pub spec fn History.starts_with_plan(self) -> Bool {
   first = @versions.first() else return false
-  first.source is :series_invitation and every other in @versions {
-    other.source is not :series_invitation
+  first.source is :series_invitation(_) and every other in @versions {
+    other.source is not :series_invitation(_)
       or (other.revision, other.sent) <= (first.revision, first.sent)
   }
 }
@@ -16,7 +16,7 @@ pub spec fn have_same_versions(a: History, b: History) -> Bool {
     and (every version in a.versions { b.versions.has(version) })
     and (every version in b.versions { a.versions.has(version) })
     and every version in a.versions {
-      version.source is :series_invitation | :date_invitation or version.service is none
+      version.source is :series_invitation(_) | :date_invitation or version.service is none
     }
 }
 
@@ -29,7 +29,7 @@ pub proof fn plan_wins_its_ties(history: History) {
   require history.starts_with_plan()
 
   claim history.newest() is some(newest)
-    and (newest.source is not :series_invitation or newest == history.versions[0])
+    and (newest.source is not :series_invitation(_) or newest == history.versions[0])
 }
 
 // Apart from that first version, the order of a history doesn't matter.

@@ -35,9 +35,10 @@ spec fn is_out_of_date(listing: Listing, history: History) -> Bool {
       later.sent > in_force.sent
         and later.service is some(service)
         and service.slot != listing.slot
-        and every own in history.versions {
-          later.carries != Edition { revision: own.revision, sent: own.sent }
-            or own.service?.slot != listing.slot
+        and if later.source is :series_invitation(terms) {
+          every own in history.versions {
+            terms.carried != own.edition() or own.service?.slot != listing.slot
+          }
         }
     }
 }

@@ -84,11 +84,7 @@ proof fn same_answers_decide(a: History, b: History, xs: [Answer], ys: [Answer],
 
 // Someone stands where they did if all that's new is about other people, or says the same again.
 pub proof fn status_is_kept(before: History, after: History, slot: Slot, address: Str) {
-  require before.starts_with_plan(), before.versions[0].terms is not none
-  require every version in before.versions {
-    version.terms is none or version.source is :series_invitation
-  }
-
+  require before.starts_with_plan()
   require every answer in before.answers { answer.address != address or after.answers.has(answer) }
   require every answer in after.answers { answer.address != address or before.answers.has(answer) }
   require adds_only_others(
@@ -144,11 +140,13 @@ pub proof fn others_change_nothing(
 }
 
 spec fn is_newest_series(history: History, newest: Version) -> Bool {
-  history.versions.has(newest) and newest.terms is not none and every other in history.versions {
-    other.terms is none
-      or other.revision < newest.revision
-      or (other.revision == newest.revision and other.sent <= newest.sent)
-  }
+  history.versions.has(newest)
+    and newest.source is :series_invitation(_)
+    and every other in history.versions {
+      other.source is not :series_invitation(_)
+        or other.revision < newest.revision
+        or (other.revision == newest.revision and other.sent <= newest.sent)
+    }
 }
 
 // The new messages take other people off, or invite this person to what they're already on.
@@ -178,9 +176,11 @@ pub spec fn restates(
   address: Str,
 ) -> Bool {
   (every answer in history.answers { answer.revision < version.revision })
-    and version.source is :series_invitation | :date_invitation
+    and version.source is :series_invitation(_) | :date_invitation
     and offers(version, slot, address)
-    and if version.terms is some(terms) { repeats_terms(history, newest, terms, address) }
+    and if version.source is :series_invitation(terms) {
+      repeats_terms(history, newest, terms, address)
+    }
 }
 
 pub spec fn repeats_terms(history: History, newest: Version, terms: Terms, address: Str) -> Bool {
@@ -188,7 +188,7 @@ pub spec fn repeats_terms(history: History, newest: Version, terms: Terms, addre
     removal.address != address or removal.is_for_date or removal.revision < newest.revision
   }
 
-  newest.terms is some(before)
+  newest.source is :series_invitation(before)
     and before.time == terms.time
     and lists(terms.regulars, address) == (lists(before.regulars, address) and is_kept_on)
 }
@@ -213,7 +213,7 @@ proof fn answer_is_unmoved(
   prove has_been_off(before, answer) == has_been_off(after, answer)
   prove after.series_in_force_at(answer.revision) == in_force
   prove every version in after.versions {
-    if (version.revision, version.sent) == in_force { before.versions.has(version) }
+    if version.edition() == in_force { before.versions.has(version) }
   }
 
   prove every version in before.versions {
@@ -222,12 +222,11 @@ proof fn answer_is_unmoved(
 
   if not has_lapsed(before, answer) {
     if newest.revision <= answer.revision {
-      prove if newest.terms is not none { (newest.revision, newest.sent) == in_force }
-      prove if newest.terms is not none { has_kept_terms(after, newest, answer) }
+      prove if newest.source is :series_invitation(_) { newest.edition() == in_force }
+      prove if newest.source is :series_invitation(_) { has_kept_terms(after, newest, answer) }
     } else {
       prove every version in before.versions {
-        if (version.revision, version.sent) == in_force
-            and has_kept_terms(before, version, answer) {
+        if version.edition() == in_force and has_kept_terms(before, version, answer) {
           has_kept_terms(after, version, answer)
         }
       }

@@ -75,7 +75,7 @@ pub proof fn plain_date_follows_plan(series: Series, notices: [Notice], date: Da
   named_dates_are_as_told(series, notices)
   plan_wins_its_ties(history)
   prove every version in history.versions {
-    version.source is :series_invitation | :series_cancellation
+    version.source is :series_invitation(_) | :series_cancellation
   }
 
   prove history.newest() is some(newest) and newest == history.versions[0]

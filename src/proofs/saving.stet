@@ -107,8 +107,7 @@ proof fn merged_histories(
 // What's true of every history that's made from messages.
 pub spec fn is_well_formed(history: History) -> Bool {
   history.starts_with_plan() and every version in history.versions {
-    (version.terms is not none) == (version.source is :series_invitation)
-      and (version.source is :series_invitation | :date_invitation or version.service is none)
+    version.source is :series_invitation(_) | :date_invitation or version.service is none
   }
 }
 

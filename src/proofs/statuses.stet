@@ -324,9 +324,11 @@ spec fn still_fits(history: History, answer: Answer, slot: Slot) -> Bool {
     and has_held_since(history, answer, slot)
     and every version in history.versions {
       if version.revision == answer.revision {
-        version.source is :series_invitation | :date_invitation
+        version.source is :series_invitation(_) | :date_invitation
           and offers(version, slot, answer.address)
-          and (answer.is_for_date or not version.has_own_time)
+          and if version.source is :series_invitation(terms) {
+            answer.is_for_date or not terms.has_own_time
+          }
       }
     }
 }
