@@ -206,15 +206,20 @@ fn stands(history: History, answer: Answer, slot: Slot) -> Bool {
     was_offered(history, answer, slot) and has_held_since(history, answer, slot)
   }
 
-  history.versions.any(version => is_reply_to(answer, version) and invites(version, answer.address))
+  was_invited(history, answer)
     and not history.versions.any(version => outdates(version, answer, slot))
     and not history.is_removed_since(answer.revision, answer.address)
+}
+
+// Says whether `answer` could be a reply to a message that has its sender on this date.
+pub fn was_invited(history: History, answer: Answer) -> Bool {
+  history.versions.any(version => is_reply_to(answer, version) and version.invites(answer.address))
 }
 
 // Says whether `version` keeps `answer` from counting for a service at `slot`.
 fn outdates(version: Version, answer: Answer, slot: Slot) -> Bool {
   if version.revision > answer.revision {
-    return not is_at(version, slot) or not invites(version, answer.address)
+    return not is_at(version, slot) or not version.invites(answer.address)
   }
 
   if version.source is :date_cancellation | :series_cancellation {
@@ -231,13 +236,12 @@ fn outdates(version: Version, answer: Answer, slot: Slot) -> Bool {
 }
 
 // Says whether `version` could be the message that `answer` was a reply to.
-pub fn is_reply_to(answer: Answer, version: Version) -> Bool {
-  if version.revision != answer.revision { return false }
-  (start, length) = if answer.is_for_date {
-    (version.service?.slot.start, version.service?.slot.length)
-  } else {
-    :series_invitation(terms) = version.source else return false
-    (some(terms.first_start), some(terms.time.length))
+fn is_reply_to(answer: Answer, version: Version) -> Bool {
+  if not version.is_named_by(answer) { return false }
+  (start, length) = match version.source {
+    :series_invitation(terms) if not answer.is_for_date =>
+      (some(terms.first_start), some(terms.time.length))
+    else => (version.service?.slot.start, version.service?.slot.length)
   }
 
   (answer.quoted_start else start) == start and (answer.quoted_length else length) == length
@@ -245,10 +249,6 @@ pub fn is_reply_to(answer: Answer, version: Version) -> Bool {
 
 fn is_at(version: Version, slot: Slot) -> Bool {
   version.service is some(service) and service.slot == slot
-}
-
-fn invites(version: Version, address: Str) -> Bool {
-  version.service is some(service) and service.duty.has(address)
 }
 
 // Says whether a no to the series is over on this date. It refuses the invitation that was in force
@@ -276,14 +276,14 @@ fn has_been_off(history: History, answer: Answer) -> Bool {
   history.is_removed_since(answer.revision, answer.address) or history.versions.any(version => {
     version.revision > answer.revision
       and version.service is not none
-      and not invites(version, answer.address)
+      and not version.invites(answer.address)
   })
 }
 
 // Says whether the series has gone on as `invitation` gave it, for the sender of `answer`.
 fn has_kept_terms(history: History, invitation: Version, answer: Answer) -> Bool {
   :series_invitation(terms) = invitation.source else return false
-  was_regular = is_regular(terms, answer.address) and not history.removals.any(removal => {
+  was_regular = terms.has_regular(answer.address) and not history.removals.any(removal => {
     removal.address == answer.address
       and not removal.is_for_date
       and removal.revision >= invitation.revision
@@ -293,12 +293,8 @@ fn has_kept_terms(history: History, invitation: Version, answer: Answer) -> Bool
     if version.source is :series_cancellation { return version.revision < invitation.revision }
     :series_invitation(newer) = version.source else return true
     version.revision <= answer.revision
-      or (newer.time == terms.time and is_regular(newer, answer.address) == was_regular)
+      or (newer.time == terms.time and newer.has_regular(answer.address) == was_regular)
   })
-}
-
-fn is_regular(terms: Terms, address: Str) -> Bool {
-  terms.regulars.any(person => person.address == address)
 }
 
 // Steps 3 and 4: what a no to the series takes back.

@@ -23,6 +23,10 @@ pub data Terms {
   carried: Edition?,    // any invitation to this date that's in the same message
 }
 
+pub fn Terms.has_regular(self, address: Str) -> Bool {
+  @regulars.any(person => person.address == address)
+}
+
 // Where a version came from.
 pub type Source =
   | series_invitation(Terms)
@@ -49,6 +53,22 @@ pub data Version {
 }
 
 pub fn Version.edition(self) -> Edition { Edition { revision: @revision, sent: @sent } }
+
+// Says whether this version has someone on the date's duty, which a bystander never is.
+pub fn Version.invites(self, address: Str) -> Bool {
+  @service is some(service) and service.duty.has(address)
+}
+
+// Says whether an answer has this version's number, and is to a date or else to a series'
+// invitation.
+pub fn Version.is_named_by(self, answer: Answer) -> Bool {
+  @revision == answer.revision and (answer.is_for_date or @source is :series_invitation(_))
+}
+
+fn Version.gives_part_to(self, answer: Answer) -> Bool {
+  if answer.is_for_date { return @invites(answer.address) }
+  @source is :series_invitation(terms) and terms.has_regular(answer.address)
+}
 
 // Says whether this is an invitation to the date that was sent along with one on these terms.
 pub fn Version.is_carried_by(self, terms: Terms) -> Bool {
@@ -111,21 +131,6 @@ pub fn History.newest(self) -> read Version? { @versions.max_by(version => versi
 
 pub fn History.is_removed_since(self, revision: Revision, address: Str) -> Bool {
   @removals.any(removal => removal.revision >= revision and removal.address == address)
-}
-
-// Says whether an answer has this version's number, and is to a date or else to a series'
-// invitation.
-fn Version.is_named_by(self, answer: Answer) -> Bool {
-  @revision == answer.revision and (answer.is_for_date or @source is :series_invitation(_))
-}
-
-fn Version.gives_part_to(self, answer: Answer) -> Bool {
-  if answer.is_for_date {
-    return @service is some(service) and service.duty.has(answer.address)
-  }
-
-  @source is :series_invitation(terms)
-    and terms.regulars.any(person => person.address == answer.address)
 }
 
 // Says whether an answer is to an invitation in which its sender takes no part. If another with

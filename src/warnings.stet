@@ -63,13 +63,7 @@ fn cancellation_problem(history: History) -> Text? {
 
 fn answer_problem(history: History, answer: Answer) -> Str? {
   if answers.is_unmatched(history, answer) { return "but no invitation here matches that answer" }
-  is_invited = history.versions.any(version => {
-    answers.is_reply_to(answer, version)
-      and version.service is some(service)
-      and service.duty.has(answer.address)
-  })
-
-  if answer.is_for_date and not is_invited {
+  if answer.is_for_date and not answers.was_invited(history, answer) {
     "but it doesn't invite them on that date"
   } else {
     none
