@@ -39,7 +39,7 @@ test "accepting an old time doesn't confirm the new one, however late it's sent"
 }
 
 test "a longer duty is a rescheduled one" {
-  longer = invite_on(1, 10, 10, "ann").replace("PT1H", "PT2H")
+  longer = invite_on(1, 10, 10, "ann", minutes: 120)
   expect ann(accepted() + [longer]) == "confirmed ask_again confirmed"
 }
 
@@ -186,7 +186,7 @@ test "a no to the series outlasts changes to one date, and invitations that keep
     [invite_on(1, 10, 11, "ann"), together(invite(2, 10, "ann cy"), invite_on(2, 10, 11, "ann"))],
     [cancel(1, 10), invite(2, 10, "ann cy")],
     [invite(1, 10, "ann bo", "EXDATE:{at(10, 10)}"), invite_on(2, 10, 12, "ann")],
-    [invite(1, 10, "ann", "LOCATION:Hall").replace("COUNT=5", "COUNT=9")],
+    [invite(1, 10, "ann", "LOCATION:Hall", count: 9)],
     [
       invite(1, 11, "ann")
         .replace("DTSTART:{at(3, 11)}", "DTSTART;TZID=Europe/Paris:20270103T110000"),
@@ -198,8 +198,8 @@ test "a no to the series outlasts changes to one date, and invitations that keep
 test "a no to the series lapses for good on every date, even one that stays as it was" {
   change = each(
     invite(1, 11, "ann bo"),
-    invite(1, 10, "ann bo").replace("PT1H", "PT2H"),
-    invite(1, 10, "ann bo").replace("20270103", "20270102"),
+    invite(1, 10, "ann bo", minutes: 120),
+    invite(1, 10, "ann bo", first: 2),
     invite(1, 10, "ann bo")
       .replace("DTSTART:{at(3, 10)}", "DTSTART;TZID=Europe/Paris:20270103T100000"),
     invite(1, 10, "bo"),
@@ -283,7 +283,7 @@ fn accepting(day: Int?, hours: Int) -> Text {
 }
 
 test "if a length changed and its number didn't, only an answer that quotes the new one counts" {
-  longer = invite(0, 10, "ann", sent: 1).replace("PT1H", "PT4H")
+  longer = invite(0, 10, "ann", sent: 1, minutes: 240)
   texts = each<List<Text>>([longer], [first(), longer])
   day: Int? = each(none, 10)
   expect ann(texts + [accepting(day, hours: 1)]).words().get(1) == "ask_again"

@@ -4,10 +4,9 @@ import random
 import ./answers { Status }
 import ./cover
 import ./gaps
-import ./ical
 import ./mailbox { Mailbox }
 import ./report { Window }
-import ./samples { january }
+import ./samples { january, texts_of }
 
 type Sunday = Int where 0 <= it <= 2
 type Hour = Int where 9 <= it <= 11
@@ -297,10 +296,6 @@ fn printed_rota(texts: [Text]) -> Text {
   report.rota(Mailbox.of(texts), Window { today: january(1) }).text
 }
 
-fn texts_of(letters: [Letter]) -> List<Text> {
-  letters.flat_map(letter => ical.split_messages(letter.text()))
-}
-
 fn take_step(edit model: Model, edit texts: List<Text>, step: Step) {
   if step is :accept(sunday, name, pick)
       | :waver(sunday, name, pick)
@@ -327,7 +322,7 @@ fn take_step(edit model: Model, edit texts: List<Text>, step: Step) {
   expect_calendars_are_right(model.dates, letters)
   for letter in letters {
     expect letter.reads_back()
-    texts.extend(ical.split_messages(letter.text()))
+    texts.extend(texts_of([letter]))
   }
 
   if letters.is_empty() { return }
@@ -338,7 +333,7 @@ fn take_step(edit model: Model, edit texts: List<Text>, step: Step) {
 
 fn play(steps: [Step], seed: u64) {
   var model = Model.new()
-  var texts: List<Text> = [samples.invite(0, 10, "ann bo").replace("COUNT=5", "COUNT=3")]
+  var texts: List<Text> = [samples.invite(0, 10, "ann bo", count: 3)]
   var rng = random.new(seed)
   for step in steps { take_step(edit model, edit texts, step) }
   expect printed_rota(texts) == sundays.map(sunday => model.printed(sunday)).join("\n")
@@ -439,7 +434,7 @@ test "a move that stopped after the stand-in's letter is finished by running it 
   var texts: List<Text> = [samples.invite(0, 10, "ann"), samples.invite_on(1, 10, 10, "ann cy")]
   [for_stand_in, _] =
     letters_for(:move(none, 11), Mailbox.of(texts).about("coffee")) else panic("two")
-  texts.extend(ical.split_messages(for_stand_in.text()))
+  texts.extend(texts_of([for_stand_in]))
   [whole] = letters_for(:move(none, 11), Mailbox.of(texts).about("coffee")) else panic("one")
   expect whole.to == [person(:ann)]
   for day in [3, 10, 17] {
@@ -468,26 +463,33 @@ fn names_in(team: Team) -> Text {
 }
 
 fn Posted.text(self) -> Text {
-  text = match @mail {
+  minutes = if @is_long { 120 } else { 60 }
+  match @mail {
     :whole(hour, team, exception) => {
-      whole = samples.invite(@revision, hour, names_in(team), sent: @sent)
+      whole = samples.invite(@revision, hour, names_in(team), sent: @sent, minutes: minutes)
       (sunday, own_hour, own_team) = exception else return whole
       samples.together(
         whole,
-        samples.invite_on(@revision, day_of(sunday), own_hour, names_in(own_team)),
+        samples.invite_on(
+          @revision,
+          day_of(sunday),
+          own_hour,
+          names_in(own_team),
+          sent: 0,
+          minutes: minutes,
+        ),
       )
     }
     :single(sunday, hour, team) =>
-      samples.invite_on(@revision, day_of(sunday), hour, names_in(team))
-    :cancellation(sunday) => samples.cancel(@revision, sunday.map(one => day_of(one)))
-    :removal(sunday, name) => samples.remove(@revision, name.name, sunday.map(one => day_of(one)))
+      samples.invite_on(@revision, day_of(sunday), hour, names_in(team), @sent, minutes)
+    :cancellation(sunday) => samples.cancel(@revision, sunday.map(one => day_of(one)), @sent)
+    :removal(sunday, name) =>
+      samples.remove(@revision, name.name, sunday.map(one => day_of(one)), @sent)
     :answer(sunday, name, response, quoting) => {
       day = sunday.map(one => day_of(one))
       samples.reply(name.name, response, @revision, day, @sent, quoting.map(hour => Int(hour)))
     }
   }
-
-  if @is_long { text.replace("PT1H", "PT2H") } else { text }
 }
 
 // Lists where everyone but `changed` stands on each date.
@@ -549,10 +551,10 @@ test "of two invitations to a date that differ only in their numbers, the same o
 }
 
 test "of two invitations with one number and stamp, one is in force on every date" {
-  later_start = samples.invite(0, 10, "ann").replace("20270103", "20270110")
+  later_start = samples.invite(0, 10, "ann", first: 10)
   texts: List<Text> = [samples.invite(0, 11, "ann"), later_start]
-  written = letters_for(:add(none, :bo), Mailbox.of(texts).about("coffee"))[0].text()
-  for folder in [texts, texts.reversed(), texts + ical.split_messages(written)] {
+  written = letters_for(:add(none, :bo), Mailbox.of(texts).about("coffee"))
+  for folder in [texts, texts.reversed(), texts + texts_of(written)] {
     series = samples.series_of(folder)
     hours = [3, 10, 17].map(day => {
       series.history(january(day)).current().map(held => time.time_of_day(held.slot.start))
@@ -572,7 +574,7 @@ test "canceling one date leaves the rest of the printed rota as it was" (
   }
 
   before = printed_rota(texts).split_text("\n\n").list()
-  after = printed_rota(texts + ical.split_messages(letters[0].text())).split_text("\n\n").list()
+  after = printed_rota(texts + texts_of(letters)).split_text("\n\n").list()
   expect after.size == before.size
   for at, service in after {
     if at == sunday {
@@ -600,7 +602,7 @@ test "an answer that reply writes for a date is shown, whatever else the folder 
 
   for who in service.duty.people {
     letter = reply(Mailbox.of(texts).about("coffee"), date, who, response, Moment.epoch())
-    history = samples.series_of(texts + ical.split_messages(letter.text())).history(date)
+    history = samples.series_of(texts + texts_of([letter])).history(date)
     expect answers.status_as_volunteer(history, service.slot, who.address) == expected
   }
 }

@@ -3,9 +3,8 @@
 import time { Date, TimeOfDay }
 import ./answers { Status }
 import ./gaps
-import ./ical
 import ./notice { Person }
-import ./samples { january }
+import ./samples { january, texts_of }
 import ./series { Series }
 
 type Few = Int where 0 <= it <= 3
@@ -77,10 +76,6 @@ fn Change.letter(self, notices: [notice.Notice], date: Date) -> Letter {
     :decline(name) => changes.reply(notices, date, Person { address: address(name) }, :no, now())
     :need(people) => changes.need(notices, date, people, now())
   }
-}
-
-fn texts_of(letters: [Letter]) -> List<Text> {
-  letters.flat_map(letter => ical.split_messages(letter.text()))
 }
 
 fn Parish.texts(self) -> List<Text> {

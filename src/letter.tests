@@ -83,8 +83,7 @@ table Start     | line: Str {
 // Reads each letter's text back, and returns the notices with those that it holds.
 fn posting(notices: [Notice], letters: [Letter]) -> List<Notice> {
   expect letters.all(letter => letter.reads_back())
-  texts = letters.flat_map(letter => ical.split_messages(letter.text()))
-  notices + Mailbox.of(texts).about("coffee")
+  notices + Mailbox.of(samples.texts_of(letters)).about("coffee")
 }
 
 test "every kind of letter reads back, whatever the clocks do" {

@@ -3,7 +3,7 @@ import server/scenarios {
   CommandResult, check_all_or_nothing, check_concurrent, read_file, run_command, write_file,
 }
 import ./calendars { Calendar }
-import ./samples { about, counter, invite, january, replies, reply, team }
+import ./samples { about, counter, far_future, invite, january, replies, reply, team, team_on }
 
 // Runs a test's commands on a machine where Ann and Bo have been invited, and Ann has accepted.
 fn with_tool(scene: fn()) {
@@ -227,7 +227,7 @@ test "whatever fails, a change is made whole or not at all" with scenarios {
 test "reply answers the newest invitation, and outranks the sender's earlier answers"
     with scenarios {
   with_tool(() => {
-    write_file("mail/fast-clock.ics", reply("bo", :no, 0).replace("STAMP:2027", "STAMP:2099"))
+    write_file("mail/fast-clock.ics", reply("bo", :no, 0, sent: far_future))
     _ = posted("move mail coffee --on 2027-01-10 --at 08:00")
     expect posted("reply mail coffee --who bo@x.org --says yes")
       == "mail/coffee-r0-reply-bo_x_org.ics: send to pat@x.org\n"
@@ -342,7 +342,7 @@ test "nothing is written that would be read as another series" with scenarios {
 
 test "reply settles a duty that was made longer without a new number" with scenarios {
   with_tool(() => {
-    write_file("mail/longer.ics", invite(0, 10, "ann bo", sent: 1).replace("PT1H", "PT4H"))
+    write_file("mail/longer.ics", invite(0, 10, "ann bo", sent: 1, minutes: 240))
     _ = posted("reply mail coffee --who bo@x.org --says yes")
     expect run_command("show mail --to 2027-01-03").stdout
       .ends_with("  confirmed: bo@x.org\n  ask again: ann@x.org\n")
@@ -380,7 +380,7 @@ test "a no counts, however its sender's calendar spells their address" with scen
   with_tool(() => {
     _ = posted("add mail coffee --who {typed}@x.org")
     _ = posted("reply mail coffee --who {typed}@x.org --says yes")
-    write_file("mail/no.ics", reply(sent, :no, 1).replace("STAMP:2027", "STAMP:2099"))
+    write_file("mail/no.ics", reply(sent, :no, 1, sent: far_future))
     expect run_command("show mail --to 2027-01-03").stdout.contains("  declined: ")
   })
 }
@@ -488,7 +488,7 @@ test "a no to the series doesn't refuse a date that its sender was off at the ti
 test "a yes that's stamped in the future beats a real no, until reply records that" with scenarios {
   (on, option) = each<(Int?, Str)>((none, ""), (17, " --on 2027-01-17"))
   with_tool(() => {
-    write_file("mail/fast.ics", reply("ann", :yes, 0, on).replace("STAMP:2027", "STAMP:2099"))
+    write_file("mail/fast.ics", reply("ann", :yes, 0, on, sent: far_future))
     write_file("mail/real.ics", reply("ann", :no, 0, on, sent: 1))
     expect day(17) == untouched
     _ = posted("reply mail coffee{option} --who ann@x.org --says no")
@@ -544,7 +544,7 @@ test "gaps counts someone who's double-booked for neither service" with scenario
     team("c", "Coffee", "20270110T1000", "ann bo", rule: "COUNT=3", need: 2),
     team("s", "Sound", "20270110T1100", "ann"),
     team("w", "Washing up", "20270110T1130", "bo"),
-    about("c", samples.invite_on(1, 17, 11, "ann bo").replace("PT1H", "PT90M")),
+    about("c", samples.invite_on(1, 17, 11, "ann bo", minutes: 90)),
     about("c", reply("bo", :yes, 1, 17, sent: 1)),
     about("c", samples.cancel(2, 24)),
   ]
@@ -571,9 +571,12 @@ test "gaps counts someone who's double-booked for neither service" with scenario
 }
 
 test "gaps warns of a later cancellation of the series, even if it has no gaps" with scenarios {
-  texts = [team("vestry", "Coffee", "20270110T1000", "ann")] + replies("vestry", :yes, "ann")
-  canceled = about("vestry", samples.cancel(1).replace("20270101", "20270105"))
-  with_messages(texts.map(text => text.replace("SEQUENCE:0", "SEQUENCE:2")) + [canceled], () => {
+  texts = [
+    team("vestry", "Coffee", "20270110T1000", "ann", revision: 2),
+    about("vestry", reply("ann", :yes, 2)),
+    about("vestry", samples.cancel(1, sent: 5)),
+  ]
+  with_messages(texts, () => {
     expect run_command("gaps m") == CommandResult {
       stdout: "No gaps.\n",
       stderr: "rota: vestry: it goes ahead by revision 2, though a later message cancels the series\n",
@@ -814,7 +817,7 @@ test "someone who's preferred is passed over where they aren't free" with scenar
     [team("s", "Sound", "20270124T1100", "ed")],
     [team("s", "Sound", "20270124T1800", "ed flo")] + replies("s", :no, "ed"),
     [
-      about("a", samples.invite_on(1, 24, 10, "ann bo ed").replace("PT1H", "PT90M")),
+      about("a", samples.invite_on(1, 24, 10, "ann bo ed", minutes: 90)),
       about("a", samples.remove(2, "ed", 24)),
     ],
   )
@@ -895,24 +898,6 @@ test "being an organizer, replying or being taken off isn't being invited" with 
   })
 }
 
-// Ann has Coffee at 10:00 on the 10th and the 17th.
-fn coffee(people: Str = "ann") -> Text {
-  team("c", "Coffee", "20270110T1000", people, rule: "COUNT=2")
-}
-
-// An invitation to the 17th of that series. `start` is such as 1000.
-fn seventeenth(start: Str, people: Str) -> Text {
-  team("c", "Coffee", "20270117T{start}", people)
-    .replace("RRULE:FREQ=WEEKLY;COUNT=1", "RECURRENCE-ID;TZID=Europe/London:20270117T100000")
-}
-
-// Gives a first message another number, and stamps it on a day in January.
-fn revised(text: Str, revision: Int, stamped: Int) -> Text {
-  text
-    .replace("SEQUENCE:0", "SEQUENCE:{revision}")
-    .replace("DTSTAMP:20270101", "DTSTAMP:202701{stamped.zero_pad(2)}")
-}
-
 fn text_of(path: Str) -> Text { read_file(path) else panic("a saved message") }
 
 // Runs a command, and describes each message about one date by its RECURRENCE-ID and recipients.
@@ -927,36 +912,56 @@ fn ids_sent(arguments: Str) -> List<Text> {
 }
 
 test "a stand-in's update and cancellation name the duty that they hold" with scenarios {
-  with_messages([coffee(), revised(seventeenth("1000", "ann cy"), 1, 2)], () => {
-    expect posted("move m c --at 11:00") == """
-      m/c-r2-invitation-2027-01-17.ics: send to cy@x.org
-      m/c-r2-invitation.ics: send to ann@x.org
+  with_messages(
+    [
+      team("c", "Coffee", "20270110T1000", "ann", rule: "COUNT=2"),
+      team_on("c", "Coffee", "20270117T1000", "ann cy", revision: 1, sent: 2),
+    ],
+    () => {
+      expect posted("move m c --at 11:00") == """
+        m/c-r2-invitation-2027-01-17.ics: send to cy@x.org
+        m/c-r2-invitation.ics: send to ann@x.org
 
-      """
-    id = "RECURRENCE-ID;TZID=Europe/London:20270117T"
-    expect text_of("m/c-r2-invitation-2027-01-17.ics").contains("{id}100000")
-    expect posted("cancel m c --on 2027-01-17") == """
-      m/c-r3-cancellation-2027-01-17.ics: send to ann@x.org
-      m/c-r3-cancellation-2027-01-17-2.ics: send to cy@x.org
+        """
+      id = "RECURRENCE-ID;TZID=Europe/London:20270117T"
+      expect text_of("m/c-r2-invitation-2027-01-17.ics").contains("{id}100000")
+      expect posted("cancel m c --on 2027-01-17") == """
+        m/c-r3-cancellation-2027-01-17.ics: send to ann@x.org
+        m/c-r3-cancellation-2027-01-17-2.ics: send to cy@x.org
 
-      """
-    for_ann = text_of("m/c-r3-cancellation-2027-01-17.ics")
-    expect for_ann.contains("{id}110000")
-    expect text_of("m/c-r3-cancellation-2027-01-17-2.ics")
-      == for_ann.replace("{id}110000", "{id}100000")
-  })
+        """
+      for_ann = text_of("m/c-r3-cancellation-2027-01-17.ics")
+      expect for_ann.contains("{id}110000")
+      expect text_of("m/c-r3-cancellation-2027-01-17-2.ics")
+        == for_ann.replace("{id}110000", "{id}100000")
+    },
+  )
 }
 
 test "a stand-in on a date with its own time keeps their RECURRENCE-ID too" with scenarios {
-  with_messages([coffee(), revised(seventeenth("1500", "ann cy"), 1, 2)], () => {
-    expect ids_sent("move m c --at 11:00").is_empty()
-    expect ids_sent("move m c --on 2027-01-17 --at 16:00") == ["110000 ann", "100000 cy"]
-    expect ids_sent("drop m c --on 2027-01-17 --who cy@x.org") == ["100000 cy"]
-  })
+  with_messages(
+    [
+      team("c", "Coffee", "20270110T1000", "ann", rule: "COUNT=2"),
+      team_on(
+        "c",
+        "Coffee",
+        "20270117T1000",
+        "ann cy",
+        moved_to: "20270117T1500",
+        revision: 1,
+        sent: 2,
+      ),
+    ],
+    () => {
+      expect ids_sent("move m c --at 11:00").is_empty()
+      expect ids_sent("move m c --on 2027-01-17 --at 16:00") == ["110000 ann", "100000 cy"]
+      expect ids_sent("drop m c --on 2027-01-17 --who cy@x.org") == ["100000 cy"]
+    },
+  )
 }
 
 test "the weekly time's copy comes first, and then the others from the earliest" with scenarios {
-  with_messages([coffee()], () => {
+  with_messages([team("c", "Coffee", "20270110T1000", "ann", rule: "COUNT=2")], () => {
     for (who, at) in [("bo", "09:00"), ("cy", "11:00"), ("di", "10:30")] {
       _ = posted("add m c --on 2027-01-17 --who {who}@x.org")
       _ = posted("move m c --at {at}")
@@ -974,9 +979,9 @@ test "the weekly time's copy comes first, and then the others from the earliest"
 }
 
 test "a RECURRENCE-ID that's the weekly time in another zone needs no copy" with scenarios {
-  in_utc = seventeenth("1000", "ann cy")
+  in_utc = team_on("c", "Coffee", "20270117T1000", "ann cy")
     .replace("ID;TZID=Europe/London:20270117T100000", "ID:20270117T100000Z")
-  with_messages([coffee(), in_utc], () => {
+  with_messages([team("c", "Coffee", "20270110T1000", "ann", rule: "COUNT=2"), in_utc], () => {
     expect ids_sent("cancel m c --on 2027-01-17") == ["100000 ann, cy"]
   })
 }
@@ -1049,32 +1054,37 @@ test "a stand-in holds one duty at the time shown, or none if they're off" (
 ) with scenarios {
   set_time_limit(120s)
   moved = [Change.stand_in(:cy, :cy), Change.move_series(11)]
-  with_messages([coffee()], () => expect_stand_ins_hold_what_is_shown(before + moved + after))
+  with_messages(
+    [team("c", "Coffee", "20270110T1000", "ann", rule: "COUNT=2")],
+    () => expect_stand_ins_hold_what_is_shown(before + moved + after),
+  )
 }
 
 test "a newcomer who's asked along with an earlier stand-in keeps their own copy" with scenarios {
   hour = each<Hour>(9, 11)
-  with_messages([coffee()], () => expect_stand_ins_hold_what_is_shown([
-    :stand_in(:cy, :cy),
-    :move_series(hour),
-    :stand_down(:cy, :cy),
-    :stand_in(:cy, :di),
-    :move_series(12),
-    :move_series(10),
-    :cancel,
-  ]))
+  with_messages(
+    [team("c", "Coffee", "20270110T1000", "ann", rule: "COUNT=2")],
+    () => expect_stand_ins_hold_what_is_shown([
+      :stand_in(:cy, :cy),
+      :move_series(hour),
+      :stand_down(:cy, :cy),
+      :stand_in(:cy, :di),
+      :move_series(12),
+      :move_series(10),
+      :cancel,
+    ]),
+  )
 }
 
 const lost_time = "it goes ahead, though a later invitation gives it another time"
 
 test "show warns of a rescheduling that loses on its number" with scenarios {
-  numbered = coffee("ann bo").replace("END:VEVENT", "X-ROTA-NEED:2\nEND:VEVENT")
   texts = [
-    coffee(),
-    revised(numbered.replace("ATTENDEE:mailto:bo@x.org", ""), 1, 2),
-    revised(numbered, 2, 3),
-    revised(about("c", reply("bo", :yes, 0)), 2, 4),
-    revised(coffee().replace("T1000", "T1400"), 1, 5),
+    team("c", "Coffee", "20270110T1000", "ann", rule: "COUNT=2"),
+    team("c", "Coffee", "20270110T1000", "ann", rule: "COUNT=2", need: 2, revision: 1, sent: 2),
+    team("c", "Coffee", "20270110T1000", "ann bo", rule: "COUNT=2", need: 2, revision: 2, sent: 3),
+    about("c", reply("bo", :yes, 2, sent: 4)),
+    team("c", "Coffee", "20270110T1400", "ann", rule: "COUNT=2", revision: 1, sent: 5),
   ]
   with_messages(texts, () => {
     stdout = """
@@ -1094,10 +1104,10 @@ test "show warns of a rescheduling that loses on its number" with scenarios {
 
 test "gaps warns of one date that stays behind, though it isn't short" with scenarios {
   texts = [
-    coffee(),
-    revised(seventeenth("1000", "ann bo"), 1, 2),
-    revised(about("c", reply("bo", :yes, 0, 17, quoting: 10)), 1, 3),
-    revised(coffee().replace("T1000", "T1400"), 1, 5),
+    team("c", "Coffee", "20270110T1000", "ann", rule: "COUNT=2"),
+    team_on("c", "Coffee", "20270117T1000", "ann bo", revision: 1, sent: 2),
+    about("c", reply("bo", :yes, 1, 17, sent: 3, quoting: 10)),
+    team("c", "Coffee", "20270110T1400", "ann", rule: "COUNT=2", revision: 1, sent: 5),
   ]
   with_messages(texts, () => {
     stdout = """
@@ -1112,19 +1122,29 @@ test "gaps warns of one date that stays behind, though it isn't short" with scen
   })
 }
 
-// The series with an EXDATE for the 17th, at revision 2.
-fn coffee_deleted() -> Text {
-  revised(coffee(), 2, 5).replace("END:VEVENT", "EXDATE:20270117T100000Z\nEND:VEVENT")
-}
+const exdate = "EXDATE:20270117T100000Z"
 
 test "an EXDATE cancels its date, though an older exception is sent with it" with scenarios {
-  moved = revised(seventeenth("1100", "ann"), 1, 3)
+  moved =
+    team_on("c", "Coffee", "20270117T1000", "ann", moved_to: "20270117T1100", revision: 1, sent: 3)
   texts = [
-    coffee(),
-    revised(about("c", reply("ann", :yes, 0)), 0, 2),
+    team("c", "Coffee", "20270110T1000", "ann", rule: "COUNT=2"),
+    about("c", reply("ann", :yes, 0, sent: 2)),
     moved,
-    revised(about("c", reply("ann", :yes, 0, 17)), 1, 4),
-    samples.together(coffee_deleted(), moved),
+    about("c", reply("ann", :yes, 1, 17, sent: 4)),
+    samples.together(
+      team(
+        "c",
+        "Coffee",
+        "20270110T1000",
+        "ann",
+        rule: "COUNT=2",
+        revision: 2,
+        sent: 5,
+        more: exdate,
+      ),
+      moved,
+    ),
   ]
   with_messages(texts, () => {
     expect posted("show m") == """
@@ -1141,8 +1161,28 @@ test "an EXDATE cancels its date, though an older exception is sent with it" wit
 test "an exception that beats its message's EXDATE gets a warning while it's in force"
     with scenarios {
   texts = [
-    samples.together(coffee_deleted(), revised(seventeenth("1100", "ann"), 2, 5)),
-    revised(about("c", reply("ann", :yes, 0, 17)), 2, 6),
+    samples.together(
+      team(
+        "c",
+        "Coffee",
+        "20270110T1000",
+        "ann",
+        rule: "COUNT=2",
+        revision: 2,
+        sent: 5,
+        more: exdate,
+      ),
+      team_on(
+        "c",
+        "Coffee",
+        "20270117T1000",
+        "ann",
+        moved_to: "20270117T1100",
+        revision: 2,
+        sent: 5,
+      ),
+    ),
+    about("c", reply("ann", :yes, 2, 17, sent: 6)),
   ]
   with_messages(texts, () => {
     stdout = """
@@ -1179,10 +1219,9 @@ fn with_hall(scene: fn()) {
     ATTENDEE;CUTYPE=ROOM:mailto:hall@x.org
     ATTENDEE;CUTYPE=resource:mailto:urn@x.org
     ATTENDEE;ROLE=NON-PARTICIPANT:mailto:office@x.org
-    END:VEVENT
     """
   texts = [
-    coffee().replace("END:VEVENT", others),
+    team("c", "Coffee", "20270110T1000", "ann", rule: "COUNT=2", more: others),
     team("d", "Coffee", "20270124T1000", "bo", need: 2),
   ]
     + replies("c", :yes, "hall")

@@ -35,10 +35,7 @@ test "each service lists its people by where they stand" {
 }
 
 test "a moved service is shown on the day that it's held" {
-  texts = [
-    invite(0, 10, "ann"),
-    invite_on(1, 10, 9, "ann").replace("START:20270110", "START:20270109"),
-  ]
+  texts = [invite(0, 10, "ann"), invite_on(1, 10, 9, "ann", moved_to: 9)]
   expect rota_of(texts, from: 9, to: 9).starts_with("Sat 2027-01-09 09:00-10:00")
   expect rota_of(texts, from: 10, to: 10) == "No services.\n"
 }
@@ -94,7 +91,7 @@ test "an answer that's merely out of date gets no warning" {
 }
 
 test "a cancellation that names a moved service's new day gets a warning, and changes nothing" {
-  moved = invite_on(1, 17, 10, "ann bo").replace("START:20270117", "START:20270116")
+  moved = invite_on(1, 17, 10, "ann bo", moved_to: 16)
   texts: List<Text> = [invite(0, 10, "ann bo"), moved, reply("ann", :yes, 1, 17)]
   expect rota_of(texts + [cancel(2, 16)]) == rota_of(texts)
   expect warnings_of(texts + [cancel(2, 16)])
@@ -119,50 +116,73 @@ table Day  | number: Int {
   second   | 10
 }
 
-// `whole` is an invitation to one Sunday or two, with any EXDATE.
-type Order = whole(Bool, Day?) | single(Day) | cancellation(Day) | removal(Day)
+type Hour = Int where 10 <= it <= 11
 
-data Issued { revision: Few, sent: Few, order: Order }
+// The Few is the exception's own number.
+type Extra = exdate(Day) | exception(Day, Hour, Few)
 
-fn Issued.text(self) -> Text {
-  text = match @order {
-    :whole(has_second, left_out) => {
-      exdate = if left_out is some(day) { "EXDATE:{at(day.number, 10)}" } else { "" }
-      invite(@revision, 10, "ann", exdate)
-        .replace("COUNT=5", if has_second { "COUNT=2" } else { "COUNT=1" })
-    }
-    :single(day) => invite_on(@revision, day.number, 11, "ann")
-    :cancellation(day) => cancel(@revision, day.number)
-    :removal(day) => samples.remove(@revision, "ann", day.number)
-  }
+// `whole` is an invitation to the first Sunday, and perhaps to the second.
+type Order =
+  | whole(Hour, has_second: Bool, Extra?)
+  | single(Day, Hour)
+  | cancellation(Day)
+  | removal(Day)
 
-  // The title shows the stamp of the invitation in force.
-  text.replace("T000000Z", "T00000{@sent}Z").replace("Coffee", "sent {@sent}")
+// One of the coordinator's messages.
+data Issued { revision: Few, sent: Few, is_long: Bool = false, order: Order }
+
+fn Issued.hours(self) -> Int {
+  if @is_long { 2 } else { 1 }
 }
 
-fn Order.has(self, day: Day) -> Bool {
+fn Issued.text(self) -> Text {
+  // The title shows the stamp of the invitation in force.
+  (title, minutes) = ("sent {@sent}", 60 * @hours())
+  match @order {
+    :whole(hour, has_second, extra) => {
+      exdate = if extra is some(:exdate(day)) { "EXDATE:{at(day.number, 10)}" } else { "" }
+      count = if has_second { 2 } else { 1 }
+      whole = invite(@revision, hour, "ann", exdate, @sent, minutes, count: count, title: title)
+      some(:exception(day, own_hour, number)) = extra else return whole
+      together(whole, invite_on(number, day.number, own_hour, "ann", @sent, minutes, title: title))
+    }
+    :single(day, hour) =>
+      invite_on(@revision, day.number, hour, "ann", @sent, minutes, title: title)
+    :cancellation(day) => cancel(@revision, day.number, @sent)
+    :removal(day) => samples.remove(@revision, "ann", day.number, @sent)
+  }
+}
+
+// Returns the hour that the message has for this day, even if its EXDATE then cancels that.
+fn Order.hour_on(self, day: Day) -> Hour? {
   match self {
-    :whole(has_second, _) => day is :first or (has_second and day is :second)
-    :single(one) => one == day
-    :cancellation(_) | :removal(_) => false
+    :whole(_, _, some(:exception(one, hour, _))) | :single(one, hour) if one == day => hour
+    :whole(hour, has_second, _) if day is :first or (has_second and day is :second) => hour
+    else => none
   }
 }
 
 fn Order.calls_off(self, day: Day) -> Bool {
-  self is :cancellation(one) | :whole(_, some(one)) and one == day
+  self is :cancellation(one) | :whole(_, _, some(:exdate(one))) and one == day
+}
+
+// Returns the time that the message gives this day, as the rota would print it.
+fn Issued.time_on(self, day: Day) -> Text? {
+  hour = try @order.hour_on(day)
+  if @order.calls_off(day) { none } else { "{hour}:00-{hour + @hours()}:00" }
 }
 
 test "just the cancellations that went astray get a warning, on the days shown" (
   more: List<Issued>,
   has_second: Bool,
 ) {
-  all = [Issued { revision: 0, sent: 0, order: :whole(has_second, none) }] + more.first_items(6)
+  all = [Issued { revision: 0, sent: 0, order: :whole(10, has_second, none) }] + more.first_items(6)
   mailbox = Mailbox.of(all.map(each => each.text()))
   for day in Day.all {
     date = january(day.number)
     shown = rota(mailbox, Window { from: date, to: date, today: date })
-    is_stray =
-      all.any(each => each.order == :cancellation(day)) and not all.any(each => each.order.has(day))
+    is_stray = all.any(each => each.order == :cancellation(day))
+      and not all.any(each => each.order.hour_on(day) is not none)
     is_overruled = [0, 1].any(in_force => {
       shown.text.contains("sent {in_force}")
         and not shown.text.contains("canceled")
@@ -176,8 +196,8 @@ test "just the cancellations that went astray get a warning, on the days shown" 
 }
 
 test "a service that's shown on its new day still gets the warning about its cancellation" {
-  moved = invite_on(1, 17, 10, "ann").replace("START:20270117", "START:20270116")
-  mailbox = Mailbox.of([invite(0, 10, "ann"), moved, cancel(0, 17).replace("T000000Z", "T000100Z")])
+  moved = invite_on(1, 17, 10, "ann", moved_to: 16)
+  mailbox = Mailbox.of([invite(0, 10, "ann"), moved, cancel(0, 17, sent: 1)])
   counts = [15, 16, 17, 18].map(day => {
     rota(mailbox, Window { from: january(day), to: january(day), today: january(7) }).warnings.size
   })
@@ -187,13 +207,10 @@ test "a service that's shown on its new day still gets the warning about its can
 
 test "a series that goes ahead despite a later cancellation gets a warning, whatever is shown" {
   (revision, sent) = (each(0..4), each(0..4))
-  canceled = cancel(revision).replace("T000000Z", "T000{sent}00Z")
+  canceled = cancel(revision, sent: sent)
 
   // Neither an older invitation nor one to a single date is the series' invitation in force.
-  others = [
-    invite(0, 10, "ann", sent: 9),
-    invite_on(4, 3, 10, "ann").replace("T000000Z", "T001000Z"),
-  ]
+  others = [invite(0, 10, "ann", sent: 9), invite_on(4, 3, 10, "ann", sent: 10)]
   mailbox = Mailbox.of(others + [invite(2, 10, "ann", sent: 1), canceled])
   day = january(each(3, 4))
   warning = "coffee: it goes ahead by revision 2, though a later message cancels the series"
@@ -201,50 +218,15 @@ test "a series that goes ahead despite a later cancellation gets a warning, what
   expect rota(mailbox, Window { from: day, to: day, today: day }).warnings == expected
 }
 
-type Hour = Int where 10 <= it <= 11
-
-// `whole` is an invitation to two Sundays, with any exception and its number.
-type Offer = whole(Hour, (Day, Hour, Few)?) | single(Day, Hour) | cancellation(Day)
-
-data Offered { revision: Few, sent: Few, is_long: Bool, offer: Offer }
-
-fn Offered.text(self) -> Text {
-  text = match @offer {
-    :whole(hour, none) => invite(@revision, hour, "ann")
-    :whole(hour, some((day, own_hour, number))) =>
-      together(invite(@revision, hour, "ann"), invite_on(number, day.number, own_hour, "ann"))
-    :single(day, hour) => invite_on(@revision, day.number, hour, "ann")
-    :cancellation(day) => cancel(@revision, day.number)
-  }
-
-  // The title shows the stamp of the invitation in force.
-  text
-    .replace("COUNT=5", "COUNT=2")
-    .replace("PT1H", if @is_long { "PT2H" } else { "PT1H" })
-    .replace("T000000Z", "T00000{@sent}Z")
-    .replace("Coffee", "sent {@sent}")
-}
-
-// Returns the time that the message gives this day, as the rota would print it.
-fn Offered.time_on(self, day: Day) -> Text? {
-  hour = match @offer {
-    :whole(_, some((one, own_hour, _))) | :single(one, own_hour) if one == day => own_hour
-    :whole(weekly, _) if day is not :saturday => weekly
-    else => return none
-  }
-
-  "{hour}:00-{hour + if @is_long { 2 } else { 1 }}:00"
-}
-
 fn lost_time(day: Int) -> Text {
   "coffee on {january(day)}: it goes ahead, though a later invitation gives it another time"
 }
 
 test "the first service shown at a time that a later invitation changed gets the one warning" (
-  more: List<Offered>,
+  more: List<Issued>,
   from: Day,
 ) {
-  first = Offered { revision: 1, sent: 0, is_long: false, offer: :whole(10, none) }
+  first = Issued { revision: 1, sent: 0, order: :whole(10, true, none) }
   all = [first] + more.first_items(5)
   mailbox = Mailbox.of(all.map(each => each.text()))
   shown = rota(mailbox, Window { from: january(from.number), today: january(7) })
@@ -265,23 +247,20 @@ test "the first service shown at a time that a later invitation changed gets the
 }
 
 test "a later invitation that moves the series to other days gets the warning" {
-  (rule, day) = each(("COUNT=5", "04"), ("COUNT=5", "10"), ("COUNT=1", "02"), ("COUNT=1", "10"))
-  moved = invite(0, 10, "ann", sent: 1).replace("START:20270103", "START:202701{day}")
-  texts = [invite(1, 10, "ann"), moved].map(text => text.replace("COUNT=5", rule))
-  expect warnings_of(texts) == [lost_time(3)]
+  (count, first) = each((5, 4), (5, 10), (1, 2), (1, 10))
+  moved = invite(0, 10, "ann", sent: 1, first: first, count: count)
+  expect warnings_of([invite(1, 10, "ann", count: count), moved]) == [lost_time(3)]
 }
 
 test "a later invitation that leaves each time as it's shown gets no warning" {
   moved = invite_on(2, 17, 11, "ann")
-  later = each(
-    together(invite(0, 10, "ann bo", sent: 1), moved),
-    invite(0, 10, "ann", sent: 1).replace("COUNT=5", "COUNT=2"),
-  )
+  later =
+    each(together(invite(0, 10, "ann bo", sent: 1), moved), invite(0, 10, "ann", sent: 1, count: 2))
   expect warnings_of([invite(1, 10, "ann"), moved, later]).is_empty()
 }
 
 test "a rescheduling gets its warning only where the service is shown as going ahead" {
-  moved = invite_on(1, 17, 10, "ann").replace("START:20270117", "START:20270116")
+  moved = invite_on(1, 17, 10, "ann", moved_to: 16)
   texts: List<Text> = [invite(0, 10, "ann", sent: 1), moved]
   warned = [16, 17].map(day => {
     window = Window { from: january(day), to: january(day), today: january(7) }
@@ -302,7 +281,7 @@ test "the newest invitation's EXDATE cancels its date, or else loses with a warn
   carried = exceptions.first_items(2)
   var text = invite(revision, 10, "ann", "EXDATE:{at(17, 10)}", sent), texts = List<Text>()
   for (number, stamp, hour) in carried {
-    single = invite_on(number, 17, hour, "ann").replace("T000000Z", "T000{stamp}00Z")
+    single = invite_on(number, 17, hour, "ann", sent: stamp)
     text = if is_series_first { together(text, single) } else { together(single, text) }
     if is_sent_alone_too { texts.push(single) }
   }

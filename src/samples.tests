@@ -1,6 +1,9 @@
 // Builds messages for tests, as text. Days are in January 2027, whose Sundays are 3, 10, 17, 24 and
 // 31, and times are in UTC.
 import time { Date }
+import zone
+import ./ical
+import ./letter { Letter }
 import ./message
 import ./notice { Notice, Response }
 import ./series { Series }
@@ -9,9 +12,12 @@ pub fn january(day: Int) -> Date { Date.of(2027, 1, day) else panic("a day in Ja
 
 pub fn at(day: Int, hour: Int) -> Text { "202701{day.zero_pad(2)}T{hour.zero_pad(2)}0000Z" }
 
-// `sent` counts minutes, on the first of the month.
+// A `sent` that's from a device whose clock is decades fast.
+pub const far_future = 72 * 365 * 24 * 60
+
+// Here and below, `sent` is the stamp, in minutes from the start of the month.
 pub fn event(revision: Int, lines: Str, sent: Int = 0) -> Text {
-  stamp = "20270101T{(sent / 60).zero_pad(2)}{(sent % 60).zero_pad(2)}00Z"
+  stamp = zone.format("%Y%m%dT%H%M%SZ", january(1).start_of_day() + 1m * sent)
   "BEGIN:VEVENT\nUID:coffee\nSEQUENCE:{revision}\nDTSTAMP:{stamp}\n{lines}\nEND:VEVENT\n"
 }
 
@@ -24,14 +30,24 @@ pub fn attendees(people: Str) -> Text {
   people.words().map(name => "ATTENDEE:mailto:{name}@x.org").join("\n")
 }
 
-pub fn duty(day: Int, hour: Int, people: Str) -> Text {
-  "DTSTART:{at(day, hour)}\nDURATION:PT1H\nSUMMARY:Coffee\nORGANIZER:mailto:pat@x.org\n"
+pub fn duty(day: Int, hour: Int, people: Str, minutes: Int = 60, title: Str = "Coffee") -> Text {
+  "DTSTART:{at(day, hour)}\nDURATION:PT{minutes}M\nSUMMARY:{title}\nORGANIZER:mailto:pat@x.org\n"
     + attendees(people)
 }
 
-// Five Sundays, from the 3rd.
-pub fn invite(revision: Int, hour: Int, people: Str, more: Str = "", sent: Int = 0) -> Text {
-  lines = "{duty(3, hour, people)}\nRRULE:FREQ=WEEKLY;COUNT=5\n{more}"
+// An invitation to the series, which is five Sundays unless `first` or `count` is given.
+pub fn invite(
+  revision: Int,
+  hour: Int,
+  people: Str,
+  more: Str = "",
+  sent: Int = 0,
+  minutes: Int = 60,
+  first: Int = 3,
+  count: Int = 5,
+  title: Str = "Coffee",
+) -> Text {
+  lines = "{duty(first, hour, people, minutes, title)}\nRRULE:FREQ=WEEKLY;COUNT={count}\n{more}"
   calendar("REQUEST", event(revision, lines, sent))
 }
 
@@ -39,8 +55,18 @@ fn recurrence(day: Int?) -> Text {
   if day is some(one) { "RECURRENCE-ID:{at(one, 10)}" } else { "" }
 }
 
-pub fn invite_on(revision: Int, day: Int, hour: Int, people: Str) -> Text {
-  calendar("REQUEST", event(revision, "{recurrence(day)}\n{duty(day, hour, people)}"))
+pub fn invite_on(
+  revision: Int,
+  day: Int,
+  hour: Int,
+  people: Str,
+  sent: Int = 0,
+  minutes: Int = 60,
+  moved_to: Int? = none,
+  title: Str = "Coffee",
+) -> Text {
+  lines = "{recurrence(day)}\n{duty(moved_to else day, hour, people, minutes, title)}"
+  calendar("REQUEST", event(revision, lines, sent))
 }
 
 // Sends an invitation to the series and one to a single date as one message.
@@ -48,12 +74,12 @@ pub fn together(whole: Str, single: Str) -> Text {
   whole.trim_suffix("END:VCALENDAR\n") + single.trim_prefix("BEGIN:VCALENDAR\nMETHOD:REQUEST\n")
 }
 
-pub fn cancel(revision: Int, day: Int? = none) -> Text {
-  calendar("CANCEL", event(revision, "{recurrence(day)}\nSTATUS:CANCELLED"))
+pub fn cancel(revision: Int, day: Int? = none, sent: Int = 0) -> Text {
+  calendar("CANCEL", event(revision, "{recurrence(day)}\nSTATUS:CANCELLED", sent))
 }
 
-pub fn remove(revision: Int, people: Str, day: Int? = none) -> Text {
-  calendar("CANCEL", event(revision, "{recurrence(day)}\n{attendees(people)}"))
+pub fn remove(revision: Int, people: Str, day: Int? = none, sent: Int = 0) -> Text {
+  calendar("CANCEL", event(revision, "{recurrence(day)}\n{attendees(people)}", sent))
 }
 
 // `quoting` is the hour of the start that the reply repeats.
@@ -83,6 +109,13 @@ pub fn counter(
     .replace("END:VEVENT", "DURATION:PT2H\nEND:VEVENT")
 }
 
+fn in_london(name: Str, start: Str) -> Text { "{name};TZID=Europe/London:{start}00" }
+
+fn team_duty(title: Str, start: Str, people: Str, minutes: Int) -> Text {
+  "{in_london("DTSTART", start)}\nDURATION:PT{minutes}M\nSUMMARY:{title}\n"
+    + "ORGANIZER:mailto:pat@x.org\n{attendees(people)}"
+}
+
 // An invitation to any series, in London. `start` is such as 20270110T1000, and `rule` is the rest
 // of a weekly one.
 pub fn team(
@@ -93,11 +126,28 @@ pub fn team(
   rule: Str = "COUNT=1",
   minutes: Int = 90,
   need: Int? = none,
+  revision: Int = 0,
+  sent: Int = 0,
+  more: Str = "",
 ) -> Text {
-  var lines = "DTSTART;TZID=Europe/London:{start}00\nDURATION:PT{minutes}M\nSUMMARY:{title}\n"
-    + "RRULE:FREQ=WEEKLY;{rule}\nORGANIZER:mailto:pat@x.org\n{attendees(people)}"
+  var lines = "{team_duty(title, start, people, minutes)}\nRRULE:FREQ=WEEKLY;{rule}\n{more}"
   if need is some(number) { lines += "\nX-ROTA-NEED:{number}" }
-  about(id, calendar("REQUEST", event(0, lines)))
+  about(id, calendar("REQUEST", event(revision, lines, sent)))
+}
+
+// An invitation to the date of such a series whose weekly start is `known_as`.
+pub fn team_on(
+  id: Str,
+  title: Str,
+  known_as: Str,
+  people: Str,
+  moved_to: Str? = none,
+  revision: Int = 0,
+  sent: Int = 0,
+) -> Text {
+  lines =
+    "{in_london("RECURRENCE-ID", known_as)}\n{team_duty(title, moved_to else known_as, people, 90)}"
+  about(id, calendar("REQUEST", event(revision, lines, sent)))
 }
 
 pub fn about(id: Str, message: Str) -> Text { message.replace("UID:coffee", "UID:{id}") }
@@ -105,6 +155,10 @@ pub fn about(id: Str, message: Str) -> Text { message.replace("UID:coffee", "UID
 // Each of these people's answers to the whole of a series' first invitation.
 pub fn replies(id: Str, response: Response, people: Str) -> List<Text> {
   people.words().map(who => about(id, reply(who, response, 0)))
+}
+
+pub fn texts_of(letters: [Letter]) -> List<Text> {
+  letters.flat_map(letter => ical.split_messages(letter.text()))
 }
 
 pub fn series_of(texts: [Text]) -> Series {
