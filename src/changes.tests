@@ -2,17 +2,11 @@
 // out of date. The messages are read back, in another order, and compared with a plain model.
 import random
 import ./answers { Status }
-import ./cover
-import ./gaps
+import ./any_folder { Few, Hour, Name, Sunday, date_of, day_of, hour_of, person, printed_rota }
 import ./mailbox { Mailbox }
-import ./report { Window }
 import ./samples { january, texts_of }
 
-type Sunday = Int where 0 <= it <= 2
-type Hour = Int where 9 <= it <= 11
-type Name = ann | bo | cy
-
-type Step =
+pub type Step =
   | move(Sunday?, Hour)
   | cancel(Sunday)
   | restore(Sunday)
@@ -213,12 +207,7 @@ fn Model.has_refused_since(self, theirs: [Said], yes: Said, sunday: Sunday) -> B
   })
 }
 
-fn day_of(sunday: Sunday) -> Int { 3 + 7 * sunday }
-fn date_of(sunday: Sunday?) -> Date? { sunday.map(one => january(day_of(one))) }
-fn person(name: Name) -> Person { Person { address: "{name.name}@x.org" } }
-fn hour_of(hour: Hour) -> TimeOfDay { TimeOfDay.of(hour, 0, 0) else panic("an hour") }
-
-fn letters_for(step: Step, notices: [Notice]) -> List<Letter> {
+pub fn letters_for(step: Step, notices: [Notice]) -> List<Letter> {
   now = january(1).start_of_day()
   match step {
     :move(none, hour) => move_series(notices, hour_of(hour), none, now)
@@ -291,10 +280,6 @@ fn Model.printed(self, sunday: Sunday) -> Text {
 }
 
 fn hours_from(hour: Int) -> Text { "{hour.zero_pad(2)}:00-{hour + 1}:00" }
-
-fn printed_rota(texts: [Text]) -> Text {
-  report.rota(Mailbox.of(texts), Window { today: january(1) }).text
-}
 
 fn take_step(edit model: Model, edit texts: List<Text>, step: Step) {
   if step is :accept(sunday, name, pick)
@@ -428,370 +413,4 @@ test "the rota agrees with the model when one person keeps answering old invitat
   })
 
   play(changed + resent + steps, seed)
-}
-
-test "a move that stopped after the stand-in's letter is finished by running it again" {
-  var texts: List<Text> = [samples.invite(0, 10, "ann"), samples.invite_on(1, 10, 10, "ann cy")]
-  [for_stand_in, _] =
-    letters_for(:move(none, 11), Mailbox.of(texts).about("coffee")) else panic("two")
-  texts.extend(texts_of([for_stand_in]))
-  [whole] = letters_for(:move(none, 11), Mailbox.of(texts).about("coffee")) else panic("one")
-  expect whole.to == [person(:ann)]
-  for day in [3, 10, 17] {
-    event = whole.plan.event_on(january(day)) else panic("a service")
-    expect event.start.wall.time == hour_of(11) and event.duty.has("cy@x.org") == (day == 10)
-  }
-}
-
-// Any message that a folder might hold, from this program or another. Its numbers are few, so that
-// they clash, and it needn't make sense with the rest.
-type Few = Int where 0 <= it <= 3
-type Team = [Bool; 3]  // which of the Names are in it
-
-type Mail =
-  | whole(Hour, Team, (Sunday, Hour, Team)?)
-  | single(Sunday, Hour, Team)
-  | cancellation(Sunday?)
-  | removal(Sunday?, Name)
-  | answer(Sunday?, Name, Response, Hour?)
-
-data Posted { revision: Few, sent: Few, is_long: Bool, mail: Mail }
-type Folder = List<Posted> where it.size <= 8
-
-fn names_in(team: Team) -> Text {
-  Name.all.filter(name => team[Int(name)]).map(name => name.name).join(" ")
-}
-
-fn Posted.text(self) -> Text {
-  minutes = if @is_long { 120 } else { 60 }
-  match @mail {
-    :whole(hour, team, exception) => {
-      whole = samples.invite(@revision, hour, names_in(team), sent: @sent, minutes: minutes)
-      (sunday, own_hour, own_team) = exception else return whole
-      samples.together(
-        whole,
-        samples.invite_on(
-          @revision,
-          day_of(sunday),
-          own_hour,
-          names_in(own_team),
-          sent: 0,
-          minutes: minutes,
-        ),
-      )
-    }
-    :single(sunday, hour, team) =>
-      samples.invite_on(@revision, day_of(sunday), hour, names_in(team), @sent, minutes)
-    :cancellation(sunday) => samples.cancel(@revision, sunday.map(one => day_of(one)), @sent)
-    :removal(sunday, name) =>
-      samples.remove(@revision, name.name, sunday.map(one => day_of(one)), @sent)
-    :answer(sunday, name, response, quoting) => {
-      day = sunday.map(one => day_of(one))
-      samples.reply(name.name, response, @revision, day, @sent, quoting.map(hour => Int(hour)))
-    }
-  }
-}
-
-// Lists where everyone but `changed` stands on each date.
-fn standings_without(changed: Name, texts: [Text]) -> List<Text> {
-  series = samples.series_of(texts)
-  var standings = List<Text>()
-  for day in [3, 10, 17] {
-    history = series.history(january(day))
-    service = history.current() else continue
-    for other in service.duty.people.filter(other => other != person(changed)) {
-      standings.push(
-        "{day} {other} {answers.status_as_volunteer(history, service.slot, other.address).name}"
-      )
-    }
-  }
-
-  standings
-}
-
-// Tries every way of adding or dropping one volunteer.
-fn expect_others_unmoved(texts: [Text]) {
-  mailbox = Mailbox.of(texts)
-  scopes: List<Sunday?> = [none, 0, 1, 2]
-  for name in Name.all {
-    before = standings_without(name, texts)
-    for step in scopes.flat_map(scope => [Step.add(scope, name), Step.drop(scope, name)]) {
-      letters = letters_for(step, mailbox.about("coffee")) catch Refusal(_) { continue }
-      expect standings_without(name, texts + texts_of(letters)) == before
-    }
-  }
-}
-
-test "adding or dropping a volunteer never changes where another stands" (
-  folder: Folder,
-  declined: Few?,
-) {
-  var texts: List<Text> = [samples.invite(0, 10, "ann bo")] + folder.map(posted => posted.text())
-
-  // A no to the series has the most rules, and is seldom drawn by chance.
-  if declined is some(revision) { texts.push(samples.reply("ann", :no, revision, sent: 2)) }
-  expect_others_unmoved(texts)
-}
-
-test "setting a number leaves the printed rota as it was" (folder: Folder, sunday: Sunday?) {
-  texts = [samples.invite(0, 10, "ann bo")] + folder.map(posted => posted.text())
-  letters = letters_for(:need(sunday, 2), Mailbox.of(texts).about("coffee")) catch Refusal(_) {
-    return
-  }
-
-  expect letters.all(letter => letter.reads_back() and letter.to.is_empty())
-  expect printed_rota(texts + texts_of(letters)) == printed_rota(texts)
-}
-
-test "of two invitations to a date that differ only in their numbers, the same one is in force" {
-  plain = samples.invite_on(1, 10, 10, "ann")
-  numbered = plain.replace("END:VEVENT", "X-ROTA-NEED:0\nEND:VEVENT")
-  texts = [samples.invite(0, 10, "ann")] + each<List<Text>>([plain, numbered], [numbered, plain])
-  expect samples.series_of(texts).history(january(10)).current()?.duty.own_need == 0
-}
-
-test "of two invitations with one number and stamp, one is in force on every date" {
-  later_start = samples.invite(0, 10, "ann", first: 10)
-  texts: List<Text> = [samples.invite(0, 11, "ann"), later_start]
-  written = letters_for(:add(none, :bo), Mailbox.of(texts).about("coffee"))
-  for folder in [texts, texts.reversed(), texts + texts_of(written)] {
-    series = samples.series_of(folder)
-    hours = [3, 10, 17].map(day => {
-      series.history(january(day)).current().map(held => time.time_of_day(held.slot.start))
-    })
-
-    expect hours == [none, hour_of(10), hour_of(10)]
-  }
-}
-
-test "canceling one date leaves the rest of the printed rota as it was" (
-  folder: Folder,
-  sunday: Sunday,
-) {
-  texts = [samples.invite(0, 10, "ann bo")] + folder.map(posted => posted.text())
-  letters = letters_for(:cancel(sunday), Mailbox.of(texts).about("coffee")) catch Refusal(_) {
-    return
-  }
-
-  before = printed_rota(texts).split_text("\n\n").list()
-  after = printed_rota(texts + texts_of(letters)).split_text("\n\n").list()
-  expect after.size == before.size
-  for at, service in after {
-    if at == sunday {
-      expect service.ends_with("\n  canceled")
-    } else {
-      expect service == before[at]
-    }
-  }
-}
-
-test "an answer that reply writes for a date is shown, whatever else the folder holds" (
-  folder: Folder,
-  sunday: Sunday,
-  response: Response,
-) {
-  texts = [samples.invite(0, 10, "ann bo")] + folder.map(posted => posted.text())
-  date = january(day_of(sunday))
-  service = samples.series_of(texts).history(date).current() else return
-  expected: Status = match response {
-    :yes => :confirmed
-    :maybe => :tentative
-    :undecided => :no_answer
-    :no => :declined
-  }
-
-  for who in service.duty.people {
-    letter = reply(Mailbox.of(texts).about("coffee"), date, who, response, Moment.epoch())
-    history = samples.series_of(texts + texts_of([letter])).history(date)
-    expect answers.status_as_volunteer(history, service.slot, who.address) == expected
-  }
-}
-
-test "a move ends with a removal for each date that lacks a regular, and those change nothing" (
-  folder: Folder,
-  teams: [Team; 2],
-) {
-  texts = folder.map(posted => posted.text()) + [
-    samples.invite(0, 10, "ann bo"),
-    samples.invite_on(3, 17, 10, names_in(teams[0])),
-    samples.invite_on(3, 3, 9, names_in(teams[1])),
-  ]
-  letters = letters_for(:move(none, 11), Mailbox.of(texts).about("coffee")) catch Refusal(_) {
-    return
-  }
-
-  at = letters.find_where(letter => letter.date is none) else panic("an invitation to the series")
-  moved = texts + texts_of(letters[..at + 1])
-  expected = [3, 10, 17].filter_map(day => {
-    service = try samples.series_of(moved).history(january(day)).current()
-    off = letters[at].to.filter(regular => not service.duty.people.has(regular))
-    if off.is_empty() { none } else { (some(january(day)), off) }
-  })
-
-  removals = letters[at + 1..]
-  expect removals.map(removal => (removal.date, removal.to)) == expected
-  for removal in removals {
-    expect removal.purpose is :removal and removal.revision == letters[at].revision + 1
-    expect removal.event.duty.people == removal.to and removal.reads_back()
-  }
-
-  window = Window { today: january(1) }
-  expect report.rota(Mailbox.of(moved + texts_of(removals)), window)
-    == report.rota(Mailbox.of(moved), window)
-}
-
-table Partstat | word: Str      | response: Response {
-  accepted     | "ACCEPTED"     | :yes
-  tentative    | "Tentative"    | :maybe
-  declined     | "DECLINED"     | :no
-  delegated    | "Delegated"    | :no
-  needs_action | "NEEDS-ACTION" | :undecided
-}
-
-data Guest { name: Name, partstat: Partstat }
-type Guests = List<Guest> where it.size <= 3
-
-// A message from a volunteer's calendar, which may list several people.
-data Returned { revision: Few, sent: Few, sunday: Sunday?, guests: Guests }
-
-fn Returned.text(self, method: Str, more: Str = "") -> Text {
-  var lines = @guests.map(guest => {
-    "ATTENDEE;PARTSTAT={guest.partstat.word}:mailto:{person(guest.name)}"
-  })
-
-  if @sunday is some(one) { lines.push("RECURRENCE-ID:{samples.at(day_of(one), 10)}") }
-  samples.calendar(method, samples.event(@revision, "{lines.join("\n")}\n{more}", @sent))
-}
-
-fn Returned.plain_reply(self, guest: Guest) -> Text {
-  day = @sunday.map(one => day_of(one))
-  samples.reply(guest.name.name, guest.partstat.response, @revision, day, @sent)
-}
-
-test "a COUNTER gives the rota of its one no or maybe, or of no message, and is named" (
-  folder: Folder,
-  counter: Returned,
-  proposed: (Sunday, Hour, Few),
-) {
-  texts = [samples.invite(0, 10, "ann bo")] + folder.map(posted => posted.text())
-  (sunday, hour, hours) = proposed
-  text = counter.text("COUNTER", "DTSTART:{samples.at(day_of(sunday), hour)}\nDURATION:PT{hours}H")
-  var listed = copy counter.guests
-  listed.dedup()
-  replies: List<Text> = match listed {
-    [only] if only.partstat is :declined | :tentative => [counter.plain_reply(only)]
-    else => []
-  }
-
-  rota = report.rota(Mailbox.of(texts + [text]), Window { today: january(1) })
-  expect rota.text == printed_rota(texts + replies)
-  expect rota.warnings.any(warning => {
-    warning.starts_with("coffee: ")
-      and warning.contains("COUNTER")
-      and counter.guests.all(guest => warning.contains(person(guest.name).address))
-  })
-}
-
-fn expect_read_as_plain_replies(texts: [Text], returned: Returned) {
-  answering = returned.guests.filter(guest => {
-    returned.guests.size == 1 or guest.partstat is not :needs_action
-  })
-
-  is_handover = answering.size == 2
-    and Set.of(answering.map(guest => guest.name)).size == 2
-    and answering.count(guest => guest.partstat is :delegated) == 1
-  if answering.size != 1 and not is_handover {
-    expect Mailbox.of(texts + [returned.text("REPLY")]) fails mailbox.Unreadable { .. }
-    return
-  }
-
-  window = Window { today: january(1) }
-  replies = answering.map(guest => returned.plain_reply(guest))
-  expect report.rota(Mailbox.of(texts + [returned.text("REPLY")]), window)
-    == report.rota(Mailbox.of(texts + replies), window)
-}
-
-test "a reply is from one person, or from each of two in a handover, or is refused" (
-  folder: Folder,
-  returned: Returned,
-  giver: Name,
-) {
-  texts = [samples.invite(0, 10, "ann bo")] + folder.map(posted => posted.text())
-  expect_read_as_plain_replies(texts, returned)
-
-  // A handover is seldom drawn by chance.
-  guests = [Guest { name: giver, partstat: :delegated }] + returned.guests.first_items(2)
-  expect_read_as_plain_replies(texts, Returned { ..returned, guests })
-}
-
-table Mark | parameter: Str {
-  room     | "CUTYPE=ROOM"
-  resource | "cutype=Resource"
-  onlooker | "CUTYPE=INDIVIDUAL;ROLE=\"non-participant\""
-}
-
-// Lists an attendee with this mark in each of a message's events.
-fn Mark.put_on(self, name: Str, text: Str) -> Text {
-  text.replace("END:VEVENT", "ATTENDEE;{@parameter}:mailto:{name}@x.org\nEND:VEVENT")
-}
-
-// All that `show`, `gaps` and `cover` make of these messages.
-fn outcome_of(texts: [Text]) -> List<Text> {
-  mailbox = Mailbox.of(texts)
-  window = Window { today: january(1) }
-  (shown, short) = (report.rota(mailbox, window), gaps.rota(mailbox, window))
-  arranged = cover.arrange(mailbox, window, [], Moment.epoch())
-  [shown.text, short.text] + shown.warnings + texts_of(arranged.letters) + arranged.warnings
-}
-
-test "booking a room in every invitation changes nothing, whatever it answers" (
-  folder: Folder,
-  mark: Mark,
-  response: Response,
-) {
-  first = Posted {
-    revision: 0,
-    sent: 0,
-    is_long: false,
-    mail: :whole(10, [true, true, false], none),
-  }
-
-  all = [first] + folder
-  booked = all.flat_map(posted => {
-    day: Int? = match posted.mail {
-      :whole(_, _, _) => none
-      :single(sunday, _, _) => day_of(sunday)
-      else => return [posted.text()]
-    }
-
-    [mark.put_on("hall", posted.text()), samples.reply("hall", response, posted.revision, day)]
-  })
-
-  expect outcome_of(booked) == outcome_of(all.map(posted => posted.text()))
-}
-
-test "a volunteer's answer to an invitation that gives them no part changes nothing" (
-  folder: Folder,
-  mark: Mark,
-  answer: (Response, Few, Sunday?, Few),
-  is_counter: Bool,
-) {
-  (response, revision, sunday, sent) = answer
-  others = folder.filter(posted => {
-    // Even this no takes back an earlier promise. answers.tests has those cases.
-    is_promise = posted.mail is :answer(_, :ann, :yes | :maybe, _) and posted.sent <= sent
-    posted.revision != revision and not (response is :no and is_promise)
-  })
-
-  texts = others.map(posted => posted.text())
-  invitation = samples.invite(revision, 10, "bo")
-  day = sunday.map(one => day_of(one))
-  said = if is_counter and response is :no | :maybe {
-    samples.counter("ann", response, revision, day, sent)
-  } else {
-    samples.reply("ann", response, revision, day, sent)
-  }
-
-  expect outcome_of(texts + [mark.put_on("ann", invitation), said])
-    == outcome_of(texts + [invitation])
 }

@@ -1,4 +1,7 @@
-import ./samples { at, cancel, invite, invite_on, january, remove, series_of }
+import ./any_folder { hour_of }
+import ./changes { letters_for }
+import ./mailbox { Mailbox }
+import ./samples { at, cancel, invite, invite_on, january, remove, series_of, texts_of }
 
 // Describes the 3rd, the 10th and the 17th, each by its hour and its people's initials.
 fn planned(texts: [Text]) -> Text {
@@ -51,4 +54,25 @@ test "someone who's taken off the series is off every date, until they're invite
   removed = [invite(0, 10, "ann bo"), invite_on(1, 10, 12, "ann"), remove(2, "ann")]
   expect planned(removed) == "10b 12 10b"
   expect planned(removed + [invite_on(3, 17, 10, "ann")]) == "10b 12 10a"
+}
+
+test "of two invitations to a date that differ only in their numbers, the same one is in force" {
+  plain = invite_on(1, 10, 10, "ann")
+  numbered = plain.replace("END:VEVENT", "X-ROTA-NEED:0\nEND:VEVENT")
+  texts = [invite(0, 10, "ann")] + each<List<Text>>([plain, numbered], [numbered, plain])
+  expect series_of(texts).history(january(10)).current()?.duty.own_need == 0
+}
+
+test "of two invitations with one number and stamp, one is in force on every date" {
+  later_start = invite(0, 10, "ann", first: 10)
+  texts: List<Text> = [invite(0, 11, "ann"), later_start]
+  written = letters_for(:add(none, :bo), Mailbox.of(texts).about("coffee"))
+  for folder in [texts, texts.reversed(), texts + texts_of(written)] {
+    series = series_of(folder)
+    hours = [3, 10, 17].map(day => {
+      series.history(january(day)).current().map(held => time.time_of_day(held.slot.start))
+    })
+
+    expect hours == [none, hour_of(10), hour_of(10)]
+  }
 }
