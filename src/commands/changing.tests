@@ -1,7 +1,7 @@
 // The commands that start or change a series: `invite`, `cancel`, `move`, `add`, `drop` and `need`.
 import server/scenarios { CommandResult, read_file, run_command, write_file }
-import /src/main { day, posted, refusal, untouched, with_tool }
-import /src/samples { reply }
+import /src/main { day, posted, refusal, untouched, with_messages, with_tool }
+import /src/samples { about, reply, team, team_on }
 
 const tea = "--title 'Tea, cake' --first 2027-03-21 --count 2 --every 2 --at 15:00 --minutes 90"
   + " --zone Europe/London --organizer pat@x.org --who 'Lee; Ann <Ann@x.org>'"
@@ -217,5 +217,41 @@ test "need writes to nobody, and is refused if it's canceled or needs that many"
     _ = posted("cancel mail coffee")
     expect run_command("need mail coffee --people 3")
       == refusal("rota: coffee: it has been canceled")
+  })
+}
+
+test "a fortnightly series is invited, answered and cut down across a change of the clocks"
+    with scenarios {
+  with_messages([], () => {
+    expect posted(
+      "invite m c --title Coffee --first 2027-03-21 --count 3 --every 2 --at 10:00 --minutes 90"
+        + " --zone Europe/London --organizer pat@x.org --who bo@x.org --who 'Ann Lee <Ann@X.org>'"
+    ) == "m/c-r0-invitation.ics: send to ann@x.org, bo@x.org\n"
+    expect posted("reply m c --on 2027-04-04 --who ann@x.org --says yes")
+      == "m/c-r0-reply-2027-04-04-ann_x_org.ics: send to pat@x.org\n"
+    expect posted("drop m c --on 2027-04-04 --who bo@x.org")
+      == "m/c-r1-removal-2027-04-04.ics: send to bo@x.org\n"
+    expect posted("show m --from 2027-03-22") == """
+      Sun 2027-04-04 10:00-11:30  Coffee  [c]
+        confirmed: Ann Lee <ann@x.org>
+
+      Sun 2027-04-18 10:00-11:30  Coffee  [c]
+        nobody is confirmed
+        no answer: Ann Lee <ann@x.org>
+        no answer: bo@x.org
+
+      """
+  })
+}
+
+test "restore invites the series' people, and not those who were last on the date" with scenarios {
+  texts = [
+    team("c", "Coffee", "20270110T1000", "ann bo", rule: "COUNT=2"),
+    team_on("c", "Coffee", "20270117T1000", "ann cy", "20270117T1500", revision: 1, sent: 1),
+    about("c", samples.cancel(2, 17, sent: 2)),
+  ]
+  with_messages(texts, () => {
+    expect posted("restore m c --on 2027-01-17")
+      == "m/c-r3-invitation-2027-01-17.ics: send to ann@x.org, bo@x.org\n"
   })
 }

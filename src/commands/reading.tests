@@ -1,6 +1,6 @@
 // Which files `show` reads, and what it does with those that it can't.
 import server/scenarios { CommandResult, run_command, write_file }
-import /src/main { posted, refusal, with_files, with_tool }
+import /src/main { posted, refusal, with_files, with_messages, with_tool }
 import /src/samples { invite, reply }
 
 const outlook_reply: [u8] = embed "../../test/mail/zoe.ics"
@@ -55,5 +55,63 @@ test "messages from other calendars can be shown and changed" with scenarios {
   with_files(saved, () => {
     _ = posted("move m welcome@stmarys.example --at 10:30")
     expect posted("show m --from 2027-03-28").contains("confirmed: Zoë")
+  })
+}
+
+const outlook_invitation = """
+  BEGIN:VCALENDAR
+  METHOD:REQUEST
+  BEGIN:VTIMEZONE
+  TZID:GMT Standard Time
+  BEGIN:STANDARD
+  DTSTART:16010101T020000
+  TZOFFSETFROM:+0100
+  TZOFFSETTO:+0000
+  RRULE:FREQ=YEARLY;BYDAY=-1SU;BYMONTH=10
+  END:STANDARD
+  BEGIN:DAYLIGHT
+  DTSTART:16010101T010000
+  TZOFFSETFROM:+0000
+  TZOFFSETTO:+0100
+  RRULE:FREQ=YEARLY;BYDAY=-1SU;BYMONTH=3
+  END:DAYLIGHT
+  END:VTIMEZONE
+  BEGIN:VEVENT
+  UID:coffee
+  DTSTAMP:20270101T000000Z
+  DTSTART;TZID=GMT Standard Time:20270321T100000
+  DTEND;TZID=GMT Standard Time:20270321T113000
+  RRULE:FREQ=WEEKLY;UNTIL=20270328T090000Z
+  SUMMARY:Tea\\, cof
+   fee
+  ORGANIZER:mailto:pat@x.org
+  ATTENDEE;CN="Lee, Ann":mailto:an
+  \tn@x.org
+  END:VEVENT
+  END:VCALENDAR
+
+  """
+
+test "a reply in UTC matches a folded invitation in a zone of its own, in summer time"
+    with scenarios {
+  lines = """
+    RECURRENCE-ID:20270328T090000Z
+    DTSTART:20270328T090000Z
+    ATTENDEE;PARTSTAT=ACCEPTED:MAILTO:Ann@X.org
+    """
+  texts: List<Text> = [
+    outlook_invitation,
+    samples.calendar("REPLY", samples.event(0, lines, sent: 1)),
+  ]
+  with_messages(texts.map(text => text.replace("\n", "\r\n")), () => {
+    expect posted("show m") == """
+      Sun 2027-03-21 10:00-11:30  Tea, coffee  [coffee]
+        nobody is confirmed
+        no answer: Lee, Ann <ann@x.org>
+
+      Sun 2027-03-28 10:00-11:30  Tea, coffee  [coffee]
+        confirmed: Lee, Ann <ann@x.org>
+
+      """
   })
 }

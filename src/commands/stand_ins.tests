@@ -136,6 +136,27 @@ test "the weekly time's copy comes first, and then the others from the earliest"
   })
 }
 
+test "stand-ins whom another calendar invited at different weekly times each get a copy"
+    with scenarios {
+  own_time = "20270117T1500"
+  texts = [
+    team("c", "Coffee", "20270110T1000", "ann", rule: "COUNT=2"),
+    team_on("c", "Coffee", "20270117T1000", "ann cy", own_time, revision: 1, sent: 1),
+    team("c", "Coffee", "20270110T0900", "ann", rule: "COUNT=2", revision: 2, sent: 2),
+    team_on("c", "Coffee", "20270117T0900", "ann cy di", own_time, revision: 3, sent: 3),
+    team("c", "Coffee", "20270110T1100", "ann", rule: "COUNT=2", revision: 4, sent: 4),
+    team_on("c", "Coffee", "20270117T1100", "ann cy di", own_time, revision: 5, sent: 5),
+  ]
+  with_messages(texts, () => {
+    expect posted("move m c --on 2027-01-17 --at 16:00") == """
+      m/c-r6-invitation-2027-01-17.ics: send to ann@x.org
+      m/c-r6-invitation-2027-01-17-2.ics: send to di@x.org
+      m/c-r6-invitation-2027-01-17-3.ics: send to cy@x.org
+
+      """
+  })
+}
+
 test "a RECURRENCE-ID that's the weekly time in another zone needs no copy" with scenarios {
   in_utc = team_on("c", "Coffee", "20270117T1000", "ann cy")
     .replace("ID;TZID=Europe/London:20270117T100000", "ID:20270117T100000Z")
