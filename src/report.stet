@@ -14,7 +14,7 @@ import ./series {
   version_in, weekly_slot,
 }
 import ./times { TimeZone }
-import ./warnings
+import ./warnings { Warning }
 
 // The days to show, including both ends.
 pub data Window { from: Date? = none, to: Date? = none, today: Date }
@@ -33,11 +33,7 @@ pub data Listing {
   standings: List<Standing>?,  // none if it's canceled
 }
 
-pub data Survey {
-  listings: List<Listing> = [],
-  warnings: Set<Text> = Set(),
-  rescheduled: Date? = none,  // the first that goes ahead, though a later invitation has moved it
-}
+pub data Survey { listings: List<Listing> = [], warnings: Set<Warning> = Set() }
 
 data Entry { start: Moment, series: Text, date: Date, lines: List<Text> }
 
@@ -65,31 +61,36 @@ pub fn compile(
   if_empty: Str,
   describe: fn(Series, Listing) -> List<Text>?,
 ) -> Rota {
-  var entries = List<Entry>(), doubts = Set.of(mailbox.warnings)
+  var entries = List<Entry>(), found = Set<Warning>()
   for id, notices in mailbox.by_series {
     series = Series.of(notices) else {
-      doubts.add("{id}: its invitation is missing, so its other messages are left out")
-      doubts.extend(notices.filter_map(told => warnings.for_proposal(told)))
+      found.extend(warnings.for_missing_series(id, notices))
       continue
     }
 
-    Survey { listings, warnings: found, rescheduled } = take survey(series, window)
-    doubts.add_all(found)
-    if rescheduled is some(date) { doubts.add(warnings.lost_rescheduling(id, date)) }
-    doubts.extend(warnings.for_replies(series, notices))
-    if warnings.for_lost_cancellation(series) is some(doubt) { doubts.add(doubt) }
+    Survey { listings, warnings: for_dates } = take survey(series, window)
+    found.add_all(for_dates)
+    found.extend(warnings.for_series(series, notices))
     for listing in take listings {
       lines = describe(series, listing) else continue
       entries.push(Entry { start: listing.slot.start, series: id, date: listing.date, lines })
     }
   }
 
+  Rota { text: lay_out(entries, if_empty), warnings: worded(found, mailbox) }
+}
+
+fn lay_out(take entries: List<Entry>, if_empty: Str) -> Text {
+  if entries.is_empty() { return "{if_empty}\n" }
   entries.sort()
-  services = entries.map(entry => printable(entry.lines))
-  Rota {
-    text: if services.is_empty() { "{if_empty}\n" } else { services.join("\n") },
-    warnings: doubts.keys().sorted(),
-  }
+  entries.map(entry => printable(entry.lines)).join("\n")
+}
+
+// Lists the warnings in order, along with those of the messages that were ignored, with none twice.
+fn worded(found: Set<Warning>, mailbox: Mailbox) -> List<Text> {
+  var lines = (mailbox.warnings + found.map(warning => warning.text())).sorted()
+  lines.dedup()
+  lines
 }
 
 // The same messages give the same rota and warnings, in any order and however often each comes.
@@ -116,16 +117,14 @@ pub fn survey(series: Series, window: Window) -> Survey {
   // warning for that date or an earlier one.
   claim every listed in result.listings {
     if is_out_of_date(listed, series.history(listed.date)) {
-      result.rescheduled is some(first) and first <= listed.date
+      warns_of_lost_time(result.warnings, series, listed.date)
     }
   }
 
   shown = window.for_series(series)
-  var found = Survey {}
+  var found = Survey {}, first_lost: Warning? = none
   if window.to is none and shown.to is some(end) {
-    found.warnings.add(
-      "{series.id}: it never ends, so it's shown up to {end}. Use --to for another day"
-    )
+    found.warnings.add(Warning { series: series.id, kind: :never_ends(end) })
   }
 
   dates = dates_to_try(series, shown)
@@ -136,29 +135,31 @@ pub fn survey(series: Series, window: Window) -> Survey {
     }
 
     invariant every each in dates[..at] { has_listed(found.listings, series, each, shown) }
-    invariant if found.rescheduled is some(first) { dates[..at].has(first) }
+    invariant if first_lost is some(warning) {
+      any day in dates[..at] { warning == lost_time_on(series, day) }
+    }
+
     invariant every listed in found.listings {
       if is_out_of_date(listed, series.history(listed.date)) {
-        found.rescheduled is some(first) and first <= listed.date
+        first_lost?.date is some(first) and first <= listed.date
       }
     }
 
     history = series.history(date)
     listing = listing_for(series, date, history, shown)
     if listing is not none or shown.has(date) {
-      found.warnings.extend(warnings.for_date(series.id, date, history))
+      found.warnings.extend(warnings.for_date(series, date, history))
     }
 
     one = take listing else continue
-    if found.rescheduled is none
-        and one.standings is not none
-        and warnings.has_lost_rescheduling(series, date, history) {
-      found.rescheduled = date
+    if first_lost is none {
+      first_lost = warnings.lost_rescheduling(series, date, history)
     }
 
     found.listings.push(one)
   }
 
+  if first_lost is some(warning) { found.warnings.add(warning) }
   found
 }
 

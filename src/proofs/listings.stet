@@ -43,6 +43,14 @@ spec fn is_out_of_date(listing: Listing, history: History) -> Bool {
     }
 }
 
+spec fn lost_time_on(series: Series, date: Date) -> Warning {
+  Warning { series: series.id, date, kind: :lost_rescheduling }
+}
+
+spec fn warns_of_lost_time(found: Set<Warning>, series: Series, date: Date) -> Bool {
+  any day: Date { day <= date and found.has(lost_time_on(series, day)) }
+}
+
 // Each listing has the service that's in force on its date, and where each of its people stands.
 pub proof fn listing_is_what_is_in_force(series: Series, window: Window, listing: Listing) {
   require survey(series, window).listings.has(listing)
