@@ -18,8 +18,11 @@ import ./series {
 }
 import ./times { TimeZone }
 
-// Why something can't be done, to follow the name of the series.
+// Why something can't be done.
 pub data Refusal { reason: Text }
+
+// The refusals in this module don't say which series they're about until it's named.
+pub fn Refusal.naming(self, series: Str) -> Refusal { Refusal { reason: "{series}: {@reason}" } }
 
 // Even a reply's number is passed, or a stray answer could confirm someone for the new revision.
 pub fn next_revision(notices: [Notice]) -> Revision {

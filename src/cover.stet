@@ -44,7 +44,7 @@ pub fn arrange(mailbox: Mailbox, window: Window, preferred: [Text], now: Moment)
 
       changes.add_stand_ins(all.series[held.series], held.date, asked, revision, now)
     } catch refusal {
-      fail Refusal { reason: "{held.series}: {refusal.reason}" }
+      fail refusal.naming(held.series)
     }
 
     prove letter.series == held.series and letter.series == found.services[at].series

@@ -10,6 +10,7 @@ import ./cover
 import ./folders { BadFiles, Found }
 import ./gaps
 import ./letter { Letter }
+import ./mailbox { Mailbox }
 import ./notice { Notice }
 import ./options { Command, Covering, Move, Paths, Show }
 import ./report { Window }
@@ -42,48 +43,52 @@ fn show(paths: Paths, days: Show, view: View) {
   for warning in rota.warnings { tell(warning) }
 }
 
+// Reads a folder for `change` to work from, and keeps other runs out until that's done. Otherwise
+// two of them could give one revision number to different changes.
+fn with_locked_folder<E>(folder: cli.File, change: fn(Mailbox) fails E) {
+  path = folder.path()
+  _lock = io.lock("{path}/")
+  change(folders.mailbox_of(folders.read(path, folder.text())))
+}
+
 // Saves the letters that `compose` writes, given all that the folder has about a series.
 fn post(
   folder: cli.File,
   series: Str,
   compose: fn([Notice], Moment) -> List<Letter> fails Refusal,
 ) {
-  path = folder.path()
-
-  // Without the lock, two runs could give one revision number to different changes.
-  _lock = io.lock("{path}/")
-  mailbox = folders.mailbox_of(folders.read(path, folder.text()))
-  letters = compose(mailbox.about(series), Clock.now()) catch refusal {
-    fail Refusal { reason: "{series}: {refusal.reason}" }
-  }
-
-  save_and_list(folder, copies.to_send(letters, mailbox.about(series)))
+  with_locked_folder(folder, mailbox => {
+    known = mailbox.about(series)
+    letters = compose(known, Clock.now()) catch refusal { fail refusal.naming(series) }
+    save_and_list(folder, copies.to_send(letters, known))
+  })
 }
 
 fn ask_for_cover(folder: cli.File, covering: Covering) {
-  path = folder.path()
-  _lock = io.lock("{path}/")
-  mailbox = folders.mailbox_of(folders.read(path, folder.text()))
-  now = Clock.now()
-  window = Window { from: covering.from, to: covering.to, today: time.date(now) }
-  arranged = cover.arrange(mailbox, window, covering.prefer.map(person => person.address), now)
+  with_locked_folder(folder, mailbox => {
+    now = Clock.now()
+    window = Window { from: covering.from, to: covering.to, today: time.date(now) }
+    arranged = cover.arrange(mailbox, window, covering.prefer.map(person => person.address), now)
 
-  // Nobody who's asked has ever been on that date, so one copy does for them all.
-  save_and_list(folder, arranged.letters)
-  if arranged.letters.is_empty() {
-    // A run that was cut short may have left its last invitation where a power cut would lose it.
-    io.sync(path)
-    Console.print("Nobody to ask.")
-  }
+    // Nobody who's asked has ever been on that date, so one copy does for them all.
+    save_and_list(folder, arranged.letters)
+    if arranged.letters.is_empty() {
+      // A run that was cut short may have left its last invitation where a power cut would lose it.
+      io.sync(folder.path())
+      Console.print("Nobody to ask.")
+    }
 
-  for warning in arranged.warnings { tell(warning) }
+    for warning in arranged.warnings { tell(warning) }
+  })
 }
 
 // Saves none of the letters unless they all read back.
 fn save_and_list(folder: cli.File, letters: [Letter]) {
   path = folder.path()
   if letters.first_where(letter => not letter.reads_back()) is some(bad) {
-    fail Refusal { reason: "{bad.series}: that can't be written in a way that reads back the same" }
+    fail Refusal { reason: "that can't be written in a way that reads back the same" }.naming(
+      bad.series
+    )
   }
 
   // A move can't be run again once its invitation is saved, so its removals are saved first.
