@@ -48,7 +48,7 @@ fn status_by_all_answers(history: History, slot: Slot, address: Str) -> Status {
       yes.address == address
         and yes.response is :yes
         and was_offered(history, yes, slot)
-        and has_held_since(history, yes, slot)
+        and is_still_offered(history, yes, slot)
         and not was_taken_back(history, yes)
     }
   }
@@ -86,7 +86,7 @@ fn status_by_all_answers(history: History, slot: Slot, address: Str) -> Status {
         and is_last_word_for_series(history, no)
         and was_not_off_then(history, no)
         and has_stayed_since(history, no)
-        and has_series_held_since(history, no) {
+        and is_series_unchanged_since(history, no) {
       result is :declined
     }
   } by {
@@ -203,7 +203,7 @@ fn counts_for_series(history: History, theirs: [Answer], answer: Answer, slot: S
 // An answer stands while its sender has been on the duty, at this time, in every revision since.
 fn stands(history: History, answer: Answer, slot: Slot) -> Bool {
   claim if result {
-    was_offered(history, answer, slot) and has_held_since(history, answer, slot)
+    was_offered(history, answer, slot) and is_still_offered(history, answer, slot)
   }
 
   was_invited(history, answer)
@@ -256,7 +256,7 @@ fn is_at(version: Version, slot: Slot) -> Bool {
 fn has_lapsed(history: History, no: Answer) -> Bool {
   claim if was_not_off_then(history, no)
       and has_stayed_since(history, no)
-      and has_series_held_since(history, no) {
+      and is_series_unchanged_since(history, no) {
     not result
   }
 
@@ -272,7 +272,7 @@ fn has_lapsed(history: History, no: Answer) -> Bool {
 // Says whether the sender was off this date as of the revision that they answered, or has been
 // since, even if they're back on it now.
 fn has_been_off(history: History, answer: Answer) -> Bool {
-  if history.was_held_without(answer.revision, answer.address) { return true }
+  if history.went_ahead_without(answer.revision, answer.address) { return true }
   history.is_removed_since(answer.revision, answer.address) or history.versions.any(version => {
     version.revision > answer.revision
       and version.service is not none

@@ -4,7 +4,7 @@ import ./letter { Letter }
 import ./mailbox { Mailbox }
 import ./notice { Revision, includes }
 import ./report { Window }
-import ./schedule { Held, Schedule }
+import ./schedule { Scheduled, Schedule }
 
 pub data Cover { letters: List<Letter> = [], warnings: List<Text> = [] }
 
@@ -26,32 +26,32 @@ pub fn arrange(mailbox: Mailbox, window: Window, preferred: [Text], now: Moment)
   var all = Schedule.of(mailbox, window), cover = Cover {}, last_used = Map<Text, Revision>()
   spec found = all
   stand_ins = all.fill(window, preferred)
-  for at, held in all.services {
+  for at, service in all.services {
     invariant every letter in cover.letters { asks_only_free(letter, found) }
     invariant every id, used in last_used {
       every told in mailbox.about(id) { told.revision < used }
     }
 
-    if not window.has(held.day) { continue }
+    if not window.has(service.day) { continue }
     asked = stand_ins[at]
-    if held.expected() < held.need { cover.warnings.push(still_short(held)) }
+    if service.expected() < service.need { cover.warnings.push(still_short(service)) }
     if asked.is_empty() { continue }
     letter = {
-      revision = match last_used.get(held.series) {
+      revision = match last_used.get(service.series) {
         some(used) => changes.revision_after(used)
-        none => changes.next_revision(mailbox.about(held.series))
+        none => changes.next_revision(mailbox.about(service.series))
       }
 
-      changes.add_stand_ins(all.series[held.series], held.date, asked, revision, now)
+      changes.add_stand_ins(all.series[service.series], service.date, asked, revision, now)
     } catch refusal {
-      fail refusal.naming(held.series)
+      fail refusal.naming(service.series)
     }
 
-    prove letter.series == held.series and letter.series == found.services[at].series
+    prove letter.series == service.series and letter.series == found.services[at].series
     prove letter.date == found.services[at].date
     prove every person in letter.to { found.is_free(found.services[at], person.address) }
     prove asks_only_free(letter, found)
-    last_used[held.series] = letter.revision
+    last_used[service.series] = letter.revision
     cover.letters.push(letter)
   }
 
@@ -81,14 +81,14 @@ spec fn is_attendee(mailbox: Mailbox, address: Text) -> Bool {
 }
 
 spec fn asks_only_free(letter: Letter, all: Schedule) -> Bool {
-  any held in all.services {
-    letter.series == held.series
-      and letter.date == held.date
-      and every person in letter.to { all.is_free(held, person.address) }
+  any service in all.services {
+    letter.series == service.series
+      and letter.date == service.date
+      and every person in letter.to { all.is_free(service, person.address) }
   }
 }
 
-fn still_short(held: Held) -> Text {
-  moved = if held.day == held.date { "" } else { " (moved to {held.day})" }
-  "{held.series} on {held.date}{moved}: too few are free, so it has {held.expected()} of {held.need}"
+fn still_short(service: Scheduled) -> Text {
+  moved = if service.day == service.date { "" } else { " (moved to {service.day})" }
+  "{service.series} on {service.date}{moved}: too few are free, so it has {service.expected()} of {service.need}"
 }

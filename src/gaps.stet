@@ -1,7 +1,7 @@
 // The services that are short of people, as they're printed.
 import ./mailbox { Mailbox }
 import ./report { Listing, Rota, Window }
-import ./schedule { Held, Schedule, dependable }
+import ./schedule { Scheduled, Schedule, dependable }
 import ./series { Series }
 
 pub fn rota(mailbox: Mailbox, window: Window) -> Rota {
@@ -12,16 +12,17 @@ pub fn rota(mailbox: Mailbox, window: Window) -> Rota {
 // Returns none if the service is canceled, or has enough people.
 fn lines_for(all: Schedule, series: Series, listing: Listing) -> List<Text>? {
   claim (result is not none)
-    == (Held.of(series, listing) is some(held) and dependable(all.services, held) < listing.need)
+    == (Scheduled.of(series, listing) is some(service)
+      and dependable(all.services, service) < listing.need)
 
-  held = try Held.of(series, listing)
-  short = try all.shortfall(held)
-  unsure = held.standings.filter(each => each.status is :tentative | :ask_again | :no_answer)
+  service = try Scheduled.of(series, listing)
+  short = try all.shortfall(service)
+  unsure = service.standings.filter(each => each.status is :tentative | :ask_again | :no_answer)
   var lines = report.heading(series, listing)
-  lines.push("  {short.confirmed} of {held.need} confirmed")
+  lines.push("  {short.confirmed} of {service.need} confirmed")
   add_list(edit lines, "double-booked", short.double_booked)
   add_list(edit lines, "chase", unsure.map(each => each.person.address))
-  add_list(edit lines, "free", all.free_for(held).map(person => person.address))
+  add_list(edit lines, "free", all.free_for(service).map(person => person.address))
   lines
 }
 

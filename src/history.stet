@@ -165,7 +165,7 @@ fn History.precedence_at(self, revision: Revision) -> (Int, Int, Moment, List<(S
 
 // Says whether the version that was in force at `revision` has this date going ahead, and doesn't
 // name this person or has lost them since. If several tied, it has to be so of each.
-pub fn History.was_held_without(self, revision: Revision, address: Str) -> Bool {
+pub fn History.went_ahead_without(self, revision: Revision, address: Str) -> Bool {
   in_force = @precedence_at(revision) else return false
   @versions.all(version => {
     version.precedence() != in_force

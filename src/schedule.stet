@@ -14,7 +14,7 @@ const nearby_days = 84
 const zone_margin = 7 * 24h
 
 // A service that's going ahead. Its series knows it by `date`, and it's shown on `day`.
-pub data Held {
+pub data Scheduled {
   series: Text,
   date: Date,
   day: Date,
@@ -27,8 +27,8 @@ pub data Held {
     slot.start - day.start_of_day() <= zone_margin
 
 // Returns none if the service is canceled.
-pub fn Held.of(series: Series, listing: Listing) -> Held? {
-  Held {
+pub fn Scheduled.of(series: Series, listing: Listing) -> Scheduled? {
+  Scheduled {
     series: series.id,
     date: listing.date,
     day: series.plan.zone.wall_at(listing.slot.start).date,
@@ -39,18 +39,20 @@ pub fn Held.of(series: Series, listing: Listing) -> Held? {
   }
 }
 
-fn Held.is_same_date(self, other: Held) -> Bool { @series == other.series and @date == other.date }
+fn Scheduled.is_same_date(self, other: Scheduled) -> Bool {
+  @series == other.series and @date == other.date
+}
 
-fn Held.confirmed(self) -> List<Text> {
+fn Scheduled.confirmed(self) -> List<Text> {
   claim every address: Text { result.has(address) == is_confirmed(self, address) }
 
   @standings.filter(each => each.status is :confirmed).map(each => each.person.address)
 }
 
 // Counts those on it who haven't declined.
-pub fn Held.expected(self) -> Int { @standings.count(each => each.status is not :declined) }
+pub fn Scheduled.expected(self) -> Int { @standings.count(each => each.status is not :declined) }
 
-fn Held.is_nearby(self, other: Held) -> Bool {
+fn Scheduled.is_nearby(self, other: Scheduled) -> Bool {
   claim result == is_within_84_days(self, other)
 
   time.days_between(@day, other.day).abs() <= nearby_days
@@ -63,49 +65,49 @@ fn overlap(a: Slot, b: Slot) -> Bool {
 }
 
 pub type Schedule {
-  pub readonly services: List<Held>,  // in the order that the rota shows them
+  pub readonly services: List<Scheduled>,  // in the order that the rota shows them
   pub readonly series: Map<Text, Series>,
   longest: Duration,
 }
-  claim is_by_start(@services), every held in @services { held.slot.length <= @longest }
+  claim is_by_start(@services), every service in @services { service.slot.length <= @longest }
   claim every id, each in @series { each.id == id }
 
-fn Schedule.new(take services: List<Held>, take all_series: List<Series>) -> Schedule {
-  services.sort_by(held => (held.slot.start, held.series[..], held.date))
-  longest = services.map(held => held.slot.length).max() else 0s
+fn Schedule.new(take services: List<Scheduled>, take all_series: List<Series>) -> Schedule {
+  services.sort_by(service => (service.slot.start, service.series[..], service.date))
+  longest = services.map(service => service.slot.length).max() else 0s
   Schedule { services, series: Map.of(all_series, each => (each.id, each)), longest }
 }
 
 // Finds the services in the window, and all that they overlap or that are nearby.
 pub fn Schedule.of(mailbox: Mailbox, window: Window) -> Schedule {
   all_series = mailbox.by_series.filter_map((_, notices) => Series.of(notices))
-  ends = all_series
-    .flat_map(series => held_in(series, window))
-    .map(held => { max(held.day, time.date(held.slot.start + held.slot.length)) })
+  ends = all_series.flat_map(series => scheduled_in(series, window)).map(service => {
+    max(service.day, time.date(service.slot.start + service.slot.length))
+  })
 
   last = ends.max() else return Schedule.new([], all_series)
   horizon = last.plus_days(nearby_days) else time.date(Moment.from_ms(time.max_millis))
 
   // There's no first day, since a service that began any time before may still be going on.
   wider = Window { to: horizon, today: window.today }
-  Schedule.new(all_series.flat_map(series => held_in(series, wider)), all_series)
+  Schedule.new(all_series.flat_map(series => scheduled_in(series, wider)), all_series)
 }
 
-fn held_in(series: Series, window: Window) -> List<Held> {
-  report.survey(series, window).listings.filter_map(listing => Held.of(series, listing))
+fn scheduled_in(series: Series, window: Window) -> List<Scheduled> {
+  report.survey(series, window).listings.filter_map(listing => Scheduled.of(series, listing))
 }
 
 // Returns a run of services that has all those which overlap this one or are nearby, so that a long
 // rota needn't be searched from end to end.
-fn Schedule.around(self, held: Held) -> [Held] {
+fn Schedule.around(self, service: Scheduled) -> [Scheduled] {
   claim every other in result { @services.has(other) }
   claim every other in @services {
-    if clash(other.slot, held.slot) or is_within_84_days(held, other) { result.has(other) }
+    if clash(other.slot, service.slot) or is_within_84_days(service, other) { result.has(other) }
   }
 
-  reach = max(max(@longest, held.slot.length), nearby_days * 24h + 2 * zone_margin)
-  first = @services.partition_point(other => held.slot.start - other.slot.start > reach)
-  end = @services.partition_point(other => other.slot.start - held.slot.start <= reach)
+  reach = max(max(@longest, service.slot.length), nearby_days * 24h + 2 * zone_margin)
+  first = @services.partition_point(other => service.slot.start - other.slot.start > reach)
+  end = @services.partition_point(other => other.slot.start - service.slot.start <= reach)
   @services[first..end]
 }
 
@@ -113,49 +115,51 @@ fn Schedule.around(self, held: Held) -> [Held] {
 pub data Shortfall { confirmed: Int, double_booked: List<Text> }
 
 // Returns none if enough people are confirmed.
-pub fn Schedule.shortfall(self, held: Held) -> Shortfall? {
-  claim (result is none) == (dependable(@services, held) >= held.need)
+pub fn Schedule.shortfall(self, service: Scheduled) -> Shortfall? {
+  claim (result is none) == (dependable(@services, service) >= service.need)
   claim if result is some(short) {
-    short.confirmed == dependable(@services, held) and every address: Text {
+    short.confirmed == dependable(@services, service) and every address: Text {
       short.double_booked.has(address)
-        == (is_confirmed(held, address) and is_confirmed_elsewhere(@services, held, address))
+        == (is_confirmed(service, address) and is_confirmed_elsewhere(@services, service, address))
     }
   }
 
-  others = @around(held)
+  others = @around(service)
   var elsewhere = Set<Text>()
   for at, other in others {
     invariant every address: Text {
-      elsewhere.has(address) == is_confirmed_elsewhere(others[..at], held, address)
+      elsewhere.has(address) == is_confirmed_elsewhere(others[..at], service, address)
     }
 
-    if overlap(other.slot, held.slot) and not other.is_same_date(held) {
+    if overlap(other.slot, service.slot) and not other.is_same_date(service) {
       elsewhere.extend(other.confirmed())
     }
   }
 
   prove every address: Text {
-    elsewhere.has(address) == is_confirmed_elsewhere(@services, held, address)
+    elsewhere.has(address) == is_confirmed_elsewhere(@services, service, address)
   }
 
-  promised = held.confirmed()
+  promised = service.confirmed()
   confirmed = promised.count(address => not elsewhere.has(address))
-  if confirmed >= held.need { return none }
+  if confirmed >= service.need { return none }
   Shortfall { confirmed, double_booked: promised.filter(address => elsewhere.has(address)) }
 }
 
 // Returns those who could stand in, with the least busy first.
-pub fn Schedule.free_for(self, held: Held) -> List<Person> {
-  claim every address: Text { includes(result, address) == @is_free(held, address) }
+pub fn Schedule.free_for(self, service: Scheduled) -> List<Person> {
+  claim every address: Text { includes(result, address) == @is_free(service, address) }
 
-  others = @around(held)
-  ruled_out = busy_at(held, others).union(ever_on(@history_of(held)))
-  free = known_for(held, others, ruled_out).values()
-  loads = loads_near(held, others, free)
+  others = @around(service)
+  ruled_out = busy_at(service, others).union(ever_on(@history_of(service)))
+  free = known_for(service, others, ruled_out).values()
+  loads = loads_near(service, others, free)
   free.sorted_by(person => (loads[person.address], person.address[..]))
 }
 
-fn Schedule.history_of(self, held: Held) -> History { @series[held.series].history(held.date) }
+fn Schedule.history_of(self, service: Scheduled) -> History {
+  @series[service.series].history(service.date)
+}
 
 // Puts free people on the services in the window, in order. Returns who was put on each service.
 pub fn Schedule.fill(edit self, window: Window, preferred: [Text]) -> List<List<Person>> {
@@ -255,15 +259,15 @@ fn ever_on(history: History) -> Set<Text> {
 }
 
 // Finds those who are on an overlapping service, or have declined one that day.
-fn busy_at(held: Held, others: [Held]) -> Set<Text> {
+fn busy_at(service: Scheduled, others: [Scheduled]) -> Set<Text> {
   claim every address: Text {
-    result.has(address) == any other in others { keeps_from(other, held, address) }
+    result.has(address) == any other in others { keeps_from(other, service, address) }
   }
 
   var busy = Set<Text>()
   for other in others {
-    is_overlapping = overlap(other.slot, held.slot)
-    if not is_overlapping and other.day != held.day { continue }
+    is_overlapping = overlap(other.slot, service.slot)
+    if not is_overlapping and other.day != service.day { continue }
     for each in other.standings {
       if is_overlapping or each.status is :declined { busy.add(each.person.address) }
     }
@@ -273,16 +277,17 @@ fn busy_at(held: Held, others: [Held]) -> Set<Text> {
 }
 
 // Finds, by address, the rest of those who are confirmed for the same duty nearby.
-fn known_for(held: Held, others: [Held], ruled_out: Set<Text>) -> Map<Text, Person> {
+fn known_for(service: Scheduled, others: [Scheduled], ruled_out: Set<Text>) -> Map<Text, Person> {
   claim every address, person in result { person.address == address }
   claim every address: Text {
     result.has(address)
-      == (not ruled_out.has(address) and any other in others { vouches_for(other, held, address) })
+      == (not ruled_out.has(address)
+        and any other in others { vouches_for(other, service, address) })
   }
 
   var known = Map<Text, Person>()
   for other in others {
-    if other.title != held.title or not held.is_nearby(other) { continue }
+    if other.title != service.title or not service.is_nearby(other) { continue }
     for each in other.standings {
       if each.status is not :confirmed or ruled_out.has(each.person.address) { continue }
       is_named = known.get(each.person.address) is some(person) and not person.name.is_empty()
@@ -294,10 +299,10 @@ fn known_for(held: Held, others: [Held], ruled_out: Set<Text>) -> Map<Text, Pers
 }
 
 // Counts the nearby services that each of these people is on and hasn't declined.
-fn loads_near(held: Held, others: [Held], people: [Person]) -> Map<Text, Int> {
+fn loads_near(service: Scheduled, others: [Scheduled], people: [Person]) -> Map<Text, Int> {
   var loads = Map.of(people, person => (person.address, 0))
   for other in others {
-    if not held.is_nearby(other) { continue }
+    if not service.is_nearby(other) { continue }
     for each in other.standings {
       if each.status is not :declined and edit loads.get(each.person.address) is some(load) {
         load += 1

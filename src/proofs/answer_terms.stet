@@ -33,7 +33,7 @@ spec fn fits_quote(answer: Answer, start: Moment?, length: Duration?) -> Bool {
 }
 
 // No later revision has moved the duty, canceled it or taken this person off it.
-pub spec fn has_held_since(history: History, answer: Answer, slot: Slot) -> Bool {
+pub spec fn is_still_offered(history: History, answer: Answer, slot: Slot) -> Bool {
   (every version in history.versions {
     if version.revision > answer.revision { offers(version, slot, answer.address) }
   })
@@ -142,7 +142,7 @@ spec fn is_last_word_for_series(history: History, answer: Answer) -> Bool {
 
 // The answer is to an invitation that had its sender on the series. No other since has changed that
 // or the weekly time, and the series hasn't been canceled.
-spec fn has_series_held_since(history: History, answer: Answer) -> Bool {
+spec fn is_series_unchanged_since(history: History, answer: Answer) -> Bool {
   any asked in history.versions {
     asked.revision == answer.revision
       and asked.source is :series_invitation(terms)

@@ -11,7 +11,7 @@ pub proof fn promise_is_a_volunteers(history: History, slot: Slot, address: Str)
       and shown_as(answer.response) == status_as_volunteer(history, slot, address)
       and not history.is_from_bystander(answer)
       and was_offered(history, answer, slot)
-      and has_held_since(history, answer, slot)
+      and is_still_offered(history, answer, slot)
       and (not answer.is_for_date or every no in history.answers { not leaves_after(no, answer) })
   }
 

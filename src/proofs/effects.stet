@@ -140,9 +140,9 @@ pub proof fn drop_takes_off_just_them(
 }
 
 spec fn taken_off(service: Service?, people: [Person]) -> Service? {
-  held = try service
-  staying = held.duty.people.filter(person => not includes(people, person.address))
-  Service { ..held, duty: Duty { ..held.duty, people: staying } }
+  given = try service
+  staying = given.duty.people.filter(person => not includes(people, person.address))
+  Service { ..given, duty: Duty { ..given.duty, people: staying } }
 }
 
 // Those who are added are on the date, if it's held. Its time and duty stay, and so does everyone
@@ -184,15 +184,15 @@ pub proof fn add_puts_on_just_them(
   }
 
   prove saving.now.history(date).current() == joined
-  if saving.was.history(date).current() is some(service) and joined is some(held) {
+  if saving.was.history(date).current() is some(service) and joined is some(after) {
     prove every other in service.duty.people {
       if not includes(people, other.address) {
-        answers.status_as_volunteer(saving.now.history(date), held.slot, other.address)
-          == answers.status_as_volunteer(saving.was.history(date), held.slot, other.address)
+        answers.status_as_volunteer(saving.now.history(date), after.slot, other.address)
+          == answers.status_as_volunteer(saving.was.history(date), after.slot, other.address)
       }
     } by {
       prove includes(service.duty.people, other.address)
-      invited_again_keeps_status(saving, letter.revision, date, held, other.address)
+      invited_again_keeps_status(saving, letter.revision, date, after, other.address)
     }
   }
 }
@@ -246,14 +246,14 @@ pub proof fn need_sets_just_the_number(
   }
 
   if saving.was.history(date).current() is some(service)
-      and saving.now.history(date).current() is some(held) {
-    prove held.slot == service.slot and held.duty.people == service.duty.people
+      and saving.now.history(date).current() is some(after) {
+    prove after.slot == service.slot and after.duty.people == service.duty.people
     prove every person in service.duty.people {
-      answers.status_as_volunteer(saving.now.history(date), held.slot, person.address)
-        == answers.status_as_volunteer(saving.was.history(date), held.slot, person.address)
+      answers.status_as_volunteer(saving.now.history(date), after.slot, person.address)
+        == answers.status_as_volunteer(saving.was.history(date), after.slot, person.address)
     } by {
-      prove includes(held.duty.people, person.address)
-      invited_again_keeps_status(saving, letter.revision, date, held, person.address)
+      prove includes(after.duty.people, person.address)
+      invited_again_keeps_status(saving, letter.revision, date, after, person.address)
     }
   }
 }
@@ -297,26 +297,26 @@ pub proof fn stand_ins_join_just_that_date(
   }
 
   spec letter = add_stand_ins(series, date, people, revision, now)
-  spec held = service_from(letter.event, saving.was.plan.zone)
+  spec after = service_from(letter.event, saving.was.plan.zone)
   start_can_be_restated(series, notices, date)
   canceled_on_every_date(saving.was, saving.before, date)
-  prove is_joined(saving.was.history(date).current(), held, people)
+  prove is_joined(saving.was.history(date).current(), after, people)
   date_is_as_invited(saving, letter, date)
   if saving.was.history(date).current() is some(service) {
     prove every person in service.duty.people {
-      answers.status_as_volunteer(saving.now.history(date), held.slot, person.address)
-        == answers.status_as_volunteer(saving.was.history(date), held.slot, person.address)
+      answers.status_as_volunteer(saving.now.history(date), after.slot, person.address)
+        == answers.status_as_volunteer(saving.was.history(date), after.slot, person.address)
     } by {
       prove includes(service.duty.people, person.address)
-      invited_again_keeps_status(saving, revision, date, held, person.address)
+      invited_again_keeps_status(saving, revision, date, after, person.address)
     }
 
     prove every address: Text {
       if is_new_to(saving.was.history(date), address) {
-        answers.status_as_volunteer(saving.now.history(date), held.slot, address) is not :confirmed
+        answers.status_as_volunteer(saving.now.history(date), after.slot, address) is not :confirmed
       }
     } by {
-      newcomer_is_not_confirmed(saving, revision, date, held.slot, address)
+      newcomer_is_not_confirmed(saving, revision, date, after.slot, address)
     }
   }
 }
@@ -397,9 +397,9 @@ proof fn letters_state_plan(saving: Saving, letters: [Letter], at: Int, whole: L
 }
 
 spec fn moved_service(service: Service?, was: Plan, now: Plan, date: Date) -> Service? {
-  held = try service
-  if held.slot != weekly_slot(was, date, was.zone) { return held }
-  Service { ..held, slot: weekly_slot(now, date, was.zone) }
+  given = try service
+  if given.slot != weekly_slot(was, date, was.zone) { return given }
+  Service { ..given, slot: weekly_slot(now, date, was.zone) }
 }
 
 spec fn is_moved(was: Plan, now: Plan, starts_at: TimeOfDay?, length: Duration?) -> Bool {

@@ -90,7 +90,9 @@ pub proof fn highest_versions_decide(history: History, revision: Int, service: S
   }
 
   require every removal in history.removals {
-    if removal.revision >= revision and service is some(held) { not held.duty.has(removal.address) }
+    if removal.revision >= revision and service is some(given) {
+      not given.duty.has(removal.address)
+    }
   }
 
   claim history.current() == service
@@ -136,9 +138,9 @@ proof fn filter_twice(
 }
 
 pub spec fn without(service: Service?, addresses: [Text]) -> Service? {
-  held = try service
-  people = held.duty.people.filter(person => not addresses.has(person.address))
-  Service { ..held, duty: Duty { ..held.duty, people } }
+  given = try service
+  people = given.duty.people.filter(person => not addresses.has(person.address))
+  Service { ..given, duty: Duty { ..given.duty, people } }
 }
 
 // Newer versions and other people's removals don't change whether someone was off at a revision.
@@ -148,7 +150,7 @@ pub proof fn same_past_same_absence(a: History, b: History, revision: Revision, 
   require every removal in a.removals { b.removals.has(removal) }
   require every removal in b.removals { a.removals.has(removal) or removal.address != address }
 
-  claim a.was_held_without(revision, address) == b.was_held_without(revision, address)
+  claim a.went_ahead_without(revision, address) == b.went_ahead_without(revision, address)
 
   if a.precedence_at(revision) is some(x) and b.precedence_at(revision) is some(y) {
     prove x <= y

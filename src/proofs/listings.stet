@@ -127,7 +127,7 @@ pub proof fn confirmed_accepted_this_time(
 spec fn is_good_yes(history: History, yes: Answer, slot: Slot) -> Bool {
   yes.response is :yes
     and answers.was_offered(history, yes, slot)
-    and answers.has_held_since(history, yes, slot)
+    and answers.is_still_offered(history, yes, slot)
 }
 
 proof fn yes_is_a_message(

@@ -11,7 +11,7 @@ pub proof fn shown_answer_was_given(history: History, slot: Slot, address: Str) 
     answer.address == address
       and shown_as(answer.response) == status_by_all_answers(history, slot, address)
       and was_offered(history, answer, slot)
-      and has_held_since(history, answer, slot)
+      and is_still_offered(history, answer, slot)
       and every again in history.answers { not answers_again(again, answer) }
   }
 
@@ -21,7 +21,7 @@ pub proof fn shown_answer_was_given(history: History, slot: Slot, address: Str) 
       answer.address == address
         and shown_as(answer.response) == status_by_all_answers(history, slot, address)
         and was_offered(history, answer, slot)
-        and has_held_since(history, answer, slot)
+        and is_still_offered(history, answer, slot)
         and (not answer.is_for_date or every no in history.answers { not leaves_after(no, answer) })
     }
 
@@ -77,7 +77,7 @@ pub proof fn maybe_is_taken_back(history: History, slot: Slot, maybe: Answer, le
       later.address == maybe.address
         and shown_as(later.response) == status_by_all_answers(history, slot, maybe.address)
         and was_offered(history, later, slot)
-        and has_held_since(history, later, slot)
+        and is_still_offered(history, later, slot)
         and any no in history.answers { leaves_after(no, maybe) and later.sent > no.sent }
     }
 
@@ -306,7 +306,7 @@ spec fn has_only_outdated(history: History, slot: Slot, address: Str) -> Bool {
         or not has_stayed_since(history, answer)
         or has_series_changed_since(history, answer)
     } else {
-      not was_offered(history, answer, slot) or not has_held_since(history, answer, slot)
+      not was_offered(history, answer, slot) or not is_still_offered(history, answer, slot)
     }
   }
 }
@@ -321,7 +321,7 @@ spec fn is_last_word(history: History, answer: Answer) -> Bool {
 // the series also needs that to have been the weekly time.
 spec fn still_fits(history: History, answer: Answer, slot: Slot) -> Bool {
   was_offered(history, answer, slot)
-    and has_held_since(history, answer, slot)
+    and is_still_offered(history, answer, slot)
     and every version in history.versions {
       if version.revision == answer.revision {
         version.source is :series_invitation(_) | :date_invitation
@@ -338,6 +338,6 @@ spec fn has_answer_for_date(history: History, slot: Slot, address: Str) -> Bool 
     answer.address == address
       and answer.is_for_date
       and was_offered(history, answer, slot)
-      and has_held_since(history, answer, slot)
+      and is_still_offered(history, answer, slot)
   }
 }
