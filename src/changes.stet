@@ -5,7 +5,7 @@ import time { Date, TimeOfDay }
 import zone { LocalTime }
 import ./answers
 import ./history { History, Service, Slot, is_new_to }
-import ./letter { Letter, Purpose }
+import ./letter { Letter, Occurrence, Purpose, Subject }
 import ./notice {
   Duty, Event, Need, Notice, Person, Plan, Response, Revision, has_gained, includes,
 }
@@ -42,7 +42,7 @@ pub spec fn outranks(letter: Letter, notices: [Notice]) -> Bool {
 spec fn is_in_zone_of(letter: Letter, notices: [Notice]) -> Bool {
   notices.size <= Size.max_items()
     and Series.of(notices) is some(series)
-    and identical(letter.plan.zone, series.plan.zone)
+    and identical(letter.zone(), series.plan.zone)
 }
 
 fn organizer_of(plan: Plan) -> Person {
@@ -63,8 +63,7 @@ pub fn invite(notices: [Notice], id: Str, plan: Plan, now: Moment) -> Letter {
     revision: next_revision(notices),
     sent: now,
     organizer: organizer_of(plan),
-    plan,
-    date: none,
+    subject: :whole(plan),
     event: plan.usual_event(plan.first),
     to: plan.duty.people,
   }
@@ -79,24 +78,30 @@ fn live_series(notices: [Notice]) -> Series {
 
 // Starts a letter that states the series, or one date of it, as it now stands.
 fn draft(purpose: Purpose, series: Series, date: Date?, revision: Revision, now: Moment) -> Letter {
-  plan = series.current_plan()
+  draft_from(series.current_plan(), purpose, series.id, date, revision, now)
+}
+
+fn draft_from(
+  take plan: Plan,
+  purpose: Purpose,
+  id: Str,
+  date: Date?,
+  revision: Revision,
+  now: Moment,
+) -> Letter {
   event = match date {
     some(one) => plan.event_on(one) else fail no_service(plan, one)
     none => plan.usual_event(plan.first)
   }
 
   to = if date is none { plan.everyone() } else { event.duty.people }
-  Letter {
-    purpose,
-    series: series.id,
-    revision,
-    sent: now,
-    organizer: organizer_of(plan),
-    plan,
-    date,
-    event,
-    to,
+  organizer = organizer_of(plan)
+  subject: Subject = match date {
+    some(one) => :single(Occurrence.of(plan, one, plan.earliest_start()))
+    none => :whole(plan)
   }
+
+  Letter { purpose, series: id, revision, sent: now, organizer, subject, event, to }
 }
 
 fn no_service(plan: Plan, date: Date) -> Refusal {
@@ -105,7 +110,7 @@ fn no_service(plan: Plan, date: Date) -> Refusal {
 }
 
 pub fn cancel(notices: [Notice], date: Date?, now: Moment) -> Letter {
-  claim if succeeds { result.date == date and outranks(result, notices) }
+  claim if succeeds { result.date() == date and outranks(result, notices) }
   claim if succeeds { is_in_zone_of(result, notices) }
 
   var letter = draft(:cancellation, live_series(notices), date, next_revision(notices), now)
@@ -115,7 +120,7 @@ pub fn cancel(notices: [Notice], date: Date?, now: Moment) -> Letter {
 
 // Takes people off one date, or off every date.
 pub fn drop(notices: [Notice], date: Date?, people: [Person], now: Moment) -> Letter {
-  claim if succeeds { result.date == date and outranks(result, notices) }
+  claim if succeeds { result.date() == date and outranks(result, notices) }
   claim if succeeds { is_in_zone_of(result, notices) }
   claim if succeeds {
     result.purpose is :removal and every address: Text {
@@ -142,7 +147,7 @@ fn scope_name(date: Date?) -> Text {
 
 // Puts people on one date, or on every date. Only they need to be told.
 pub fn add(notices: [Notice], date: Date?, people: [Person], now: Moment) -> Letter {
-  claim if succeeds { result.date == date and outranks(result, notices) }
+  claim if succeeds { result.date() == date and outranks(result, notices) }
   claim if succeeds { is_in_zone_of(result, notices) }
 
   var letter = draft(:invitation, live_series(notices), date, next_revision(notices), now)
@@ -152,7 +157,7 @@ pub fn add(notices: [Notice], date: Date?, people: [Person], now: Moment) -> Let
 
   letter.to = notice.each_once(people)
   letter.event.duty.add(people)
-  if date is none { add_to_every_date(edit letter.plan, people) }
+  if edit letter.subject is :whole(plan) { add_to_every_date(edit plan, people) }
   letter
 }
 
@@ -166,7 +171,7 @@ pub fn add_stand_ins(
   now: Moment,
 ) -> Letter {
   claim if succeeds {
-    result.series == series.id and result.date == date and result.revision == revision
+    result.series == series.id and result.date() == date and result.revision == revision
   }
 
   claim if succeeds {
@@ -182,8 +187,7 @@ pub fn add_stand_ins(
     revision,
     sent: now,
     organizer: organizer_of(series.plan),
-    plan: Plan { ..series.plan, exceptions: Map() },
-    date,
+    subject: :single(Occurrence.of(series.plan, date, series.plan.first_start())),
     event,
     to: notice.each_once(people),
   }
@@ -217,38 +221,53 @@ fn add_to_every_date(edit plan: Plan, people: [Person]) {
 // Sets how many people one date needs, or each date that has no number of its own. No volunteer's
 // duty changes, so nobody needs to be told.
 pub fn need(notices: [Notice], date: Date?, people: Need, now: Moment) -> Letter {
-  claim if succeeds { result.date == date and outranks(result, notices) }
+  claim if succeeds { result.date() == date and outranks(result, notices) }
   claim if succeeds { is_in_zone_of(result, notices) }
 
-  var letter = draft(:invitation, live_series(notices), date, next_revision(notices), now)
-  if letter.plan.need_for(letter.event.duty) == people {
+  series = live_series(notices)
+  var letter = draft(:invitation, series, date, next_revision(notices), now)
+  if series.plan.need_for(letter.event.duty) == people {
     fail Refusal { reason: "{scope_name(date)} already needs {people}" }
   }
 
-  if date is none { letter.plan.need = people } else { letter.event.duty.own_need = people }
+  if edit letter.subject is :whole(plan) {
+    plan.need = people
+  } else {
+    letter.event.duty.own_need = people
+  }
+
   letter.to = []
   letter
 }
 
 // Brings a canceled date back, at the series' time and with its people and its number.
 pub fn restore(notices: [Notice], date: Date, now: Moment) -> Letter {
-  claim if succeeds { result.date == date and outranks(result, notices) }
+  claim if succeeds { result.date() == date and outranks(result, notices) }
   claim if succeeds { is_in_zone_of(result, notices) }
 
-  var letter = draft(:invitation, live_series(notices), none, next_revision(notices), now)
-  if letter.plan.event_on(date) is not none { fail Refusal { reason: "{date} isn't canceled" } }
-  if not letter.plan.repeats_on(date) { fail no_service(letter.plan, date) }
-  letter.date = date
-  letter.event = letter.plan.usual_event(date)
-  letter.to = letter.event.duty.people
-  letter
+  series = live_series(notices)
+  revision = next_revision(notices)
+  plan = series.current_plan()
+  organizer = organizer_of(plan)
+  if plan.event_on(date) is not none { fail Refusal { reason: "{date} isn't canceled" } }
+  if not plan.repeats_on(date) { fail no_service(plan, date) }
+  Letter {
+    purpose: :invitation,
+    series: series.id,
+    revision,
+    sent: now,
+    organizer,
+    subject: :single(Occurrence.of(plan, date, plan.earliest_start())),
+    event: plan.usual_event(date),
+    to: plan.duty.people,
+  }
 }
 
 // Whatever is none stays as it is.
 pub data Timing { day: Date? = none, starts_at: TimeOfDay? = none, length: Duration? = none }
 
 pub fn move_date(notices: [Notice], date: Date, timing: Timing, now: Moment) -> Letter {
-  claim if succeeds { result.date == date and outranks(result, notices) }
+  claim if succeeds { result.date() == date and outranks(result, notices) }
   claim if succeeds { is_in_zone_of(result, notices) }
 
   series = live_series(notices)
@@ -270,10 +289,8 @@ pub fn move_date(notices: [Notice], date: Date, timing: Timing, now: Moment) -> 
   letter
 }
 
-// Changes the weekly time. A date that has been given its own time keeps it.
-//
-// Someone who stands in on a single date is sent only that date, or their calendar would show them
-// the whole series. Those letters come first, so a run that's cut short can be run again.
+// Changes the weekly time. The stand-ins' letters come first, so a run that's cut short can be run
+// again.
 pub fn move_series(
   notices: [Notice],
   starts_at: TimeOfDay?,
@@ -288,70 +305,104 @@ pub fn move_series(
     Series.of(notices) is some(series)
       and series.is_canceled() returns _
       and not series.is_canceled()
-      and result.first_where(letter => letter.date is none) is some(whole)
+      and result.first_where(letter => letter.date() is none) is some(whole)
+      and whole.subject is :whole(plan)
       and series.current_plan() returns _
-      and is_moved(series.current_plan(), whole.plan, starts_at, length)
-      and every letter in result { goes_with(letter, whole) or follows(letter, whole) }
+      and is_moved(series.current_plan(), plan, starts_at, length)
+      and every letter in result {
+        goes_with(letter, whole.revision, plan) or follows(letter, whole.revision, plan)
+      }
   }
 
   series = live_series(notices)
-  var whole = draft(:invitation, series, none, next_revision(notices), now)
-  before = whole.plan
-  whole.plan.starts_at = starts_at else before.starts_at
-  whole.plan.length = length else before.length
-  if whole.plan.starts_at == before.starts_at and whole.plan.length == before.length {
+  before = series.current_plan()
+  plan = moved_plan(before, starts_at, length)
+  var whole = draft_from(plan, :invitation, series.id, none, next_revision(notices), now)
+  if plan.starts_at == before.starts_at and plan.length == before.length {
     fail Refusal { reason: "it's already at that time" }
   }
 
-  whole.event = whole.plan.usual_event(whole.plan.first)
-  whole.to = whole.plan.duty.people
-  var letters = List<Letter>()
-  spec started = whole
+  whole.to = plan.duty.people
+  updates = updates_for_stand_ins(whole, before, plan)
+  removals = removals_after(whole, plan)
+  updates + [whole] + removals
+}
+
+// A date that has been given its own time keeps it.
+fn moved_plan(before: Plan, starts_at: TimeOfDay?, length: Duration?) -> Plan {
+  claim is_moved(before, result, starts_at, length)
+
+  var plan = Plan {
+    ..before,
+    starts_at: starts_at else before.starts_at,
+    length: length else before.length,
+  }
+
+  spec started = plan
   dates = before.exceptions.keys()
   for at, date in dates {
+    invariant identical(plan, Plan { ..started, exceptions: plan.exceptions })
     invariant every each: Date {
       if dates[..at].has(each) {
-        planned(whole.plan, each, before.zone)
-          == moved_service(planned(before, each, before.zone), before, started.plan, each)
+        planned(plan, each, before.zone)
+          == moved_service(planned(before, each, before.zone), before, started, each)
       } else {
-        whole.plan.exceptions.get(each) == before.exceptions.get(each)
+        plan.exceptions.get(each) == before.exceptions.get(each)
       }
     }
 
-    invariant every letter in letters {
-      goes_with(letter, whole) and letter.date is some(one) and dates[..at].has(one)
-    }
-
     event = before.exceptions[date] else continue
-    if series.slot_of(event) != series.slot_of(before.usual_event(date)) { continue }
-    moved = Event { ..whole.plan.usual_event(date), duty: event.duty }
-    whole.plan.exceptions[date] = some(moved)
-    stand_ins = event.duty.people.filter(person => not before.duty.has(person.address))
-    if not stand_ins.is_empty() {
-      letters.push(Letter { ..whole, date, event: moved, to: stand_ins })
+    if is_at_weekly_time(event, before, date) {
+      plan.exceptions[date] = some(Event { ..plan.usual_event(date), duty: event.duty })
     }
   }
 
-  removals = removals_after(whole)
-  letters + [whole] + removals
+  plan
+}
+
+fn is_at_weekly_time(event: Event, plan: Plan, date: Date) -> Bool {
+  plan.zone.moment_of(event.start) == plan.zone.moment_of(plan.usual_start(date))
+    and event.length == plan.length
+}
+
+// Someone who stands in on a date that moves is sent only that date, or their calendar would show
+// them the whole series. `whole` is the invitation that changes the plan from `before`.
+fn updates_for_stand_ins(whole: Letter, before: Plan, plan: Plan) -> List<Letter> {
+  claim every letter in result {
+    letter.date() is not none and goes_with(letter, whole.revision, plan)
+  }
+
+  zone_from = plan.earliest_start()
+  var letters = List<Letter>()
+  for date, exception in plan.exceptions {
+    event = exception else continue
+    stand_ins = event.duty.people.filter(person => not plan.duty.has(person.address))
+    if stand_ins.is_empty() { continue }
+    has_moved = before.event_on(date) is some(was) and is_at_weekly_time(was, before, date)
+    if not has_moved { continue }
+    subject = Subject.single(Occurrence.of(plan, date, zone_from))
+    letters.push(Letter { ..whole, purpose: :invitation, subject, event, to: stand_ins })
+  }
+
+  letters
 }
 
 // A regular's calendar shows every date in an invitation to the series, even one that they're off.
-fn removals_after(whole: Letter) -> List<Letter> {
+fn removals_after(whole: Letter, plan: Plan) -> List<Letter> {
   claim if succeeds {
-    every letter in result { follows(letter, whole) }
+    every letter in result { follows(letter, whole.revision, plan) }
   }
 
-  // A removal says nothing of the other dates, so each needn't hold a copy of them all.
-  blank = Letter { ..whole, purpose: :removal, plan: Plan { ..whole.plan, exceptions: Map() } }
+  zone_from = plan.first_start()
   var letters = List<Letter>()
-  for date in whole.plan.exceptions.keys().sorted() {
-    var event = whole.plan.event_on(date) else continue
-    absent = whole.plan.duty.people.filter(person => not event.duty.has(person.address))
+  for date in plan.exceptions.keys().sorted() {
+    var event = plan.event_on(date) else continue
+    absent = plan.duty.people.filter(person => not event.duty.has(person.address))
     if absent.is_empty() { continue }
     event.duty.people = absent
     revision = revision_after(whole.revision)
-    letters.push(Letter { ..blank, revision, date, event, to: absent })
+    subject = Subject.single(Occurrence.of(plan, date, zone_from))
+    letters.push(Letter { ..whole, purpose: :removal, revision, subject, event, to: absent })
   }
 
   letters
@@ -365,7 +416,7 @@ pub fn reply(
   response: Response,
   now: Moment,
 ) -> Letter {
-  claim if succeeds { result.date == date and is_in_zone_of(result, notices) }
+  claim if succeeds { result.date() == date and is_in_zone_of(result, notices) }
 
   series = live_series(notices)
   revision = if date is some(one) and series.history(one).newest() is some(version) {

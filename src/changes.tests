@@ -230,7 +230,7 @@ fn expect_those_concerned_are_told(before: [ModelDate], after: [ModelDate], lett
     for name in Name.all {
       if before[sunday].hour_for(name) != after[sunday].hour_for(name) {
         expect letters.any(
-          letter => (letter.date else date) == date and letter.to.has(person(name))
+          letter => (letter.date() else date) == date and letter.to.has(person(name))
         )
       }
     }
@@ -245,10 +245,10 @@ fn expect_calendars_are_right(dates: [ModelDate], letters: [Letter]) {
     date = january(day_of(sunday))
     for name in Name.all {
       theirs =
-        letters.filter(letter => (letter.date else date) == date and letter.to.has(person(name)))
+        letters.filter(letter => (letter.date() else date) == date and letter.to.has(person(name)))
       newest = theirs.max_by(letter => letter.revision) else continue
       is_shown = newest.purpose is :invitation
-        and (newest.date == date or newest.plan.event_on(date) is not none)
+        and if newest.subject is :whole(plan) { plan.event_on(date) is not none } else { true }
       expect is_shown == dates[sunday].asked.has(name)
     }
   }

@@ -48,7 +48,7 @@ pub fn arrange(mailbox: Mailbox, window: Window, preferred: [Text], now: Moment)
     }
 
     prove letter.series == service.series and letter.series == found.services[at].series
-    prove letter.date == found.services[at].date
+    prove letter.date() == found.services[at].date
     prove every person in letter.to { found.is_free(found.services[at], person.address) }
     prove asks_only_free(letter, found)
     last_used[service.series] = letter.revision
@@ -83,7 +83,7 @@ spec fn is_attendee(mailbox: Mailbox, address: Text) -> Bool {
 spec fn asks_only_free(letter: Letter, all: Schedule) -> Bool {
   any service in all.services {
     letter.series == service.series
-      and letter.date == service.date
+      and letter.date() == service.date
       and every person in letter.to { all.is_free(service, person.address) }
   }
 }

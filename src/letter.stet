@@ -2,7 +2,7 @@
 import time { Date }
 import ./ical { Component, Property, escape }
 import ./message
-import ./notice { Event, Notice, Person, Plan, Response, Revision }
+import ./notice { Event, Need, Notice, Person, Plan, Response, Revision }
 import ./series { agrees_with, planned }
 import ./times { Time, TimeZone }
 
@@ -13,18 +13,49 @@ pub table Purpose | method: Str {
   reply           | "REPLY"   // from the event's one person
 }
 
+// All that a letter about one date needs of its series.
+pub data Occurrence {
+  date: Date,
+  recurrence_id: Time,  // the weekly time, unless this is a stand-in's copy
+  regulars: List<Person>,
+  zone: TimeZone,
+  zone_from: Moment,  // the letter gives the zone's rules from then, or from its event if earlier
+}
+
+pub fn Occurrence.of(plan: Plan, date: Date, zone_from: Moment) -> Occurrence {
+  Occurrence {
+    date,
+    recurrence_id: plan.usual_start(date),
+    regulars: plan.duty.people,
+    zone: plan.zone,
+    zone_from,
+  }
+}
+
+pub type Subject = whole(Plan) | single(Occurrence)
+
 pub data Letter {
   purpose: Purpose,
   series: Text,
   revision: Revision,
   sent: Moment,
   organizer: Person,
-  plan: Plan,
-  date: Date?,   // none if it's about the whole series
-  event: Event,  // that date, or else the series' first
+  subject: Subject,
+  event: Event,  // the one date, or else the series' first
   to: List<Person>,
   response: Response? = none,  // what a reply says
-  held_id: Time? = none,       // the date's RECURRENCE-ID, if it isn't the weekly time
+}
+
+// Returns none if it's about the whole series.
+pub fn Letter.date(self) -> Date? {
+  if @subject is :single(occurrence) { occurrence.date } else { none }
+}
+
+pub fn Letter.zone(self) -> read TimeZone {
+  match @subject {
+    :whole(plan) => plan.zone
+    :single(occurrence) => occurrence.zone
+  }
 }
 
 pub fn Letter.text(self) -> Text {
@@ -32,11 +63,13 @@ pub fn Letter.text(self) -> Text {
   calendar.add("VERSION", "2.0")
   calendar.add("PRODID", "-//rota//Volunteer Invitation Message Tracker//EN")
   calendar.add("METHOD", @purpose.method)
-  if @plan.zone.definition(@earliest(), @sent) is some(zone) { calendar.children.push(zone) }
-  if @date is none and @purpose is :invitation {
-    calendar.children.extend(@whole_series())
-  } else {
-    calendar.children.push(@vevent(@date, @event))
+  if @zone().definition(@zone_from(), @sent) is some(zone) { calendar.children.push(zone) }
+  match @subject {
+    :whole(plan) if @purpose is :invitation => calendar.children.extend(@whole_series(plan))
+    :whole(_) => calendar.children.push(@vevent(none, @event, none))
+    :single(occurrence) => {
+      calendar.children.push(@vevent(occurrence.recurrence_id, @event, @event.duty.own_need))
+    }
   }
 
   ical.write(calendar)
@@ -44,7 +77,7 @@ pub fn Letter.text(self) -> Text {
 
 // Suggests a name for the file, without its extension.
 pub fn Letter.file_stem(self) -> Text {
-  on = if @date is some(date) { "-{date}" } else { "" }
+  on = if @date() is some(date) { "-{date}" } else { "" }
   from = if @purpose is :reply { "-{file_safe(@event.duty.people[0].address)}" } else { "" }
   "{file_safe(@series)}-r{@revision}-{@purpose.name}{on}{from}"
 }
@@ -59,23 +92,21 @@ fn file_safe(text: Str) -> Text {
   safe
 }
 
-fn Letter.earliest(self) -> Moment {
-  zone = @plan.zone
-  var earliest = min(zone.moment_of(@event.start), zone.moment_of(@plan.usual_start(@plan.first)))
-  for _, exception in @plan.exceptions {
-    if exception is some(event) { earliest = min(earliest, zone.moment_of(event.start)) }
-  }
-
-  earliest
+fn Letter.zone_from(self) -> Moment {
+  min(@zone().moment_of(@event.start), match @subject {
+    :whole(plan) => plan.earliest_start()
+    :single(occurrence) => occurrence.zone_from
+  })
 }
 
-fn Letter.whole_series(self) -> List<Component> {
-  var weekly = @vevent(none, @event), changed = List<Component>()
-  weekly.add("RRULE", weekly_rule(@plan))
-  for date in @plan.exceptions.keys().sorted() {
-    match @plan.exceptions[date] {
-      some(event) => changed.push(@vevent(date, event))
-      none => weekly.properties.push(@plan.zone.property("EXDATE", @plan.usual_start(date)))
+fn Letter.whole_series(self, plan: Plan) -> List<Component> {
+  var weekly = @vevent(none, @event, plan.need), changed = List<Component>()
+  weekly.add("RRULE", weekly_rule(plan))
+  for date in plan.exceptions.keys().sorted() {
+    id = plan.usual_start(date)
+    match plan.exceptions[date] {
+      some(event) => changed.push(@vevent(id, event, event.duty.own_need))
+      none => weekly.properties.push(plan.zone.property("EXDATE", id))
     }
   }
 
@@ -88,17 +119,16 @@ fn weekly_rule(plan: Plan) -> Text {
   "{rule};COUNT={time.days_between(plan.first, last) / (7 * plan.weeks_apart) + 1}"
 }
 
-fn Letter.vevent(self, date: Date?, event: Event) -> Component {
+fn Letter.vevent(self, recurrence_id: Time?, event: Event, need: Need?) -> Component {
   var vevent = Component { name: "VEVENT" }
   vevent.add("UID", escape(@series))
-  if date is some(one) {
-    id = @held_id else @plan.usual_start(one)
-    vevent.properties.push(@plan.zone.property("RECURRENCE-ID", id))
+  if recurrence_id is some(id) {
+    vevent.properties.push(@zone().property("RECURRENCE-ID", id))
   }
 
   vevent.add("SEQUENCE", "{@revision}")
   vevent.add("DTSTAMP", times.utc_text(@sent))
-  vevent.properties.push(@plan.zone.property("DTSTART", event.start))
+  vevent.properties.push(@zone().property("DTSTART", event.start))
   vevent.add("DURATION", time.format_iso8601_duration(event.length))
   if @purpose is :cancellation { vevent.add("STATUS", "CANCELLED") }
   vevent.add("SUMMARY", escape(event.duty.title))
@@ -107,7 +137,6 @@ fn Letter.vevent(self, date: Date?, event: Event) -> Component {
     vevent.add("DESCRIPTION", escape(event.duty.description))
   }
 
-  need = if date is none { @plan.need } else { event.duty.own_need }
   if @purpose is :invitation and need is some(people) { vevent.add("X-ROTA-NEED", "{people}") }
   vevent.properties.push(person_line("ORGANIZER", @organizer))
   for person in event.duty.people {
@@ -137,24 +166,27 @@ pub fn Letter.reads_back(self) -> Bool {
 
 pub fn Letter.is_read_as(self, notices: [Notice]) -> Bool {
   notices.all(told => @says(told))
-    and notices.any(told => (told.recurrence is none) == (@date is none))
+    and notices.any(told => (told.recurrence is none) == (@date() is none))
 }
 
 // An invitation to the series also has a notice for each date that differs from the rest.
 pub fn Letter.says(self, told: Notice) -> Bool {
-  claim if result and @purpose is :invitation and @date is none { agrees_with(told, @plan) }
+  claim if result and @purpose is :invitation and @subject is :whole(plan) {
+    agrees_with(told, plan)
+  }
 
   if told.series != @series or told.revision != @revision { return false }
   if not (@sent - 1s < told.sent <= @sent) { return false }  // A stamp has whole seconds.
-  zone = @plan.zone
+  zone = @zone()
   date = told.recurrence.map(start => zone.date_of(start))
-  if @purpose is :invitation and @date is none and date is some(one) {
-    return told.body is :event(event, _) and is_same_event(event, @plan.event_on(one), zone)
+  if @purpose is :invitation and @subject is :whole(plan) and date is some(one) {
+    return told.body is :event(event, _) and is_same_event(event, plan.event_on(one), zone)
   }
 
   people = @event.duty.people
-  date == @date and match told.body {
-    :plan(plan, _) => @purpose is :invitation and is_same_plan(plan, @plan)
+  date == @date() and match told.body {
+    :plan(given, _) =>
+      @purpose is :invitation and @subject is :whole(plan) and is_same_plan(given, plan)
     :event(event, _) => @purpose is :invitation and is_same_event(event, @event, zone)
     :cancellation => @purpose is :cancellation
     :removal(addresses) =>

@@ -169,6 +169,18 @@ pub fn Plan.usual_start(self, date: Date) -> Time {
   @zone.time(LocalTime { date, time: @starts_at })
 }
 
+pub fn Plan.first_start(self) -> Moment { @zone.moment_of(@usual_start(@first)) }
+
+// This is the first start, unless a date has been moved to before that.
+pub fn Plan.earliest_start(self) -> Moment {
+  var earliest = @first_start()
+  for _, exception in @exceptions {
+    if exception is some(event) { earliest = min(earliest, @zone.moment_of(event.start)) }
+  }
+
+  earliest
+}
+
 pub fn Plan.usual_event(self, date: Date) -> Event {
   Event { start: @usual_start(date), length: @length, duty: @duty }
 }

@@ -24,9 +24,8 @@ pub type Series {
 // Plans that tie in revision and time are told apart by what they say. If that ties too, the
 // Mailbox's standard order decides.
 fn tie_breaker(plan: Plan) -> (Moment, Duration, notice.DutyKey, Int, Text) {
-  start = plan.zone.moment_of(plan.usual_start(plan.first))
   last = if plan.last is some(date) { date.text() } else { "never" }
-  (start, plan.length, plan.duty.key(), plan.weeks_apart, last)
+  (plan.first_start(), plan.length, plan.duty.key(), plan.weeks_apart, last)
 }
 
 fn plan_in(invitation: Notice) -> read Plan {

@@ -116,7 +116,7 @@ test "a move ends with a removal for each date that lacks a regular, and those c
     return
   }
 
-  at = letters.find_where(letter => letter.date is none) else panic("an invitation to the series")
+  at = letters.find_where(letter => letter.date() is none) else panic("an invitation to the series")
   moved = texts + texts_of(letters[..at + 1])
   expected = [3, 10, 17].filter_map(day => {
     service = try samples.series_of(moved).history(january(day)).current()
@@ -125,7 +125,7 @@ test "a move ends with a removal for each date that lacks a regular, and those c
   })
 
   removals = letters[at + 1..]
-  expect removals.map(removal => (removal.date, removal.to)) == expected
+  expect removals.map(removal => (removal.date(), removal.to)) == expected
   for removal in removals {
     expect removal.purpose is :removal and removal.revision == letters[at].revision + 1
     expect removal.event.duty.people == removal.to and removal.reads_back()
@@ -143,8 +143,9 @@ test "a move that stopped after the stand-in's letter is finished by running it 
   texts.extend(texts_of([for_stand_in]))
   [whole] = letters_for(:move(none, 11), Mailbox.of(texts).about("coffee")) else panic("one")
   expect whole.to == [person(:ann)]
+  :whole(plan) = whole.subject else panic("a plan")
   for day in [3, 10, 17] {
-    event = whole.plan.event_on(january(day)) else panic("a service")
+    event = plan.event_on(january(day)) else panic("a service")
     expect event.start.wall.time == hour_of(11) and event.duty.has("cy@x.org") == (day == 10)
   }
 }

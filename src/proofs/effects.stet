@@ -12,14 +12,14 @@ spec fn is_from_before(saving: Saving) -> Bool {
 
 // The letter starts from the series as it stands, which hasn't been canceled.
 spec fn is_drafted(letter: Letter, saving: Saving) -> Bool {
-  identical(letter.plan.zone, saving.was.plan.zone) and outranks(letter, saving.before)
+  identical(letter.zone(), saving.was.plan.zone) and outranks(letter, saving.before)
 }
 
 // Whatever a letter about one date says, the rota's other dates are untouched, by
 // `report.other_dates_are_untouched`.
 pub proof fn letter_is_just_for_its_date(saving: Saving, letter: Letter, date: Date) {
-  require posts(saving, letter), letter.date == date
-  require identical(letter.plan.zone, saving.was.plan.zone)
+  require posts(saving, letter), letter.date() == date
+  require identical(letter.zone(), saving.was.plan.zone)
 
   claim every told in saving.written { is_just_for(told, date, saving.was.plan.zone) }
 }
@@ -40,16 +40,11 @@ pub proof fn cancel_calls_it_off(saving: Saving, scope: Date?, now: Moment, date
 
 proof fn date_is_as_invited(saving: Saving, letter: Letter, date: Date) {
   require posts(saving, letter), is_drafted(letter, saving), not saving.was.is_canceled()
-  require letter.purpose is :invitation, letter.date == date, saving.was.history(date) returns _
+  require letter.purpose is :invitation, letter.date() == date, saving.was.history(date) returns _
 
   claim saving.is_at(letter.revision), not has_plan(saving.written)
   claim identical(saving.now.plan, saving.was.plan)
-  claim all_give(
-    saving.written,
-    date,
-    letter.plan.zone,
-    service_from(letter.event, letter.plan.zone),
-  )
+  claim all_give(saving.written, date, letter.zone(), service_from(letter.event, letter.zone()))
   claim saving.now.history(date).current() == service_from(letter.event, saving.was.plan.zone)
 
   plan_is_kept(saving)
@@ -169,16 +164,16 @@ pub proof fn add_puts_on_just_them(
 
   spec letter = add(saving.before, scope, people, now)
   spec zone = saving.was.plan.zone
-  spec joined = if scope is none {
-    planned(letter.plan, date, zone)
+  spec joined = if letter.subject is :whole(plan) {
+    planned(plan, date, zone)
   } else {
     some(service_from(letter.event, zone))
   }
 
   starts_from_current(saving, date)
   prove is_joined(saving.was.history(date).current(), joined, people)
-  if scope is none {
-    series_is_as_invited(saving, letter, date)
+  if letter.subject is :whole(plan) {
+    series_is_as_invited(saving, letter, plan, date)
   } else {
     date_is_as_invited(saving, letter, date)
   }
@@ -235,9 +230,9 @@ pub proof fn need_sets_just_the_number(
   spec letter = need(saving.before, scope, people, now)
   spec zone = saving.was.plan.zone
   starts_from_current(saving, date)
-  if scope is none {
-    prove planned(letter.plan, date, zone) == saving.was.history(date).current()
-    series_is_as_invited(saving, letter, date)
+  if letter.subject is :whole(plan) {
+    prove planned(plan, date, zone) == saving.was.history(date).current()
+    series_is_as_invited(saving, letter, plan, date)
   } else {
     prove saving.was.history(date).current() is some(was)
       and service_from(letter.event, zone)
@@ -321,21 +316,17 @@ pub proof fn stand_ins_join_just_that_date(
   }
 }
 
-proof fn series_is_as_invited(saving: Saving, letter: Letter, date: Date) {
+proof fn series_is_as_invited(saving: Saving, letter: Letter, plan: Plan, date: Date) {
   require posts(saving, letter), is_drafted(letter, saving), not saving.was.is_canceled()
-  require letter.purpose is :invitation, letter.date is none, saving.was.history(date) returns _
+  require letter.purpose is :invitation, identical(letter.subject, Subject.whole(plan))
+  require saving.was.history(date) returns _
 
-  claim saving.states(letter.plan), saving.is_at(letter.revision)
-  claim identical(saving.now.plan, Plan { ..letter.plan, exceptions: saving.now.plan.exceptions })
-  claim all_give(
-    saving.written,
-    date,
-    letter.plan.zone,
-    planned(letter.plan, date, letter.plan.zone),
-  )
-  claim saving.now.history(date).current() == planned(letter.plan, date, letter.plan.zone)
+  claim saving.states(plan), saving.is_at(letter.revision)
+  claim identical(saving.now.plan, Plan { ..plan, exceptions: saving.now.plan.exceptions })
+  claim all_give(saving.written, date, plan.zone, planned(plan, date, plan.zone))
+  claim saving.now.history(date).current() == planned(plan, date, plan.zone)
 
-  written_plan_is_current(saving, letter.revision, letter.plan, date)
+  written_plan_is_current(saving, letter.revision, plan, date)
 }
 
 // Every date that was at the weekly time moves with it. The others stay where they are, canceled or
@@ -362,14 +353,16 @@ pub proof fn move_series_moves_it(
   ) and saving.now.plan.need == saving.was.plan.need
 
   spec letters = move_series(saving.before, starts_at, length, now)
-  spec at = letters.find_where(letter => letter.date is none) else 0
+  spec at = letters.find_where(letter => letter.date() is none) else 0
   spec whole = letters[at]
-  prove is_moved(saving.was.current_plan(), whole.plan, starts_at, length)
-  letters_state_plan(saving, letters, at, whole)
   starts_from_current(saving, date)
-  new_plan_is_current(
-    saving.now, saving.before, saving.written, saving.after, whole.revision, whole.plan, date,
-  )
+  if whole.subject is :whole(plan) {
+    prove is_moved(saving.was.current_plan(), plan, starts_at, length)
+    letters_state_plan(saving, letters, at, whole.revision, plan)
+    new_plan_is_current(
+      saving.now, saving.before, saving.written, saving.after, whole.revision, plan, date,
+    )
+  }
 }
 
 spec fn posts_all(saving: Saving, letters: [Letter]) -> Bool {
@@ -379,20 +372,20 @@ spec fn posts_all(saving: Saving, letters: [Letter]) -> Bool {
     })
     and every letter in letters {
       any told in saving.written {
-        letter.says(told) and (told.recurrence is none) == (letter.date is none)
+        letter.says(told) and (told.recurrence is none) == (letter.date() is none)
       }
     }
 }
 
-proof fn letters_state_plan(saving: Saving, letters: [Letter], at: Int, whole: Letter) {
-  require posts_all(saving, letters), 0 <= at < letters.size, identical(letters[at], whole)
-  require whole.purpose is :invitation, whole.date is none
-  require every letter in letters { goes_with(letter, whole) or follows(letter, whole) }
+proof fn letters_state_plan(saving: Saving, letters: [Letter], at: Int, revision: Int, plan: Plan) {
+  require posts_all(saving, letters), 0 <= at < letters.size, letters[at].date() is none
+  require every letter in letters {
+    goes_with(letter, revision, plan) or follows(letter, revision, plan)
+  }
 
   claim has_plan(saving.written)
   claim every told in saving.written {
-    (told.revision == whole.revision and agrees_with(told, whole.plan))
-      or takes_nobody_from(told, whole.plan)
+    (told.revision == revision and agrees_with(told, plan)) or takes_nobody_from(told, plan)
   }
 }
 
@@ -414,23 +407,22 @@ spec fn is_moved(was: Plan, now: Plan, starts_at: TimeOfDay?, length: Duration?)
     }
 }
 
-// The letter is the invitation to the whole series, or says of one date what that does.
-spec fn goes_with(letter: Letter, whole: Letter) -> Bool {
-  zone = whole.plan.zone
-  letter.purpose is :invitation and letter.revision == whole.revision and match letter.date {
-    none => identical(letter.plan, whole.plan)
-    some(date) => identical(letter.plan.zone, zone)
-      and planned(whole.plan, date, zone) == service_from(letter.event, zone)
+// The letter is the invitation to the whole of `plan`, or says of one date what that does.
+spec fn goes_with(letter: Letter, revision: Int, plan: Plan) -> Bool {
+  letter.purpose is :invitation and letter.revision == revision and match letter.subject {
+    :whole(given) => identical(given, plan)
+    :single(occurrence) => identical(occurrence.zone, plan.zone)
+      and planned(plan, occurrence.date, plan.zone) == service_from(letter.event, plan.zone)
   }
 }
 
-// The letter outranks the invitation to the series, and takes off a date nobody who's on it there.
-spec fn follows(letter: Letter, whole: Letter) -> Bool {
+// The letter outranks the invitation to `plan`, and takes off a date nobody who's on it there.
+spec fn follows(letter: Letter, revision: Int, plan: Plan) -> Bool {
   letter.purpose is :removal
-    and letter.revision == whole.revision + 1
-    and identical(letter.plan.zone, whole.plan.zone)
-    and letter.date is some(date)
-    and planned(whole.plan, date, whole.plan.zone) is some(service)
+    and letter.revision == revision + 1
+    and identical(letter.zone(), plan.zone)
+    and letter.date() is some(date)
+    and planned(plan, date, plan.zone) is some(service)
     and every person in letter.event.duty.people {
       not includes(service.duty.people, person.address)
     }
