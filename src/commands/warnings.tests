@@ -88,6 +88,19 @@ test "gaps warns of one date that stays behind, though it isn't short" with scen
   })
 }
 
+test "restating a date ends the warning about its lost rescheduling or cancellation"
+    with scenarios {
+  lost = each(samples.invite_on(0, 17, 14, "ann bo", sent: 1), samples.cancel(0, 17, sent: 1))
+  restating = each("add mail coffee --who cy@x.org", "need mail coffee --on 2027-01-17 --people 2")
+  with_tool(() => {
+    write_file("mail/newer.ics", samples.invite(1, 10, "ann bo"))
+    write_file("mail/lost.ics", lost)
+    expect run_command("show mail").stderr.starts_with("rota: coffee on 2027-01-17: it goes ahead")
+    _ = posted(restating)
+    expect run_command("show mail").stderr == ""
+  })
+}
+
 test "an EXDATE cancels its date, though an older exception is sent with it" with scenarios {
   moved =
     team_on("c", "Coffee", "20270117T1000", "ann", moved_to: "20270117T1100", revision: 1, sent: 3)
