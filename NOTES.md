@@ -7,6 +7,7 @@ There are none.
 1. Accepting an old time never confirms me for a rescheduled duty.
 2. I'm only confirmed for a service that I'm on, that I said yes to, and haven't said no to since.
    Nor am I tentative or confirmed by an answer to one date that I sent before declining the series.
+   README.md's limits list the nos that aren't recognized.
 3. Canceling one date leaves the rest of the series untouched.
 4. The same set of messages gives the same rota, in whatever order the files are read.
 5. A message that's written for a change makes that change and no other, and outranks all before it.
@@ -26,9 +27,9 @@ There are none.
 
 ## Other rules
 Which message is in force:
-- The highest revision wins. At the same number, a cancellation beats an invitation to one date,
-  which beats one to the series. After that, the later DTSTAMP wins. If two invitations to the
-  series tie in both, one is chosen by what it says, and it's the one in force on every date.
+- At the same revision number, a cancellation beats an invitation to one date, which beats one to the
+  series. After that, the later DTSTAMP wins. If two invitations to the series tie in both, one is
+  chosen by what it says, and it's the one in force on every date.
 - A newer invitation to the whole series undoes older changes to single dates, unless it repeats
   them. The invitations that this program writes always do.
 - An EXDATE cancels its date even if the same message carries an exception for it with a lower number.
@@ -78,7 +79,6 @@ Which answer counts:
   the delegate is only confirmed if they were invited. Any other reply that answers for several people
   is refused. Other guests that it lists as undecided aren't counted.
 - People are known by email address, in any case, once a mailto:'s escapes such as %2B are undone.
-  Nothing checks who really sent a file.
 
 Attendees who take no part, such as rooms:
 - Each event is judged by its own marks, so someone may take no part in the series and yet be on one
@@ -118,8 +118,7 @@ Warnings, which don't change the exit code:
 Changing:
 - Each `--who` is one person. One that holds a second email address, even as its name, is refused.
 - No option may be given twice, apart from `--prefer`, and `--who` for `invite`, `add` and `drop`.
-- A change to a series applies to its past dates too. To change its weekday or its number of dates,
-  cancel it and invite again.
+- A change to a series applies to its past dates too.
 - Moving a series leaves a date that has its own time where it is. A stand-in on a date that does
   move gets a message of their own.
 - For each date that goes ahead without some of the series' people, moving the series also writes
@@ -132,10 +131,6 @@ Changing:
   the one at that revision's weekly time. It's written as a time in the series' zone.
 - The weekly time's copy of a message comes first, then the others, earliest first. `need` and `reply`
   always use the weekly time.
-- If a series' `move` or a `cover` is cut short, running it again finishes the job, but doesn't name
-  the invitations that the first run saved, which still have to be sent.
-- The first copy that's saved makes the change. If the run is cut short there, running it again
-  doesn't write the other copies, so their recipients have to be told another way.
 - An extra date, outside the weekly rule, moves with the series if it's at the weekly time. At
   any other time, it's shown as moved from the weekly time on its own day.
 - `add` and `drop` write only to the people concerned. `restore` uses the series' time and people.
