@@ -15,7 +15,6 @@ pub proof fn promise_is_a_volunteers(history: History, slot: Slot, address: Str)
       and (not answer.is_for_date or every no in history.answers { not leaves_after(no, answer) })
   }
 
-  lack_of_an_answer_is_shown(volunteers_only(history), slot, address)
   shown_answer_was_given(volunteers_only(history), slot, address)
 
   // So a no that followed would have been among the answers that were judged.

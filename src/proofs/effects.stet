@@ -242,7 +242,6 @@ pub proof fn need_sets_just_the_number(
 
   if saving.was.history(date).current() is some(service)
       and saving.now.history(date).current() is some(after) {
-    prove after.slot == service.slot and after.duty.people == service.duty.people
     prove every person in service.duty.people {
       answers.status_as_volunteer(saving.now.history(date), after.slot, person.address)
         == answers.status_as_volunteer(saving.was.history(date), after.slot, person.address)

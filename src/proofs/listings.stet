@@ -154,18 +154,6 @@ proof fn yes_is_a_message(
     if later.revision > yes.revision and concerns(later, date, zone) {
       leaves_on(later, date, zone, slot, yes.address)
     }
-  } by {
-    if later.body is :removal(addresses) {
-      prove every at, address in addresses { removals_in(later)[at].address == address }
-      prove every at, address in addresses { history.removals.has(removals_in(later)[at]) }
-    }
-  }
-
-  prove any asked in notices {
-    asked.revision == yes.revision
-      and concerns(asked, date, zone)
-      and asks(asked, date, zone, slot, yes.address)
-      and (yes.is_for_date or is_weekly_at(asked, date, zone, slot))
   }
 
   prove every told in notices {

@@ -141,7 +141,6 @@ pub proof fn date_is_untouched(saving: Saving, date: Date) {
   history_gains(saving, date)
   history_is_as_told(saving.was, saving.before, date)
   history_is_as_told(saving.now, saving.after, date)
-  history_is_well_formed(saving.was, saving.before, date)
   same_history_same_service(saving.was.history(date), saving.now.history(date))
 }
 
